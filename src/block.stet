@@ -1,0 +1,46 @@
+// A small sorted run of keys, stored inline.
+
+pub const max_size = 128
+
+// Fills the places past a block's last key, so that a search needn't look at the size. It's also a
+// valid key, which does no harm, because a search only counts the keys that are below its target.
+const padding: u64 = 0xffff_ffff_ffff_ffff
+
+pub type Count = Int where 0 <= it <= max_size
+
+pub type Block { pub readonly size: Count = 0, places: [u64; max_size] = [padding; max_size] }
+
+pub fn Block.new() -> Block { Block {} }
+
+pub fn Block.keys(self) -> [u64] { @places[..@size] }
+
+// Returns how many keys are less than `key`, which is also where it is or would go.
+pub fn Block.rank(self, key: u64) -> Count { @places.partition_point(other => other < key) }
+
+pub fn Block.has_at(self, at: Count, key: u64) -> Bool { at < @size and @places[at] == key }
+
+// `at` has to be the key's rank, for the block to stay sorted.
+pub fn Block.insert(edit self, at: Count, key: u64) {
+  require at <= @size < max_size
+
+  @places.copy_items(at, at + 1, @size - at)
+  @places[at] = key
+  @size += 1
+}
+
+pub fn Block.remove(edit self, at: Count) {
+  require at < @size
+
+  @places.copy_items(at + 1, at, @size - at - 1)
+  @size -= 1
+  @places[@size] = padding
+}
+
+// Replaces the block's keys with these, which have to be sorted.
+pub fn Block.set_keys(edit self, keys: [u64]) {
+  require keys.size <= max_size
+
+  @places[..keys.size].copy_from(keys)
+  @places[keys.size..].fill(padding)
+  @size = keys.size
+}
