@@ -1,0 +1,85 @@
+// A flat hash table from a prefix's code to the number of its trie node. It uses linear probing.
+
+import splitmix
+
+const min_slots = 8
+
+// No prefix has this code.
+const vacant: u64 = 0
+
+type Slot { code: u64 = vacant, node: u32 = 0 }
+
+// The number of slots is a power of two. At most a quarter of them are used, because about half of
+// a search's probes are for prefixes that aren't here, and those run until they meet a vacant slot.
+pub type PrefixTable { slots: List<Slot>, pub readonly size: Size, salt: u64 }
+
+pub fn PrefixTable.new(seed: u64) -> PrefixTable {
+  PrefixTable { slots: List.filled(min_slots, Slot {}), size: 0, salt: splitmix.mix(seed) }
+}
+
+pub fn PrefixTable.slot_count(self) -> Size { @slots.size }
+
+pub inline fn PrefixTable.get(self, code: u64) -> u32? {
+  slot = @slots[@position(code)]
+  if slot.code == vacant { none } else { slot.node }
+}
+
+// Files a prefix, or changes its node if it's already here.
+pub fn PrefixTable.put(edit self, code: u64, node: u32) {
+  require code != vacant
+
+  at = @position(code)
+  if @slots[at].code == vacant { @size += 1 }
+  @slots[at] = Slot { code, node }
+  if @size * 4 > @slots.size { @resize(@slots.size * 2) }
+}
+
+// Removes a prefix, and returns its node.
+pub fn PrefixTable.remove(edit self, code: u64) -> u32? {
+  at = @position(code)
+  removed = @slots[at]
+  if removed.code == vacant { return none }
+
+  @close_gap(at)
+  @size -= 1
+  if @size * 16 < @slots.size and @slots.size > min_slots { @resize(@slots.size / 2) }
+  removed.node
+}
+
+// Returns the slot that has this code, or else the vacant one where it would go.
+inline fn PrefixTable.position(self, code: u64) -> Int {
+  var at = @home(code)
+  while @slots[at].code != code and @slots[at].code != vacant { at = @wrap(at + 1) }
+  at
+}
+
+// Returns the slot where the search for a code begins.
+inline fn PrefixTable.home(self, code: u64) -> Int {
+  salted = code ^ @salt
+  hash = salted.mul_high(splitmix.increment) ^ (salted *% splitmix.increment)
+  Int(hash & u64(@slots.size - 1))
+}
+
+inline fn PrefixTable.wrap(self, at: Int) -> Int { at & (@slots.size - 1) }
+
+// Vacates a slot, and moves back the entries that had probed past it. Marking it as deleted instead
+// would leave searches to slow down as prefixes come and go.
+fn PrefixTable.close_gap(edit self, start: Int) {
+  var gap = start, at = @wrap(start + 1)
+  while @slots[at].code != vacant {
+    if @wrap(at - @home(@slots[at].code)) >= @wrap(at - gap) {
+      @slots[gap] = @slots[at]
+      gap = at
+    }
+
+    at = @wrap(at + 1)
+  }
+
+  @slots[gap] = Slot {}
+}
+
+fn PrefixTable.resize(edit self, slot_count: Size) {
+  for slot in replace(edit @slots, List.filled(slot_count, Slot {})) {
+    if slot.code != vacant { @slots[@position(slot.code)] = slot }
+  }
+}

@@ -1,0 +1,61 @@
+import random
+
+// Few codes, so that steps often name the same one.
+type Code = u64 where 1 <= it <= 40
+type Step = put(Code, u32) | remove(Code)
+
+test "the table agrees with a Map" (seed: u64, steps: List<Step>) {
+  var prefixes = PrefixTable.new(seed), model = Map<u64, u32>()
+  for step in steps {
+    match step {
+      :put(code, node) => {
+        prefixes.put(code, node)
+        model[code] = node
+      }
+      :remove(code) => expect prefixes.remove(code) == model.swap_remove(code)
+    }
+
+    expect prefixes.size == model.size
+    for code in 1..=40 { expect prefixes.get(u64(code)) == model.get(u64(code)) }
+  }
+}
+
+test "removal keeps colliding codes findable, across the end of the table" {
+  var prefixes = PrefixTable.new(0)
+  prefixes.resize(32)
+
+  // Three codes start at the last slot, and two at the first.
+  candidates = List.filled_by(1000, i => u64(i + 1))
+  at_end = candidates.filter(code => prefixes.home(code) == 31)
+  at_start = candidates.filter(code => prefixes.home(code) == 0)
+  codes = [at_end[0], at_start[0], at_end[1], at_start[1], at_end[2]]
+  for node, code in codes { prefixes.put(code, u32(node)) }
+
+  removed = each(0..5)
+  expect prefixes.remove(codes[removed]) == u32(removed)
+  for node, code in codes {
+    expect prefixes.get(code) == if node == removed { none } else { some(u32(node)) }
+  }
+}
+
+test "the table grows and shrinks with its contents" {
+  var prefixes = PrefixTable.new(0), rng = random.new(1)
+  codes = List.filled_by(3000, _ => rng.next() | 1)
+  for node, code in codes { prefixes.put(code, u32(node)) }
+  for node, code in codes {
+    expect prefixes.size * 4 <= prefixes.slot_count() <= prefixes.size * 16
+    expect prefixes.remove(code) == u32(node)
+  }
+
+  expect prefixes.slots.size == min_slots and prefixes.slots.all(slot => slot.code == vacant)
+}
+
+// Timestamps and addresses come at regular intervals, which a weak hash would pile up.
+test "evenly spaced codes stay close to their home slots" {
+  shift = each(0..=48)
+  var prefixes = PrefixTable.new(0)
+  codes = List.filled_by(1000, i => u64(i + 1) << shift)
+  for code in codes { prefixes.put(code, 0) }
+  extra_probes = codes.sum(code => prefixes.wrap(prefixes.position(code) - prefixes.home(code)))
+  expect extra_probes < codes.size
+}
