@@ -1,0 +1,29 @@
+// A list with no gaps, whose memory follows its size down as well as up.
+
+pub type DenseList<T: Owned> { items: List<T>, pub readonly peak_size: Size }
+
+pub fn DenseList.of(take first: T) -> DenseList<T> { DenseList { items: [first], peak_size: 1 } }
+
+pub fn DenseList.size(self) -> Size { @items.size }
+
+pub inline fn DenseList.at(self, index: u32) -> edit T { @items[index] }
+
+// Adds an item, and returns its index.
+pub fn DenseList.push(edit self, take item: T) -> u32 {
+  index = u32(@items.size)
+  @items.push(item)
+  @peak_size = max(@peak_size, @items.size)
+  index
+}
+
+// Removes an item. Returns true if the last item has moved to `index` to fill the gap, and then the
+// caller has to update whatever referred to it.
+pub fn DenseList.swap_remove(edit self, index: u32) -> Bool {
+  _ = @items.swap_remove(index)
+  if @items.size * 2 <= @peak_size {
+    @items.shrink_to_fit()
+    @peak_size = @items.size
+  }
+
+  index < @items.size
+}

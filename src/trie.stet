@@ -1,0 +1,75 @@
+// Finds the block that a key belongs to, by a binary search over the lengths of its prefixes.
+//
+// The representatives cut the keys from 0 to the largest into spans, one for each block, and each
+// is the lowest key of its span. A prefix is filed if and only if it's empty, or the keys that
+// start with it fall in more than one span. So it's a prefix of some representative, and all the
+// shorter prefixes of that one are filed too, which is what makes a binary search possible.
+
+import ./dense_list { DenseList }
+import ./prefix { digit_values, max_length }
+import ./prefix_table { PrefixTable }
+
+pub type BlockId = u32
+
+// The keys from `low` to `high`. It includes both, so that it can end at the largest key.
+pub data Span { low: u64, high: u64 } where low <= high
+
+// For each digit that can follow a prefix, `blocks` has the block of the lowest key that continues
+// with that digit. If the longer prefix isn't filed, that's the block of all such keys.
+type Node { code: u64, blocks: [BlockId; digit_values] }
+
+pub type Trie { prefixes: PrefixTable, nodes: DenseList<Node> }
+
+// The node of the empty prefix. It's never removed, so it never moves.
+const root: u32 = 0
+
+// Returns a trie in which every key belongs to `block`.
+pub fn Trie.new(block: BlockId, seed: u64) -> Trie {
+  code = prefix.code(0, 0)
+  var prefixes = PrefixTable.new(seed)
+  prefixes.put(code, root)
+  Trie { prefixes, nodes: DenseList.of(Node { code, blocks: [block; digit_values] }) }
+}
+
+pub fn Trie.find(self, key: u64) -> BlockId {
+  var length = 0, node = root
+  for step in [8, 4, 2, 1] {
+    if @prefixes.get(prefix.code(key, length + step)) is some(deeper) {
+      length += step
+      node = deeper
+    }
+  }
+
+  @nodes.at(node).blocks[prefix.next_digit(key, length)]
+}
+
+// Gives `upper`, which is the top part of a span, to another block. Its lowest key becomes a
+// representative.
+pub fn Trie.split(edit self, upper: Span, block: BlockId) {
+  old_block = @find(upper.low)
+  for length in 1..=max_length {
+    if prefix.lowest(upper.low, length) == upper.low { break }
+    code = prefix.code(upper.low, length)
+    if @prefixes.get(code) is none {
+      @prefixes.put(code, @nodes.push(Node { code, blocks: [old_block; digit_values] }))
+    }
+  }
+
+  @assign(upper, block)
+}
+
+// Gives a whole span to another block. No filed prefix fits inside a span, so only the prefixes of
+// its two ends can refer to it.
+pub fn Trie.assign(edit self, span: Span, block: BlockId) {
+  for end in [span.low, span.high] {
+    for length in 0..=max_length {
+      index = @prefixes.get(prefix.code(end, length)) else break
+      edit node = @nodes.at(index)
+      for digit in 0..digit_values {
+        if span.low <= prefix.lowest_with_digit(end, length, digit) <= span.high {
+          node.blocks[digit] = block
+        }
+      }
+    }
+  }
+}
