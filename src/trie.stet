@@ -58,6 +58,18 @@ pub fn Trie.split(edit self, upper: Span, block: BlockId) {
   @assign(upper, block)
 }
 
+// Joins two adjacent spans into `whole`, and gives it to `block`. `representative` was the lowest
+// key of the upper one.
+pub fn Trie.merge(edit self, whole: Span, representative: u64, block: BlockId) {
+  for length in 1..=max_length {
+    fits_in_span = whole.low <= prefix.lowest(representative, length)
+      and prefix.highest(representative, length) <= whole.high
+    if fits_in_span { @remove_prefix(prefix.code(representative, length)) }
+  }
+
+  @assign(whole, block)
+}
+
 // Gives a whole span to another block. No filed prefix fits inside a span, so only the prefixes of
 // its two ends can refer to it.
 pub fn Trie.assign(edit self, span: Span, block: BlockId) {
@@ -72,4 +84,10 @@ pub fn Trie.assign(edit self, span: Span, block: BlockId) {
       }
     }
   }
+}
+
+// Removes a prefix and its node, if it's filed.
+fn Trie.remove_prefix(edit self, code: u64) {
+  node = @prefixes.remove(code) else return
+  if @nodes.swap_remove(node) { @prefixes.put(@nodes.at(node).code, node) }
 }

@@ -58,7 +58,7 @@ fn Point.key(self) -> u64 {
   patterns[@pattern] ^ (u64(@digit) << (4 * @place))
 }
 
-type Step = split(Point) | assign(Point)
+type Step = split(Point) | merge(Point) | assign(Point)
 type Steps = List<Step> where it.size <= 24
 
 test "the trie agrees with a sorted list of representatives" (seed: u64, steps: Steps) {
@@ -71,6 +71,13 @@ test "the trie agrees with a sorted list of representatives" (seed: u64, steps: 
         if model.starts[at].0 == point.key() { continue }
         trie.split(Span { low: point.key(), high: model.high(at) }, block)
         model.starts.insert(at + 1, (point.key(), block))
+      }
+      :merge(point) => {
+        at = model.position(point.key())
+        if at == 0 { continue }
+        whole = Span { low: model.starts[at - 1].0, high: model.high(at) }
+        trie.merge(whole, model.starts.remove(at).0, block)
+        model.starts[at - 1].1 = block
       }
       :assign(point) => {
         at = model.position(point.key())
@@ -95,4 +102,20 @@ test "a round representative files few prefixes" {
   var trie = Trie.new(0, 0)
   trie.split(Span { low: 0xabc0_0000_0000_0000, high: largest }, 1)
   expect trie.prefixes.size == 3  // They're the empty prefix, a and ab.
+}
+
+test "a removed representative takes its own prefixes, and leaves the shared ones" {
+  var trie = Trie.new(0, 0)
+  first: u64 = 0x1234_5678_0000_0001
+  second: u64 = 0x1234_ffff_0000_0001
+  trie.split(Span { low: first, high: largest }, 1)
+  trie.split(Span { low: second, high: largest }, 2)
+  expect trie.prefixes.size == 27
+
+  trie.merge(Span { low: 0, high: second - 1 }, first, 0)
+  expect_prefixes(trie, [second])
+  expect trie.find(second - 1) == 0 and trie.find(second) == 2
+
+  trie.merge(Span { low: 0, high: largest }, second, 0)
+  expect trie.prefixes.size == 1 and trie.find(largest) == 0
 }
