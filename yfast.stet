@@ -38,6 +38,36 @@ pub fn PredecessorSet.has(self, key: u64) -> Bool {
   leaf.block.has_at(leaf.block.rank(key), key)
 }
 
+// Returns the smallest key.
+pub fn PredecessorSet.first(self) -> u64? { @ceiling(0) }
+
+// Returns the largest key.
+pub fn PredecessorSet.last(self) -> u64? { @floor(u64.max_value()) }
+
+// Returns the largest key that's at most `query`.
+pub fn PredecessorSet.floor(self, query: u64) -> u64? {
+  leaf = @leaves.at(@trie.find(query))
+  at = leaf.block.rank(query)
+  if leaf.block.has_at(at, query) { query } else { @key_before(leaf, at) }
+}
+
+// Returns the smallest key that's at least `query`.
+pub fn PredecessorSet.ceiling(self, query: u64) -> u64? {
+  leaf = @leaves.at(@trie.find(query))
+  at = leaf.block.rank(query)
+  if at < leaf.block.size { return leaf.block.keys()[at] }
+  @leaves.at(try leaf.next).block.keys()[0]
+}
+
+// Returns the largest key that's less than `query`.
+pub fn PredecessorSet.predecessor(self, query: u64) -> u64? {
+  leaf = @leaves.at(@trie.find(query))
+  @key_before(leaf, leaf.block.rank(query))
+}
+
+// Returns the smallest key that's greater than `query`.
+pub fn PredecessorSet.successor(self, query: u64) -> u64? { @ceiling(try query.checked_add(1)) }
+
 // Adds a key. Returns false if it was already there.
 pub fn PredecessorSet.insert(edit self, key: u64) -> ignorable Bool {
   id = @trie.find(key)
@@ -55,6 +85,13 @@ pub fn PredecessorSet.insert(edit self, key: u64) -> ignorable Bool {
 
   @size += 1
   true
+}
+
+// Returns the key before a position in a block, which may be in the block before.
+inline fn PredecessorSet.key_before(self, leaf: Leaf, at: Int) -> u64? {
+  if at > 0 { return leaf.block.keys()[at - 1] }
+  keys = @leaves.at(try leaf.previous).block.keys()
+  keys[keys.size - 1]
 }
 
 // Shares `keys` between a block and a new one after it. They replace the keys that it had.

@@ -26,6 +26,26 @@ fn expect_sound(set: PredecessorSet, keys: [u64]) {
   trie.expect_prefixes(set.trie, representatives)
 }
 
+// Checks every answer about one query against a sorted list.
+fn expect_neighbors(set: PredecessorSet, keys: [u64], query: u64) {
+  below = keys.partition_point(key => key < query)
+  up_to = keys.partition_point(key => key <= query)
+  expect set.has(query) == (below < up_to)
+  expect set.predecessor(query) == keys[..below].last()
+  expect set.floor(query) == keys[..up_to].last()
+  expect set.ceiling(query) == keys[below..].first()
+  expect set.successor(query) == keys[up_to..].first()
+}
+
+// Tries the ends of the number line, and both sides of every key and every representative.
+fn expect_all_neighbors(set: PredecessorSet, keys: [u64]) {
+  expect set.first() == keys.first() and set.last() == keys.last()
+  representatives = List.filled_by(set.leaves.size(), id => set.leaves.at(u32(id)).span.low)
+  for point in sorted_once(keys + representatives + [largest]) {
+    for query in [point -% 1, point, point +% 1] { expect_neighbors(set, keys, query) }
+  }
+}
+
 type Shape = scattered | from_zero | to_largest | across_middle | clusters | every_scale | addresses
 
 // Returns keys in no particular order. Some shapes repeat a few.
@@ -64,8 +84,8 @@ fn sorted_once(keys: [u64]) -> List<u64> {
 
 test "an empty set has nothing" {
   set = PredecessorSet.new()
-  expect not set.has(0) and not set.has(largest)
   expect_sound(set, [])
+  expect_all_neighbors(set, [])
 }
 
 test "a key is only inserted once" {
@@ -94,4 +114,30 @@ test "inserted keys are kept, whatever their shape and order" {
   for key in keys {
     expect set.has(key) and set.has(key +% 1) == model.has(key +% 1)
   }
+}
+
+test "floor and ceiling may return the query, and predecessor and successor don't" {
+  set = PredecessorSet.of([30, 10, 20])
+  expect set.floor(20) == 20 and set.ceiling(20) == 20
+  expect set.predecessor(20) == 10 and set.successor(20) == 30
+  expect set.floor(25) == 20 and set.ceiling(25) == 30
+  expect set.floor(9) is none and set.ceiling(31) is none
+}
+
+test "neighbors don't wrap around at zero or the largest integer" {
+  set = PredecessorSet.of([0, largest])
+  expect set.predecessor(0) is none and set.successor(largest) is none
+  expect set.floor(0) == 0 and set.ceiling(largest) == largest
+  expect set.successor(0) == largest and set.predecessor(largest) == 0
+}
+
+test "a small set's neighbors match a sorted list's" (keys: List<u64>, query: u64) {
+  set = PredecessorSet.of(keys)
+  expect_neighbors(set, sorted_once(keys), query)
+  expect_all_neighbors(set, sorted_once(keys))
+}
+
+test "neighbors match a sorted list's across blocks" {
+  keys = keys_of(each(Shape.all), 1500, 2)
+  expect_all_neighbors(PredecessorSet.of(keys), sorted_once(keys))
 }
