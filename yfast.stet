@@ -10,6 +10,12 @@ import ./src/dense_list { DenseList }
 import ./src/prefix
 import ./src/trie { BlockId, Span, Trie }
 
+// A block with fewer keys than this is merged with a neighbor, if it has one.
+const min_block_size = block.max_size / 4
+
+// A merged block with more keys than this is split again, so that it has room to grow.
+const max_merged_size = block.max_size * 3 / 4
+
 // A block and its place among the others. Its keys are all in `span`, and the span's lowest key is
 // its representative. A block is empty only if the whole set is.
 type Leaf { span: Span, previous: BlockId?, next: BlockId?, block: Block }
@@ -87,6 +93,19 @@ pub fn PredecessorSet.insert(edit self, key: u64) -> ignorable Bool {
   true
 }
 
+// Removes a key. Returns false if it wasn't there.
+pub fn PredecessorSet.remove(edit self, key: u64) -> ignorable Bool {
+  id = @trie.find(key)
+  edit leaf = @leaves.at(id)
+  at = leaf.block.rank(key)
+  if not leaf.block.has_at(at, key) { return false }
+
+  leaf.block.remove(at)
+  if leaf.block.size < min_block_size { @refill(id) }
+  @size -= 1
+  true
+}
+
 // Returns the key before a position in a block, which may be in the block before.
 inline fn PredecessorSet.key_before(self, leaf: Leaf, at: Int) -> u64? {
   if at > 0 { return leaf.block.keys()[at - 1] }
@@ -116,6 +135,39 @@ fn PredecessorSet.split(edit self, id: BlockId, keys: [u64]) {
 fn choose_representative(keys: [u64]) -> u64 {
   margin = keys.size * 3 / 8
   prefix.roundest_between(keys[margin - 1], keys[keys.size - margin])
+}
+
+// Brings a block that's too small back within its limits, with the keys of a neighbor.
+fn PredecessorSet.refill(edit self, id: BlockId) {
+  lower_id = @leaves.at(id).previous else id
+  upper_id = @leaves.at(lower_id).next else return
+  keys = @leaves.at(lower_id).block.keys() + @leaves.at(upper_id).block.keys()
+
+  merged_id = @join_spans(lower_id, upper_id)
+  if keys.size <= max_merged_size {
+    @leaves.at(merged_id).block.set_keys(keys)
+  } else {
+    @split(merged_id, keys)
+  }
+}
+
+// Gives the upper block's span to the lower one, and discards the upper block with its keys.
+// Returns the lower block's id, which may have changed.
+fn PredecessorSet.join_spans(edit self, lower_id: BlockId, upper_id: BlockId) -> BlockId {
+  (upper_span, next) = (@leaves.at(upper_id).span, @leaves.at(upper_id).next)
+  edit lower = @leaves.at(lower_id)
+  lower.span.high = upper_span.high
+  lower.next = next
+  @trie.merge(lower.span, upper_span.low, lower_id)
+  @link_neighbors(lower_id)
+
+  if @leaves.swap_remove(upper_id) {
+    // Another block has taken over the discarded one's id.
+    @link_neighbors(upper_id)
+    @trie.assign(@leaves.at(upper_id).span, upper_id)
+  }
+
+  if lower_id < @leaves.size() { lower_id } else { upper_id }
 }
 
 // Makes a block's two neighbors refer to it.

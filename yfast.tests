@@ -141,3 +141,85 @@ test "neighbors match a sorted list's across blocks" {
   keys = keys_of(each(Shape.all), 1500, 2)
   expect_all_neighbors(PredecessorSet.of(keys), sorted_once(keys))
 }
+
+test "a key is only removed once" {
+  key = each(0, 7, largest)
+  var set = PredecessorSet.of([key])
+  expect not set.remove(8) and set.remove(key) and not set.remove(key)
+  expect_sound(set, [])
+  expect_all_neighbors(set, [])
+}
+
+// Returns a set of two blocks: the numbers from 0 to 63, and `upper_size` of them from 64 on.
+fn two_blocks(upper_size: Int) -> PredecessorSet {
+  var set = PredecessorSet.of(List.filled_by(129, i => u64(i)))
+  for key in 129..64 + upper_size { set.insert(u64(key)) }
+  expect set.leaves.size() == 2 and set.leaves.at(1).span.low == 64
+  set
+}
+
+test "a block that gets too small merges, or shares the keys of a large neighbor" {
+  upper_size = each(65..=128)
+  var set = two_blocks(upper_size)
+  for key in 0..32 { set.remove(u64(key)) }
+  expect set.leaves.at(0).block.size == 32
+
+  set.remove(32)
+  expect set.leaves.size() == if upper_size == 65 { 1 } else { 2 }
+  expect_sound(set, List.filled_by(31 + upper_size, i => u64(33 + i)))
+}
+
+test "a representative outlasts the key that equals it" {
+  var set = two_blocks(65)
+  set.remove(64)
+  expect set.leaves.at(1).span.low == 64
+  expect set.floor(64) == 63 and set.ceiling(64) == 65 and not set.has(64)
+}
+
+test "the rules hold as a set is emptied, and nothing is left behind" {
+  var keys = sorted_once(keys_of(each(Shape.all), 1000, 3)), rng = random.new(3)
+  var doomed = copy keys
+  rng.shuffle(edit doomed)
+  var set = PredecessorSet.of(doomed)
+  for key in in_order(doomed, each(Order.all)) {
+    was_smallest_allowed = set.leaves.at(set.trie.find(key)).block.size == 32
+    expect set.remove(key)
+    keys.remove(keys.partition_point(other => other < key))
+    expect_neighbors(set, keys, key)
+    if was_smallest_allowed { expect_sound(set, keys) }
+  }
+
+  expect_sound(set, [])
+  expect set.leaves.size() == 1 and set.leaves.peak_size == 1
+}
+
+// A step adds or removes a run of a pool's keys, since single keys would seldom split or merge a
+// block.
+type Run = Int where 0 <= it < 16
+data Step { is_insert: Bool, start: Run, length: Run, is_every_other: Bool }
+type Steps = List<Step> where it.size <= 16
+
+test "any mix of changes agrees with a sorted list" (shape: Shape, seed: u64, steps: Steps) {
+  pool = sorted_once(keys_of(shape, 800, seed))
+  var model = pool.filter(key => key % 3 == 0)
+  var set = PredecessorSet.of(model, seed)
+  for step in steps {
+    run = pool[pool.size * step.start / 16..].first_items(50 * step.length + 1)
+    for i, key in run {
+      if step.is_every_other and i % 2 == 1 { continue }
+      at = model.partition_point(other => other < key)
+      is_stored = model.get(at) == key
+      if step.is_insert {
+        expect set.insert(key) == not is_stored
+        if not is_stored { model.insert(at, key) }
+      } else {
+        expect set.remove(key) == is_stored
+        if is_stored { model.remove(at) }
+      }
+    }
+
+    expect_sound(set, model)
+  }
+
+  expect_all_neighbors(set, model)
+}
