@@ -5,6 +5,8 @@
 
 pub module
 
+part walks
+
 import ./src/block { Block }
 import ./src/dense_list { DenseList }
 import ./src/prefix

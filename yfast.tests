@@ -46,6 +46,12 @@ fn expect_all_neighbors(set: PredecessorSet, keys: [u64]) {
   }
 }
 
+fn expect_range(set: PredecessorSet, keys: [u64], low: u64, high: u64) {
+  expected = keys.filter(key => low <= key <= high)
+  expect set.range(low, high).list() == expected
+  expect set.range_descending(low, high).list() == expected.reversed()
+}
+
 type Shape = scattered | from_zero | to_largest | across_middle | clusters | every_scale | addresses
 
 // Returns keys in no particular order. Some shapes repeat a few.
@@ -222,4 +228,48 @@ test "any mix of changes agrees with a sorted list" (shape: Shape, seed: u64, st
   }
 
   expect_all_neighbors(set, model)
+  expect_range(set, model, pool[pool.size / 4], pool[pool.size * 3 / 4])
+}
+
+test "a range includes both of its ends" {
+  set = PredecessorSet.of([0, 10, 20, largest])
+  expect set.range(10, 20).list() == [10, 20] and set.range_descending(10, 20).list() == [20, 10]
+  expect set.range().list() == [0, 10, 20, largest]
+  expect set.range_descending().list() == [largest, 20, 10, 0]
+  expect set.range(11, 19).count() == 0 and set.range(20, 10).count() == 0
+}
+
+test "a walk that has ended stays ended" {
+  set = PredecessorSet.of([1, 2, 3])
+  var up = set.range(low: 3), down = set.range_descending(2, 2)
+  expect up.next() == 3 and up.next() is none and up.next() is none
+  expect down.next() == 2 and down.next() is none and down.next() is none
+}
+
+test "a small set's ranges match a sorted list's" (keys: List<u64>, low: u64, high: u64) {
+  expect_range(PredecessorSet.of(keys), sorted_once(keys), low, high)
+}
+
+test "ranges match a sorted list's when they start or end at the edge of a block" {
+  keys = sorted_once(keys_of(each(Shape.all), 300, 4))
+  set = PredecessorSet.of(keys)
+  var edges = List<u64>()
+  for id in 0..set.leaves.size() {
+    leaf = set.leaves.at(u32(id))
+    (first, last) = (try leaf.block.keys().first(), try leaf.block.keys().last())
+    edges.extend([leaf.span.low, first, first +% 1, last -% 1, last, leaf.span.high])
+  }
+
+  for low in edges {
+    for high in edges { expect_range(set, keys, low, high) }
+  }
+}
+
+test "a copy of a set is independent of it" {
+  keys = sorted_once(keys_of(:scattered, 500, 5))
+  original = PredecessorSet.of(keys)
+  var emptied = copy original
+  for key in original.range() { emptied.remove(key) }
+  expect_sound(original, keys)
+  expect_sound(emptied, [])
 }
