@@ -6,7 +6,7 @@
 // shorter prefixes of that one are filed too, which is what makes a binary search possible.
 
 import ./dense_list { DenseList }
-import ./prefix { digit_values, max_length }
+import ./prefix { Length, digit_values, max_length }
 import ./prefix_table { PrefixTable }
 
 pub type BlockId = u32
@@ -18,7 +18,9 @@ pub data Span { low: u64, high: u64 } where low <= high
 // with that digit. If the longer prefix isn't filed, that's the block of all such keys.
 type Node { code: u64, blocks: [BlockId; digit_values] }
 
-pub type Trie { prefixes: PrefixTable, nodes: DenseList<Node> }
+// `counts` has the number of filed prefixes of each length. Scattered keys have no long ones, and a
+// search doesn't probe for those.
+pub type Trie { prefixes: PrefixTable, nodes: DenseList<Node>, counts: [Size; max_length + 1] }
 
 // The node of the empty prefix. It's never removed, so it never moves.
 const root: u32 = 0
@@ -28,19 +30,30 @@ pub fn Trie.new(block: BlockId, seed: u64) -> Trie {
   code = prefix.code(0, 0)
   var prefixes = PrefixTable.new(seed)
   prefixes.put(code, root)
-  Trie { prefixes, nodes: DenseList.of(Node { code, blocks: [block; digit_values] }) }
+  var counts: [Size; max_length + 1] = [0; max_length + 1]
+  counts[0] = 1
+  Trie { prefixes, nodes: DenseList.of(Node { code, blocks: [block; digit_values] }), counts }
 }
 
-pub fn Trie.find(self, key: u64) -> BlockId {
-  var length = 0, node = root
-  for step in [8, 4, 2, 1] {
-    if @prefixes.get(prefix.code(key, length + step)) is some(deeper) {
-      length += step
-      node = deeper
-    }
-  }
+// The longest prefix of a key that's been found so far.
+type Found { length: Length, node: u32 }
 
-  @nodes.at(node).blocks[prefix.next_digit(key, length)]
+// The steps are written out, because a loop over them isn't unrolled.
+pub inline fn Trie.find(self, key: u64) -> BlockId {
+  var found = Found { length: 0, node: root }
+  found = @probe(key, found, 8)
+  found = @probe(key, found, 4)
+  found = @probe(key, found, 2)
+  found = @probe(key, found, 1)
+  @nodes.at(found.node).blocks[prefix.next_digit(key, found.length)]
+}
+
+// Returns the prefix of `key` that's `step` digits longer if it's filed, or else `found`.
+inline fn Trie.probe(self, key: u64, found: Found, step: Int) -> Found {
+  length = found.length + step
+  if @counts[length] == 0 { return found }
+  node = @prefixes.get(prefix.code(key, length)) else return found
+  Found { length, node }
 }
 
 // Gives `upper`, which is the top part of a span, to another block. Its lowest key becomes a
@@ -49,10 +62,7 @@ pub fn Trie.split(edit self, upper: Span, block: BlockId) {
   old_block = @find(upper.low)
   for length in 1..=max_length {
     if prefix.lowest(upper.low, length) == upper.low { break }
-    code = prefix.code(upper.low, length)
-    if @prefixes.get(code) is none {
-      @prefixes.put(code, @nodes.push(Node { code, blocks: [old_block; digit_values] }))
-    }
+    @add_prefix(upper.low, length, old_block)
   }
 
   @assign(upper, block)
@@ -64,7 +74,7 @@ pub fn Trie.merge(edit self, whole: Span, representative: u64, block: BlockId) {
   for length in 1..=max_length {
     fits_in_span = whole.low <= prefix.lowest(representative, length)
       and prefix.highest(representative, length) <= whole.high
-    if fits_in_span { @remove_prefix(prefix.code(representative, length)) }
+    if fits_in_span { @remove_prefix(representative, length) }
   }
 
   @assign(whole, block)
@@ -86,8 +96,18 @@ pub fn Trie.assign(edit self, span: Span, block: BlockId) {
   }
 }
 
-// Removes a prefix and its node, if it's filed.
-fn Trie.remove_prefix(edit self, code: u64) {
-  node = @prefixes.remove(code) else return
+// Files a prefix of `key`, unless it's already filed. All the keys that start with it are in
+// `block`.
+fn Trie.add_prefix(edit self, key: u64, length: Length, block: BlockId) {
+  code = prefix.code(key, length)
+  if @prefixes.get(code) is not none { return }
+  @prefixes.put(code, @nodes.push(Node { code, blocks: [block; digit_values] }))
+  @counts[length] += 1
+}
+
+// Removes a prefix of `key` and its node, if it's filed.
+fn Trie.remove_prefix(edit self, key: u64, length: Length) {
+  node = @prefixes.remove(prefix.code(key, length)) else return
   if @nodes.swap_remove(node) { @prefixes.put(@nodes.at(node).code, node) }
+  @counts[length] -= 1
 }

@@ -20,6 +20,10 @@ fn needed_codes(representatives: [u64]) -> Set<u64> {
 pub fn expect_prefixes(trie: Trie, representatives: [u64]) {
   codes = needed_codes(representatives)
   expect trie.prefixes.size == codes.size and trie.nodes.size() == codes.size
+  for length, count in trie.counts {
+    expect count == codes.count(code => code.bit_width() == 4 * length + 1)
+  }
+
   for code in codes {
     expect trie.prefixes.get(code) is some(node) and trie.nodes.at(node).code == code
   }
