@@ -14,7 +14,7 @@ fn expect_sound(set: PredecessorSet, keys: [u64]) {
     expect (leaf.next is none) == (leaf.span.high == largest)
     expect set.trie.find(leaf.span.low) == id and set.trie.find(leaf.span.high) == id
     expect leaf.block.keys().all(key => leaf.span.low <= key <= leaf.span.high)
-    expect leaf.block.size <= 128 and (leaf.block.size >= 32 or set.leaves.size() == 1)
+    expect leaf.block.size <= 64 and (leaf.block.size >= 16 or set.leaves.size() == 1)
 
     stored.extend(leaf.block.keys())
     representatives.push(leaf.span.low)
@@ -102,11 +102,11 @@ test "a key is only inserted once" {
 }
 
 test "a full block splits for a new key at any position, and not for a repeated one" {
-  keys = List.filled_by(128, i => u64(2 * i + 1))
+  keys = List.filled_by(64, i => u64(2 * i + 1))
   var set = PredecessorSet.of(keys)
   expect not set.insert(1) and set.leaves.size() == 1
 
-  key = u64(2 * each(0..=128))
+  key = u64(2 * each(0..=64))
   expect set.insert(key) and set.leaves.size() == 2
   expect_sound(set, sorted_once(keys + [key]))
 }
@@ -156,30 +156,30 @@ test "a key is only removed once" {
   expect_all_neighbors(set, [])
 }
 
-// Returns a set of two blocks: the numbers from 0 to 63, and `upper_size` of them from 64 on.
+// Returns a set of two blocks: the numbers from 0 to 31, and `upper_size` of them from 32 on.
 fn two_blocks(upper_size: Int) -> PredecessorSet {
-  var set = PredecessorSet.of(List.filled_by(129, i => u64(i)))
-  for key in 129..64 + upper_size { set.insert(u64(key)) }
-  expect set.leaves.size() == 2 and set.leaves.at(1).span.low == 64
+  var set = PredecessorSet.of(List.filled_by(65, i => u64(i)))
+  for key in 65..32 + upper_size { set.insert(u64(key)) }
+  expect set.leaves.size() == 2 and set.leaves.at(1).span.low == 32
   set
 }
 
 test "a block that gets too small merges, or shares the keys of a large neighbor" {
-  upper_size = each(65..=128)
+  upper_size = each(33..=64)
   var set = two_blocks(upper_size)
-  for key in 0..32 { set.remove(u64(key)) }
-  expect set.leaves.at(0).block.size == 32
+  for key in 0..16 { set.remove(u64(key)) }
+  expect set.leaves.at(0).block.size == 16
 
-  set.remove(32)
-  expect set.leaves.size() == if upper_size == 65 { 1 } else { 2 }
-  expect_sound(set, List.filled_by(31 + upper_size, i => u64(33 + i)))
+  set.remove(16)
+  expect set.leaves.size() == if upper_size == 33 { 1 } else { 2 }
+  expect_sound(set, List.filled_by(15 + upper_size, i => u64(17 + i)))
 }
 
 test "a representative outlasts the key that equals it" {
-  var set = two_blocks(65)
-  set.remove(64)
-  expect set.leaves.at(1).span.low == 64
-  expect set.floor(64) == 63 and set.ceiling(64) == 65 and not set.has(64)
+  var set = two_blocks(33)
+  set.remove(32)
+  expect set.leaves.at(1).span.low == 32
+  expect set.floor(32) == 31 and set.ceiling(32) == 33 and not set.has(32)
 }
 
 test "the rules hold as a set is emptied, and nothing is left behind" {
@@ -188,7 +188,7 @@ test "the rules hold as a set is emptied, and nothing is left behind" {
   rng.shuffle(edit doomed)
   var set = PredecessorSet.of(doomed)
   for key in in_order(doomed, each(Order.all)) {
-    was_smallest_allowed = set.leaves.at(set.trie.find(key)).block.size == 32
+    was_smallest_allowed = set.leaves.at(set.trie.find(key)).block.size == 16
     expect set.remove(key)
     keys.remove(keys.partition_point(other => other < key))
     expect_neighbors(set, keys, key)

@@ -1,6 +1,9 @@
 // A small sorted run of keys, stored inline.
 
-pub const max_size = 128
+// Blocks of 128 keys were up to a third slower to search once a set outgrew the cache.
+pub const max_size = 64
+
+const keys_per_cache_line = 8
 
 // Fills the places past a block's last key, so that a search needn't look at the size. It's also a
 // valid key, which does no harm, because a search only counts the keys that are below its target.
@@ -15,7 +18,11 @@ pub fn Block.new() -> Block { Block {} }
 pub fn Block.keys(self) -> [u64] { @places[..@size] }
 
 // Returns how many keys are less than `key`, which is also where it is or would go.
-pub fn Block.rank(self, key: u64) -> Count { @places.partition_point(other => other < key) }
+pub inline fn Block.rank(self, key: u64) -> Count {
+  // The whole block is requested at once. Otherwise each step would wait for its own cache miss.
+  for line in 0..max_size / keys_per_cache_line { @places.prefetch(line * keys_per_cache_line) }
+  @places.partition_point(other => other < key)
+}
 
 pub fn Block.has_at(self, at: Count, key: u64) -> Bool { at < @size and @places[at] == key }
 
