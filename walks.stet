@@ -8,8 +8,8 @@ pub type Descending { set: read PredecessorSet, keys: [u64], next_id: BlockId?, 
 
 // Walks up through the keys from `low` to `high`, including both. There are none if `low > high`.
 pub fn PredecessorSet.range(self, low: u64 = 0, high: u64 = u64.max_value()) -> Ascending {
-  leaf = @leaves.at(@trie.find(low))
-  Ascending { set: self, keys: leaf.block.keys()[leaf.block.rank(low)..], next_id: leaf.next, high }
+  block = @blocks.at(@trie.find(low))
+  Ascending { set: self, keys: block.keys()[block.rank(low)..], next_id: block.next, high }
 }
 
 // Walks down through the same keys as `range(low, high)`.
@@ -18,18 +18,18 @@ pub fn PredecessorSet.range_descending(
   low: u64 = 0,
   high: u64 = u64.max_value(),
 ) -> Descending {
-  leaf = @leaves.at(@trie.find(high))
-  at = leaf.block.rank(high)
-  end = at + Int(leaf.block.has_at(at, high))
-  Descending { set: self, keys: leaf.block.keys()[..end], next_id: leaf.previous, low }
+  block = @blocks.at(@trie.find(high))
+  at = block.rank(high)
+  end = at + Int(block.has_at(at, high))
+  Descending { set: self, keys: block.keys()[..end], next_id: block.previous, low }
 }
 
 pub Ascending is Iterator {
   fn next(edit self) -> u64? {
     if @keys.is_empty() {
-      leaf = @set.leaves.at(try @next_id)
-      @keys = leaf.block.keys()
-      @next_id = leaf.next
+      block = @set.blocks.at(try @next_id)
+      @keys = block.keys()
+      @next_id = block.next
     }
 
     key = @keys[0]
@@ -42,9 +42,9 @@ pub Ascending is Iterator {
 pub Descending is Iterator {
   fn next(edit self) -> u64? {
     if @keys.is_empty() {
-      leaf = @set.leaves.at(try @next_id)
-      @keys = leaf.block.keys()
-      @next_id = leaf.previous
+      block = @set.blocks.at(try @next_id)
+      @keys = block.keys()
+      @next_id = block.previous
     }
 
     key = @keys[@keys.size - 1]

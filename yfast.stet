@@ -7,29 +7,25 @@ pub module
 
 part walks
 
-import ./src/block { Block }
+import ./src/block { Block, BlockId, Span, max_block_size }
 import ./src/dense_list { DenseList }
 import ./src/prefix
-import ./src/trie { BlockId, Span, Trie }
+import ./src/trie { Trie }
 
 // A block with fewer keys than this is merged with a neighbor, if it has one.
-const min_block_size = block.max_size / 4
+const min_block_size = max_block_size / 4
 
 // A merged block with more keys than this is split again, so that it has room to grow.
-const max_merged_size = block.max_size * 3 / 4
+const max_merged_size = max_block_size * 3 / 4
 
-// A block and its place among the others. Its keys are all in `span`, and the span's lowest key is
-// its representative. A block is empty only if the whole set is.
-type Leaf { span: Span, previous: BlockId?, next: BlockId?, block: Block }
-
-pub type PredecessorSet { pub readonly size: Size, leaves: DenseList<Leaf>, trie: Trie }
+// A block is empty only if the whole set is.
+pub type PredecessorSet { pub readonly size: Size, blocks: DenseList<Block>, trie: Trie }
 
 // Returns an empty set. The seed varies the hash function, and never changes an answer. Pass a
 // random one if someone might choose keys that collide, to slow you down.
 pub fn PredecessorSet.new(seed: u64 = 0) -> PredecessorSet {
-  everything = Span { low: 0, high: u64.max_value() }
-  leaf = Leaf { span: everything, previous: none, next: none, block: Block.new() }
-  PredecessorSet { size: 0, leaves: DenseList.of(leaf), trie: Trie.new(0, seed) }
+  block = Block.new(Span { low: 0, high: u64.max_value() })
+  PredecessorSet { size: 0, blocks: DenseList.of(block), trie: Trie.new(0, seed) }
 }
 
 // Returns a set of these keys, which may be in any order and may repeat.
@@ -42,8 +38,8 @@ pub fn PredecessorSet.of(keys: [u64], seed: u64 = 0) -> PredecessorSet {
 pub fn PredecessorSet.is_empty(self) -> Bool { @size == 0 }
 
 pub fn PredecessorSet.has(self, key: u64) -> Bool {
-  leaf = @leaves.at(@trie.find(key))
-  leaf.block.has_at(leaf.block.rank(key), key)
+  block = @blocks.at(@trie.find(key))
+  block.has_at(block.rank(key), key)
 }
 
 // Returns the smallest key.
@@ -54,23 +50,23 @@ pub fn PredecessorSet.last(self) -> u64? { @floor(u64.max_value()) }
 
 // Returns the largest key that's at most `query`.
 pub fn PredecessorSet.floor(self, query: u64) -> u64? {
-  leaf = @leaves.at(@trie.find(query))
-  at = leaf.block.rank(query)
-  if leaf.block.has_at(at, query) { query } else { @key_before(leaf, at) }
+  block = @blocks.at(@trie.find(query))
+  at = block.rank(query)
+  if block.has_at(at, query) { query } else { @key_before(block, at) }
 }
 
 // Returns the smallest key that's at least `query`.
 pub fn PredecessorSet.ceiling(self, query: u64) -> u64? {
-  leaf = @leaves.at(@trie.find(query))
-  at = leaf.block.rank(query)
-  if at < leaf.block.size { return leaf.block.keys()[at] }
-  @leaves.at(try leaf.next).block.keys()[0]
+  block = @blocks.at(@trie.find(query))
+  at = block.rank(query)
+  if at < block.size { return block.keys()[at] }
+  @blocks.at(try block.next).keys()[0]
 }
 
 // Returns the largest key that's less than `query`.
 pub fn PredecessorSet.predecessor(self, query: u64) -> u64? {
-  leaf = @leaves.at(@trie.find(query))
-  @key_before(leaf, leaf.block.rank(query))
+  block = @blocks.at(@trie.find(query))
+  @key_before(block, block.rank(query))
 }
 
 // Returns the smallest key that's greater than `query`.
@@ -79,14 +75,14 @@ pub fn PredecessorSet.successor(self, query: u64) -> u64? { @ceiling(try query.c
 // Adds a key. Returns false if it was already there.
 pub fn PredecessorSet.insert(edit self, key: u64) -> ignorable Bool {
   id = @trie.find(key)
-  edit leaf = @leaves.at(id)
-  at = leaf.block.rank(key)
-  if leaf.block.has_at(at, key) { return false }
+  edit block = @blocks.at(id)
+  at = block.rank(key)
+  if block.has_at(at, key) { return false }
 
-  if leaf.block.size < block.max_size {
-    leaf.block.insert(at, key)
+  if block.size < max_block_size {
+    block.insert(at, key)
   } else {
-    var keys = copy leaf.block.keys()
+    var keys = copy block.keys()
     keys.insert(at, key)
     @split(id, keys)
   }
@@ -98,20 +94,20 @@ pub fn PredecessorSet.insert(edit self, key: u64) -> ignorable Bool {
 // Removes a key. Returns false if it wasn't there.
 pub fn PredecessorSet.remove(edit self, key: u64) -> ignorable Bool {
   id = @trie.find(key)
-  edit leaf = @leaves.at(id)
-  at = leaf.block.rank(key)
-  if not leaf.block.has_at(at, key) { return false }
+  edit block = @blocks.at(id)
+  at = block.rank(key)
+  if not block.has_at(at, key) { return false }
 
-  leaf.block.remove(at)
-  if leaf.block.size < min_block_size { @refill(id) }
+  block.remove(at)
+  if block.size < min_block_size { @refill(id) }
   @size -= 1
   true
 }
 
 // Returns the key before a position in a block, which may be in the block before.
-inline fn PredecessorSet.key_before(self, leaf: Leaf, at: Int) -> u64? {
-  if at > 0 { return leaf.block.keys()[at - 1] }
-  keys = @leaves.at(try leaf.previous).block.keys()
+inline fn PredecessorSet.key_before(self, block: Block, at: Int) -> u64? {
+  if at > 0 { return block.keys()[at - 1] }
+  keys = @blocks.at(try block.previous).keys()
   keys[keys.size - 1]
 }
 
@@ -120,14 +116,16 @@ fn PredecessorSet.split(edit self, id: BlockId, keys: [u64]) {
   representative = choose_representative(keys)
   cut = keys.partition_point(key => key < representative)
 
-  edit lower = @leaves.at(id)
+  edit lower = @blocks.at(id)
   span = Span { low: representative, high: lower.span.high }
-  var upper = Leaf { span, previous: id, next: lower.next, block: Block.new() }
-  upper.block.set_keys(keys[cut..])
-  lower.block.set_keys(keys[..cut])
+  var upper = Block.new(span)
+  upper.previous = id
+  upper.next = lower.next
+  upper.set_keys(keys[cut..])
+  lower.set_keys(keys[..cut])
   lower.span.high = representative - 1
 
-  upper_id = @leaves.push(upper)
+  upper_id = @blocks.push(upper)
   @link_neighbors(upper_id)
   @trie.split(span, upper_id)
 }
@@ -141,13 +139,13 @@ fn choose_representative(keys: [u64]) -> u64 {
 
 // Brings a block that's too small back within its limits, with the keys of a neighbor.
 fn PredecessorSet.refill(edit self, id: BlockId) {
-  lower_id = @leaves.at(id).previous else id
-  upper_id = @leaves.at(lower_id).next else return
-  keys = @leaves.at(lower_id).block.keys() + @leaves.at(upper_id).block.keys()
+  lower_id = @blocks.at(id).previous else id
+  upper_id = @blocks.at(lower_id).next else return
+  keys = @blocks.at(lower_id).keys() + @blocks.at(upper_id).keys()
 
   merged_id = @join_spans(lower_id, upper_id)
   if keys.size <= max_merged_size {
-    @leaves.at(merged_id).block.set_keys(keys)
+    @blocks.at(merged_id).set_keys(keys)
   } else {
     @split(merged_id, keys)
   }
@@ -156,25 +154,25 @@ fn PredecessorSet.refill(edit self, id: BlockId) {
 // Gives the upper block's span to the lower one, and discards the upper block with its keys.
 // Returns the lower block's id, which may have changed.
 fn PredecessorSet.join_spans(edit self, lower_id: BlockId, upper_id: BlockId) -> BlockId {
-  (upper_span, next) = (@leaves.at(upper_id).span, @leaves.at(upper_id).next)
-  edit lower = @leaves.at(lower_id)
+  (upper_span, next) = (@blocks.at(upper_id).span, @blocks.at(upper_id).next)
+  edit lower = @blocks.at(lower_id)
   lower.span.high = upper_span.high
   lower.next = next
   @trie.merge(lower.span, upper_span.low, lower_id)
   @link_neighbors(lower_id)
 
-  if @leaves.swap_remove(upper_id) {
+  if @blocks.swap_remove(upper_id) {
     // Another block has taken over the discarded one's id.
     @link_neighbors(upper_id)
-    @trie.assign(@leaves.at(upper_id).span, upper_id)
+    @trie.assign(@blocks.at(upper_id).span, upper_id)
   }
 
-  if lower_id < @leaves.size() { lower_id } else { upper_id }
+  if lower_id < @blocks.size() { lower_id } else { upper_id }
 }
 
 // Makes a block's two neighbors refer to it.
 fn PredecessorSet.link_neighbors(edit self, id: BlockId) {
-  (previous, next) = (@leaves.at(id).previous, @leaves.at(id).next)
-  if previous is some(other) { @leaves.at(other).next = id }
-  if next is some(other) { @leaves.at(other).previous = id }
+  (previous, next) = (@blocks.at(id).previous, @blocks.at(id).next)
+  if previous is some(other) { @blocks.at(other).next = id }
+  if next is some(other) { @blocks.at(other).previous = id }
 }

@@ -7,22 +7,22 @@ fn expect_sound(set: PredecessorSet, keys: [u64]) {
   var stored = List<u64>(), representatives = List<u64>()
   var current: BlockId? = 0, previous: BlockId? = none
   while current is some(id) {
-    leaf = set.leaves.at(id)
-    expect leaf.previous == previous
-    expect leaf.span.low
-      == if previous is some(other) { set.leaves.at(other).span.high + 1 } else { 0 }
-    expect (leaf.next is none) == (leaf.span.high == largest)
-    expect set.trie.find(leaf.span.low) == id and set.trie.find(leaf.span.high) == id
-    expect leaf.block.keys().all(key => leaf.span.low <= key <= leaf.span.high)
-    expect leaf.block.size <= 64 and (leaf.block.size >= 16 or set.leaves.size() == 1)
+    block = set.blocks.at(id)
+    expect block.previous == previous
+    expect block.span.low
+      == if previous is some(other) { set.blocks.at(other).span.high + 1 } else { 0 }
+    expect (block.next is none) == (block.span.high == largest)
+    expect set.trie.find(block.span.low) == id and set.trie.find(block.span.high) == id
+    expect block.keys().all(key => block.span.low <= key <= block.span.high)
+    expect block.size <= 64 and (block.size >= 16 or set.blocks.size() == 1)
 
-    stored.extend(leaf.block.keys())
-    representatives.push(leaf.span.low)
-    (previous, current) = (id, leaf.next)
+    stored.extend(block.keys())
+    representatives.push(block.span.low)
+    (previous, current) = (id, block.next)
   }
 
   expect stored == keys and set.size == keys.size and set.is_empty() == keys.is_empty()
-  expect set.leaves.size() == representatives.size
+  expect set.blocks.size() == representatives.size
   trie.expect_prefixes(set.trie, representatives)
 }
 
@@ -40,7 +40,7 @@ fn expect_neighbors(set: PredecessorSet, keys: [u64], query: u64) {
 // Tries the ends of the number line, and both sides of every key and every representative.
 fn expect_all_neighbors(set: PredecessorSet, keys: [u64]) {
   expect set.first() == keys.first() and set.last() == keys.last()
-  representatives = List.filled_by(set.leaves.size(), id => set.leaves.at(u32(id)).span.low)
+  representatives = List.filled_by(set.blocks.size(), id => set.blocks.at(u32(id)).span.low)
   for point in sorted_once(keys + representatives + [largest]) {
     for query in [point -% 1, point, point +% 1] { expect_neighbors(set, keys, query) }
   }
@@ -104,10 +104,10 @@ test "a key is only inserted once" {
 test "a full block splits for a new key at any position, and not for a repeated one" {
   keys = List.filled_by(64, i => u64(2 * i + 1))
   var set = PredecessorSet.of(keys)
-  expect not set.insert(1) and set.leaves.size() == 1
+  expect not set.insert(1) and set.blocks.size() == 1
 
   key = u64(2 * each(0..=64))
-  expect set.insert(key) and set.leaves.size() == 2
+  expect set.insert(key) and set.blocks.size() == 2
   expect_sound(set, sorted_once(keys + [key]))
 }
 
@@ -160,7 +160,7 @@ test "a key is only removed once" {
 fn two_blocks(upper_size: Int) -> PredecessorSet {
   var set = PredecessorSet.of(List.filled_by(65, i => u64(i)))
   for key in 65..32 + upper_size { set.insert(u64(key)) }
-  expect set.leaves.size() == 2 and set.leaves.at(1).span.low == 32
+  expect set.blocks.size() == 2 and set.blocks.at(1).span.low == 32
   set
 }
 
@@ -168,17 +168,17 @@ test "a block that gets too small merges, or shares the keys of a large neighbor
   upper_size = each(33..=64)
   var set = two_blocks(upper_size)
   for key in 0..16 { set.remove(u64(key)) }
-  expect set.leaves.at(0).block.size == 16
+  expect set.blocks.at(0).size == 16
 
   set.remove(16)
-  expect set.leaves.size() == if upper_size == 33 { 1 } else { 2 }
+  expect set.blocks.size() == if upper_size == 33 { 1 } else { 2 }
   expect_sound(set, List.filled_by(15 + upper_size, i => u64(17 + i)))
 }
 
 test "a representative outlasts the key that equals it" {
   var set = two_blocks(33)
   set.remove(32)
-  expect set.leaves.at(1).span.low == 32
+  expect set.blocks.at(1).span.low == 32
   expect set.floor(32) == 31 and set.ceiling(32) == 33 and not set.has(32)
 }
 
@@ -188,7 +188,7 @@ test "the rules hold as a set is emptied, and nothing is left behind" {
   rng.shuffle(edit doomed)
   var set = PredecessorSet.of(doomed)
   for key in in_order(doomed, each(Order.all)) {
-    was_smallest_allowed = set.leaves.at(set.trie.find(key)).block.size == 16
+    was_smallest_allowed = set.blocks.at(set.trie.find(key)).size == 16
     expect set.remove(key)
     keys.remove(keys.partition_point(other => other < key))
     expect_neighbors(set, keys, key)
@@ -196,7 +196,7 @@ test "the rules hold as a set is emptied, and nothing is left behind" {
   }
 
   expect_sound(set, [])
-  expect set.leaves.size() == 1 and set.leaves.peak_size == 1
+  expect set.blocks.size() == 1 and set.blocks.peak_size == 1
 }
 
 // A step adds or removes a run of a pool's keys, since single keys would seldom split or merge a
@@ -254,10 +254,10 @@ test "ranges match a sorted list's when they start or end at the edge of a block
   keys = sorted_once(keys_of(each(Shape.all), 300, 4))
   set = PredecessorSet.of(keys)
   var edges = List<u64>()
-  for id in 0..set.leaves.size() {
-    leaf = set.leaves.at(u32(id))
-    (first, last) = (try leaf.block.keys().first(), try leaf.block.keys().last())
-    edges.extend([leaf.span.low, first, first +% 1, last -% 1, last, leaf.span.high])
+  for id in 0..set.blocks.size() {
+    block = set.blocks.at(u32(id))
+    (first, last) = (try block.keys().first(), try block.keys().last())
+    edges.extend([block.span.low, first, first +% 1, last -% 1, last, block.span.high])
   }
 
   for low in edges {

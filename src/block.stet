@@ -1,7 +1,7 @@
-// A small sorted run of keys, stored inline.
+// A small sorted run of keys, stored inline, and its links to the runs on either side.
 
 // Blocks of 128 keys were up to a third slower to search once a set outgrew the cache.
-pub const max_size = 64
+pub const max_block_size = 64
 
 const keys_per_cache_line = 8
 
@@ -9,18 +9,36 @@ const keys_per_cache_line = 8
 // valid key, which does no harm, because a search only counts the keys that are below its target.
 const padding: u64 = 0xffff_ffff_ffff_ffff
 
-pub type Count = Int where 0 <= it <= max_size
+pub type Count = Int where 0 <= it <= max_block_size
+pub type BlockId = u32
 
-pub type Block { pub readonly size: Count = 0, places: [u64; max_size] = [padding; max_size] }
+// The keys from `low` to `high`. It includes both, so that it can end at the largest key.
+pub data Span { low: u64, high: u64 } where low <= high
 
-pub fn Block.new() -> Block { Block {} }
+// A block's keys are all in `span`, and the span's lowest key is its representative. The other
+// fields share one cache line, so a block takes nine. Wrapping it in a record would add a tenth.
+pub type Block {
+  pub span: Span,
+  pub previous: BlockId?,
+  pub next: BlockId?,
+  pub readonly size: Count,
+  places: [u64; max_block_size],
+}
+
+// Returns a block with no keys and no neighbors.
+pub fn Block.new(span: Span) -> Block {
+  Block { span, previous: none, next: none, size: 0, places: [padding; max_block_size] }
+}
 
 pub fn Block.keys(self) -> [u64] { @places[..@size] }
 
 // Returns how many keys are less than `key`, which is also where it is or would go.
 pub inline fn Block.rank(self, key: u64) -> Count {
   // The whole block is requested at once. Otherwise each step would wait for its own cache miss.
-  for line in 0..max_size / keys_per_cache_line { @places.prefetch(line * keys_per_cache_line) }
+  for line in 0..max_block_size / keys_per_cache_line {
+    @places.prefetch(line * keys_per_cache_line)
+  }
+
   @places.partition_point(other => other < key)
 }
 
@@ -28,7 +46,7 @@ pub fn Block.has_at(self, at: Count, key: u64) -> Bool { at < @size and @places[
 
 // `at` has to be the key's rank, for the block to stay sorted.
 pub fn Block.insert(edit self, at: Count, key: u64) {
-  require at <= @size < max_size
+  require at <= @size < max_block_size
 
   @places.copy_items(at, at + 1, @size - at)
   @places[at] = key
@@ -45,7 +63,7 @@ pub fn Block.remove(edit self, at: Count) {
 
 // Replaces the block's keys with these, which have to be sorted.
 pub fn Block.set_keys(edit self, keys: [u64]) {
-  require keys.size <= max_size
+  require keys.size <= max_block_size
 
   @places[..keys.size].copy_from(keys)
   @places[keys.size..].fill(padding)

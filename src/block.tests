@@ -1,13 +1,13 @@
 const largest = u64.max_value()
 
 fn block_of(keys: [u64]) -> Block {
-  var block = Block.new()
+  var block = Block.new(Span { low: 0, high: largest })
   block.set_keys(keys)
   block
 }
 
 test "rank counts the smaller keys, at every size and position" {
-  for size in 0..=max_size {
+  for size in 0..=max_block_size {
     block = block_of(List.filled_by(size, i => u64(2 * i + 1)))
     for key in 0..=2 * size { expect block.rank(u64(key)) == key / 2 }
     expect block.rank(largest) == size
@@ -28,9 +28,9 @@ test "keys that were replaced don't affect a search" {
 }
 
 test "a block agrees with a sorted list as keys come and go" (toggled: List<u8>) {
-  var block = Block.new(), model = List<u64>()
+  var block = block_of([]), model = List<u64>()
   for byte in toggled {
-    key = u64(byte) % max_size
+    key = u64(byte) % max_block_size
     at = block.rank(key)
     expect at == model.count(other => other < key)
     expect block.has_at(at, key) == model.has(key)

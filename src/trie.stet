@@ -5,14 +5,10 @@
 // start with it fall in more than one span. So it's a prefix of some representative, and all the
 // shorter prefixes of that one are filed too, which is what makes a binary search possible.
 
+import ./block { BlockId, Span }
 import ./dense_list { DenseList }
 import ./prefix { Length, digit_values, max_length }
 import ./prefix_table { PrefixTable }
-
-pub type BlockId = u32
-
-// The keys from `low` to `high`. It includes both, so that it can end at the largest key.
-pub data Span { low: u64, high: u64 } where low <= high
 
 // For each digit that can follow a prefix, `blocks` has the block of the lowest key that continues
 // with that digit. If the longer prefix isn't filed, that's the block of all such keys.
