@@ -19,13 +19,18 @@ const min_block_size = max_block_size / 4
 const max_merged_size = max_block_size * 3 / 4
 
 // A block is empty only if the whole set is.
-pub type PredecessorSet { pub readonly size: Size, blocks: DenseList<Block>, trie: Trie }
+pub type PredecessorSet {
+  pub readonly size: Size,
+  blocks: DenseList<Block>,
+  last_id: BlockId,
+  trie: Trie,
+}
 
 // Returns an empty set. The seed varies the hash function, and never changes an answer. Pass a
 // random one if someone might choose keys that collide, to slow you down.
 pub fn PredecessorSet.new(seed: u64 = 0) -> PredecessorSet {
   block = Block.new(Span { low: 0, high: u64.max_value() })
-  PredecessorSet { size: 0, blocks: DenseList.of(block), trie: Trie.new(0, seed) }
+  PredecessorSet { size: 0, blocks: DenseList.of(block), last_id: 0, trie: Trie.new(0, seed) }
 }
 
 // Returns a set of these keys, which may be in any order and may repeat.
@@ -74,7 +79,8 @@ pub fn PredecessorSet.successor(self, query: u64) -> u64? { @ceiling(try query.c
 
 // Adds a key. Returns false if it was already there.
 pub fn PredecessorSet.insert(edit self, key: u64) -> ignorable Bool {
-  id = @trie.find(key)
+  // Keys such as timestamps mostly arrive in order, and those don't need the trie.
+  id = if key >= @blocks.at(@last_id).span.low { @last_id } else { @trie.find(key) }
   edit block = @blocks.at(id)
   at = block.rank(key)
   if block.has_at(at, key) { return false }
@@ -170,9 +176,9 @@ fn PredecessorSet.join_spans(edit self, lower_id: BlockId, upper_id: BlockId) ->
   if lower_id < @blocks.size() { lower_id } else { upper_id }
 }
 
-// Makes a block's two neighbors refer to it.
+// Makes a block's two neighbors refer to it, and notes if it's the last block.
 fn PredecessorSet.link_neighbors(edit self, id: BlockId) {
   (previous, next) = (@blocks.at(id).previous, @blocks.at(id).next)
   if previous is some(other) { @blocks.at(other).next = id }
-  if next is some(other) { @blocks.at(other).previous = id }
+  if next is some(other) { @blocks.at(other).previous = id } else { @last_id = id }
 }

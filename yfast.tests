@@ -22,7 +22,7 @@ fn expect_sound(set: PredecessorSet, keys: [u64]) {
   }
 
   expect stored == keys and set.size == keys.size and set.is_empty() == keys.is_empty()
-  expect set.blocks.size() == representatives.size
+  expect set.blocks.size() == representatives.size and previous == set.last_id
   trie.expect_prefixes(set.trie, representatives)
 }
 
