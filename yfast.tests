@@ -273,3 +273,34 @@ test "a copy of a set is independent of it" {
   expect_sound(original, keys)
   expect_sound(emptied, [])
 }
+
+fn expect_memory_in_proportion(set: PredecessorSet) {
+  block_bytes = 576
+  reserved = 2 * set.blocks.peak_size * block_bytes + trie.reserved_bytes(set.trie)
+  expect reserved <= 2048 + 256 * set.size
+}
+
+test "memory follows the number of keys up and down, however they're scattered" {
+  keys = keys_of(each(Shape.all), 4000, 6)
+  var set = PredecessorSet.new()
+  for key in keys {
+    set.insert(key)
+    expect_memory_in_proportion(set)
+  }
+
+  for key in keys {
+    set.remove(key)
+    expect_memory_in_proportion(set)
+  }
+}
+
+test "a window that slides over timestamps doesn't grow" {
+  var set = PredecessorSet.new()
+  for tick in 0..10_000 {
+    set.insert(u64(tick) * 1_000_003)
+    if set.size > 200 { set.remove(try set.first()) }
+    expect_memory_in_proportion(set)
+  }
+
+  expect_sound(set, List.filled_by(200, i => u64(9800 + i) * 1_000_003))
+}

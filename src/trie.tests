@@ -29,6 +29,13 @@ pub fn expect_prefixes(trie: Trie, representatives: [u64]) {
   }
 }
 
+// Returns the most bytes that the trie's lists can have reserved. A list may have twice the room
+// that it needed at its peak.
+pub fn reserved_bytes(trie: Trie) -> Int {
+  (node_bytes, slot_bytes) = (72, 12)
+  2 * trie.nodes.peak_size * node_bytes + trie.prefixes.slot_count() * slot_bytes
+}
+
 // A plain version of the trie, which searches a sorted list of representatives.
 type Model { starts: List<(u64, BlockId)> = [(0, 0)] }
 

@@ -1,0 +1,44 @@
+// Checks a built program against a sorted list, at a size where block ids pass 16 bits and the
+// table and lists are resized many times.
+
+import random
+import yfast { PredecessorSet }
+
+const key_count = 3_000_000
+
+data Mismatch { what: Text }
+
+fn check(set: PredecessorSet, keys: [u64], queries: [u64]) {
+  if set.size != keys.size or set.range().list() != keys { fail Mismatch { what: "keys" } }
+  if set.range_descending().list() != keys.reversed() { fail Mismatch { what: "descending keys" } }
+  for query in queries {
+    below = keys.partition_point(key => key < query)
+    up_to = keys.partition_point(key => key <= query)
+    is_right = set.predecessor(query) == keys[..below].last()
+      and set.floor(query) == keys[..up_to].last()
+      and set.ceiling(query) == keys[below..].first()
+      and set.successor(query) == keys[up_to..].first()
+    if not is_right { fail Mismatch { what: "neighbors of {query}" } }
+  }
+}
+
+fn main() {
+  // The keys come in runs that start anywhere, and are spaced at any scale.
+  var rng = random.new(1), keys: List<u64> = [0, u64.max_value()]
+  while keys.size < key_count {
+    (start, spacing) = (rng.next(), u64(1) << rng.below(56))
+    for i in 0..rng.below(200) { keys.push(start +% u64(i) * spacing) }
+  }
+
+  keys.sort()
+  keys.dedup()
+  rng.shuffle(edit keys)
+  queries = keys[..30_000].flat_map(key => [key -% 1, key, key +% 1, rng.next()])
+
+  var set = PredecessorSet.of(keys)
+  check(set, keys.sorted(), queries)
+  while not keys.is_empty() {
+    for key in keys.split_off(keys.size / 20) { set.remove(key) }
+    check(set, keys.sorted(), queries)
+  }
+}
