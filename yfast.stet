@@ -7,7 +7,7 @@ pub module
 
 part walks
 
-import ./src/block { Block, BlockId, Span, max_block_size }
+import ./src/block { Block, BlockId, Span, is_rising, max_block_size }
 import ./src/dense_list { DenseList }
 import ./src/prefix
 import ./src/trie { Trie }
@@ -139,6 +139,13 @@ fn PredecessorSet.split(edit self, id: BlockId, keys: [u64]) {
 // Returns a number that leaves at least 3/8 of these sorted keys on each side. It's as round as can
 // be, since the trie doesn't file a representative's trailing zeros.
 fn choose_representative(keys: [u64]) -> u64 {
+  require keys.size > max_merged_size
+
+  // Neither side is left under the size limit.
+  claim if is_rising(keys) {
+    keys[min_block_size - 1] < result <= keys[keys.size - min_block_size]
+  }
+
   margin = keys.size * 3 / 8
   prefix.roundest_between(keys[margin - 1], keys[keys.size - margin])
 }

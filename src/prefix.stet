@@ -34,6 +34,7 @@ pub fn lowest_with_digit(key: u64, length: Length, digit: Digit) -> u64 {
 // Returns the number that ends in the most zero bits, of those above `low` and up to `high`.
 pub fn roundest_between(low: u64, high: u64) -> u64 {
   require low < high
+  claim low < result <= high
 
   zeros = (low ^ high).bit_width() - 1
   (high >> zeros) << zeros
@@ -42,3 +43,10 @@ pub fn roundest_between(low: u64, high: u64) -> u64 {
 fn suffix_mask(length: Length) -> u64 { u64.max_value() >> (length * digit_bits) }
 
 fn bits_after_digit(length: Length) -> Int { (max_length - length) * digit_bits }
+
+// Two prefixes have the same code just when they have the same length and the same digits.
+pub proof fn codes_are_distinct(a: u64, a_length: Length, b: u64, b_length: Length) {
+  claim code(a, a_length) != 0 by bits
+  claim (code(a, a_length) == code(b, b_length))
+    == (a_length == b_length and lowest(a, a_length) <= b <= highest(a, a_length)) by bits
+}
