@@ -1,7 +1,7 @@
 // A sorted set of 64-bit integers that finds the nearest key on either side of a query.
 //
-// It's a y-fast trie. The keys are kept in small sorted blocks, and four probes of a hash table
-// find the block for any query, however many keys there are.
+// It's a y-fast trie. The keys are kept in small sorted blocks, and at most four probes of a hash
+// table find the block for any query, however many keys there are.
 
 pub module
 
