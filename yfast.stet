@@ -1,7 +1,7 @@
 // A sorted set of 64-bit integers that finds the nearest key on either side of a query.
 //
-// It's a y-fast trie. The keys are kept in small sorted blocks, and at most four probes of a hash
-// table find the block for any query, however many keys there are.
+// It's a y-fast trie. The keys are kept in small sorted blocks, and a few probes of a hash table
+// find the block for any query, however many keys there are. Usually the first probe does.
 
 pub module
 
@@ -133,7 +133,9 @@ fn PredecessorSet.split(edit self, id: BlockId, keys: [u64]) {
 
   upper_id = @blocks.push(upper)
   @link_neighbors(upper_id)
-  @trie.split(span, upper_id)
+  @trie.add_representative(span.low)
+  @trie.assign(span, upper_id)
+  @trie.adapt()
 }
 
 // Returns a number that leaves at least 3/8 of these sorted keys on each side. It's as round as can
@@ -159,6 +161,7 @@ fn PredecessorSet.refill(edit self, id: BlockId) {
   merged_id = @join_spans(lower_id, upper_id)
   if keys.size <= max_merged_size {
     @blocks.at(merged_id).set_keys(keys)
+    @trie.adapt()
   } else {
     @split(merged_id, keys)
   }
@@ -171,7 +174,8 @@ fn PredecessorSet.join_spans(edit self, lower_id: BlockId, upper_id: BlockId) ->
   edit lower = @blocks.at(lower_id)
   lower.span.high = upper_span.high
   lower.next = next
-  @trie.merge(lower.span, upper_span.low, lower_id)
+  @trie.assign(upper_span, lower_id)
+  @trie.remove_representative(upper_span.low, lower.span)
   @link_neighbors(lower_id)
 
   if @blocks.swap_remove(upper_id) {

@@ -20,10 +20,13 @@ pub fn DenseList.push(edit self, take item: T) -> u32 {
 // caller has to update whatever referred to it.
 pub fn DenseList.swap_remove(edit self, index: u32) -> Bool {
   _ = @items.swap_remove(index)
-  if @items.size * 2 <= @peak_size {
+  if is_mostly_spare(@items.size, @peak_size) {
     @items.shrink_to_fit()
     @peak_size = @items.size
   }
 
   index < @items.size
 }
+
+// Whether a list has shrunk enough to give back its spare room, which means copying the rest.
+pub fn is_mostly_spare(size: Size, peak_size: Size) -> Bool { size * 2 <= peak_size }

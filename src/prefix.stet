@@ -1,35 +1,33 @@
-// The leading bits of a key. Prefixes grow by a digit of four bits at a time, so a search over
-// their 16 lengths takes exactly four steps.
+// The leading bits of a key, and the digit that follows them.
 
-pub const digit_bits = 4
-pub const digit_values = 16
-pub const max_length = 15
+pub type Bits = Int where 0 <= it < 64
 
-// A prefix's length, in digits.
-pub type Length = Int where 0 <= it <= max_length
-pub type Digit = Int where 0 <= it < digit_values
+// One length of prefix. A key is its prefix, then a digit of `digit_bits`, and then `low_bits`
+// more.
+pub data Level { digit_bits: Bits, low_bits: Bits } where 0 < digit_bits <= 64 - low_bits
 
-// Returns a number that stands for the first `length` digits of `key`. It's those digits with a 1
-// bit before them, so it's never 0, and prefixes of different lengths never share a number.
-pub fn code(key: u64, length: Length) -> u64 {
-  ((key >> digit_bits) | (u64(1) << (max_length * digit_bits))) >> bits_after_digit(length)
+// Returns the length of this level's prefixes, in bits.
+pub fn Level.length(self) -> Bits { 64 - @digit_bits - @low_bits }
+
+// Returns a number that stands for the prefix of `key`. It's those bits with a 1 bit before them,
+// so it's never 0, and prefixes of different lengths never share a number.
+pub fn Level.code(self, key: u64) -> u64 {
+  ((key >> @low_bits) >> @digit_bits) | (u64(1) << @length())
 }
 
-// Returns the digit of `key` that follows its first `length` digits.
-pub fn next_digit(key: u64, length: Length) -> Digit {
-  Int((key >> bits_after_digit(length)) & (digit_values - 1))
-}
+pub fn Level.digit_values(self) -> Int { 1 << @digit_bits }
 
-// Returns the lowest key that starts with the same `length` digits as `key`.
-pub fn lowest(key: u64, length: Length) -> u64 { key & ~suffix_mask(length) }
+// Returns the digit of `key` that follows its prefix.
+pub fn Level.digit(self, key: u64) -> Int { Int((key >> @low_bits) & low_mask(@digit_bits)) }
 
-// Returns the highest key that starts with the same `length` digits as `key`.
-pub fn highest(key: u64, length: Length) -> u64 { key | suffix_mask(length) }
+// Returns the lowest key that has the same prefix as `key`.
+pub fn Level.lowest(self, key: u64) -> u64 { key & ~(u64.max_value() >> @length()) }
 
-// Returns the lowest key that starts with `length` digits of `key`, and then `digit`.
-pub fn lowest_with_digit(key: u64, length: Length, digit: Digit) -> u64 {
-  lowest(key, length) | (u64(digit) << bits_after_digit(length))
-}
+// Returns the highest key that has the same prefix as `key`.
+pub fn Level.highest(self, key: u64) -> u64 { key | (u64.max_value() >> @length()) }
+
+// Returns a number whose lowest `count` bits are set.
+pub fn low_mask(count: Bits) -> u64 { (u64(1) << count) - 1 }
 
 // Returns the number that ends in the most zero bits, of those above `low` and up to `high`.
 pub fn roundest_between(low: u64, high: u64) -> u64 {
@@ -40,13 +38,10 @@ pub fn roundest_between(low: u64, high: u64) -> u64 {
   (high >> zeros) << zeros
 }
 
-fn suffix_mask(length: Length) -> u64 { u64.max_value() >> (length * digit_bits) }
-
-fn bits_after_digit(length: Length) -> Int { (max_length - length) * digit_bits }
-
-// Two prefixes have the same code just when they have the same length and the same digits.
-pub proof fn codes_are_distinct(a: u64, a_length: Length, b: u64, b_length: Length) {
-  claim code(a, a_length) != 0 by bits
-  claim (code(a, a_length) == code(b, b_length))
-    == (a_length == b_length and lowest(a, a_length) <= b <= highest(a, a_length)) by bits
+// Two prefixes have the same code just when they have the same length and the same bits.
+pub proof fn codes_are_distinct(a: u64, a_level: Level, b: u64, b_level: Level) {
+  claim a_level.code(a) != 0 by bits
+  claim (a_level.code(a) == b_level.code(b))
+    == (a_level.length() == b_level.length()
+      and a_level.lowest(a) <= b <= a_level.highest(a)) by bits
 }

@@ -1,21 +1,24 @@
 const sample: u64 = 0xfedc_ba98_7654_3210
 
-test code {
-  sample, 0  => 1
-  sample, 3  => 0x1fed
-  sample, 15 => 0x1fed_cba9_8765_4321
-  0, 2       => 0x100
+// Returns the level whose prefixes have `length` hexadecimal digits.
+fn hex_level(length: Int) -> Level { Level { digit_bits: 4, low_bits: 60 - 4 * length } }
+
+test "a code is the prefix with a 1 before it" {
+  expect hex_level(0).code(sample) == 1 and hex_level(3).code(sample) == 0x1fed
+  expect hex_level(15).code(sample) == 0x1fed_cba9_8765_4321 and hex_level(2).code(0) == 0x100
+  expect Level { digit_bits: 12, low_bits: 47 }.code(sample) == 0b11_1111
 }
 
 test "the digits of a key are read from the top" {
-  for length in 0..=max_length { expect next_digit(sample, length) == 15 - length }
+  for length in 0..16 { expect hex_level(length).digit(sample) == 15 - length }
+  expect Level { digit_bits: 12, low_bits: 44 }.digit(sample) == 0xdcb
 }
 
 test "a prefix spans the keys that start with it" {
-  expect lowest(sample, 0) == 0 and highest(sample, 0) == u64.max_value()
-  expect lowest(sample, 2) == 0xfe00_0000_0000_0000 and highest(sample, 2) == 0xfeff_ffff_ffff_ffff
-  expect lowest(sample, 15) == sample and highest(sample, 15) == sample + 15
-  expect lowest_with_digit(sample, 2, 7) == 0xfe70_0000_0000_0000
+  expect hex_level(0).lowest(sample) == 0 and hex_level(0).highest(sample) == u64.max_value()
+  expect hex_level(2).lowest(sample) == 0xfe00_0000_0000_0000
+  expect hex_level(2).highest(sample) == 0xfeff_ffff_ffff_ffff
+  expect hex_level(15).lowest(sample) == sample and hex_level(15).highest(sample) == sample + 15
 }
 
 test roundest_between {

@@ -2,7 +2,7 @@
 
 import splitmix
 
-const min_slots = 8
+const fewest_slots = 8
 
 // No prefix has this code.
 const vacant: u64 = 0
@@ -11,10 +11,25 @@ type Slot { code: u64 = vacant, node: u32 = 0 }
 
 // The number of slots is a power of two. At most a quarter of them are used, because about half of
 // a search's probes are for prefixes that aren't here, and those run until they meet a vacant slot.
-pub type PrefixTable { slots: List<Slot>, pub readonly size: Size, salt: u64 }
+//
+// Codes that are `favored_width` bits wide are the ones that nearly every search asks for. One of
+// those takes its home slot from any other code, and `min_slots` keeps them apart from each other.
+pub type PrefixTable {
+  slots: List<Slot>,
+  pub readonly size: Size,
+  salt: u64,
+  favored_width: Int,
+  min_slots: Size,
+}
 
-pub fn PrefixTable.new(seed: u64) -> PrefixTable {
-  PrefixTable { slots: List.filled(min_slots, Slot {}), size: 0, salt: splitmix.mix(seed) }
+pub fn PrefixTable.new(seed: u64, favored_width: Int) -> PrefixTable {
+  PrefixTable {
+    slots: List.filled(fewest_slots, Slot {}),
+    size: 0,
+    salt: splitmix.mix(seed),
+    favored_width,
+    min_slots: fewest_slots,
+  }
 }
 
 pub fn PrefixTable.slot_count(self) -> Size { @slots.size }
@@ -24,13 +39,27 @@ pub inline fn PrefixTable.get(self, code: u64) -> u32? {
   if slot.code == vacant { none } else { slot.node }
 }
 
+// Looks only in the code's home slot, so it may miss a prefix that's here.
+pub inline fn PrefixTable.get_if_home(self, code: u64) -> u32? {
+  slot = @slots[@home(code)]
+  if slot.code == code { slot.node } else { none }
+}
+
+// Keeps at least this many slots from now on.
+pub fn PrefixTable.set_min_slots(edit self, count: Size) {
+  @min_slots = max(count, fewest_slots)
+  var slot_count = fewest_slots
+  while slot_count < max(@min_slots, @size * 4) { slot_count *= 2 }
+  if not slot_count <= @slots.size <= 2 * slot_count { @resize(slot_count) }
+}
+
 // Files a prefix, or changes its node if it's already here.
 pub fn PrefixTable.put(edit self, code: u64, node: u32) {
   require code != vacant
 
   at = @position(code)
   if @slots[at].code == vacant { @size += 1 }
-  @slots[at] = Slot { code, node }
+  @place(at, Slot { code, node })
   if @size * 4 > @slots.size { @resize(@slots.size * 2) }
 }
 
@@ -42,7 +71,7 @@ pub fn PrefixTable.remove(edit self, code: u64) -> u32? {
 
   @close_gap(at)
   @size -= 1
-  if @size * 16 < @slots.size and @slots.size > min_slots { @resize(@slots.size / 2) }
+  if @size * 16 < @slots.size and @slots.size / 2 >= @min_slots { @resize(@slots.size / 2) }
   removed.node
 }
 
@@ -52,6 +81,15 @@ inline fn PrefixTable.position(self, code: u64) -> Int {
   while @slots[at].code != code and @slots[at].code != vacant { at = @wrap(at + 1) }
   at
 }
+
+// Fills the slot at a code's position, and then moves it home if it's favored.
+fn PrefixTable.place(edit self, at: Int, slot: Slot) {
+  @slots[at] = slot
+  home = @home(slot.code)
+  if @is_favored(slot.code) and not @is_favored(@slots[home].code) { @slots.swap(at, home) }
+}
+
+fn PrefixTable.is_favored(self, code: u64) -> Bool { code.bit_width() == @favored_width }
 
 // Returns the slot where the search for a code begins.
 inline fn PrefixTable.home(self, code: u64) -> Int {
@@ -80,6 +118,6 @@ fn PrefixTable.close_gap(edit self, start: Int) {
 
 fn PrefixTable.resize(edit self, slot_count: Size) {
   for slot in replace(edit @slots, List.filled(slot_count, Slot {})) {
-    if slot.code != vacant { @slots[@position(slot.code)] = slot }
+    if slot.code != vacant { @place(@position(slot.code), slot) }
   }
 }

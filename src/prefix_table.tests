@@ -5,7 +5,7 @@ type Code = u64 where 1 <= it <= 40
 type Step = put(Code, u32) | remove(Code)
 
 test "the table agrees with a Map" (seed: u64, steps: List<Step>) {
-  var prefixes = PrefixTable.new(seed), model = Map<u64, u32>()
+  var prefixes = PrefixTable.new(seed, 5), model = Map<u64, u32>()
   for step in steps {
     match step {
       :put(code, node) => {
@@ -21,7 +21,7 @@ test "the table agrees with a Map" (seed: u64, steps: List<Step>) {
 }
 
 test "removal keeps colliding codes findable, across the end of the table" {
-  var prefixes = PrefixTable.new(0)
+  var prefixes = PrefixTable.new(0, 0)
   prefixes.resize(32)
 
   // Three codes start at the last slot, and two at the first.
@@ -39,7 +39,7 @@ test "removal keeps colliding codes findable, across the end of the table" {
 }
 
 test "the table grows and shrinks with its contents" {
-  var prefixes = PrefixTable.new(0), rng = random.new(1)
+  var prefixes = PrefixTable.new(0, 0), rng = random.new(1)
   codes = List.filled_by(3000, _ => rng.next() | 1)
   for node, code in codes { prefixes.put(code, u32(node)) }
   for node, code in codes {
@@ -47,15 +47,31 @@ test "the table grows and shrinks with its contents" {
     expect prefixes.remove(code) == u32(node)
   }
 
-  expect prefixes.slots.size == min_slots and prefixes.slots.all(slot => slot.code == vacant)
+  expect prefixes.slots.size == fewest_slots and prefixes.slots.all(slot => slot.code == vacant)
 }
 
 // Timestamps and addresses come at regular intervals, which a weak hash would pile up.
 test "evenly spaced codes stay close to their home slots" {
   shift = each(0..=48)
-  var prefixes = PrefixTable.new(0)
+  var prefixes = PrefixTable.new(0, 0)
   codes = List.filled_by(1000, i => u64(i + 1) << shift)
   for code in codes { prefixes.put(code, 0) }
   extra_probes = codes.sum(code => prefixes.wrap(prefixes.position(code) - prefixes.home(code)))
   expect extra_probes < codes.size
+}
+
+test "a favored code takes its home slot from another, even after the table is resized" {
+  var prefixes = PrefixTable.new(0, 12)
+  prefixes.set_min_slots(32)
+  rivals = List.filled_by(4000, i => u64(i + 1)).filter(code => prefixes.home(code) == 3)
+  (ordinary, favored) = (rivals[0], rivals[rivals.size - 1])
+  prefixes.put(ordinary, 1)
+  prefixes.put(favored, 2)
+  expect prefixes.get_if_home(ordinary) is none and prefixes.get(ordinary) == 1
+
+  for count in [32, 8, 500] {
+    prefixes.set_min_slots(count)
+    expect count <= prefixes.slot_count() <= 2 * count
+    expect prefixes.get_if_home(favored) == 2 and prefixes.get(ordinary) == 1
+  }
 }

@@ -4,106 +4,205 @@
 // is the lowest key of its span. A prefix is filed if and only if it's empty, or the keys that
 // start with it fall in more than one span. So it's a prefix of some representative, and all the
 // shorter prefixes of that one are filed too, which is what makes a binary search possible.
+//
+// A filed prefix has a node, with a cell for each digit that can follow it. The cell has the block
+// of the keys that continue with that digit, or is `divided` if they're in more than one.
 
 import ./block { BlockId, Span }
-import ./dense_list { DenseList }
-import ./prefix { Length, digit_values, max_length }
+import ./layout { Layout, max_levels, miss_cost, short_digit_bits }
+import ./nodes { Nodes }
+import ./prefix { Level, low_mask }
 import ./prefix_table { PrefixTable }
 
-// For each digit that can follow a prefix, `blocks` has the block of the lowest key that continues
-// with that digit. If the longer prefix isn't filed, that's the block of all such keys.
-type Node { code: u64, blocks: [BlockId; digit_values] }
+// No block has this id.
+pub const divided: BlockId = 0xffff_ffff
 
-// `counts` has the number of filed prefixes of each length. Scattered keys have no long ones, and a
-// search doesn't probe for those.
-pub type Trie { prefixes: PrefixTable, nodes: DenseList<Node>, counts: [Size; max_length + 1] }
+// The main level is `main`, whose nodes are `main_nodes`. `counts` has the number of filed prefixes
+// at each level, and the first `depth` levels have some. The layout is reviewed after
+// `changes_to_review` more representatives come or go, or sooner if `strain()` passes `max_strain`.
+pub type Trie {
+  prefixes: PrefixTable,
+  main: Level,
+  main_nodes: Nodes,
+  other_nodes: Nodes,
+  layout: Layout,
+  counts: [Size; max_levels + 1] = [0; max_levels + 1],
+  depth: Int = 0,
+  changes_to_review: Int = min_changes_to_review,
+  max_strain: Int = min_strain_to_review,
+  seed: u64,
+}
 
-// The node of the empty prefix. It's never removed, so it never moves.
-const root: u32 = 0
+// These keep a small set from spending its time on reviews.
+const min_changes_to_review = 4
+const min_strain_to_review = 4 * miss_cost
 
 // Returns a trie in which every key belongs to `block`.
-pub fn Trie.new(block: BlockId, seed: u64) -> Trie {
-  code = prefix.code(0, 0)
-  var prefixes = PrefixTable.new(seed)
-  prefixes.put(code, root)
-  var counts: [Size; max_length + 1] = [0; max_length + 1]
-  counts[0] = 1
-  Trie { prefixes, nodes: DenseList.of(Node { code, blocks: [block; digit_values] }), counts }
+pub fn Trie.new(block: BlockId, seed: u64) -> Trie { Trie.around(layout.top_level, block, seed) }
+
+fn Trie.around(main: Level, block: BlockId, seed: u64) -> Trie {
+  var trie = Trie {
+    prefixes: PrefixTable.new(seed, main.code(0).bit_width()),
+    main,
+    main_nodes: Nodes.new(main.digit_bits),
+    other_nodes: Nodes.new(short_digit_bits),
+    layout: Layout.around(main),
+    seed,
+  }
+
+  _ = trie.add_prefix(0, 0, block)
+  trie
 }
 
-// The longest prefix of a key that's been found so far.
-type Found { length: Length, node: u32 }
+// Makes just the first probe of the search. Returns the key's block, or `divided` if it'll take
+// more probes to find.
+pub inline fn Trie.probe(self, key: u64) -> BlockId {
+  node = @prefixes.get_if_home(@main.code(key)) else return divided
+  @main_nodes.cell(node, @main.digit(key))
+}
 
-// The steps are written out, because a loop over them isn't unrolled.
 pub inline fn Trie.find(self, key: u64) -> BlockId {
-  var found = Found { length: 0, node: root }
-  found = @probe(key, found, 8)
-  found = @probe(key, found, 4)
-  found = @probe(key, found, 2)
-  found = @probe(key, found, 1)
-  @nodes.at(found.node).blocks[prefix.next_digit(key, found.length)]
+  block = @probe(key)
+  if block != divided { block } else { @longest_prefix(key).block }
 }
 
-// Returns the prefix of `key` that's `step` digits longer if it's filed, or else `found`.
-inline fn Trie.probe(self, key: u64, found: Found, step: Int) -> Found {
-  length = found.length + step
-  if @counts[length] == 0 { return found }
-  node = @prefixes.get(prefix.code(key, length)) else return found
-  Found { length, node }
+// A filed prefix of a key, and what its cell for that key has. `at` is the number of its level.
+type Found { at: Int, node: u32, block: BlockId }
+
+// The search's first split is at the main level, and the rest are halfway.
+fn Trie.longest_prefix(self, key: u64) -> Found {
+  var shortest = 0, longest = @depth - 1, at = min(@layout.main, longest)
+  loop {
+    level = @layout.levels[at]
+    if @prefixes.get(level.code(key)) is some(node) {
+      block = @nodes(at).cell(node, level.digit(key))
+      if block != divided { return Found { at, node, block } }
+      shortest = at + 1
+    } else {
+      longest = at - 1
+    }
+
+    if shortest > longest { panic("a divided cell's prefix is filed") }
+    at = (shortest + longest) / 2
+  }
 }
 
-// Gives `upper`, which is the top part of a span, to another block. Its lowest key becomes a
-// representative.
-pub fn Trie.split(edit self, upper: Span, block: BlockId) {
-  old_block = @find(upper.low)
-  for length in 1..=max_length {
-    if prefix.lowest(upper.low, length) == upper.low { break }
-    @add_prefix(upper.low, length, old_block)
+inline fn Trie.nodes(self, at: Int) -> edit Nodes {
+  if at == @layout.main { @main_nodes } else { @other_nodes }
+}
+
+// Cuts a span in two, so that one starts at `representative`. Both still have the same block, and
+// the caller has to assign another to one of them.
+pub fn Trie.add_representative(edit self, representative: u64) {
+  var found = @longest_prefix(representative)
+  while representative & low_mask(@layout.levels[found.at].low_bits) != 0 {
+    @nodes(found.at).cell(found.node, @layout.levels[found.at].digit(representative)) = divided
+    found.at += 1
+    found.node = @add_prefix(representative, found.at, found.block)
   }
 
-  @assign(upper, block)
+  @changes_to_review -= 1
 }
 
-// Joins two adjacent spans into `whole`, and gives it to `block`. `representative` was the lowest
-// key of the upper one.
-pub fn Trie.merge(edit self, whole: Span, representative: u64, block: BlockId) {
-  for length in 1..=max_length {
-    fits_in_span = whole.low <= prefix.lowest(representative, length)
-      and prefix.highest(representative, length) <= whole.high
-    if fits_in_span { @remove_prefix(representative, length) }
+// Joins the two spans that meet at `representative` into `whole`. They have to have the same block.
+pub fn Trie.remove_representative(edit self, representative: u64, whole: Span) {
+  found = @longest_prefix(representative)
+  for at in reverse 1..=found.at {
+    (parent, level) = (@layout.levels[at - 1], @layout.levels[at])
+    if level.lowest(representative) < whole.low or whole.high < level.highest(representative) {
+      break
+    }
+
+    @remove_prefix(representative, at)
+    node = @prefixes.get(parent.code(representative)) else panic("a prefix's parent is filed")
+    @nodes(at - 1).cell(node, parent.digit(representative)) = found.block
   }
 
-  @assign(whole, block)
+  @changes_to_review -= 1
 }
 
-// Gives a whole span to another block. No filed prefix fits inside a span, so only the prefixes of
-// its two ends can refer to it.
+// Gives a whole span to another block. It takes longer for a span that covers more cells.
 pub fn Trie.assign(edit self, span: Span, block: BlockId) {
-  for end in [span.low, span.high] {
-    for length in 0..=max_length {
-      index = @prefixes.get(prefix.code(end, length)) else break
-      edit node = @nodes.at(index)
-      for digit in 0..digit_values {
-        if span.low <= prefix.lowest_with_digit(end, length, digit) <= span.high {
-          node.blocks[digit] = block
-        }
-      }
+  var low = span.low
+  loop {
+    found = @longest_prefix(low)
+    level = @layout.levels[found.at]
+
+    // If the span ends partway through a cell, that one is divided, and is left to the next pass.
+    var high = min(span.high, level.highest(low))
+    cell_mask = low_mask(level.low_bits)
+    if high & cell_mask != cell_mask { high = (high & ~cell_mask) - 1 }
+
+    @nodes(found.at).cells_of(found.node, level.digit(low), level.digit(high)).fill(block)
+    if high == span.high { return }
+    low = high + 1
+  }
+}
+
+// Files a prefix of `key` whose keys are all in `block`, and returns its node.
+fn Trie.add_prefix(edit self, key: u64, at: Int, block: BlockId) -> u32 {
+  code = @layout.levels[at].code(key)
+  node = @nodes(at).push(code, block)
+  @prefixes.put(code, node)
+  @counts[at] += 1
+  @depth = max(@depth, at + 1)
+  node
+}
+
+fn Trie.remove_prefix(edit self, key: u64, at: Int) {
+  node = @prefixes.remove(@layout.levels[at].code(key)) else panic("the prefix is filed")
+  if @nodes(at).swap_remove(node) is some(moved) { @prefixes.put(moved, node) }
+  @counts[at] -= 1
+  if @counts[at] == 0 { @depth = at }
+}
+
+// Moves the main level if the representatives have changed enough to suit another. Call it after
+// adding or removing one, once each span has its own block.
+pub inline fn Trie.adapt(edit self) {
+  if @changes_to_review <= 0 or @strain() > @max_strain { @review() }
+}
+
+// Returns the part of the main level's cost that can grow quickly.
+fn Trie.strain(self) -> Int {
+  @main_nodes.cell_count() + @counts[@layout.main + 1] * miss_cost
+}
+
+// Each block's representative and id, in order.
+type Listing { representatives: List<u64> = [], blocks: List<BlockId> = [] }
+
+// This takes time in proportion to the number of blocks, and so do the changes between reviews.
+fn Trie.review(edit self) {
+  var listing = Listing {}
+  @list_blocks(0, 0, edit listing)
+  best = layout.best_main_level(listing.representatives, @main)
+  if best != @main { @refile(best, listing) }
+
+  @prefixes.set_min_slots(min(32 * @main_nodes.size(), @main_nodes.cell_count() / 4))
+  @changes_to_review = max(listing.blocks.size / 2, min_changes_to_review)
+  @max_strain = @strain() * 3 / 2 + min_strain_to_review
+}
+
+// Lists the blocks under the prefix at level `at` whose lowest key is `lowest`.
+fn Trie.list_blocks(self, at: Int, lowest: u64, edit listing: Listing) {
+  level = @layout.levels[at]
+  node = @prefixes.get(level.code(lowest)) else panic("a divided cell's prefix is filed")
+  for digit, block in @nodes(at).cells_of(node, 0, level.digit_values() - 1) {
+    key = lowest | (u64(digit) << level.low_bits)
+    if block == divided {
+      @list_blocks(at + 1, key, edit listing)
+    } else if listing.blocks.last() != block {
+      listing.representatives.push(key)
+      listing.blocks.push(block)
     }
   }
 }
 
-// Files a prefix of `key`, unless it's already filed. All the keys that start with it are in
-// `block`.
-fn Trie.add_prefix(edit self, key: u64, length: Length, block: BlockId) {
-  code = prefix.code(key, length)
-  if @prefixes.get(code) is not none { return }
-  @prefixes.put(code, @nodes.push(Node { code, blocks: [block; digit_values] }))
-  @counts[length] += 1
-}
-
-// Removes a prefix of `key` and its node, if it's filed.
-fn Trie.remove_prefix(edit self, key: u64, length: Length) {
-  node = @prefixes.remove(prefix.code(key, length)) else return
-  if @nodes.swap_remove(node) { @prefixes.put(@nodes.at(node).code, node) }
-  @counts[length] -= 1
+// Starts again with another main level.
+fn Trie.refile(edit self, main: Level, listing: Listing) {
+  self = Trie.around(main, listing.blocks[listing.blocks.size - 1], @seed)
+  for at in 1..listing.blocks.size {
+    (low, next) = (listing.representatives[at - 1], listing.representatives[at])
+    @add_representative(next)
+    @assign(Span { low, high: next - 1 }, listing.blocks[at - 1])
+  }
 }

@@ -1,15 +1,18 @@
 const largest = u64.max_value()
 
-// Returns the codes that these representatives need, worked out from their hexadecimal spelling:
-// the empty prefix, and each one that leaves some digit other than 0 after it.
-fn needed_codes(representatives: [u64]) -> Set<u64> {
+// Returns the codes that these representatives need, worked out a bit at a time: the empty prefix,
+// and each one of a filed length that leaves some bit other than 0 after it.
+fn needed_codes(representatives: [u64], lengths: [Int]) -> Set<u64> {
   var codes = Set<u64>.of([1])
   for representative in representatives {
-    var code: u64 = 1, rest = representative
-    while rest != 0 {
+    var code: u64 = 1, rest = representative, length = 0
+    for filed_length in lengths {
+      while length < filed_length {
+        (code, rest, length) = ((code << 1) | (rest >> 63), rest <<% 1, length + 1)
+      }
+
+      if rest == 0 { break }
       codes.add(code)
-      code = (code <<% 4) | (rest >> 60)
-      rest = rest <<% 4
     }
   }
 
@@ -18,22 +21,36 @@ fn needed_codes(representatives: [u64]) -> Set<u64> {
 
 // Checks that the table and the nodes have the prefixes of these representatives, and no others.
 pub fn expect_prefixes(trie: Trie, representatives: [u64]) {
-  codes = needed_codes(representatives)
-  expect trie.prefixes.size == codes.size and trie.nodes.size() == codes.size
-  for length, count in trie.counts {
-    expect count == codes.count(code => code.bit_width() == 4 * length + 1)
-  }
-
-  for code in codes {
-    expect trie.prefixes.get(code) is some(node) and trie.nodes.at(node).code == code
+  lengths = trie.layout.levels[..trie.layout.size].map(level => level.length())
+  codes = needed_codes(representatives, lengths)
+  expect trie.prefixes.size == codes.size
+  expect trie.main_nodes.size() + trie.other_nodes.size() == codes.size
+  for at, length in lengths {
+    filed = codes.filter(code => code.bit_width() == length + 1)
+    expect trie.counts[at] == filed.size and (at < trie.depth) == (filed.size > 0)
+    for code in filed {
+      expect trie.prefixes.get(code) is some(node) and nodes.code_of(trie.nodes(at), node) == code
+    }
   }
 }
 
-// Returns the most bytes that the trie's lists can have reserved. A list may have twice the room
-// that it needed at its peak.
+// Returns the most bytes that the trie's lists can have reserved.
 pub fn reserved_bytes(trie: Trie) -> Int {
-  (node_bytes, slot_bytes) = (72, 12)
-  2 * trie.nodes.peak_size * node_bytes + trie.prefixes.slot_count() * slot_bytes
+  slot_bytes = 12
+  nodes.reserved_bytes(trie.main_nodes)
+    + nodes.reserved_bytes(trie.other_nodes)
+    + trie.prefixes.slot_count() * slot_bytes
+}
+
+fn Trie.split(edit self, upper: Span, block: BlockId) {
+  @add_representative(upper.low)
+  @assign(upper, block)
+}
+
+fn Trie.merge(edit self, whole: Span, representative: u64, block: BlockId) {
+  @assign(Span { low: whole.low, high: representative - 1 }, block)
+  @assign(Span { low: representative, high: whole.high }, block)
+  @remove_representative(representative, whole)
 }
 
 // A plain version of the trie, which searches a sorted list of representatives.
@@ -52,7 +69,8 @@ fn expect_agreement(trie: Trie, model: Model) {
     for shift in 0..64 by 4 {
       distance = u64(1) << shift
       for key in [representative, representative -% distance, representative +% distance] {
-        expect trie.find(key) == model.starts[model.position(key)].1
+        block = model.starts[model.position(key)].1
+        expect trie.find(key) == block and trie.longest_prefix(key).block == block
       }
     }
   }
@@ -69,7 +87,9 @@ fn Point.key(self) -> u64 {
   patterns[@pattern] ^ (u64(@digit) << (4 * @place))
 }
 
-type Step = split(Point) | merge(Point) | assign(Point)
+type DigitBits = Int where 4 <= it <= 12
+type LowBits = Int where 0 <= it <= 60
+type Step = split(Point) | merge(Point) | assign(Point) | refile(DigitBits, LowBits) | adapt
 type Steps = List<Step> where it.size <= 24
 
 test "the trie agrees with a sorted list of representatives" (seed: u64, steps: Steps) {
@@ -95,6 +115,12 @@ test "the trie agrees with a sorted list of representatives" (seed: u64, steps: 
         trie.assign(Span { low: model.starts[at].0, high: model.high(at) }, block)
         model.starts[at].1 = block
       }
+      :refile(digit_bits, low_bits) => {
+        var listing = Listing {}
+        trie.list_blocks(0, 0, edit listing)
+        trie.refile(Level { digit_bits, low_bits: min(low_bits, 64 - digit_bits) }, listing)
+      }
+      :adapt => trie.adapt()
     }
 
     expect_agreement(trie, model)
@@ -129,4 +155,19 @@ test "a removed representative takes its own prefixes, and leaves the shared one
 
   trie.merge(Span { low: 0, high: largest }, second, 0)
   expect trie.prefixes.size == 1 and trie.find(largest) == 0
+}
+
+test "the first probe finds nearly every block, as the spacing of representatives changes" {
+  var trie = Trie.new(0, 0), representatives = List<u64>(), next = u64(1) << 62
+  for (count, spacing_bits) in [(100, 30), (2000, 10)] {
+    for _ in 0..count {
+      representatives.push(next)
+      trie.split(Span { low: next, high: largest }, u32(representatives.size))
+      trie.adapt()
+      next += u64(1) << spacing_bits
+    }
+
+    expect representatives.count(key => trie.probe(key) == divided) < representatives.size / 10
+    expect_prefixes(trie, representatives)
+  }
 }
