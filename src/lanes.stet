@@ -1,0 +1,93 @@
+// Searches and changes a short sorted array without branches, so that each call is a few vector
+// instructions. A branch would have to wait for the array to arrive from memory, and the processor
+// couldn't get on with the caller's next call meanwhile.
+//
+// These have to be inlined into a `simd fn`, where `count` has to be a constant.
+
+// What a key is stored as. `padding` is the largest value, and marks a lane that has no key.
+pub trait Lane: Plain + Ordered {
+  const padding: Self
+  wrap(key: u64) -> Self
+  widen(self) -> u64
+  plus(self, other: Self) -> Self
+  minus(self, other: Self) -> Self
+}
+
+pub u32 is Lane {
+  padding = 0xffff_ffff
+  fn wrap(key: u64) -> u32 { u32.wrap(key) }
+  fn widen(self) -> u64 { self }
+  fn plus(self, other: u32) -> u32 { self +% other }
+  fn minus(self, other: u32) -> u32 { self -% other }
+}
+
+pub u64 is Lane {
+  padding = 0xffff_ffff_ffff_ffff
+  fn wrap(key: u64) -> u64 { key }
+  fn widen(self) -> u64 { self }
+  fn plus(self, other: u64) -> u64 { self +% other }
+  fn minus(self, other: u64) -> u64 { self -% other }
+}
+
+// Returns the first of `lanes[..count]` that's met going up from `target`. They needn't be sorted.
+pub inline fn nearest_up<T: Lane, n>(lanes: [T; n], count: Int, target: T) -> T {
+  target.plus(least_distance(lanes, count, lane => lane.minus(target)))
+}
+
+// The same, going down. If none is at most `target`, it wraps around and returns the largest.
+pub inline fn nearest_down<T: Lane, n>(lanes: [T; n], count: Int, target: T) -> T {
+  target.minus(least_distance(lanes, count, lane => target.minus(lane)))
+}
+
+// The loops are separate, since a single one is only partly vectorized.
+inline fn least_distance<T: Lane, n>(lanes: [T; n], count: Int, distance_to: fn(T) -> T) -> T {
+  var distances = [T.padding; n], least = T.padding
+  for k in 0..n { distances[k] = distance_to(lanes[k]) }
+  for k in 0..n {
+    distances[k] = if k < count { distances[k] } else { T.padding }
+  }
+
+  for k in 0..n { least = min(least, distances[k]) }
+  least
+}
+
+// Returns how many of `lanes[..count]` are less than `target`.
+pub inline fn rank<T: Lane, n>(lanes: [T; n], count: Int, target: T) -> Int {
+  var below: u64 = 0
+  for k in 0..n {
+    below |= if lanes[k] < target { u64(1) << k } else { 0 }
+  }
+
+  (below & ((u64(1) << count) - 1)).count_ones()
+}
+
+// Adds `value` to the sorted `lanes[..count]`, and drops the last of them.
+pub inline fn insert<T: Lane, n>(edit lanes: [T; n], count: Int, value: T) {
+  var old_lanes = [T.padding; n], new_lanes = [T.padding; n]
+  for k in 0..n { old_lanes[k] = lanes[k] }
+  for k in 0..n {
+    before = if k == 0 { T.wrap(0) } else { old_lanes[k - 1] }
+    new_lanes[k] = if k < count { max(before, min(old_lanes[k], value)) } else { old_lanes[k] }
+  }
+
+  for k in 0..n { lanes[k] = new_lanes[k] }
+}
+
+// Removes `value` from the sorted `lanes[..count]`, which have to have it, and pads their end.
+pub inline fn remove<T: Lane, n>(edit lanes: [T; n], count: Int, value: T) {
+  var old_lanes = [T.padding; n], new_lanes = [T.padding; n]
+  for k in 0..n { old_lanes[k] = lanes[k] }
+  for k in 0..n {
+    after = if k + 1 < count {
+      old_lanes[k + 1]
+    } else if k < count {
+      T.padding
+    } else {
+      old_lanes[k]
+    }
+
+    new_lanes[k] = if old_lanes[k] < value { old_lanes[k] } else { after }
+  }
+
+  for k in 0..n { lanes[k] = new_lanes[k] }
+}
