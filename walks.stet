@@ -1,15 +1,19 @@
-// Walks over a range of keys. Only the first block is looked up, and links lead to the rest.
+// Walks over a range of keys, a block at a time.
 
 part of yfast
 
-// `keys` is what's left of the current block, and `next_id` is the block to go on to.
-pub type Ascending { set: read PredecessorSet, keys: [u64], next_id: BlockId?, high: u64 }
-pub type Descending { set: read PredecessorSet, keys: [u64], next_id: BlockId?, low: u64 }
+// `leg.run` has the keys that are left in the current block, and `leg.next` is where the rest of
+// the range begins. `end` is the range's far end.
+pub type Ascending { set: read PredecessorSet, leg: Leg, end: u64 }
+pub type Descending { set: read PredecessorSet, leg: Leg, end: u64 }
+
+type Leg { run: Run = Run {}, next: u64? }
+
+const only_largest: [u64] = [largest]
 
 // Walks up through the keys from `low` to `high`, including both. There are none if `low > high`.
 pub fn PredecessorSet.range(self, low: u64 = 0, high: u64 = u64.max_value()) -> Ascending {
-  block = @blocks.at(@trie.find(low))
-  Ascending { set: self, keys: block.keys()[block.rank(low)..], next_id: block.next, high }
+  Ascending { set: self, leg: Leg { next: if low <= high { low } else { none } }, end: high }
 }
 
 // Walks down through the same keys as `range(low, high)`.
@@ -18,38 +22,46 @@ pub fn PredecessorSet.range_descending(
   low: u64 = 0,
   high: u64 = u64.max_value(),
 ) -> Descending {
-  block = @blocks.at(@trie.find(high))
-  at = block.rank(high)
-  end = at + Int(block.has_at(at, high))
-  Descending { set: self, keys: block.keys()[..end], next_id: block.previous, low }
+  Descending { set: self, leg: Leg { next: if low <= high { high } else { none } }, end: low }
 }
 
 pub Ascending is Iterator {
-  fn next(edit self) -> u64? {
-    if @keys.is_empty() {
-      block = @set.blocks.at(try @next_id)
-      @keys = block.keys()
-      @next_id = block.next
+  inline fn next(edit self) -> u64? {
+    loop {
+      if @leg.run.pop_first() is some(key) { return key }
+      @leg = @set.first_leg(try @leg.next, @end)
     }
-
-    key = @keys[0]
-    if key > @high { return none }
-    @keys = @keys[1..]
-    key
   }
 }
 
 pub Descending is Iterator {
-  fn next(edit self) -> u64? {
-    if @keys.is_empty() {
-      block = @set.blocks.at(try @next_id)
-      @keys = block.keys()
-      @next_id = block.previous
+  inline fn next(edit self) -> u64? {
+    loop {
+      if @leg.run.pop_last() is some(key) { return key }
+      @leg = @set.last_leg(@end, try @leg.next)
     }
-
-    key = @keys[@keys.size - 1]
-    if key < @low { return none }
-    @keys = @keys[..@keys.size - 1]
-    key
   }
 }
+
+// Returns the part of a range that's in its first block.
+simd fn PredecessorSet.first_leg(self, low: u64, high: u64) -> Leg {
+  simd512.enable()
+  if low == largest { return Leg { run: @largest_run(), next: none } }
+  id = @trie.find(low)
+  top = min(min(high, largest - 1), @blocks.span(id).high)
+  Leg { run: @blocks.between(id, low, top), next: if top < high { top + 1 } else { none } }
+}
+
+// Returns the part of a range that's in its last block.
+simd fn PredecessorSet.last_leg(self, low: u64, high: u64) -> Leg {
+  simd512.enable()
+  if high == largest {
+    return Leg { run: @largest_run(), next: if low < high { high - 1 } else { none } }
+  }
+
+  id = @trie.find(high)
+  bottom = max(low, @blocks.span(id).low)
+  Leg { run: @blocks.between(id, bottom, high), next: if low < bottom { bottom - 1 } else { none } }
+}
+
+fn PredecessorSet.largest_run(self) -> Run { Run { wide: only_largest[..Int(@has_largest)] } }

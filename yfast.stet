@@ -2,35 +2,34 @@
 //
 // It's a y-fast trie. The keys are kept in small sorted blocks, and a few probes of a hash table
 // find the block for any query, however many keys there are. Usually the first probe does.
+//
+// Each common call first tries that one probe and one block, and leaves every other case to a
+// function of its own. The fewer instructions it has, the more calls can wait for memory at once.
 
 pub module
 
-part walks
+part packing, walks
 
-import ./src/block { Block, BlockId, Span, is_rising, max_block_size }
-import ./src/dense_list { DenseList }
+import hint
+import cpu/simd512
+import ./src/block { BlockId, Contents, Span, min_block_size }
+import ./src/blocks { Blocks, Run, fits_in_block }
 import ./src/prefix
 import ./src/trie { Trie }
 
-// A block with fewer keys than this is merged with a neighbor, if it has one.
-const min_block_size = max_block_size / 4
+const largest = u64.max_value()
 
-// A merged block with more keys than this is split again, so that it has room to grow.
-const max_merged_size = max_block_size * 3 / 4
-
-// A block is empty only if the whole set is.
-pub type PredecessorSet {
-  pub readonly size: Size,
-  blocks: DenseList<Block>,
-  last_id: BlockId,
-  trie: Trie,
-}
+// The largest integer is a block's padding, so `has_largest` stores that key. A block is empty only
+// if it's the only one.
+pub type PredecessorSet { pub readonly size: Size, blocks: Blocks, trie: Trie, has_largest: Bool }
 
 // Returns an empty set. The seed varies the hash function, and never changes an answer. Pass a
 // random one if someone might choose keys that collide, to slow you down.
 pub fn PredecessorSet.new(seed: u64 = 0) -> PredecessorSet {
-  block = Block.new(Span { low: 0, high: u64.max_value() })
-  PredecessorSet { size: 0, blocks: DenseList.of(block), last_id: 0, trie: Trie.new(0, seed) }
+  var blocks = Blocks.new()
+  span = Span { low: 0, high: largest }
+  id = blocks.put(Contents { keys: [], span, before: none, after: none }, none)
+  PredecessorSet { size: 0, blocks, trie: Trie.new(id, seed), has_largest: false }
 }
 
 // Returns a set of these keys, which may be in any order and may repeat.
@@ -42,154 +41,108 @@ pub fn PredecessorSet.of(keys: [u64], seed: u64 = 0) -> PredecessorSet {
 
 pub fn PredecessorSet.is_empty(self) -> Bool { @size == 0 }
 
-pub fn PredecessorSet.has(self, key: u64) -> Bool {
-  block = @blocks.at(@trie.find(key))
-  block.has_at(block.rank(key), key)
-}
+pub fn PredecessorSet.has(self, key: u64) -> Bool { @ceiling(key) == key }
 
 // Returns the smallest key.
-pub fn PredecessorSet.first(self) -> u64? { @ceiling(0) }
+pub fn PredecessorSet.first(self) -> u64? { @blocks.first(@trie.ends.first) else @largest_key() }
 
 // Returns the largest key.
-pub fn PredecessorSet.last(self) -> u64? { @floor(u64.max_value()) }
+pub simd fn PredecessorSet.last(self) -> u64? { @largest_key() else @blocks.last(@trie.ends.last) }
+
+fn PredecessorSet.largest_key(self) -> u64? {
+  if @has_largest { largest } else { none }
+}
 
 // Returns the largest key that's at most `query`.
-pub fn PredecessorSet.floor(self, query: u64) -> u64? {
-  block = @blocks.at(@trie.find(query))
-  at = block.rank(query)
-  if block.has_at(at, query) { query } else { @key_before(block, at) }
+pub simd fn PredecessorSet.floor(self, query: u64) -> u64? {
+  simd512.enable()
+  @blocks.floor(@trie.probe(query), query) else @search_floor(query)
 }
 
 // Returns the smallest key that's at least `query`.
-pub fn PredecessorSet.ceiling(self, query: u64) -> u64? {
-  block = @blocks.at(@trie.find(query))
-  at = block.rank(query)
-  if at < block.size { return block.keys()[at] }
-  @blocks.at(try block.next).keys()[0]
+pub simd fn PredecessorSet.ceiling(self, query: u64) -> u64? {
+  simd512.enable()
+  @blocks.ceiling(@trie.probe(query), query) else @search_ceiling(query)
 }
 
 // Returns the largest key that's less than `query`.
-pub fn PredecessorSet.predecessor(self, query: u64) -> u64? {
-  block = @blocks.at(@trie.find(query))
-  @key_before(block, block.rank(query))
-}
+pub fn PredecessorSet.predecessor(self, query: u64) -> u64? { @floor(try query.checked_sub(1)) }
 
 // Returns the smallest key that's greater than `query`.
 pub fn PredecessorSet.successor(self, query: u64) -> u64? { @ceiling(try query.checked_add(1)) }
 
 // Adds a key. Returns false if it was already there.
-pub fn PredecessorSet.insert(edit self, key: u64) -> ignorable Bool {
-  // Keys such as timestamps mostly arrive in order, and those don't need the trie.
-  id = if key >= @blocks.at(@last_id).span.low { @last_id } else { @trie.find(key) }
-  edit block = @blocks.at(id)
-  at = block.rank(key)
-  if block.has_at(at, key) { return false }
-
-  if block.size < max_block_size {
-    block.insert(at, key)
-  } else {
-    var keys = copy block.keys()
-    keys.insert(at, key)
-    @split(id, keys)
-  }
-
+pub simd fn PredecessorSet.insert(edit self, key: u64) -> ignorable Bool {
+  simd512.enable()
+  if not @blocks.insert_if_simple(@trie.probe(key), key, @trie.ends) { return @insert_any(key) }
   @size += 1
   true
 }
 
 // Removes a key. Returns false if it wasn't there.
-pub fn PredecessorSet.remove(edit self, key: u64) -> ignorable Bool {
-  id = @trie.find(key)
-  edit block = @blocks.at(id)
-  at = block.rank(key)
-  if not block.has_at(at, key) { return false }
-
-  block.remove(at)
-  if block.size < min_block_size { @refill(id) }
+pub simd fn PredecessorSet.remove(edit self, key: u64) -> ignorable Bool {
+  simd512.enable()
+  if not @blocks.remove_if_simple(@trie.probe(key), key, @trie.ends) { return @remove_any(key) }
   @size -= 1
   true
 }
 
-// Returns the key before a position in a block, which may be in the block before.
-inline fn PredecessorSet.key_before(self, block: Block, at: Int) -> u64? {
-  if at > 0 { return block.keys()[at - 1] }
-  keys = @blocks.at(try block.previous).keys()
-  keys[keys.size - 1]
+simd fn PredecessorSet.search_floor(self, query: u64) -> u64? {
+  hint.no_inline()
+  simd512.enable()
+  if query == largest { return @last() }
+  @blocks.floor(@trie.find(query), query)
 }
 
-// Shares `keys` between a block and a new one after it. They replace the keys that it had.
-fn PredecessorSet.split(edit self, id: BlockId, keys: [u64]) {
-  representative = choose_representative(keys)
-  cut = keys.partition_point(key => key < representative)
-
-  edit lower = @blocks.at(id)
-  span = Span { low: representative, high: lower.span.high }
-  var upper = Block.new(span)
-  upper.previous = id
-  upper.next = lower.next
-  upper.set_keys(keys[cut..])
-  lower.set_keys(keys[..cut])
-  lower.span.high = representative - 1
-
-  upper_id = @blocks.push(upper)
-  @link_neighbors(upper_id)
-  @trie.add_representative(span.low)
-  @trie.assign(span, upper_id)
-  @trie.adapt()
+simd fn PredecessorSet.search_ceiling(self, query: u64) -> u64? {
+  hint.no_inline()
+  simd512.enable()
+  @blocks.ceiling(@trie.find(query), query) else @largest_key()
 }
 
-// Returns a number that leaves at least 3/8 of these sorted keys on each side. It's as round as can
-// be, since the trie doesn't file a representative's trailing zeros.
-fn choose_representative(keys: [u64]) -> u64 {
-  require keys.size > max_merged_size
+simd fn PredecessorSet.insert_any(edit self, key: u64) -> Bool {
+  hint.no_inline()
+  simd512.enable()
+  if key == largest { return @set_has_largest(true) }
+  id = @trie.find(key)
+  if @blocks.ceiling(id, key) == key { return false }
 
-  // Neither side is left under the size limit.
-  claim if is_rising(keys) {
-    keys[min_block_size - 1] < result <= keys[keys.size - min_block_size]
-  }
-
-  margin = keys.size * 3 / 8
-  prefix.roundest_between(keys[margin - 1], keys[keys.size - margin])
+  if @blocks.first(id) is some(first) and key < first { @announce_first(id, key) }
+  if @blocks.last(id) is some(last) and key > last { @announce_last(id, key) }
+  if @blocks.has_room_for(id, key) { @blocks.insert(id, key) } else { @repack_with(id, key) }
+  @size += 1
+  true
 }
 
-// Brings a block that's too small back within its limits, with the keys of a neighbor.
-fn PredecessorSet.refill(edit self, id: BlockId) {
-  lower_id = @blocks.at(id).previous else id
-  upper_id = @blocks.at(lower_id).next else return
-  keys = @blocks.at(lower_id).keys() + @blocks.at(upper_id).keys()
+simd fn PredecessorSet.remove_any(edit self, key: u64) -> Bool {
+  hint.no_inline()
+  simd512.enable()
+  if key == largest { return @set_has_largest(false) }
+  id = @trie.find(key)
+  if @blocks.ceiling(id, key) != key { return false }
 
-  merged_id = @join_spans(lower_id, upper_id)
-  if keys.size <= max_merged_size {
-    @blocks.at(merged_id).set_keys(keys)
-    @trie.adapt()
-  } else {
-    @split(merged_id, keys)
-  }
+  @blocks.remove(id, key)
+  if @blocks.first(id) is some(first) and key < first { @announce_first(id, first) }
+  if @blocks.last(id) is some(last) and key > last { @announce_last(id, last) }
+  if @blocks.is_too_small(id) and @blocks.count() > 1 { @refill(id) }
+  @size -= 1
+  true
 }
 
-// Gives the upper block's span to the lower one, and discards the upper block with its keys.
-// Returns the lower block's id, which may have changed.
-fn PredecessorSet.join_spans(edit self, lower_id: BlockId, upper_id: BlockId) -> BlockId {
-  (upper_span, next) = (@blocks.at(upper_id).span, @blocks.at(upper_id).next)
-  edit lower = @blocks.at(lower_id)
-  lower.span.high = upper_span.high
-  lower.next = next
-  @trie.assign(upper_span, lower_id)
-  @trie.remove_representative(upper_span.low, lower.span)
-  @link_neighbors(lower_id)
-
-  if @blocks.swap_remove(upper_id) {
-    // Another block has taken over the discarded one's id.
-    @link_neighbors(upper_id)
-    @trie.assign(@blocks.at(upper_id).span, upper_id)
-  }
-
-  if lower_id < @blocks.size() { lower_id } else { upper_id }
+// Returns whether that was a change.
+fn PredecessorSet.set_has_largest(edit self, has_largest: Bool) -> Bool {
+  if @has_largest == has_largest { return false }
+  @has_largest = has_largest
+  @size += if has_largest { 1 } else { -1 }
+  true
 }
 
-// Makes a block's two neighbors refer to it, and notes if it's the last block.
-fn PredecessorSet.link_neighbors(edit self, id: BlockId) {
-  (previous, next) = (@blocks.at(id).previous, @blocks.at(id).next)
-  if previous is some(other) { @blocks.at(other).next = id }
-  if next is some(other) { @blocks.at(other).previous = id } else { @last_id = id }
+// Gives a block's new first key to the block before it, as a fence.
+inline fn PredecessorSet.announce_first(edit self, id: BlockId, key: u64) {
+  if @blocks.before(id) is some(neighbor) { @blocks.set_after(@trie.find(neighbor), key) }
+}
+
+// Gives a block's new last key to the block after it, as a fence.
+inline fn PredecessorSet.announce_last(edit self, id: BlockId, key: u64) {
+  if @blocks.after(id) is some(neighbor) { @blocks.set_before(@trie.find(neighbor), key) }
 }

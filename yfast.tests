@@ -1,29 +1,36 @@
 import random
 
-const largest = u64.max_value()
+// Returns the ids of the blocks, in order.
+fn block_ids(set: PredecessorSet) -> List<BlockId> {
+  var ids: List<BlockId> = [set.trie.find(0)]
+  while set.blocks.span(ids[ids.size - 1]).high.checked_add(1) is some(low) {
+    ids.push(set.trie.find(low))
+  }
+
+  ids
+}
+
+fn block_keys(set: PredecessorSet, id: BlockId) -> List<u64> { blocks.keys_in(set.blocks, id) }
 
 // Checks every rule about the set's layout, and that it holds exactly these sorted keys.
 fn expect_sound(set: PredecessorSet, keys: [u64]) {
-  var stored = List<u64>(), representatives = List<u64>()
-  var current: BlockId? = 0, previous: BlockId? = none
-  while current is some(id) {
-    block = set.blocks.at(id)
-    expect block.previous == previous
-    expect block.span.low
-      == if previous is some(other) { set.blocks.at(other).span.high + 1 } else { 0 }
-    expect (block.next is none) == (block.span.high == largest)
-    expect set.trie.find(block.span.low) == id and set.trie.find(block.span.high) == id
-    expect block.keys().all(key => block.span.low <= key <= block.span.high)
-    expect block.size <= 64 and (block.size >= 16 or set.blocks.size() == 1)
-
-    stored.extend(block.keys())
-    representatives.push(block.span.low)
-    (previous, current) = (id, block.next)
+  ids = block_ids(set)
+  runs = ids.map(id => block_keys(set, id))
+  for at, id in ids {
+    span = set.blocks.span(id)
+    expect span.low == if at > 0 { set.blocks.span(ids[at - 1]).high + 1 } else { 0 }
+    expect set.trie.find(span.low) == id and set.trie.find(span.high) == id
+    expect runs[at].all(key => span.low <= key <= span.high)
+    expect runs[at].size <= 28 and (runs[at].size >= 7 or ids.size == 1)
+    expect set.blocks.before(id) == runs.get(at - 1)?.last()
+    expect set.blocks.after(id) == runs.get(at + 1)?.first()
   }
 
-  expect stored == keys and set.size == keys.size and set.is_empty() == keys.is_empty()
-  expect set.blocks.size() == representatives.size and previous == set.last_id
-  trie.expect_prefixes(set.trie, representatives)
+  expect runs.flatten() + only_largest[..Int(set.has_largest)] == keys
+  expect set.size == keys.size and set.is_empty() == keys.is_empty()
+  expect set.blocks.count() == ids.size
+  expect set.trie.ends.first == ids[0] and set.trie.ends.last == ids[ids.size - 1]
+  trie.expect_prefixes(set.trie, ids.map(id => set.blocks.span(id).low))
 }
 
 // Checks every answer about one query against a sorted list.
@@ -40,7 +47,7 @@ fn expect_neighbors(set: PredecessorSet, keys: [u64], query: u64) {
 // Tries the ends of the number line, and both sides of every key and every representative.
 fn expect_all_neighbors(set: PredecessorSet, keys: [u64]) {
   expect set.first() == keys.first() and set.last() == keys.last()
-  representatives = List.filled_by(set.blocks.size(), id => set.blocks.at(u32(id)).span.low)
+  representatives = block_ids(set).map(id => set.blocks.span(id).low)
   for point in sorted_once(keys + representatives + [largest]) {
     for query in [point -% 1, point, point +% 1] { expect_neighbors(set, keys, query) }
   }
@@ -88,6 +95,12 @@ fn sorted_once(keys: [u64]) -> List<u64> {
   sorted
 }
 
+fn inserted(keys: [u64]) -> PredecessorSet {
+  var set = PredecessorSet.new()
+  for key in keys { set.insert(key) }
+  set
+}
+
 test "an empty set has nothing" {
   set = PredecessorSet.new()
   expect_sound(set, [])
@@ -102,18 +115,18 @@ test "a key is only inserted once" {
 }
 
 test "a full block splits for a new key at any position, and not for a repeated one" {
-  keys = List.filled_by(64, i => u64(2 * i + 1))
-  var set = PredecessorSet.of(keys)
-  expect not set.insert(1) and set.blocks.size() == 1
+  keys = List.filled_by(28, i => u64(2 * i + 1))
+  var set = inserted(keys)
+  expect not set.insert(1) and set.blocks.count() == 1
 
-  key = u64(2 * each(0..=64))
-  expect set.insert(key) and set.blocks.size() == 2
+  key = u64(2 * each(0..=28))
+  expect set.insert(key) and set.blocks.count() == 2
   expect_sound(set, sorted_once(keys + [key]))
 }
 
 test "inserted keys are kept, whatever their shape and order" {
   keys = in_order(keys_of(each(Shape.all), 1500, 1), each(Order.all))
-  set = PredecessorSet.of(keys)
+  set = inserted(keys)
   expect_sound(set, sorted_once(keys))
 
   model = Set.of(keys)
@@ -156,30 +169,29 @@ test "a key is only removed once" {
   expect_all_neighbors(set, [])
 }
 
-// Returns a set of two blocks: the numbers from 0 to 31, and `upper_size` of them from 32 on.
+// Returns a set of two blocks: the numbers from 0 to 15, and `upper_size` of them from 16 on.
 fn two_blocks(upper_size: Int) -> PredecessorSet {
-  var set = PredecessorSet.of(List.filled_by(65, i => u64(i)))
-  for key in 65..32 + upper_size { set.insert(u64(key)) }
-  expect set.blocks.size() == 2 and set.blocks.at(1).span.low == 32
+  set = inserted(List.filled_by(16 + upper_size, i => u64(i)))
+  expect set.blocks.count() == 2 and set.blocks.span(set.trie.ends.last).low == 16
   set
 }
 
 test "a block that gets too small merges, or shares the keys of a large neighbor" {
-  upper_size = each(33..=64)
+  upper_size = each(13..=28)
   var set = two_blocks(upper_size)
-  for key in 0..16 { set.remove(u64(key)) }
-  expect set.blocks.at(0).size == 16
+  for key in 0..9 { set.remove(u64(key)) }
+  expect block_keys(set, set.trie.ends.first).size == 7
 
-  set.remove(16)
-  expect set.blocks.size() == if upper_size == 33 { 1 } else { 2 }
-  expect_sound(set, List.filled_by(15 + upper_size, i => u64(17 + i)))
+  set.remove(9)
+  expect set.blocks.count() == if upper_size <= 22 { 1 } else { 2 }
+  expect_sound(set, List.filled_by(6 + upper_size, i => u64(10 + i)))
 }
 
 test "a representative outlasts the key that equals it" {
-  var set = two_blocks(33)
-  set.remove(32)
-  expect set.blocks.at(1).span.low == 32
-  expect set.floor(32) == 31 and set.ceiling(32) == 33 and not set.has(32)
+  var set = two_blocks(13)
+  set.remove(16)
+  expect set.blocks.span(set.trie.ends.last).low == 16
+  expect set.floor(16) == 15 and set.ceiling(16) == 17 and not set.has(16)
 }
 
 test "the rules hold as a set is emptied, and nothing is left behind" {
@@ -188,7 +200,7 @@ test "the rules hold as a set is emptied, and nothing is left behind" {
   rng.shuffle(edit doomed)
   var set = PredecessorSet.of(doomed)
   for key in in_order(doomed, each(Order.all)) {
-    was_smallest_allowed = set.blocks.at(set.trie.find(key)).size == 16
+    was_smallest_allowed = block_keys(set, set.trie.find(key)).size == 7
     expect set.remove(key)
     keys.remove(keys.partition_point(other => other < key))
     expect_neighbors(set, keys, key)
@@ -196,13 +208,13 @@ test "the rules hold as a set is emptied, and nothing is left behind" {
   }
 
   expect_sound(set, [])
-  expect set.blocks.size() == 1 and set.blocks.peak_size == 1
+  expect set.blocks.count() == 1 and blocks.reserved_bytes(set.blocks) <= 512
 }
 
 // A step adds or removes a run of a pool's keys, since single keys would seldom split or merge a
 // block.
-type Run = Int where 0 <= it < 16
-data Step { is_insert: Bool, start: Run, length: Run, is_every_other: Bool }
+type Sixteenths = Int where 0 <= it < 16
+data Step { is_insert: Bool, start: Sixteenths, length: Sixteenths, is_every_other: Bool }
 type Steps = List<Step> where it.size <= 16
 
 test "any mix of changes agrees with a sorted list" (shape: Shape, seed: u64, steps: Steps) {
@@ -254,10 +266,9 @@ test "ranges match a sorted list's when they start or end at the edge of a block
   keys = sorted_once(keys_of(each(Shape.all), 300, 4))
   set = PredecessorSet.of(keys)
   var edges = List<u64>()
-  for id in 0..set.blocks.size() {
-    block = set.blocks.at(u32(id))
-    (first, last) = (try block.keys().first(), try block.keys().last())
-    edges.extend([block.span.low, first, first +% 1, last -% 1, last, block.span.high])
+  for id in block_ids(set) {
+    (span, first, last) = (set.blocks.span(id), try set.blocks.first(id), try set.blocks.last(id))
+    edges.extend([span.low, first, first +% 1, last -% 1, last, span.high])
   }
 
   for low in edges {
@@ -275,8 +286,7 @@ test "a copy of a set is independent of it" {
 }
 
 fn expect_memory_in_proportion(set: PredecessorSet) {
-  block_bytes = 576
-  reserved = 2 * set.blocks.peak_size * block_bytes + trie.reserved_bytes(set.trie)
+  reserved = blocks.reserved_bytes(set.blocks) + trie.reserved_bytes(set.trie)
   expect reserved <= 2048 + 256 * set.size
 }
 

@@ -1,102 +1,150 @@
-// A small sorted run of keys, stored inline, and its links to the runs on either side.
+// A small sorted run of keys, in four cache lines.
 
-// Blocks of 128 keys were up to a third slower to search once a set outgrew the cache.
-pub const max_block_size = 64
+import ./lanes { Lane }
 
-const keys_per_cache_line = 8
-
-// Fills the places past a block's last key, so that a search needn't look at the size. It's also a
-// valid key, which does no harm, because a search only counts the keys that are below its target.
-const padding: u64 = 0xffff_ffff_ffff_ffff
-
-pub type Count = Int where 0 <= it <= max_block_size
 pub type BlockId = u32
 
 // The keys from `low` to `high`. It includes both, so that it can end at the largest key.
 pub data Span { low: u64, high: u64 } where low <= high
 
-// A block's keys are all in `span`, and the span's lowest key is its representative. The other
-// fields share one cache line, so a block takes nine. Wrapping it in a record would add a tenth.
-pub type Block {
-  pub span: Span,
-  pub previous: BlockId?,
-  pub next: BlockId?,
-  pub readonly size: Count,
-  places: [u64; max_block_size],
+pub fn Span.is_longer_than(self, other: Span) -> Bool { @high - @low > other.high - other.low }
+
+// What a block is made from. `keys` are sorted and all in `span`, whose lowest key is the block's
+// representative. `before` and `after` are the set's nearest keys outside the span.
+pub data Contents { keys: [u64], span: Span, before: u64?, after: u64? }
+
+// Returns the parts below `representative` and from it on. Each has to get some of the keys.
+pub inline fn Contents.split_at(self, representative: u64) -> (Contents, Contents) {
+  cut = @keys.partition_point(key => key < representative)
+  (lower, upper) =
+    (Span { ..@span, high: representative - 1 }, Span { ..@span, low: representative })
+  (
+    Contents { keys: @keys[..cut], span: lower, before: @before, after: @keys[cut] },
+    Contents { keys: @keys[cut..], span: upper, before: @keys[cut - 1], after: @after },
+  )
 }
 
-// Returns a block with no keys and no neighbors.
-pub fn Block.new(span: Span) -> Block {
-  claim result.size == 0 and result.is_in_order()
+// A block with fewer keys than this is merged with a neighbor, if it has one.
+pub const min_block_size = 7
 
-  Block { span, previous: none, next: none, size: 0, places: [padding; max_block_size] }
+// The lanes have the keys and then padding, up to `capacity()`. Next come the two fences, and then
+// the span. A fence is a copy of the nearest key in the block before or after, or padding if
+// there's none. It saves a query that falls past the block's keys from waiting for a second block.
+//
+// Everything is in one array, so that each cache line is one vector. A key that equals the padding
+// can't be stored.
+pub type Block<T: Lane, n> { lanes: [T; n] }
+
+pub type Wide = Block<u64, 32>
+
+pub const wide_capacity = 28
+
+inline fn Block.capacity(self) -> Int { n - 4 }
+inline fn Block.before_lane(self) -> Int { @capacity() }
+inline fn Block.after_lane(self) -> Int { @capacity() + 1 }
+inline fn Block.span_lane(self) -> Int { @capacity() + 2 }
+
+pub inline fn Block.new() -> Block<T, n> { Block { lanes: [T.padding; n] } }
+
+pub inline fn Block.fill(edit self, contents: Contents) {
+  require contents.keys.size <= @capacity()
+
+  @lanes = [T.padding; n]
+  for at, key in contents.keys { @lanes[at] = T.wrap(key) }
+  if contents.before is some(key) { @set_before(key) }
+  if contents.after is some(key) { @set_after(key) }
+  @lanes[@span_lane()] = T.wrap(contents.span.low)
+  @lanes[@span_lane() + 1] = T.wrap(contents.span.high)
 }
 
-pub fn Block.keys(self) -> [u64] { @places[..@size] }
-
-// Returns how many keys are less than `key`, which is also where it is or would go.
-pub inline fn Block.rank(self, key: u64) -> Count {
-  claim if @is_in_order() {
-    result <= @size and every at, other in @keys() { (other < key) == (at < result) }
-  }
-
-  // The whole block is requested at once. Otherwise each step would wait for its own cache miss.
-  for line in 0..max_block_size / keys_per_cache_line {
-    @places.prefetch(line * keys_per_cache_line)
-  }
-
-  @places.partition_point(other => other < key)
+pub inline fn Block.span(self) -> Span {
+  Span { low: @lanes[@span_lane()].widen(), high: @lanes[@span_lane() + 1].widen() }
 }
 
-pub fn Block.has_at(self, at: Count, key: u64) -> Bool {
-  claim if @is_in_order() and at == @rank(key) { result == @keys().has(key) }
+inline fn Block.can_hold(self, key: u64) -> Bool { key < T.padding.widen() }
 
-  at < @size and @places[at] == key
+inline fn Block.key_of(self, lane: T) -> u64? {
+  if lane == T.padding { none } else { lane.widen() }
 }
 
-// `at` has to be the key's rank, for the block to stay sorted.
-pub fn Block.insert(edit self, at: Count, key: u64) {
-  require at <= @size < max_block_size
-  claim @keys() == (old self).keys()[..at] + [key] + (old self).keys()[at..]
-  claim if (old self).is_in_order()
-      and at == (old self).rank(key)
-      and not (old self).has_at(at, key) {
-    @is_in_order()
-  }
+pub inline fn Block.before(self) -> u64? { @key_of(@lanes[@before_lane()]) }
+pub inline fn Block.after(self) -> u64? { @key_of(@lanes[@after_lane()]) }
+pub inline fn Block.set_before(edit self, key: u64) { @lanes[@before_lane()] = T.wrap(key) }
+pub inline fn Block.set_after(edit self, key: u64) { @lanes[@after_lane()] = T.wrap(key) }
 
-  @places.copy_items(at, at + 1, @size - at)
-  @places[at] = key
-  @size += 1
+pub inline fn Block.size(self) -> Int { lanes.rank(@lanes, @capacity(), T.padding) }
+pub inline fn Block.is_too_small(self) -> Bool { @lanes[min_block_size - 1] == T.padding }
+pub inline fn Block.first(self) -> u64? { @key_of(@lanes[0]) }
+
+pub inline fn Block.last(self) -> u64? {
+  @key_of(lanes.nearest_down(@lanes, @capacity(), T.padding.minus(T.wrap(1))))
 }
 
-pub fn Block.remove(edit self, at: Count) {
-  require at < @size
-  claim @keys() == (old self).keys()[..at] + (old self).keys()[at + 1..]
-  claim if (old self).is_in_order() { @is_in_order() }
-
-  @places.copy_items(at + 1, at, @size - at - 1)
-  @size -= 1
-  @places[@size] = padding
+// Returns the largest of the keys and fences that's at most `query`, which has to be in the span.
+pub inline fn Block.floor(self, query: u64) -> u64? {
+  if not @can_hold(query) { return none }
+  @key_of(lanes.nearest_down(@lanes, @span_lane(), T.wrap(query)))
 }
 
-// Replaces the block's keys with these, which have to be sorted.
-pub fn Block.set_keys(edit self, keys: [u64]) {
-  require keys.size <= max_block_size
-  claim @keys() == keys
-  claim if is_rising(keys) { @is_in_order() }
-
-  @places[..keys.size].copy_from(keys)
-  @places[keys.size..].fill(padding)
-  @size = keys.size
+// Returns the smallest of the keys and fences that's at least `query`, which has to be in the span.
+pub inline fn Block.ceiling(self, query: u64) -> u64? {
+  @key_of(lanes.nearest_up(@lanes, @span_lane(), T.wrap(query)))
 }
 
-pub spec fn is_rising(keys: [u64]) -> Bool {
-  every later in 0..keys.size {
-    every earlier in 0..later { keys[earlier] < keys[later] }
-  }
+// Returns the lanes of the keys from `low` to `high`, which is below the largest integer.
+pub inline fn Block.between(self, low: u64, high: u64) -> [T] {
+  @lanes[@rank(low)..@rank(high + 1)]
 }
 
-// Whether the keys are sorted with no repeats, and only padding follows them.
-pub spec fn Block.is_in_order(self) -> Bool {
-  is_rising(@keys()) and every at in @size..max_block_size { @places[at] == padding }
+inline fn Block.rank(self, key: u64) -> Int { lanes.rank(@lanes, @capacity(), T.wrap(key)) }
+
+// Copies the keys to the start of `out`, and returns how many there are. It writes past them too.
+pub inline fn Block.copy_keys(self, edit out: [u64]) -> Int {
+  require out.size >= n
+
+  for k in 0..n { out[k] = @lanes[k].widen() }
+  @size()
+}
+
+pub inline fn Block.has_room_for(self, key: u64) -> Bool {
+  @can_hold(key) and @lanes[@capacity() - 1] == T.padding
+}
+
+// Adds a new key that there's room for.
+pub inline fn Block.insert(edit self, key: u64) {
+  lanes.insert(edit @lanes, @capacity(), T.wrap(key))
+}
+
+// Removes a key that's here.
+pub inline fn Block.remove(edit self, key: u64) {
+  lanes.remove(edit @lanes, @capacity(), T.wrap(key))
+}
+
+// The ids of the blocks at the two ends of a set, which have no fence to keep up on that side.
+pub data Ends { first: BlockId, last: BlockId }
+
+// Adds a key, unless it's already here or would affect another block. Returns whether it did.
+pub inline fn Block.insert_if_simple(edit self, key: u64, id: BlockId, ends: Ends) -> Bool {
+  if not @has_room_for(key) { return false }
+  lane = T.wrap(key)
+  next = lanes.nearest_up(@lanes, @span_lane(), lane)
+  if next == lane { return false }
+
+  // The ids are tested first, since that's predictable for keys that arrive nearly in order.
+  if id != ends.first and lane < @lanes[0] { return false }
+  if id != ends.last and next == @lanes[@after_lane()] { return false }
+  @insert(key)
+  true
+}
+
+// Removes a key, unless it isn't here or would affect another block. Returns whether it did.
+pub inline fn Block.remove_if_simple(edit self, key: u64, id: BlockId, ends: Ends) -> Bool {
+  if not @can_hold(key) or @lanes[min_block_size] == T.padding { return false }
+  lane = T.wrap(key)
+  at = @rank(key)
+  if at == @capacity() or @lanes[at] != lane { return false }
+  if id != ends.first and at == 0 { return false }
+  if id != ends.last and (at + 1 == @capacity() or @lanes[at + 1] == T.padding) { return false }
+  @remove(key)
+  true
 }

@@ -1,48 +1,74 @@
 const largest = u64.max_value()
+const everything = Span { low: 0, high: largest }
 
-fn block_of(keys: [u64]) -> Block {
-  var block = Block.new(Span { low: 0, high: largest })
-  block.set_keys(keys)
+fn block_of(keys: [u64], before: u64? = none, after: u64? = none) -> Wide {
+  var block = Wide.new()
+  block.fill(Contents { keys, span: everything, before, after })
   block
 }
 
+fn keys_in(block: Wide) -> List<u64> {
+  var keys = [u64(0); 64]
+  size = block.copy_keys(edit keys)
+  keys[..size].list()
+}
+
 test "rank counts the smaller keys, at every size and position" {
-  for size in 0..=max_block_size {
+  for size in 0..=wide_capacity {
     block = block_of(List.filled_by(size, i => u64(2 * i + 1)))
     for key in 0..=2 * size { expect block.rank(u64(key)) == key / 2 }
-    expect block.rank(largest) == size
+    expect block.rank(largest) == size and block.size() == size
   }
 }
 
 test "the largest key isn't confused with the padding" {
-  var block = block_of([7])
-  expect not block.has_at(block.rank(largest), largest)
-  block.insert(block.rank(largest), largest)
-  expect block.has_at(block.rank(largest), largest) and block.keys() == [7, largest]
+  block = block_of([7])
+  expect block.ceiling(largest) is none and block.ceiling(8) is none and block.last() == 7
+  expect not block.has_room_for(largest) and block.has_room_for(largest - 1)
 }
 
 test "keys that were replaced don't affect a search" {
-  var block = block_of([1, 2, 3])
-  block.set_keys([1])
-  expect block.rank(9) == 1
+  var block = block_of([1, 2, 3], 0, 4)
+  block.fill(Contents { keys: [1], span: everything, before: none, after: none })
+  expect block.floor(9) == 1 and block.ceiling(2) is none and block.floor(0) is none
+}
+
+test "a fence answers a query that's past the keys, and isn't one of them" {
+  block = block_of([20, 30], 5, 50)
+  expect block.floor(19) == 5 and block.ceiling(31) == 50
+  expect block.first() == 20 and block.last() == 30 and keys_in(block) == [20, 30]
+}
+
+test "a simple change leaves the first and last keys alone, except at the set's ends" {
+  keys = List.filled_by(10, i => u64(10 * i + 10))
+  var block = block_of(keys, 0, 200)
+  (inside, alone) = (Ends { first: 0, last: 2 }, Ends { first: 1, last: 1 })
+  for key in [u64(5), 50, 105] { expect not block.insert_if_simple(key, 1, inside) }
+  for key in [u64(10), 55, 100] { expect not block.remove_if_simple(key, 1, inside) }
+  expect block.insert_if_simple(55, 1, inside) and block.remove_if_simple(55, 1, inside)
+  for key in [u64(5), 105] {
+    expect block.insert_if_simple(key, 1, alone) and block.remove_if_simple(key, 1, alone)
+  }
+
+  expect keys_in(block) == keys and block.before() == 0 and block.after() == 200
 }
 
 test "a block agrees with a sorted list as keys come and go" (toggled: List<u8>) {
   var block = block_of([]), model = List<u64>()
   for byte in toggled {
-    key = u64(byte) % max_block_size
-    at = block.rank(key)
-    expect at == model.count(other => other < key)
-    expect block.has_at(at, key) == model.has(key)
+    key = u64(byte) % wide_capacity
+    expect block.rank(key) == model.count(other => other < key)
+    expect block.floor(key) == model.last_where(other => other <= key)
+    expect block.ceiling(key) == model.first_where(other => other >= key)
     if model.has(key) {
-      block.remove(at)
+      block.remove(key)
       model.retain(other => other != key)
     } else {
-      block.insert(at, key)
+      block.insert(key)
       model.push(key)
       model.sort()
     }
 
-    expect block.keys() == model and block.rank(largest) == model.size
+    expect keys_in(block) == model and block.span() == everything
   }
 }

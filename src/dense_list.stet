@@ -2,11 +2,13 @@
 
 pub type DenseList<T: Owned> { items: List<T>, pub readonly peak_size: Size }
 
-pub fn DenseList.of(take first: T) -> DenseList<T> { DenseList { items: [first], peak_size: 1 } }
+pub fn DenseList.new() -> DenseList<T> { DenseList { items: [], peak_size: 0 } }
 
 pub fn DenseList.size(self) -> Size { @items.size }
 
 pub inline fn DenseList.at(self, index: u32) -> edit T { @items[index] }
+
+pub inline fn DenseList.get(self, index: u32) -> edit T? { @items.get(index) }
 
 // Adds an item, and returns its index.
 pub fn DenseList.push(edit self, take item: T) -> u32 {

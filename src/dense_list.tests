@@ -1,13 +1,13 @@
 test "removal says whether the last item has moved" {
-  var list = DenseList<Text>.of("a")
-  expect list.push("b") == 1 and list.push("c") == 2
+  var list = DenseList<Text>.new()
+  expect list.push("a") == 0 and list.push("b") == 1 and list.push("c") == 2
   expect list.swap_remove(0) and list.at(0) == "c"
   expect not list.swap_remove(1) and list.items == ["c"]
 }
 
 test "spare room is released once half of the items are gone" {
-  var list = DenseList<Int>.of(0)
-  for n in 1..100 { _ = list.push(n) }
+  var list = DenseList<Int>.new()
+  for n in 0..100 { _ = list.push(n) }
   while list.size() > 1 {
     _ = list.swap_remove(0)
     expect list.size() <= list.peak_size < 2 * list.size()

@@ -7,9 +7,14 @@ const fewest_slots = 8
 // No prefix has this code.
 const vacant: u64 = 0
 
+// How far a hash is shifted, so that its top bits pick a slot.
+type Shift = Int where 0 < it < 64
+
+fn shift_for(slot_count: Size) -> Shift { 65 - slot_count.bit_width() }
+
 type Slot { code: u64 = vacant, node: u32 = 0 }
 
-// The number of slots is a power of two. At most a quarter of them are used, because about half of
+// The number of slots is a power of two. At most a third of them are used, because about half of
 // a search's probes are for prefixes that aren't here, and those run until they meet a vacant slot.
 //
 // Codes that are `favored_width` bits wide are the ones that nearly every search asks for. One of
@@ -17,7 +22,8 @@ type Slot { code: u64 = vacant, node: u32 = 0 }
 pub type PrefixTable {
   slots: List<Slot>,
   pub readonly size: Size,
-  salt: u64,
+  multiplier: u64,
+  shift: Shift,
   favored_width: Int,
   min_slots: Size,
 }
@@ -26,7 +32,8 @@ pub fn PrefixTable.new(seed: u64, favored_width: Int) -> PrefixTable {
   PrefixTable {
     slots: List.filled(fewest_slots, Slot {}),
     size: 0,
-    salt: splitmix.mix(seed),
+    multiplier: (splitmix.increment ^ splitmix.mix(seed)) | 1,
+    shift: shift_for(fewest_slots),
     favored_width,
     min_slots: fewest_slots,
   }
@@ -49,7 +56,7 @@ pub inline fn PrefixTable.get_if_home(self, code: u64) -> u32? {
 pub fn PrefixTable.set_min_slots(edit self, count: Size) {
   @min_slots = max(count, fewest_slots)
   var slot_count = fewest_slots
-  while slot_count < max(@min_slots, @size * 4) { slot_count *= 2 }
+  while slot_count < max(@min_slots, @size * 3) { slot_count *= 2 }
   if not slot_count <= @slots.size <= 2 * slot_count { @resize(slot_count) }
 }
 
@@ -60,7 +67,7 @@ pub fn PrefixTable.put(edit self, code: u64, node: u32) {
   at = @position(code)
   if @slots[at].code == vacant { @size += 1 }
   @place(at, Slot { code, node })
-  if @size * 4 > @slots.size { @resize(@slots.size * 2) }
+  if @size * 3 > @slots.size { @resize(@slots.size * 2) }
 }
 
 // Removes a prefix, and returns its node.
@@ -71,7 +78,7 @@ pub fn PrefixTable.remove(edit self, code: u64) -> u32? {
 
   @close_gap(at)
   @size -= 1
-  if @size * 16 < @slots.size and @slots.size / 2 >= @min_slots { @resize(@slots.size / 2) }
+  if @size * 8 < @slots.size and @slots.size / 2 >= @min_slots { @resize(@slots.size / 2) }
   removed.node
 }
 
@@ -92,11 +99,7 @@ fn PrefixTable.place(edit self, at: Int, slot: Slot) {
 fn PrefixTable.is_favored(self, code: u64) -> Bool { code.bit_width() == @favored_width }
 
 // Returns the slot where the search for a code begins.
-inline fn PrefixTable.home(self, code: u64) -> Int {
-  salted = code ^ @salt
-  hash = salted.mul_high(splitmix.increment) ^ (salted *% splitmix.increment)
-  Int(hash & u64(@slots.size - 1))
-}
+inline fn PrefixTable.home(self, code: u64) -> Int { Int((code *% @multiplier) >> @shift) }
 
 inline fn PrefixTable.wrap(self, at: Int) -> Int { at & (@slots.size - 1) }
 
@@ -117,6 +120,7 @@ fn PrefixTable.close_gap(edit self, start: Int) {
 }
 
 fn PrefixTable.resize(edit self, slot_count: Size) {
+  @shift = shift_for(slot_count)
   for slot in replace(edit @slots, List.filled(slot_count, Slot {})) {
     if slot.code != vacant { @place(@position(slot.code), slot) }
   }

@@ -43,7 +43,7 @@ test "the table grows and shrinks with its contents" {
   codes = List.filled_by(3000, _ => rng.next() | 1)
   for node, code in codes { prefixes.put(code, u32(node)) }
   for node, code in codes {
-    expect prefixes.size * 4 <= prefixes.slot_count() <= prefixes.size * 16
+    expect prefixes.size * 3 <= prefixes.slot_count() <= prefixes.size * 8
     expect prefixes.remove(code) == u32(node)
   }
 

@@ -8,7 +8,7 @@
 // A filed prefix has a node, with a cell for each digit that can follow it. The cell has the block
 // of the keys that continue with that digit, or is `divided` if they're in more than one.
 
-import ./block { BlockId, Span }
+import ./block { BlockId, Ends, Span }
 import ./layout { Layout, max_levels, miss_cost, short_digit_bits }
 import ./nodes { Nodes }
 import ./prefix { Level, low_mask }
@@ -21,6 +21,7 @@ pub const divided: BlockId = 0xffff_ffff
 // at each level, and the first `depth` levels have some. The layout is reviewed after
 // `changes_to_review` more representatives come or go, or sooner if `strain()` passes `max_strain`.
 pub type Trie {
+  pub readonly ends: Ends,
   prefixes: PrefixTable,
   main: Level,
   main_nodes: Nodes,
@@ -42,6 +43,7 @@ pub fn Trie.new(block: BlockId, seed: u64) -> Trie { Trie.around(layout.top_leve
 
 fn Trie.around(main: Level, block: BlockId, seed: u64) -> Trie {
   var trie = Trie {
+    ends: Ends { first: block, last: block },
     prefixes: PrefixTable.new(seed, main.code(0).bit_width()),
     main,
     main_nodes: Nodes.new(main.digit_bits),
@@ -123,6 +125,9 @@ pub fn Trie.remove_representative(edit self, representative: u64, whole: Span) {
 
 // Gives a whole span to another block. It takes longer for a span that covers more cells.
 pub fn Trie.assign(edit self, span: Span, block: BlockId) {
+  if span.low == 0 { @ends.first = block }
+  if span.high == u64.max_value() { @ends.last = block }
+
   var low = span.low
   loop {
     found = @longest_prefix(low)

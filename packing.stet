@@ -1,0 +1,108 @@
+// Splits and merges blocks, to keep them within their size limits.
+
+part of yfast
+
+// Enough for the keys of a block that's too small, and all the lanes of another.
+const buffer_size = 72
+
+// Adds a key to a block that has no room for it.
+simd fn PredecessorSet.repack_with(edit self, id: BlockId, key: u64) {
+  hint.no_inline()
+  simd512.enable()
+  var keys = [largest; buffer_size]
+  size = @blocks.copy_keys(id, edit keys)
+  at = keys[..size].partition_point(other => other < key)
+  keys.copy_items(at, at + 1, size - at)
+  keys[at] = key
+
+  (before, after) = (@blocks.before(id), @blocks.after(id))
+  @pack(Contents { keys: keys[..size + 1], span: @blocks.span(id), before, after }, id)
+  @trie.adapt()
+}
+
+// Brings a block that's too small back within its limits, with the keys of a neighbor.
+simd fn PredecessorSet.refill(edit self, id: BlockId) {
+  hint.no_inline()
+  simd512.enable()
+
+  // The rounder of the two representatives stays, since it needs fewer prefixes. Zero is roundest.
+  span = @blocks.span(id)
+  goes_down = span.low.trailing_zeros() < (span.high +% 1).trailing_zeros()
+  (lower_id, upper_id) = if goes_down {
+    (@trie.find(span.low - 1), id)
+  } else {
+    (id, @trie.find(span.high + 1))
+  }
+
+  var keys = [largest; 2 * buffer_size]
+  lower_size = @blocks.copy_keys(lower_id, edit keys)
+  size = lower_size + @blocks.copy_keys(upper_id, edit keys[lower_size..])
+  (before, after) = (@blocks.before(lower_id), @blocks.after(upper_id))
+  (lower, upper) = (@blocks.span(lower_id), @blocks.span(upper_id))
+  whole = Span { low: lower.low, high: upper.high }
+
+  // The longer span keeps its block, since it has more cells in the trie.
+  (kept, absorbed) = if lower.is_longer_than(upper) { (lower, upper) } else { (upper, lower) }
+  @discard(if absorbed == lower { lower_id } else { upper_id })
+  kept_id = @trie.find(kept.low)
+  @trie.assign(absorbed, kept_id)
+  @trie.remove_representative(upper.low, whole)
+  @pack(Contents { keys: keys[..size], span: whole, before, after }, kept_id)
+  @trie.adapt()
+}
+
+// Stores the keys of a span in as many blocks as they need. If `old_id` is given, it's the block
+// that has the whole span now, and it's reused.
+simd fn PredecessorSet.pack(edit self, contents: Contents, old_id: BlockId?) {
+  simd512.enable()
+  if fits_in_block(contents.keys) {
+    id = @blocks.put(contents, old_id)
+    if id != old_id { @trie.assign(contents.span, id) }
+    return
+  }
+
+  representative = choose_representative(contents.keys, contents.span)
+  @trie.add_representative(representative)
+  (lower, upper) = contents.split_at(representative)
+  (longer, shorter) = if lower.span.is_longer_than(upper.span) {
+    (lower, upper)
+  } else {
+    (upper, lower)
+  }
+
+  @pack(shorter, none)
+  @pack(longer, old_id)
+}
+
+// Returns a number that's in the middle half of these sorted keys. It's as round as can be,
+// since the trie doesn't file a representative's trailing zeros.
+//
+// Keys that arrive in order overflow a block at one end of the set. That block keeps fewer, because
+// it's about to get more, and the other never will.
+fn choose_representative(keys: [u64], span: Span) -> u64 {
+  require keys.size >= 4 * min_block_size
+
+  // Neither side is left under the size limit.
+  claim if is_rising(keys) {
+    keys[min_block_size - 1] < result <= keys[keys.size - min_block_size]
+  }
+
+  (below, above) = match (span.low == 0, span.high == largest) {
+    (false, true) => (keys.size / 2, min_block_size)
+    (true, false) => (min_block_size, keys.size / 2)
+    else => (keys.size / 4, keys.size / 4)
+  }
+
+  prefix.roundest_between(keys[below - 1], keys[keys.size - above])
+}
+
+spec fn is_rising(keys: [u64]) -> Bool {
+  every later in 0..keys.size {
+    every earlier in 0..later { keys[earlier] < keys[later] }
+  }
+}
+
+// Frees a block that's no longer needed. Another block's id may change.
+fn PredecessorSet.discard(edit self, id: BlockId) {
+  if @blocks.swap_remove(id) { @trie.assign(@blocks.span(id), id) }
+}

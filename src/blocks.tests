@@ -1,0 +1,9 @@
+pub fn keys_in(blocks: Blocks, id: BlockId) -> List<u64> {
+  var keys = [u64(0); 64]
+  size = blocks.copy_keys(id, edit keys)
+  keys[..size].list()
+}
+
+// Returns the most bytes that can be reserved. A list may have twice the room that it needed at its
+// peak.
+pub fn reserved_bytes(blocks: Blocks) -> Int { 2 * blocks.wide.peak_size * 256 }
