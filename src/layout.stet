@@ -4,10 +4,9 @@
 // most representatives do, so that its prefixes are few and usually settle the search. The levels
 // above and below it have short digits, so that an odd representative costs little memory.
 
-import ./prefix { Level }
+import ./prefix { Level, max_digit_bits }
 
 pub const short_digit_bits = 4
-const max_digit_bits = 12
 
 // The main level, and the short digits that cover 60 more bits in two runs.
 pub const max_levels = 17
@@ -21,7 +20,7 @@ const node_cost = 32
 // `levels[..size]` go from the empty prefix to the one whose digit ends the key.
 pub data Layout { levels: [Level; max_levels], size: Int, main: Int }
 
-pub const top_level = Level { digit_bits: short_digit_bits, low_bits: 64 - short_digit_bits }
+pub const top_level = Level(short_digit_bits, 64 - short_digit_bits)
 
 pub fn Layout.around(main: Level) -> Layout {
   above = main.length().ceil_div(short_digit_bits)
@@ -29,12 +28,12 @@ pub fn Layout.around(main: Level) -> Layout {
   var levels = [main; max_levels]
   for at in reverse 0..above {
     low_bits = levels[at + 1].low_bits + levels[at + 1].digit_bits
-    levels[at] = Level { digit_bits: min(short_digit_bits, 64 - low_bits), low_bits }
+    levels[at] = Level(min(short_digit_bits, 64 - low_bits), low_bits)
   }
 
   for at in above..above + below {
     digit_bits = min(short_digit_bits, levels[at].low_bits)
-    levels[at + 1] = Level { digit_bits, low_bits: levels[at].low_bits - digit_bits }
+    levels[at + 1] = Level(digit_bits, levels[at].low_bits - digit_bits)
   }
 
   Layout { levels, size: above + 1 + below, main: above }
@@ -47,7 +46,7 @@ pub fn best_main_level(representatives: [u64], current: Level) -> Level {
   var best = current, best_cost = census.cost(current) * 7 / 8
   for low_bits in reverse 0..=top_level.low_bits {
     for digit_bits in short_digit_bits..=min(max_digit_bits, 64 - low_bits) {
-      level = Level { digit_bits, low_bits }
+      level = Level(digit_bits, low_bits)
       cost = census.cost(level)
       if cost < best_cost { (best, best_cost) = (level, cost) }
     }

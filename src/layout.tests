@@ -1,7 +1,7 @@
 test "the levels cover a key's 64 bits, around any main level" {
   for digit_bits in short_digit_bits..=max_digit_bits {
     for low_bits in 0..=64 - digit_bits {
-      main = Level { digit_bits, low_bits }
+      main = Level(digit_bits, low_bits)
       layout = Layout.around(main)
       expect layout.levels[layout.main] == main
 
@@ -28,11 +28,11 @@ test "the main digit ends where the representatives do, despite a few odd ones" 
 }
 
 test "a level that's nearly the best is kept" {
-  current = Level { digit_bits: 11, low_bits: 20 }
+  current = Level(11, 20)
   expect best_main_level(evenly_spaced(0, 4096, 20), current) == current
 }
 
 test "representatives that share no prefixes don't get large nodes" {
   representatives = [0] + evenly_spaced(1, 1000, 50)
-  expect best_main_level(representatives, Level { digit_bits: 12, low_bits: 0 }).digit_bits == 4
+  expect best_main_level(representatives, Level(12, 0)).digit_bits == 4
 }

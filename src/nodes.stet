@@ -1,23 +1,26 @@
 // The trie's nodes of one size. A node has a cell for each digit that can follow its prefix.
 
 import ./dense_list { is_mostly_spare }
-import ./prefix { Bits }
+import ./prefix { DigitBits, Level }
 
 // `codes` has each node's prefix, so that a node can be filed again when it moves.
 pub type Nodes {
-  digit_bits: Bits,
+  digit_bits: DigitBits,
   codes: List<u64> = [],
   cells: List<u32> = [],
   peak_size: Size = 0,
 }
 
-pub fn Nodes.new(digit_bits: Bits) -> Nodes { Nodes { digit_bits } }
+pub fn Nodes.new(digit_bits: DigitBits) -> Nodes { Nodes { digit_bits } }
 
 pub fn Nodes.size(self) -> Size { @codes.size }
 
 pub fn Nodes.cell_count(self) -> Size { @cells.size }
 
-pub inline fn Nodes.cell(self, node: u32, digit: Int) -> edit u32 { @cells[@start(node) + digit] }
+// Returns the cell for `key`, in a node of this level.
+pub inline fn Nodes.cell(self, node: u32, level: Level, key: u64) -> edit u32 {
+  @cells[@start(node) + level.digit(key)]
+}
 
 // Returns a node's cells for the digits from `first` to `last`.
 pub fn Nodes.cells_of(self, node: u32, first: Int, last: Int) -> edit [u32] {

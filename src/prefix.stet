@@ -1,19 +1,27 @@
 // The leading bits of a key, and the digit that follows them.
 
+pub const max_digit_bits = 12
+
 pub type Bits = Int where 0 <= it < 64
+pub type DigitBits = Int where 0 < it <= max_digit_bits
 
 // One length of prefix. A key is its prefix, then a digit of `digit_bits`, and then `low_bits`
-// more.
-pub data Level { digit_bits: Bits, low_bits: Bits } where 0 < digit_bits <= 64 - low_bits
+// more. `marker` is kept to save working it out in every search.
+pub type Level { pub readonly digit_bits: DigitBits, pub readonly low_bits: Bits, marker: u64 }
+  claim @digit_bits + @low_bits <= 64 and @marker == u64(1) << (64 - @digit_bits - @low_bits)
+
+pub fn Level.new(digit_bits: DigitBits, low_bits: Bits) -> Level {
+  require digit_bits + low_bits <= 64
+
+  Level { digit_bits, low_bits, marker: u64(1) << (64 - digit_bits - low_bits) }
+}
 
 // Returns the length of this level's prefixes, in bits.
 pub fn Level.length(self) -> Bits { 64 - @digit_bits - @low_bits }
 
 // Returns a number that stands for the prefix of `key`. It's those bits with a 1 bit before them,
 // so it's never 0, and prefixes of different lengths never share a number.
-pub fn Level.code(self, key: u64) -> u64 {
-  ((key >> @low_bits) >> @digit_bits) | (u64(1) << @length())
-}
+pub fn Level.code(self, key: u64) -> u64 { ((key >> @low_bits) >> @digit_bits) | @marker }
 
 pub fn Level.digit_values(self) -> Int { 1 << @digit_bits }
 

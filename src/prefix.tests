@@ -1,17 +1,17 @@
 const sample: u64 = 0xfedc_ba98_7654_3210
 
 // Returns the level whose prefixes have `length` hexadecimal digits.
-fn hex_level(length: Int) -> Level { Level { digit_bits: 4, low_bits: 60 - 4 * length } }
+fn hex_level(length: Int) -> Level { Level(4, 60 - 4 * length) }
 
 test "a code is the prefix with a 1 before it" {
   expect hex_level(0).code(sample) == 1 and hex_level(3).code(sample) == 0x1fed
   expect hex_level(15).code(sample) == 0x1fed_cba9_8765_4321 and hex_level(2).code(0) == 0x100
-  expect Level { digit_bits: 12, low_bits: 47 }.code(sample) == 0b11_1111
+  expect Level(12, 47).code(sample) == 0b11_1111
 }
 
 test "the digits of a key are read from the top" {
   for length in 0..16 { expect hex_level(length).digit(sample) == 15 - length }
-  expect Level { digit_bits: 12, low_bits: 44 }.digit(sample) == 0xdcb
+  expect Level(12, 44).digit(sample) == 0xdcb
 }
 
 test "a prefix spans the keys that start with it" {

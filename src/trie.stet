@@ -60,7 +60,7 @@ fn Trie.around(main: Level, block: BlockId, seed: u64) -> Trie {
 // more probes to find.
 pub inline fn Trie.probe(self, key: u64) -> BlockId {
   node = @prefixes.get_if_home(@main.code(key)) else return divided
-  @main_nodes.cell(node, @main.digit(key))
+  @main_nodes.cell(node, @main, key)
 }
 
 pub inline fn Trie.find(self, key: u64) -> BlockId {
@@ -77,7 +77,7 @@ fn Trie.longest_prefix(self, key: u64) -> Found {
   loop {
     level = @layout.levels[at]
     if @prefixes.get(level.code(key)) is some(node) {
-      block = @nodes(at).cell(node, level.digit(key))
+      block = @nodes(at).cell(node, level, key)
       if block != divided { return Found { at, node, block } }
       shortest = at + 1
     } else {
@@ -98,7 +98,7 @@ inline fn Trie.nodes(self, at: Int) -> edit Nodes {
 pub fn Trie.add_representative(edit self, representative: u64) {
   var found = @longest_prefix(representative)
   while representative & low_mask(@layout.levels[found.at].low_bits) != 0 {
-    @nodes(found.at).cell(found.node, @layout.levels[found.at].digit(representative)) = divided
+    @nodes(found.at).cell(found.node, @layout.levels[found.at], representative) = divided
     found.at += 1
     found.node = @add_prefix(representative, found.at, found.block)
   }
@@ -117,7 +117,7 @@ pub fn Trie.remove_representative(edit self, representative: u64, whole: Span) {
 
     @remove_prefix(representative, at)
     node = @prefixes.get(parent.code(representative)) else panic("a prefix's parent is filed")
-    @nodes(at - 1).cell(node, parent.digit(representative)) = found.block
+    @nodes(at - 1).cell(node, parent, representative) = found.block
   }
 
   @changes_to_review -= 1

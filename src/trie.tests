@@ -118,7 +118,7 @@ test "the trie agrees with a sorted list of representatives" (seed: u64, steps: 
       :refile(digit_bits, low_bits) => {
         var listing = Listing {}
         trie.list_blocks(0, 0, edit listing)
-        trie.refile(Level { digit_bits, low_bits: min(low_bits, 64 - digit_bits) }, listing)
+        trie.refile(Level(digit_bits, min(low_bits, 64 - digit_bits)), listing)
       }
       :adapt => trie.adapt()
     }
