@@ -2,8 +2,8 @@
 
 part of yfast
 
-// Enough for the keys of a block that's too small, and all the lanes of another.
-const buffer_size = 72
+// Enough for all the lanes of two blocks.
+const buffer_size = 128
 
 // Adds a key to a block that has no room for it.
 simd fn PredecessorSet.repack_with(edit self, id: BlockId, key: u64) {
@@ -15,7 +15,7 @@ simd fn PredecessorSet.repack_with(edit self, id: BlockId, key: u64) {
   keys.copy_items(at, at + 1, size - at)
   keys[at] = key
 
-  (before, after) = (@blocks.before(id), @blocks.after(id))
+  (before, after) = (@key_before(id), @key_after(id))
   @pack(Contents { keys: keys[..size + 1], span: @blocks.span(id), before, after }, id)
   @trie.adapt()
 }
@@ -34,10 +34,10 @@ simd fn PredecessorSet.refill(edit self, id: BlockId) {
     (id, @trie.find(span.high + 1))
   }
 
-  var keys = [largest; 2 * buffer_size]
+  var keys = [largest; buffer_size]
   lower_size = @blocks.copy_keys(lower_id, edit keys)
   size = lower_size + @blocks.copy_keys(upper_id, edit keys[lower_size..])
-  (before, after) = (@blocks.before(lower_id), @blocks.after(upper_id))
+  (before, after) = (@key_before(lower_id), @key_after(upper_id))
   (lower, upper) = (@blocks.span(lower_id), @blocks.span(upper_id))
   whole = Span { low: lower.low, high: upper.high }
 
@@ -52,12 +52,14 @@ simd fn PredecessorSet.refill(edit self, id: BlockId) {
 }
 
 // Stores the keys of a span in as many blocks as they need. If `old_id` is given, it's the block
-// that has the whole span now, and it's reused.
+// that has the whole span now, and it's reused or freed.
 simd fn PredecessorSet.pack(edit self, contents: Contents, old_id: BlockId?) {
   simd512.enable()
   if fits_in_block(contents.keys) {
     id = @blocks.put(contents, old_id)
-    if id != old_id { @trie.assign(contents.span, id) }
+    if id == old_id { return }
+    @trie.assign(contents.span, id)
+    if old_id is some(unused) { @discard(unused) }
     return
   }
 

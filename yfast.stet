@@ -91,13 +91,28 @@ simd fn PredecessorSet.search_floor(self, query: u64) -> u64? {
   hint.no_inline()
   simd512.enable()
   if query == largest { return @last() }
-  @blocks.floor(@trie.find(query), query)
+  id = @trie.find(query)
+  if @blocks.floor(id, query) is some(key) { return key }
+  if @blocks.last(id) is some(last) and last <= query { last } else { @key_before(id) }
 }
 
 simd fn PredecessorSet.search_ceiling(self, query: u64) -> u64? {
   hint.no_inline()
   simd512.enable()
-  @blocks.ceiling(@trie.find(query), query) else @largest_key()
+  id = @trie.find(query)
+  if @blocks.ceiling(id, query) is some(key) { return key }
+  if @blocks.first(id) is some(first) and first >= query { return first }
+  @key_after(id) else @largest_key()
+}
+
+// Returns the last key of the block before this one.
+inline fn PredecessorSet.key_before(self, id: BlockId) -> u64? {
+  @blocks.before(id) else @blocks.last(@trie.find(try @blocks.span(id).low.checked_sub(1)))
+}
+
+// Returns the first key of the block after this one.
+inline fn PredecessorSet.key_after(self, id: BlockId) -> u64? {
+  @blocks.after(id) else @blocks.first(@trie.find(try @blocks.span(id).high.checked_add(1)))
 }
 
 simd fn PredecessorSet.insert_any(edit self, key: u64) -> Bool {
@@ -139,10 +154,10 @@ fn PredecessorSet.set_has_largest(edit self, has_largest: Bool) -> Bool {
 
 // Gives a block's new first key to the block before it, as a fence.
 inline fn PredecessorSet.announce_first(edit self, id: BlockId, key: u64) {
-  if @blocks.before(id) is some(neighbor) { @blocks.set_after(@trie.find(neighbor), key) }
+  if @key_before(id) is some(neighbor) { @blocks.set_after(@trie.find(neighbor), neighbor, key) }
 }
 
 // Gives a block's new last key to the block after it, as a fence.
 inline fn PredecessorSet.announce_last(edit self, id: BlockId, key: u64) {
-  if @blocks.after(id) is some(neighbor) { @blocks.set_before(@trie.find(neighbor), key) }
+  if @key_after(id) is some(neighbor) { @blocks.set_before(@trie.find(neighbor), neighbor, key) }
 }

@@ -12,6 +12,13 @@ fn block_ids(set: PredecessorSet) -> List<BlockId> {
 
 fn block_keys(set: PredecessorSet, id: BlockId) -> List<u64> { blocks.keys_in(set.blocks, id) }
 
+// Returns the neighbor, if a block with these keys could hold it.
+fn fence(id: BlockId, keys: [u64], neighbor: u64?) -> u64? {
+  key = try neighbor
+  fits_narrow = key >> 32 == keys[0] >> 32 and key & 0xffff_ffff != 0xffff_ffff
+  if fits_narrow or not blocks.is_narrow(id) { key } else { none }
+}
+
 // Checks every rule about the set's layout, and that it holds exactly these sorted keys.
 fn expect_sound(set: PredecessorSet, keys: [u64]) {
   ids = block_ids(set)
@@ -21,9 +28,10 @@ fn expect_sound(set: PredecessorSet, keys: [u64]) {
     expect span.low == if at > 0 { set.blocks.span(ids[at - 1]).high + 1 } else { 0 }
     expect set.trie.find(span.low) == id and set.trie.find(span.high) == id
     expect runs[at].all(key => span.low <= key <= span.high)
-    expect runs[at].size <= 28 and (runs[at].size >= 7 or ids.size == 1)
-    expect set.blocks.before(id) == runs.get(at - 1)?.last()
-    expect set.blocks.after(id) == runs.get(at + 1)?.first()
+    expect runs[at].size <= if blocks.is_narrow(id) { 57 } else { 28 }
+    expect runs[at].size >= 7 or ids.size == 1
+    expect set.blocks.before(id) == fence(id, runs[at], runs.get(at - 1)?.last())
+    expect set.blocks.after(id) == fence(id, runs[at], runs.get(at + 1)?.first())
   }
 
   expect runs.flatten() + only_largest[..Int(set.has_largest)] == keys
@@ -59,9 +67,19 @@ fn expect_range(set: PredecessorSet, keys: [u64], low: u64, high: u64) {
   expect set.range_descending(low, high).list() == expected.reversed()
 }
 
-type Shape = scattered | from_zero | to_largest | across_middle | clusters | every_scale | addresses
+type Shape =
+  | scattered
+  | from_zero
+  | to_largest
+  | across_middle
+  | clusters
+  | every_scale
+  | addresses
+  | half_edges
+  | sparse
 
-// Returns keys in no particular order. Some shapes repeat a few.
+// Returns keys in no particular order. Some shapes repeat a few. The last two mix narrow blocks
+// with wide ones.
 fn keys_of(shape: Shape, count: Size, seed: u64) -> List<u64> {
   var rng = random.new(seed)
   centers = List.filled_by(count / 100 + 1, _ => rng.next())
@@ -73,6 +91,8 @@ fn keys_of(shape: Shape, count: Size, seed: u64) -> List<u64> {
     :clusters => centers[i / 100] +% u64(i % 100)
     :every_scale => rng.next() >> rng.below(64)
     :addresses => 0x7fff_0000_0000 + 4096 * u64(i)
+    :half_edges => (u64(i / 90 + 1) << 32) - 45 + u64(i % 90)
+    :sparse => u64(rng.below(count << 27))
   })
 
   rng.shuffle(edit keys)
@@ -115,12 +135,23 @@ test "a key is only inserted once" {
 }
 
 test "a full block splits for a new key at any position, and not for a repeated one" {
-  keys = List.filled_by(28, i => u64(2 * i + 1))
+  (capacity, shift) = each((57, 0), (28, 32))
+  keys = List.filled_by(capacity, i => u64(2 * i + 1) << shift)
   var set = inserted(keys)
-  expect not set.insert(1) and set.blocks.count() == 1
+  expect not set.insert(keys[0]) and set.blocks.count() == 1
 
-  key = u64(2 * each(0..=28))
+  key = u64(2 * each(0..=capacity)) << shift
   expect set.insert(key) and set.blocks.count() == 2
+  expect_sound(set, sorted_once(keys + [key]))
+}
+
+test "a narrow block takes a key that it can't hold, at any size" {
+  keys = List.filled_by(each(29..=57), i => 0x7_0000_0000 + u64(i))
+  var set = inserted(keys)
+  expect blocks.is_narrow(set.trie.ends.first) and set.blocks.count() == 1
+
+  key: u64 = each(5, 0x6_ffff_ffff, 0x7_ffff_ffff, 0x8_0000_0005)
+  expect not set.has(key) and not set.remove(key) and set.insert(key)
   expect_sound(set, sorted_once(keys + [key]))
 }
 
@@ -169,29 +200,29 @@ test "a key is only removed once" {
   expect_all_neighbors(set, [])
 }
 
-// Returns a set of two blocks: the numbers from 0 to 15, and `upper_size` of them from 16 on.
+// Returns a set of two blocks: the numbers from 0 to 31, and `upper_size` of them from 32 on.
 fn two_blocks(upper_size: Int) -> PredecessorSet {
-  set = inserted(List.filled_by(16 + upper_size, i => u64(i)))
-  expect set.blocks.count() == 2 and set.blocks.span(set.trie.ends.last).low == 16
+  set = inserted(List.filled_by(32 + upper_size, i => u64(i)))
+  expect set.blocks.count() == 2 and set.blocks.span(set.trie.ends.last).low == 32
   set
 }
 
 test "a block that gets too small merges, or shares the keys of a large neighbor" {
-  upper_size = each(13..=28)
+  upper_size = each(26..=57)
   var set = two_blocks(upper_size)
-  for key in 0..9 { set.remove(u64(key)) }
+  for key in 0..25 { set.remove(u64(key)) }
   expect block_keys(set, set.trie.ends.first).size == 7
 
-  set.remove(9)
-  expect set.blocks.count() == if upper_size <= 22 { 1 } else { 2 }
-  expect_sound(set, List.filled_by(6 + upper_size, i => u64(10 + i)))
+  set.remove(25)
+  expect set.blocks.count() == if upper_size <= 51 { 1 } else { 2 }
+  expect_sound(set, List.filled_by(6 + upper_size, i => u64(26 + i)))
 }
 
 test "a representative outlasts the key that equals it" {
-  var set = two_blocks(13)
-  set.remove(16)
-  expect set.blocks.span(set.trie.ends.last).low == 16
-  expect set.floor(16) == 15 and set.ceiling(16) == 17 and not set.has(16)
+  var set = two_blocks(26)
+  set.remove(32)
+  expect set.blocks.span(set.trie.ends.last).low == 32
+  expect set.floor(32) == 31 and set.ceiling(32) == 33 and not set.has(32)
 }
 
 test "the rules hold as a set is emptied, and nothing is left behind" {

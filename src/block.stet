@@ -28,49 +28,102 @@ pub inline fn Contents.split_at(self, representative: u64) -> (Contents, Content
 pub const min_block_size = 7
 
 // The lanes have the keys and then padding, up to `capacity()`. Next come the two fences, and then
-// the span. A fence is a copy of the nearest key in the block before or after, or padding if
-// there's none. It saves a query that falls past the block's keys from waiting for a second block.
+// the span. A fence is a copy of the nearest key in the block before or after, or padding if this
+// block can't hold that key. It saves a query that's past the block's keys from reading another.
 //
-// Everything is in one array, so that each cache line is one vector. A key that equals the padding
-// can't be stored.
+// Everything is in one array, so that each cache line is one vector. A key whose lane would equal
+// the padding can't be stored.
 pub type Block<T: Lane, n> { lanes: [T; n] }
 
+// A wide block stores whole keys. A narrow one's keys all have the same top half, which is in its
+// last lane, so it only stores their bottom halves.
 pub type Wide = Block<u64, 32>
+pub type Narrow = Block<u32, 64>
 
 pub const wide_capacity = 28
+pub const narrow_capacity = 57
 
-inline fn Block.capacity(self) -> Int { n - 4 }
+inline fn Block.is_narrow(self) -> Bool { n == 64 }
+
+inline fn Block.capacity(self) -> Int {
+  if @is_narrow() { narrow_capacity } else { wide_capacity }
+}
+
 inline fn Block.before_lane(self) -> Int { @capacity() }
 inline fn Block.after_lane(self) -> Int { @capacity() + 1 }
 inline fn Block.span_lane(self) -> Int { @capacity() + 2 }
 
 pub inline fn Block.new() -> Block<T, n> { Block { lanes: [T.padding; n] } }
 
+// Whether one narrow block can hold these sorted keys.
+pub inline fn fits_narrow(keys: [u64]) -> Bool {
+  0 < keys.size <= narrow_capacity
+    and lane_beside<u32>(keys[0], keys[keys.size - 1]) != u32.max_value()
+}
+
+// Returns the lane for `key` in a block that has `member`, or padding if it can't hold both.
+inline fn lane_beside<T: Lane>(member: u64, key: u64) -> T {
+  if (member ^ key) <= T.padding.widen() { T.wrap(key) } else { T.padding }
+}
+
+// Replaces everything in the block. The keys have to fit.
 pub inline fn Block.fill(edit self, contents: Contents) {
   require contents.keys.size <= @capacity()
 
   @lanes = [T.padding; n]
   for at, key in contents.keys { @lanes[at] = T.wrap(key) }
-  if contents.before is some(key) { @set_before(key) }
-  if contents.after is some(key) { @set_after(key) }
-  @lanes[@span_lane()] = T.wrap(contents.span.low)
-  @lanes[@span_lane() + 1] = T.wrap(contents.span.high)
+  member = contents.keys.first() else 0
+  if contents.before is some(key) { @set_before(member, key) }
+  if contents.after is some(key) { @set_after(member, key) }
+  @set_bound(0, contents.span.low)
+  @set_bound(1, contents.span.high)
+  if @is_narrow() { @lanes[n - 1] = T.wrap(member >> 32) }
 }
 
-pub inline fn Block.span(self) -> Span {
-  Span { low: @lanes[@span_lane()].widen(), high: @lanes[@span_lane() + 1].widen() }
+pub inline fn Block.span(self) -> Span { Span { low: @bound(0), high: @bound(1) } }
+
+// Returns the span's low bound for side 0, or its high one for side 1.
+inline fn Block.bound(self, side: Int) -> u64 {
+  if not @is_narrow() { return @lanes[@span_lane() + side].widen() }
+  at = @span_lane() + 2 * side
+  @lanes[at].widen() | (@lanes[at + 1].widen() <<% 32)
 }
 
-inline fn Block.can_hold(self, key: u64) -> Bool { key < T.padding.widen() }
+inline fn Block.set_bound(edit self, side: Int, key: u64) {
+  if @is_narrow() {
+    @lanes[@span_lane() + 2 * side] = T.wrap(key)
+    @lanes[@span_lane() + 2 * side + 1] = T.wrap(key >> 32)
+  } else {
+    @lanes[@span_lane() + side] = T.wrap(key)
+  }
+}
+
+// Returns the bits of every key that its lane leaves out.
+pub inline fn Block.base(self) -> u64 {
+  if @is_narrow() { @lanes[n - 1].widen() <<% 32 } else { 0 }
+}
+
+inline fn Block.shares_base(self, key: u64) -> Bool {
+  not @is_narrow() or T.wrap(key >> 32) == @lanes[n - 1]
+}
+
+inline fn Block.can_hold(self, key: u64) -> Bool { @shares_base(key) and T.wrap(key) != T.padding }
 
 inline fn Block.key_of(self, lane: T) -> u64? {
-  if lane == T.padding { none } else { lane.widen() }
+  if lane == T.padding { none } else { @base() | lane.widen() }
 }
 
 pub inline fn Block.before(self) -> u64? { @key_of(@lanes[@before_lane()]) }
 pub inline fn Block.after(self) -> u64? { @key_of(@lanes[@after_lane()]) }
-pub inline fn Block.set_before(edit self, key: u64) { @lanes[@before_lane()] = T.wrap(key) }
-pub inline fn Block.set_after(edit self, key: u64) { @lanes[@after_lane()] = T.wrap(key) }
+
+// These two take one of the block's own keys, so that they needn't wait to read the block.
+pub inline fn Block.set_before(edit self, member: u64, key: u64) {
+  @lanes[@before_lane()] = lane_beside<T>(member, key)
+}
+
+pub inline fn Block.set_after(edit self, member: u64, key: u64) {
+  @lanes[@after_lane()] = lane_beside<T>(member, key)
+}
 
 pub inline fn Block.size(self) -> Int { lanes.rank(@lanes, @capacity(), T.padding) }
 pub inline fn Block.is_too_small(self) -> Bool { @lanes[min_block_size - 1] == T.padding }
@@ -81,13 +134,15 @@ pub inline fn Block.last(self) -> u64? {
 }
 
 // Returns the largest of the keys and fences that's at most `query`, which has to be in the span.
+// Returns none if there isn't one, and may also if the block couldn't hold the query.
 pub inline fn Block.floor(self, query: u64) -> u64? {
-  if not @can_hold(query) { return none }
+  if not @shares_base(query) { return none }
   @key_of(lanes.nearest_down(@lanes, @span_lane(), T.wrap(query)))
 }
 
-// Returns the smallest of the keys and fences that's at least `query`, which has to be in the span.
+// The same, for the smallest that's at least `query`.
 pub inline fn Block.ceiling(self, query: u64) -> u64? {
+  if not @shares_base(query) { return none }
   @key_of(lanes.nearest_up(@lanes, @span_lane(), T.wrap(query)))
 }
 
@@ -96,13 +151,18 @@ pub inline fn Block.between(self, low: u64, high: u64) -> [T] {
   @lanes[@rank(low)..@rank(high + 1)]
 }
 
-inline fn Block.rank(self, key: u64) -> Int { lanes.rank(@lanes, @capacity(), T.wrap(key)) }
+// Returns how many keys are less than `key`.
+inline fn Block.rank(self, key: u64) -> Int {
+  lane = T.wrap(min(key.saturating_sub(@base()), T.padding.widen()))
+  lanes.rank(@lanes, @capacity(), lane)
+}
 
 // Copies the keys to the start of `out`, and returns how many there are. It writes past them too.
 pub inline fn Block.copy_keys(self, edit out: [u64]) -> Int {
   require out.size >= n
 
-  for k in 0..n { out[k] = @lanes[k].widen() }
+  base = @base()
+  for k in 0..n { out[k] = base | @lanes[k].widen() }
   @size()
 }
 
@@ -141,7 +201,7 @@ pub inline fn Block.insert_if_simple(edit self, key: u64, id: BlockId, ends: End
 pub inline fn Block.remove_if_simple(edit self, key: u64, id: BlockId, ends: Ends) -> Bool {
   if not @can_hold(key) or @lanes[min_block_size] == T.padding { return false }
   lane = T.wrap(key)
-  at = @rank(key)
+  at = lanes.rank(@lanes, @capacity(), lane)
   if at == @capacity() or @lanes[at] != lane { return false }
   if id != ends.first and at == 0 { return false }
   if id != ends.last and (at + 1 == @capacity() or @lanes[at + 1] == T.padding) { return false }

@@ -7,7 +7,7 @@ fn block_of(keys: [u64], before: u64? = none, after: u64? = none) -> Wide {
   block
 }
 
-fn keys_in(block: Wide) -> List<u64> {
+fn keys_in<T: Lane, n>(block: Block<T, n>) -> List<u64> {
   var keys = [u64(0); 64]
   size = block.copy_keys(edit keys)
   keys[..size].list()
@@ -71,4 +71,41 @@ test "a block agrees with a sorted list as keys come and go" (toggled: List<u8>)
 
     expect keys_in(block) == model and block.span() == everything
   }
+}
+
+const base: u64 = 0x1234_5678_0000_0000
+const top_of_base: u64 = base + 0xffff_ffff
+
+fn narrow_of(keys: [u64], before: u64? = none, after: u64? = none) -> Narrow {
+  var block = Narrow.new()
+  block.fill(Contents { keys, span: Span { low: 5, high: largest - 9 }, before, after })
+  block
+}
+
+test "a narrow block keeps its keys, fences and span, at every size" {
+  for size in 1..=narrow_capacity {
+    keys = List.filled_by(size, i => base + u64(2 * i + 1))
+    block = narrow_of(keys, base, top_of_base - 1)
+    expect keys_in(block) == keys and block.span() == Span { low: 5, high: largest - 9 }
+    expect block.floor(base) == base and block.ceiling(base + 200) == top_of_base - 1
+    expect block.last() == keys.last() and block.has_room_for(base + 2) == (size < narrow_capacity)
+    for offset in 0..=2 * size { expect block.rank(base + u64(offset)) == offset / 2 }
+    expect block.rank(base - 1) == 0 and block.rank(top_of_base + 1) == size
+  }
+}
+
+test "a narrow block doesn't confuse keys that have the same bottom half" {
+  keys = List.filled_by(10, i => base + u64(i + 5))
+  var block = narrow_of(keys, base - 1, top_of_base + 1)
+  expect block.before() is none and block.after() is none
+  for key in [top_of_base + 8, base - 0xffff_fff9, top_of_base] {
+    expect block.floor(key) is none and block.ceiling(key) is none and not block.has_room_for(key)
+    expect not block.insert_if_simple(key, 0, Ends { first: 0, last: 0 })
+    expect not block.remove_if_simple(key, 0, Ends { first: 0, last: 0 })
+  }
+}
+
+test "keys fit a narrow block if they share a top half, and none ends in padding" {
+  expect fits_narrow([base, top_of_base - 1]) and not fits_narrow([base, top_of_base])
+  expect not fits_narrow([base - 2, base]) and not fits_narrow([])
 }

@@ -6,4 +6,8 @@ pub fn keys_in(blocks: Blocks, id: BlockId) -> List<u64> {
 
 // Returns the most bytes that can be reserved. A list may have twice the room that it needed at its
 // peak.
-pub fn reserved_bytes(blocks: Blocks) -> Int { 2 * blocks.wide.peak_size * 256 }
+pub fn reserved_bytes(blocks: Blocks) -> Int {
+  2 * (blocks.narrow.peak_size + blocks.wide.peak_size) * 256
+}
+
+pub fn is_narrow(id: BlockId) -> Bool { id < wide_bit }
