@@ -15,7 +15,7 @@ pub const max_levels = 17
 // find costs about as much time as this many more cells do, by crowding the cache. It also caps
 // their memory, since no level is chosen that costs more than missing every block.
 pub const miss_cost = 64
-const node_cost = 32
+const node_cost = 128
 
 // `levels[..size]` go from the empty prefix to the one whose digit ends the key.
 pub data Layout { levels: [Level; max_levels], size: Int, main: Int }

@@ -3,6 +3,7 @@
 import splitmix
 
 const fewest_slots = 8
+const max_rehashes = 8
 
 // No prefix has this code.
 const vacant: u64 = 0
@@ -58,6 +59,24 @@ pub fn PrefixTable.set_min_slots(edit self, count: Size) {
   var slot_count = fewest_slots
   while slot_count < max(@min_slots, @size * 3) { slot_count *= 2 }
   if not slot_count <= @slots.size <= 2 * slot_count { @resize(slot_count) }
+}
+
+// Tries a few other hash functions, until nearly every favored code is at home. Even one that isn't
+// can slow down a large share of the searches, since there may be only a handful.
+pub fn PrefixTable.avoid_collisions(edit self) {
+  for _ in 0..max_rehashes {
+    var favored = 0, displaced = 0
+    for at, slot in @slots {
+      if not @is_favored(slot.code) { continue }
+      favored += 1
+      displaced += Int(at != @home(slot.code))
+    }
+
+    // In a crowded table, no function would do.
+    if displaced * 128 <= favored or favored * 16 > @slots.size { return }
+    @multiplier = splitmix.mix(@multiplier) | 1
+    @resize(@slots.size)
+  }
 }
 
 // Files a prefix, or changes its node if it's already here.

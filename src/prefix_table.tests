@@ -75,3 +75,14 @@ test "a favored code takes its home slot from another, even after the table is r
     expect prefixes.get_if_home(favored) == 2 and prefixes.get(ordinary) == 1
   }
 }
+
+test "favored codes that collide are hashed again" {
+  var prefixes = PrefixTable.new(0, 12)
+  prefixes.set_min_slots(128)
+  rivals = List.filled_by(2048, i => u64(2048 + i)).filter(code => prefixes.home(code) == 3)[..4]
+  for code in rivals { prefixes.put(code, u32(code)) }
+  expect rivals.count(code => prefixes.get_if_home(code) is not none) == 1
+
+  prefixes.avoid_collisions()
+  expect rivals.all(code => prefixes.get_if_home(code) == u32(code))
+}

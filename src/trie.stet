@@ -183,6 +183,7 @@ fn Trie.review(edit self) {
   if best != @main { @refile(best, listing) }
 
   @prefixes.set_min_slots(min(32 * @main_nodes.size(), @main_nodes.cell_count() / 4))
+  @prefixes.avoid_collisions()
   @changes_to_review = max(listing.blocks.size / 2, min_changes_to_review)
   @max_strain = @strain() * 3 / 2 + min_strain_to_review
 }
