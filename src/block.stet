@@ -130,20 +130,25 @@ pub inline fn Block.is_too_small(self) -> Bool { @lanes[min_block_size - 1] == T
 pub inline fn Block.first(self) -> u64? { @key_of(@lanes[0]) }
 
 pub inline fn Block.last(self) -> u64? {
-  @key_of(lanes.nearest_down(@lanes, @capacity(), T.padding.minus(T.wrap(1))))
+  top = T.padding.minus(T.wrap(1))
+  @key_of(top.minus(lanes.distance_down(@lanes, @capacity(), top)))
 }
 
 // Returns the largest of the keys and fences that's at most `query`, which has to be in the span.
 // Returns none if there isn't one, and may also if the block couldn't hold the query.
 pub inline fn Block.floor(self, query: u64) -> u64? {
   if not @shares_base(query) { return none }
-  @key_of(lanes.nearest_down(@lanes, @span_lane(), T.wrap(query)))
+
+  // This only wraps around if it ends at padding.
+  key = query -% lanes.distance_down(@lanes, @span_lane(), T.wrap(query)).widen()
+  if T.wrap(key) == T.padding { none } else { key }
 }
 
 // The same, for the smallest that's at least `query`.
 pub inline fn Block.ceiling(self, query: u64) -> u64? {
   if not @shares_base(query) { return none }
-  @key_of(lanes.nearest_up(@lanes, @span_lane(), T.wrap(query)))
+  key = query +% lanes.distance_up(@lanes, @span_lane(), T.wrap(query)).widen()
+  if T.wrap(key) == T.padding { none } else { key }
 }
 
 // Returns the lanes of the keys from `low` to `high`, which is below the largest integer.
@@ -187,7 +192,7 @@ pub data Ends { first: BlockId, last: BlockId }
 pub inline fn Block.insert_if_simple(edit self, key: u64, id: BlockId, ends: Ends) -> Bool {
   if not @has_room_for(key) { return false }
   lane = T.wrap(key)
-  next = lanes.nearest_up(@lanes, @span_lane(), lane)
+  next = lane.plus(lanes.distance_up(@lanes, @span_lane(), lane))
   if next == lane { return false }
 
   // The ids are tested first, since that's predictable for keys that arrive nearly in order.
@@ -201,10 +206,9 @@ pub inline fn Block.insert_if_simple(edit self, key: u64, id: BlockId, ends: End
 pub inline fn Block.remove_if_simple(edit self, key: u64, id: BlockId, ends: Ends) -> Bool {
   if not @can_hold(key) or @lanes[min_block_size] == T.padding { return false }
   lane = T.wrap(key)
-  at = lanes.rank(@lanes, @capacity(), lane)
-  if at == @capacity() or @lanes[at] != lane { return false }
-  if id != ends.first and at == 0 { return false }
-  if id != ends.last and (at + 1 == @capacity() or @lanes[at + 1] == T.padding) { return false }
+  if id != ends.first and lane == @lanes[0] { return false }
+  unwanted = if id == ends.last { lane } else { T.padding }
+  if not lanes.has_not_before(@lanes, @capacity(), lane, unwanted) { return false }
   @remove(key)
   true
 }

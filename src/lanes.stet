@@ -29,14 +29,14 @@ pub u64 is Lane {
   fn minus(self, other: u64) -> u64 { self -% other }
 }
 
-// Returns the first of `lanes[..count]` that's met going up from `target`. They needn't be sorted.
-pub inline fn nearest_up<T: Lane, n>(lanes: [T; n], count: Int, target: T) -> T {
-  target.plus(least_distance(lanes, count, lane => lane.minus(target)))
+// Returns how far it is up from `target` to one of `lanes[..count]`, which needn't be sorted.
+pub inline fn distance_up<T: Lane, n>(lanes: [T; n], count: Int, target: T) -> T {
+  least_distance(lanes, count, lane => lane.minus(target))
 }
 
-// The same, going down. If none is at most `target`, it wraps around and returns the largest.
-pub inline fn nearest_down<T: Lane, n>(lanes: [T; n], count: Int, target: T) -> T {
-  target.minus(least_distance(lanes, count, lane => target.minus(lane)))
+// The same, going down. If none is at most `target`, it wraps around to the largest.
+pub inline fn distance_down<T: Lane, n>(lanes: [T; n], count: Int, target: T) -> T {
+  least_distance(lanes, count, lane => target.minus(lane))
 }
 
 // The loops are separate, since a single one is only partly vectorized.
@@ -49,6 +49,29 @@ inline fn least_distance<T: Lane, n>(lanes: [T; n], count: Int, distance_to: fn(
 
   for k in 0..n { least = min(least, distances[k]) }
   least
+}
+
+// Whether `value` is one of the sorted `lanes[..count]`, and what follows it isn't `unwanted`.
+// Padding follows the last of them.
+pub inline fn has_not_before<T: Lane, n>(lanes: [T; n], count: Int, value: T, unwanted: T) -> Bool {
+  var old_lanes = [T.padding; n], hits = [T.padding; n]
+  for k in 0..n { old_lanes[k] = lanes[k] }
+  for k in 0..n {
+    after = if k + 1 < count { old_lanes[k + 1] } else { T.padding }
+    hits[k] = if after == unwanted { T.padding } else { old_lanes[k].minus(value) }
+  }
+
+  for k in 0..n {
+    hits[k] = if k < count { hits[k] } else { T.padding }
+  }
+
+  var found: u32 = 0
+  for k in 0..n / 4 {
+    least = min(min(hits[k], hits[k + n / 4]), min(hits[k + n / 2], hits[k + 3 * n / 4]))
+    found |= if least == T.wrap(0) { u32(1) << k } else { 0 }
+  }
+
+  found != 0
 }
 
 // Returns how many of `lanes[..count]` are less than `target`.

@@ -13,9 +13,13 @@ test "a search agrees with a sorted list, at every size and position" {
     for target in 0..=2 * size {
       below = rank(lanes, 15, u32(target))
       expect below == target / 2
-      expect nearest_up(lanes, 15, u32(target)) == (values.get(below) else u32.padding)
-      expect nearest_down(lanes, 15, u32(target))
+      expect u32(target) + distance_up(lanes, 15, u32(target))
+        == (values.get(below) else u32.padding)
+      expect u32(target) -% distance_down(lanes, 15, u32(target))
         == (values.last_where(value => value <= target) else u32.padding)
+      expect has_not_before(lanes, 15, u32(target), u32(target)) == values.has(u32(target))
+      expect has_not_before(lanes, 15, u32(target), u32.padding)
+        == values[..size - 1].has(u32(target))
     }
   }
 }
@@ -41,6 +45,6 @@ test "the smallest and largest 64-bit values are told apart" {
   var lanes = [u64.padding; 8]
   for value in [u64.padding - 1, 0, u64(1) << 63] { insert(edit lanes, 4, value) }
   expect lanes[..4] == [0, u64(1) << 63, u64.padding - 1, u64.padding]
-  expect nearest_up(lanes, 4, 1) == u64(1) << 63 and nearest_down(lanes, 4, 1) == 0
-  expect nearest_up(lanes, 4, u64.padding - 2) == u64.padding - 1
+  expect distance_up(lanes, 4, 1) == (u64(1) << 63) - 1 and distance_down(lanes, 4, 1) == 1
+  expect distance_up(lanes, 4, u64.padding - 2) == 1
 }

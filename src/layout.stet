@@ -14,7 +14,7 @@ pub const max_levels = 17
 // Costs are counted in the cells of the main level's nodes. A block that the first probe doesn't
 // find costs about as much time as this many more cells do, by crowding the cache. It also caps
 // their memory, since no level is chosen that costs more than missing every block.
-pub const miss_cost = 64
+pub const miss_cost = 128
 const node_cost = 128
 
 // `levels[..size]` go from the empty prefix to the one whose digit ends the key.

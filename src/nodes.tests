@@ -1,4 +1,4 @@
-pub fn code_of(nodes: Nodes, node: u32) -> u64 { nodes.codes[node] }
+pub fn code_of(nodes: Nodes, node: Node) -> u64 { nodes.codes[node >> nodes.digit_bits] }
 
 // Returns the most bytes that can be reserved. A list may have twice the room that it needed at its
 // peak.
@@ -6,9 +6,9 @@ pub fn reserved_bytes(nodes: Nodes) -> Int { 2 * nodes.peak_size * (8 + (4 << no
 
 test "the last node fills a gap, with its cells" {
   var nodes = Nodes.new(2)
-  expect nodes.push(10, 1) == 0 and nodes.push(20, 2) == 1 and nodes.push(30, 3) == 2
-  nodes.cell(2, Level(2, 0), 3) = 4
+  expect nodes.push(10, 1) == 0 and nodes.push(20, 2) == 4 and nodes.push(30, 3) == 8
+  nodes.cell(8, Level(2, 0), 3) = 4
   expect nodes.swap_remove(0) == 30 and nodes.cells == [3, 3, 3, 4, 2, 2, 2, 2]
-  expect nodes.swap_remove(1) is none and nodes.cells == [3, 3, 3, 4] and nodes.codes == [30]
+  expect nodes.swap_remove(4) is none and nodes.cells == [3, 3, 3, 4] and nodes.codes == [30]
   expect nodes.swap_remove(0) is none and nodes.peak_size == 0
 }

@@ -1,4 +1,4 @@
-// A flat hash table from a prefix's code to the number of its trie node. It uses linear probing.
+// A flat hash table from a prefix's code to where its trie node starts. It uses linear probing.
 
 import splitmix
 
@@ -13,7 +13,7 @@ type Shift = Int where 0 < it < 64
 
 fn shift_for(slot_count: Size) -> Shift { 65 - slot_count.bit_width() }
 
-type Slot { code: u64 = vacant, node: u32 = 0 }
+type Slot { code: u64 = vacant, node: Size = 0 }
 
 // The number of slots is a power of two. At most a third of them are used, because about half of
 // a search's probes are for prefixes that aren't here, and those run until they meet a vacant slot.
@@ -42,13 +42,13 @@ pub fn PrefixTable.new(seed: u64, favored_width: Int) -> PrefixTable {
 
 pub fn PrefixTable.slot_count(self) -> Size { @slots.size }
 
-pub inline fn PrefixTable.get(self, code: u64) -> u32? {
+pub inline fn PrefixTable.get(self, code: u64) -> Size? {
   slot = @slots[@position(code)]
   if slot.code == vacant { none } else { slot.node }
 }
 
 // Looks only in the code's home slot, so it may miss a prefix that's here.
-pub inline fn PrefixTable.get_if_home(self, code: u64) -> u32? {
+pub inline fn PrefixTable.get_if_home(self, code: u64) -> Size? {
   slot = @slots[@home(code)]
   if slot.code == code { slot.node } else { none }
 }
@@ -80,7 +80,7 @@ pub fn PrefixTable.avoid_collisions(edit self) {
 }
 
 // Files a prefix, or changes its node if it's already here.
-pub fn PrefixTable.put(edit self, code: u64, node: u32) {
+pub fn PrefixTable.put(edit self, code: u64, node: Size) {
   require code != vacant
 
   at = @position(code)
@@ -90,7 +90,7 @@ pub fn PrefixTable.put(edit self, code: u64, node: u32) {
 }
 
 // Removes a prefix, and returns its node.
-pub fn PrefixTable.remove(edit self, code: u64) -> u32? {
+pub fn PrefixTable.remove(edit self, code: u64) -> Size? {
   at = @position(code)
   removed = @slots[at]
   if removed.code == vacant { return none }

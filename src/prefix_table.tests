@@ -2,10 +2,10 @@ import random
 
 // Few codes, so that steps often name the same one.
 type Code = u64 where 1 <= it <= 40
-type Step = put(Code, u32) | remove(Code)
+type Step = put(Code, Size) | remove(Code)
 
 test "the table agrees with a Map" (seed: u64, steps: List<Step>) {
-  var prefixes = PrefixTable.new(seed, 5), model = Map<u64, u32>()
+  var prefixes = PrefixTable.new(seed, 5), model = Map<u64, Size>()
   for step in steps {
     match step {
       :put(code, node) => {
@@ -29,22 +29,22 @@ test "removal keeps colliding codes findable, across the end of the table" {
   at_end = candidates.filter(code => prefixes.home(code) == 31)
   at_start = candidates.filter(code => prefixes.home(code) == 0)
   codes = [at_end[0], at_start[0], at_end[1], at_start[1], at_end[2]]
-  for node, code in codes { prefixes.put(code, u32(node)) }
+  for node, code in codes { prefixes.put(code, node) }
 
   removed = each(0..5)
-  expect prefixes.remove(codes[removed]) == u32(removed)
+  expect prefixes.remove(codes[removed]) == removed
   for node, code in codes {
-    expect prefixes.get(code) == if node == removed { none } else { some(u32(node)) }
+    expect prefixes.get(code) == if node == removed { none } else { some(node) }
   }
 }
 
 test "the table grows and shrinks with its contents" {
   var prefixes = PrefixTable.new(0, 0), rng = random.new(1)
   codes = List.filled_by(3000, _ => rng.next() | 1)
-  for node, code in codes { prefixes.put(code, u32(node)) }
+  for node, code in codes { prefixes.put(code, node) }
   for node, code in codes {
     expect prefixes.size * 3 <= prefixes.slot_count() <= prefixes.size * 8
-    expect prefixes.remove(code) == u32(node)
+    expect prefixes.remove(code) == node
   }
 
   expect prefixes.slots.size == fewest_slots and prefixes.slots.all(slot => slot.code == vacant)
@@ -80,9 +80,9 @@ test "favored codes that collide are hashed again" {
   var prefixes = PrefixTable.new(0, 12)
   prefixes.set_min_slots(128)
   rivals = List.filled_by(2048, i => u64(2048 + i)).filter(code => prefixes.home(code) == 3)[..4]
-  for code in rivals { prefixes.put(code, u32(code)) }
+  for code in rivals { prefixes.put(code, Int(code)) }
   expect rivals.count(code => prefixes.get_if_home(code) is not none) == 1
 
   prefixes.avoid_collisions()
-  expect rivals.all(code => prefixes.get_if_home(code) == u32(code))
+  expect rivals.all(code => prefixes.get_if_home(code) == Int(code))
 }

@@ -10,7 +10,7 @@
 
 import ./block { BlockId, Ends, Span }
 import ./layout { Layout, max_levels, miss_cost, short_digit_bits }
-import ./nodes { Nodes }
+import ./nodes { Node, Nodes }
 import ./prefix { Level, low_mask }
 import ./prefix_table { PrefixTable }
 
@@ -69,7 +69,7 @@ pub inline fn Trie.find(self, key: u64) -> BlockId {
 }
 
 // A filed prefix of a key, and what its cell for that key has. `at` is the number of its level.
-type Found { at: Int, node: u32, block: BlockId }
+type Found { at: Int, node: Node, block: BlockId }
 
 // The search's first split is at the main level, and the rest are halfway.
 fn Trie.longest_prefix(self, key: u64) -> Found {
@@ -145,7 +145,7 @@ pub fn Trie.assign(edit self, span: Span, block: BlockId) {
 }
 
 // Files a prefix of `key` whose keys are all in `block`, and returns its node.
-fn Trie.add_prefix(edit self, key: u64, at: Int, block: BlockId) -> u32 {
+fn Trie.add_prefix(edit self, key: u64, at: Int, block: BlockId) -> Node {
   code = @layout.levels[at].code(key)
   node = @nodes(at).push(code, block)
   @prefixes.put(code, node)

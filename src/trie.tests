@@ -36,7 +36,7 @@ pub fn expect_prefixes(trie: Trie, representatives: [u64]) {
 
 // Returns the most bytes that the trie's lists can have reserved.
 pub fn reserved_bytes(trie: Trie) -> Int {
-  slot_bytes = 12
+  slot_bytes = 16
   nodes.reserved_bytes(trie.main_nodes)
     + nodes.reserved_bytes(trie.other_nodes)
     + trie.prefixes.slot_count() * slot_bytes
