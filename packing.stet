@@ -2,8 +2,7 @@
 
 part of yfast
 
-// Enough for all the lanes of two blocks.
-const buffer_size = 128
+const buffer_size = 2 * max_lanes
 
 // Adds a key to a block that has no room for it.
 simd fn PredecessorSet.repack_with(edit self, id: BlockId, key: u64) {

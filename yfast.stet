@@ -12,8 +12,8 @@ part packing, walks
 
 import hint
 import cpu/simd512
-import ./src/block { BlockId, Contents, Span, min_block_size }
-import ./src/blocks { Blocks, Run, fits_in_block }
+import ./src/block { BlockId, Contents, Span, max_lanes, min_block_size }
+import ./src/blocks { Blocks, fits_in_block }
 import ./src/prefix
 import ./src/trie { Trie }
 

@@ -34,7 +34,7 @@ fn expect_sound(set: PredecessorSet, keys: [u64]) {
     expect set.blocks.after(id) == fence(id, runs[at], runs.get(at + 1)?.first())
   }
 
-  expect runs.flatten() + only_largest[..Int(set.has_largest)] == keys
+  expect runs.flatten() + List.filled(Int(set.has_largest), largest) == keys
   expect set.size == keys.size and set.is_empty() == keys.is_empty()
   expect set.blocks.count() == ids.size
   expect set.trie.ends.first == ids[0] and set.trie.ends.last == ids[ids.size - 1]
@@ -304,6 +304,15 @@ test "ranges match a sorted list's when they start or end at the edge of a block
 
   for low in edges {
     for high in edges { expect_range(set, keys, low, high) }
+  }
+}
+
+test "ranges of every length cross the edges of batches" {
+  keys = sorted_once(keys_of(each(Shape.all), 500, 7) + [largest])
+  set = inserted(keys)
+  for count in 1..keys.size by 7 {
+    expect_range(set, keys, keys[3], keys[min(3 + count, keys.size - 1)])
+    expect_range(set, keys, keys[keys.size - count], largest)
   }
 }
 

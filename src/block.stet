@@ -42,6 +42,7 @@ pub type Narrow = Block<u32, 64>
 
 pub const wide_capacity = 28
 pub const narrow_capacity = 57
+pub const max_lanes = 64
 
 inline fn Block.is_narrow(self) -> Bool { n == 64 }
 
@@ -99,7 +100,7 @@ inline fn Block.set_bound(edit self, side: Int, key: u64) {
 }
 
 // Returns the bits of every key that its lane leaves out.
-pub inline fn Block.base(self) -> u64 {
+inline fn Block.base(self) -> u64 {
   if @is_narrow() { @lanes[n - 1].widen() <<% 32 } else { 0 }
 }
 
@@ -151,13 +152,8 @@ pub inline fn Block.ceiling(self, query: u64) -> u64? {
   if T.wrap(key) == T.padding { none } else { key }
 }
 
-// Returns the lanes of the keys from `low` to `high`, which is below the largest integer.
-pub inline fn Block.between(self, low: u64, high: u64) -> [T] {
-  @lanes[@rank(low)..@rank(high + 1)]
-}
-
 // Returns how many keys are less than `key`.
-inline fn Block.rank(self, key: u64) -> Int {
+pub inline fn Block.rank(self, key: u64) -> Int {
   lane = T.wrap(min(key.saturating_sub(@base()), T.padding.widen()))
   lanes.rank(@lanes, @capacity(), lane)
 }

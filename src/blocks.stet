@@ -48,6 +48,11 @@ pub fn Blocks.swap_remove(edit self, id: BlockId) -> Bool {
   if id < wide_bit { @narrow.swap_remove(id) } else { @wide.swap_remove(id ^ wide_bit) }
 }
 
+// Starts to fetch a block from memory. The id needn't be a block's.
+pub inline fn Blocks.prefetch(self, id: BlockId) {
+  if id < wide_bit { @narrow.prefetch(id) } else { @wide.prefetch(id ^ wide_bit) }
+}
+
 // The rest call a Block's method of the same name. The first four take an id that may not be a
 // block's, and then they do nothing.
 
@@ -137,36 +142,10 @@ pub inline fn Blocks.remove(edit self, id: BlockId, key: u64) {
   if id < wide_bit { @narrow.at(id).remove(key) } else { @wide.at(id ^ wide_bit).remove(key) }
 }
 
-pub inline fn Blocks.between(self, id: BlockId, low: u64, high: u64) -> Run {
-  if id >= wide_bit {
-    return Run { wide: @wide.at(id ^ wide_bit).between(low, high) }
-  }
-
-  block = @narrow.at(id)
-  Run { narrow: block.between(low, high), base: block.base() }
+pub inline fn Blocks.size(self, id: BlockId) -> Int {
+  if id < wide_bit { @narrow.at(id).size() } else { @wide.at(id ^ wide_bit).size() }
 }
 
-// Some of one block's keys, in order. At most one of the slices has any.
-pub data Run { narrow: [u32] = [], base: u64 = 0, wide: [u64] = [] }
-
-pub inline fn Run.pop_first(edit self) -> u64? {
-  if @narrow.first() is some(lane) {
-    @narrow = @narrow[1..]
-    return @base | lane
-  }
-
-  key = try @wide.first()
-  @wide = @wide[1..]
-  key
-}
-
-pub inline fn Run.pop_last(edit self) -> u64? {
-  if @narrow.last() is some(lane) {
-    @narrow = @narrow[..@narrow.size - 1]
-    return @base | lane
-  }
-
-  key = try @wide.last()
-  @wide = @wide[..@wide.size - 1]
-  key
+pub inline fn Blocks.rank(self, id: BlockId, key: u64) -> Int {
+  if id < wide_bit { @narrow.at(id).rank(key) } else { @wide.at(id ^ wide_bit).rank(key) }
 }

@@ -10,6 +10,8 @@ pub inline fn DenseList.at(self, index: u32) -> edit T { @items[index] }
 
 pub inline fn DenseList.get(self, index: u32) -> edit T? { @items.get(index) }
 
+pub inline fn DenseList.prefetch(self, index: u32) { @items.prefetch(index) }
+
 // Adds an item, and returns its index.
 pub fn DenseList.push(edit self, take item: T) -> u32 {
   index = u32(@items.size)

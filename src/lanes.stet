@@ -76,12 +76,23 @@ pub inline fn has_not_before<T: Lane, n>(lanes: [T; n], count: Int, value: T, un
 
 // Returns how many of `lanes[..count]` are less than `target`.
 pub inline fn rank<T: Lane, n>(lanes: [T; n], count: Int, target: T) -> Int {
-  var below: u64 = 0
-  for k in 0..n {
-    below |= if lanes[k] < target { u64(1) << k } else { 0 }
+  // A mask for each vector takes fewer instructions than one for the whole array.
+  var total = 0
+  for quarter in 0..4 {
+    start = quarter * (n / 4)
+    var below: u32 = 0
+    for k in 0..n / 4 {
+      below |= if lanes[start + k] < target { u32(1) << k } else { 0 }
+    }
+
+    total += (if start + n / 4 <= count {
+      below
+    } else {
+      below & ((u32(1) << (count - start)) - 1)
+    }).count_ones()
   }
 
-  (below & ((u64(1) << count) - 1)).count_ones()
+  total
 }
 
 // Adds `value` to the sorted `lanes[..count]`, and drops the last of them.

@@ -34,6 +34,8 @@ pub type Trie {
   seed: u64,
 }
 
+const max_short_cells = 32
+
 // These keep a small set from spending its time on reviews.
 const min_changes_to_review = 4
 const min_strain_to_review = 4 * miss_cost
@@ -66,6 +68,27 @@ pub inline fn Trie.probe(self, key: u64) -> BlockId {
 pub inline fn Trie.find(self, key: u64) -> BlockId {
   block = @probe(key)
   if block != divided { block } else { @longest_prefix(key).block }
+}
+
+// Guesses whether a range has only a few blocks, from how many of the main level's cells it covers.
+pub inline fn Trie.is_short(self, low: u64, high: u64) -> Bool {
+  (high - low) >> @main.low_bits < max_short_cells
+}
+
+// Returns the main level's cells from `low` up to `high`, or as many as are in the same node as the
+// first. They hint at the blocks that a walk will need.
+pub inline fn Trie.cells_up_from(self, low: u64, high: u64) -> [BlockId] {
+  @main_cells(low, min(high, @main.highest(low)))
+}
+
+// The same, for those that are in the same node as the last.
+pub inline fn Trie.cells_down_from(self, high: u64, low: u64) -> [BlockId] {
+  @main_cells(max(low, @main.lowest(high)), high)
+}
+
+inline fn Trie.main_cells(self, low: u64, high: u64) -> [BlockId] {
+  node = @prefixes.get(@main.code(low)) else return []
+  @main_nodes.cells_of(node, @main.digit(low), @main.digit(high))
 }
 
 // A filed prefix of a key, and what its cell for that key has. `at` is the number of its level.

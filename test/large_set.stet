@@ -18,6 +18,14 @@ fn check(set: PredecessorSet, keys: [u64], queries: [u64]) {
       and set.floor(query) == keys[..up_to].last()
       and set.ceiling(query) == keys[below..].first()
       and set.successor(query) == keys[up_to..].first()
+    end = min(below + Int(query % 300), keys.size)
+    if query % 8 == 0 and below < end {
+      (low, high) = (keys[below], keys[end - 1])
+      is_walked = set.range(low, high).list() == keys[below..end]
+        and set.range_descending(low, high).list() == keys[below..end].reversed()
+      if not is_walked { fail Mismatch { what: "range from {query}" } }
+    }
+
     if not is_right { fail Mismatch { what: "neighbors of {query}" } }
   }
 }
