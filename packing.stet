@@ -64,7 +64,8 @@ simd fn PredecessorSet.pack(edit self, contents: Contents, old_id: BlockId?) {
 
   representative = choose_representative(contents.keys, contents.span)
   @trie.add_representative(representative)
-  (lower, upper) = contents.split_at(representative)
+  cut = contents.keys.partition_point(key => key < representative)
+  (lower, upper) = contents.split_at(representative, cut)
   (longer, shorter) = if lower.span.is_longer_than(upper.span) {
     (lower, upper)
   } else {

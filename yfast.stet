@@ -8,11 +8,12 @@
 
 pub module
 
-part packing, walks
+part loading, packing, walks
 
 import hint
 import cpu/simd512
-import ./src/block { BlockId, Contents, Span, max_lanes, min_block_size }
+import sorted/numbers
+import ./src/block { BlockId, Contents, Span, max_lanes, min_block_size, narrow_capacity }
 import ./src/blocks { Blocks, fits_in_block }
 import ./src/prefix
 import ./src/trie { Trie }
@@ -35,7 +36,7 @@ pub fn PredecessorSet.new(seed: u64 = 0) -> PredecessorSet {
 // Returns a set of these keys, which may be in any order and may repeat.
 pub fn PredecessorSet.of(keys: [u64], seed: u64 = 0) -> PredecessorSet {
   var set = PredecessorSet.new(seed)
-  for key in keys { set.insert(key) }
+  set.load(keys)
   set
 }
 

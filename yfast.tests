@@ -166,6 +166,37 @@ test "inserted keys are kept, whatever their shape and order" {
   }
 }
 
+test "a list loads to the same keys, whatever its shape and order" {
+  keys = in_order(keys_of(each(Shape.all), 2500, 8), each(Order.all))
+  expect_sound(PredecessorSet.of(keys + keys[..100]), sorted_once(keys))
+}
+
+test "a list of any length loads" {
+  keys = keys_of(each(:from_zero, :to_largest, :scattered), 150, 9)
+  for count in 0..=keys.size {
+    expect_sound(PredecessorSet.of(keys[..count]), sorted_once(keys[..count]))
+  }
+}
+
+test "batches may overlap, repeat keys and come in any order" {
+  keys = sorted_once(keys_of(each(Shape.all), 600, 10))
+  var set = PredecessorSet.new(), added = List<u64>()
+  for (start, end, step) in [(100, 300, 3), (250, 400, 2), (0, 0, 1), (200, 450, 1), (0, 600, 1)] {
+    var batch = List<u64>()
+    for at in start..min(end, keys.size) by step { batch.push(keys[at]) }
+    added.extend(batch)
+    set.add_batch(edit batch)
+    expect_sound(set, sorted_once(added))
+  }
+}
+
+test "slices cover every key, however odd the sample" {
+  keys = keys_of(:every_scale, 300, 11) + [0, 5, largest]
+  var set = PredecessorSet.new()
+  set.load_in_slices(keys, each([0, 0, 0, 0], [5, 5, 5, largest], [largest; 4], [1, 5, 6, 999]))
+  expect_sound(set, sorted_once(keys))
+}
+
 test "floor and ceiling may return the query, and predecessor and successor don't" {
   set = PredecessorSet.of([30, 10, 20])
   expect set.floor(20) == 20 and set.ceiling(20) == 20

@@ -13,9 +13,9 @@ pub fn Span.is_longer_than(self, other: Span) -> Bool { @high - @low > other.hig
 // representative. `before` and `after` are the set's nearest keys outside the span.
 pub data Contents { keys: [u64], span: Span, before: u64?, after: u64? }
 
-// Returns the parts below `representative` and from it on. Each has to get some of the keys.
-pub inline fn Contents.split_at(self, representative: u64) -> (Contents, Contents) {
-  cut = @keys.partition_point(key => key < representative)
+// Returns the parts below `representative` and from it on. `cut` is how many keys are below it, and
+// each part has to get some.
+pub inline fn Contents.split_at(self, representative: u64, cut: Int) -> (Contents, Contents) {
   (lower, upper) =
     (Span { ..@span, high: representative - 1 }, Span { ..@span, low: representative })
   (

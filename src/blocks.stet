@@ -1,6 +1,8 @@
 // All of a set's blocks, by their ids.
 
-import ./block { BlockId, Contents, Ends, Narrow, Span, Wide, fits_narrow, wide_capacity }
+import ./block {
+  BlockId, Contents, Ends, Narrow, Span, Wide, fits_narrow, narrow_capacity, wide_capacity,
+}
 import ./dense_list { DenseList }
 
 // A narrow block's id is its index, and a wide one's is its index with this bit set.
@@ -17,6 +19,16 @@ pub fn Blocks.count(self) -> Size { @narrow.size() + @wide.size() }
 
 // Whether one block can hold these sorted keys.
 pub inline fn fits_in_block(keys: [u64]) -> Bool { keys.size <= wide_capacity or fits_narrow(keys) }
+
+// Returns the most of these sorted keys that one block can hold, starting with the first.
+pub inline fn longest_fit(keys: [u64]) -> Int {
+  require keys.size >= narrow_capacity
+
+  if fits_narrow(keys[..narrow_capacity]) { return narrow_capacity }
+  var count = wide_capacity
+  while fits_narrow(keys[..count + 1]) { count += 1 }
+  count
+}
 
 // Makes a block, and returns its id. It takes the place of `spare` if that's of the right kind.
 pub inline fn Blocks.put(edit self, contents: Contents, spare: BlockId?) -> BlockId {
