@@ -24,13 +24,12 @@ pub fn DenseList.push(edit self, take item: T) -> u32 {
 // caller has to update whatever referred to it.
 pub fn DenseList.swap_remove(edit self, index: u32) -> Bool {
   _ = @items.swap_remove(index)
-  if is_mostly_spare(@items.size, @peak_size) {
+
+  // Shrinking holds the old memory and the new at once, so it waits until the new is small.
+  if @items.size * 4 <= @peak_size or @items.size <= 1 {
     @items.shrink_to_fit()
     @peak_size = @items.size
   }
 
   index < @items.size
 }
-
-// Whether a list has shrunk enough to give back its spare room, which means copying the rest.
-pub fn is_mostly_spare(size: Size, peak_size: Size) -> Bool { size * 2 <= peak_size }

@@ -5,11 +5,11 @@ test "removal says whether the last item has moved" {
   expect not list.swap_remove(1) and list.items == ["c"]
 }
 
-test "spare room is released once half of the items are gone" {
+test "spare room is released once three quarters of the items are gone" {
   var list = DenseList<Int>.new()
   for n in 0..100 { _ = list.push(n) }
   while list.size() > 1 {
     _ = list.swap_remove(0)
-    expect list.size() <= list.peak_size < 2 * list.size()
+    expect list.size() <= list.peak_size < 4 * list.size()
   }
 }

@@ -1,6 +1,5 @@
 // The trie's nodes of one size. A node has a cell for each digit that can follow its prefix.
 
-import ./dense_list { is_mostly_spare }
 import ./prefix { DigitBits, Level }
 
 // The index of a node's first cell.
@@ -46,7 +45,7 @@ pub fn Nodes.swap_remove(edit self, node: Node) -> u64? {
   last = @codes.size << @digit_bits
   @cells.copy_items(last, node, 1 << @digit_bits)
   @cells.truncate(last)
-  if is_mostly_spare(@codes.size, @peak_size) {
+  if @codes.size * 2 <= @peak_size {
     @codes.shrink_to_fit()
     @cells.shrink_to_fit()
     @peak_size = @codes.size

@@ -29,6 +29,7 @@ pub type Trie {
   layout: Layout,
   counts: [Size; max_levels + 1] = [0; max_levels + 1],
   depth: Int = 0,
+  span_count: Size = 1,
   changes_to_review: Int = min_changes_to_review,
   max_strain: Int = min_strain_to_review,
   seed: u64,
@@ -126,6 +127,7 @@ pub fn Trie.add_representative(edit self, representative: u64) {
     found.node = @add_prefix(representative, found.at, found.block)
   }
 
+  @span_count += 1
   @changes_to_review -= 1
 }
 
@@ -143,6 +145,7 @@ pub fn Trie.remove_representative(edit self, representative: u64, whole: Span) {
     @nodes(at - 1).cell(node, parent, representative) = found.block
   }
 
+  @span_count -= 1
   @changes_to_review -= 1
 }
 
@@ -201,13 +204,15 @@ type Listing { representatives: List<u64> = [], blocks: List<BlockId> = [] }
 // This takes time in proportion to the number of blocks, and so do the changes between reviews.
 fn Trie.review(edit self) {
   var listing = Listing {}
+  listing.representatives.reserve_exact(@span_count)
+  listing.blocks.reserve_exact(@span_count)
   @list_blocks(0, 0, edit listing)
   best = layout.best_main_level(listing.representatives, @main)
   if best != @main { @refile(best, listing) }
 
   @prefixes.set_min_slots(min(32 * @main_nodes.size(), @main_nodes.cell_count() / 4))
   @prefixes.avoid_collisions()
-  @changes_to_review = max(listing.blocks.size / 2, min_changes_to_review)
+  @changes_to_review = max(@span_count / 2, min_changes_to_review)
   @max_strain = @strain() * 3 / 2 + min_strain_to_review
 }
 
