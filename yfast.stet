@@ -57,13 +57,15 @@ fn PredecessorSet.largest_key(self) -> u64? {
 // Returns the largest key that's at most `query`.
 pub simd fn PredecessorSet.floor(self, query: u64) -> u64? {
   simd512.enable()
-  @blocks.floor(@trie.probe(query), query) else @search_floor(query)
+  key = @blocks.floor(@trie.probe(query), query) else return @search_floor(query)
+  key
 }
 
 // Returns the smallest key that's at least `query`.
 pub simd fn PredecessorSet.ceiling(self, query: u64) -> u64? {
   simd512.enable()
-  @blocks.ceiling(@trie.probe(query), query) else @search_ceiling(query)
+  key = @blocks.ceiling(@trie.probe(query), query) else return @search_ceiling(query)
+  key
 }
 
 // Returns the largest key that's less than `query`.

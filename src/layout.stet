@@ -45,6 +45,8 @@ pub fn best_main_level(representatives: [u64], current: Level) -> Level {
   census = Census.of(representatives)
   var best = current, best_cost = census.cost(current) * 7 / 8
   for low_bits in reverse 0..=top_level.low_bits {
+    // Of the levels that would miss every block, the top one is the cheapest.
+    if census.round[low_bits] == 0 and low_bits < top_level.low_bits { continue }
     for digit_bits in short_digit_bits..=min(max_digit_bits, 64 - low_bits) {
       level = Level(digit_bits, low_bits)
       cost = census.cost(level)
