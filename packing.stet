@@ -72,6 +72,7 @@ simd fn PredecessorSet.pack(edit self, contents: Contents, old_id: BlockId?) {
     (upper, lower)
   }
 
+  // allow(may-not-terminate): each part has fewer keys, and there are at most 64 to begin with.
   @pack(shorter, none)
   @pack(longer, old_id)
 }

@@ -7,7 +7,10 @@
 // What a key is stored as. `padding` is the largest value, and marks a lane that has no key.
 pub trait Lane: Plain + Ordered {
   const padding: Self
+
   wrap(key: u64) -> Self
+    claim every other: Self { key != 0 or result <= other <= Self.padding }
+
   widen(self) -> u64
   plus(self, other: Self) -> Self
   minus(self, other: Self) -> Self
@@ -31,23 +34,49 @@ pub u64 is Lane {
 
 // Returns how far it is up from `target` to one of `lanes[..count]`, which needn't be sorted.
 pub inline fn distance_up<T: Lane, n>(lanes: [T; n], count: Int, target: T) -> T {
+  require 0 < count <= n
+  claim every k in 0..count { result <= lanes[k].minus(target) }
+  claim lanes[..count].any(lane => result == lane.minus(target))
+
   least_distance(lanes, count, lane => lane.minus(target))
 }
 
 // The same, going down. If none is at most `target`, it wraps around to the largest.
 pub inline fn distance_down<T: Lane, n>(lanes: [T; n], count: Int, target: T) -> T {
+  require 0 < count <= n
+  claim every k in 0..count { result <= target.minus(lanes[k]) }
+  claim lanes[..count].any(lane => result == target.minus(lane))
+
   least_distance(lanes, count, lane => target.minus(lane))
 }
 
 // The loops are separate, since a single one is only partly vectorized.
 inline fn least_distance<T: Lane, n>(lanes: [T; n], count: Int, distance_to: fn(T) -> T) -> T {
+  require 0 < count <= n
+
+  prove every lane: T { T.wrap(0) <= lane <= T.padding }
   var distances = [T.padding; n], least = T.padding
-  for k in 0..n { distances[k] = distance_to(lanes[k]) }
   for k in 0..n {
+    invariant every done in 0..k { distances[done] == distance_to(lanes[done]) }
+
+    distances[k] = distance_to(lanes[k])
+  }
+
+  for k in 0..n {
+    invariant every at in 0..count { distances[at] == distance_to(lanes[at]) }
+    invariant every done in 0..k { done < count or distances[done] == T.padding }
+
     distances[k] = if k < count { distances[k] } else { T.padding }
   }
 
-  for k in 0..n { least = min(least, distances[k]) }
+  for k in 0..n {
+    invariant every done in 0..k { least <= distances[done] }
+    invariant k == 0 or distances[..min(k, count)].has(least)
+    invariant k > 0 or least == T.padding
+
+    least = min(least, distances[k])
+  }
+
   least
 }
 
@@ -76,6 +105,11 @@ pub inline fn has_not_before<T: Lane, n>(lanes: [T; n], count: Int, value: T, un
 
 // Returns how many of `lanes[..count]` are less than `target`.
 pub inline fn rank<T: Lane, n>(lanes: [T; n], count: Int, target: T) -> Int {
+  require n % 4 == 0, n * 3 / 4 <= count <= n
+  tested claim if is_sorted(lanes[..count]) {
+    result <= count and every k in 0..count { (lanes[k] < target) == (k < result) }
+  }
+
   // A mask for each vector takes fewer instructions than one for the whole array.
   var total = 0
   for quarter in 0..4 {
@@ -97,6 +131,26 @@ pub inline fn rank<T: Lane, n>(lanes: [T; n], count: Int, target: T) -> Int {
 
 // Adds `value` to the sorted `lanes[..count]`, and drops the last of them.
 pub inline fn insert<T: Lane, n>(edit lanes: [T; n], count: Int, value: T) {
+  require 0 < count <= n
+  spec was = old lanes
+
+  // Smaller values stay, the new one follows them, and the rest move up by one.
+  claim if is_sorted(was[..count]) {
+    every k in 0..count {
+      lanes[k]
+        == if was[k] < value {
+          was[k]
+        } else if k == 0 or was[k - 1] < value {
+          value
+        } else {
+          was[k - 1]
+        }
+    }
+  }
+
+  claim if is_sorted(was[..count]) { is_sorted(lanes[..count]) }
+  claim every k in count..n { lanes[k] == was[k] }
+
   var old_lanes = [T.padding; n], new_lanes = [T.padding; n]
   for k in 0..n { old_lanes[k] = lanes[k] }
   for k in 0..n {
@@ -109,6 +163,22 @@ pub inline fn insert<T: Lane, n>(edit lanes: [T; n], count: Int, value: T) {
 
 // Removes `value` from the sorted `lanes[..count]`, which have to have it, and pads their end.
 pub inline fn remove<T: Lane, n>(edit lanes: [T; n], count: Int, value: T) {
+  require 0 < count <= n
+  spec was = old lanes
+
+  // Values before it stay, and those after it move down by one.
+  claim every at in 0..count {
+    if is_sorted(was[..count]) and was[at] == value and (at == 0 or was[at - 1] < value) {
+      every k in 0..count {
+        lanes[k] == if k < at { was[k] } else if k + 1 < count { was[k + 1] } else { T.padding }
+      }
+    }
+  }
+
+  claim if is_sorted(was[..count]) { is_sorted(lanes[..count]) }
+  claim every k in count..n { lanes[k] == was[k] }
+
+  prove every lane: T { T.wrap(0) <= lane <= T.padding }
   var old_lanes = [T.padding; n], new_lanes = [T.padding; n]
   for k in 0..n { old_lanes[k] = lanes[k] }
   for k in 0..n {
@@ -124,4 +194,11 @@ pub inline fn remove<T: Lane, n>(edit lanes: [T; n], count: Int, value: T) {
   }
 
   for k in 0..n { lanes[k] = new_lanes[k] }
+}
+
+// Padding repeats, so this allows equal values.
+pub spec fn is_sorted<T: Lane>(values: [T]) -> Bool {
+  every later in 0..values.size {
+    every earlier in 0..later { values[earlier] <= values[later] }
+  }
 }

@@ -48,8 +48,30 @@ pub fn roundest_between(low: u64, high: u64) -> u64 {
 
 // Two prefixes have the same code just when they have the same length and the same bits.
 pub proof fn codes_are_distinct(a: u64, a_level: Level, b: u64, b_level: Level) {
-  claim a_level.code(a) != 0 by bits
+  claim a_level.code(a) != 0
   claim (a_level.code(a) == b_level.code(b))
-    == (a_level.length() == b_level.length()
-      and a_level.lowest(a) <= b <= a_level.highest(a)) by bits
+    == (a_level.length() == b_level.length() and a_level.lowest(a) <= b <= a_level.highest(a))
+
+  code_depends_on_length(a, a_level.digit_bits, a_level.low_bits)
+  code_depends_on_length(b, b_level.digit_bits, b_level.low_bits)
+  marked_prefixes_are_distinct(a, a_level.length(), b, b_level.length())
+}
+
+spec fn marked_prefix(key: u64, length: Bits) -> u64 {
+  ((key >> 1) | (u64(1) << 63)) >> (63 - length)
+}
+
+// It doesn't matter how the bits after a prefix are divided.
+proof fn code_depends_on_length(key: u64, digit_bits: DigitBits, low_bits: Bits) {
+  require digit_bits + low_bits <= 64
+  claim (((key >> low_bits) >> digit_bits) | (u64(1) << (64 - digit_bits - low_bits)))
+    == marked_prefix(key, 64 - digit_bits - low_bits) by bits
+}
+
+proof fn marked_prefixes_are_distinct(a: u64, a_length: Bits, b: u64, b_length: Bits) {
+  spec suffix = u64.max_value() >> a_length
+
+  claim marked_prefix(a, a_length) != 0 by bits
+  claim (marked_prefix(a, a_length) == marked_prefix(b, b_length))
+    == (a_length == b_length and (a & ~suffix) <= b <= (a | suffix)) by bits
 }

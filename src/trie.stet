@@ -223,6 +223,7 @@ fn Trie.list_blocks(self, at: Int, lowest: u64, edit listing: Listing) {
   for digit, block in @nodes(at).cells_of(node, 0, level.digit_values() - 1) {
     key = lowest | (u64(digit) << level.low_bits)
     if block == divided {
+      // allow(may-not-terminate): each call is a level deeper, and there are at most 17.
       @list_blocks(at + 1, key, edit listing)
     } else if listing.blocks.last() != block {
       listing.representatives.push(key)
