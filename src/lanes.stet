@@ -56,21 +56,13 @@ inline fn least_distance<T: Lane, n>(lanes: [T; n], count: Int, distance_to: fn(
 
   prove every lane: T { T.wrap(0) <= lane <= T.padding }
   var distances = [T.padding; n], least = T.padding
-  for k in 0..n {
-    invariant every done in 0..k { distances[done] == distance_to(lanes[done]) }
-
-    distances[k] = distance_to(lanes[k])
-  }
+  for k in 0..n { distances[k] = distance_to(lanes[k]) }
 
   for k in 0..n {
-    invariant every at in 0..count { distances[at] == distance_to(lanes[at]) }
-    invariant every done in 0..k { done < count or distances[done] == T.padding }
-
     distances[k] = if k < count { distances[k] } else { T.padding }
   }
 
   for k in 0..n {
-    invariant every done in 0..k { least <= distances[done] }
     invariant k == 0 or distances[..min(k, count)].has(least)
     invariant k > 0 or least == T.padding
 
