@@ -43,7 +43,21 @@ fn main() {
   rng.shuffle(edit keys)
   queries = keys[..30_000].flat_map(key => [key -% 1, key, key +% 1, rng.next()])
 
-  var set = PredecessorSet.of(keys)
+  check(PredecessorSet.of(keys), keys.sorted(), queries)
+  check(PredecessorSet.of(keys.sorted()), keys.sorted(), queries)
+
+  var set = PredecessorSet.new()
+  for key in keys { set.insert(key) }
+  check(set, keys.sorted(), queries)
+
+  // Replaces a third of the keys with others that are just like them.
+  for edit key in keys[..keys.size / 3] {
+    if set.insert(key ^ 0x5555) {
+      set.remove(key)
+      key ^= 0x5555
+    }
+  }
+
   check(set, keys.sorted(), queries)
   while not keys.is_empty() {
     for key in keys.split_off(keys.size / 20) { set.remove(key) }
