@@ -4,7 +4,8 @@
 SPEC.md leaves these open. Each is decided as follows until the owner says otherwise.
 - **Are the integers signed?** No. SPEC.md names zero and the largest integer as the two ends, so a key is a `u64`.
 - **Is a stored key its own neighbor?** Callers need both answers. `floor` and `ceiling` may return the query, and `predecessor` and `successor` never do.
-- **Is every bit prefix filed?** No. Prefixes grow four bits at a time, and stop where the rest of the representative is zero. That takes at most four probes in place of six or seven, and a far smaller table.
+- **Is every bit prefix filed?** No. Prefixes grow a digit of several bits at a time, and stop where the rest of the representative is zero. That makes the table far smaller.
+- **Must the binary search begin halfway?** No. It begins at the length where most searches end, and stops as soon as it has the block. So it usually tries one length, and never more than five.
 - **Is a representative a stored key?** Not always. It's the lowest key that its block may hold, so it's removed when its block merges or is rebalanced, and not when that key is deleted.
 
 ## Rules that always hold

@@ -1,5 +1,5 @@
 # yfast
-A sorted set of `u64` keys, for Stet programs. It finds the nearest stored key on either side of a query, such as the timestamp or address that comes just before a missing one. It's a y-fast trie, so a lookup takes at most four hash probes and a search of one small block, however many keys there are.
+A sorted set of `u64` keys, for Stet programs. It finds the nearest stored key on either side of a query, such as the timestamp or address that comes just before a missing one. It's a y-fast trie, so it finds a key's block by looking up at most five of its prefixes in a hash table, however many keys there are. It usually needs just one.
 
 Add it to your project with `stet add PATH_TO_THIS_FOLDER local/yfast`, and then write:
 
@@ -19,7 +19,7 @@ fn main() {
 
 | Call | What it does |
 |-|-|
-| `PredecessorSet.new()`, `PredecessorSet.of(keys)` | Makes a set. The keys may be in any order, and may repeat. |
+| `PredecessorSet.new()`, `PredecessorSet.of(keys)` | Makes a set. The keys may be in any order, and may repeat. A long list loads much faster this way than key by key. |
 | `insert(key)`, `remove(key)` | Changes the set, and returns false if there was nothing to do. |
 | `has(key)`, `size`, `is_empty()` | Says what's stored. |
 | `floor(query)`, `ceiling(query)` | Returns the nearest key that's at most, or at least, the query. |
@@ -32,37 +32,45 @@ A call that looks for a key returns none if there isn't one. If strangers choose
 demo/main.stet traces addresses to the functions that they fall in. Build it with `stet build demo/main.stet -o tmp/demo`, and run `tmp/demo`.
 
 ## How it works
-- **Blocks** (src/block.stet) hold 16 to 64 sorted keys, and are linked in order. Only a set's sole block may have fewer. A full block splits, and one that gets too small merges with a neighbor or shares its keys.
-- **A block's representative** is the lowest key that it may hold. A split picks the one that ends in the most zero bits, of those near the block's middle.
-- **The trie** (src/trie.stet) files each representative's prefixes in a flat hash table (src/prefix_table.stet). They grow four bits at a time, and stop where only zeros remain. A binary search over the 16 lengths finds a query's longest filed prefix, and its next four bits pick the block.
+- **Blocks** (src/block.stet) take 256 bytes, and are searched and changed with vector instructions. A wide one holds 7 to 28 sorted keys. A narrow one holds 7 to 57 that share their top 32 bits. Only a set's sole block may have fewer. A full block splits, and one that gets too small merges with a neighbor or shares its keys (packing.stet).
+- **A block also has a copy of the nearest key on each side,** if it can hold that key, so most queries read just one block.
+- **A block's representative** is the lowest key that it may hold. A split picks the one that ends in the most zero bits, of those that leave enough keys on each side.
+- **The trie** (src/trie.stet) files each representative's prefixes in a flat hash table (src/prefix_table.stet). They stop where only zeros remain. A binary search over their lengths finds a query's longest filed prefix, and the digit after it picks the block.
+- **The search begins at the length that suits the keys** (src/layout.stet). That length's digit has up to 12 bits, and the others' have up to four. The trie reviews the choice as the set changes, and files its prefixes again if another is clearly better. So an occasional insertion or removal takes time in proportion to the number of blocks, as one that resizes a hash table does.
 
 ## Speed and memory
-These are nanoseconds per call on one core of a Xeon server, with ten million keys. They vary by a third or so between runs.
+These are nanoseconds on one core of an AMD EPYC server with AVX-512. Each is the best of three runs, and those for ten million keys vary by a fifth or so. A walk visits 100 keys, and a replacement is a removal, a query and an insertion.
 
-| Keys | | `insert` | `floor` | `remove` | Bytes per key |
-|-|-|-:|-:|-:|-:|
-| Scattered at random | yfast | 290 | 225 | 355 | 16 |
-| | SortedSet | 750 | 795 | 860 | |
-| Timestamps, in order | yfast | 35 | 250 | 105 | 19 |
-| | SortedSet | 15 | 900 | 110 | |
-| Runs of 200, far apart | yfast | 705 | 390 | 675 | 27 |
-| | SortedSet | 745 | 795 | 745 | |
+| Keys | | `insert` | `of`, per key | Query | Walk | Replacement | `remove` |
+|-|-|-:|-:|-:|-:|-:|-:|
+| 100,000 | Timestamps, nearly in order | 12 | 5 | 6 | 140 | 24 | 13 |
+| | Addresses, in four regions | 16 | 7 | 7 | 140 | 29 | 20 |
+| | Scattered at random | 21 | 8 | 8 | 170 | 40 | 26 |
+| 10,000,000 | Timestamps, nearly in order | 11 | 5 | 50 | 430 | 25 | 13 |
+| | Addresses, in four regions | 52 | 10 | 43 | 450 | 150 | 71 |
+| | Scattered at random | 68 | 11 | 56 | 490 | 195 | 98 |
 
-A walk takes 3 to 7 ns a key. If your keys never change, use a sorted list, whose binary search took 125 to 170 ns in the same run. To measure your own machine, build bench/main.stet like the demo, and give it a number of keys.
+With ten million of these timestamps or scattered keys, a query took about 800 ns in a SortedSet, and 140 to 180 ns in a sorted list. SortedSet is faster at inserting in order, and at walking a whole set.
 
-A block takes 576 bytes and files at most 15 prefixes, so memory is proportional to the number of keys. The most that was measured while a set grew is 39 bytes a key, for runs of 65. Memory goes back to the allocator as keys are removed.
+- **Keys whose density varies widely,** such as short runs that are far apart, often need the whole binary search. Their queries were up to eight times as slow as those above.
+- **With only AVX2,** queries of scattered keys took half as long again, and their changes about twice as long. The other two shapes lost less.
+
+bench/life_cycle.stet prints the table, and bench/main.stet makes the comparisons for the number of keys that you give it. Build them like the demo.
+
+A block files at most 16 prefixes, so memory is proportional to the number of keys. Ten million timestamps or addresses took 8 or 9 bytes a key, and scattered keys 15 or 16. The most that was measured is 47, for runs of 30. Memory goes back to the allocator as keys are removed, and the copying for that briefly takes about a quarter more. `of` briefly copies the list, or about a quarter of one that's longer than a million or so.
 
 ## What's proved and what's tested
 These are proved:
-- Searching a sorted block finds exactly where a key is or would go, and whether it's there, even for the largest integer.
-- Inserting a new key at that place, or removing one, keeps the block sorted and changes none of its other keys.
-- A split's representative leaves at least the smallest allowed number of keys on each side, if they're sorted.
+- The vector search finds the nearest of a block's stored values, going up or down from a target.
+- Inserting a value into a block's sorted array, or removing one, keeps it sorted and only shifts the others. An insertion drops the array's last place, and checking that it's free is only tested.
+- When a block splits, its new representative leaves at least the smallest allowed number of keys on each side, if they're sorted. Where `of` cuts a long list is only tested.
 - Different prefixes never have the same code in the hash table.
 
-The rules about the whole set are only tested:
-- Neighbors, membership and range walks match a sorted list's, including at zero, the largest integer and the edges of blocks. The tests use generated mixes of changes on seven shapes of keys, and one set of three million.
-- Blocks stay sorted, linked and within their size limits through splits and merges.
-- The table has exactly the prefixes of the current representatives, and finds the right block.
+The rest is only tested:
+- A block turns keys into stored values and back, counts the keys below a target, and tells whether a key is there to remove.
+- Neighbors, membership and range walks match a sorted list's, including at zero, the largest integer and the edges of blocks. The tests use generated mixes of changes on nine shapes of keys, and one set of three million.
+- Blocks stay sorted and within their size limits through splits and merges, and their copies of their neighbors' keys stay right.
+- The table has exactly the prefixes of the current representatives, and finds the right block, wherever its search begins.
 - Memory follows the number of keys as a set grows and shrinks. The test works it out from the sizes of the set's lists, and the figures above were measured by hand.
 
-The indexes and sums that aren't proved safe are checked at run time. A set panics past 2^32 blocks or prefixes, which would take hundreds of gigabytes.
+The indexes and sums that aren't proved safe are checked at run time. A set panics at about 2^31 blocks of one kind, which would take 512 GB.
