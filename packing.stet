@@ -6,7 +6,6 @@ const buffer_size = 2 * max_lanes
 
 // Adds a key to a block that has no room for it.
 simd fn PredecessorSet.repack_with(edit self, id: BlockId, key: u64) {
-  hint.no_inline()
   simd512.enable()
   var keys = [largest; buffer_size]
   size = @blocks.copy_keys(id, edit keys)
@@ -21,7 +20,6 @@ simd fn PredecessorSet.repack_with(edit self, id: BlockId, key: u64) {
 
 // Brings a block that's too small back within its limits, with the keys of a neighbor.
 simd fn PredecessorSet.refill(edit self, id: BlockId) {
-  hint.no_inline()
   simd512.enable()
 
   // The rounder of the two representatives stays, since it needs fewer prefixes. Zero is roundest.
@@ -77,8 +75,8 @@ simd fn PredecessorSet.pack(edit self, contents: Contents, old_id: BlockId?) {
   @pack(longer, old_id)
 }
 
-// Returns a number that's in the middle half of these sorted keys. It's as round as can be,
-// since the trie doesn't file a representative's trailing zeros.
+// Returns a number that's in the middle half of these sorted keys. It's as round as can be, since
+// the trie doesn't file a representative's trailing zeros.
 //
 // Keys that arrive in order overflow a block at one end of the set. That block keeps fewer, because
 // it's about to get more, and the other never will.

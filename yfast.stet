@@ -10,7 +10,6 @@ pub module
 
 part loading, packing, walks
 
-import hint
 import cpu/simd512
 import sorted/numbers
 import ./src/block { BlockId, Contents, Span, max_lanes, min_block_size, narrow_capacity }
@@ -57,14 +56,14 @@ fn PredecessorSet.largest_key(self) -> u64? {
 // Returns the largest key that's at most `query`.
 pub simd fn PredecessorSet.floor(self, query: u64) -> u64? {
   simd512.enable()
-  key = @blocks.floor(@trie.probe(query), query) else return @search_floor(query)
+  key = @blocks.floor(@trie.probe(query), query) else return @search(query, :below)
   key
 }
 
 // Returns the smallest key that's at least `query`.
 pub simd fn PredecessorSet.ceiling(self, query: u64) -> u64? {
   simd512.enable()
-  key = @blocks.ceiling(@trie.probe(query), query) else return @search_ceiling(query)
+  key = @blocks.ceiling(@trie.probe(query), query) else return @search(query, :above)
   key
 }
 
@@ -90,22 +89,29 @@ pub simd fn PredecessorSet.remove(edit self, key: u64) -> ignorable Bool {
   true
 }
 
-simd fn PredecessorSet.search_floor(self, query: u64) -> u64? {
-  hint.no_inline()
-  simd512.enable()
-  if query == largest { return @last() }
-  id = @trie.find(query)
-  if @blocks.floor(id, query) is some(key) { return key }
-  if @blocks.last(id) is some(last) and last <= query { last } else { @key_before(id) }
-}
+type Side = below | above
 
-simd fn PredecessorSet.search_ceiling(self, query: u64) -> u64? {
-  hint.no_inline()
+// Returns the floor or the ceiling of any query. Being recursive keeps this from being inlined,
+// which would make the common queries a third slower.
+simd fn PredecessorSet.search(self, query: u64, side: Side) -> u64? {
   simd512.enable()
+  if query == largest and @has_largest { return largest }
   id = @trie.find(query)
-  if @blocks.ceiling(id, query) is some(key) { return key }
-  if @blocks.first(id) is some(first) and first >= query { return first }
-  @key_after(id) else @largest_key()
+  match side {
+    :below => {
+      if @blocks.floor(id, query) is some(key) { return key }
+      if @blocks.last(id) is some(last) and last <= query { return last }
+
+      // allow(may-not-terminate): a block that has a neighbor isn't empty, so that one answers.
+      @search(try @blocks.span(id).low.checked_sub(1), side)
+    }
+    :above => {
+      if @blocks.ceiling(id, query) is some(key) { return key }
+      if @blocks.first(id) is some(first) and first >= query { return first }
+      next = @blocks.span(id).high.checked_add(1) else return @largest_key()
+      @search(next, side)
+    }
+  }
 }
 
 // Returns the last key of the block before this one.
@@ -119,7 +125,6 @@ inline fn PredecessorSet.key_after(self, id: BlockId) -> u64? {
 }
 
 simd fn PredecessorSet.insert_any(edit self, key: u64) -> Bool {
-  hint.no_inline()
   simd512.enable()
   if key == largest { return @set_has_largest(true) }
   id = @trie.find(key)
@@ -133,7 +138,6 @@ simd fn PredecessorSet.insert_any(edit self, key: u64) -> Bool {
 }
 
 simd fn PredecessorSet.remove_any(edit self, key: u64) -> Bool {
-  hint.no_inline()
   simd512.enable()
   if key == largest { return @set_has_largest(false) }
   id = @trie.find(key)
