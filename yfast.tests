@@ -375,6 +375,26 @@ test "memory follows the number of keys up and down, however they're scattered" 
   }
 }
 
+// Unlike the estimate above, this would notice a list that kept its memory. It counts spare room.
+fn measured_bytes(edit set: PredecessorSet) -> Int {
+  blocks.measured_bytes(edit set.blocks) + trie.measured_bytes(edit set.trie)
+}
+
+test "a set holds at most 50 bytes a key as it grows, and gives memory back as it shrinks" {
+  keys = in_order(keys_of(each(Shape.all), 4000, 6), each(Order.all))
+  var set = PredecessorSet.new()
+  for chunk in keys.chunks(100) {
+    for key in chunk { set.insert(key) }
+    expect measured_bytes(edit set) <= 2048 + 50 * set.size
+  }
+
+  // Blocks empty before they merge, and their list waits until it's a quarter full.
+  for chunk in keys.chunks(100) {
+    for key in chunk { set.remove(key) }
+    expect measured_bytes(edit set) <= 2048 + 175 * set.size
+  }
+}
+
 test "a window that slides over timestamps doesn't grow" {
   var set = PredecessorSet.new()
   for tick in 0..10_000 {

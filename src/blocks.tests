@@ -10,4 +10,9 @@ pub fn reserved_bytes(blocks: Blocks) -> Int {
   2 * (blocks.narrow.peak_size + blocks.wide.peak_size) * 256
 }
 
+// Returns the bytes that the lists really hold.
+pub fn measured_bytes(edit blocks: Blocks) -> Int {
+  256 * (dense_list.room(edit blocks.narrow) + dense_list.room(edit blocks.wide))
+}
+
 pub fn is_narrow(id: BlockId) -> Bool { id < wide_bit }

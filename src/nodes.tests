@@ -1,8 +1,25 @@
+import ./memory { room_in }
+
 pub fn code_of(nodes: Nodes, node: Node) -> u64 { nodes.codes[node >> nodes.digit_bits] }
 
 // Returns the most bytes that can be reserved. A list may have twice the room that it needed at its
 // peak.
 pub fn reserved_bytes(nodes: Nodes) -> Int { 2 * nodes.peak_size * (8 + (4 << nodes.digit_bits)) }
+
+// Returns the bytes that the lists really hold.
+pub fn measured_bytes(edit nodes: Nodes) -> Int {
+  8 * room_in(edit nodes.codes) + 4 * room_in(edit nodes.cells)
+}
+
+test "spare room is released once half of the nodes are gone" {
+  var nodes = Nodes.new(4)
+  for code in 1..=100 { _ = nodes.push(u64(code), 0) }
+  while nodes.size() > 0 {
+    _ = nodes.swap_remove(0)
+    expect room_in(edit nodes.codes) <= 4 * nodes.size()
+    expect room_in(edit nodes.cells) <= 4 * nodes.cell_count()
+  }
+}
 
 test "the last node fills a gap, with its cells" {
   var nodes = Nodes.new(2)

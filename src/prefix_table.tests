@@ -1,4 +1,8 @@
 import random
+import ./memory { room_in }
+
+// Returns the bytes that the slots really hold.
+pub fn measured_bytes(edit prefixes: PrefixTable) -> Int { 16 * room_in(edit prefixes.slots) }
 
 // Few codes, so that steps often name the same one.
 type Code = u64 where 1 <= it <= 40

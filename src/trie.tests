@@ -42,6 +42,13 @@ pub fn reserved_bytes(trie: Trie) -> Int {
     + trie.prefixes.slot_count() * slot_bytes
 }
 
+// Returns the bytes that the trie's lists really hold.
+pub fn measured_bytes(edit trie: Trie) -> Int {
+  nodes.measured_bytes(edit trie.main_nodes)
+    + nodes.measured_bytes(edit trie.other_nodes)
+    + prefix_table.measured_bytes(edit trie.prefixes)
+}
+
 fn Trie.split(edit self, upper: Span, block: BlockId) {
   @add_representative(upper.low)
   @assign(upper, block)
