@@ -405,3 +405,33 @@ test "a window that slides over timestamps doesn't grow" {
 
   expect_sound(set, List.filled_by(200, i => u64(9800 + i) * 1_000_003))
 }
+
+fn expect_one_probe_is_usual(set: PredecessorSet, keys: [u64]) {
+  expect keys.count(key => set.trie.probe(key) != trie.divided) * 100 >= keys.size * 95
+}
+
+test "one probe usually finds the block, whether keys are inserted or loaded" {
+  shape: Shape = each(:scattered, :from_zero, :to_largest, :across_middle, :addresses, :sparse)
+  keys = in_order(keys_of(shape, 4000, 6), each(Order.all))
+  expect_one_probe_is_usual(inserted(keys), keys)
+  expect_one_probe_is_usual(PredecessorSet.of(keys), keys)
+}
+
+test "one probe usually finds the block, after the keys that the trie suited are removed" {
+  (dense, scattered) = (keys_of(:from_zero, 8000, 1), keys_of(:scattered, 1000, 1))
+  var set = inserted(dense + scattered)
+  expect_one_probe_is_usual(set, dense)
+  for key in dense { set.remove(key) }
+  expect_one_probe_is_usual(set, scattered)
+}
+
+test "a list that's loaded in small batches suits the trie too" {
+  keys = keys_of(:addresses, 4000, 1).sorted()
+  var set = PredecessorSet.new()
+  for chunk in keys.chunks(5) {
+    var batch = copy chunk
+    set.add_batch(edit batch)
+  }
+
+  expect_one_probe_is_usual(set, keys)
+}
