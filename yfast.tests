@@ -435,3 +435,22 @@ test "a list that's loaded in small batches suits the trie too" {
 
   expect_one_probe_is_usual(set, keys)
 }
+
+// Returns a set that's been made in one of the ways that take a seed. With enough keys, its trie
+// has started again with a new table.
+fn seeded(keys: [u64], seed: u64, is_loaded: Bool) -> PredecessorSet {
+  if is_loaded { return PredecessorSet.of(keys, seed) }
+  var set = PredecessorSet.new(seed)
+  for key in keys { set.insert(key) }
+  set
+}
+
+test "prefixes that were chosen to collide under one seed are spread out under another" {
+  (keys, is_loaded) = (keys_of(:addresses, each(0, 2000), 1), each(false, true))
+  (known, secret) = (seeded(keys, 0, is_loaded), seeded(keys, each(1, 0x1234_5678), is_loaded))
+  codes = List.filled_by(8000, i => u64(i + 1))
+  homes = trie.homes_of(known.trie, codes)
+  chosen = codes.filter(code => homes[code - 1] == 0)
+  expect chosen.size >= 20
+  expect Set.of(trie.homes_of(secret.trie, chosen)).size > chosen.size / 2
+}

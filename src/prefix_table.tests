@@ -4,6 +4,13 @@ import ./memory { room_in }
 // Returns the bytes that the slots really hold.
 pub fn measured_bytes(edit prefixes: PrefixTable) -> Int { 16 * room_in(edit prefixes.slots) }
 
+// Returns the slots that these codes would start at, if the table had 256.
+pub fn homes_of(prefixes: PrefixTable, codes: [u64]) -> List<Int> {
+  var resized = copy prefixes
+  resized.resize(256)
+  codes.map(code => resized.home(code))
+}
+
 // Few codes, so that steps often name the same one.
 type Code = u64 where 1 <= it <= 40
 type Step = put(Code, Size) | remove(Code)

@@ -49,6 +49,10 @@ pub fn measured_bytes(edit trie: Trie) -> Int {
     + prefix_table.measured_bytes(edit trie.prefixes)
 }
 
+pub fn homes_of(trie: Trie, codes: [u64]) -> List<Int> {
+  prefix_table.homes_of(trie.prefixes, codes)
+}
+
 fn Trie.split(edit self, upper: Span, block: BlockId) {
   @add_representative(upper.low)
   @assign(upper, block)
