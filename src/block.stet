@@ -54,7 +54,7 @@ inline fn Block.before_lane(self) -> Int { @capacity() }
 inline fn Block.after_lane(self) -> Int { @capacity() + 1 }
 inline fn Block.span_lane(self) -> Int { @capacity() + 2 }
 
-pub inline fn Block.new() -> Block<T, n> { Block { lanes: [T.padding; n] } }
+internal inline fn Block.new() -> Block<T, n> { Block { lanes: [T.padding; n] } }
 
 // Whether one narrow block can hold these sorted keys.
 pub inline fn fits_narrow(keys: [u64]) -> Bool {
@@ -68,7 +68,7 @@ inline fn lane_beside<T: Lane>(member: u64, key: u64) -> T {
 }
 
 // Replaces everything in the block. The keys have to fit.
-pub inline fn Block.fill(edit self, contents: Contents) {
+internal inline fn Block.fill(edit self, contents: Contents) {
   require contents.keys.size <= @capacity()
 
   @lanes = [T.padding; n]
@@ -81,7 +81,7 @@ pub inline fn Block.fill(edit self, contents: Contents) {
   if @is_narrow() { @lanes[n - 1] = T.wrap(member >> 32) }
 }
 
-pub inline fn Block.span(self) -> Span { Span { low: @bound(0), high: @bound(1) } }
+internal inline fn Block.span(self) -> Span { Span { low: @bound(0), high: @bound(1) } }
 
 // Returns the span's low bound for side 0, or its high one for side 1.
 inline fn Block.bound(self, side: Int) -> u64 {
@@ -114,30 +114,30 @@ inline fn Block.key_of(self, lane: T) -> u64? {
   if lane == T.padding { none } else { @base() | lane.widen() }
 }
 
-pub inline fn Block.before(self) -> u64? { @key_of(@lanes[@before_lane()]) }
-pub inline fn Block.after(self) -> u64? { @key_of(@lanes[@after_lane()]) }
+internal inline fn Block.before(self) -> u64? { @key_of(@lanes[@before_lane()]) }
+internal inline fn Block.after(self) -> u64? { @key_of(@lanes[@after_lane()]) }
 
 // These two take one of the block's own keys, so that they needn't wait to read the block.
-pub inline fn Block.set_before(edit self, member: u64, key: u64) {
+internal inline fn Block.set_before(edit self, member: u64, key: u64) {
   @lanes[@before_lane()] = lane_beside<T>(member, key)
 }
 
-pub inline fn Block.set_after(edit self, member: u64, key: u64) {
+internal inline fn Block.set_after(edit self, member: u64, key: u64) {
   @lanes[@after_lane()] = lane_beside<T>(member, key)
 }
 
-pub inline fn Block.size(self) -> Int { lanes.rank(@lanes, @capacity(), T.padding) }
-pub inline fn Block.is_too_small(self) -> Bool { @lanes[min_block_size - 1] == T.padding }
-pub inline fn Block.first(self) -> u64? { @key_of(@lanes[0]) }
+internal inline fn Block.size(self) -> Int { lanes.rank(@lanes, @capacity(), T.padding) }
+internal inline fn Block.is_too_small(self) -> Bool { @lanes[min_block_size - 1] == T.padding }
+internal inline fn Block.first(self) -> u64? { @key_of(@lanes[0]) }
 
-pub inline fn Block.last(self) -> u64? {
+internal inline fn Block.last(self) -> u64? {
   top = T.padding.minus(T.wrap(1))
   @key_of(top.minus(lanes.distance_down(@lanes, @capacity(), top)))
 }
 
 // Returns the largest of the keys and fences that's at most `query`, which has to be in the span.
 // Returns none if there isn't one, and may also if the block couldn't hold the query.
-pub inline fn Block.floor(self, query: u64) -> u64? {
+internal inline fn Block.floor(self, query: u64) -> u64? {
   if not @shares_base(query) { return none }
 
   // This only wraps around if it ends at padding.
@@ -146,20 +146,20 @@ pub inline fn Block.floor(self, query: u64) -> u64? {
 }
 
 // The same, for the smallest that's at least `query`.
-pub inline fn Block.ceiling(self, query: u64) -> u64? {
+internal inline fn Block.ceiling(self, query: u64) -> u64? {
   if not @shares_base(query) { return none }
   key = query +% lanes.distance_up(@lanes, @span_lane(), T.wrap(query)).widen()
   if T.wrap(key) == T.padding { none } else { key }
 }
 
 // Returns how many keys are less than `key`.
-pub inline fn Block.rank(self, key: u64) -> Int {
+internal inline fn Block.rank(self, key: u64) -> Int {
   lane = T.wrap(min(key.saturating_sub(@base()), T.padding.widen()))
   lanes.rank(@lanes, @capacity(), lane)
 }
 
 // Copies the keys to the start of `out`, and returns how many there are. It writes past them too.
-pub inline fn Block.copy_keys(self, edit out: [u64]) -> Int {
+internal inline fn Block.copy_keys(self, edit out: [u64]) -> Int {
   require out.size >= n
 
   base = @base()
@@ -167,17 +167,17 @@ pub inline fn Block.copy_keys(self, edit out: [u64]) -> Int {
   @size()
 }
 
-pub inline fn Block.has_room_for(self, key: u64) -> Bool {
+internal inline fn Block.has_room_for(self, key: u64) -> Bool {
   @can_hold(key) and @lanes[@capacity() - 1] == T.padding
 }
 
 // Adds a new key that there's room for.
-pub inline fn Block.insert(edit self, key: u64) {
+internal inline fn Block.insert(edit self, key: u64) {
   lanes.insert(edit @lanes, @capacity(), T.wrap(key))
 }
 
 // Removes a key that's here.
-pub inline fn Block.remove(edit self, key: u64) {
+internal inline fn Block.remove(edit self, key: u64) {
   lanes.remove(edit @lanes, @capacity(), T.wrap(key))
 }
 
@@ -185,7 +185,7 @@ pub inline fn Block.remove(edit self, key: u64) {
 pub data Ends { first: BlockId, last: BlockId }
 
 // Adds a key, unless it's already here or would affect another block. Returns whether it did.
-pub inline fn Block.insert_if_simple(edit self, key: u64, id: BlockId, ends: Ends) -> Bool {
+internal inline fn Block.insert_if_simple(edit self, key: u64, id: BlockId, ends: Ends) -> Bool {
   if not @has_room_for(key) { return false }
   lane = T.wrap(key)
   next = lane.plus(lanes.distance_up(@lanes, @span_lane(), lane))
@@ -199,7 +199,7 @@ pub inline fn Block.insert_if_simple(edit self, key: u64, id: BlockId, ends: End
 }
 
 // Removes a key, unless it isn't here or would affect another block. Returns whether it did.
-pub inline fn Block.remove_if_simple(edit self, key: u64, id: BlockId, ends: Ends) -> Bool {
+internal inline fn Block.remove_if_simple(edit self, key: u64, id: BlockId, ends: Ends) -> Bool {
   if not @can_hold(key) or @lanes[min_block_size] == T.padding { return false }
   lane = T.wrap(key)
   if id != ends.first and lane == @lanes[0] { return false }

@@ -33,7 +33,7 @@ pub u64 is Lane {
 }
 
 // Returns how far it is up from `target` to one of `lanes[..count]`, which needn't be sorted.
-pub inline fn distance_up<T: Lane, n>(lanes: [T; n], count: Int, target: T) -> T {
+internal inline fn distance_up<T: Lane, n>(lanes: [T; n], count: Int, target: T) -> T {
   require 0 < count <= n
   claim every k in 0..count { result <= lanes[k].minus(target) }
   claim lanes[..count].any(lane => result == lane.minus(target))
@@ -42,7 +42,7 @@ pub inline fn distance_up<T: Lane, n>(lanes: [T; n], count: Int, target: T) -> T
 }
 
 // The same, going down. If none is at most `target`, it wraps around to the largest.
-pub inline fn distance_down<T: Lane, n>(lanes: [T; n], count: Int, target: T) -> T {
+internal inline fn distance_down<T: Lane, n>(lanes: [T; n], count: Int, target: T) -> T {
   require 0 < count <= n
   claim every k in 0..count { result <= target.minus(lanes[k]) }
   claim lanes[..count].any(lane => result == target.minus(lane))
@@ -74,7 +74,17 @@ inline fn least_distance<T: Lane, n>(lanes: [T; n], count: Int, distance_to: fn(
 
 // Whether `value` is one of the sorted `lanes[..count]`, and what follows it isn't `unwanted`.
 // Padding follows the last of them.
-pub inline fn has_not_before<T: Lane, n>(lanes: [T; n], count: Int, value: T, unwanted: T) -> Bool {
+internal inline fn has_not_before<T: Lane, n>(
+  lanes: [T; n],
+  count: Int,
+  value: T,
+  unwanted: T,
+) -> Bool {
+  require n % 4 == 0, 0 < count <= n
+  claim result == any k in 0..count {
+    lanes[k] == value and (if k + 1 < count { lanes[k + 1] } else { T.padding }) != unwanted
+  }
+
   var old_lanes = [T.padding; n], hits = [T.padding; n]
   for k in 0..n { old_lanes[k] = lanes[k] }
   for k in 0..n {
@@ -96,21 +106,30 @@ pub inline fn has_not_before<T: Lane, n>(lanes: [T; n], count: Int, value: T, un
 }
 
 // Returns how many of `lanes[..count]` are less than `target`.
-pub inline fn rank<T: Lane, n>(lanes: [T; n], count: Int, target: T) -> Int {
+internal inline fn rank<T: Lane, n>(lanes: [T; n], count: Int, target: T) -> Int {
   require n % 4 == 0, n * 3 / 4 <= count <= n
-  tested claim if is_sorted(lanes[..count]) {
-    result <= count and every k in 0..count { (lanes[k] < target) == (k < result) }
-  }
+  proved require n <= 64, is_sorted(lanes[..count])
+  claim 0 <= result <= count
+  claim every k in 0..count { (lanes[k] < target) == (k < result) }
 
   // A mask for each vector takes fewer instructions than one for the whole array.
+  spec boundary = lanes[..count].find_where(lane => lane >= target) else count
+  prove every k in 0..count { (lanes[k] < target) == (k < boundary) }
   var total = 0
   for quarter in 0..4 {
+    invariant total == min(boundary, quarter * (n / 4))
+
     start = quarter * (n / 4)
+    spec (counted, smaller) = (min(count - start, n / 4), max(0, min(boundary - start, n / 4)))
     var below: u32 = 0
     for k in 0..n / 4 {
+      invariant below & ones(counted) == ones(min(smaller, k)) and below <= ones(k)
+
+      proof next_bit(below, k, counted, smaller, lanes[start + k] < target)
       below |= if lanes[start + k] < target { u32(1) << k } else { 0 }
     }
 
+    proof ones_are_counted(below, counted, smaller)
     total += (if start + n / 4 <= count {
       below
     } else {
@@ -121,8 +140,27 @@ pub inline fn rank<T: Lane, n>(lanes: [T; n], count: Int, target: T) -> Int {
   total
 }
 
+type MaskBits = Int where 0 <= it <= 16
+
+spec fn ones(count: MaskBits) -> u32 { (u32(1) << count) - 1 }
+
+// Of a mask's first `counted` bits, just the first `smaller` are set.
+proof fn next_bit(mask: u32, k: MaskBits, counted: MaskBits, smaller: MaskBits, is_set: Bool) {
+  require k < 16, smaller <= counted, k >= counted or is_set == (k < smaller)
+  require mask & ones(counted) == ones(min(smaller, k)), mask <= ones(k)
+
+  spec next = mask | if is_set { u32(1) << k } else { 0 }
+
+  claim next & ones(counted) == ones(min(smaller, k + 1)) and next <= ones(k + 1) by bits
+}
+
+proof fn ones_are_counted(mask: u32, counted: MaskBits, smaller: MaskBits) {
+  claim ones(smaller).count_ones() == smaller by bits
+  claim if mask <= ones(counted) { mask & ones(counted) == mask } by bits
+}
+
 // Adds `value` to the sorted `lanes[..count]`, and drops the last of them.
-pub inline fn insert<T: Lane, n>(edit lanes: [T; n], count: Int, value: T) {
+internal inline fn insert<T: Lane, n>(edit lanes: [T; n], count: Int, value: T) {
   require 0 < count <= n
   spec was = old lanes
 
@@ -154,7 +192,7 @@ pub inline fn insert<T: Lane, n>(edit lanes: [T; n], count: Int, value: T) {
 }
 
 // Removes `value` from the sorted `lanes[..count]`, which have to have it, and pads their end.
-pub inline fn remove<T: Lane, n>(edit lanes: [T; n], count: Int, value: T) {
+internal inline fn remove<T: Lane, n>(edit lanes: [T; n], count: Int, value: T) {
   require 0 < count <= n
   spec was = old lanes
 
@@ -189,7 +227,7 @@ pub inline fn remove<T: Lane, n>(edit lanes: [T; n], count: Int, value: T) {
 }
 
 // Padding repeats, so this allows equal values.
-pub spec fn is_sorted<T: Lane>(values: [T]) -> Bool {
+internal spec fn is_sorted<T: Lane>(values: [T]) -> Bool {
   every later in 0..values.size {
     every earlier in 0..later { values[earlier] <= values[later] }
   }
