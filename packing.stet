@@ -97,12 +97,6 @@ fn choose_representative(keys: [u64], span: Span) -> u64 {
   prefix.roundest_between(keys[below - 1], keys[keys.size - above])
 }
 
-spec fn is_rising(keys: [u64]) -> Bool {
-  every later in 0..keys.size {
-    every earlier in 0..later { keys[earlier] < keys[later] }
-  }
-}
-
 // Frees a block that's no longer needed. Another block's id may change.
 fn PredecessorSet.discard(edit self, id: BlockId) {
   if @blocks.swap_remove(id) { @trie.assign(@blocks.span(id), id) }

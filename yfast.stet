@@ -12,7 +12,9 @@ part loading, packing, walks
 
 import cpu/simd512
 import sorted/numbers
-import ./src/block { BlockId, Contents, Span, max_lanes, min_block_size, narrow_capacity }
+import ./src/block {
+  BlockId, Contents, Span, is_rising, max_lanes, min_block_size, narrow_capacity,
+}
 import ./src/blocks { Blocks, fits_in_block }
 import ./src/prefix
 import ./src/trie { Trie }

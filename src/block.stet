@@ -1,5 +1,7 @@
 // A small sorted run of keys, in four cache lines.
 
+part proofs/block
+
 import ./lanes { Lane }
 
 pub type BlockId = u32
@@ -24,6 +26,58 @@ pub inline fn Contents.split_at(self, representative: u64, cut: Int) -> (Content
   )
 }
 
+// What a block holds, for claims. `before` and `after` are its fences.
+pub spec data View { keys: List<u64>, low: u64, high: u64, before: u64?, after: u64? }
+
+pub spec fn View.covers(self, key: u64) -> Bool { @low <= key <= @high }
+
+// Whether `key` is one of the keys or fences.
+pub spec fn View.knows(self, key: u64) -> Bool { @keys.has(key) or @before == key or @after == key }
+
+// Whether the fences are on their proper sides of `key`.
+pub spec fn View.encloses(self, key: u64) -> Bool {
+  (if @before is some(before) { before < key }) and (if @after is some(after) { key < after })
+}
+
+// Whether the keys are all on one side of `query`.
+pub spec fn View.is_clear_of(self, query: u64) -> Bool {
+  (every key in @keys { key < query }) or (every key in @keys { key > query })
+}
+
+pub spec fn View.has_floor(self, query: u64, floor: u64) -> Bool {
+  @knows(floor) and floor <= query and every key: u64 { not (@knows(key) and floor < key <= query) }
+}
+
+pub spec fn View.has_ceiling(self, query: u64, ceiling: u64) -> Bool {
+  @knows(ceiling)
+    and query <= ceiling
+    and every key: u64 { not (@knows(key) and query <= key < ceiling) }
+}
+
+// Whether this is `was` with just `key` added.
+pub spec fn View.adds(self, was: View, key: u64) -> Bool {
+  self == View { ..was, keys: @keys }
+    and @keys.size == was.keys.size + 1
+    and not was.keys.has(key)
+    and every other: u64 { @keys.has(other) == (other == key or was.keys.has(other)) }
+}
+
+// Whether this has the contents' keys and span. It may leave out a fence.
+pub spec fn View.shows(self, contents: Contents) -> Bool {
+  @keys == contents.keys
+    and @low == contents.span.low
+    and @high == contents.span.high
+    and (@before is none or @before == contents.before)
+    and (@after is none or @after == contents.after)
+}
+
+// Whether these can be a block's keys. The largest integer never is.
+pub spec fn is_rising(keys: [u64]) -> Bool {
+  every later in 0..keys.size {
+    keys[later] < u64.max_value() and every earlier in 0..later { keys[earlier] < keys[later] }
+  }
+}
+
 // A block with fewer keys than this is merged with a neighbor, if it has one.
 pub const min_block_size = 7
 
@@ -34,6 +88,8 @@ pub const min_block_size = 7
 // Everything is in one array, so that each cache line is one vector. A key whose lane would equal
 // the padding can't be stored.
 pub type Block<T: Lane, n> { lanes: [T; n] }
+  // The keys are in order, and so are the ends of the span.
+  claim (n == 32 or n == 64) and is_in_order(@lanes) and bound_in(@lanes, 0) <= bound_in(@lanes, 1)
 
 // A wide block stores whole keys. A narrow one's keys all have the same top half, which is in its
 // last lane, so it only stores their bottom halves.
@@ -54,10 +110,20 @@ inline fn Block.before_lane(self) -> Int { @capacity() }
 inline fn Block.after_lane(self) -> Int { @capacity() + 1 }
 inline fn Block.span_lane(self) -> Int { @capacity() + 2 }
 
-internal inline fn Block.new() -> Block<T, n> { Block { lanes: [T.padding; n] } }
+internal inline fn Block.new() -> Block<T, n> {
+  claim result.view().keys.is_empty()
+    and result.view().before is none
+    and result.view().after is none
+
+  Block { lanes: [T.padding; n] }
+}
 
 // Whether one narrow block can hold these sorted keys.
 pub inline fn fits_narrow(keys: [u64]) -> Bool {
+  claim if is_rising(keys) {
+    result == (0 < keys.size <= narrow_capacity and every key in keys { fits_beside(keys[0], key) })
+  }
+
   0 < keys.size <= narrow_capacity
     and lane_beside<u32>(keys[0], keys[keys.size - 1]) != u32.max_value()
 }
@@ -70,30 +136,66 @@ inline fn lane_beside<T: Lane>(member: u64, key: u64) -> T {
 // Replaces everything in the block. The keys have to fit.
 internal inline fn Block.fill(edit self, contents: Contents) {
   require contents.keys.size <= @capacity()
+  proved require is_rising(contents.keys)
+  proved require n != 64 or every key in contents.keys { fits_beside(contents.keys[0], key) }
+  claim @view().shows(contents)
 
   @lanes = [T.padding; n]
-  for at, key in contents.keys { @lanes[at] = T.wrap(key) }
+  for at, key in contents.keys {
+    invariant every k in 0..n {
+      @lanes[k] == if k < at { T.wrap(contents.keys[k]) } else { T.padding }
+    }
+
+    @lanes[at] = T.wrap(key)
+  }
+
   member = contents.keys.first() else 0
   if contents.before is some(key) { @set_before(member, key) }
   if contents.after is some(key) { @set_after(member, key) }
   @set_bound(0, contents.span.low)
   @set_bound(1, contents.span.high)
   if @is_narrow() { @lanes[n - 1] = T.wrap(member >> 32) }
+  proof has_keys(@lanes, contents.keys)
+  prove base_of(@lanes) == if n == 64 { (member >> 32) << 32 } else { 0 }
+  prove @lanes[capacity_of(n)]
+    == if contents.before is some(key) { lane_beside<T>(member, key) } else { T.padding }
+  prove @lanes[capacity_of(n) + 1]
+    == if contents.after is some(key) { lane_beside<T>(member, key) } else { T.padding }
+  proof if contents.before is some(key) { is_kept_or_dropped(@lanes, member, key) }
+  proof if contents.after is some(key) { is_kept_or_dropped(@lanes, member, key) }
 }
 
-internal inline fn Block.span(self) -> Span { Span { low: @bound(0), high: @bound(1) } }
+internal inline fn Block.span(self) -> Span {
+  claim result.low == @view().low and result.high == @view().high
+
+  Span { low: @bound(0), high: @bound(1) }
+}
 
 // Returns the span's low bound for side 0, or its high one for side 1.
 inline fn Block.bound(self, side: Int) -> u64 {
+  require 0 <= side <= 1
+  claim result == bound_in(@lanes, side)
+
   if not @is_narrow() { return @lanes[@span_lane() + side].widen() }
   at = @span_lane() + 2 * side
   @lanes[at].widen() | (@lanes[at + 1].widen() <<% 32)
 }
 
 inline fn Block.set_bound(edit self, side: Int, key: u64) {
+  proved require if side == 0 {
+    key <= bound_in(@lanes, 1)
+  } else {
+    side == 1 and bound_in(@lanes, 0) <= key
+  }
+
+  claim bound_in(@lanes, side) == key
+    and bound_in(@lanes, 1 - side) == bound_in(old @lanes, 1 - side)
+  claim every k in 0..n { capacity_of(n) + 2 <= k < 63 or @lanes[k] == (old @lanes)[k] }
+
   if @is_narrow() {
-    @lanes[@span_lane() + 2 * side] = T.wrap(key)
-    @lanes[@span_lane() + 2 * side + 1] = T.wrap(key >> 32)
+    at = @span_lane() + 2 * side
+    @lanes[at] = T.wrap(key)
+    @lanes[at + 1] = T.wrap(key >> 32)
   } else {
     @lanes[@span_lane() + side] = T.wrap(key)
   }
@@ -101,36 +203,78 @@ inline fn Block.set_bound(edit self, side: Int, key: u64) {
 
 // Returns the bits of every key that its lane leaves out.
 inline fn Block.base(self) -> u64 {
+  claim result == base_of(@lanes)
+
   if @is_narrow() { @lanes[n - 1].widen() <<% 32 } else { 0 }
 }
 
 inline fn Block.shares_base(self, key: u64) -> Bool {
+  claim result == (0 <= key - base_of(@lanes) <= T.padding.widen())
+  claim if result { T.wrap(key).widen() == key - base_of(@lanes) }
+
   not @is_narrow() or T.wrap(key >> 32) == @lanes[n - 1]
 }
 
 inline fn Block.can_hold(self, key: u64) -> Bool { @shares_base(key) and T.wrap(key) != T.padding }
 
 inline fn Block.key_of(self, lane: T) -> u64? {
+  claim result == key_in(@lanes, lane)
+
   if lane == T.padding { none } else { @base() | lane.widen() }
 }
 
-internal inline fn Block.before(self) -> u64? { @key_of(@lanes[@before_lane()]) }
-internal inline fn Block.after(self) -> u64? { @key_of(@lanes[@after_lane()]) }
+internal inline fn Block.before(self) -> u64? {
+  claim result == @view().before
+
+  @key_of(@lanes[@before_lane()])
+}
+
+internal inline fn Block.after(self) -> u64? {
+  claim result == @view().after
+
+  @key_of(@lanes[@after_lane()])
+}
 
 // These two take one of the block's own keys, so that they needn't wait to read the block.
 internal inline fn Block.set_before(edit self, member: u64, key: u64) {
+  claim @view() == View { ..(old self).view(), before: @view().before }
+  claim if @shares_base(member) {
+    @view().before == if @can_hold(key) { some(key) } else { none }
+  }
+
   @lanes[@before_lane()] = lane_beside<T>(member, key)
 }
 
 internal inline fn Block.set_after(edit self, member: u64, key: u64) {
+  claim @view() == View { ..(old self).view(), after: @view().after }
+  claim if @shares_base(member) {
+    @view().after == if @can_hold(key) { some(key) } else { none }
+  }
+
   @lanes[@after_lane()] = lane_beside<T>(member, key)
 }
 
-internal inline fn Block.size(self) -> Int { lanes.rank(@lanes, @capacity(), T.padding) }
-internal inline fn Block.is_too_small(self) -> Bool { @lanes[min_block_size - 1] == T.padding }
-internal inline fn Block.first(self) -> u64? { @key_of(@lanes[0]) }
+internal inline fn Block.size(self) -> Int {
+  claim result == @view().keys.size
+
+  lanes.rank(@lanes, @capacity(), T.padding)
+}
+
+internal inline fn Block.is_too_small(self) -> Bool {
+  claim result == (@view().keys.size < min_block_size)
+
+  @lanes[min_block_size - 1] == T.padding
+}
+
+internal inline fn Block.first(self) -> u64? {
+  claim result == @view().keys.first()
+
+  @key_of(@lanes[0])
+}
 
 internal inline fn Block.last(self) -> u64? {
+  claim result == @view().keys.last()
+
   top = T.padding.minus(T.wrap(1))
   @key_of(top.minus(lanes.distance_down(@lanes, @capacity(), top)))
 }
@@ -138,6 +282,13 @@ internal inline fn Block.last(self) -> u64? {
 // Returns the largest of the keys and fences that's at most `query`, which has to be in the span.
 // Returns none if there isn't one, and may also if the block couldn't hold the query.
 internal inline fn Block.floor(self, query: u64) -> u64? {
+  proved require @view().encloses(query)
+  claim if result is some(key) {
+    @view().has_floor(query, key) and query < u64.max_value()
+  } else {
+    @view().is_clear_of(query)
+  }
+
   if not @shares_base(query) { return none }
 
   // This only wraps around if it ends at padding.
@@ -147,6 +298,13 @@ internal inline fn Block.floor(self, query: u64) -> u64? {
 
 // The same, for the smallest that's at least `query`.
 internal inline fn Block.ceiling(self, query: u64) -> u64? {
+  proved require @view().encloses(query)
+  claim if result is some(key) {
+    @view().has_ceiling(query, key)
+  } else {
+    @view().is_clear_of(query)
+  }
+
   if not @shares_base(query) { return none }
   key = query +% lanes.distance_up(@lanes, @span_lane(), T.wrap(query)).widen()
   if T.wrap(key) == T.padding { none } else { key }
@@ -154,6 +312,9 @@ internal inline fn Block.ceiling(self, query: u64) -> u64? {
 
 // Returns how many keys are less than `key`.
 internal inline fn Block.rank(self, key: u64) -> Int {
+  claim 0 <= result <= @view().keys.size
+  claim every at, other in @view().keys { (other < key) == (at < result) }
+
   lane = T.wrap(min(key.saturating_sub(@base()), T.padding.widen()))
   lanes.rank(@lanes, @capacity(), lane)
 }
@@ -161,23 +322,39 @@ internal inline fn Block.rank(self, key: u64) -> Int {
 // Copies the keys to the start of `out`, and returns how many there are. It writes past them too.
 internal inline fn Block.copy_keys(self, edit out: [u64]) -> Int {
   require out.size >= n
+  claim result == @view().keys.size and out[..result] == @view().keys
 
   base = @base()
   for k in 0..n { out[k] = base | @lanes[k].widen() }
   @size()
 }
 
+// Whether the key has a lane that isn't padding, and there's a free place for it.
+internal spec fn Block.can_take(self, key: u64) -> Bool {
+  0 <= key - base_of(@lanes) < T.padding.widen() and @view().keys.size < capacity_of(n)
+}
+
 internal inline fn Block.has_room_for(self, key: u64) -> Bool {
+  claim result == @can_take(key)
+
   @can_hold(key) and @lanes[@capacity() - 1] == T.padding
 }
 
 // Adds a new key that there's room for.
 internal inline fn Block.insert(edit self, key: u64) {
+  proved require @can_take(key), not @view().keys.has(key)
+  claim @view().adds((old self).view(), key)
+
+  spec (was, at) = (@view().keys, @rank(key))
   lanes.insert(edit @lanes, @capacity(), T.wrap(key))
+  proof has_keys(@lanes, was[..at] + [key] + was[at..])
 }
 
 // Removes a key that's here.
 internal inline fn Block.remove(edit self, key: u64) {
+  proved require @view().keys.has(key)
+  claim (old self).view().adds(@view(), key)
+
   lanes.remove(edit @lanes, @capacity(), T.wrap(key))
 }
 
@@ -186,6 +363,18 @@ pub data Ends { first: BlockId, last: BlockId }
 
 // Adds a key, unless it's already here or would affect another block. Returns whether it did.
 internal inline fn Block.insert_if_simple(edit self, key: u64, id: BlockId, ends: Ends) -> Bool {
+  spec was = (old self).view()
+
+  proved require was.encloses(key), every other in was.keys { was.encloses(other) }
+  claim if result { @view().adds(was, key) } else { @view() == was }
+  claim if result and id != ends.first {
+    any other in was.keys { other < key }
+  }
+
+  claim if result and id != ends.last {
+    any other in was.keys { other > key }
+  }
+
   if not @has_room_for(key) { return false }
   lane = T.wrap(key)
   next = lane.plus(lanes.distance_up(@lanes, @span_lane(), lane))
@@ -200,6 +389,22 @@ internal inline fn Block.insert_if_simple(edit self, key: u64, id: BlockId, ends
 
 // Removes a key, unless it isn't here or would affect another block. Returns whether it did.
 internal inline fn Block.remove_if_simple(edit self, key: u64, id: BlockId, ends: Ends) -> Bool {
+  spec was = (old self).view()
+
+  claim if result {
+    was.adds(@view(), key) and @view().keys.size >= min_block_size
+  } else {
+    @view() == was
+  }
+
+  claim if result and id != ends.first {
+    any other in was.keys { other < key }
+  }
+
+  claim if result and id != ends.last {
+    any other in was.keys { other > key }
+  }
+
   if not @can_hold(key) or @lanes[min_block_size] == T.padding { return false }
   lane = T.wrap(key)
   if id != ends.first and lane == @lanes[0] { return false }

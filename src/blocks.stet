@@ -1,7 +1,8 @@
 // All of a set's blocks, by their ids.
 
 import ./block {
-  BlockId, Contents, Ends, Narrow, Span, Wide, fits_narrow, narrow_capacity, wide_capacity,
+  BlockId, Contents, Ends, Narrow, Span, View, Wide, fits_narrow, is_rising, max_lanes,
+  min_block_size, narrow_capacity, wide_capacity,
 }
 import ./dense_list { DenseList }
 
@@ -12,8 +13,35 @@ pub type Blocks {
   narrow: DenseList<Narrow> = DenseList.new(),
   wide: DenseList<Wide> = DenseList.new(),
 }
+  claim @narrow.items.size < wide_bit and @wide.items.size < wide_bit
 
-pub fn Blocks.new() -> Blocks { Blocks {} }
+pub spec fn Blocks.has(self, id: BlockId) -> Bool {
+  if id < wide_bit { id < @narrow.items.size } else { id - wide_bit < @wide.items.size }
+}
+
+// Returns what a block holds.
+pub spec fn Blocks.view(self, id: BlockId) -> View {
+  claim is_rising(result.keys) and result.keys.size <= narrow_capacity and result.low <= result.high
+
+  if not @has(id) {
+    return View { keys: [], low: 0, high: 0, before: none, after: none }
+  }
+
+  if id < wide_bit { @narrow.items[id].view() } else { @wide.items[id - wide_bit].view() }
+}
+
+// Whether the blocks are as they were, except perhaps for what this one holds.
+pub spec fn Blocks.changes_only(self, was: Blocks, id: BlockId) -> Bool {
+  @count() == was.count() and every other: BlockId {
+    @has(other) == was.has(other) and (other == id or @view(other) == was.view(other))
+  }
+}
+
+pub fn Blocks.new() -> Blocks {
+  claim every id: BlockId { not result.has(id) }
+
+  Blocks {}
+}
 
 pub fn Blocks.count(self) -> Size { @narrow.size() + @wide.size() }
 
@@ -23,6 +51,9 @@ pub inline fn fits_in_block(keys: [u64]) -> Bool { keys.size <= wide_capacity or
 // Returns the most of these sorted keys that one block can hold, starting with the first.
 pub inline fn longest_fit(keys: [u64]) -> Int {
   require keys.size >= narrow_capacity
+  proved require keys.size > narrow_capacity, is_rising(keys)
+  claim wide_capacity <= result <= narrow_capacity
+  claim every count in 0..=result { fits_in_block(keys[..count]) }
 
   if fits_narrow(keys[..narrow_capacity]) { return narrow_capacity }
   var count = wide_capacity
@@ -32,6 +63,15 @@ pub inline fn longest_fit(keys: [u64]) -> Int {
 
 // Makes a block, and returns its id. It takes the place of `spare` if that's of the right kind.
 pub inline fn Blocks.put(edit self, contents: Contents, spare: BlockId?) -> BlockId {
+  proved require is_rising(contents.keys), fits_in_block(contents.keys)
+  proved require if spare is some(id) { @has(id) }
+  claim result == spare or not (old self).has(result)
+  claim @has(result) and @view(result).shows(contents)
+  claim every other: BlockId {
+    other == result
+      or (@has(other) == (old self).has(other) and @view(other) == (old self).view(other))
+  }
+
   if fits_narrow(contents.keys) {
     id = if spare is some(id) and id < wide_bit { id } else { checked(@narrow.push(Narrow.new())) }
     @narrow.at(id).fill(contents)
@@ -55,8 +95,25 @@ fn checked(index: u32) -> u32 {
   index
 }
 
+// Returns the id of the last block of the same kind as this one.
+pub spec fn Blocks.last_like(self, id: BlockId) -> BlockId {
+  u32.wrap(if id < wide_bit { @narrow.items.size - 1 } else { wide_bit + @wide.items.size - 1 })
+}
+
 // Removes a block. Returns true if another has taken over its id.
 pub fn Blocks.swap_remove(edit self, id: BlockId) -> Bool {
+  spec was = old self
+  spec last = was.last_like(id)
+
+  proved require was.has(id)
+  claim result == (id != last) and was.has(last)
+  claim every other: BlockId { @has(other) == (was.has(other) and other != last) }
+  claim every other: BlockId {
+    if @has(other) {
+      @view(other) == was.view(if other == id { last } else { other })
+    }
+  }
+
   if id < wide_bit { @narrow.swap_remove(id) } else { @wide.swap_remove(id ^ wide_bit) }
 }
 
@@ -69,40 +126,99 @@ pub inline fn Blocks.prefetch(self, id: BlockId) {
 // block's, and then they do nothing.
 
 pub inline fn Blocks.floor(self, id: BlockId, query: u64) -> u64? {
+  proved require @view(id).encloses(query)
+  claim if result is some(key) {
+    @has(id) and @view(id).has_floor(query, key) and query < u64.max_value()
+  } else {
+    @view(id).is_clear_of(query)
+  }
+
   if @narrow.get(id) is some(block) { return block.floor(query) }
   (try @wide.get(id ^ wide_bit)).floor(query)
 }
 
 pub inline fn Blocks.ceiling(self, id: BlockId, query: u64) -> u64? {
+  proved require @view(id).encloses(query)
+  claim if result is some(key) {
+    @has(id) and @view(id).has_ceiling(query, key)
+  } else {
+    @view(id).is_clear_of(query)
+  }
+
   if @narrow.get(id) is some(block) { return block.ceiling(query) }
   (try @wide.get(id ^ wide_bit)).ceiling(query)
 }
 
 pub inline fn Blocks.insert_if_simple(edit self, id: BlockId, key: u64, ends: Ends) -> Bool {
+  spec was = (old self).view(id)
+
+  proved require was.encloses(key), every other in was.keys { was.encloses(other) }
+  claim @changes_only(old self, id)
+  claim if result { @has(id) and @view(id).adds(was, key) } else { @view(id) == was }
+  claim if result and id != ends.first {
+    any other in was.keys { other < key }
+  }
+
+  claim if result and id != ends.last {
+    any other in was.keys { other > key }
+  }
+
   if edit @narrow.get(id) is some(block) { return block.insert_if_simple(key, id, ends) }
+  prove (id ^ wide_bit) == if id < wide_bit { id + wide_bit } else { id - wide_bit }
   edit block = @wide.get(id ^ wide_bit) else return false
   block.insert_if_simple(key, id, ends)
 }
 
 pub inline fn Blocks.remove_if_simple(edit self, id: BlockId, key: u64, ends: Ends) -> Bool {
+  spec was = (old self).view(id)
+
+  claim @changes_only(old self, id)
+  claim if result {
+    @has(id) and was.adds(@view(id), key) and @view(id).keys.size >= min_block_size
+  } else {
+    @view(id) == was
+  }
+
+  claim if result and id != ends.first {
+    any other in was.keys { other < key }
+  }
+
+  claim if result and id != ends.last {
+    any other in was.keys { other > key }
+  }
+
   if edit @narrow.get(id) is some(block) { return block.remove_if_simple(key, id, ends) }
   edit block = @wide.get(id ^ wide_bit) else return false
   block.remove_if_simple(key, id, ends)
 }
 
 pub inline fn Blocks.span(self, id: BlockId) -> Span {
+  proved require @has(id)
+  claim result.low == @view(id).low and result.high == @view(id).high
+
   if id < wide_bit { @narrow.at(id).span() } else { @wide.at(id ^ wide_bit).span() }
 }
 
 pub inline fn Blocks.before(self, id: BlockId) -> u64? {
+  proved require @has(id)
+  claim result == @view(id).before
+
   if id < wide_bit { @narrow.at(id).before() } else { @wide.at(id ^ wide_bit).before() }
 }
 
 pub inline fn Blocks.after(self, id: BlockId) -> u64? {
+  proved require @has(id)
+  claim result == @view(id).after
+
   if id < wide_bit { @narrow.at(id).after() } else { @wide.at(id ^ wide_bit).after() }
 }
 
 pub inline fn Blocks.set_before(edit self, id: BlockId, member: u64, key: u64) {
+  proved require @has(id), @view(id).keys.has(member)
+  claim @changes_only(old self, id)
+  claim @view(id) == View { ..(old self).view(id), before: @view(id).before }
+  claim @view(id).before is none or @view(id).before == key
+
   if id < wide_bit {
     @narrow.at(id).set_before(member, key)
   } else {
@@ -111,6 +227,11 @@ pub inline fn Blocks.set_before(edit self, id: BlockId, member: u64, key: u64) {
 }
 
 pub inline fn Blocks.set_after(edit self, id: BlockId, member: u64, key: u64) {
+  proved require @has(id), @view(id).keys.has(member)
+  claim @changes_only(old self, id)
+  claim @view(id) == View { ..(old self).view(id), after: @view(id).after }
+  claim @view(id).after is none or @view(id).after == key
+
   if id < wide_bit {
     @narrow.at(id).set_after(member, key)
   } else {
@@ -119,18 +240,30 @@ pub inline fn Blocks.set_after(edit self, id: BlockId, member: u64, key: u64) {
 }
 
 pub inline fn Blocks.is_too_small(self, id: BlockId) -> Bool {
+  proved require @has(id)
+  claim result == (@view(id).keys.size < min_block_size)
+
   if id < wide_bit { @narrow.at(id).is_too_small() } else { @wide.at(id ^ wide_bit).is_too_small() }
 }
 
 pub inline fn Blocks.first(self, id: BlockId) -> u64? {
+  proved require @has(id)
+  claim result == @view(id).keys.first()
+
   if id < wide_bit { @narrow.at(id).first() } else { @wide.at(id ^ wide_bit).first() }
 }
 
 pub inline fn Blocks.last(self, id: BlockId) -> u64? {
+  proved require @has(id)
+  claim result == @view(id).keys.last()
+
   if id < wide_bit { @narrow.at(id).last() } else { @wide.at(id ^ wide_bit).last() }
 }
 
 pub inline fn Blocks.copy_keys(self, id: BlockId, edit out: [u64]) -> Int {
+  proved require @has(id), out.size >= max_lanes
+  claim result == @view(id).keys.size and out[..result] == @view(id).keys
+
   if id < wide_bit {
     @narrow.at(id).copy_keys(edit out)
   } else {
@@ -138,7 +271,19 @@ pub inline fn Blocks.copy_keys(self, id: BlockId, edit out: [u64]) -> Int {
   }
 }
 
+pub spec fn Blocks.can_take(self, id: BlockId, key: u64) -> Bool {
+  @has(id)
+    and if id < wide_bit {
+      @narrow.items[id].can_take(key)
+    } else {
+      @wide.items[id - wide_bit].can_take(key)
+    }
+}
+
 pub inline fn Blocks.has_room_for(self, id: BlockId, key: u64) -> Bool {
+  proved require @has(id)
+  claim result == @can_take(id, key)
+
   if id < wide_bit {
     @narrow.at(id).has_room_for(key)
   } else {
@@ -147,17 +292,32 @@ pub inline fn Blocks.has_room_for(self, id: BlockId, key: u64) -> Bool {
 }
 
 pub inline fn Blocks.insert(edit self, id: BlockId, key: u64) {
+  proved require @can_take(id, key), not @view(id).keys.has(key)
+  claim @changes_only(old self, id)
+  claim @view(id).adds((old self).view(id), key)
+
   if id < wide_bit { @narrow.at(id).insert(key) } else { @wide.at(id ^ wide_bit).insert(key) }
 }
 
 pub inline fn Blocks.remove(edit self, id: BlockId, key: u64) {
+  proved require @has(id), @view(id).keys.has(key)
+  claim @changes_only(old self, id)
+  claim (old self).view(id).adds(@view(id), key)
+
   if id < wide_bit { @narrow.at(id).remove(key) } else { @wide.at(id ^ wide_bit).remove(key) }
 }
 
 pub inline fn Blocks.size(self, id: BlockId) -> Int {
+  proved require @has(id)
+  claim result == @view(id).keys.size
+
   if id < wide_bit { @narrow.at(id).size() } else { @wide.at(id ^ wide_bit).size() }
 }
 
 pub inline fn Blocks.rank(self, id: BlockId, key: u64) -> Int {
+  proved require @has(id)
+  claim 0 <= result <= @view(id).keys.size
+  claim every at, other in @view(id).keys { (other < key) == (at < result) }
+
   if id < wide_bit { @narrow.at(id).rank(key) } else { @wide.at(id ^ wide_bit).rank(key) }
 }
