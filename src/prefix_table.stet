@@ -1,5 +1,9 @@
 // A flat hash table from a prefix's code to where its trie node starts. It uses linear probing.
 
+must only panic explicitly
+
+part proofs/prefix_table
+
 import splitmix
 
 const fewest_slots = 8
@@ -11,7 +15,14 @@ const vacant: u64 = 0
 // How far a hash is shifted, so that its top bits pick a slot.
 type Shift = Int where 0 < it < 64
 
-fn shift_for(slot_count: Size) -> Shift { 65 - slot_count.bit_width() }
+type SlotCount = Size where it >= fewest_slots
+
+fn shift_for(slot_count: Size) -> Shift {
+  proved require is_slot_count(slot_count)
+  claim slot_count == 1 << (64 - result) by bits
+
+  65 - slot_count.bit_width()
+}
 
 type Slot { code: u64 = vacant, node: Size = 0 }
 
@@ -20,16 +31,21 @@ type Slot { code: u64 = vacant, node: Size = 0 }
 //
 // Codes that are `favored_width` bits wide are the ones that nearly every search asks for. One of
 // those takes its home slot from any other code, and `min_slots` keeps them apart from each other.
+//
+// `entries` is a plain map for claims to use. In a valid table, the slots have just what it has.
 pub type PrefixTable {
   slots: List<Slot>,
   pub readonly size: Size,
   multiplier: u64,
   shift: Shift,
   favored_width: Int,
-  min_slots: Size,
+  min_slots: SlotCount,
+  pub readonly entries: ProofOnly<SpecMap<u64, Size>> = proof_only(SpecMap<u64, Size>()),
 }
 
 pub fn PrefixTable.new(seed: u64, favored_width: Int) -> PrefixTable {
+  claim result.is_valid() and result.entries.is_empty()
+
   PrefixTable {
     slots: List.filled(fewest_slots, Slot {}),
     size: 0,
@@ -43,28 +59,48 @@ pub fn PrefixTable.new(seed: u64, favored_width: Int) -> PrefixTable {
 pub fn PrefixTable.slot_count(self) -> Size { @slots.size }
 
 pub inline fn PrefixTable.get(self, code: u64) -> Size? {
+  proved require @is_valid()
+  claim result == @entries.get(code)
+
   slot = @slots[@position(code)]
   if slot.code == vacant { none } else { slot.node }
 }
 
 // Looks only in the code's home slot, so it may miss a prefix that's here.
 pub inline fn PrefixTable.get_if_home(self, code: u64) -> Size? {
+  proved require @is_valid(), code != vacant
+  claim result is none or result == @entries.get(code)
+
   slot = @slots[@home(code)]
   if slot.code == code { slot.node } else { none }
 }
 
 // Keeps at least this many slots from now on.
 pub fn PrefixTable.set_min_slots(edit self, count: Size) {
+  proved require @is_valid(), count <= 1 << 48
+  claim @is_valid() and identical(@entries, old @entries)
+
   @min_slots = max(count, fewest_slots)
   var slot_count = fewest_slots
-  while slot_count < max(@min_slots, @size * 3) { slot_count *= 2 }
+  while slot_count < max(@min_slots, @size * 3) {
+    invariant is_slot_count(slot_count)
+
+    proof can_double_or_halve(slot_count)
+    slot_count *= 2
+  }
+
   if not slot_count <= @slots.size <= 2 * slot_count { @resize(slot_count) }
 }
 
 // Tries a few other hash functions, until nearly every favored code is at home. Even one that isn't
 // can slow down a large share of the searches, since there may be only a handful.
 pub fn PrefixTable.avoid_collisions(edit self) {
+  proved require @is_valid()
+  claim @is_valid() and identical(@entries, old @entries)
+
   for _ in 0..max_rehashes {
+    invariant @is_valid() and identical(@entries, old @entries)
+
     var favored = 0, displaced = 0
     for at, slot in @slots {
       if not @is_favored(slot.code) { continue }
@@ -82,34 +118,74 @@ pub fn PrefixTable.avoid_collisions(edit self) {
 // Files a prefix, or changes its node if it's already here.
 pub fn PrefixTable.put(edit self, code: u64, node: Size) {
   require code != vacant
+  proved require @is_valid()
+  claim @is_valid() and identical(@entries, (old @entries).with_entry(code, node))
 
   at = @position(code)
   if @slots[at].code == vacant { @size += 1 }
   @place(at, Slot { code, node })
+  @entries = proof_only(@entries.with_entry(code, node))
+  proof can_double_or_halve(@slots.size)
   if @size * 3 > @slots.size { @resize(@slots.size * 2) }
 }
 
 // Removes a prefix, and returns its node.
 pub fn PrefixTable.remove(edit self, code: u64) -> Size? {
+  proved require @is_valid()
+  claim result == (old @entries).get(code)
+  claim @is_valid()
+    and identical(
+      @entries,
+      if result is none { old @entries } else { (old @entries).without(code) },
+    )
+
   at = @position(code)
   removed = @slots[at]
   if removed.code == vacant { return none }
 
   @close_gap(at)
   @size -= 1
+  @entries = proof_only(@entries.without(code))
+  proof can_double_or_halve(@slots.size)
   if @size * 8 < @slots.size and @slots.size / 2 >= @min_slots { @resize(@slots.size / 2) }
   removed.node
 }
 
 // Returns the slot that has this code, or else the vacant one where it would go.
 inline fn PrefixTable.position(self, code: u64) -> Int {
+  proved require @is_searchable(), used_in(@slots) < @slots.size
+  claim @is_position(code, result)
+  claim terminates
+
+  spec free = a_vacancy(@slots)
   var at = @home(code)
-  while @slots[at].code != code and @slots[at].code != vacant { at = @wrap(at + 1) }
+  while @slots[at].code != code and @slots[at].code != vacant {
+    invariant 0 <= at < @slots.size
+    invariant every k in 0..@slots.size {
+      if is_between(@home_of(code), k, at) { @slots[k].code != vacant and @slots[k].code != code }
+    }
+
+    decreases if at <= free { free - at } else { free - at + @slots.size }
+
+    at = @wrap(at + 1)
+  }
+
   at
 }
 
 // Fills the slot at a code's position, and then moves it home if it's favored.
 fn PrefixTable.place(edit self, at: Int, slot: Slot) {
+  spec was = old @slots
+
+  proved require @is_searchable(), @is_position(slot.code, at), slot.code != vacant
+  claim @is_searchable() and @slots.size == was.size
+  claim used_in(@slots) == used_in(was) + Int(was[at].code == vacant)
+  claim every other: Slot {
+    if other.code != vacant {
+      @slots.has(other) == if other.code == slot.code { other == slot } else { was.has(other) }
+    }
+  }
+
   @slots[at] = slot
   home = @home(slot.code)
   if @is_favored(slot.code) and not @is_favored(@slots[home].code) { @slots.swap(at, home) }
@@ -118,15 +194,61 @@ fn PrefixTable.place(edit self, at: Int, slot: Slot) {
 fn PrefixTable.is_favored(self, code: u64) -> Bool { code.bit_width() == @favored_width }
 
 // Returns the slot where the search for a code begins.
-inline fn PrefixTable.home(self, code: u64) -> Int { Int((code *% @multiplier) >> @shift) }
+inline fn PrefixTable.home(self, code: u64) -> Int {
+  proved require @is_shaped()
+  claim result == @home_of(code) and 0 <= result < @slots.size
 
-inline fn PrefixTable.wrap(self, at: Int) -> Int { at & (@slots.size - 1) }
+  proof hash_is_in_range(code *% @multiplier, @shift)
+  Int((code *% @multiplier) >> @shift)
+}
+
+inline fn PrefixTable.wrap(self, at: Int) -> Int {
+  proved require @is_shaped(), -@slots.size <= at <= @slots.size
+  claim result == if at < 0 { at + @slots.size } else if at == @slots.size { 0 } else { at }
+
+  proof mask_wraps(at, @slots.size)
+  at & (@slots.size - 1)
+}
 
 // Vacates a slot, and moves back the entries that had probed past it. Marking it as deleted instead
 // would leave searches to slow down as prefixes come and go.
 fn PrefixTable.close_gap(edit self, start: Int) {
+  spec was = old @slots
+
+  proved require @is_searchable(), used_in(@slots) < @slots.size
+  proved require 0 <= start < @slots.size, @slots[start].code != vacant
+  claim @is_searchable() and @slots.size == was.size and used_in(@slots) == used_in(was) - 1
+  claim every slot: Slot {
+    if slot.code != vacant {
+      @slots.has(slot) == (was.has(slot) and slot.code != was[start].code)
+    }
+  }
+
+  claim terminates
+
+  spec free = a_vacancy(@slots)
   var gap = start, at = @wrap(start + 1)
   while @slots[at].code != vacant {
+    invariant @slots.size == was.size and 0 <= gap < was.size and 0 <= at < was.size and gap != at
+    invariant every k in 0..was.size { (@slots[k].code == vacant) == (was[k].code == vacant) }
+    invariant used_in(@slots) == used_in(was) and @has_unbroken_paths()
+    invariant has_no_repeats(@slots.with_item_at(gap, Slot {}))
+    invariant every slot: Slot {
+      if slot.code != vacant {
+        @slots.with_item_at(gap, Slot {}).has(slot)
+          == (was.has(slot) and slot.code != was[start].code)
+      }
+    }
+
+    // None of the entries that have been passed needs the gap.
+    invariant every k in 0..was.size {
+      if is_between(gap, k, at) {
+        @slots[k].code != vacant and not is_between(@home_of(@slots[k].code), gap, k)
+      }
+    }
+
+    decreases if at <= free { free - at } else { free - at + was.size }
+
     if @wrap(at - @home(@slots[at].code)) >= @wrap(at - gap) {
       @slots[gap] = @slots[at]
       gap = at
@@ -139,8 +261,19 @@ fn PrefixTable.close_gap(edit self, start: Int) {
 }
 
 fn PrefixTable.resize(edit self, slot_count: Size) {
+  spec was = old @slots
+
+  proved require @has_its_entries(), is_slot_count(slot_count), @size * 3 <= slot_count
+  claim @is_valid() and @slots.size == slot_count
+
   @shift = shift_for(slot_count)
-  for slot in replace(edit @slots, List.filled(slot_count, Slot {})) {
+  for _at, slot in replace(edit @slots, List.filled(slot_count, Slot {})) {
+    invariant @is_searchable() and @slots.size == slot_count
+    invariant used_in(@slots) == used_in(was[.._at])
+    invariant every other: Slot {
+      other.code == vacant or @slots.has(other) == was[.._at].has(other)
+    }
+
     if slot.code != vacant { @place(@position(slot.code), slot) }
   }
 }
