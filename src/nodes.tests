@@ -24,7 +24,7 @@ test "spare room is released once half of the nodes are gone" {
 test "the last node fills a gap, with its cells" {
   var nodes = Nodes.new(2)
   expect nodes.push(10, 1) == 0 and nodes.push(20, 2) == 4 and nodes.push(30, 3) == 8
-  nodes.cell(8, Level(2, 0), 3) = 4
+  nodes.fill(8, 3, 3, 4)
   expect nodes.swap_remove(0) == 30 and nodes.cells == [3, 3, 3, 4, 2, 2, 2, 2]
   expect nodes.swap_remove(4) is none and nodes.cells == [3, 3, 3, 4] and nodes.codes == [30]
   expect nodes.swap_remove(0) is none and nodes.peak_size == 0

@@ -1,5 +1,9 @@
 // The leading bits of a key, and the digit that follows them.
 
+must only panic explicitly
+
+part proofs/prefix
+
 pub const max_digit_bits = 12
 
 pub type Bits = Int where 0 <= it < 64
@@ -9,6 +13,26 @@ pub type DigitBits = Int where 0 < it <= max_digit_bits
 // more. `marker` is kept to save working it out in every search.
 pub type Level { pub readonly digit_bits: DigitBits, pub readonly low_bits: Bits, marker: u64 }
   claim @digit_bits + @low_bits <= 64 and @marker == u64(1) << (64 - @digit_bits - @low_bits)
+
+// Returns how many bits follow this level's prefixes.
+pub spec fn Level.suffix_bits(self) -> Int { @digit_bits + @low_bits }
+
+// These return the lowest and the highest key that differ from `key` only in its last `bits` bits.
+pub spec fn start_of(key: u64, bits: Int) -> u64 {
+  opaque
+
+  claim result <= key and (bits > 0 or result == key) and (bits < 64 or result == 0)
+
+  if bits >= 64 { 0 } else { key & ~low_mask(max(bits, 0)) }
+}
+
+pub spec fn end_of(key: u64, bits: Int) -> u64 {
+  opaque
+
+  claim key <= result and (bits > 0 or result == key) and (bits < 64 or result == u64.max_value())
+
+  if bits >= 64 { u64.max_value() } else { key | low_mask(max(bits, 0)) }
+}
 
 pub fn Level.new(digit_bits: DigitBits, low_bits: Bits) -> Level {
   require digit_bits + low_bits <= 64
@@ -21,18 +45,34 @@ pub fn Level.length(self) -> Bits { 64 - @digit_bits - @low_bits }
 
 // Returns a number that stands for the prefix of `key`. It's those bits with a 1 bit before them,
 // so it's never 0, and prefixes of different lengths never share a number.
-pub fn Level.code(self, key: u64) -> u64 { ((key >> @low_bits) >> @digit_bits) | @marker }
+pub fn Level.code(self, key: u64) -> u64 {
+  claim result != 0 and result.bit_width() == @length() + 1
+
+  ((key >> @low_bits) >> @digit_bits) | @marker
+}
 
 pub fn Level.digit_values(self) -> Int { 1 << @digit_bits }
 
 // Returns the digit of `key` that follows its prefix.
-pub fn Level.digit(self, key: u64) -> Int { Int((key >> @low_bits) & low_mask(@digit_bits)) }
+pub fn Level.digit(self, key: u64) -> Int {
+  claim 0 <= result < 1 << @digit_bits
+
+  Int((key >> @low_bits) & low_mask(@digit_bits))
+}
 
 // Returns the lowest key that has the same prefix as `key`.
-pub fn Level.lowest(self, key: u64) -> u64 { key & ~(u64.max_value() >> @length()) }
+pub fn Level.lowest(self, key: u64) -> u64 {
+  claim result == start_of(key, @suffix_bits())
+
+  key & ~(u64.max_value() >> @length())
+}
 
 // Returns the highest key that has the same prefix as `key`.
-pub fn Level.highest(self, key: u64) -> u64 { key | (u64.max_value() >> @length()) }
+pub fn Level.highest(self, key: u64) -> u64 {
+  claim result == end_of(key, @suffix_bits())
+
+  key | (u64.max_value() >> @length())
+}
 
 // Returns a number whose lowest `count` bits are set.
 pub fn low_mask(count: Bits) -> u64 { (u64(1) << count) - 1 }
@@ -55,23 +95,4 @@ pub proof fn codes_are_distinct(a: u64, a_level: Level, b: u64, b_level: Level) 
   code_depends_on_length(a, a_level.digit_bits, a_level.low_bits)
   code_depends_on_length(b, b_level.digit_bits, b_level.low_bits)
   marked_prefixes_are_distinct(a, a_level.length(), b, b_level.length())
-}
-
-spec fn marked_prefix(key: u64, length: Bits) -> u64 {
-  ((key >> 1) | (u64(1) << 63)) >> (63 - length)
-}
-
-// It doesn't matter how the bits after a prefix are divided.
-proof fn code_depends_on_length(key: u64, digit_bits: DigitBits, low_bits: Bits) {
-  require digit_bits + low_bits <= 64
-  claim (((key >> low_bits) >> digit_bits) | (u64(1) << (64 - digit_bits - low_bits)))
-    == marked_prefix(key, 64 - digit_bits - low_bits) by bits
-}
-
-proof fn marked_prefixes_are_distinct(a: u64, a_length: Bits, b: u64, b_length: Bits) {
-  spec suffix = u64.max_value() >> a_length
-
-  claim marked_prefix(a, a_length) != 0 by bits
-  claim (marked_prefix(a, a_length) == marked_prefix(b, b_length))
-    == (a_length == b_length and (a & ~suffix) <= b <= (a | suffix)) by bits
 }

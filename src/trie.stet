@@ -122,7 +122,7 @@ inline fn Trie.nodes(self, at: Int) -> edit Nodes {
 pub fn Trie.add_representative(edit self, representative: u64) {
   var found = @longest_prefix(representative)
   while representative & low_mask(@layout.levels[found.at].low_bits) != 0 {
-    @nodes(found.at).cell(found.node, @layout.levels[found.at], representative) = divided
+    @set_cells(found.at, found.node, representative, representative, divided)
     found.at += 1
     found.node = @add_prefix(representative, found.at, found.block)
   }
@@ -142,7 +142,7 @@ pub fn Trie.remove_representative(edit self, representative: u64, whole: Span) {
 
     @remove_prefix(representative, at)
     node = @prefixes.get(parent.code(representative)) else panic("a prefix's parent is filed")
-    @nodes(at - 1).cell(node, parent, representative) = found.block
+    @set_cells(at - 1, node, representative, representative, found.block)
   }
 
   @span_count -= 1
@@ -164,10 +164,16 @@ pub fn Trie.assign(edit self, span: Span, block: BlockId) {
     cell_mask = low_mask(level.low_bits)
     if high & cell_mask != cell_mask { high = (high & ~cell_mask) - 1 }
 
-    @nodes(found.at).cells_of(found.node, level.digit(low), level.digit(high)).fill(block)
+    @set_cells(found.at, found.node, low, high, block)
     if high == span.high { return }
     low = high + 1
   }
+}
+
+// Puts `value` in a node's cells, from the one for `low` to the one for `high`.
+inline fn Trie.set_cells(edit self, at: Int, node: Node, low: u64, high: u64, value: BlockId) {
+  level = @layout.levels[at]
+  @nodes(at).fill(node, level.digit(low), level.digit(high), value)
 }
 
 // Files a prefix of `key` whose keys are all in `block`, and returns its node.
