@@ -6,6 +6,8 @@
 
 must only panic explicitly
 
+part proofs/layout
+
 import ./prefix { Level, max_digit_bits }
 
 pub const short_digit_bits = 4
@@ -35,6 +37,22 @@ pub spec fn Layout.is_valid(self) -> Bool {
     and @suffix_bits(0) == 64
     and (every at in 0..@size { @levels[at].low_bits == @suffix_bits(at + 1) })
     and every at in 0..@size { at == @main or @levels[at].digit_bits <= short_digit_bits }
+}
+
+// These return the lowest and highest keys that share the prefix of `key` at level `at`. Those for
+// `at + 1` share its cell at that level.
+pub spec fn Layout.start(self, at: Int, key: u64) -> u64 { prefix.start_of(key, @suffix_bits(at)) }
+pub spec fn Layout.end(self, at: Int, key: u64) -> u64 { prefix.end_of(key, @suffix_bits(at)) }
+
+pub spec fn Layout.shares(self, at: Int, key: u64, other: u64) -> Bool {
+  @start(at, key) <= other <= @end(at, key)
+}
+
+// Whether this is the code of a prefix at one of the levels.
+pub spec fn Layout.is_code(self, code: u64) -> Bool {
+  opaque
+
+  any at in 0..min(@size, max_levels), key: u64 { @levels[at].code(key) == code }
 }
 
 pub const top_level = Level(short_digit_bits, 64 - short_digit_bits)

@@ -39,7 +39,7 @@ pub fn Nodes.new(digit_bits: DigitBits) -> Nodes {
 }
 
 pub fn Nodes.size(self) -> Size {
-  claim result <= @cells.size
+  claim result <= @cells.size and result == @codes.size
 
   @codes.size
 }
@@ -76,6 +76,7 @@ pub inline fn Nodes.fill(edit self, node: Node, first: Int, last: Int, value: u3
 
 // Adds a node with `value` in every cell.
 pub fn Nodes.push(edit self, code: u64, value: u32) -> Node {
+  claim @size() == (old self).size() + 1
   claim result == (old @cells).size and @cells.size == result + @width()
   claim every other: Node {
     @code_at(other) == if other == result { some(code) } else { (old self).code_at(other) }
@@ -97,6 +98,7 @@ pub fn Nodes.swap_remove(edit self, node: Node) -> u64? {
   spec was = old self
 
   proved require was.code_at(node) is not none
+  claim @size() == was.size() - 1
   claim @cells.size == was.cells.size - @width() and was.code_at(@cells.size) is not none
   claim result == if node == @cells.size { none } else { was.code_at(@cells.size) }
   claim every other: Node {

@@ -1,0 +1,163 @@
+// How the table, the nodes and the counts agree with each other.
+
+part of trie
+
+// Whether the table, the nodes and the counts agree with each other.
+spec fn Trie.is_stored(self) -> Bool {
+  @prefixes.is_valid()
+    and @layout.is_valid()
+    and @main == @layout.levels[@layout.main]
+    and @main.digit_bits >= short_digit_bits
+    and @main_nodes.digit_bits == @main.digit_bits
+    and @other_nodes.digit_bits == short_digit_bits
+    and @prefixes.entries.size() == @main_nodes.size() + @other_nodes.size()
+    and has_nodes(@prefixes.entries, @main, @main_nodes, @other_nodes)
+    and has_counts(@prefixes.entries, @layout, @counts)
+    and (every code, _ in @prefixes.entries { @layout.is_code(code) })
+    and 0 <= @depth <= @layout.size
+    and every at in @depth..max_levels, key: u64 { not @tree().is_filed(at, key) }
+}
+
+// Each entry has a node of the right size, and each node has an entry.
+spec fn has_nodes(
+  entries: SpecMap<u64, Size>,
+  main: Level,
+  main_nodes: Nodes,
+  other_nodes: Nodes,
+) -> Bool {
+  opaque
+
+  (every code, node in entries {
+    if is_at(main, code) {
+      main_nodes.code_at(node) == code
+    } else {
+      other_nodes.code_at(node) == code
+    }
+  })
+    and (every node: Node {
+      if main_nodes.code_at(node) is some(code) { entries.get(code) == node and is_at(main, code) }
+    })
+    and every node: Node {
+      if other_nodes.code_at(node) is some(code) {
+        entries.get(code) == node and not is_at(main, code)
+      }
+    }
+}
+
+spec fn is_at(level: Level, code: u64) -> Bool { code.bit_width() == level.length() + 1 }
+
+spec fn has_counts(
+  entries: SpecMap<u64, Size>,
+  layout: Layout,
+  counts: [Size; max_levels + 1],
+) -> Bool {
+  every at in 0..=max_levels {
+    counts[at]
+      == if at < min(layout.size, max_levels) { count_at(entries, layout.levels[at]) } else { 0 }
+  }
+}
+
+spec fn count_at(entries: SpecMap<u64, Size>, level: Level) -> Int {
+  opaque
+
+  claim 0 <= result <= entries.size()
+
+  entries.entry_list().count(entry => is_at(level, entry.key))
+}
+
+proof fn counts_follow(entries: SpecMap<u64, Size>, code: u64, node: Size) {
+  claim every level: Level {
+    count_at(entries.with_entry(code, node), level)
+      == count_at(entries, level) + Int(is_at(level, code) and not entries.has(code))
+  }
+
+  claim every level: Level {
+    count_at(entries.without(code), level)
+      == count_at(entries, level) - Int(is_at(level, code) and entries.has(code))
+  }
+}
+
+proof fn is_counted(tree: Tree, at: Int, key: u64) {
+  require tree.is_filed(at, key)
+  claim count_at(tree.entries, tree.layout.levels[at]) > 0
+}
+
+proof fn is_only_at(layout: Layout, at: Int, key: u64) {
+  require layout.is_valid(), 0 <= at < layout.size
+  claim layout.is_code(layout.levels[at].code(key))
+  claim every level in 0..layout.size {
+    is_at(layout.levels[level], layout.levels[at].code(key)) == (level == at)
+  } by {
+    codes_differ(layout, at, key, level, key)
+  }
+}
+
+// A filed prefix has a node, and that has its code.
+proof fn has_node(trie: Trie, at: Int, key: u64) {
+  require trie.is_stored(), 0 <= at < trie.layout.size
+  claim trie.layout.levels[at].digit_bits <= trie.nodes(at).digit_bits
+  claim is_at(trie.main, trie.layout.levels[at].code(key)) == (at == trie.layout.main)
+  claim trie.tree().is_filed(at, key) == (trie.tree().node(at, key) is not none)
+  claim if trie.tree().node(at, key) is some(node) {
+    trie.nodes(at).code_at(node) == trie.layout.levels[at].code(key)
+      and trie.tree().cell(at, key)
+        == trie.nodes(at).cells[node + trie.layout.levels[at].digit(key)]
+  }
+
+  codes_differ(trie.layout, at, key, trie.layout.main, key)
+}
+
+// Whether this is `was` with `value` in some cells of one node, and no other change.
+spec fn Tree.is_filled(self, was: Tree, at: Int, low: u64, high: u64, value: BlockId) -> Bool {
+  @layout == was.layout
+    and (every level in 0..=max_levels, key: u64 {
+      @is_filed(level, key) == was.is_filed(level, key)
+    })
+    and every level in 0..max_levels, key: u64 {
+      if was.is_filed(level, key) {
+        @cell(level, key)
+          == if level == at and @layout.start(at + 1, low) <= key <= @layout.end(at + 1, high) {
+            value
+          } else {
+            was.cell(level, key)
+          }
+      }
+    }
+}
+
+// A key's cell is among those from `low`'s to `high`'s just if the key is among their keys.
+proof fn is_among_cells(trie: Trie, at: Int, low: u64, high: u64, key_at: Int, key: u64) {
+  spec layout = trie.layout
+
+  require trie.is_stored(), trie.tree().is_filed(at, low), trie.tree().is_filed(key_at, key)
+  require low <= high <= layout.end(at, low)
+
+  claim if trie.tree().node(at, low) is some(node)
+      and trie.tree().node(key_at, key) is some(key_node) {
+    ((at == layout.main) == (key_at == layout.main)
+        and node + layout.levels[at].digit(low)
+          <= key_node + layout.levels[key_at].digit(key)
+          <= node + layout.levels[at].digit(high))
+      == (key_at == at and layout.start(at + 1, low) <= key <= layout.end(at + 1, high))
+  }
+
+  has_node(trie, at, low)
+  has_node(trie, key_at, key)
+  codes_differ(layout, at, low, key_at, key)
+  prefix.shares_ends(low, high, layout.suffix_bits(at))
+  nests(layout, at, at + 1, low)
+  nests(layout, at, at + 1, high)
+  if key_at == at and layout.shares(at, low, key) {
+    prefix.digits_rise(layout.levels[at], low, key)
+    prefix.digits_rise(layout.levels[at], high, key)
+  } else {
+    if trie.tree().node(at, low) is some(node)
+        and trie.tree().node(key_at, key) is some(key_node)
+        and (at == layout.main) == (key_at == layout.main) {
+      prove node != key_node
+      nodes.never_overlap(trie.nodes(at), node, key_node)
+      prove layout.levels[at].digit(high) < trie.nodes(at).width()
+      prove layout.levels[key_at].digit(key) < trie.nodes(at).width()
+    }
+  }
+}
