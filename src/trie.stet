@@ -130,6 +130,7 @@ pub inline fn Trie.probe(self, key: u64) -> BlockId {
 pub inline fn Trie.find(self, key: u64) -> BlockId {
   proved require @is_valid()
   claim result == @owner(key) and result != divided
+  claim Trie.probe.calls.size <= 1 and Trie.longest_prefix.calls.size <= 1
 
   block = @probe(key)
   if block != divided { block } else { @longest_prefix(key).block }
@@ -171,21 +172,31 @@ inline fn Trie.main_cells(self, low: u64, high: u64) -> [BlockId] {
 // A filed prefix of a key, and what its cell for that key has. `at` is the number of its level.
 type Found { at: Int, node: Node, block: BlockId }
 
-// The search's first split is at the main level, and the rest are halfway.
+// The search's first split is at the main level, if that has any prefixes, and the rest are
+// halfway.
 fn Trie.longest_prefix(self, key: u64) -> Found {
   proved require @is_stored(), @tree().is_linked()
   claim result.at == @tree().leaf(key) and @tree().node(result.at, key) == result.node
   claim result.block == @owner(key) and result.block == @tree().cell(result.at, key)
-  claim PrefixTable.get.calls.size <= 5
+
+  // It looks up at most four prefixes besides the main level's.
+  claim PrefixTable.get.calls.size <= 4 + Int(@layout.main < @depth)
+  claim @layout.main >= @depth or PrefixTable.get(code: @main.code(key)) called
   claim never panics
   claim terminates
 
-  var shortest = 0, longest = @depth - 1, at = min(@layout.main, longest)
+  var shortest = 0
+  var longest = @depth - 1
+  var at = if @layout.main < @depth { @layout.main } else { longest / 2 }
   loop {
     spec probes = PrefixTable.get.calls.size
 
     invariant 0 <= shortest <= @tree().leaf(key) <= longest < @depth and shortest <= at <= longest
-    invariant probes <= 4 and max(at - shortest, longest - at) < 16 >> probes
+    invariant probes <= 3 + Int(@layout.main < @depth)
+    invariant max(at - shortest, longest - at) < (8 << Int(@layout.main < @depth)) >> probes
+    invariant @layout.main >= @depth
+      or (probes == 0 and at == @layout.main)
+      or PrefixTable.get(code: @main.code(key)) called
     decreases longest - shortest
 
     proof has_node(self, at, key)

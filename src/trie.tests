@@ -182,3 +182,10 @@ test "the first probe finds nearly every block, as the spacing of representative
     expect_prefixes(trie, representatives)
   }
 }
+
+test "a search is right when no prefix is as long as the main level's" {
+  var trie = Trie.around(Level(4, 0), 0, 0)
+  trie.split(Span { low: 0x1234_5678_9abc_de10, high: largest }, 1)
+  expect trie.depth == trie.layout.main
+  expect_agreement(trie, Model { starts: [(0, 0), (0x1234_5678_9abc_de10, 1)] })
+}
