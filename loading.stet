@@ -62,9 +62,9 @@ fn push_between(keys: [u64], low: u64, high: u64, edit batch: List<u64>) {
 // Adds any keys, and empties the list. It's fast for those that aren't below the last block's span.
 simd fn PredecessorSet.add_batch(edit self, edit batch: List<u64>) {
   simd512.enable()
-  id = @trie.ends.last
+  id = @core.trie.ends.last
   var held = [largest; max_lanes]
-  held_count = @blocks.copy_keys(id, edit held)
+  held_count = @core.blocks.copy_keys(id, edit held)
   batch.extend(held[..held_count])
   numbers.sort_u64s(edit batch)
   batch.dedup()
@@ -73,11 +73,11 @@ simd fn PredecessorSet.add_batch(edit self, edit batch: List<u64>) {
     batch.pop()
   }
 
-  span = @blocks.span(id)
+  span = @core.blocks.span(id)
   late_count = batch.partition_point(key => key < span.low)
   keys = batch[late_count..]
-  if keys.first() is some(first) { @announce_first(id, first) }
-  @pack_rising(Contents { keys, span, before: @key_before(id), after: none }, id)
+  if keys.first() is some(first) { @core.announce_first(id, first) }
+  @core.pack_rising(Contents { keys, span, before: @core.key_before(id), after: none }, id)
   @size += keys.size - held_count
 
   for key in batch[..late_count] { @insert(key) }
@@ -85,7 +85,7 @@ simd fn PredecessorSet.add_batch(edit self, edit batch: List<u64>) {
 }
 
 // Does what `pack` does, a block at a time from the front, so that the trie can adapt as it goes.
-inline fn PredecessorSet.pack_rising(edit self, contents: Contents, old_id: BlockId) {
+inline fn Core.pack_rising(edit self, contents: Contents, old_id: BlockId) {
   var rest = contents
   while rest.keys.size >= narrow_capacity + min_block_size {
     front = rest.keys[..blocks.longest_fit(rest.keys) + 1]

@@ -5,7 +5,7 @@ part of yfast
 const buffer_size = 2 * max_lanes
 
 // Adds a key to a block that has no room for it.
-simd fn PredecessorSet.repack_with(edit self, id: BlockId, key: u64) {
+simd fn Core.repack_with(edit self, id: BlockId, key: u64) {
   simd512.enable()
   var keys = [largest; buffer_size]
   size = @blocks.copy_keys(id, edit keys)
@@ -19,7 +19,7 @@ simd fn PredecessorSet.repack_with(edit self, id: BlockId, key: u64) {
 }
 
 // Brings a block that's too small back within its limits, with the keys of a neighbor.
-simd fn PredecessorSet.refill(edit self, id: BlockId) {
+simd fn Core.refill(edit self, id: BlockId) {
   simd512.enable()
 
   // The rounder of the two representatives stays, since it needs fewer prefixes. Zero is roundest.
@@ -50,7 +50,7 @@ simd fn PredecessorSet.refill(edit self, id: BlockId) {
 
 // Stores the keys of a span in as many blocks as they need. If `old_id` is given, it's the block
 // that has the whole span now, and it's reused or freed.
-simd fn PredecessorSet.pack(edit self, contents: Contents, old_id: BlockId?) {
+simd fn Core.pack(edit self, contents: Contents, old_id: BlockId?) {
   simd512.enable()
   if fits_in_block(contents.keys) {
     id = @blocks.put(contents, old_id)
@@ -98,6 +98,6 @@ fn choose_representative(keys: [u64], span: Span) -> u64 {
 }
 
 // Frees a block that's no longer needed. Another block's id may change.
-fn PredecessorSet.discard(edit self, id: BlockId) {
+fn Core.discard(edit self, id: BlockId) {
   if @blocks.swap_remove(id) { @trie.assign(@blocks.span(id), id) }
 }

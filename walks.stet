@@ -58,9 +58,9 @@ simd fn PredecessorSet.fill_upward(self, edit batch: Batch, low: u64) {
   simd512.enable()
   high = batch.limit
   is_first = replace(edit batch.is_first, false)
-  reads_ahead = not is_first or @trie.is_short(low, high)
+  reads_ahead = not is_first or @core.trie.is_short(low, high)
   if reads_ahead {
-    @prefetch(@trie.cells_up_from(low, high).first_items(max_prefetched_cells))
+    @prefetch(@core.trie.cells_up_from(low, high).first_items(max_prefetched_cells))
   }
 
   batch.next =
@@ -72,9 +72,9 @@ simd fn PredecessorSet.fill_downward(self, edit batch: Batch, high: u64) {
   simd512.enable()
   low = batch.limit
   is_first = replace(edit batch.is_first, false)
-  reads_ahead = not is_first or @trie.is_short(low, high)
+  reads_ahead = not is_first or @core.trie.is_short(low, high)
   if reads_ahead {
-    @prefetch(@trie.cells_down_from(high, low).last_items(max_prefetched_cells))
+    @prefetch(@core.trie.cells_down_from(high, low).last_items(max_prefetched_cells))
   }
 
   // Blocks can only be copied in rising order, so this has to know where to start. A short range
@@ -84,12 +84,12 @@ simd fn PredecessorSet.fill_downward(self, edit batch: Batch, high: u64) {
     return
   }
 
-  var bottom = @blocks.span(@trie.find(high)).low, count = 0
+  var bottom = @core.blocks.span(@core.trie.find(high)).low, count = 0
   while reads_ahead and bottom > low {
-    id = @trie.find(bottom - 1)
-    count += @blocks.size(id)
+    id = @core.trie.find(bottom - 1)
+    count += @core.blocks.size(id)
     if count > max_keys_before_block { break }
-    bottom = @blocks.span(id).low
+    bottom = @core.blocks.span(id).low
   }
 
   _ = @copy_keys(max(bottom, low), high, max_keys_before_block, edit batch)
@@ -97,7 +97,7 @@ simd fn PredecessorSet.fill_downward(self, edit batch: Batch, high: u64) {
 }
 
 inline fn PredecessorSet.prefetch(self, ids: [BlockId]) {
-  for id in ids { @blocks.prefetch(id) }
+  for id in ids { @core.blocks.prefetch(id) }
 }
 
 // Puts the keys from `low` to `high` in a batch, but stops after a block that takes it past
@@ -110,11 +110,11 @@ simd fn PredecessorSet.copy_keys(
   edit batch: Batch,
 ) -> u64? {
   simd512.enable()
-  var id = @trie.find(low), end = 0
-  batch.start = @blocks.rank(id, low)
+  var id = @core.trie.find(low), end = 0
+  batch.start = @core.blocks.rank(id, low)
   loop {
-    size = @blocks.copy_keys(id, edit batch.keys[end..])
-    top = @blocks.span(id).high
+    size = @core.blocks.copy_keys(id, edit batch.keys[end..])
+    top = @core.blocks.span(id).high
     if top >= high { break }
     end += size
     if end > enough {
@@ -122,10 +122,10 @@ simd fn PredecessorSet.copy_keys(
       return top + 1
     }
 
-    id = @trie.find(top + 1)
+    id = @core.trie.find(top + 1)
   }
 
-  batch.end = end + @blocks.rank(id, high.saturating_add(1))
+  batch.end = end + @core.blocks.rank(id, high.saturating_add(1))
   if high == largest and @has_largest {
     batch.keys[batch.end] = largest
     batch.end += 1

@@ -8,7 +8,7 @@
 
 pub module
 
-part loading, packing, walks
+part fences, loading, packing, walks
 
 import cpu/simd512
 import sorted/numbers
@@ -23,7 +23,11 @@ const largest = u64.max_value()
 
 // The largest integer is a block's padding, so `has_largest` stores that key. A block is empty only
 // if it's the only one.
-pub type PredecessorSet { pub readonly size: Size, blocks: Blocks, trie: Trie, has_largest: Bool }
+pub type PredecessorSet { pub readonly size: Size, core: Core, has_largest: Bool }
+
+// The other keys. It's a type of its own, so that its methods can break the set's rules partway
+// through a change.
+type Core { blocks: Blocks, trie: Trie }
 
 // Returns an empty set. The seed varies the hash function, and never changes an answer. Pass a
 // random one if someone might choose keys that collide, to slow you down.
@@ -31,7 +35,7 @@ pub fn PredecessorSet.new(seed: u64 = 0) -> PredecessorSet {
   var blocks = Blocks.new()
   span = Span { low: 0, high: largest }
   id = blocks.put(Contents { keys: [], span, before: none, after: none }, none)
-  PredecessorSet { size: 0, blocks, trie: Trie.new(id, seed), has_largest: false }
+  PredecessorSet { size: 0, core: Core { blocks, trie: Trie.new(id, seed) }, has_largest: false }
 }
 
 // Returns a set of these keys, which may be in any order and may repeat.
@@ -46,10 +50,14 @@ pub fn PredecessorSet.is_empty(self) -> Bool { @size == 0 }
 pub fn PredecessorSet.has(self, key: u64) -> Bool { @ceiling(key) == key }
 
 // Returns the smallest key.
-pub fn PredecessorSet.first(self) -> u64? { @blocks.first(@trie.ends.first) else @largest_key() }
+pub fn PredecessorSet.first(self) -> u64? {
+  @core.blocks.first(@core.trie.ends.first) else @largest_key()
+}
 
 // Returns the largest key.
-pub simd fn PredecessorSet.last(self) -> u64? { @largest_key() else @blocks.last(@trie.ends.last) }
+pub simd fn PredecessorSet.last(self) -> u64? {
+  @largest_key() else @core.blocks.last(@core.trie.ends.last)
+}
 
 fn PredecessorSet.largest_key(self) -> u64? {
   if @has_largest { largest } else { none }
@@ -58,14 +66,14 @@ fn PredecessorSet.largest_key(self) -> u64? {
 // Returns the largest key that's at most `query`.
 pub simd fn PredecessorSet.floor(self, query: u64) -> u64? {
   simd512.enable()
-  key = @blocks.floor(@trie.probe(query), query) else return @search(query, :below)
+  key = @core.blocks.floor(@core.trie.probe(query), query) else return @search(query, :below)
   key
 }
 
 // Returns the smallest key that's at least `query`.
 pub simd fn PredecessorSet.ceiling(self, query: u64) -> u64? {
   simd512.enable()
-  key = @blocks.ceiling(@trie.probe(query), query) else return @search(query, :above)
+  key = @core.blocks.ceiling(@core.trie.probe(query), query) else return @search(query, :above)
   key
 }
 
@@ -78,7 +86,10 @@ pub fn PredecessorSet.successor(self, query: u64) -> u64? { @ceiling(try query.c
 // Adds a key. Returns false if it was already there.
 pub simd fn PredecessorSet.insert(edit self, key: u64) -> ignorable Bool {
   simd512.enable()
-  if not @blocks.insert_if_simple(@trie.probe(key), key, @trie.ends) { return @insert_any(key) }
+  if not @core.blocks.insert_if_simple(@core.trie.probe(key), key, @core.trie.ends) {
+    return @insert_any(key)
+  }
+
   @size += 1
   true
 }
@@ -86,7 +97,10 @@ pub simd fn PredecessorSet.insert(edit self, key: u64) -> ignorable Bool {
 // Removes a key. Returns false if it wasn't there.
 pub simd fn PredecessorSet.remove(edit self, key: u64) -> ignorable Bool {
   simd512.enable()
-  if not @blocks.remove_if_simple(@trie.probe(key), key, @trie.ends) { return @remove_any(key) }
+  if not @core.blocks.remove_if_simple(@core.trie.probe(key), key, @core.trie.ends) {
+    return @remove_any(key)
+  }
+
   @size -= 1
   true
 }
@@ -98,43 +112,38 @@ type Side = below | above
 simd fn PredecessorSet.search(self, query: u64, side: Side) -> u64? {
   simd512.enable()
   if query == largest and @has_largest { return largest }
-  id = @trie.find(query)
+  id = @core.trie.find(query)
   match side {
     :below => {
-      if @blocks.floor(id, query) is some(key) { return key }
-      if @blocks.last(id) is some(last) and last <= query { return last }
+      if @core.blocks.floor(id, query) is some(key) { return key }
+      if @core.blocks.last(id) is some(last) and last <= query { return last }
 
       // allow(may-not-terminate): a block that has a neighbor isn't empty, so that one answers.
-      @search(try @blocks.span(id).low.checked_sub(1), side)
+      @search(try @core.blocks.span(id).low.checked_sub(1), side)
     }
     :above => {
-      if @blocks.ceiling(id, query) is some(key) { return key }
-      if @blocks.first(id) is some(first) and first >= query { return first }
-      next = @blocks.span(id).high.checked_add(1) else return @largest_key()
+      if @core.blocks.ceiling(id, query) is some(key) { return key }
+      if @core.blocks.first(id) is some(first) and first >= query { return first }
+      next = @core.blocks.span(id).high.checked_add(1) else return @largest_key()
       @search(next, side)
     }
   }
 }
 
-// Returns the last key of the block before this one.
-inline fn PredecessorSet.key_before(self, id: BlockId) -> u64? {
-  @blocks.before(id) else @blocks.last(@trie.find(try @blocks.span(id).low.checked_sub(1)))
-}
-
-// Returns the first key of the block after this one.
-inline fn PredecessorSet.key_after(self, id: BlockId) -> u64? {
-  @blocks.after(id) else @blocks.first(@trie.find(try @blocks.span(id).high.checked_add(1)))
-}
-
 simd fn PredecessorSet.insert_any(edit self, key: u64) -> Bool {
   simd512.enable()
   if key == largest { return @set_has_largest(true) }
-  id = @trie.find(key)
-  if @blocks.ceiling(id, key) == key { return false }
+  id = @core.trie.find(key)
+  if @core.blocks.ceiling(id, key) == key { return false }
 
-  if @blocks.first(id) is some(first) and key < first { @announce_first(id, key) }
-  if @blocks.last(id) is some(last) and key > last { @announce_last(id, key) }
-  if @blocks.has_room_for(id, key) { @blocks.insert(id, key) } else { @repack_with(id, key) }
+  if @core.blocks.first(id) is some(first) and key < first { @core.announce_first(id, key) }
+  if @core.blocks.last(id) is some(last) and key > last { @core.announce_last(id, key) }
+  if @core.blocks.has_room_for(id, key) {
+    @core.blocks.insert(id, key)
+  } else {
+    @core.repack_with(id, key)
+  }
+
   @size += 1
   true
 }
@@ -142,13 +151,13 @@ simd fn PredecessorSet.insert_any(edit self, key: u64) -> Bool {
 simd fn PredecessorSet.remove_any(edit self, key: u64) -> Bool {
   simd512.enable()
   if key == largest { return @set_has_largest(false) }
-  id = @trie.find(key)
-  if @blocks.ceiling(id, key) != key { return false }
+  id = @core.trie.find(key)
+  if @core.blocks.ceiling(id, key) != key { return false }
 
-  @blocks.remove(id, key)
-  if @blocks.first(id) is some(first) and key < first { @announce_first(id, first) }
-  if @blocks.last(id) is some(last) and key > last { @announce_last(id, last) }
-  if @blocks.is_too_small(id) and @blocks.count() > 1 { @refill(id) }
+  @core.blocks.remove(id, key)
+  if @core.blocks.first(id) is some(first) and key < first { @core.announce_first(id, first) }
+  if @core.blocks.last(id) is some(last) and key > last { @core.announce_last(id, last) }
+  if @core.blocks.is_too_small(id) and @core.blocks.count() > 1 { @core.refill(id) }
   @size -= 1
   true
 }
@@ -159,14 +168,4 @@ fn PredecessorSet.set_has_largest(edit self, has_largest: Bool) -> Bool {
   @has_largest = has_largest
   @size += if has_largest { 1 } else { -1 }
   true
-}
-
-// Gives a block's new first key to the block before it, as a fence.
-inline fn PredecessorSet.announce_first(edit self, id: BlockId, key: u64) {
-  if @key_before(id) is some(neighbor) { @blocks.set_after(@trie.find(neighbor), neighbor, key) }
-}
-
-// Gives a block's new last key to the block after it, as a fence.
-inline fn PredecessorSet.announce_last(edit self, id: BlockId, key: u64) {
-  if @key_after(id) is some(neighbor) { @blocks.set_before(@trie.find(neighbor), neighbor, key) }
 }

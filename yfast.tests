@@ -2,15 +2,15 @@ import random
 
 // Returns the ids of the blocks, in order.
 fn block_ids(set: PredecessorSet) -> List<BlockId> {
-  var ids: List<BlockId> = [set.trie.find(0)]
-  while set.blocks.span(ids[ids.size - 1]).high.checked_add(1) is some(low) {
-    ids.push(set.trie.find(low))
+  var ids: List<BlockId> = [set.core.trie.find(0)]
+  while set.core.blocks.span(ids[ids.size - 1]).high.checked_add(1) is some(low) {
+    ids.push(set.core.trie.find(low))
   }
 
   ids
 }
 
-fn block_keys(set: PredecessorSet, id: BlockId) -> List<u64> { blocks.keys_in(set.blocks, id) }
+fn block_keys(set: PredecessorSet, id: BlockId) -> List<u64> { blocks.keys_in(set.core.blocks, id) }
 
 // Returns the neighbor, if a block with these keys could hold it.
 fn fence(id: BlockId, keys: [u64], neighbor: u64?) -> u64? {
@@ -24,21 +24,21 @@ fn expect_sound(set: PredecessorSet, keys: [u64]) {
   ids = block_ids(set)
   runs = ids.map(id => block_keys(set, id))
   for at, id in ids {
-    span = set.blocks.span(id)
-    expect span.low == if at > 0 { set.blocks.span(ids[at - 1]).high + 1 } else { 0 }
-    expect set.trie.find(span.low) == id and set.trie.find(span.high) == id
+    span = set.core.blocks.span(id)
+    expect span.low == if at > 0 { set.core.blocks.span(ids[at - 1]).high + 1 } else { 0 }
+    expect set.core.trie.find(span.low) == id and set.core.trie.find(span.high) == id
     expect runs[at].all(key => span.low <= key <= span.high)
     expect runs[at].size <= if blocks.is_narrow(id) { 57 } else { 28 }
     expect runs[at].size >= 7 or ids.size == 1
-    expect set.blocks.before(id) == fence(id, runs[at], runs.get(at - 1)?.last())
-    expect set.blocks.after(id) == fence(id, runs[at], runs.get(at + 1)?.first())
+    expect set.core.blocks.before(id) == fence(id, runs[at], runs.get(at - 1)?.last())
+    expect set.core.blocks.after(id) == fence(id, runs[at], runs.get(at + 1)?.first())
   }
 
   expect runs.flatten() + List.filled(Int(set.has_largest), largest) == keys
   expect set.size == keys.size and set.is_empty() == keys.is_empty()
-  expect set.blocks.count() == ids.size
-  expect set.trie.ends.first == ids[0] and set.trie.ends.last == ids[ids.size - 1]
-  trie.expect_prefixes(set.trie, ids.map(id => set.blocks.span(id).low))
+  expect set.core.blocks.count() == ids.size
+  expect set.core.trie.ends.first == ids[0] and set.core.trie.ends.last == ids[ids.size - 1]
+  trie.expect_prefixes(set.core.trie, ids.map(id => set.core.blocks.span(id).low))
 }
 
 // Checks every answer about one query against a sorted list.
@@ -55,7 +55,7 @@ fn expect_neighbors(set: PredecessorSet, keys: [u64], query: u64) {
 // Tries the ends of the number line, and both sides of every key and every representative.
 fn expect_all_neighbors(set: PredecessorSet, keys: [u64]) {
   expect set.first() == keys.first() and set.last() == keys.last()
-  representatives = block_ids(set).map(id => set.blocks.span(id).low)
+  representatives = block_ids(set).map(id => set.core.blocks.span(id).low)
   for point in sorted_once(keys + representatives + [largest]) {
     for query in [point -% 1, point, point +% 1] { expect_neighbors(set, keys, query) }
   }
@@ -138,17 +138,17 @@ test "a full block splits for a new key at any position, and not for a repeated 
   (capacity, shift) = each((57, 0), (28, 32))
   keys = List.filled_by(capacity, i => u64(2 * i + 1) << shift)
   var set = inserted(keys)
-  expect not set.insert(keys[0]) and set.blocks.count() == 1
+  expect not set.insert(keys[0]) and set.core.blocks.count() == 1
 
   key = u64(2 * each(0..=capacity)) << shift
-  expect set.insert(key) and set.blocks.count() == 2
+  expect set.insert(key) and set.core.blocks.count() == 2
   expect_sound(set, sorted_once(keys + [key]))
 }
 
 test "a narrow block takes a key that it can't hold, at any size" {
   keys = List.filled_by(each(29..=57), i => 0x7_0000_0000 + u64(i))
   var set = inserted(keys)
-  expect blocks.is_narrow(set.trie.ends.first) and set.blocks.count() == 1
+  expect blocks.is_narrow(set.core.trie.ends.first) and set.core.blocks.count() == 1
 
   key: u64 = each(5, 0x6_ffff_ffff, 0x7_ffff_ffff, 0x8_0000_0005)
   expect not set.has(key) and not set.remove(key) and set.insert(key)
@@ -234,7 +234,7 @@ test "a key is only removed once" {
 // Returns a set of two blocks: the numbers from 0 to 31, and `upper_size` of them from 32 on.
 fn two_blocks(upper_size: Int) -> PredecessorSet {
   set = inserted(List.filled_by(32 + upper_size, i => u64(i)))
-  expect set.blocks.count() == 2 and set.blocks.span(set.trie.ends.last).low == 32
+  expect set.core.blocks.count() == 2 and set.core.blocks.span(set.core.trie.ends.last).low == 32
   set
 }
 
@@ -242,17 +242,17 @@ test "a block that gets too small merges, or shares the keys of a large neighbor
   upper_size = each(26..=57)
   var set = two_blocks(upper_size)
   for key in 0..25 { set.remove(u64(key)) }
-  expect block_keys(set, set.trie.ends.first).size == 7
+  expect block_keys(set, set.core.trie.ends.first).size == 7
 
   set.remove(25)
-  expect set.blocks.count() == if upper_size <= 51 { 1 } else { 2 }
+  expect set.core.blocks.count() == if upper_size <= 51 { 1 } else { 2 }
   expect_sound(set, List.filled_by(6 + upper_size, i => u64(26 + i)))
 }
 
 test "a representative outlasts the key that equals it" {
   var set = two_blocks(26)
   set.remove(32)
-  expect set.blocks.span(set.trie.ends.last).low == 32
+  expect set.core.blocks.span(set.core.trie.ends.last).low == 32
   expect set.floor(32) == 31 and set.ceiling(32) == 33 and not set.has(32)
 }
 
@@ -262,7 +262,7 @@ test "the rules hold as a set is emptied, and nothing is left behind" {
   rng.shuffle(edit doomed)
   var set = PredecessorSet.of(doomed)
   for key in in_order(doomed, each(Order.all)) {
-    was_smallest_allowed = block_keys(set, set.trie.find(key)).size == 7
+    was_smallest_allowed = block_keys(set, set.core.trie.find(key)).size == 7
     expect set.remove(key)
     keys.remove(keys.partition_point(other => other < key))
     expect_neighbors(set, keys, key)
@@ -270,7 +270,7 @@ test "the rules hold as a set is emptied, and nothing is left behind" {
   }
 
   expect_sound(set, [])
-  expect set.blocks.count() == 1 and blocks.reserved_bytes(set.blocks) <= 512
+  expect set.core.blocks.count() == 1 and blocks.reserved_bytes(set.core.blocks) <= 512
 }
 
 // A step adds or removes a run of a pool's keys, since single keys would seldom split or merge a
@@ -329,7 +329,8 @@ test "ranges match a sorted list's when they start or end at the edge of a block
   set = PredecessorSet.of(keys)
   var edges = List<u64>()
   for id in block_ids(set) {
-    (span, first, last) = (set.blocks.span(id), try set.blocks.first(id), try set.blocks.last(id))
+    (span, first, last) =
+      (set.core.blocks.span(id), try set.core.blocks.first(id), try set.core.blocks.last(id))
     edges.extend([span.low, first, first +% 1, last -% 1, last, span.high])
   }
 
@@ -357,7 +358,7 @@ test "a copy of a set is independent of it" {
 }
 
 fn expect_memory_in_proportion(set: PredecessorSet) {
-  reserved = blocks.reserved_bytes(set.blocks) + trie.reserved_bytes(set.trie)
+  reserved = blocks.reserved_bytes(set.core.blocks) + trie.reserved_bytes(set.core.trie)
   expect reserved <= 2048 + 256 * set.size
 }
 
@@ -377,7 +378,7 @@ test "memory follows the number of keys up and down, however they're scattered" 
 
 // Unlike the estimate above, this would notice a list that kept its memory. It counts spare room.
 fn measured_bytes(edit set: PredecessorSet) -> Int {
-  blocks.measured_bytes(edit set.blocks) + trie.measured_bytes(edit set.trie)
+  blocks.measured_bytes(edit set.core.blocks) + trie.measured_bytes(edit set.core.trie)
 }
 
 test "a set holds at most 50 bytes a key as it grows, and gives memory back as it shrinks" {
@@ -407,7 +408,7 @@ test "a window that slides over timestamps doesn't grow" {
 }
 
 fn expect_one_probe_is_usual(set: PredecessorSet, keys: [u64]) {
-  expect keys.count(key => set.trie.probe(key) != trie.divided) * 100 >= keys.size * 95
+  expect keys.count(key => set.core.trie.probe(key) != trie.divided) * 100 >= keys.size * 95
 }
 
 test "one probe usually finds the block, whether keys are inserted or loaded" {
@@ -449,8 +450,8 @@ test "prefixes that were chosen to collide under one seed are spread out under a
   (keys, is_loaded) = (keys_of(:addresses, each(0, 2000), 1), each(false, true))
   (known, secret) = (seeded(keys, 0, is_loaded), seeded(keys, each(1, 0x1234_5678), is_loaded))
   codes = List.filled_by(8000, i => u64(i + 1))
-  homes = trie.homes_of(known.trie, codes)
+  homes = trie.homes_of(known.core.trie, codes)
   chosen = codes.filter(code => homes[code - 1] == 0)
   expect chosen.size >= 20
-  expect Set.of(trie.homes_of(secret.trie, chosen)).size > chosen.size / 2
+  expect Set.of(trie.homes_of(secret.core.trie, chosen)).size > chosen.size / 2
 }
