@@ -9,33 +9,63 @@
 pub module
 
 part fences, loading, packing, walks
+part proofs/core
 
 import cpu/simd512
 import sorted/numbers
 import ./src/block {
-  BlockId, Contents, Span, is_rising, max_lanes, min_block_size, narrow_capacity,
+  BlockId, Contents, Span, View, is_rising, max_lanes, min_block_size, narrow_capacity,
 }
 import ./src/blocks { Blocks, fits_in_block }
 import ./src/prefix
-import ./src/trie { Trie }
+import ./src/trie { Trie, are_ends, divided, is_cut }
 
 const largest = u64.max_value()
 
 // The largest integer is a block's padding, so `has_largest` stores that key. A block is empty only
 // if it's the only one.
 pub type PredecessorSet { pub readonly size: Size, core: Core, has_largest: Bool }
+  claim @core.is_valid() and @size == @core.keys.size() + Int(@has_largest)
 
 // The other keys. It's a type of its own, so that its methods can break the set's rules partway
-// through a change.
-type Core { blocks: Blocks, trie: Trie }
+// through a change. Only claims use `keys`, which is what the blocks should hold.
+type Core { blocks: Blocks, trie: Trie, keys: ProofOnly<SpecSet<u64>> = proof_only(SpecSet<u64>()) }
+
+// Returns the stored keys, for claims.
+pub spec fn PredecessorSet.keys(self) -> SpecSet<u64> {
+  claim result.size() == @size
+
+  if @has_largest { @core.keys.with_key(largest) } else { @core.keys }
+}
+
+// Whether `answer` is the largest of these keys that's at most `query`, or none if there isn't one.
+pub spec fn is_floor(keys: SpecSet<u64>, query: Int, answer: u64?) -> Bool {
+  floor = answer else return every key: u64 { not (keys.has(key) and key <= query) }
+  keys.has(floor)
+    and floor <= query
+    and every key: u64 { not (keys.has(key) and floor < key <= query) }
+}
+
+// The same, for the smallest that's at least `query`.
+pub spec fn is_ceiling(keys: SpecSet<u64>, query: Int, answer: u64?) -> Bool {
+  ceiling = answer else return every key: u64 { not (keys.has(key) and query <= key) }
+  keys.has(ceiling)
+    and query <= ceiling
+    and every key: u64 { not (keys.has(key) and query <= key < ceiling) }
+}
 
 // Returns an empty set. The seed varies the hash function, and never changes an answer. Pass a
 // random one if someone might choose keys that collide, to slow you down.
 pub fn PredecessorSet.new(seed: u64 = 0) -> PredecessorSet {
+  claim result.keys().is_empty()
+
   var blocks = Blocks.new()
   span = Span { low: 0, high: largest }
   id = blocks.put(Contents { keys: [], span, before: none, after: none }, none)
-  PredecessorSet { size: 0, core: Core { blocks, trie: Trie.new(id, seed) }, has_largest: false }
+  core = Core { blocks, trie: Trie.new(id, seed) }
+  prove core.is_mapped(divided)
+  prove core.is_valid()
+  PredecessorSet { size: 0, core, has_largest: false }
 }
 
 // Returns a set of these keys, which may be in any order and may repeat.
@@ -45,17 +75,35 @@ pub fn PredecessorSet.of(keys: [u64], seed: u64 = 0) -> PredecessorSet {
   set
 }
 
-pub fn PredecessorSet.is_empty(self) -> Bool { @size == 0 }
+pub fn PredecessorSet.is_empty(self) -> Bool {
+  claim result == @keys().is_empty()
 
-pub fn PredecessorSet.has(self, key: u64) -> Bool { @ceiling(key) == key }
+  @size == 0
+}
+
+pub fn PredecessorSet.has(self, key: u64) -> Bool {
+  claim result == @keys().has(key)
+
+  @ceiling(key) == key
+}
 
 // Returns the smallest key.
 pub fn PredecessorSet.first(self) -> u64? {
+  claim is_ceiling(@keys(), 0, result)
+
+  proof has_block(@core, 0)
+  proof trie.has_ends(@core.trie, 0)
+  proof has_extremes(@core.view_at(0), @core.keys)
   @core.blocks.first(@core.trie.ends.first) else @largest_key()
 }
 
 // Returns the largest key.
 pub simd fn PredecessorSet.last(self) -> u64? {
+  claim is_floor(@keys(), largest, result)
+
+  proof has_block(@core, largest)
+  proof trie.has_ends(@core.trie, 0)
+  proof has_extremes(@core.view_at(largest), @core.keys)
   @largest_key() else @core.blocks.last(@core.trie.ends.last)
 }
 
@@ -65,23 +113,39 @@ fn PredecessorSet.largest_key(self) -> u64? {
 
 // Returns the largest key that's at most `query`.
 pub simd fn PredecessorSet.floor(self, query: u64) -> u64? {
+  claim is_floor(@keys(), query, result)
+
   simd512.enable()
+  proof has_block(@core, query)
+  proof block_answers(@core.view_at(query), @core.keys, query)
   key = @core.blocks.floor(@core.trie.probe(query), query) else return @search(query, :below)
   key
 }
 
 // Returns the smallest key that's at least `query`.
 pub simd fn PredecessorSet.ceiling(self, query: u64) -> u64? {
+  claim is_ceiling(@keys(), query, result)
+
   simd512.enable()
+  proof has_block(@core, query)
+  proof block_answers(@core.view_at(query), @core.keys, query)
   key = @core.blocks.ceiling(@core.trie.probe(query), query) else return @search(query, :above)
   key
 }
 
 // Returns the largest key that's less than `query`.
-pub fn PredecessorSet.predecessor(self, query: u64) -> u64? { @floor(try query.checked_sub(1)) }
+pub fn PredecessorSet.predecessor(self, query: u64) -> u64? {
+  claim is_floor(@keys(), query - 1, result)
+
+  @floor(try query.checked_sub(1))
+}
 
 // Returns the smallest key that's greater than `query`.
-pub fn PredecessorSet.successor(self, query: u64) -> u64? { @ceiling(try query.checked_add(1)) }
+pub fn PredecessorSet.successor(self, query: u64) -> u64? {
+  claim is_ceiling(@keys(), query + 1, result)
+
+  @ceiling(try query.checked_add(1))
+}
 
 // Adds a key. Returns false if it was already there.
 pub simd fn PredecessorSet.insert(edit self, key: u64) -> ignorable Bool {
@@ -110,15 +174,29 @@ type Side = below | above
 // Returns the floor or the ceiling of any query. Being recursive keeps this from being inlined,
 // which would make the common queries a third slower.
 simd fn PredecessorSet.search(self, query: u64, side: Side) -> u64? {
+  // It reads at most two blocks, since it answers a query that's at the far end of a block's span.
+  decreases Int(
+    query != if side is :below { @core.view_at(query).high } else { @core.view_at(query).low }
+  )
+  claim if side is :below {
+    is_floor(@keys(), query, result)
+  } else {
+    is_ceiling(@keys(), query, result)
+  }
+
+  claim terminates
+
   simd512.enable()
+  proof has_block(@core, query)
+  proof block_answers(@core.view_at(query), @core.keys, query)
+  proof has_extremes(@core.view_at(query), @core.keys)
   if query == largest and @has_largest { return largest }
+  proof has_neighbors(@core, @core.trie.owner(query))
   id = @core.trie.find(query)
   match side {
     :below => {
       if @core.blocks.floor(id, query) is some(key) { return key }
       if @core.blocks.last(id) is some(last) and last <= query { return last }
-
-      // allow(may-not-terminate): a block that has a neighbor isn't empty, so that one answers.
       @search(try @core.blocks.span(id).low.checked_sub(1), side)
     }
     :above => {
