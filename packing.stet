@@ -6,6 +6,19 @@ const buffer_size = 2 * max_lanes
 
 // Adds a key to a block that has no room for it.
 simd fn Core.repack_with(edit self, id: BlockId, key: u64) {
+  spec view = (old self).blocks.view(id)
+
+  proved require @is_announced(id),
+    view.covers(key),
+    not view.keys.has(key),
+    @keys.has(key),
+    is_large_enough(view)
+  proved require every other: u64 {
+    other == key or view.keys.has(other) == (view.covers(other) and @keys.has(other))
+  }
+
+  claim @is_valid()
+
   simd512.enable()
   var keys = [largest; buffer_size]
   size = @blocks.copy_keys(id, edit keys)
@@ -20,6 +33,11 @@ simd fn Core.repack_with(edit self, id: BlockId, key: u64) {
 
 // Brings a block that's too small back within its limits, with the keys of a neighbor.
 simd fn Core.refill(edit self, id: BlockId) {
+  spec view = (old self).blocks.view(id)
+
+  proved require @is_announced(id), has_its_keys(view, @keys), not is_large_enough(view)
+  claim @is_valid()
+
   simd512.enable()
 
   // The rounder of the two representatives stays, since it needs fewer prefixes. Zero is roundest.

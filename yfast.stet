@@ -9,7 +9,7 @@
 pub module
 
 part fences, loading, packing, walks
-part proofs/core
+part proofs/changes, proofs/core
 
 import cpu/simd512
 import sorted/numbers
@@ -149,22 +149,41 @@ pub fn PredecessorSet.successor(self, query: u64) -> u64? {
 
 // Adds a key. Returns false if it was already there.
 pub simd fn PredecessorSet.insert(edit self, key: u64) -> ignorable Bool {
+  claim result == not (old self).keys().has(key)
+  claim @keys() == (old self).keys().with_key(key)
+
   simd512.enable()
-  if not @core.blocks.insert_if_simple(@core.trie.probe(key), key, @core.trie.ends) {
+  spec was = @core
+  proof has_block(was, key)
+  proof block_answers(was.view_at(key), was.keys, key)
+  id = @core.trie.probe(key)
+  if not @core.blocks.insert_if_simple(id, key, @core.trie.ends) {
+    proof simple_change_is_valid(was, @core, id, key, false)
     return @insert_any(key)
   }
 
+  @core.keys = proof_only(was.keys.with_key(key))
+  proof simple_change_is_valid(was, @core, id, key, true)
   @size += 1
   true
 }
 
 // Removes a key. Returns false if it wasn't there.
 pub simd fn PredecessorSet.remove(edit self, key: u64) -> ignorable Bool {
+  claim result == (old self).keys().has(key)
+  claim @keys() == (old self).keys().without(key)
+
   simd512.enable()
-  if not @core.blocks.remove_if_simple(@core.trie.probe(key), key, @core.trie.ends) {
+  spec was = @core
+  proof has_block(was, key)
+  id = @core.trie.probe(key)
+  if not @core.blocks.remove_if_simple(id, key, @core.trie.ends) {
+    proof simple_change_is_valid(was, @core, id, key, false)
     return @remove_any(key)
   }
 
+  @core.keys = proof_only(was.keys.without(key))
+  proof simple_change_is_valid(was, @core, id, key, true)
   @size -= 1
   true
 }
@@ -197,6 +216,8 @@ simd fn PredecessorSet.search(self, query: u64, side: Side) -> u64? {
     :below => {
       if @core.blocks.floor(id, query) is some(key) { return key }
       if @core.blocks.last(id) is some(last) and last <= query { return last }
+
+      // allow(deep-input): it goes at most one call deeper, as the measure above shows.
       @search(try @core.blocks.span(id).low.checked_sub(1), side)
     }
     :above => {
@@ -209,15 +230,29 @@ simd fn PredecessorSet.search(self, query: u64, side: Side) -> u64? {
 }
 
 simd fn PredecessorSet.insert_any(edit self, key: u64) -> Bool {
+  claim result == not (old self).keys().has(key)
+  claim @keys() == (old self).keys().with_key(key)
+
   simd512.enable()
   if key == largest { return @set_has_largest(true) }
+  spec was = @core
+  proof has_block(was, key)
+  proof block_answers(was.view_at(key), was.keys, key)
   id = @core.trie.find(key)
   if @core.blocks.ceiling(id, key) == key { return false }
 
+  prove not was.keys.has(key)
+  @core.keys = proof_only(was.keys.with_key(key))
+  proof begins_change_of(was, @core, id, key)
+  proof has_extremes(was.blocks.view(id), was.keys)
   if @core.blocks.first(id) is some(first) and key < first { @core.announce_first(id, key) }
   if @core.blocks.last(id) is some(last) and key > last { @core.announce_last(id, key) }
+  prove @core.is_announced(id)
   if @core.blocks.has_room_for(id, key) {
+    spec announced = @core
     @core.blocks.insert(id, key)
+    proof keeps_announced(announced, @core, id)
+    proof ends_change(@core, id)
   } else {
     @core.repack_with(id, key)
   }
@@ -227,14 +262,28 @@ simd fn PredecessorSet.insert_any(edit self, key: u64) -> Bool {
 }
 
 simd fn PredecessorSet.remove_any(edit self, key: u64) -> Bool {
+  claim result == (old self).keys().has(key)
+  claim @keys() == (old self).keys().without(key)
+
   simd512.enable()
   if key == largest { return @set_has_largest(false) }
+  spec was = @core
+  proof has_block(was, key)
+  proof block_answers(was.view_at(key), was.keys, key)
   id = @core.trie.find(key)
   if @core.blocks.ceiling(id, key) != key { return false }
 
   @core.blocks.remove(id, key)
+  @core.keys = proof_only(was.keys.without(key))
+  proof begins_change_of(was, @core, id, key)
+  prove has_its_keys(@core.blocks.view(id), @core.keys)
+  proof has_extremes(@core.blocks.view(id), @core.keys)
   if @core.blocks.first(id) is some(first) and key < first { @core.announce_first(id, first) }
   if @core.blocks.last(id) is some(last) and key > last { @core.announce_last(id, last) }
+  prove @core.is_announced(id)
+  proof is_known(@core, id, id)
+  proof is_sole_or_not(@core, id)
+  proof if is_large_enough(@core.blocks.view(id)) { ends_change(@core, id) }
   if @core.blocks.is_too_small(id) and @core.blocks.count() > 1 { @core.refill(id) }
   @size -= 1
   true
@@ -242,6 +291,9 @@ simd fn PredecessorSet.remove_any(edit self, key: u64) -> Bool {
 
 // Returns whether that was a change.
 fn PredecessorSet.set_has_largest(edit self, has_largest: Bool) -> Bool {
+  claim result == (has_largest != old @has_largest) and @has_largest == has_largest
+  claim identical(@core, old @core)
+
   if @has_largest == has_largest { return false }
   @has_largest = has_largest
   @size += if has_largest { 1 } else { -1 }

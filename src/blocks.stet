@@ -45,6 +45,14 @@ pub fn Blocks.new() -> Blocks {
 
 pub fn Blocks.count(self) -> Size { @narrow.size() + @wide.size() }
 
+pub proof fn has_another(blocks: Blocks, id: BlockId) {
+  require blocks.has(id)
+  claim (blocks.count() > 1) == any other: BlockId { blocks.has(other) and other != id }
+
+  prove blocks.count() <= 1
+    or [0, 1, wide_bit, wide_bit + 1].any(other => blocks.has(u32(other)) and other != id)
+}
+
 // Whether one block can hold these sorted keys.
 pub inline fn fits_in_block(keys: [u64]) -> Bool { keys.size <= wide_capacity or fits_narrow(keys) }
 
