@@ -21,14 +21,19 @@ simd fn Core.repack_with(edit self, id: BlockId, key: u64) {
 
   simd512.enable()
   var keys = [largest; buffer_size]
+  proof knows_neighbors(self, id)
+  proof has_place(self, 0)
   size = @blocks.copy_keys(id, edit keys)
   at = keys[..size].partition_point(other => other < key)
   keys.copy_items(at, at + 1, size - at)
   keys[at] = key
+  proof inserts_in_order(view.keys, keys[..size + 1], at, key)
 
   (before, after) = (@key_before(id), @key_after(id))
-  @pack(Contents { keys: keys[..size + 1], span: @blocks.span(id), before, after }, id)
-  @trie.adapt()
+  span = @blocks.span(id)
+  proof awaits_packing(self, id, span)
+  @pack(Contents { keys: keys[..size + 1], span, before, after }, id)
+  @adapt()
 }
 
 // Brings a block that's too small back within its limits, with the keys of a neighbor.
@@ -41,46 +46,87 @@ simd fn Core.refill(edit self, id: BlockId) {
   simd512.enable()
 
   // The rounder of the two representatives stays, since it needs fewer prefixes. Zero is roundest.
+  spec was = self
+  proof is_known(self, id, id)
   span = @blocks.span(id)
   goes_down = span.low.trailing_zeros() < (span.high +% 1).trailing_zeros()
+  prove if goes_down { span.low > 0 } else { span.high < largest }
   (lower_id, upper_id) = if goes_down {
     (@trie.find(span.low - 1), id)
   } else {
     (id, @trie.find(span.high + 1))
   }
 
+  proof has_partner(self, id, lower_id, upper_id)
   var keys = [largest; buffer_size]
   lower_size = @blocks.copy_keys(lower_id, edit keys)
   size = lower_size + @blocks.copy_keys(upper_id, edit keys[lower_size..])
   (before, after) = (@key_before(lower_id), @key_after(upper_id))
   (lower, upper) = (@blocks.span(lower_id), @blocks.span(upper_id))
   whole = Span { low: lower.low, high: upper.high }
+  contents = Contents { keys: keys[..size], span: whole, before, after }
+  proof joins_contents(@blocks.view(lower_id), @blocks.view(upper_id), contents, @keys)
+  prove is_packable(contents, @keys)
 
   // The longer span keeps its block, since it has more cells in the trie.
   (kept, absorbed) = if lower.is_longer_than(upper) { (lower, upper) } else { (upper, lower) }
-  @discard(if absorbed == lower { lower_id } else { upper_id })
+  absorbed_id = if absorbed == lower { lower_id } else { upper_id }
+  proof can_discard(self, absorbed_id)
+  @discard(absorbed_id)
   kept_id = @trie.find(kept.low)
   @trie.assign(absorbed, kept_id)
   @trie.remove_representative(upper.low, whole)
-  @pack(Contents { keys: keys[..size], span: whole, before, after }, kept_id)
+  proof merges_spans(was, self, lower_id, upper_id, absorbed_id, whole)
+  @pack(contents, kept_id)
+  @adapt()
+}
+
+// Lets the trie suit itself to the blocks.
+inline fn Core.adapt(edit self) {
+  proved require @is_valid()
+  claim @is_valid()
+
+  spec was = self
+  proof is_settled(self, divided, Span { low: 0, high: 0 })
   @trie.adapt()
+  proof keeps_valid(was, self, divided)
 }
 
 // Stores the keys of a span in as many blocks as they need. If `old_id` is given, it's the block
 // that has the whole span now, and it's reused or freed.
 simd fn Core.pack(edit self, contents: Contents, old_id: BlockId?) {
+  spec was = old self
+  spec spare = was.trie.owner(contents.span.low)
+
+  proved require @awaits(spare, contents.span), is_packable(contents, @keys)
+  proved require old_id is none or (old_id == spare and @awaits_only(spare, contents.span))
+  decreases contents.keys.size
+  claim if old_id is none { @has_packed(was, spare, contents.span) } else { @is_valid() }
+  claim terminates
+
   simd512.enable()
+  proof has_parts(self, spare, 0, spare)
   if fits_in_block(contents.keys) {
     id = @blocks.put(contents, old_id)
+    proof if id == old_id { fills_span(was, self, spare, contents, id) }
     if id == old_id { return }
     @trie.assign(contents.span, id)
-    if old_id is some(unused) { @discard(unused) }
+    proof fills_span(was, self, spare, contents, id)
+    if old_id is some(unused) {
+      spec filled = self
+      proof has_parts(self, spare, 0, spare)
+      @discard(unused)
+      proof discards_spare(filled, self, spare)
+    }
+
     return
   }
 
   representative = choose_representative(contents.keys, contents.span)
-  @trie.add_representative(representative)
   cut = contents.keys.partition_point(key => key < representative)
+  proof splits_contents(contents, @keys, representative, cut)
+  @trie.add_representative(representative)
+  proof keeps_valid(was, self, spare)
   (lower, upper) = contents.split_at(representative, cut)
   (longer, shorter) = if lower.span.is_longer_than(upper.span) {
     (lower, upper)
@@ -88,8 +134,12 @@ simd fn Core.pack(edit self, contents: Contents, old_id: BlockId?) {
     (upper, lower)
   }
 
-  // allow(may-not-terminate): each part has fewer keys, and there are at most 64 to begin with.
+  prove is_packable(lower, @keys) and is_packable(upper, @keys)
+  prove @awaits(spare, lower.span) and @awaits(spare, upper.span)
+
+  // allow(deep-input): each part has fewer keys, and there are at most 64 to begin with.
   @pack(shorter, none)
+  prove @awaits(spare, longer.span)
   @pack(longer, old_id)
 }
 
@@ -100,11 +150,10 @@ simd fn Core.pack(edit self, contents: Contents, old_id: BlockId?) {
 // it's about to get more, and the other never will.
 fn choose_representative(keys: [u64], span: Span) -> u64 {
   require keys.size >= 4 * min_block_size
+  proved require is_rising(keys)
 
   // Neither side is left under the size limit.
-  claim if is_rising(keys) {
-    keys[min_block_size - 1] < result <= keys[keys.size - min_block_size]
-  }
+  claim keys[min_block_size - 1] < result <= keys[keys.size - min_block_size]
 
   (below, above) = match (span.low == 0, span.high == largest) {
     (false, true) => (keys.size / 2, min_block_size)
@@ -117,5 +166,12 @@ fn choose_representative(keys: [u64], span: Span) -> u64 {
 
 // Frees a block that's no longer needed. Another block's id may change.
 fn Core.discard(edit self, id: BlockId) {
+  spec was = old self
+
+  proved require @is_mapped(id), @blocks.has(id)
+  claim @has_blocks_without(was, id) and @trie.is_valid()
+  claim identical(@trie.representatives, was.trie.representatives)
+  claim every key: u64 { @trie.owner(key) == was.id_without(id, was.trie.owner(key)) }
+
   if @blocks.swap_remove(id) { @trie.assign(@blocks.span(id), id) }
 }

@@ -9,7 +9,7 @@
 pub module
 
 part fences, loading, packing, walks
-part proofs/changes, proofs/core
+part proofs/changes, proofs/core, proofs/packing
 
 import cpu/simd512
 import sorted/numbers

@@ -18,6 +18,8 @@ pub data Contents { keys: [u64], span: Span, before: u64?, after: u64? }
 // Returns the parts below `representative` and from it on. `cut` is how many keys are below it, and
 // each part has to get some.
 pub inline fn Contents.split_at(self, representative: u64, cut: Int) -> (Contents, Contents) {
+  proved require @span.low < representative <= @span.high, 0 < cut < @keys.size
+
   (lower, upper) =
     (Span { ..@span, high: representative - 1 }, Span { ..@span, low: representative })
   (

@@ -1,0 +1,346 @@
+// Why splitting and merging blocks leaves a set valid.
+
+part of yfast
+
+spec fn view_of(contents: Contents) -> View {
+  View {
+    keys: contents.keys,
+    low: contents.span.low,
+    high: contents.span.high,
+    before: contents.before,
+    after: contents.after,
+  }
+}
+
+spec fn is_packable(contents: Contents, keys: SpecSet<u64>) -> Bool {
+  is_rising(contents.keys) and is_right(view_of(contents), keys)
+}
+
+// Whether this is one of the spans that are waiting to be packed.
+spec fn Core.awaits(self, spare: BlockId, span: Span) -> Bool {
+  @is_valid_except(spare)
+    and @blocks.has(spare)
+    and is_span(@trie.representatives, span.low, span.high)
+    and every key: u64 {
+      if span.low <= key <= span.high { @trie.owner(key) == spare }
+    }
+}
+
+// Whether it's the only one.
+spec fn Core.awaits_only(self, spare: BlockId, span: Span) -> Bool {
+  @awaits(spare, span) and every key: u64 {
+    if @trie.owner(key) == spare { span.low <= key <= span.high }
+  }
+}
+
+// Whether this is `was` with that span packed, and the others still waiting.
+spec fn Core.has_packed(self, was: Core, spare: BlockId, span: Span) -> Bool {
+  @is_valid_except(spare) and @blocks.has(spare) and every key: u64 {
+    (@trie.owner(key) == spare)
+        == (was.trie.owner(key) == spare and not span.low <= key <= span.high)
+      and (span.low < key <= span.high
+        or @trie.representatives.has(key) == was.trie.representatives.has(key))
+  }
+}
+
+proof fn has_parts(core: Core, spare: BlockId, key: u64, id: BlockId) {
+  require core.is_valid_except(spare)
+  claim core.is_mapped(spare) and core.trie.is_valid() and not core.keys.has(largest)
+  claim core.trie.owner(key) == spare
+    or (core.blocks.has(core.trie.owner(key))
+      and core.view_at(key).covers(key)
+      and core.is_placed(core.trie.owner(key)))
+  claim if core.blocks.has(id) and id != spare {
+    core.is_placed(id) and is_right(core.blocks.view(id), core.keys)
+  }
+
+  prove core.is_mapped(spare)
+}
+
+spec fn Core.is_served(self, spare: BlockId, key: u64) -> Bool {
+  @trie.owner(key) == spare or (@blocks.has(@trie.owner(key)) and @view_at(key).covers(key))
+}
+
+spec fn Core.is_sound(self, spare: BlockId, id: BlockId) -> Bool {
+  if @blocks.has(id) and id != spare { @is_placed(id) and is_right(@blocks.view(id), @keys) }
+}
+
+proof fn is_valid_in_parts(core: Core, spare: BlockId) {
+  require core.trie.is_valid(), not core.keys.has(largest)
+  require every key: u64 { core.is_served(spare, key) }
+  require every id: BlockId { core.is_sound(spare, id) }
+  claim core.is_valid_except(spare)
+
+  prove core.is_mapped(spare)
+}
+
+// Each span has its own block, so the trie can be reviewed.
+proof fn is_settled(core: Core, spare: BlockId, span: Span) {
+  require if spare == divided { core.is_valid() } else { core.awaits_only(spare, span) }
+  claim core.trie.is_valid() and core.trie.is_settled()
+
+  has_parts(core, spare, 0, spare)
+  prove every key: u64 {
+    key == 0
+      or core.trie.representatives.has(key) == (core.trie.owner(key) != core.trie.owner(key - 1))
+  } by {
+    trie.has_ends(core.trie, key)
+    has_parts(core, spare, key, spare)
+  }
+}
+
+// The trie may be filed again, and representatives may come and go among the waiting keys.
+proof fn keeps_valid(was: Core, core: Core, spare: BlockId) {
+  require was.is_valid_except(spare),
+    identical(core.blocks, was.blocks),
+    identical(core.keys, was.keys)
+  require core.trie.is_valid(), core.trie.has_owners_of(was.trie)
+  require every key: u64 {
+    core.trie.representatives.has(key) == was.trie.representatives.has(key)
+      or (key > 0 and was.trie.owner(key) == spare and was.trie.owner(key - 1) == spare)
+  }
+
+  claim core.is_valid_except(spare)
+
+  has_parts(was, spare, 0, spare)
+  prove every key: u64 { core.is_served(spare, key) } by { has_parts(was, spare, key, spare) }
+  prove every id: BlockId { core.is_sound(spare, id) } by { has_parts(was, spare, 0, id) }
+  is_valid_in_parts(core, spare)
+}
+
+// A waiting span has been given a block, which may be the spare one if no other is waiting.
+proof fn fills_span(was: Core, core: Core, spare: BlockId, contents: Contents, id: BlockId) {
+  spec span = contents.span
+  spec rest = if id == spare { divided } else { spare }
+
+  require was.awaits(spare, span), is_packable(contents, was.keys), identical(core.keys, was.keys)
+  require if id == spare { was.awaits_only(spare, span) } else { not was.blocks.has(id) }
+  require core.blocks.has(id), core.blocks.view(id).shows(contents)
+  require every other: BlockId {
+    other == id
+      or (core.blocks.has(other) == was.blocks.has(other)
+        and core.blocks.view(other) == was.blocks.view(other))
+  }
+
+  require core.trie.is_valid(), identical(core.trie.representatives, was.trie.representatives)
+  require every key: u64 {
+    core.trie.owner(key) == if span.low <= key <= span.high { id } else { was.trie.owner(key) }
+  }
+
+  claim core.is_valid_except(rest)
+
+  has_parts(was, spare, 0, spare)
+  prove is_right(core.blocks.view(id), core.keys)
+  prove every key: u64 { core.is_served(rest, key) } by { has_parts(was, spare, key, spare) }
+  prove every other: BlockId { core.is_sound(rest, other) } by { has_parts(was, spare, 0, other) }
+  is_valid_in_parts(core, rest)
+}
+
+// Returns a block's id after `gone` has been discarded.
+spec fn Core.id_without(self, gone: BlockId, id: BlockId) -> BlockId {
+  if id == @blocks.last_like(gone) { gone } else { id }
+}
+
+// Returns the id that it had before.
+spec fn Core.id_with(self, gone: BlockId, id: BlockId) -> BlockId {
+  if id == gone { @blocks.last_like(gone) } else { id }
+}
+
+spec fn Core.has_blocks_without(self, was: Core, gone: BlockId) -> Bool {
+  was.blocks.has(was.blocks.last_like(gone)) and every id: BlockId {
+    @blocks.has(id) == (was.blocks.has(id) and id != was.blocks.last_like(gone))
+      and (not @blocks.has(id) or @blocks.view(id) == was.blocks.view(was.id_with(gone, id)))
+  }
+}
+
+proof fn can_discard(core: Core, id: BlockId) {
+  require core.is_mapped(divided)
+  claim core.is_mapped(id) and core.trie.is_valid()
+
+  prove every key: u64 { core.trie.owner(key) != divided } by { has_place(core, key) }
+}
+
+proof fn discards_spare(was: Core, core: Core, spare: BlockId) {
+  require was.is_valid_except(spare),
+    was.blocks.has(spare),
+    every key: u64 { was.trie.owner(key) != spare }
+  require core.has_blocks_without(was, spare), identical(core.keys, was.keys)
+  require core.trie.is_valid(), identical(core.trie.representatives, was.trie.representatives)
+  require every key: u64 {
+    core.trie.owner(key) == was.id_without(spare, was.trie.owner(key))
+  }
+
+  claim core.is_valid()
+
+  has_parts(was, spare, 0, spare)
+  prove every key: u64 { core.is_served(divided, key) } by { has_parts(was, spare, key, spare) }
+  prove every id: BlockId { core.is_sound(divided, id) } by {
+    has_parts(was, spare, 0, was.id_with(spare, id))
+  }
+
+  is_valid_in_parts(core, divided)
+}
+
+proof fn splits_contents(contents: Contents, keys: SpecSet<u64>, representative: u64, cut: Int) {
+  spec all = contents.keys
+
+  require is_packable(contents, keys), min_block_size <= cut <= all.size - min_block_size
+  require all[cut - 1] < representative <= all[cut]
+
+  claim contents.span.low < representative <= contents.span.high
+  claim is_rising(all[..cut]) and is_rising(all[cut..])
+  claim is_right(
+    View { ..view_of(contents), keys: all[..cut], high: representative - 1, after: all[cut] },
+    keys,
+  )
+  claim is_right(
+    View { ..view_of(contents), keys: all[cut..], low: representative, before: all[cut - 1] },
+    keys,
+  )
+
+  prove every key: u64 {
+    all.has(key) == (view_of(contents).covers(key) and keys.has(key))
+  }
+
+  prove all.has(all[cut - 1]) and all.has(all[cut])
+  prove every key: u64 {
+    all[..cut].has(key) == (all.has(key) and key <= all[cut - 1])
+  }
+
+  prove every key: u64 { all[cut..].has(key) == (all.has(key) and key >= all[cut]) }
+}
+
+// A changing block's span is waiting to be packed, once its neighbors have their fences.
+proof fn awaits_packing(core: Core, id: BlockId, span: Span) {
+  require core.is_announced(id),
+    span.low == core.blocks.view(id).low,
+    span.high == core.blocks.view(id).high
+  claim core.awaits_only(id, span)
+
+  is_known(core, id, id)
+  has_place(core, 0)
+  has_neighbors(core, id)
+  prove every key: u64 {
+    core.is_served(divided, key) and core.trie.owner(key) != divided
+  } by {
+    has_place(core, key)
+  }
+
+  prove every other: BlockId { core.is_sound(id, other) } by {
+    is_known(core, id, other)
+    has_neighbors(core, other)
+  }
+
+  is_valid_in_parts(core, id)
+}
+
+proof fn inserts_in_order(was: [u64], keys: [u64], at: Int, key: u64) {
+  require is_rising(was), key < largest, 0 <= at <= was.size, keys.size == was.size + 1
+  require every k, other in was {
+    if k < at { other < key } else { other > key }
+  }
+
+  require every k, other in keys {
+    other == if k < at { was[k] } else if k == at { key } else { was[k - 1] }
+  }
+
+  claim is_rising(keys) and every other: u64 { keys.has(other) == (other == key or was.has(other)) }
+
+  prove keys == was[..at] + [key] + was[at..]
+}
+
+// Whether these blocks are next to each other, and all is well except perhaps for their sizes.
+spec fn Core.can_merge(self, lower: BlockId, upper: BlockId) -> Bool {
+  @is_mapped(divided)
+    and @blocks.has(lower)
+    and @blocks.has(upper)
+    and lower != upper
+    and @is_placed(lower)
+    and @is_placed(upper)
+    and @blocks.view(lower).high + 1 == @blocks.view(upper).low
+    and @can_look_before(lower)
+    and @can_look_after(upper)
+    and has_its_keys(@blocks.view(lower), @keys)
+    and has_its_keys(@blocks.view(upper), @keys)
+    and @blocks.view(lower).keys.size + @blocks.view(upper).keys.size >= min_block_size
+    and every id: BlockId {
+      if @blocks.has(id) and id != lower and id != upper { is_right(@blocks.view(id), @keys) }
+    }
+}
+
+proof fn has_partner(core: Core, id: BlockId, lower: BlockId, upper: BlockId) {
+  spec view = core.blocks.view(id)
+
+  require core.is_announced(id), has_its_keys(view, core.keys)
+  require (upper == id and view.low > 0 and lower == core.trie.owner(view.low - 1))
+    or (lower == id and view.high < largest and upper == core.trie.owner(view.high + 1))
+
+  claim core.can_merge(lower, upper)
+
+  knows_neighbors(core, id)
+  has_neighbors(core, lower)
+  has_neighbors(core, upper)
+  prove every other: BlockId {
+    if core.blocks.has(other) and other != id { is_right(core.blocks.view(other), core.keys) }
+  } by {
+    is_known(core, id, other)
+  }
+}
+
+proof fn joins_contents(lower: View, upper: View, contents: Contents, keys: SpecSet<u64>) {
+  require has_its_keys(lower, keys),
+    has_its_keys(upper, keys),
+    is_rising(lower.keys),
+    is_rising(upper.keys)
+  require lower.low <= lower.high, lower.high + 1 == upper.low, upper.low <= upper.high
+  require contents.keys == lower.keys + upper.keys,
+    contents.span.low == lower.low,
+    contents.span.high == upper.high
+  claim is_rising(contents.keys) and has_its_keys(view_of(contents), keys)
+
+  prove every key in lower.keys { lower.covers(key) } by { prove lower.keys.has(key) }
+  prove every key in upper.keys { upper.covers(key) } by { prove upper.keys.has(key) }
+}
+
+proof fn merges_spans(
+  was: Core,
+  core: Core,
+  lower: BlockId,
+  upper: BlockId,
+  gone: BlockId,
+  whole: Span,
+) {
+  spec kept = was.id_without(gone, if gone == lower { upper } else { lower })
+
+  require was.can_merge(lower, upper), gone == lower or gone == upper
+  require whole.low == was.blocks.view(lower).low, whole.high == was.blocks.view(upper).high
+  require core.has_blocks_without(was, gone), identical(core.keys, was.keys), core.trie.is_valid()
+  require core.trie.representatives == was.trie.representatives.without(was.blocks.view(upper).low)
+  require every key: u64 {
+    core.trie.owner(key)
+      == if whole.low <= key <= whole.high {
+        kept
+      } else {
+        was.id_without(gone, was.trie.owner(key))
+      }
+  }
+
+  claim core.awaits_only(kept, whole)
+
+  has_place(was, 0)
+  prove every key: u64 {
+    core.is_served(kept, key) and (core.trie.owner(key) == kept) == (whole.low <= key <= whole.high)
+  } by {
+    has_place(was, key)
+  }
+
+  prove every id: BlockId { core.is_sound(kept, id) } by {
+    spec old_id = was.id_with(gone, id)
+    prove was.blocks.has(old_id) and old_id != lower and old_id != upper
+    has_neighbors(was, old_id)
+    are_apart(was, divided, old_id, lower)
+    are_apart(was, divided, old_id, upper)
+  }
+
+  is_valid_in_parts(core, kept)
+}
