@@ -21,10 +21,28 @@ type Batch {
 }
 
 pub type Ascending { set: read PredecessorSet, batch: Batch }
+  claim @batch.is_ascending()
+
 pub type Descending { set: read PredecessorSet, batch: Batch }
+  claim @batch.is_descending()
+
+// These say whether a walk has yet to visit a key, for claims.
+pub spec fn Ascending.will_visit(self, key: u64) -> Bool {
+  @batch.waiting().has(key)
+    or (@batch.next is some(next) and next <= key <= @batch.limit and @set.keys().has(key))
+}
+
+pub spec fn Descending.will_visit(self, key: u64) -> Bool {
+  @batch.waiting().has(key)
+    or (@batch.next is some(next) and @batch.limit <= key <= next and @set.keys().has(key))
+}
 
 // Walks up through the keys from `low` to `high`, including both. There are none if `low > high`.
 pub fn PredecessorSet.range(self, low: u64 = 0, high: u64 = u64.max_value()) -> Ascending {
+  claim every key: u64 {
+    result.will_visit(key) == (@keys().has(key) and low <= key <= high)
+  }
+
   Ascending { set: self, batch: Batch { next: if low <= high { low } else { none }, limit: high } }
 }
 
@@ -34,28 +52,88 @@ pub fn PredecessorSet.range_descending(
   low: u64 = 0,
   high: u64 = u64.max_value(),
 ) -> Descending {
+  claim every key: u64 {
+    result.will_visit(key) == (@keys().has(key) and low <= key <= high)
+  }
+
   Descending { set: self, batch: Batch { next: if low <= high { high } else { none }, limit: low } }
 }
 
 pub Ascending is Iterator {
   inline fn next(edit self) -> u64? {
-    while @batch.start == @batch.end { @set.fill_upward(edit @batch, try @batch.next) }
+    spec was = old self
+
+    // It returns the smallest key that's left, and only ends when there's none.
+    claim if result is some(key) {
+      was.will_visit(key) and every other: u64 {
+        if was.will_visit(other) { key <= other }
+      }
+    } else {
+      every key: u64 { not was.will_visit(key) }
+    }
+
+    claim every key: u64 { @will_visit(key) == (was.will_visit(key) and result != key) }
+    claim terminates
+
+    while @batch.start == @batch.end {
+      invariant @batch.is_ascending() and every key: u64 { @will_visit(key) == was.will_visit(key) }
+      decreases if @batch.next is some(next) { @batch.limit - next + 1 } else { 0 }
+
+      @set.fill_upward(edit @batch, try @batch.next)
+    }
+
+    spec waiting = @batch.waiting()
+    proof takes_an_end(waiting)
     @batch.start += 1
+    prove @batch.waiting() == waiting[1..]
     @batch.keys[@batch.start - 1]
   }
 }
 
 pub Descending is Iterator {
   inline fn next(edit self) -> u64? {
-    while @batch.start == @batch.end { @set.fill_downward(edit @batch, try @batch.next) }
+    spec was = old self
+
+    // It returns the largest key that's left, and only ends when there's none.
+    claim if result is some(key) {
+      was.will_visit(key) and every other: u64 {
+        if was.will_visit(other) { key >= other }
+      }
+    } else {
+      every key: u64 { not was.will_visit(key) }
+    }
+
+    claim every key: u64 { @will_visit(key) == (was.will_visit(key) and result != key) }
+    claim terminates
+
+    while @batch.start == @batch.end {
+      invariant @batch.is_descending()
+        and every key: u64 { @will_visit(key) == was.will_visit(key) }
+      decreases if @batch.next is some(next) { next - @batch.limit + 1 } else { 0 }
+
+      @set.fill_downward(edit @batch, try @batch.next)
+    }
+
+    spec waiting = @batch.waiting()
+    proof takes_an_end(waiting)
     @batch.end -= 1
+    prove @batch.waiting() == waiting[..waiting.size - 1]
     @batch.keys[@batch.end]
   }
 }
 
 // Fills a batch with the first of the keys from `low` up to its limit.
 simd fn PredecessorSet.fill_upward(self, edit batch: Batch, low: u64) {
+  proved require low <= batch.limit
+  claim batch.is_ascending() and batch.limit == old batch.limit
+  claim if batch.next is some(next) {
+    low < next and batch.has_keys(@keys(), low, next - 1)
+  } else {
+    batch.has_keys(@keys(), low, batch.limit)
+  }
+
   simd512.enable()
+  proof has_block(@core, low)
   high = batch.limit
   is_first = replace(edit batch.is_first, false)
   reads_ahead = not is_first or @core.trie.is_short(low, high)
@@ -69,7 +147,18 @@ simd fn PredecessorSet.fill_upward(self, edit batch: Batch, low: u64) {
 
 // Fills a batch with the last of the keys from its limit up to `high`.
 simd fn PredecessorSet.fill_downward(self, edit batch: Batch, high: u64) {
+  proved require batch.limit <= high
+  claim batch.is_descending() and batch.limit == old batch.limit
+  claim if batch.next is some(next) {
+    next < high and batch.has_keys(@keys(), next + 1, high)
+  } else {
+    batch.has_keys(@keys(), batch.limit, high)
+  }
+
+  claim terminates
+
   simd512.enable()
+  proof has_block(@core, high)
   low = batch.limit
   is_first = replace(edit batch.is_first, false)
   reads_ahead = not is_first or @core.trie.is_short(low, high)
@@ -86,6 +175,13 @@ simd fn PredecessorSet.fill_downward(self, edit batch: Batch, high: u64) {
 
   var bottom = @core.blocks.span(@core.trie.find(high)).low, count = 0
   while reads_ahead and bottom > low {
+    invariant bottom <= high and @core.view_at(bottom).low == bottom
+    invariant count == @core.count_before(max(bottom, low), high) and count <= max_keys_before_block
+    decreases bottom
+
+    proof has_block(@core, bottom)
+    proof has_block(@core, bottom - 1)
+    proof has_neighbors(@core, @core.trie.owner(bottom))
     id = @core.trie.find(bottom - 1)
     count += @core.blocks.size(id)
     if count > max_keys_before_block { break }
@@ -109,27 +205,79 @@ simd fn PredecessorSet.copy_keys(
   enough: Int,
   edit batch: Batch,
 ) -> u64? {
+  proved require low <= high, 0 <= enough <= max_keys_before_block
+  claim if result is some(next) {
+    low < next <= high and batch.has_keys(@keys(), low, next - 1)
+  } else {
+    batch.has_keys(@keys(), low, high)
+  }
+
+  claim result is none or @core.count_before(low, high) > enough
+  claim terminates
+
   simd512.enable()
+  spec bottom = @core.view_at(low).low
+  spec var from = low
+  proof has_block(@core, low)
+  proof lists_block(@core, low)
   var id = @core.trie.find(low), end = 0
   batch.start = @core.blocks.rank(id, low)
   loop {
+    spec view = @core.blocks.view(id)
+
+    invariant low <= from <= high and id == @core.trie.owner(from) and 0 <= end <= enough
+    invariant end + @core.count_before(from, high) == @core.count_before(low, high)
+    invariant bottom <= view.low and lists_keys(batch.keys[..end], @core.keys, bottom, view.low - 1)
+    invariant is_rank(batch.keys[..end] + view.keys, low, batch.start)
+    decreases high - from
+
+    proof has_block(@core, from)
+    proof lists_block(@core, from)
+    spec earlier = batch.keys[..end]
+    proof has_bounds(earlier, @core.keys, bottom, view.low - 1)
+    proof lists_both(earlier, view.keys, @core.keys, bottom, view.low, view.high)
     size = @core.blocks.copy_keys(id, edit batch.keys[end..])
+    prove batch.keys[..end + size] == earlier + view.keys
     top = @core.blocks.span(id).high
     if top >= high { break }
     end += size
     if end > enough {
       batch.end = end
+      proof has_bounds(batch.keys[..end], @core.keys, bottom, top)
+      proof lists_part(batch.keys[..end], @core.keys, bottom, top, low, top, batch.start, end)
+      prove lists_keys(batch.waiting(), @keys(), low, top)
       return top + 1
     }
 
+    proof has_neighbors(@core, id)
+    proof lists_block(@core, top + 1)
+    spec from = top + 1
     id = @core.trie.find(top + 1)
   }
 
   batch.end = end + @core.blocks.rank(id, high.saturating_add(1))
+  spec copied = batch.keys[..end + @core.blocks.view(id).keys.size]
+  prove is_rank(copied, high + 1, batch.end)
+  proof lists_part(
+    copied,
+    @core.keys,
+    bottom,
+    @core.blocks.view(id).high,
+    low,
+    high,
+    batch.start,
+    batch.end,
+  )
+  spec part = copied[batch.start..batch.end]
+  prove batch.waiting() == part
   if high == largest and @has_largest {
     batch.keys[batch.end] = largest
     batch.end += 1
+    prove batch.waiting() == part + [largest]
+    proof lists_largest(part, @core.keys, low)
   }
+
+  prove lists_keys(batch.waiting(), @keys(), low, high)
 
   none
 }

@@ -9,7 +9,7 @@
 pub module
 
 part fences, loading, packing, walks
-part proofs/changes, proofs/core, proofs/packing
+part proofs/changes, proofs/core, proofs/packing, proofs/walks
 
 import cpu/simd512
 import sorted/numbers
