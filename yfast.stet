@@ -9,7 +9,7 @@
 pub module
 
 part fences, loading, packing, walks
-part proofs/changes, proofs/core, proofs/packing, proofs/walks
+part proofs/changes, proofs/core, proofs/loading, proofs/packing, proofs/walks
 
 import cpu/simd512
 import sorted/numbers
@@ -70,6 +70,8 @@ pub fn PredecessorSet.new(seed: u64 = 0) -> PredecessorSet {
 
 // Returns a set of these keys, which may be in any order and may repeat.
 pub fn PredecessorSet.of(keys: [u64], seed: u64 = 0) -> PredecessorSet {
+  claim every key: u64 { result.keys().has(key) == keys.has(key) }
+
   var set = PredecessorSet.new(seed)
   set.load(keys)
   set
