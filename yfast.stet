@@ -8,6 +8,8 @@
 
 pub module
 
+must only panic explicitly
+
 part fences, loading, packing, walks
 part proofs/changes, proofs/core, proofs/loading, proofs/packing, proofs/walks
 
@@ -298,6 +300,6 @@ fn PredecessorSet.set_has_largest(edit self, has_largest: Bool) -> Bool {
 
   if @has_largest == has_largest { return false }
   @has_largest = has_largest
-  @size += if has_largest { 1 } else { -1 }
+  if has_largest { @size += 1 } else { @size -= 1 }
   true
 }

@@ -98,8 +98,7 @@ pub inline fn Blocks.put(edit self, contents: Contents, spare: BlockId?) -> Bloc
 
 // An index has to leave room for `wide_bit`, and for the id that the trie reserves.
 fn checked(index: u32) -> u32 {
-  require index < wide_bit - 1
-
+  if index >= wide_bit - 1 { panic("a set has at most 2^31 blocks of one kind") }
   index
 }
 
