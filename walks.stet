@@ -9,12 +9,15 @@ const batch_size = max_keys_before_block + max_lanes
 
 const max_prefetched_cells = 16
 
+// A walk is inlined into its caller, whose build has to see from this that its indexes are safe.
+type BatchIndex = Int where 0 <= it <= batch_size
+
 // `keys[start..end]` are yet to be visited, and the rest of the range runs from `next` to `limit`.
 // A walk over a long range is often dropped after a few keys, so its first batch is just one block.
 type Batch {
   keys: [u64; batch_size] = [0; batch_size],
-  start: Int = 0,
-  end: Int = 0,
+  start: BatchIndex = 0,
+  end: BatchIndex = 0,
   is_first: Bool = true,
   next: u64?,
   limit: u64,
@@ -75,7 +78,7 @@ pub Ascending is Iterator {
     claim every key: u64 { @will_visit(key) == (was.will_visit(key) and result != key) }
     claim terminates
 
-    while @batch.start == @batch.end {
+    while @batch.start >= @batch.end {
       invariant @batch.is_ascending() and every key: u64 { @will_visit(key) == was.will_visit(key) }
       decreases if @batch.next is some(next) { @batch.limit - next + 1 } else { 0 }
 
@@ -106,7 +109,7 @@ pub Descending is Iterator {
     claim every key: u64 { @will_visit(key) == (was.will_visit(key) and result != key) }
     claim terminates
 
-    while @batch.start == @batch.end {
+    while @batch.start >= @batch.end {
       invariant @batch.is_descending()
         and every key: u64 { @will_visit(key) == was.will_visit(key) }
       decreases if @batch.next is some(next) { next - @batch.limit + 1 } else { 0 }

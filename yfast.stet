@@ -9,6 +9,7 @@
 pub module
 
 must only panic explicitly
+must terminate
 
 part fences, loading, packing, walks
 part proofs/changes, proofs/core, proofs/loading, proofs/packing, proofs/walks
@@ -60,6 +61,7 @@ pub spec fn is_ceiling(keys: SpecSet<u64>, query: Int, answer: u64?) -> Bool {
 // random one if someone might choose keys that collide, to slow you down.
 pub fn PredecessorSet.new(seed: u64 = 0) -> PredecessorSet {
   claim result.keys().is_empty()
+  claim terminates
 
   var blocks = Blocks.new()
   span = Span { low: 0, high: largest }
@@ -73,6 +75,7 @@ pub fn PredecessorSet.new(seed: u64 = 0) -> PredecessorSet {
 // Returns a set of these keys, which may be in any order and may repeat.
 pub fn PredecessorSet.of(keys: [u64], seed: u64 = 0) -> PredecessorSet {
   claim every key: u64 { result.keys().has(key) == keys.has(key) }
+  claim terminates
 
   var set = PredecessorSet.new(seed)
   set.load(keys)
@@ -81,12 +84,16 @@ pub fn PredecessorSet.of(keys: [u64], seed: u64 = 0) -> PredecessorSet {
 
 pub fn PredecessorSet.is_empty(self) -> Bool {
   claim result == @keys().is_empty()
+  claim terminates
+  claim never panics
 
   @size == 0
 }
 
 pub fn PredecessorSet.has(self, key: u64) -> Bool {
   claim result == @keys().has(key)
+  claim terminates
+  claim never panics except ["deep recursion"]
 
   @ceiling(key) == key
 }
@@ -94,6 +101,8 @@ pub fn PredecessorSet.has(self, key: u64) -> Bool {
 // Returns the smallest key.
 pub fn PredecessorSet.first(self) -> u64? {
   claim is_ceiling(@keys(), 0, result)
+  claim terminates
+  claim never panics
 
   proof has_block(@core, 0)
   proof trie.has_ends(@core.trie, 0)
@@ -104,6 +113,8 @@ pub fn PredecessorSet.first(self) -> u64? {
 // Returns the largest key.
 pub simd fn PredecessorSet.last(self) -> u64? {
   claim is_floor(@keys(), largest, result)
+  claim terminates
+  claim never panics
 
   proof has_block(@core, largest)
   proof trie.has_ends(@core.trie, 0)
@@ -118,6 +129,8 @@ fn PredecessorSet.largest_key(self) -> u64? {
 // Returns the largest key that's at most `query`.
 pub simd fn PredecessorSet.floor(self, query: u64) -> u64? {
   claim is_floor(@keys(), query, result)
+  claim terminates
+  claim never panics except ["deep recursion"]
 
   simd512.enable()
   proof has_block(@core, query)
@@ -129,6 +142,8 @@ pub simd fn PredecessorSet.floor(self, query: u64) -> u64? {
 // Returns the smallest key that's at least `query`.
 pub simd fn PredecessorSet.ceiling(self, query: u64) -> u64? {
   claim is_ceiling(@keys(), query, result)
+  claim terminates
+  claim never panics except ["deep recursion"]
 
   simd512.enable()
   proof has_block(@core, query)
@@ -140,6 +155,8 @@ pub simd fn PredecessorSet.ceiling(self, query: u64) -> u64? {
 // Returns the largest key that's less than `query`.
 pub fn PredecessorSet.predecessor(self, query: u64) -> u64? {
   claim is_floor(@keys(), query - 1, result)
+  claim terminates
+  claim never panics except ["deep recursion"]
 
   @floor(try query.checked_sub(1))
 }
@@ -147,6 +164,8 @@ pub fn PredecessorSet.predecessor(self, query: u64) -> u64? {
 // Returns the smallest key that's greater than `query`.
 pub fn PredecessorSet.successor(self, query: u64) -> u64? {
   claim is_ceiling(@keys(), query + 1, result)
+  claim terminates
+  claim never panics except ["deep recursion"]
 
   @ceiling(try query.checked_add(1))
 }
@@ -155,6 +174,7 @@ pub fn PredecessorSet.successor(self, query: u64) -> u64? {
 pub simd fn PredecessorSet.insert(edit self, key: u64) -> ignorable Bool {
   claim result == not (old self).keys().has(key)
   claim @keys() == (old self).keys().with_key(key)
+  claim terminates
 
   simd512.enable()
   spec was = @core
@@ -176,6 +196,7 @@ pub simd fn PredecessorSet.insert(edit self, key: u64) -> ignorable Bool {
 pub simd fn PredecessorSet.remove(edit self, key: u64) -> ignorable Bool {
   claim result == (old self).keys().has(key)
   claim @keys() == (old self).keys().without(key)
+  claim terminates
 
   simd512.enable()
   spec was = @core

@@ -1,5 +1,7 @@
 // A small sorted run of keys, in four cache lines.
 
+must only panic explicitly
+
 part proofs/block
 
 import ./lanes { Lane }

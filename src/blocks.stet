@@ -1,5 +1,7 @@
 // All of a set's blocks, by their ids.
 
+must only panic explicitly
+
 import ./block {
   BlockId, Contents, Ends, Narrow, Span, View, Wide, fits_narrow, is_rising, max_lanes,
   min_block_size, narrow_capacity, wide_capacity,

@@ -1,5 +1,7 @@
 // A list with no gaps, whose memory follows its size down as well as up.
 
+must only panic explicitly
+
 pub type DenseList<T: Owned> { pub readonly items: List<T>, pub readonly peak_size: Size }
 
 pub fn DenseList.new() -> DenseList<T> { DenseList { items: [], peak_size: 0 } }

@@ -4,6 +4,8 @@
 //
 // These have to be inlined into a `simd fn`, where `count` has to be a constant.
 
+must only panic explicitly
+
 // What a key is stored as. `padding` is the largest value, and marks a lane that has no key.
 pub trait Lane: Plain + Ordered {
   const padding: Self
