@@ -11,6 +11,13 @@ import ./dense_list { DenseList }
 // A narrow block's id is its index, and a wide one's is its index with this bit set.
 const wide_bit: BlockId = 1 << 31
 
+// For a narrow block's id, this is past the end of any list.
+inline fn wide_index(id: BlockId) -> u32 {
+  claim result == if id < wide_bit { id + wide_bit } else { id - wide_bit }
+
+  id ^ wide_bit
+}
+
 pub type Blocks {
   narrow: DenseList<Narrow> = DenseList.new(),
   wide: DenseList<Wide> = DenseList.new(),
@@ -93,7 +100,7 @@ pub inline fn Blocks.put(edit self, contents: Contents, spare: BlockId?) -> Bloc
       checked(@wide.push(Wide.new())) | wide_bit
     }
 
-    @wide.at(id ^ wide_bit).fill(contents)
+    @wide.at(wide_index(id)).fill(contents)
     id
   }
 }
@@ -123,12 +130,12 @@ pub fn Blocks.swap_remove(edit self, id: BlockId) -> Bool {
     }
   }
 
-  if id < wide_bit { @narrow.swap_remove(id) } else { @wide.swap_remove(id ^ wide_bit) }
+  if id < wide_bit { @narrow.swap_remove(id) } else { @wide.swap_remove(wide_index(id)) }
 }
 
 // Starts to fetch a block from memory. The id needn't be a block's.
 pub inline fn Blocks.prefetch(self, id: BlockId) {
-  if id < wide_bit { @narrow.prefetch(id) } else { @wide.prefetch(id ^ wide_bit) }
+  if id < wide_bit { @narrow.prefetch(id) } else { @wide.prefetch(wide_index(id)) }
 }
 
 // The rest call a Block's method of the same name. The first four take an id that may not be a
@@ -143,7 +150,7 @@ pub inline fn Blocks.floor(self, id: BlockId, query: u64) -> u64? {
   }
 
   if @narrow.get(id) is some(block) { return block.floor(query) }
-  (try @wide.get(id ^ wide_bit)).floor(query)
+  (try @wide.get(wide_index(id))).floor(query)
 }
 
 pub inline fn Blocks.ceiling(self, id: BlockId, query: u64) -> u64? {
@@ -155,7 +162,7 @@ pub inline fn Blocks.ceiling(self, id: BlockId, query: u64) -> u64? {
   }
 
   if @narrow.get(id) is some(block) { return block.ceiling(query) }
-  (try @wide.get(id ^ wide_bit)).ceiling(query)
+  (try @wide.get(wide_index(id))).ceiling(query)
 }
 
 pub inline fn Blocks.insert_if_simple(edit self, id: BlockId, key: u64, ends: Ends) -> Bool {
@@ -173,8 +180,7 @@ pub inline fn Blocks.insert_if_simple(edit self, id: BlockId, key: u64, ends: En
   }
 
   if edit @narrow.get(id) is some(block) { return block.insert_if_simple(key, id, ends) }
-  prove (id ^ wide_bit) == if id < wide_bit { id + wide_bit } else { id - wide_bit }
-  edit block = @wide.get(id ^ wide_bit) else return false
+  edit block = @wide.get(wide_index(id)) else return false
   block.insert_if_simple(key, id, ends)
 }
 
@@ -197,7 +203,7 @@ pub inline fn Blocks.remove_if_simple(edit self, id: BlockId, key: u64, ends: En
   }
 
   if edit @narrow.get(id) is some(block) { return block.remove_if_simple(key, id, ends) }
-  edit block = @wide.get(id ^ wide_bit) else return false
+  edit block = @wide.get(wide_index(id)) else return false
   block.remove_if_simple(key, id, ends)
 }
 
@@ -205,21 +211,21 @@ pub inline fn Blocks.span(self, id: BlockId) -> Span {
   proved require @has(id)
   claim result.low == @view(id).low and result.high == @view(id).high
 
-  if id < wide_bit { @narrow.at(id).span() } else { @wide.at(id ^ wide_bit).span() }
+  if id < wide_bit { @narrow.at(id).span() } else { @wide.at(wide_index(id)).span() }
 }
 
 pub inline fn Blocks.before(self, id: BlockId) -> u64? {
   proved require @has(id)
   claim result == @view(id).before
 
-  if id < wide_bit { @narrow.at(id).before() } else { @wide.at(id ^ wide_bit).before() }
+  if id < wide_bit { @narrow.at(id).before() } else { @wide.at(wide_index(id)).before() }
 }
 
 pub inline fn Blocks.after(self, id: BlockId) -> u64? {
   proved require @has(id)
   claim result == @view(id).after
 
-  if id < wide_bit { @narrow.at(id).after() } else { @wide.at(id ^ wide_bit).after() }
+  if id < wide_bit { @narrow.at(id).after() } else { @wide.at(wide_index(id)).after() }
 }
 
 pub inline fn Blocks.set_before(edit self, id: BlockId, member: u64, key: u64) {
@@ -231,7 +237,7 @@ pub inline fn Blocks.set_before(edit self, id: BlockId, member: u64, key: u64) {
   if id < wide_bit {
     @narrow.at(id).set_before(member, key)
   } else {
-    @wide.at(id ^ wide_bit).set_before(member, key)
+    @wide.at(wide_index(id)).set_before(member, key)
   }
 }
 
@@ -244,7 +250,7 @@ pub inline fn Blocks.set_after(edit self, id: BlockId, member: u64, key: u64) {
   if id < wide_bit {
     @narrow.at(id).set_after(member, key)
   } else {
-    @wide.at(id ^ wide_bit).set_after(member, key)
+    @wide.at(wide_index(id)).set_after(member, key)
   }
 }
 
@@ -252,21 +258,25 @@ pub inline fn Blocks.is_too_small(self, id: BlockId) -> Bool {
   proved require @has(id)
   claim result == (@view(id).keys.size < min_block_size)
 
-  if id < wide_bit { @narrow.at(id).is_too_small() } else { @wide.at(id ^ wide_bit).is_too_small() }
+  if id < wide_bit {
+    @narrow.at(id).is_too_small()
+  } else {
+    @wide.at(wide_index(id)).is_too_small()
+  }
 }
 
 pub inline fn Blocks.first(self, id: BlockId) -> u64? {
   proved require @has(id)
   claim result == @view(id).keys.first()
 
-  if id < wide_bit { @narrow.at(id).first() } else { @wide.at(id ^ wide_bit).first() }
+  if id < wide_bit { @narrow.at(id).first() } else { @wide.at(wide_index(id)).first() }
 }
 
 pub inline fn Blocks.last(self, id: BlockId) -> u64? {
   proved require @has(id)
   claim result == @view(id).keys.last()
 
-  if id < wide_bit { @narrow.at(id).last() } else { @wide.at(id ^ wide_bit).last() }
+  if id < wide_bit { @narrow.at(id).last() } else { @wide.at(wide_index(id)).last() }
 }
 
 pub inline fn Blocks.copy_keys(self, id: BlockId, edit out: [u64]) -> Int {
@@ -276,7 +286,7 @@ pub inline fn Blocks.copy_keys(self, id: BlockId, edit out: [u64]) -> Int {
   if id < wide_bit {
     @narrow.at(id).copy_keys(edit out)
   } else {
-    @wide.at(id ^ wide_bit).copy_keys(edit out)
+    @wide.at(wide_index(id)).copy_keys(edit out)
   }
 }
 
@@ -296,7 +306,7 @@ pub inline fn Blocks.has_room_for(self, id: BlockId, key: u64) -> Bool {
   if id < wide_bit {
     @narrow.at(id).has_room_for(key)
   } else {
-    @wide.at(id ^ wide_bit).has_room_for(key)
+    @wide.at(wide_index(id)).has_room_for(key)
   }
 }
 
@@ -305,7 +315,7 @@ pub inline fn Blocks.insert(edit self, id: BlockId, key: u64) {
   claim @changes_only(old self, id)
   claim @view(id).adds((old self).view(id), key)
 
-  if id < wide_bit { @narrow.at(id).insert(key) } else { @wide.at(id ^ wide_bit).insert(key) }
+  if id < wide_bit { @narrow.at(id).insert(key) } else { @wide.at(wide_index(id)).insert(key) }
 }
 
 pub inline fn Blocks.remove(edit self, id: BlockId, key: u64) {
@@ -313,14 +323,14 @@ pub inline fn Blocks.remove(edit self, id: BlockId, key: u64) {
   claim @changes_only(old self, id)
   claim (old self).view(id).adds(@view(id), key)
 
-  if id < wide_bit { @narrow.at(id).remove(key) } else { @wide.at(id ^ wide_bit).remove(key) }
+  if id < wide_bit { @narrow.at(id).remove(key) } else { @wide.at(wide_index(id)).remove(key) }
 }
 
 pub inline fn Blocks.size(self, id: BlockId) -> Int {
   proved require @has(id)
   claim result == @view(id).keys.size
 
-  if id < wide_bit { @narrow.at(id).size() } else { @wide.at(id ^ wide_bit).size() }
+  if id < wide_bit { @narrow.at(id).size() } else { @wide.at(wide_index(id)).size() }
 }
 
 pub inline fn Blocks.rank(self, id: BlockId, key: u64) -> Int {
@@ -328,5 +338,5 @@ pub inline fn Blocks.rank(self, id: BlockId, key: u64) -> Int {
   claim 0 <= result <= @view(id).keys.size
   claim every at, other in @view(id).keys { (other < key) == (at < result) }
 
-  if id < wide_bit { @narrow.at(id).rank(key) } else { @wide.at(id ^ wide_bit).rank(key) }
+  if id < wide_bit { @narrow.at(id).rank(key) } else { @wide.at(wide_index(id)).rank(key) }
 }

@@ -98,10 +98,29 @@ internal inline fn has_not_before<T: Lane, n>(
     hits[k] = if k < count { hits[k] } else { T.padding }
   }
 
+  prove every k in 0..n {
+    (hits[k] == T.wrap(0))
+      == (k < count
+        and lanes[k] == value
+        and (if k + 1 < count { lanes[k + 1] } else { T.padding }) != unwanted)
+  }
+
   var found: u32 = 0
   for k in 0..n / 4 {
+    invariant (found != 0) == any j in 0..k {
+      hits[j] == T.wrap(0)
+        or hits[j + n / 4] == T.wrap(0)
+        or hits[j + n / 2] == T.wrap(0)
+        or hits[j + 3 * n / 4] == T.wrap(0)
+    }
+
     least = min(min(hits[k], hits[k + n / 4]), min(hits[k + n / 2], hits[k + 3 * n / 4]))
     found |= if least == T.wrap(0) { u32(1) << k } else { 0 }
+  }
+
+  prove every k in 0..n { hits[k] != T.wrap(0) or found != 0 } by {
+    prove hits[k % (n / 4) + k / (n / 4) * (n / 4)] == hits[k]
+    cases k / (n / 4)
   }
 
   found != 0

@@ -122,6 +122,7 @@ pub inline fn Trie.probe(self, key: u64) -> BlockId {
   claim result == divided or result == @owner(key)
 
   proof has_node(self, @layout.main, key)
+  proof is_link(@tree(), @layout.main, key)
 
   node = @prefixes.get_if_home(@main.code(key)) else return divided
   @main_nodes.cell(node, @main, key)
@@ -521,7 +522,7 @@ fn Trie.remove_prefix(edit self, key: u64, at: Int) {
 
   @counts[at] -= 1
   prove has_counts(@prefixes.entries, @layout, @counts)
-  prove has_nodes(@prefixes.entries, @main, @main_nodes, @other_nodes)
+  proof nodes_follow_removal(before, @prefixes.entries, @main_nodes, @other_nodes, code, node)
   prove every level in 0..=max_levels, other: u64 {
     @tree().is_filed(level, other)
       == (was.is_filed(level, other) and not (level == at and @layout.shares(at, key, other)))
@@ -536,15 +537,26 @@ fn Trie.remove_prefix(edit self, key: u64, at: Int) {
   }
 
   if @counts[at] == 0 { @depth = at }
+  prove every level in @depth..max_levels, other: u64 { not @tree().is_filed(level, other) }
+  prove every other, _ in @prefixes.entries { @layout.is_code(other) } by {
+    prove was.entries.has(other)
+  }
+
+  prove @prefixes.entries.size() == was.entries.size() - 1
   prove @is_stored()
   prove every level in 0..max_levels, other: u64 {
     if @tree().is_filed(level, other) { @tree().cell(level, other) == was.cell(level, other) }
   } by {
     has_node(before, level, other)
     has_node(self, level, other)
-    if was.node(level, other) is some(old_node)
-        and (level == @layout.main) == (at == @layout.main) {
-      nodes.never_overlap(before.nodes(at), node, old_node)
+    if was.node(level, other) is some(old_node) {
+      spec is_beside = (level == @layout.main) == (at == @layout.main)
+      spec has_moved = is_beside and old_node == @nodes(at).cells.size
+      prove @layout.levels[level].code(other) != code
+      prove @tree().node(level, other) == if has_moved { node } else { old_node }
+      prove @layout.levels[level].digit(other) < @nodes(level).width()
+      if is_beside { nodes.never_overlap(before.nodes(at), node, old_node) }
+      cases is_beside, has_moved
     }
   }
 }

@@ -255,7 +255,9 @@ proof fn next_starts_cell(tree: Tree, at: Int, key: u64) {
   spec leaf = tree.leaf(key + 1)
   if tree.layout.shares(leaf + 1, key + 1, key) {
     are_alike(tree, leaf + 1, key + 1, key)
-    prove at <= leaf
+    is_link(tree, leaf, key + 1)
+    is_link(tree, leaf, key)
+    is_link(tree, at, key)
     nests(tree.layout, at + 1, leaf + 1, key)
     prefix.shares_ends(key + 1, key, tree.layout.suffix_bits(leaf + 1))
   }

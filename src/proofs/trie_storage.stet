@@ -161,3 +161,51 @@ proof fn is_among_cells(trie: Trie, at: Int, low: u64, high: u64, key_at: Int, k
     }
   }
 }
+
+// Whether this is `was` with its last node in place of `node`.
+spec fn is_swapped(nodes: Nodes, was: Nodes, node: Node) -> Bool {
+  last = nodes.cells.size
+  last <= was.cells.size and was.code_at(last) is not none and every other: Node {
+    nodes.code_at(other)
+      == if other == last {
+        none
+      } else {
+        was.code_at(if other == node { last } else { other })
+      }
+  }
+}
+
+// A node has been removed with its entry, and the entry of the one that moved has been updated.
+proof fn nodes_follow_removal(
+  was: Trie,
+  entries: SpecMap<u64, Size>,
+  main_nodes: Nodes,
+  other_nodes: Nodes,
+  code: u64,
+  node: Node,
+) {
+  spec is_main = is_at(was.main, code)
+  spec nodes = if is_main { main_nodes } else { other_nodes }
+  spec old_nodes = if is_main { was.main_nodes } else { was.other_nodes }
+
+  require has_nodes(was.prefixes.entries, was.main, was.main_nodes, was.other_nodes)
+  require was.prefixes.entries.get(code) == node, is_swapped(nodes, old_nodes, node)
+  require if is_main {
+    identical(other_nodes, was.other_nodes)
+  } else {
+    identical(main_nodes, was.main_nodes)
+  }
+
+  require every other: u64 {
+    entries.get(other)
+      == if other == code {
+        none
+      } else if old_nodes.code_at(nodes.cells.size) == other {
+        some(node)
+      } else {
+        was.prefixes.entries.get(other)
+      }
+  }
+
+  claim has_nodes(entries, was.main, main_nodes, other_nodes) by { cases is_main }
+}
