@@ -12,7 +12,7 @@ must only panic explicitly
 must terminate
 
 part fences, loading, packing, walks
-part proofs/changes, proofs/core, proofs/loading, proofs/packing, proofs/walks
+part proofs/changes, proofs/core, proofs/loading, proofs/packing, proofs/rules, proofs/walks
 
 import cpu/simd512
 import sorted/numbers
@@ -129,6 +129,7 @@ fn PredecessorSet.largest_key(self) -> u64? {
 // Returns the largest key that's at most `query`.
 pub simd fn PredecessorSet.floor(self, query: u64) -> u64? {
   claim is_floor(@keys(), query, result)
+  claim Trie.find.calls.size <= 2
   claim terminates
   claim never panics except ["deep recursion"]
 
@@ -142,6 +143,7 @@ pub simd fn PredecessorSet.floor(self, query: u64) -> u64? {
 // Returns the smallest key that's at least `query`.
 pub simd fn PredecessorSet.ceiling(self, query: u64) -> u64? {
   claim is_ceiling(@keys(), query, result)
+  claim Trie.find.calls.size <= 2
   claim terminates
   claim never panics except ["deep recursion"]
 
@@ -218,10 +220,12 @@ type Side = below | above
 // Returns the floor or the ceiling of any query. Being recursive keeps this from being inlined,
 // which would make the common queries a third slower.
 simd fn PredecessorSet.search(self, query: u64, side: Side) -> u64? {
-  // It reads at most two blocks, since it answers a query that's at the far end of a block's span.
-  decreases Int(
-    query != if side is :below { @core.view_at(query).high } else { @core.view_at(query).low }
-  )
+  // A block always answers a query that's at the far end of its span.
+  spec view = @core.view_at(query)
+  spec may_go_on = query != if side is :below { view.high } else { view.low }
+
+  decreases Int(may_go_on)
+  claim Trie.find.calls.size <= 1 + Int(may_go_on)
   claim if side is :below {
     is_floor(@keys(), query, result)
   } else {
@@ -242,7 +246,7 @@ simd fn PredecessorSet.search(self, query: u64, side: Side) -> u64? {
       if @core.blocks.floor(id, query) is some(key) { return key }
       if @core.blocks.last(id) is some(last) and last <= query { return last }
 
-      // allow(deep-input): it goes at most one call deeper, as the measure above shows.
+      // allow(deep-input): it goes at most one call deeper, as the claim on its calls shows.
       @search(try @core.blocks.span(id).low.checked_sub(1), side)
     }
     :above => {

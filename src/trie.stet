@@ -75,6 +75,17 @@ pub spec fn are_ends(representatives: SpecSet<u64>, low: u64, high: u64) -> Bool
   representatives.has(low) and (high == u64.max_value() or representatives.has(high + 1))
 }
 
+// Whether the table has a prefix with this code.
+pub spec fn Trie.has_code(self, code: u64) -> Bool { @prefixes.entries.has(code) }
+
+// Whether `code` is for a prefix of `key` that has a level's length, and isn't followed by just
+// zeros.
+pub spec fn Trie.is_used_by(self, code: u64, key: u64) -> Bool {
+  any at in 0..min(@layout.size, max_levels) {
+    @layout.levels[at].code(key) == code and @layout.start(at, key) < key
+  }
+}
+
 pub spec fn Trie.has_owners_of(self, was: Trie) -> Bool {
   every key: u64 { @owner(key) == was.owner(key) }
 }

@@ -209,3 +209,43 @@ proof fn nodes_follow_removal(
 
   claim has_nodes(entries, was.main, main_nodes, other_nodes) by { cases is_main }
 }
+
+pub proof fn has_just_used_codes(trie: Trie, code: u64) {
+  spec layout = trie.layout
+
+  require trie.is_valid()
+
+  claim trie.has_code(code)
+    == (code == 1 or any key: u64 { trie.representatives.has(key) and trie.is_used_by(code, key) })
+
+  prove trie.is_stored() and trie.tree().is_linked() and trie.tree().files(trie.representatives)
+  prove every key: u64 { layout.levels[0].code(key) == 1 }
+  prove trie.has_code(1) by { has_node(trie, 0, 0) }
+  prove every at in 0..layout.size, key: u64 {
+    if trie.representatives.has(key) and layout.start(at, key) < key {
+      trie.has_code(layout.levels[at].code(key))
+    }
+  } by {
+    has_node(trie, at, key)
+    if at > 0 { is_filed_if_cut(trie.tree(), trie.representatives, at, key) }
+  }
+
+  prove every at in 1..layout.size, key: u64 {
+    if layout.levels[at].code(key) == code and trie.has_code(code) {
+      any other: u64 {
+        trie.representatives.has(other) and trie.is_used_by(code, other)
+      }
+    }
+  } by {
+    has_node(trie, at, key)
+    is_filed_if_cut(trie.tree(), trie.representatives, at, key)
+    prove every other: u64 {
+      if layout.start(at, key) < other <= layout.end(at, key) { trie.is_used_by(code, other) }
+    } by {
+      codes_differ(layout, at, key, at, other)
+      sharing_is_mutual(layout, at, key, other)
+    }
+  }
+
+  prove if trie.has_code(code) { layout.is_code(code) }
+}

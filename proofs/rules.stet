@@ -1,0 +1,44 @@
+// NOTES.md's rules about the blocks and the table, for every set that there can be. Those about its
+// answers are claims on its methods.
+
+part of yfast
+
+// No block is over its size limit, and none is under it unless it's the only one.
+pub proof fn blocks_keep_their_limits(set: PredecessorSet, id: BlockId) {
+  spec blocks = set.core.blocks
+
+  require blocks.has(id)
+
+  claim blocks.view(id).keys.size <= if id < 1 << 31 { 57 } else { 28 }
+  claim blocks.view(id).keys.size >= 7 or blocks.count() == 1
+
+  has_parts(set.core, divided, 0, id)
+  is_sole_or_not(set.core, id)
+}
+
+// Whether some block's span starts at this key.
+spec fn PredecessorSet.has_representative(self, key: u64) -> Bool {
+  any id: BlockId { @core.blocks.has(id) and @core.blocks.view(id).low == key }
+}
+
+// The table has the empty prefix, and each of a representative that leaves more than zeros after
+// it. It has nothing else.
+pub proof fn table_has_just_the_used_prefixes(set: PredecessorSet, code: u64) {
+  claim set.core.trie.has_code(code)
+    == (code == 1 or any key: u64 {
+      set.has_representative(key) and set.core.trie.is_used_by(code, key)
+    })
+
+  has_block(set.core, 0)
+  trie.has_just_used_codes(set.core.trie, code)
+  prove every key: u64 {
+    set.core.trie.representatives.has(key) == set.has_representative(key)
+  } by {
+    has_block(set.core, key)
+    prove every id: BlockId {
+      if set.core.blocks.has(id) { set.core.is_placed(id) }
+    } by {
+      has_neighbors(set.core, id)
+    }
+  }
+}
