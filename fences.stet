@@ -14,12 +14,8 @@ inline fn Core.key_before(self, id: BlockId) -> u64? {
     low == 0
   }
 
-  proof has_place(self, low)
   proof has_neighbors(self, id)
-  proof if low > 0 {
-    has_place(self, low - 1)
-    has_extremes(@view_at(low - 1), @keys)
-  }
+  proof if low > 0 { has_extremes(@view_at(low - 1), @keys) }
 
   @blocks.before(id) else @blocks.last(@trie.find(try @blocks.span(id).low.checked_sub(1)))
 }
@@ -36,7 +32,6 @@ inline fn Core.key_after(self, id: BlockId) -> u64? {
     high == largest
   }
 
-  proof has_place(self, high)
   proof has_neighbors(self, id)
   proof if high < largest {
     has_place(self, high + 1)

@@ -82,7 +82,6 @@ fn push_between(keys: [u64], low: u64, high: u64, edit batch: List<u64>) {
     invariant 0 <= done <= keys.size and _rest == keys[done..].chunks(found.size)
     invariant batch == was + keys[..done].filter(key => low <= key <= high)
 
-    prove keys[..done + chunk.size] == keys[..done] + chunk
     spec done += chunk.size
     var count = 0
     for _at, key in chunk {
@@ -116,7 +115,6 @@ simd fn PredecessorSet.add_batch(edit self, edit batch: List<u64>) {
   batch.extend(held[..held_count])
   numbers.sort_u64s(edit batch)
   batch.dedup()
-  prove is_increasing(batch) and batch.size <= added.size + held_count
   prove every key: u64 { batch.has(key) == (added.has(key) or view.keys.has(key)) }
   spec sorted = batch
   proof if not sorted.is_empty() { takes_an_end(sorted) }
@@ -175,7 +173,6 @@ inline fn Core.pack_rising(edit self, contents: Contents, old_id: BlockId) {
     prove is_packable(lower, @keys) and is_packable(upper, @keys) and fits_in_block(lower.keys)
 
     spec whole = self
-    proof has_parts(self, old_id, 0, old_id)
     @trie.add_representative(representative)
     proof keeps_valid(whole, self, old_id)
 
@@ -184,10 +181,8 @@ inline fn Core.pack_rising(edit self, contents: Contents, old_id: BlockId) {
     @trie.assign(lower.span, id)
     proof fills_span(split, self, old_id, lower, id)
 
-    spec filled = self
     proof is_settled(self, old_id, upper.span)
     @trie.adapt()
-    proof keeps_valid(filled, self, old_id)
     rest = upper
   }
 

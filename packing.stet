@@ -21,8 +21,6 @@ simd fn Core.repack_with(edit self, id: BlockId, key: u64) {
 
   simd512.enable()
   var keys = [largest; buffer_size]
-  proof knows_neighbors(self, id)
-  proof has_place(self, 0)
   size = @blocks.copy_keys(id, edit keys)
   at = keys[..size].partition_point(other => other < key)
   keys.copy_items(at, at + 1, size - at)
@@ -47,10 +45,8 @@ simd fn Core.refill(edit self, id: BlockId) {
 
   // The rounder of the two representatives stays, since it needs fewer prefixes. Zero is roundest.
   spec was = self
-  proof is_known(self, id, id)
   span = @blocks.span(id)
   goes_down = span.low.trailing_zeros() < (span.high +% 1).trailing_zeros()
-  prove if goes_down { span.low > 0 } else { span.high < largest }
   (lower_id, upper_id) = if goes_down {
     (@trie.find(span.low - 1), id)
   } else {
@@ -71,7 +67,6 @@ simd fn Core.refill(edit self, id: BlockId) {
   // The longer span keeps its block, since it has more cells in the trie.
   (kept, absorbed) = if lower.is_longer_than(upper) { (lower, upper) } else { (upper, lower) }
   absorbed_id = if absorbed == lower { lower_id } else { upper_id }
-  proof can_discard(self, absorbed_id)
   @discard(absorbed_id)
   kept_id = @trie.find(kept.low)
   @trie.assign(absorbed, kept_id)
@@ -105,7 +100,6 @@ simd fn Core.pack(edit self, contents: Contents, old_id: BlockId?) {
   claim terminates
 
   simd512.enable()
-  proof has_parts(self, spare, 0, spare)
   if fits_in_block(contents.keys) {
     id = @blocks.put(contents, old_id)
     proof if id == old_id { fills_span(was, self, spare, contents, id) }
@@ -114,7 +108,6 @@ simd fn Core.pack(edit self, contents: Contents, old_id: BlockId?) {
     proof fills_span(was, self, spare, contents, id)
     if old_id is some(unused) {
       spec filled = self
-      proof has_parts(self, spare, 0, spare)
       @discard(unused)
       proof discards_spare(filled, self, spare)
     }
@@ -134,7 +127,6 @@ simd fn Core.pack(edit self, contents: Contents, old_id: BlockId?) {
     (upper, lower)
   }
 
-  prove is_packable(lower, @keys) and is_packable(upper, @keys)
   prove @awaits(spare, lower.span) and @awaits(spare, upper.span)
 
   // allow(deep-input): each part has fewer keys, and there are at most 64 to begin with.

@@ -86,7 +86,6 @@ pub Ascending is Iterator {
     }
 
     spec waiting = @batch.waiting()
-    proof takes_an_end(waiting)
     @batch.start += 1
     prove @batch.waiting() == waiting[1..]
     @batch.keys[@batch.start - 1]
@@ -118,7 +117,6 @@ pub Descending is Iterator {
     }
 
     spec waiting = @batch.waiting()
-    proof takes_an_end(waiting)
     @batch.end -= 1
     prove @batch.waiting() == waiting[..waiting.size - 1]
     @batch.keys[@batch.end]
@@ -136,7 +134,6 @@ simd fn PredecessorSet.fill_upward(self, edit batch: Batch, low: u64) {
   }
 
   simd512.enable()
-  proof has_block(@core, low)
   high = batch.limit
   is_first = replace(edit batch.is_first, false)
   reads_ahead = not is_first or @core.trie.is_short(low, high)
@@ -182,9 +179,7 @@ simd fn PredecessorSet.fill_downward(self, edit batch: Batch, high: u64) {
     invariant count == @core.count_before(max(bottom, low), high) and count <= max_keys_before_block
     decreases bottom
 
-    proof has_block(@core, bottom)
     proof has_block(@core, bottom - 1)
-    proof has_neighbors(@core, @core.trie.owner(bottom))
     id = @core.trie.find(bottom - 1)
     count += @core.blocks.size(id)
     if count > max_keys_before_block { break }
@@ -222,7 +217,6 @@ simd fn PredecessorSet.copy_keys(
   spec bottom = @core.view_at(low).low
   spec var from = low
   proof has_block(@core, low)
-  proof lists_block(@core, low)
   var id = @core.trie.find(low), end = 0
   batch.start = @core.blocks.rank(id, low)
   loop {
@@ -230,7 +224,6 @@ simd fn PredecessorSet.copy_keys(
 
     invariant low <= from <= high and id == @core.trie.owner(from) and 0 <= end <= enough
     invariant end + @core.count_before(from, high) == @core.count_before(low, high)
-    invariant bottom <= view.low and lists_keys(batch.keys[..end], @core.keys, bottom, view.low - 1)
     invariant is_rank(batch.keys[..end] + view.keys, low, batch.start)
     decreases high - from
 
@@ -246,7 +239,6 @@ simd fn PredecessorSet.copy_keys(
     end += size
     if end > enough {
       batch.end = end
-      proof has_bounds(batch.keys[..end], @core.keys, bottom, top)
       proof lists_part(batch.keys[..end], @core.keys, bottom, top, low, top, batch.start, end)
       prove lists_keys(batch.waiting(), @keys(), low, top)
       return top + 1
@@ -260,7 +252,6 @@ simd fn PredecessorSet.copy_keys(
 
   batch.end = end + @core.blocks.rank(id, high.saturating_add(1))
   spec copied = batch.keys[..end + @core.blocks.view(id).keys.size]
-  prove is_rank(copied, high + 1, batch.end)
   proof lists_part(
     copied,
     @core.keys,
@@ -276,7 +267,6 @@ simd fn PredecessorSet.copy_keys(
   if high == largest and @has_largest {
     batch.keys[batch.end] = largest
     batch.end += 1
-    prove batch.waiting() == part + [largest]
     proof lists_largest(part, @core.keys, low)
   }
 

@@ -105,8 +105,6 @@ pub fn PredecessorSet.first(self) -> u64? {
   claim never panics
 
   proof has_block(@core, 0)
-  proof trie.has_ends(@core.trie, 0)
-  proof has_extremes(@core.view_at(0), @core.keys)
   @core.blocks.first(@core.trie.ends.first) else @largest_key()
 }
 
@@ -117,8 +115,6 @@ pub simd fn PredecessorSet.last(self) -> u64? {
   claim never panics
 
   proof has_block(@core, largest)
-  proof trie.has_ends(@core.trie, 0)
-  proof has_extremes(@core.view_at(largest), @core.keys)
   @largest_key() else @core.blocks.last(@core.trie.ends.last)
 }
 
@@ -135,7 +131,6 @@ pub simd fn PredecessorSet.floor(self, query: u64) -> u64? {
 
   simd512.enable()
   proof has_block(@core, query)
-  proof block_answers(@core.view_at(query), @core.keys, query)
   key = @core.blocks.floor(@core.trie.probe(query), query) else return @search(query, :below)
   key
 }
@@ -149,7 +144,6 @@ pub simd fn PredecessorSet.ceiling(self, query: u64) -> u64? {
 
   simd512.enable()
   proof has_block(@core, query)
-  proof block_answers(@core.view_at(query), @core.keys, query)
   key = @core.blocks.ceiling(@core.trie.probe(query), query) else return @search(query, :above)
   key
 }
@@ -202,7 +196,6 @@ pub simd fn PredecessorSet.remove(edit self, key: u64) -> ignorable Bool {
 
   simd512.enable()
   spec was = @core
-  proof has_block(was, key)
   id = @core.trie.probe(key)
   if not @core.blocks.remove_if_simple(id, key, @core.trie.ends) {
     proof simple_change_is_valid(was, @core, id, key, false)
@@ -266,7 +259,6 @@ simd fn PredecessorSet.insert_any(edit self, key: u64) -> Bool {
   if key == largest { return @set_has_largest(true) }
   spec was = @core
   proof has_block(was, key)
-  proof block_answers(was.view_at(key), was.keys, key)
   id = @core.trie.find(key)
   if @core.blocks.ceiling(id, key) == key { return false }
 
@@ -298,19 +290,16 @@ simd fn PredecessorSet.remove_any(edit self, key: u64) -> Bool {
   if key == largest { return @set_has_largest(false) }
   spec was = @core
   proof has_block(was, key)
-  proof block_answers(was.view_at(key), was.keys, key)
   id = @core.trie.find(key)
   if @core.blocks.ceiling(id, key) != key { return false }
 
   @core.blocks.remove(id, key)
   @core.keys = proof_only(was.keys.without(key))
   proof begins_change_of(was, @core, id, key)
-  prove has_its_keys(@core.blocks.view(id), @core.keys)
   proof has_extremes(@core.blocks.view(id), @core.keys)
   if @core.blocks.first(id) is some(first) and key < first { @core.announce_first(id, first) }
   if @core.blocks.last(id) is some(last) and key > last { @core.announce_last(id, last) }
   prove @core.is_announced(id)
-  proof is_known(@core, id, id)
   proof is_sole_or_not(@core, id)
   proof if is_large_enough(@core.blocks.view(id)) { ends_change(@core, id) }
   if @core.blocks.is_too_small(id) and @core.blocks.count() > 1 { @core.refill(id) }

@@ -58,8 +58,6 @@ proof fn are_apart(core: Core, spare: BlockId, id: BlockId, other: BlockId) {
   claim core.trie.owner(a.low) == id and core.trie.owner(a.high) == id
   claim core.trie.owner(b.low) == other and core.trie.owner(b.high) == other
   claim id == other or a.high < b.low or b.high < a.low
-
-  prove core.is_placed(id) and core.is_placed(other)
 }
 
 proof fn keeps_map(was: Core, core: Core, id: BlockId) {
@@ -70,20 +68,6 @@ proof fn keeps_map(was: Core, core: Core, id: BlockId) {
     core.blocks.view(id).high == was.blocks.view(id).high
   require not core.keys.has(largest)
   claim core.is_mapped(divided)
-
-  prove every other: BlockId {
-    if core.blocks.has(other) { core.is_placed(other) }
-  } by {
-    has_neighbors(was, other)
-  }
-
-  prove every key: u64 {
-    core.blocks.has(core.trie.owner(key)) and core.view_at(key).covers(key)
-  } by {
-    has_place(was, key)
-  }
-
-  has_place(was, 0)
 }
 
 // A fence copies a key of the next block, so a change any further away doesn't affect it.
@@ -118,7 +102,6 @@ proof fn begins_change(was: Core, core: Core, id: BlockId) {
   require was.is_valid(), was.blocks.has(id), core.changes_keys_of(was, id)
   claim core.is_changing(id)
 
-  has_block(was, 0)
   keeps_map(was, core, id)
   prove every other: BlockId {
     view = core.blocks.view(other)
@@ -145,7 +128,6 @@ proof fn begins_change_of(was: Core, core: Core, id: BlockId, key: u64) {
   claim if any other in view.keys { other < key } { core.is_first_known(id) }
   claim if any other in view.keys { other > key } { core.is_last_known(id) }
 
-  has_block(was, key)
   block_answers(view, was.keys, key)
   begins_change(was, core, id)
   has_neighbors(was, id)
@@ -167,9 +149,6 @@ proof fn is_known(core: Core, id: BlockId, other: BlockId) {
       and ((view.high + 1 == core.blocks.view(id).low and not core.is_first_known(id))
         or is_after_right(view, core.keys))
   }
-
-  has_place(core, 0)
-  if core.blocks.has(other) { are_apart(core, divided, id, other) }
 }
 
 // Whether the block before this one has its keys, and this one's fence for it is right.
@@ -202,10 +181,7 @@ proof fn knows_neighbors(core: Core, id: BlockId) {
     or (core.blocks.has(core.trie.owner(view.high + 1))
       and core.view_at(view.high + 1).low == view.high + 1)
 
-  is_known(core, id, id)
   has_neighbors(core, id)
-  if view.low > 0 { is_known(core, id, core.trie.owner(view.low - 1)) }
-  if view.high < largest { is_known(core, id, core.trie.owner(view.high + 1)) }
 }
 
 // Another block can be given a fence, if that's right.
@@ -223,8 +199,6 @@ proof fn keeps_changing(was: Core, core: Core, id: BlockId, told: BlockId) {
   claim if was.is_first_known(id) { core.is_first_known(id) }
   claim if was.is_last_known(id) { core.is_last_known(id) }
 
-  is_known(was, id, told)
-  has_place(was, 0)
   keeps_map(was, core, told)
   prove has_its_keys(view, core.keys) == has_its_keys(old_view, core.keys)
 }
@@ -237,7 +211,6 @@ proof fn keeps_announced(was: Core, core: Core, id: BlockId) {
   claim core.is_announced(id)
 
   is_known(was, id, id)
-  has_place(was, 0)
   keeps_map(was, core, id)
 }
 
@@ -246,13 +219,6 @@ proof fn ends_change(core: Core, id: BlockId) {
     has_its_keys(core.blocks.view(id), core.keys),
     is_large_enough(core.blocks.view(id))
   claim core.is_valid()
-
-  is_known(core, id, id)
-  prove every other: BlockId {
-    if core.blocks.has(other) { is_right(core.blocks.view(other), core.keys) }
-  } by {
-    is_known(core, id, other)
-  }
 }
 
 // A quick change either does nothing, or adds or removes a key that no neighbor has to hear of.
@@ -279,18 +245,15 @@ proof fn simple_change_is_valid(was: Core, core: Core, id: BlockId, key: u64, is
     key != largest and was.keys.has(key) == old_view.keys.has(key)
   }
 
-  has_block(was, key)
   if is_done {
     trie.has_ends(was.trie, key)
     has_block(was, 0)
     has_block(was, largest)
-    prove key != largest
     begins_change_of(was, core, id, key)
     block_answers(old_view, was.keys, key)
     ends_change(core, id)
   } else {
     keeps_map(was, core, id)
-    prove every other: BlockId { core.blocks.view(other) == was.blocks.view(other) }
   }
 }
 
@@ -301,12 +264,5 @@ proof fn is_sole_or_not(core: Core, id: BlockId) {
 
   claim (core.blocks.count() > 1) == (view.low > 0 or view.high < largest)
 
-  has_neighbors(core, id)
   blocks.has_another(core.blocks, id)
-  prove every other: BlockId {
-    if core.blocks.has(other) and other != id { view.low > 0 or view.high < largest }
-  } by {
-    has_neighbors(core, other)
-    are_apart(core, divided, id, other)
-  }
 }

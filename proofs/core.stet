@@ -78,8 +78,6 @@ proof fn has_place(core: Core, key: u64) {
   claim core.blocks.has(core.trie.owner(key))
     and core.view_at(key).covers(key)
     and core.is_placed(core.trie.owner(key))
-
-  trie.has_ends(core.trie, key)
 }
 
 proof fn has_block(core: Core, key: u64) {
@@ -107,10 +105,6 @@ proof fn has_neighbors(core: Core, id: BlockId) {
   claim view.high == largest
     or (core.blocks.has(core.trie.owner(view.high + 1))
       and core.view_at(view.high + 1).low == view.high + 1)
-
-  prove core.is_placed(id)
-  if view.low > 0 { has_place(core, view.low - 1) }
-  if view.high < largest { has_place(core, view.high + 1) }
 }
 
 // A block's first and last keys are the set's nearest to the ends of its span.
@@ -126,12 +120,6 @@ proof fn has_extremes(view: View, keys: SpecSet<u64>) {
 
   claim if view.keys.is_empty() {
     every key: u64 { not (view.covers(key) and keys.has(key)) }
-  }
-
-  prove every key in view.keys { view.keys[0] <= key <= view.keys[view.keys.size - 1] }
-
-  if not view.keys.is_empty() {
-    prove view.keys.has(view.keys[0]) and view.keys.has(view.keys[view.keys.size - 1])
   }
 }
 

@@ -42,7 +42,5 @@ proof fn replaces_block(keys: SpecSet<u64>, view: View, list: [u64]) {
   claim after.size() == keys.size() + list.size - view.keys.size and list.size >= view.keys.size
   claim has_its_keys(View { ..view, keys: list }, after)
 
-  prove every key in view.keys { keys.has(key) } by { prove view.keys.has(key) }
-  prove every key in list { not without_all(keys, view.keys).has(key) }
   prove without_all(with_all(SpecSet<u64>(), list), view.keys).size() == list.size - view.keys.size
 }

@@ -53,8 +53,6 @@ proof fn has_parts(core: Core, spare: BlockId, key: u64, id: BlockId) {
   claim if core.blocks.has(id) and id != spare {
     core.is_placed(id) and is_right(core.blocks.view(id), core.keys)
   }
-
-  prove core.is_mapped(spare)
 }
 
 spec fn Core.is_served(self, spare: BlockId, key: u64) -> Bool {
@@ -70,8 +68,6 @@ proof fn is_valid_in_parts(core: Core, spare: BlockId) {
   require every key: u64 { core.is_served(spare, key) }
   require every id: BlockId { core.is_sound(spare, id) }
   claim core.is_valid_except(spare)
-
-  prove core.is_mapped(spare)
 }
 
 // Each span has its own block, so the trie can be reviewed.
@@ -79,12 +75,10 @@ proof fn is_settled(core: Core, spare: BlockId, span: Span) {
   require if spare == divided { core.is_valid() } else { core.awaits_only(spare, span) }
   claim core.trie.is_valid() and core.trie.is_settled()
 
-  has_parts(core, spare, 0, spare)
   prove every key: u64 {
     key == 0
       or core.trie.representatives.has(key) == (core.trie.owner(key) != core.trie.owner(key - 1))
   } by {
-    trie.has_ends(core.trie, key)
     has_parts(core, spare, key, spare)
   }
 }
@@ -102,10 +96,7 @@ proof fn keeps_valid(was: Core, core: Core, spare: BlockId) {
 
   claim core.is_valid_except(spare)
 
-  has_parts(was, spare, 0, spare)
-  prove every key: u64 { core.is_served(spare, key) } by { has_parts(was, spare, key, spare) }
   prove every id: BlockId { core.is_sound(spare, id) } by { has_parts(was, spare, 0, id) }
-  is_valid_in_parts(core, spare)
 }
 
 // A waiting span has been given a block, which may be the spare one if no other is waiting.
@@ -130,10 +121,7 @@ proof fn fills_span(was: Core, core: Core, spare: BlockId, contents: Contents, i
   claim core.is_valid_except(rest)
 
   has_parts(was, spare, 0, spare)
-  prove is_right(core.blocks.view(id), core.keys)
-  prove every key: u64 { core.is_served(rest, key) } by { has_parts(was, spare, key, spare) }
-  prove every other: BlockId { core.is_sound(rest, other) } by { has_parts(was, spare, 0, other) }
-  is_valid_in_parts(core, rest)
+  prove every other: BlockId { core.is_sound(rest, other) }
 }
 
 // Returns a block's id after `gone` has been discarded.
@@ -153,13 +141,6 @@ spec fn Core.has_blocks_without(self, was: Core, gone: BlockId) -> Bool {
   }
 }
 
-proof fn can_discard(core: Core, id: BlockId) {
-  require core.is_mapped(divided)
-  claim core.is_mapped(id) and core.trie.is_valid()
-
-  prove every key: u64 { core.trie.owner(key) != divided } by { has_place(core, key) }
-}
-
 proof fn discards_spare(was: Core, core: Core, spare: BlockId) {
   require was.is_valid_except(spare),
     was.blocks.has(spare),
@@ -172,8 +153,6 @@ proof fn discards_spare(was: Core, core: Core, spare: BlockId) {
 
   claim core.is_valid()
 
-  has_parts(was, spare, 0, spare)
-  prove every key: u64 { core.is_served(divided, key) } by { has_parts(was, spare, key, spare) }
   prove every id: BlockId { core.is_sound(divided, id) } by {
     has_parts(was, spare, 0, was.id_with(spare, id))
   }
@@ -197,17 +176,6 @@ proof fn splits_contents(contents: Contents, keys: SpecSet<u64>, representative:
     View { ..view_of(contents), keys: all[cut..], low: representative, before: all[cut - 1] },
     keys,
   )
-
-  prove every key: u64 {
-    all.has(key) == (view_of(contents).covers(key) and keys.has(key))
-  }
-
-  prove all.has(all[cut - 1]) and all.has(all[cut])
-  prove every key: u64 {
-    all[..cut].has(key) == (all.has(key) and key <= all[cut - 1])
-  }
-
-  prove every key: u64 { all[cut..].has(key) == (all.has(key) and key >= all[cut]) }
 }
 
 // A changing block's span is waiting to be packed, once its neighbors have their fences.
@@ -218,18 +186,6 @@ proof fn awaits_packing(core: Core, id: BlockId, span: Span) {
   claim core.awaits_only(id, span)
 
   is_known(core, id, id)
-  has_place(core, 0)
-  has_neighbors(core, id)
-  prove every key: u64 {
-    core.is_served(divided, key) and core.trie.owner(key) != divided
-  } by {
-    has_place(core, key)
-  }
-
-  prove every other: BlockId { core.is_sound(id, other) } by {
-    is_known(core, id, other)
-    has_neighbors(core, other)
-  }
 
   is_valid_in_parts(core, id)
 }
@@ -245,8 +201,6 @@ proof fn inserts_in_order(was: [u64], keys: [u64], at: Int, key: u64) {
   }
 
   claim is_rising(keys) and every other: u64 { keys.has(other) == (other == key or was.has(other)) }
-
-  prove keys == was[..at] + [key] + was[at..]
 }
 
 // Whether these blocks are next to each other, and all is well except perhaps for their sizes.
@@ -282,8 +236,6 @@ proof fn has_partner(core: Core, id: BlockId, lower: BlockId, upper: BlockId) {
   has_neighbors(core, upper)
   prove every other: BlockId {
     if core.blocks.has(other) and other != id { is_right(core.blocks.view(other), core.keys) }
-  } by {
-    is_known(core, id, other)
   }
 }
 
@@ -297,9 +249,6 @@ proof fn joins_contents(lower: View, upper: View, contents: Contents, keys: Spec
     contents.span.low == lower.low,
     contents.span.high == upper.high
   claim is_rising(contents.keys) and has_its_keys(view_of(contents), keys)
-
-  prove every key in lower.keys { lower.covers(key) } by { prove lower.keys.has(key) }
-  prove every key in upper.keys { upper.covers(key) } by { prove upper.keys.has(key) }
 }
 
 proof fn merges_spans(

@@ -12,7 +12,6 @@ pub proof fn blocks_keep_their_limits(set: PredecessorSet, id: BlockId) {
   claim blocks.view(id).keys.size <= if id < 1 << 31 { 57 } else { 28 }
   claim blocks.view(id).keys.size >= 7 or blocks.count() == 1
 
-  has_parts(set.core, divided, 0, id)
   is_sole_or_not(set.core, id)
 }
 
@@ -29,16 +28,10 @@ pub proof fn table_has_just_the_used_prefixes(set: PredecessorSet, code: u64) {
       set.has_representative(key) and set.core.trie.is_used_by(code, key)
     })
 
-  has_block(set.core, 0)
   trie.has_just_used_codes(set.core.trie, code)
   prove every key: u64 {
     set.core.trie.representatives.has(key) == set.has_representative(key)
   } by {
     has_block(set.core, key)
-    prove every id: BlockId {
-      if set.core.blocks.has(id) { set.core.is_placed(id) }
-    } by {
-      has_neighbors(set.core, id)
-    }
   }
 }

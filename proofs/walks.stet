@@ -52,7 +52,7 @@ spec fn is_rank(list: [u64], limit: Int, count: Int) -> Bool {
 
 proof fn has_bounds(list: [u64], keys: SpecSet<u64>, low: Int, high: Int) {
   require lists_keys(list, keys, low, high)
-  claim every key in list { low <= key <= high } by { prove list.has(key) }
+  claim every key in list { low <= key <= high }
 }
 
 proof fn lists_block(core: Core, key: u64) {
@@ -62,10 +62,6 @@ proof fn lists_block(core: Core, key: u64) {
 
   claim lists_keys(view.keys, core.keys, view.low, view.high)
   claim every other in view.keys { view.covers(other) }
-
-  has_block(core, key)
-  prove lists_keys(view.keys, core.keys, view.low, view.high)
-  has_bounds(view.keys, core.keys, view.low, view.high)
 }
 
 proof fn lists_both(
@@ -80,9 +76,6 @@ proof fn lists_both(
     lists_keys(lower, keys, low, middle - 1),
     lists_keys(upper, keys, middle, high)
   claim lists_keys(lower + upper, keys, low, high)
-
-  has_bounds(lower, keys, low, middle - 1)
-  has_bounds(upper, keys, middle, high)
 }
 
 proof fn lists_part(
@@ -98,14 +91,6 @@ proof fn lists_part(
   require lists_keys(list, keys, bottom, top), bottom <= low <= high + 1, high <= top
   require is_rank(list, low, start), is_rank(list, high + 1, end)
   claim start <= end and lists_keys(list[start..end], keys, low, high)
-
-  prove start <= end by {
-    if end < start { prove list[end] < low }
-  }
-
-  prove every key: u64 {
-    list[start..end].has(key) == (list.has(key) and low <= key <= high)
-  }
 }
 
 // Returns how many keys are in the blocks from the one for `low` to just before the one for `high`.
@@ -135,6 +120,4 @@ proof fn takes_an_end(keys: [u64]) {
 proof fn lists_largest(list: [u64], keys: SpecSet<u64>, low: u64) {
   require lists_keys(list, keys, low, largest), not keys.has(largest)
   claim lists_keys(list + [largest], keys.with_key(largest), low, largest)
-
-  prove every key in list { key < largest } by { prove list.has(key) }
 }

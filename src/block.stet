@@ -160,7 +160,6 @@ internal inline fn Block.fill(edit self, contents: Contents) {
   @set_bound(1, contents.span.high)
   if @is_narrow() { @lanes[n - 1] = T.wrap(member >> 32) }
   proof has_keys(@lanes, contents.keys)
-  prove base_of(@lanes) == if n == 64 { (member >> 32) << 32 } else { 0 }
   prove @lanes[capacity_of(n)]
     == if contents.before is some(key) { lane_beside<T>(member, key) } else { T.padding }
   prove @lanes[capacity_of(n) + 1]

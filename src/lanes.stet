@@ -98,13 +98,6 @@ internal inline fn has_not_before<T: Lane, n>(
     hits[k] = if k < count { hits[k] } else { T.padding }
   }
 
-  prove every k in 0..n {
-    (hits[k] == T.wrap(0))
-      == (k < count
-        and lanes[k] == value
-        and (if k + 1 < count { lanes[k + 1] } else { T.padding }) != unwanted)
-  }
-
   var found: u32 = 0
   for k in 0..n / 4 {
     invariant (found != 0) == any j in 0..k {
@@ -116,11 +109,6 @@ internal inline fn has_not_before<T: Lane, n>(
 
     least = min(min(hits[k], hits[k + n / 4]), min(hits[k + n / 2], hits[k + 3 * n / 4]))
     found |= if least == T.wrap(0) { u32(1) << k } else { 0 }
-  }
-
-  prove every k in 0..n { hits[k] != T.wrap(0) or found != 0 } by {
-    prove hits[k % (n / 4) + k / (n / 4) * (n / 4)] == hits[k]
-    cases k / (n / 4)
   }
 
   found != 0
@@ -135,7 +123,6 @@ internal inline fn rank<T: Lane, n>(lanes: [T; n], count: Int, target: T) -> Int
 
   // A mask for each vector takes fewer instructions than one for the whole array.
   spec boundary = lanes[..count].find_where(lane => lane >= target) else count
-  prove every k in 0..count { (lanes[k] < target) == (k < boundary) }
   var total = 0
   for quarter in 0..4 {
     invariant total == min(boundary, quarter * (n / 4))
@@ -229,7 +216,6 @@ internal inline fn remove<T: Lane, n>(edit lanes: [T; n], count: Int, value: T) 
   claim if is_sorted(was[..count]) { is_sorted(lanes[..count]) }
   claim every k in count..n { lanes[k] == was[k] }
 
-  prove every lane: T { T.wrap(0) <= lane <= T.padding }
   var old_lanes = [T.padding; n], new_lanes = [T.padding; n]
   for k in 0..n { old_lanes[k] = lanes[k] }
   for k in 0..n {

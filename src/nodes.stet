@@ -29,7 +29,7 @@ pub spec fn Nodes.code_at(self, node: Node) -> u64? {
 
 pub proof fn never_overlap(nodes: Nodes, a: Node, b: Node) {
   require nodes.code_at(a) is not none, nodes.code_at(b) is not none
-  claim a == b or a + nodes.width() <= b or b + nodes.width() <= a by { cases nodes.digit_bits }
+  claim a == b or a + nodes.width() <= b or b + nodes.width() <= a
 }
 
 pub fn Nodes.new(digit_bits: DigitBits) -> Nodes {

@@ -82,12 +82,7 @@ pub fn PrefixTable.set_min_slots(edit self, count: Size) {
 
   @min_slots = max(count, fewest_slots)
   var slot_count = fewest_slots
-  while slot_count < max(@min_slots, @size * 3) {
-    invariant is_slot_count(slot_count)
-
-    proof can_double_or_halve(slot_count)
-    slot_count *= 2
-  }
+  while slot_count < max(@min_slots, @size * 3) { slot_count *= 2 }
 
   if not slot_count <= @slots.size <= 2 * slot_count { @resize(slot_count) }
 }
@@ -99,8 +94,6 @@ pub fn PrefixTable.avoid_collisions(edit self) {
   claim @is_valid() and identical(@entries, old @entries)
 
   for _ in 0..max_rehashes {
-    invariant @is_valid() and identical(@entries, old @entries)
-
     var favored = 0, displaced = 0
     for at, slot in @slots {
       if not @is_favored(slot.code) { continue }
@@ -160,7 +153,6 @@ inline fn PrefixTable.position(self, code: u64) -> Int {
   spec free = a_vacancy(@slots)
   var at = @home(code)
   while @slots[at].code != code and @slots[at].code != vacant {
-    invariant 0 <= at < @slots.size
     invariant every k in 0..@slots.size {
       if is_between(@home_of(code), k, at) { @slots[k].code != vacant and @slots[k].code != code }
     }
@@ -198,7 +190,6 @@ inline fn PrefixTable.home(self, code: u64) -> Int {
   proved require @is_shaped()
   claim result == @home_of(code) and 0 <= result < @slots.size
 
-  proof hash_is_in_range(code *% @multiplier, @shift)
   Int((code *% @multiplier) >> @shift)
 }
 
@@ -232,13 +223,6 @@ fn PrefixTable.close_gap(edit self, start: Int) {
     invariant @slots.size == was.size and 0 <= gap < was.size and 0 <= at < was.size and gap != at
     invariant every k in 0..was.size { (@slots[k].code == vacant) == (was[k].code == vacant) }
     invariant used_in(@slots) == used_in(was) and @has_unbroken_paths()
-    invariant has_no_repeats(@slots.with_item_at(gap, Slot {}))
-    invariant every slot: Slot {
-      if slot.code != vacant {
-        @slots.with_item_at(gap, Slot {}).has(slot)
-          == (was.has(slot) and slot.code != was[start].code)
-      }
-    }
 
     // None of the entries that have been passed needs the gap.
     invariant every k in 0..was.size {

@@ -248,16 +248,6 @@ pub fn Trie.add_representative(edit self, representative: u64) {
 
   while representative & low_mask(@layout.levels[found.at].low_bits) != 0 {
     invariant @is_stored() and @tree().is_linked() and @layout == was.layout and @has_owners_of(was)
-    invariant @is_leaf(found, representative)
-    invariant every at in 1..=found.at {
-      @layout.start(at, representative) < representative or was.tree().is_filed(at, representative)
-    }
-
-    invariant every at in 1..=max_levels, key: u64 {
-      @tree().is_filed(at, key)
-        == (was.tree().is_filed(at, key)
-          or (at <= found.at and @layout.shares(at, representative, key)))
-    }
 
     decreases max_levels - found.at
 
@@ -355,13 +345,9 @@ inline fn Trie.join(edit self, at: Int, key: u64, block: BlockId) {
     if was.is_filed(level, other) {
       was.is_filed(at, other) and not @layout.shares(at, key, other)
     }
-  } by {
-    prove level <= was.leaf(other)
   }
 
-  prove was.is_filed(at - 1, key)
   @remove_prefix(key, at)
-  proof has_node(self, at - 1, key)
   node = @prefixes.get(@layout.levels[at - 1].code(key)) else never
   @set_cells(at - 1, node, key, key, block)
   proof joining_keeps_owners(was, @tree(), at, key, block)
@@ -387,7 +373,6 @@ pub fn Trie.assign(edit self, span: Span, block: BlockId) {
   var low = span.low
   proof representative_starts_cell(@tree(), @representatives, low)
   loop {
-    invariant @is_stored() and @tree().is_linked() and @tree().files(@representatives)
     invariant span.low <= low <= span.high and @tree().starts_cell(low)
     invariant every key: u64 {
       @owner(key) == if span.low <= key < low { block } else { was.owner(key) }
@@ -465,7 +450,6 @@ fn Trie.add_prefix(edit self, key: u64, at: Int, block: BlockId) -> Node {
     }
   }
 
-  spec before = self
   proof has_node(self, at, key)
 
   code = @layout.levels[at].code(key)
@@ -490,9 +474,7 @@ fn Trie.add_prefix(edit self, key: u64, at: Int, block: BlockId) -> Node {
         == if was.is_filed(level, other) { was.cell(level, other) } else { block }
     }
   } by {
-    has_node(before, level, other)
     has_node(self, level, other)
-    codes_differ(@layout, at, key, level, other)
   }
 
   node
@@ -520,7 +502,6 @@ fn Trie.remove_prefix(edit self, key: u64, at: Int) {
 
   spec before = self
   proof has_node(self, at, key)
-  proof is_counted(was, at, key)
   proof is_only_at(@layout, at, key)
   code = @layout.levels[at].code(key)
   node = @prefixes.remove(code) else never
@@ -554,7 +535,6 @@ fn Trie.remove_prefix(edit self, key: u64, at: Int) {
   }
 
   prove @prefixes.entries.size() == was.entries.size() - 1
-  prove @is_stored()
   prove every level in 0..max_levels, other: u64 {
     if @tree().is_filed(level, other) { @tree().cell(level, other) == was.cell(level, other) }
   } by {
@@ -565,9 +545,7 @@ fn Trie.remove_prefix(edit self, key: u64, at: Int) {
       spec has_moved = is_beside and old_node == @nodes(at).cells.size
       prove @layout.levels[level].code(other) != code
       prove @tree().node(level, other) == if has_moved { node } else { old_node }
-      prove @layout.levels[level].digit(other) < @nodes(level).width()
       if is_beside { nodes.never_overlap(before.nodes(at), node, old_node) }
-      cases is_beside, has_moved
     }
   }
 }
@@ -670,7 +648,6 @@ fn Trie.refile(edit self, main: Level, listing: Listing) {
   for at in 1..listing.blocks.size {
     spec done = listing.representatives[at - 1]
 
-    invariant @is_valid()
     invariant every key: u64 {
       @representatives.has(key) == (was.representatives.has(key) and key <= done)
     }

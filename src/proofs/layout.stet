@@ -19,7 +19,6 @@ pub proof fn nests(layout: Layout, upper: Int, lower: Int, key: u64) {
   claim layout.start(upper, key) <= layout.start(lower, key)
     and layout.end(lower, key) <= layout.end(upper, key)
 
-  suffixes_shrink(layout, upper, lower)
   prefix.is_nested(key, layout.suffix_bits(lower), layout.suffix_bits(upper))
 }
 

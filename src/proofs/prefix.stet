@@ -41,31 +41,14 @@ proof fn masks_agree(key: u64, other: u64, bits: Bits) {
 pub proof fn is_nested(key: u64, fewer: Int, more: Int) {
   require fewer <= more
   claim start_of(key, more) <= start_of(key, fewer) and end_of(key, fewer) <= end_of(key, more)
-
-  if 0 < fewer and more < 64 { masks_nest(key, fewer, more) }
-}
-
-proof fn masks_nest(key: u64, fewer: Bits, more: Bits) {
-  require fewer <= more
-  claim key & ~low_mask(more) <= key & ~low_mask(fewer) by bits
-  claim key | low_mask(fewer) <= key | low_mask(more) by bits
 }
 
 // What the masks in the trie's code work out.
 pub proof fn masks_find_ends(key: u64, bits: Bits) {
-  claim (key & low_mask(bits) == 0) == (start_of(key, bits) == key) by { mask_tests(key, bits) }
-  claim (key & low_mask(bits) == low_mask(bits)) == (end_of(key, bits) == key) by {
-    mask_tests(key, bits)
-  }
+  claim (key & low_mask(bits) == 0) == (start_of(key, bits) == key)
+  claim (key & low_mask(bits) == low_mask(bits)) == (end_of(key, bits) == key)
 
   claim key & ~low_mask(bits) == start_of(key, bits)
-}
-
-proof fn mask_tests(key: u64, bits: Bits) {
-  spec mask = low_mask(bits)
-
-  claim (key & mask == 0) == (key & ~mask == key)
-    and (key & mask == mask) == (key | mask == key) by bits
 }
 
 // Among keys that share a prefix, digits rise with the keys.

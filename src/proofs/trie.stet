@@ -115,13 +115,6 @@ proof fn is_link(tree: Tree, at: Int, key: u64) {
   claim tree.owner(key) == tree.cell(tree.leaf(key), key)
 }
 
-proof fn owner_is(tree: Tree, at: Int, key: u64) {
-  require tree.is_linked(), tree.is_filed(at, key), tree.cell(at, key) != divided
-  claim tree.leaf(key) == at and tree.owner(key) == tree.cell(at, key)
-
-  is_link(tree, at, key)
-}
-
 proof fn is_filed_if_cut(tree: Tree, representatives: SpecSet<u64>, at: Int, key: u64) {
   require tree.files(representatives), 1 <= at <= max_levels
   claim tree.is_filed(at, key)

@@ -27,7 +27,6 @@ proof fn dividing_keeps_owners(was: Tree, tree: Tree, at: Int, key: u64) {
   claim tree.is_linked() and tree.leaf(key) == at + 1
   claim every other: u64 { tree.owner(other) == was.owner(other) }
 
-  prove was.cell(at, key) != divided by { prove not was.is_filed(at + 1, key) }
   prove every other: u64 {
     if layout.shares(at + 1, key, other) {
       was.leaf(other) == at and was.owner(other) == was.cell(at, key)
@@ -44,14 +43,7 @@ proof fn dividing_keeps_owners(was: Tree, tree: Tree, at: Int, key: u64) {
   }
 
   prove tree.is_linked()
-  prove every other: u64 { tree.owner(other) == was.owner(other) } by {
-    is_link(was, was.leaf(other), other)
-    if layout.shares(at + 1, key, other) {
-      owner_is(tree, at + 1, other)
-    } else {
-      owner_is(tree, was.leaf(other), other)
-    }
-  }
+  prove every other: u64 { tree.owner(other) == was.owner(other) }
 }
 
 // A new representative's prefixes have been filed down to level `last`, where it starts a cell.
@@ -77,9 +69,7 @@ proof fn adding_files(was: Tree, tree: Tree, representatives: SpecSet<u64>, adde
   } by {
     is_filed_if_cut(was, representatives, at, key)
     sharing_is_mutual(layout, at, added, key)
-    if layout.shares(at, added, key) { are_alike(was, at, added, key) }
     if at > last { nests(layout, last + 1, at, added) }
-    prove representatives.with_key(added).has(added)
   }
 }
 
@@ -112,30 +102,9 @@ proof fn joining_keeps_owners(was: Tree, tree: Tree, at: Int, key: u64, block: B
   claim tree.is_linked()
   claim every other: u64 { tree.owner(other) == was.owner(other) }
 
-  prove block == was.owner(key) and block != divided
-  prove every other: u64 {
-    if layout.shares(at, key, other) { was.leaf(other) == at }
-  } by {
-    are_alike(was, at, key, other)
-    is_link(was, at, other)
-  }
-
   prove every level in 0..max_levels, other: u64 {
     tree.is_filed(level + 1, other)
       == (tree.is_filed(level, other) and tree.cell(level, other) == divided)
-  } by {
-    is_link(was, level, other)
-  }
-
-  prove tree.is_linked()
-  prove every other: u64 { tree.owner(other) == was.owner(other) } by {
-    is_link(was, was.leaf(other), other)
-    if layout.shares(at, key, other) {
-      is_link(was, at - 1, other)
-      owner_is(tree, at - 1, other)
-    } else {
-      owner_is(tree, was.leaf(other), other)
-    }
   }
 }
 
@@ -241,8 +210,6 @@ spec fn Tree.starts_cell(self, key: u64) -> Bool { @layout.start(@leaf(key) + 1,
 proof fn representative_starts_cell(tree: Tree, representatives: SpecSet<u64>, key: u64) {
   require tree.is_linked(), tree.files(representatives), representatives.has(key)
   claim tree.starts_cell(key)
-
-  prove not tree.is_filed(tree.leaf(key) + 1, key)
 }
 
 proof fn next_starts_cell(tree: Tree, at: Int, key: u64) {
@@ -255,9 +222,7 @@ proof fn next_starts_cell(tree: Tree, at: Int, key: u64) {
   spec leaf = tree.leaf(key + 1)
   if tree.layout.shares(leaf + 1, key + 1, key) {
     are_alike(tree, leaf + 1, key + 1, key)
-    is_link(tree, leaf, key + 1)
     is_link(tree, leaf, key)
-    is_link(tree, at, key)
     nests(tree.layout, at + 1, leaf + 1, key)
     prefix.shares_ends(key + 1, key, tree.layout.suffix_bits(leaf + 1))
   }
@@ -285,8 +250,6 @@ proof fn whole_cells_end(
       and layout.end(at + 1, layout.start(at + 1, high) - 1) == layout.start(at + 1, high) - 1
   }
 
-  is_link(tree, at, low)
-  is_filed_if_cut(tree, representatives, at + 1, low)
   sharing_is_mutual(layout, at, low, high)
   sharing_is_mutual(layout, at + 1, low, high)
   nests(layout, at, at + 1, high)
@@ -329,7 +292,6 @@ proof fn filling_assigns(
     are_alike(was, at, low, key)
     sharing_is_mutual(layout, at + 1, key, low)
     sharing_is_mutual(layout, at + 1, key, high)
-    is_filed_if_cut(was, representatives, at + 1, key)
   }
 
   prove every level in 0..max_levels, key: u64 {
@@ -339,11 +301,7 @@ proof fn filling_assigns(
     is_link(was, level, key)
   }
 
-  prove tree.is_linked()
   prove every key: u64 {
     tree.owner(key) == if low <= key <= high { block } else { was.owner(key) }
-  } by {
-    is_link(was, was.leaf(key), key)
-    owner_is(tree, was.leaf(key), key)
   }
 }

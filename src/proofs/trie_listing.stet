@@ -36,6 +36,4 @@ proof fn cell_is_listed(trie: Trie, was: Listing, listing: Listing, low: u64, hi
   require listing.blocks == was.blocks + if was.blocks.last() != block { [block] } else { [] }
 
   claim listing.lists(trie, high + 1)
-
-  prove trie.representatives.has(low) == (was.blocks.last() != block)
 }

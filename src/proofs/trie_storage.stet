@@ -154,10 +154,7 @@ proof fn is_among_cells(trie: Trie, at: Int, low: u64, high: u64, key_at: Int, k
     if trie.tree().node(at, low) is some(node)
         and trie.tree().node(key_at, key) is some(key_node)
         and (at == layout.main) == (key_at == layout.main) {
-      prove node != key_node
       nodes.never_overlap(trie.nodes(at), node, key_node)
-      prove layout.levels[at].digit(high) < trie.nodes(at).width()
-      prove layout.levels[key_at].digit(key) < trie.nodes(at).width()
     }
   }
 }
@@ -207,7 +204,7 @@ proof fn nodes_follow_removal(
       }
   }
 
-  claim has_nodes(entries, was.main, main_nodes, other_nodes) by { cases is_main }
+  claim has_nodes(entries, was.main, main_nodes, other_nodes)
 }
 
 pub proof fn has_just_used_codes(trie: Trie, code: u64) {
@@ -220,13 +217,12 @@ pub proof fn has_just_used_codes(trie: Trie, code: u64) {
 
   prove trie.is_stored() and trie.tree().is_linked() and trie.tree().files(trie.representatives)
   prove every key: u64 { layout.levels[0].code(key) == 1 }
-  prove trie.has_code(1) by { has_node(trie, 0, 0) }
+  prove trie.has_code(1)
   prove every at in 0..layout.size, key: u64 {
     if trie.representatives.has(key) and layout.start(at, key) < key {
       trie.has_code(layout.levels[at].code(key))
     }
   } by {
-    has_node(trie, at, key)
     if at > 0 { is_filed_if_cut(trie.tree(), trie.representatives, at, key) }
   }
 
@@ -237,7 +233,6 @@ pub proof fn has_just_used_codes(trie: Trie, code: u64) {
       }
     }
   } by {
-    has_node(trie, at, key)
     is_filed_if_cut(trie.tree(), trie.representatives, at, key)
     prove every other: u64 {
       if layout.start(at, key) < other <= layout.end(at, key) { trie.is_used_by(code, other) }
