@@ -33,7 +33,7 @@ demo/main.stet traces addresses to the functions that they fall in. Build it wit
 
 ## How it works
 - **Blocks** (src/block.stet) take 256 bytes, and are searched and changed with vector instructions. A wide one holds 7 to 28 sorted keys. A narrow one holds 7 to 57 that share their top 32 bits. Only a set's sole block may have fewer. A full block splits, and one that gets too small merges with a neighbor or shares its keys (packing.stet).
-- **A block also has a copy of the nearest key on each side,** if it can hold that key, so most queries read just one block.
+- **A block also has a copy of the nearest key on each side,** if it can hold that key, so most queries read just one block (fences.stet).
 - **A block's representative** is the lowest key that it may hold. A split picks the one that ends in the most zero bits, of those that leave enough keys on each side.
 - **The trie** (src/trie.stet) files each representative's prefixes in a flat hash table (src/prefix_table.stet). They stop where only zeros remain. A binary search over their lengths finds a query's longest filed prefix, and the digit after it picks the block.
 - **The search begins at the length that suits the keys** (src/layout.stet). That length's digit has up to 12 bits, and the others' have up to four. The trie reviews the choice as the set changes, and files its prefixes again if another is clearly better. So an occasional insertion or removal takes time in proportion to the number of blocks, as one that resizes a hash table does.
@@ -57,20 +57,32 @@ With ten million of these timestamps or scattered keys, a query took about 800 n
 
 bench/life_cycle.stet prints the table, and bench/main.stet makes the comparisons for the number of keys that you give it. Build them like the demo.
 
-A block files at most 16 prefixes, so memory is proportional to the number of keys. Ten million timestamps or addresses took 8 or 9 bytes a key, and scattered keys 15 or 16. The most that was measured is 47, for runs of 30. Memory goes back to the allocator as keys are removed, and the copying for that briefly takes about a quarter more. `of` briefly copies the list, or about a quarter of one that's longer than a million or so.
+A block files at most 16 prefixes, so memory is proportional to the number of keys. Ten million timestamps or addresses took 8 or 9 bytes a key, and scattered keys 15 or 16. The most that was measured as a set grew is 47, for runs of 30. Memory goes back to the allocator as keys are removed, but only once a list is mostly empty, so a shrinking set has held about 170 bytes a key, counting its lists' spare room. The copying for that briefly takes about a quarter more. `of` briefly copies the list, or about a quarter of one that's longer than a million or so.
 
 ## What's proved and what's tested
-These are proved:
-- The vector search finds the nearest of a block's stored values, going up or down from a target.
-- Inserting a value into a block's sorted array, or removing one, keeps it sorted and only shifts the others. An insertion drops the array's last place, and checking that it's free is only tested.
-- When a block splits, its new representative leaves at least the smallest allowed number of keys on each side, if they're sorted. Where `of` cuts a long list is only tested.
-- Different prefixes never have the same code in the hash table.
+These are proved for every set, whatever calls made it:
+- **Neighbors.** `floor`, `ceiling`, `predecessor`, `successor`, `first` and `last` return the nearest stored key, or none just when there isn't one. That includes zero and the largest integer. `has`, `size` and `is_empty` agree with the stored keys.
+- **Changes.** A new set is empty, and `of` stores just the list's keys. `insert` and `remove` add or remove just that key, and return whether they did.
+- **Walks.** A range gives each stored key in it once, in order, and nothing else.
+- **Blocks.** A narrow one has at most 57 keys and a wide one 28, and each has at least 7 unless it's the only one. Its copy of a neighbor's key is never wrong.
+- **Prefixes.** The table has the empty prefix, and each representative's prefixes at the trie's lengths, up to where only zeros remain. It has no others.
+- **Probes.** Finding a key's block looks up at most five different prefixes. A `floor` or a `ceiling` that its first probe doesn't answer finds at most two blocks. The table is at most a third full.
+- **Every call ends,** and every index and sum is in range, except for the counters below.
 
-The rest is only tested:
-- A block turns keys into stored values and back, counts the keys below a target, and tells whether a key is there to remove.
-- Neighbors, membership and range walks match a sorted list's, including at zero, the largest integer and the edges of blocks. The tests use generated mixes of changes on nine shapes of keys, and one set of three million.
-- Blocks stay sorted and within their size limits through splits and merges, and their copies of their neighbors' keys stay right.
-- The table has exactly the prefixes of the current representatives, and finds the right block, wherever its search begins.
-- Memory follows the number of keys as a set grows and shrinks. The test works it out from the sizes of the set's lists, and the figures above were measured by hand.
+The claims are on the methods in yfast.stet and walks.stet, in proofs/rules.stet, and on `Trie.longest_prefix`. They rest on the claims of Stet's own libraries, such as its sort. They're about the source, so the machine's vector code is only tested, by test/large_set.stet on a set of three million.
 
-The indexes and sums that aren't proved safe are checked at run time. A set panics at about 2^31 blocks of one kind, which would take 512 GB.
+These are only tested:
+- **Memory follows the number of keys,** as a set grows and shrinks. The test measures the room that its lists really hold, on nine shapes of 4,000 keys. The figures for ten million were measured by hand.
+- **One probe usually finds the block.** That's at least 95% of the time for six evenly spread shapes of keys, whether they're inserted or loaded, and after the keys that the trie suited are removed.
+- **A lookup reads few slots.** Nothing proved limits how many prefixes collide. Evenly spaced ones stay near their home slots, and those that collide under one `seed` are spread out under another.
+- **A block has its copy of a neighbor's key whenever it can hold it.** A missing one would only cost time.
+
+Generated mixes of changes are also compared with a sorted list.
+
+These are checked at run time:
+- A set panics at about 2^31 blocks of one kind, which would take 512 GB.
+- A few counters that go up or down by one are checked for overflow, which would take at least 2^56 steps.
+
+`stet add` reports those as 1 panic and 9 unproved guards. It also reports 4 loops that may not end, since it doesn't use the claims that prove they do.
+
+A program that imports this package proves the package's indexes and sums again in its own `stet prove` or release, which takes about a minute the first time. Run slow/importer.sh after you change a proof, to check that this still passes.
