@@ -455,3 +455,14 @@ test "prefixes that were chosen to collide under one seed are spread out under a
   expect chosen.size >= 20
   expect Set.of(trie.homes_of(secret.core.trie, chosen)).size > chosen.size / 2
 }
+
+// Returns 200 runs of 60 consecutive keys, such as the timestamps of a job that runs on a timer.
+fn bursts(spacing: u64) -> List<u64> {
+  List.filled_by(200 * 60, i => 1_800_000_000_000_000_000 + u64(i / 60) * spacing + u64(i % 60))
+}
+
+test "bursts of keys at regular intervals don't pile up in the table" {
+  (spacing, seed) = each((1_000_000_000, 949), (646 * 4096, 0), (1_134_903_170 * 256, 0))
+  set = seeded(bursts(u64(spacing)), u64(seed), each(false, true))
+  expect trie.longest_run(set.core.trie) <= 48
+}

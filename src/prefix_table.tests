@@ -11,6 +11,12 @@ pub fn homes_of(prefixes: PrefixTable, codes: [u64]) -> List<Int> {
   codes.map(code => resized.home(code))
 }
 
+// Returns the most used slots that are in a row. A lookup reads at most one more than that.
+pub fn longest_run(prefixes: PrefixTable) -> Int {
+  runs = prefixes.slots.split_where(slot => slot.code == vacant).map(run => run.size)
+  max(runs.max() else 0, runs[0] + runs[runs.size - 1])
+}
+
 // Few codes, so that steps often name the same one.
 type Code = u64 where 1 <= it <= 40
 type Step = put(Code, Size) | remove(Code)

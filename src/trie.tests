@@ -53,6 +53,8 @@ pub fn homes_of(trie: Trie, codes: [u64]) -> List<Int> {
   prefix_table.homes_of(trie.prefixes, codes)
 }
 
+pub fn longest_run(trie: Trie) -> Int { prefix_table.longest_run(trie.prefixes) }
+
 fn Trie.split(edit self, upper: Span, block: BlockId) {
   @add_representative(upper.low)
   @assign(upper, block)
