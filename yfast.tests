@@ -463,6 +463,6 @@ fn bursts(spacing: u64) -> List<u64> {
 
 test "bursts of keys at regular intervals don't pile up in the table" {
   (spacing, seed) = each((1_000_000_000, 949), (646 * 4096, 0), (1_134_903_170 * 256, 0))
-  set = seeded(bursts(u64(spacing)), u64(seed), each(false, true))
-  expect trie.longest_run(set.core.trie) <= 48
+  keys = bursts(u64(spacing))
+  expect_sound(seeded(keys, u64(seed), each(false, true)), keys)
 }

@@ -11,10 +11,14 @@ pub fn homes_of(prefixes: PrefixTable, codes: [u64]) -> List<Int> {
   codes.map(code => resized.home(code))
 }
 
-// Returns the most used slots that are in a row. A lookup reads at most one more than that.
-pub fn longest_run(prefixes: PrefixTable) -> Int {
+// A lookup reads on until it meets a vacant slot. If codes are spread as if at random, a third-full
+// table has a longer run of used ones than this less than once in ten billion slots.
+const max_run = 48
+
+pub fn expect_short_runs(prefixes: PrefixTable) {
   runs = prefixes.slots.split_where(slot => slot.code == vacant).map(run => run.size)
-  max(runs.max() else 0, runs[0] + runs[runs.size - 1])
+  around_end = runs[0] + runs[runs.size - 1]
+  expect max(runs.max() else 0, around_end) <= max_run
 }
 
 // Few codes, so that steps often name the same one.
@@ -75,6 +79,35 @@ test "evenly spaced codes stay close to their home slots" {
   for code in codes { prefixes.put(code, 0) }
   extra_probes = codes.sum(code => prefixes.wrap(prefixes.position(code) - prefixes.home(code)))
   expect extra_probes < codes.size
+}
+
+type Spacing = one | power_of_two | decimal | fibonacci | any_size
+
+fn Spacing.draw(self, edit rng: random.Rng) -> u64 {
+  match self {
+    :one => 1
+    :power_of_two => u64(1) << rng.below(54)
+    :decimal => u64(rng.between(1, 999) * 10.pow(rng.below(13)))
+    :fibonacci => {
+      var step: u64 = 1, next: u64 = 2
+      for _ in 0..rng.below(70) { (step, next) = (next, step + next) }
+      step
+    }
+    :any_size => (rng.next() >> rng.between(11, 63)) + 1
+  }
+}
+
+// A weak hash may fail for just one pair of a seed and a spacing in hundreds, so this tries many.
+test "evenly spaced codes leave only short runs of used slots, whatever the spacing and the seed" {
+  (spacing, has_seed) = (each(Spacing.all), each(false, true))
+  var rng = random.new(1)
+  for _ in 0..1000 {
+    (start, step) = ((rng.next() >> rng.between(2, 63)) + 1, spacing.draw(edit rng))
+    var prefixes = PrefixTable.new(if has_seed { rng.next() } else { 0 }, 0)
+    prefixes.set_min_slots(1024)
+    for i in 0..1024 / 3 { prefixes.put(start + u64(i) * step, 0) }
+    expect_short_runs(prefixes)
+  }
 }
 
 test "a favored code takes its home slot from another, even after the table is resized" {

@@ -19,10 +19,12 @@ fn needed_codes(representatives: [u64], lengths: [Int]) -> Set<u64> {
   codes
 }
 
-// Checks that the table and the nodes have the prefixes of these representatives, and no others.
+// Checks that the table and the nodes have the prefixes of these representatives, and no others,
+// and that a lookup finds them quickly.
 pub fn expect_prefixes(trie: Trie, representatives: [u64]) {
   lengths = trie.layout.levels[..trie.layout.size].map(level => level.length())
   codes = needed_codes(representatives, lengths)
+  prefix_table.expect_short_runs(trie.prefixes)
   expect trie.prefixes.size == codes.size
   expect trie.main_nodes.size() + trie.other_nodes.size() == codes.size
   for at, length in lengths {
@@ -52,8 +54,6 @@ pub fn measured_bytes(edit trie: Trie) -> Int {
 pub fn homes_of(trie: Trie, codes: [u64]) -> List<Int> {
   prefix_table.homes_of(trie.prefixes, codes)
 }
-
-pub fn longest_run(trie: Trie) -> Int { prefix_table.longest_run(trie.prefixes) }
 
 fn Trie.split(edit self, upper: Span, block: BlockId) {
   @add_representative(upper.low)
