@@ -36,7 +36,7 @@ demo/main.stet traces addresses to the functions that they fall in. Build it wit
 - **A block also has a copy of the nearest key on each side,** if it can hold that key, so most queries read just one block (fences.stet).
 - **A block's representative** is the lowest key that it may hold. A split picks the one that ends in the most zero bits, of those that leave enough keys on each side.
 - **The trie** (src/trie.stet) files each representative's prefixes in a flat hash table (src/prefix_table.stet). They stop where only zeros remain. A binary search over their lengths finds a query's longest filed prefix, and the digit after it picks the block.
-- **The search begins at the length that suits the keys** (src/layout.stet). That length's digit has up to 12 bits, and the others' have up to four. The trie reviews the choice as the set changes, and files its prefixes again if another is clearly better. So an occasional insertion or removal takes time in proportion to the number of blocks, as one that resizes a hash table does.
+- **The search begins at the length that suits the keys** (src/layout.stet). That length's digit has up to 12 bits, and the others' have up to four. The trie reviews the choice as the set changes, and files its prefixes again if another is clearly better. So an occasional insertion or removal takes time in proportion to the number of blocks, as one that resizes or rehashes the table does.
 
 ## Speed and memory
 These are nanoseconds on one core of an AMD EPYC server with AVX-512. Each is the best of three runs, and those for ten million keys vary by a fifth or so. A walk visits 100 keys, and a replacement is a removal, a query and an insertion.
@@ -74,7 +74,7 @@ The claims are on the methods in yfast.stet and walks.stet, in proofs/rules.stet
 These are only tested:
 - **Memory follows the number of keys,** as a set grows and shrinks. The test measures the room that its lists really hold, on nine shapes of 4,000 keys. The figures for ten million were measured by hand.
 - **One probe usually finds the block.** That's at least 95% of the time for six evenly spread shapes of keys, whether they're inserted or loaded, and after the keys that the trie suited are removed.
-- **A lookup reads few slots.** Nothing proved limits how many prefixes collide. Evenly spaced ones stay near their home slots, and those that collide under one `seed` are spread out under another.
+- **A lookup reads few slots.** Nothing proved limits how many prefixes collide. The table changes its hash function when more than 48 slots in a row are used, and the test finds no longer run for 10,000 pairs of a seed and a spacing. Prefixes that collide under one `seed` are spread out under another.
 - **A block has its copy of a neighbor's key whenever it can hold it.** A missing one would only cost time.
 
 Generated mixes of changes are also compared with a sorted list.

@@ -9,6 +9,10 @@ import splitmix
 const fewest_slots = 8
 const max_rehashes = 8
 
+// Every multiplier piles some spacings of codes into long runs of used slots, which lookups have to
+// read through. Chance hardly ever makes a longer run than this, so one calls for a new multiplier.
+const max_run_length = 48
+
 // No prefix has this code.
 const vacant: u64 = 0
 
@@ -23,6 +27,8 @@ fn shift_for(slot_count: Size) -> Shift {
 
   65 - slot_count.bit_width()
 }
+
+fn next_multiplier(multiplier: u64) -> u64 { splitmix.mix(multiplier) | 1 }
 
 type Slot { code: u64 = vacant, node: Size = 0 }
 
@@ -103,7 +109,7 @@ pub fn PrefixTable.avoid_collisions(edit self) {
 
     // In a crowded table, no function would do.
     if displaced * 128 <= favored or favored * 16 > @slots.size { return }
-    @multiplier = splitmix.mix(@multiplier) | 1
+    @multiplier = next_multiplier(@multiplier)
     @resize(@slots.size)
   }
 }
@@ -119,7 +125,11 @@ pub fn PrefixTable.put(edit self, code: u64, node: Size) {
   @place(at, Slot { code, node })
   @entries = proof_only(@entries.with_entry(code, node))
   proof can_double_or_halve(@slots.size)
-  if @size * 3 > @slots.size { @resize(@slots.size * 2) }
+  if @size * 3 > @slots.size {
+    @resize(@slots.size * 2)
+  } else if @run_length(at) > max_run_length {
+    @resize(@slots.size)
+  }
 }
 
 // Removes a prefix, and returns its node.
@@ -183,6 +193,25 @@ fn PrefixTable.place(edit self, at: Int, slot: Slot) {
   if @is_favored(slot.code) and not @is_favored(@slots[home].code) { @slots.swap(at, home) }
 }
 
+// Returns how many used slots are in a row with the one at `at`.
+inline fn PrefixTable.run_length(self, at: Int) -> Int {
+  proved require @is_shaped(), 0 <= at < @slots.size
+
+  @used_beside(at, -1) + 1 + @used_beside(at, 1)
+}
+
+inline fn PrefixTable.used_beside(self, start: Int, step: Int) -> Size {
+  proved require @is_shaped(), 0 <= start < @slots.size, -1 <= step <= 1
+
+  var at = start
+  for count in 0..@slots.size {
+    at = @wrap(at + step)
+    if @slots[at].code == vacant { return count }
+  }
+
+  @slots.size
+}
+
 fn PrefixTable.is_favored(self, code: u64) -> Bool { code.bit_width() == @favored_width }
 
 // Returns the slot where the search for a code begins.
@@ -244,20 +273,50 @@ fn PrefixTable.close_gap(edit self, start: Int) {
   @slots[gap] = Slot {}
 }
 
+// Files everything again, with another multiplier if this one leaves a long run.
 fn PrefixTable.resize(edit self, slot_count: Size) {
-  spec was = old @slots
-
   proved require @has_its_entries(), is_slot_count(slot_count), @size * 3 <= slot_count
   claim @is_valid() and @slots.size == slot_count
 
+  old_slots = replace(edit @slots, [])
+  for _ in 0..max_rehashes {
+    if @refill(old_slots, slot_count, max_run_length) { return }
+    @multiplier = next_multiplier(@multiplier)
+  }
+
+  // Only codes that were chosen to collide get this far, and they only cost time.
+  _ = @refill(old_slots, slot_count, none)
+}
+
+// Makes new slots that have the old ones' entries. Gives up, and returns false, as soon as a run is
+// longer than `limit`.
+fn PrefixTable.refill(edit self, old_slots: [Slot], slot_count: Size, limit: Int?) -> Bool {
+  proved require has_no_repeats(old_slots), is_slot_count(slot_count)
+  proved require used_in(old_slots) < slot_count
+  claim result or limit is not none
+  claim if result {
+    @is_searchable()
+      and @slots.size == slot_count
+      and used_in(@slots) == used_in(old_slots)
+      and every slot: Slot {
+        slot.code == vacant or @slots.has(slot) == old_slots.has(slot)
+      }
+  }
+
   @shift = shift_for(slot_count)
-  for _at, slot in replace(edit @slots, List.filled(slot_count, Slot {})) {
+  @slots = List.filled(slot_count, Slot {})
+  for _done, slot in old_slots {
     invariant @is_searchable() and @slots.size == slot_count
-    invariant used_in(@slots) == used_in(was[.._at])
+    invariant used_in(@slots) == used_in(old_slots[.._done])
     invariant every other: Slot {
-      other.code == vacant or @slots.has(other) == was[.._at].has(other)
+      other.code == vacant or @slots.has(other) == old_slots[.._done].has(other)
     }
 
-    if slot.code != vacant { @place(@position(slot.code), slot) }
+    if slot.code == vacant { continue }
+    at = @position(slot.code)
+    @place(at, slot)
+    if limit is some(longest) and @run_length(at) > longest { return false }
   }
+
+  true
 }

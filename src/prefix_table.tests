@@ -110,6 +110,22 @@ test "evenly spaced codes leave only short runs of used slots, whatever the spac
   }
 }
 
+test "codes that were chosen to collide under every multiplier that's tried are still kept" {
+  var prefixes = PrefixTable.new(0, 0), codes = List<u64>()
+  prefixes.set_min_slots(2048)
+  var future = copy prefixes
+  for group in 0..=max_rehashes {
+    candidates = List.filled_by(150_000, i => u64(((group + 1) << 20) + i))
+    codes.extend(candidates.filter(code => future.home(code) == 0)[..max_run_length + 1])
+    future.multiplier = next_multiplier(future.multiplier)
+  }
+
+  // Those for the first multiplier go in last, so that the last of all sets off every rehash.
+  for node, code in reverse codes { prefixes.put(code, node) }
+  expect prefixes.run_length(0) > max_run_length
+  for node, code in codes { expect prefixes.get(code) == node }
+}
+
 test "a favored code takes its home slot from another, even after the table is resized" {
   var prefixes = PrefixTable.new(0, 12)
   prefixes.set_min_slots(32)
