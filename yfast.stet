@@ -21,6 +21,7 @@ import ./src/block {
 }
 import ./src/blocks { Blocks, fits_in_block }
 import ./src/prefix
+import ./src/prefix_table { PrefixTable }
 import ./src/trie { Trie, are_ends, divided, is_cut }
 
 const largest = u64.max_value()
@@ -126,6 +127,7 @@ fn PredecessorSet.largest_key(self) -> u64? {
 pub simd fn PredecessorSet.floor(self, query: u64) -> u64? {
   claim is_floor(@keys(), query, result)
   claim Trie.find.calls.size <= 2
+  claim PrefixTable.get_if_home.calls.size <= 3 and PrefixTable.get.calls.size <= 10
   claim terminates
   claim never panics except ["deep recursion"]
 
@@ -139,6 +141,7 @@ pub simd fn PredecessorSet.floor(self, query: u64) -> u64? {
 pub simd fn PredecessorSet.ceiling(self, query: u64) -> u64? {
   claim is_ceiling(@keys(), query, result)
   claim Trie.find.calls.size <= 2
+  claim PrefixTable.get_if_home.calls.size <= 3 and PrefixTable.get.calls.size <= 10
   claim terminates
   claim never panics except ["deep recursion"]
 
@@ -219,6 +222,8 @@ simd fn PredecessorSet.search(self, query: u64, side: Side) -> u64? {
 
   decreases Int(may_go_on)
   claim Trie.find.calls.size <= 1 + Int(may_go_on)
+  claim PrefixTable.get_if_home.calls.size <= 1 + Int(may_go_on)
+  claim PrefixTable.get.calls.size <= 5 + 5 * Int(may_go_on)
   claim if side is :below {
     is_floor(@keys(), query, result)
   } else {

@@ -131,6 +131,8 @@ fn Trie.around(main: Level, block: BlockId, seed: u64) -> Trie {
 pub inline fn Trie.probe(self, key: u64) -> BlockId {
   proved require @is_valid()
   claim result == divided or result == @owner(key)
+  claim PrefixTable.get_if_home.calls.size == 1 and PrefixTable.get never called
+  claim PrefixTable.get_if_home(code: @main.code(key)) called
 
   proof has_node(self, @layout.main, key)
   proof is_link(@tree(), @layout.main, key)
@@ -143,6 +145,12 @@ pub inline fn Trie.find(self, key: u64) -> BlockId {
   proved require @is_valid()
   claim result == @owner(key) and result != divided
   claim Trie.probe.calls.size <= 1 and Trie.longest_prefix.calls.size <= 1
+
+  // It looks up the main level's prefix, perhaps twice, and at most four others.
+  claim PrefixTable.get_if_home.calls.size == 1
+  claim PrefixTable.get_if_home(code: @main.code(key)) called
+  claim PrefixTable.get.calls.size <= 4
+    or (PrefixTable.get.calls.size == 5 and PrefixTable.get(code: @main.code(key)) called)
 
   block = @probe(key)
   if block != divided { block } else { @longest_prefix(key).block }
