@@ -73,6 +73,7 @@ The claims are on the methods in yfast.stet and walks.stet, in proofs/rules.stet
 
 These are only tested:
 - **Memory follows the number of keys,** as a set grows and shrinks. The test measures the room that its lists really hold, on nine shapes of 4,000 keys. The figures for ten million were measured by hand.
+- **Reviews of the trie are neither too late nor too frequent.** The tests limit the bytes that are allocated as keys come and go, and as a large set's keys change their spacing.
 - **One probe usually finds the block.** That's at least 95% of the time for six evenly spread shapes of keys, whether they're inserted or loaded, and after the keys that the trie suited are removed.
 - **A lookup reads few slots.** Nothing proved limits how many prefixes collide. The table changes its hash function when more than 48 slots in a row are used, and the test finds no longer run for 10,000 pairs of a seed and a spacing. Prefixes that collide under one `seed` are spread out under another.
 - **A block has its copy of a neighbor's key whenever it can hold it.** A missing one would only cost time.

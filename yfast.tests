@@ -1,4 +1,5 @@
 import random
+import sim
 
 // Returns the ids of the blocks, in order.
 fn block_ids(set: PredecessorSet) -> List<BlockId> {
@@ -394,6 +395,34 @@ test "a set holds at most 50 bytes a key as it grows, and gives memory back as i
     for key in chunk { set.remove(key) }
     expect measured_bytes(edit set) <= 2048 + 175 * set.size
   }
+}
+
+// Each run would take a node of several kilobytes, if the trie waited for its next regular review.
+test "runs that are added to a large dense set take little memory, even briefly" {
+  var set = PredecessorSet.of(List.filled_by(600_000, i => u64(i)))
+  var runs = List.filled_by(120_000, i => u64(((i / 60 + 1) << 20) + i % 60))
+  (count, is_loaded) = (runs.size, each(false, true))
+  bytes = sim.bytes_allocated(() => {
+    if is_loaded {
+      set.add_batch(edit runs)
+    } else {
+      for key in runs { set.insert(key) }
+    }
+  })
+
+  expect set.size == 600_000 + count and bytes <= 120 * count
+}
+
+// A review lists every block, so the bytes that are allocated show how long reviews take in all.
+test "reviews get rarer as a set grows, so that a change takes constant time on average" {
+  keys = keys_of(each(Shape.all), 40_000, 6)
+  var set = PredecessorSet.new()
+  bytes = sim.bytes_allocated(() => {
+    for key in keys { set.insert(key) }
+    for key in keys { set.remove(key) }
+  })
+
+  expect bytes <= 100 * keys.size
 }
 
 test "a window that slides over timestamps doesn't grow" {
