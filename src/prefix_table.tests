@@ -110,6 +110,21 @@ test "evenly spaced codes leave only short runs of used slots, whatever the spac
   }
 }
 
+test "a table that shrinks doesn't press its codes into a long run" {
+  var prefixes = PrefixTable.new(0, 0)
+  prefixes.set_min_slots(4096)
+
+  // These have every other slot, and would have no gaps in a table of half the size.
+  candidates = List.filled_by(50_000, i => u64(i + 1))
+  for at in 0..200 by 2 {
+    prefixes.put(try candidates.first_where(code => prefixes.home(code) == at), 0)
+  }
+
+  prefixes.min_slots = fewest_slots
+  expect prefixes.remove(prefixes.slots[0].code) == 0 and prefixes.slot_count() == 2048
+  expect_short_runs(prefixes)
+}
+
 test "codes that were chosen to collide under every multiplier that's tried are still kept" {
   var prefixes = PrefixTable.new(0, 0), codes = List<u64>()
   prefixes.set_min_slots(2048)

@@ -1,3 +1,5 @@
+import random
+
 const largest = u64.max_value()
 
 // Returns the codes that these representatives need, worked out a bit at a time: the empty prefix,
@@ -190,4 +192,13 @@ test "a search is right when no prefix is as long as the main level's" {
   trie.split(Span { low: 0x1234_5678_9abc_de10, high: largest }, 1)
   expect trie.depth == trie.layout.main
   expect_agreement(trie, Model { starts: [(0, 0), (0x1234_5678_9abc_de10, 1)] })
+}
+
+test "after a review, the first probe finds every one of a few large nodes, whatever the seed" {
+  var trie = Trie.new(0, u64(each(0..50))), rng = random.new(1)
+  regions = List.filled_by(8, _ => (rng.next() >> 20) << 20).sorted()
+  representatives = regions.flat_map(start => List.filled_by(255, i => start + u64(i + 1)))
+  for at, key in representatives { trie.split(Span { low: key, high: largest }, u32(at + 1)) }
+  trie.review()
+  expect trie.main_nodes.size() == 8 and representatives.all(key => trie.probe(key) != divided)
 }
