@@ -57,7 +57,7 @@ With ten million of these timestamps or scattered keys, a query took about 800 n
 
 bench/life_cycle.stet prints the table, and bench/main.stet makes the comparisons for the number of keys that you give it. Build them like the demo.
 
-A block files at most 16 prefixes, so memory is proportional to the number of keys. Ten million timestamps or addresses took 8 or 9 bytes a key, and scattered keys 15 or 16. The most that was measured as a set grew is 47, for runs of 30. Memory goes back to the allocator as keys are removed, but only once a list is mostly empty, so a shrinking set has held about 170 bytes a key, counting its lists' spare room. The copying for that briefly takes about a quarter more. `of` briefly copies the list, or about a quarter of one that's longer than a million or so.
+A block files at most 16 prefixes, so memory is proportional to the number of keys. Ten million timestamps or addresses took 8 or 9 bytes a key, and scattered keys 15 or 16. The most that was measured as a set grew is about 120, counting its lists' spare room, for runs of 30 that are far apart and are inserted in order. Memory goes back to the allocator as keys are removed, but only once a list is mostly empty. So a shrinking set of a common shape has held about 170 bytes a key, and one of those runs about 570. The copying for that briefly takes about a quarter more. `of` briefly copies the list, or about a quarter of one that's longer than a million or so.
 
 ## What's proved and what's tested
 These are proved for every set, whatever calls made it:
@@ -72,7 +72,7 @@ These are proved for every set, whatever calls made it:
 The claims are on the methods in yfast.stet and walks.stet, in proofs/rules.stet, and on `Trie.longest_prefix`. They rest on the claims of Stet's own libraries, such as its sort. They're about the source, so the machine's vector code is only tested, by test/large_set.stet on a set of three million.
 
 These are only tested:
-- **Memory follows the number of keys,** as a set grows and shrinks. The test measures the room that its lists really hold, on nine shapes of 4,000 keys. The figures for ten million were measured by hand.
+- **Memory follows the number of keys,** as a set grows and shrinks. The test measures the room that its lists really hold, on nine shapes of 4,000 keys, and on short runs of up to 46,000. The figures for ten million were measured by hand.
 - **Reviews of the trie are neither too late nor too frequent.** The tests limit the bytes that are allocated as keys come and go, and as a large set's keys change their spacing.
 - **One probe usually finds the block.** That's at least 95% of the time for six evenly spread shapes of keys, whether they're inserted or loaded, and after the keys that the trie suited are removed.
 - **A lookup reads few slots.** Nothing proved limits how many prefixes collide. The table changes its hash function when more than 48 slots in a row are used, and the test finds no longer run for 10,000 pairs of a seed and a spacing. Prefixes that collide under one `seed` are spread out under another.

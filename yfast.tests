@@ -382,7 +382,7 @@ fn measured_bytes(edit set: PredecessorSet) -> Int {
   blocks.measured_bytes(edit set.core.blocks) + trie.measured_bytes(edit set.core.trie)
 }
 
-test "a set holds at most 50 bytes a key as it grows, and gives memory back as it shrinks" {
+test "common shapes take at most 50 bytes a key, and give memory back as they shrink" {
   keys = in_order(keys_of(each(Shape.all), 4000, 6), each(Order.all))
   var set = PredecessorSet.new()
   for chunk in keys.chunks(100) {
@@ -394,6 +394,27 @@ test "a set holds at most 50 bytes a key as it grows, and gives memory back as i
   for chunk in keys.chunks(100) {
     for key in chunk { set.remove(key) }
     expect measured_bytes(edit set) <= 2048 + 175 * set.size
+  }
+}
+
+// Short runs that are far apart need the most prefixes, since each has a representative inside it.
+// Removing keys without merging any blocks then leaves the fewest keys to share the cost.
+test "short runs take at most 125 bytes a key as they grow, and 600 as they shrink" {
+  var rng = random.new(1)
+  (length, count) = (each(15, 29, 30, 58), each(100, 800))
+  starts = List.filled_by(count, _ => (rng.next() >> 8) << 8)
+  keys = starts.flat_map(start => List.filled_by(length, i => start + u64(i)))
+  var set = PredecessorSet.new()
+  for chunk in in_order(keys, each(Order.all)).chunks(count) {
+    for key in chunk { set.insert(key) }
+    expect measured_bytes(edit set) <= 2048 + 125 * set.size
+  }
+
+  runs = block_ids(set).map(id => block_keys(set, id))
+  doomed = runs.flat_map(run => copy run[7..]) + runs.flat_map(run => copy run[..7])
+  for chunk in doomed.chunks(count / 2) {
+    for key in chunk { set.remove(key) }
+    expect measured_bytes(edit set) <= 2048 + 600 * set.size
   }
 }
 
