@@ -19,7 +19,7 @@ fn main() {
 
 | Call | What it does |
 |-|-|
-| `PredecessorSet.new()`, `PredecessorSet.of(keys)` | Makes a set. The keys may be in any order, and may repeat. A long list loads much faster this way than key by key. |
+| `PredecessorSet.new()`, `PredecessorSet.of(keys)` | Makes a set. The keys may be in any order, and may repeat. A long list usually loads much faster this way than key by key. |
 | `insert(key)`, `remove(key)` | Changes the set, and returns false if there was nothing to do. |
 | `has(key)`, `size`, `is_empty()` | Says what's stored. |
 | `floor(query)`, `ceiling(query)` | Returns the nearest key that's at most, or at least, the query. |
@@ -57,7 +57,9 @@ With ten million of these timestamps or scattered keys, a query took about 800 n
 
 bench/life_cycle.stet prints the table, and bench/main.stet makes the comparisons for the number of keys that you give it. Build them like the demo.
 
-A block files at most 16 prefixes, so memory is proportional to the number of keys. Ten million timestamps or addresses took 8 or 9 bytes a key, and scattered keys 15 or 16. The most that was measured as a set grew is about 120, counting its lists' spare room, for runs of 30 that are far apart and are inserted in order. Memory goes back to the allocator as keys are removed, but only once a list is mostly empty. So a shrinking set of a common shape has held about 170 bytes a key, and one of those runs about 570. The copying for that briefly takes about a quarter more. `of` briefly copies the list, or about a quarter of one that's longer than a million or so.
+A block files at most 16 prefixes, so memory is proportional to the number of keys. Ten million timestamps or addresses took 8 or 9 bytes a key, and scattered keys 15 or 16. The most that was measured as a set grew is about 120, counting its lists' spare room, for runs of 30 that are far apart and are inserted in order. Memory goes back to the allocator as keys are removed, but only once a list is mostly empty. So a shrinking set of a common shape has held about 170 bytes a key, and one of those runs about 570. The copying for that briefly takes about a quarter more.
+
+`of` briefly copies the list. One that's longer than a million or so is usually copied a quarter at a time, but a key's repeats are all copied at once. `of` plans from a sample, so a list that takes its keys from several sources in turn may need a larger copy, or load no faster than key by key.
 
 ## What's proved and what's tested
 These are proved for every set, whatever calls made it:
@@ -74,7 +76,7 @@ The claims are on the methods in yfast.stet and walks.stet, in proofs/rules.stet
 These are only tested:
 - **Memory follows the number of keys,** as a set grows and shrinks. The test measures the room that its lists really hold, on nine shapes of 4,000 keys, and on short runs of up to 46,000. The figures for ten million were measured by hand.
 - **Reviews of the trie are neither too late nor too frequent.** The tests limit the bytes that are allocated as keys come and go, and as a large set's keys change their spacing.
-- **One probe usually finds the block.** That's at least 95% of the time for six evenly spread shapes of keys, whether they're inserted or loaded, and after the keys that the trie suited are removed.
+- **One probe usually finds the block.** That's at least 95% of the time for six evenly spread shapes of keys, whether they're inserted or loaded, and after the keys that the trie suited are removed. That test uses the default seed. About three seeds in a thousand did worse on 300,000 keys, and the worst gave 72%.
 - **A lookup reads few slots.** Nothing proved limits how many prefixes collide. The table changes its hash function when more than 48 slots in a row are used, and the test finds no longer run for 10,000 pairs of a seed and a spacing. Prefixes that collide under one `seed` are spread out under another.
 - **A block has its copy of a neighbor's key whenever it can hold it.** A missing one would only cost time.
 
@@ -83,6 +85,7 @@ Generated mixes of changes are also compared with a sorted list.
 These are checked at run time:
 - A set panics at about 2^31 blocks of one kind, which would take 512 GB.
 - A few counters that go up or down by one are checked for overflow, which would take at least 2^56 steps.
+- Two recursive functions, which search and split blocks, check that the stack has room.
 
 `stet add` reports those as 1 panic and 9 unproved guards. It also reports 4 loops that may not end, since it doesn't use the claims that prove they do.
 
