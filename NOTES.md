@@ -7,6 +7,7 @@ SPEC.md leaves these open. Each is decided as follows until the owner says other
 - **Is every bit prefix filed?** No. Prefixes grow a digit of several bits at a time, and stop where the rest of the representative is zero. That makes the table far smaller.
 - **Must the binary search begin halfway?** No. It begins at the length where most searches end, and stops as soon as it has the block. So it usually tries one length, and never more than five.
 - **Is a representative a stored key?** Not always. It's the lowest key that its block may hold, so it's removed when its block merges or is rebalanced, and not when that key is deleted.
+- **How much memory may a key take?** Any amount that doesn't rise with the size of the set. Short runs of keys that are far apart take many times what common shapes do (README.md has the figures). Lists that grew in smaller steps and shrank sooner would take less, and copy more.
 
 ## Rules that always hold
 1. Every neighbor that I'm given is the one that a sorted list would give, including at zero and the largest integer.
