@@ -71,7 +71,7 @@ These are proved for every set, whatever calls made it:
 - **Probes.** Finding a key's block looks up at most five different prefixes. A `floor` or a `ceiling` that its first probe doesn't answer finds at most two blocks. The table is at most a third full.
 - **Every call ends,** and every index and sum is in range, except for the counters below.
 
-The claims are on the methods in yfast.stet and walks.stet, in proofs/rules.stet, and on `Trie.longest_prefix`. They rest on the claims of Stet's own libraries, such as its sort. They're about the source, so the machine's vector code is only tested, by test/large_set.stet on a set of three million.
+The claims are on the methods in yfast.stet and walks.stet, in proofs/rules.stet, and on `Trie.find`. They rest on the claims of Stet's own libraries, such as its sort. They're about the source, so the machine's vector code is only tested, by test/large_set.stet on a set of three million.
 
 These are only tested:
 - **Memory follows the number of keys,** as a set grows and shrinks. The test measures the room that its lists really hold, on nine shapes of 4,000 keys, and on short runs of up to 46,000. The figures for ten million were measured by hand.
