@@ -1,4 +1,5 @@
-// A sorted set of 64-bit integers that finds the nearest key on either side of a query.
+// A sorted set of 64-bit integers that finds the nearest key on either side of a query, and a
+// map (map.stet) that also keeps a value with each key.
 //
 // It's a y-fast trie. The keys are kept in small sorted blocks, and a few probes of a hash table
 // find the block for any query, however many keys there are. Usually the first probe does.
@@ -11,7 +12,7 @@ pub module
 must only panic explicitly
 must terminate
 
-part fences, loading, packing, walks
+part fences, loading, map, packing, walks
 part proofs/changes, proofs/core, proofs/loading, proofs/packing, proofs/rules, proofs/walks
 
 import cpu/simd512
@@ -22,6 +23,7 @@ import ./src/block {
 import ./src/blocks { Blocks, fits_in_block }
 import ./src/prefix
 import ./src/prefix_table { PrefixTable }
+import ./src/rows { Rows }
 import ./src/trie { Trie, are_ends, divided, is_cut }
 
 const largest = u64.max_value()

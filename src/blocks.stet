@@ -9,18 +9,18 @@ import ./block {
 import ./dense_list { DenseList }
 
 // A narrow block's id is its index, and a wide one's is its index with this bit set.
-const wide_bit: BlockId = 1 << 31
+internal const wide_bit: BlockId = 1 << 31
 
 // For a narrow block's id, this is past the end of any list.
-inline fn wide_index(id: BlockId) -> u32 {
+internal inline fn wide_index(id: BlockId) -> u32 {
   claim result == if id < wide_bit { id + wide_bit } else { id - wide_bit }
 
   id ^ wide_bit
 }
 
 pub type Blocks {
-  narrow: DenseList<Narrow> = DenseList.new(),
-  wide: DenseList<Wide> = DenseList.new(),
+  internal readonly narrow: DenseList<Narrow> = DenseList.new(),
+  internal readonly wide: DenseList<Wide> = DenseList.new(),
 }
   claim @narrow.items.size < wide_bit and @wide.items.size < wide_bit
 

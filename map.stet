@@ -1,0 +1,75 @@
+// A sorted map from 64-bit integers to values of any type.
+//
+// Its keys are in a set, which decides where each one goes. The values are in a row for each of the
+// set's blocks, and are dealt out again whenever the set splits or merges those.
+
+part of yfast
+
+// The largest integer isn't in any block, so its value isn't in a row.
+pub type PredecessorMap<V: Owned> {
+  pub readonly size: Size,
+  set: PredecessorSet,
+  rows: Rows<V>,
+  largest_value: V?,
+}
+
+// Returns an empty map. The seed does what a set's does, and never changes an answer.
+pub fn PredecessorMap.new(seed: u64 = 0) -> PredecessorMap<V> {
+  set = PredecessorSet.new(seed)
+  PredecessorMap { size: 0, rows: Rows.new(set.core.blocks), set, largest_value: none }
+}
+
+pub fn PredecessorMap.is_empty(self) -> Bool { @set.is_empty() }
+
+pub fn PredecessorMap.has(self, key: u64) -> Bool { @set.has(key) }
+
+// Returns a key's value, and not a copy, so `if edit map.get(key) is some(value)` can change it.
+pub inline fn PredecessorMap.get(self, key: u64) -> edit V? {
+  if key == largest { return try @largest_value }
+  place = try @set.core.place_of(key)
+  @rows.at(place.id)[place.at]
+}
+
+// Stores a value. Returns the one that it replaces, or none if the key is new.
+pub simd fn PredecessorMap.put(edit self, key: u64, take value: V) -> ignorable V? {
+  simd512.enable()
+  if key == largest {
+    @size += Int(@set.insert(key))
+    return replace(edit @largest_value, some(value))
+  }
+
+  id = @set.core.trie.find(key)
+  at = @set.core.blocks.rank(id, key)
+  if @set.core.blocks.ceiling(id, key) == key { return replace(edit @rows.at(id)[at], value) }
+
+  @rows.at(id).insert(at, value)
+  (span, has_room) = (@set.core.blocks.span(id), @set.core.blocks.has_room_for(id, key))
+  @set.insert(key)
+  if not has_room { @set.core.deal(edit @rows, id, span) }
+  @size += 1
+  none
+}
+
+// A key's block, and its position there.
+data Place { id: BlockId, at: Int }
+
+simd fn Core.place_of(self, key: u64) -> Place? {
+  simd512.enable()
+  id = @trie.find(key)
+  if @blocks.ceiling(id, key) == key { Place { id, at: @blocks.rank(id, key) } } else { none }
+}
+
+// Gives each block of a span its values, after the span has been packed again. They're all in the
+// row of `old_id`, which is the block that it had before.
+simd fn Core.deal<V: Owned>(self, edit rows: Rows<V>, old_id: BlockId, span: Span) {
+  simd512.enable()
+  var values = rows.at(old_id).take(), high = span.high
+  rows.follow(@blocks, old_id)
+  loop {
+    id = @trie.find(high)
+    rows.at(id) = values.split_off(values.size - @blocks.size(id))
+    low = @blocks.span(id).low
+    if low == span.low { return }
+    high = low - 1
+  }
+}

@@ -1,0 +1,43 @@
+// A map's values. Each block has a row, with the values of its keys in the same order.
+//
+// A row is a list of its own, since a value's type has no default to fill a block's spare places.
+
+must only panic explicitly
+
+import ./block { BlockId }
+import ./blocks { Blocks, wide_bit, wide_index }
+import ./dense_list { DenseList }
+
+// A row has the same place in its list as its block does, so one id finds both.
+pub type Rows<V: Owned> { narrow: DenseList<List<V>>, wide: DenseList<List<V>> }
+
+// Returns an empty row for each block.
+pub fn Rows.new(blocks: Blocks) -> Rows<V> {
+  var rows = Rows<V> { narrow: DenseList.new(), wide: DenseList.new() }
+  rows.grow_to(blocks)
+  rows
+}
+
+pub inline fn Rows.at(self, id: BlockId) -> edit List<V> {
+  if id < wide_bit { @narrow.at(id) } else { @wide.at(wide_index(id)) }
+}
+
+// Catches up after block `old_id` has been packed again. Its row has to be empty, and so are those
+// of the new blocks.
+pub fn Rows.follow(edit self, blocks: Blocks, old_id: BlockId) {
+  if @narrow.size() > blocks.narrow.size() or @wide.size() > blocks.wide.size() {
+    @swap_remove(old_id)
+  }
+
+  @grow_to(blocks)
+}
+
+// Removes a row. Another takes over its id, just as when a block is removed.
+pub fn Rows.swap_remove(edit self, id: BlockId) {
+  _ = if id < wide_bit { @narrow.swap_remove(id) } else { @wide.swap_remove(wide_index(id)) }
+}
+
+fn Rows.grow_to(edit self, blocks: Blocks) {
+  while @narrow.size() < blocks.narrow.size() { _ = @narrow.push([]) }
+  while @wide.size() < blocks.wide.size() { _ = @wide.push([]) }
+}

@@ -1,0 +1,1 @@
+pub fn count<V: Owned>(rows: Rows<V>) -> Int { rows.narrow.size() + rows.wide.size() }
