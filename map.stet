@@ -50,6 +50,29 @@ pub simd fn PredecessorMap.put(edit self, key: u64, take value: V) -> ignorable 
   none
 }
 
+// Removes a key. Returns its value, or none if it wasn't there.
+pub simd fn PredecessorMap.remove(edit self, key: u64) -> ignorable V? {
+  simd512.enable()
+  if key == largest {
+    @size -= Int(@set.remove(key))
+    return @largest_value.take()
+  }
+
+  Place { id, at } = try @set.core.place_of(key)
+  value = @rows.at(id).remove(at)
+  if @rows.at(id).size >= min_block_size or @set.core.blocks.count() == 1 {
+    @set.remove(key)
+  } else {
+    merger = @set.core.merger_for(id)
+    kept_id = @rows.merge(merger.lower_id, merger.upper_id, merger.absorbed_id)
+    @set.remove(key)
+    @set.core.deal(edit @rows, kept_id, merger.whole)
+  }
+
+  @size -= 1
+  value
+}
+
 // A key's block, and its position there.
 data Place { id: BlockId, at: Int }
 

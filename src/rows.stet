@@ -18,6 +18,10 @@ pub fn Rows.new(blocks: Blocks) -> Rows<V> {
   rows
 }
 
+pub fn Rows.has(self, id: BlockId) -> Bool {
+  if id < wide_bit { id < @narrow.size() } else { id - wide_bit < @wide.size() }
+}
+
 pub inline fn Rows.at(self, id: BlockId) -> edit List<V> {
   if id < wide_bit { @narrow.at(id) } else { @wide.at(wide_index(id)) }
 }
@@ -32,8 +36,23 @@ pub fn Rows.follow(edit self, blocks: Blocks, old_id: BlockId) {
   @grow_to(blocks)
 }
 
+// Joins two rows and removes one of them, as their blocks will be. Returns the id of what's left.
+pub fn Rows.merge(
+  edit self,
+  lower_id: BlockId,
+  upper_id: BlockId,
+  absorbed_id: BlockId,
+) -> BlockId {
+  var values = @at(lower_id).take()
+  values.append(@at(upper_id).take())
+  kept_id = if absorbed_id == upper_id { lower_id } else { upper_id }
+  @at(kept_id) = values
+  @swap_remove(absorbed_id)
+  if @has(kept_id) { kept_id } else { absorbed_id }
+}
+
 // Removes a row. Another takes over its id, just as when a block is removed.
-pub fn Rows.swap_remove(edit self, id: BlockId) {
+fn Rows.swap_remove(edit self, id: BlockId) {
   _ = if id < wide_bit { @narrow.swap_remove(id) } else { @wide.swap_remove(wide_index(id)) }
 }
 
