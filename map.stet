@@ -30,6 +30,28 @@ pub inline fn PredecessorMap.get(self, key: u64) -> edit V? {
   @rows.at(place.id)[place.at]
 }
 
+// These six return the key that the set's method of the same name does, together with its value.
+
+pub fn PredecessorMap.first(self) -> (u64, read V)? { @entry(try @set.first()) }
+
+pub fn PredecessorMap.last(self) -> (u64, read V)? { @entry(try @set.last()) }
+
+pub fn PredecessorMap.floor(self, query: u64) -> (u64, read V)? { @entry(try @set.floor(query)) }
+
+pub fn PredecessorMap.ceiling(self, query: u64) -> (u64, read V)? {
+  @entry(try @set.ceiling(query))
+}
+
+pub fn PredecessorMap.predecessor(self, query: u64) -> (u64, read V)? {
+  @floor(try query.checked_sub(1))
+}
+
+pub fn PredecessorMap.successor(self, query: u64) -> (u64, read V)? {
+  @ceiling(try query.checked_add(1))
+}
+
+fn PredecessorMap.entry(self, key: u64) -> (u64, read V)? { (key, try @get(key)) }
+
 // Stores a value. Returns the one that it replaces, or none if the key is new.
 pub simd fn PredecessorMap.put(edit self, key: u64, take value: V) -> ignorable V? {
   simd512.enable()

@@ -28,6 +28,28 @@ fn expect_entries(map: PredecessorMap<Text>, model: Model) {
   expect ids.sum(id => map.rows.at(id).size) + Int(map.largest_value is not none) == map.size
 }
 
+fn copied<V: Copy + Owned>(entry: (u64, read V)?) -> (u64, V)? {
+  (key, value) = try entry
+  (key, copy value)
+}
+
+// Tries the ends of the number line, and both sides of every key and every representative.
+fn expect_nearest_entries(map: PredecessorMap<Text>, model: Model) {
+  entries = model.entries
+  expect copied(map.first()) == entries.first() and copied(map.last()) == entries.last()
+  representatives = block_ids(map.set).map(id => map.set.core.blocks.span(id).low)
+  for point in sorted_once(model.keys() + representatives + [largest]) {
+    for query in [point -% 1, point, point +% 1] {
+      (below, up_to) = (model.position(query), entries.partition_point(entry => entry.0 <= query))
+      expect copied(map.predecessor(query)) == entries[..below].last()
+      expect copied(map.floor(query)) == entries[..up_to].last()
+      expect copied(map.ceiling(query)) == entries[below..].first()
+      expect copied(map.successor(query)) == entries[up_to..].first()
+      expect (map.get(query) is not none) == (below < up_to) and map.has(query) == (below < up_to)
+    }
+  }
+}
+
 // Stores each key in turn, with its position in the list as its value.
 fn stored(keys: [u64], seed: u64 = 0) -> (PredecessorMap<Text>, Model) {
   var map = PredecessorMap<Text>.new(seed), model = Model {}
@@ -40,6 +62,7 @@ test "an empty map has nothing" {
   key = each(0, 7, largest)
   expect not map.has(key) and map.get(key) is none
   expect_entries(map, Model {})
+  expect_nearest_entries(map, Model {})
 }
 
 test "storing a value gives back the one that it replaces" {
@@ -96,7 +119,7 @@ test "removing a key gives back its value, once" {
   expect map.put(key, "a") is none and map.put(key, "b") == "a" and map.size == 1
   expect map.remove(8) is none and map.remove(key) == "b" and map.remove(key) is none
   expect_entries(map, Model {})
-  expect map.put(key, "c") is none
+  expect map.first() is none and map.last() is none and map.put(key, "c") is none
 }
 
 test "values stay with their keys as a map is emptied, and none is left behind" {
@@ -136,6 +159,7 @@ test "any mix of changes to a map agrees with a sorted list, and with a set" (
     expect_entries(map, model)
   }
 
+  expect_nearest_entries(map, model)
   expect map.set.range().list() == set.range().list()
 }
 
@@ -146,4 +170,34 @@ test "a value only has to be movable" {
   var map = PredecessorMap<Ticket>.new()
   for number in 0..200 { expect map.put(u64(number), Ticket { number }) is none }
   for number in 0..200 { expect map.remove(u64(number))?.number == number }
+}
+
+test "a neighbor comes with its value" {
+  var map = PredecessorMap<Text>.new()
+  map.put(4096, "main")
+  map.put(4608, "parse")
+  map.put(6400, "render")
+  expect map.floor(4660) is some((4608, "parse")) and map.predecessor(4608) is some((4096, "main"))
+  expect map.ceiling(4609) is some((6400, "render"))
+  expect map.floor(4095) is none and map.successor(6400) is none and map.get(4660) is none
+}
+
+test "zero and the largest integer have values like any other key" {
+  var map = PredecessorMap<Int>.new()
+  map.put(0, 7)
+  map.put(largest, 9)
+  expect map.put(largest, 10) == 9
+  expect copied(map.first()) == (0, 7) and copied(map.last()) == (largest, 10)
+  expect copied(map.successor(0)) == (largest, 10) and copied(map.predecessor(largest)) == (0, 7)
+  expect map.remove(largest) == 10 and map.ceiling(1) is none
+}
+
+test "a small map's neighbors match a sorted list's" (keys: List<u64>) {
+  (map, model) = stored(keys)
+  expect_nearest_entries(map, model)
+}
+
+test "a map's neighbors match a sorted list's across blocks" {
+  (map, model) = stored(keys_of(each(Shape.all), 600, 2))
+  expect_nearest_entries(map, model)
 }
