@@ -1,3 +1,5 @@
+import sim
+
 // A sorted list of entries, which is what a map is compared with.
 type Model { entries: List<(u64, Text)> = [] }
 
@@ -48,6 +50,20 @@ fn expect_nearest_entries(map: PredecessorMap<Text>, model: Model) {
       expect (map.get(query) is not none) == (below < up_to) and map.has(query) == (below < up_to)
     }
   }
+}
+
+fn walked_up<V: Copy + Owned>(map: PredecessorMap<V>, low: u64, high: u64) -> List<(u64, V)> {
+  map.range(low, high).map(((key, value)) => (key, copy value))
+}
+
+fn walked_down<V: Copy + Owned>(map: PredecessorMap<V>, low: u64, high: u64) -> List<(u64, V)> {
+  map.range_descending(low, high).map(((key, value)) => (key, copy value))
+}
+
+fn expect_walks(map: PredecessorMap<Text>, model: Model, low: u64, high: u64) {
+  expected = model.entries.filter(entry => low <= entry.0 <= high)
+  expect walked_up(map, low, high) == expected
+  expect walked_down(map, low, high) == expected.reversed()
 }
 
 // Stores each key in turn, with its position in the list as its value.
@@ -160,7 +176,8 @@ test "any mix of changes to a map agrees with a sorted list, and with a set" (
   }
 
   expect_nearest_entries(map, model)
-  expect map.set.range().list() == set.range().list()
+  expect_walks(map, model, pool[pool.size / 4], pool[pool.size * 3 / 4])
+  expect map.range().map(entry => entry.0) == set.range().list()
 }
 
 // A value of this type can't be copied or compared, and has no default.
@@ -189,6 +206,8 @@ test "zero and the largest integer have values like any other key" {
   expect map.put(largest, 10) == 9
   expect copied(map.first()) == (0, 7) and copied(map.last()) == (largest, 10)
   expect copied(map.successor(0)) == (largest, 10) and copied(map.predecessor(largest)) == (0, 7)
+  expect map.range_descending().map(((key, value)) => (key, copy value)) == [(largest, 10), (0, 7)]
+  expect map.range(largest, 0).count() == 0 and map.range_descending(largest, 0).count() == 0
   expect map.remove(largest) == 10 and map.ceiling(1) is none
 }
 
@@ -200,4 +219,68 @@ test "a small map's neighbors match a sorted list's" (keys: List<u64>) {
 test "a map's neighbors match a sorted list's across blocks" {
   (map, model) = stored(keys_of(each(Shape.all), 600, 2))
   expect_nearest_entries(map, model)
+}
+
+test "the few keys that are left of many keep their values" {
+  var map = PredecessorMap<u64>.new()
+  keys = List.filled_by(10_000, k => u64(k))
+  for key in reverse keys { map.put(key, 3 * key) }
+  for key in keys {
+    if key % 100 != 0 { expect map.remove(key) == 3 * key }
+  }
+
+  expect map.size == 100 and copied(map.floor(9999)) == (9900, 29_700)
+  expect map.range().map(entry => copy entry.1).sum() == 1_485_000
+  expect walked_up(map, 150, 400) == [(200, 600), (300, 900), (400, 1200)]
+}
+
+test "a walk crosses from one top half of the keys to another" {
+  var map = PredecessorMap<Int>.new()
+  for i in 0..50 { map.put(4_294_967_246 + u64(i), i) }
+  map.put(9_223_372_036_854_775_808, 51)
+  map.put(4_294_967_296, 50)
+  expect map.range_descending().map(entry => copy entry.1) == List.filled_by(52, i => 51 - i)
+  expect copied(map.successor(4_294_967_295)) == (4_294_967_296, 50)
+}
+
+test "a map's walk that has ended stays ended" {
+  (map, _) = stored([1, 2, 3])
+  var up = map.range(2, 2), down = map.range_descending(low: 3)
+  expect up.next() is some((2, "1")) and up.next() is none and up.next() is none
+  expect down.next() is some((3, "2")) and down.next() is none and down.next() is none
+}
+
+test "a small map's walks match a sorted list's" (keys: List<u64>, low: u64, high: u64) {
+  (map, model) = stored(keys)
+  expect_walks(map, model, low, high)
+}
+
+test "a map's walks of every length cross the edges of blocks and batches" {
+  (map, model) = stored(keys_of(each(Shape.all), 400, 7) + [largest])
+  keys = model.keys()
+  for count in 1..keys.size by 7 {
+    expect_walks(map, model, keys[3], keys[min(3 + count, keys.size - 1)])
+    expect_walks(map, model, keys[keys.size - count] -% 1, largest)
+  }
+}
+
+test "reading a value doesn't copy what it holds" {
+  var map = PredecessorMap<List<Int>>.new(), total = 0
+  for key in keys_of(:to_largest, 200, 1) { map.put(key, [1, 2, 3]) }
+  middle = largest - 100
+  bytes = sim.bytes_allocated(() => {
+    if map.get(middle) is some(list) { total += list.size }
+    for entry in [map.first(), map.last(), map.floor(middle), map.ceiling(middle)] {
+      if entry is some((_, list)) { total += list.size }
+    }
+
+    for entry in [map.predecessor(middle), map.successor(middle)] {
+      if entry is some((_, list)) { total += list.size }
+    }
+
+    for (_, list) in map.range() { total += list.size }
+    for (_, list) in map.range_descending() { total += list.size }
+  })
+
+  expect bytes == 0 and total == 3 * 407
 }

@@ -12,7 +12,7 @@ pub module
 must only panic explicitly
 must terminate
 
-part fences, loading, map, packing, walks
+part fences, loading, map, map_walks, packing, walks
 part proofs/changes, proofs/core, proofs/loading, proofs/packing, proofs/rules, proofs/walks
 
 import cpu/simd512
