@@ -19,6 +19,13 @@ pub fn PredecessorMap.new(seed: u64 = 0) -> PredecessorMap<V> {
   PredecessorMap { size: 0, rows: Rows.new(set.core.blocks), set, largest_value: none }
 }
 
+// Returns a map of these pairs, which may be in any order. If a key repeats, its last pair wins.
+pub fn PredecessorMap.of(take pairs: List<(u64, V)>, seed: u64 = 0) -> PredecessorMap<V> {
+  var map = PredecessorMap<V>.new(seed)
+  for (key, value) in take pairs { _ = map.put(key, value) }
+  map
+}
+
 pub fn PredecessorMap.is_empty(self) -> Bool { @set.is_empty() }
 
 pub fn PredecessorMap.has(self, key: u64) -> Bool { @set.has(key) }

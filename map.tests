@@ -284,3 +284,34 @@ test "reading a value doesn't copy what it holds" {
 
   expect bytes == 0 and total == 3 * 407
 }
+
+test "a key's last pair in a list wins" {
+  map = PredecessorMap<Text>.of([(3, "x"), (1, "y"), (3, "z"), (2, "y"), (3, "w")])
+  expect walked_up(map, 0, largest) == [(1, "y"), (2, "y"), (3, "w")]
+}
+
+test "a key's last pair wins in a very long list" {
+  map = PredecessorMap.of(List.filled_by(1_200_000, i => (u64(i % 1000), i)))
+  expect map.size == 1000 and map.get(0) == 1_199_000 and map.get(999) == 1_199_999
+  expect walked_up(map, 0, largest) == List.filled_by(1000, i => (u64(i), 1_199_000 + i))
+}
+
+test "a list gives the same map as storing its pairs in turn, whatever the seed" {
+  once = in_order(keys_of(each(Shape.all), 600, 8), each(Order.all))
+  keys = [largest, 0] + once + once[100..300] + [0, largest]
+  (_, model) = stored(keys)
+  pairs = List.filled_by(keys.size, i => (keys[i], "{i}"))
+  expect_entries(PredecessorMap.of(pairs, each(0, 949)), model)
+}
+
+test "a map hashes its prefixes by its own seed" {
+  (seed, codes) = (u64(each(0, 1, 0x1234_5678)), List.filled_by(100, i => u64(i + 1)))
+  map: PredecessorMap<Int> = if each(false, true) {
+    PredecessorMap.of([], seed)
+  } else {
+    PredecessorMap.new(seed)
+  }
+
+  expect trie.homes_of(map.set.core.trie, codes)
+    == trie.homes_of(PredecessorSet.new(seed).core.trie, codes)
+}
