@@ -1,37 +1,23 @@
 // Finds the function that each address in a crash report falls in, as a debugger would.
 
-import yfast { PredecessorSet }
+import yfast { PredecessorMap }
 
 // Each function runs from its address up to the next one's.
-type Symbols { starts: PredecessorSet = PredecessorSet.new(), names: Map<u64, Text> = Map() }
-
-fn Symbols.load(edit self, start: u64, name: Str) {
-  @starts.insert(start)
-  @names[start] = name
-}
-
-fn Symbols.unload(edit self, start: u64) {
-  @starts.remove(start)
-  _ = @names.swap_remove(start)
-}
-
-fn Symbols.describe(self, address: u64) -> Text {
-  start = @starts.floor(address) else return "{address.hex(12)} is before every function"
-  "{address.hex(12)} is {@names[start]}+{address - start}"
+fn describe(symbols: PredecessorMap<Text>, address: u64) -> Text {
+  (start, name) = symbols.floor(address) else return "{address.hex(12)} is before every function"
+  "{address.hex(12)} is {name}+{address - start}"
 }
 
 fn main() {
-  var symbols = Symbols {}
-  symbols.load(0x40_1000, "main")
-  symbols.load(0x40_1200, "parse")
-  symbols.load(0x40_1900, "render")
-  symbols.load(0x7fff_f7a0_0000, "plugin")
+  var symbols = PredecessorMap<Text>.new()
+  symbols.put(0x40_1000, "main")
+  symbols.put(0x40_1200, "parse")
+  symbols.put(0x40_1900, "render")
+  symbols.put(0x7fff_f7a0_0000, "plugin")
 
   report: List<u64> = [0x10, 0x40_1234, 0x7fff_f7a0_0008]
-  for address in report { Console.print(symbols.describe(address)) }
+  for address in report { Console.print(describe(symbols, address)) }
 
-  symbols.unload(0x40_1200)
-  for start in symbols.starts.range(0x40_0000, 0x4f_ffff) {
-    Console.print("still loaded: {symbols.names[start]}")
-  }
+  symbols.remove(0x40_1200)
+  for (_, name) in symbols.range(0x40_0000, 0x4f_ffff) { Console.print("still loaded: {name}") }
 }
