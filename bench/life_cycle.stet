@@ -8,6 +8,7 @@
 import io
 import random
 import yfast { PredecessorSet }
+import ./shapes { Shape, arrivals, common_shapes }
 
 const query_count = 10_000_000
 const walk_count = 100_000
@@ -16,34 +17,6 @@ const walk_length = 100
 // A smaller set is run again until it has loaded this many keys, or has run `max_rounds` times.
 const keys_per_run = 2_000_000
 const max_rounds = 20
-
-// The last three are unusual, and are here to catch a change that only suits the first three.
-type Shape = timestamps | addresses | scattered | uneven_regions | clusters | every_scale
-
-const common_shapes: List<Shape> = [:timestamps, :addresses, :scattered]
-const regions: [u64; 4] = [0x40_0000, 0x5555_5555_4000, 0x7f3a_1c00_0000, 0xffff_8880_0000_0000]
-
-// Returns keys in the order that they arrive. A few may repeat.
-fn arrivals(shape: Shape, count: Size) -> List<u64> {
-  var rng = random.new(1), latest: u64 = 1_800_000_000_000_000_000
-  List.filled_by(count, i => match shape {
-    :timestamps => {
-      latest += u64(rng.between(1, 20_000))
-      latest - if rng.below(10) == 0 { u64(rng.below(100_000)) } else { 0 }
-    }
-    :addresses => regions[rng.below(4)] + 16 * u64(rng.below(8 * count))
-    :scattered => rng.next()
-    :uneven_regions => {
-      region = rng.below(4)
-      regions[region] + 16 * u64(rng.below(count << (3 * region)))
-    }
-    :clusters => {
-      latest = if i % 200 == 0 { rng.next() } else { latest +% 1 }
-      latest
-    }
-    :every_scale => rng.next() >> rng.below(64)
-  })
-}
 
 // `keys` are loaded, and then `replacements` take their places.
 data Workload {
