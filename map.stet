@@ -43,10 +43,26 @@ pub fn PredecessorMap.first(self) -> (u64, read V)? { @entry(try @set.first()) }
 
 pub fn PredecessorMap.last(self) -> (u64, read V)? { @entry(try @set.last()) }
 
-pub fn PredecessorMap.floor(self, query: u64) -> (u64, read V)? { @entry(try @set.floor(query)) }
+pub simd fn PredecessorMap.floor(self, query: u64) -> (u64, read V)? {
+  simd512.enable()
+  id = @set.core.trie.probe(query)
+  if id != divided and query != largest {
+    at = @set.core.blocks.rank(id, query + 1) - 1
+    if at >= 0 { return (@set.core.blocks.key_at(id, at), @rows.at(id)[at]) }
+  }
 
-pub fn PredecessorMap.ceiling(self, query: u64) -> (u64, read V)? {
-  @entry(try @set.ceiling(query))
+  @search(query, :below)
+}
+
+pub simd fn PredecessorMap.ceiling(self, query: u64) -> (u64, read V)? {
+  simd512.enable()
+  id = @set.core.trie.probe(query)
+  if id != divided {
+    at = @set.core.blocks.rank(id, query)
+    if @rows.at(id).get(at) is some(value) { return (@set.core.blocks.key_at(id, at), value) }
+  }
+
+  @search(query, :above)
 }
 
 pub fn PredecessorMap.predecessor(self, query: u64) -> (u64, read V)? {
@@ -55,6 +71,12 @@ pub fn PredecessorMap.predecessor(self, query: u64) -> (u64, read V)? {
 
 pub fn PredecessorMap.successor(self, query: u64) -> (u64, read V)? {
   @ceiling(try query.checked_add(1))
+}
+
+// Answers a query that one probe and one block don't. Inlining it would slow the others down.
+fn PredecessorMap.search(self, query: u64, side: Side) -> (u64, read V)? {
+  hint.no_inline()
+  @entry(try if side is :below { @set.floor(query) } else { @set.ceiling(query) })
 }
 
 fn PredecessorMap.entry(self, key: u64) -> (u64, read V)? { (key, try @get(key)) }

@@ -15,6 +15,7 @@ must terminate
 part fences, loading, map, map_walks, packing, walks
 part proofs/changes, proofs/core, proofs/loading, proofs/packing, proofs/rules, proofs/walks
 
+import hint
 import cpu/simd512
 import sorted/numbers
 import ./src/block {

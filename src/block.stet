@@ -282,6 +282,13 @@ internal inline fn Block.last(self) -> u64? {
   @key_of(top.minus(lanes.distance_down(@lanes, @capacity(), top)))
 }
 
+internal inline fn Block.key_at(self, at: Int) -> u64 {
+  proved require 0 <= at < @view().keys.size
+  claim result == @view().keys[at]
+
+  @base() | @lanes[at].widen()
+}
+
 // Returns the largest of the keys and fences that's at most `query`, which has to be in the span.
 // Returns none if there isn't one, and may also if the block couldn't hold the query.
 internal inline fn Block.floor(self, query: u64) -> u64? {

@@ -279,6 +279,13 @@ pub inline fn Blocks.last(self, id: BlockId) -> u64? {
   if id < wide_bit { @narrow.at(id).last() } else { @wide.at(wide_index(id)).last() }
 }
 
+pub inline fn Blocks.key_at(self, id: BlockId, at: Int) -> u64 {
+  proved require @has(id), 0 <= at < @view(id).keys.size
+  claim result == @view(id).keys[at]
+
+  if id < wide_bit { @narrow.at(id).key_at(at) } else { @wide.at(wide_index(id)).key_at(at) }
+}
+
 pub inline fn Blocks.copy_keys(self, id: BlockId, edit out: [u64]) -> Int {
   proved require @has(id), out.size >= max_lanes
   claim result == @view(id).keys.size and out[..result] == @view(id).keys
