@@ -29,8 +29,10 @@ pub fn PredecessorMap.range_descending(
 
 pub AscendingEntries<V> is Iterator {
   inline fn next(edit self) -> (u64, read V)? {
+    starts_batch = @keys.batch.start >= @keys.batch.end
     key = try @keys.next()
     if @values.is_empty() {
+      if starts_batch { @map.prefetch_upward(@keys.batch) }
       if key == largest { return @map.entry(key) }
       place = try @map.set.core.place_of(key)
       @values = @map.rows.at(place.id)[place.at..]
@@ -44,8 +46,10 @@ pub AscendingEntries<V> is Iterator {
 
 pub DescendingEntries<V> is Iterator {
   inline fn next(edit self) -> (u64, read V)? {
+    starts_batch = @keys.batch.start >= @keys.batch.end
     key = try @keys.next()
     if @values.is_empty() {
+      if starts_batch { @map.prefetch_downward(@keys.batch) }
       if key == largest { return @map.entry(key) }
       place = try @map.set.core.place_of(key)
       @values = @map.rows.at(place.id)[..place.at + 1]
@@ -54,5 +58,32 @@ pub DescendingEntries<V> is Iterator {
     values = @values
     @values = values[..values.size - 1]
     (key, values[values.size - 1])
+  }
+}
+
+// These start to fetch a new batch's values, so that the walk waits for them all at once, and the
+// addresses of the next batch's.
+
+fn PredecessorMap.prefetch_upward(self, batch: Batch) {
+  @prefetch_values(batch.keys[batch.start..batch.end])
+  next = batch.next else return
+  ids = @set.core.trie.cells_up_from(next, batch.limit)
+  for id in ids.first_items(max_prefetched_cells) { @rows.prefetch(id) }
+}
+
+fn PredecessorMap.prefetch_downward(self, batch: Batch) {
+  @prefetch_values(batch.keys[batch.start..batch.end])
+  next = batch.next else return
+  ids = @set.core.trie.cells_down_from(next, batch.limit)
+  for id in ids.last_items(max_prefetched_cells) { @rows.prefetch(id) }
+}
+
+simd fn PredecessorMap.prefetch_values(self, keys: [u64]) {
+  simd512.enable()
+  var at = 0
+  while at < keys.size and keys[at] != largest {
+    id = @set.core.trie.find(keys[at])
+    @rows.prefetch_values(id)
+    at += @set.core.blocks.size(id) - @set.core.blocks.rank(id, keys[at])
   }
 }

@@ -26,6 +26,18 @@ pub inline fn Rows.at(self, id: BlockId) -> edit List<V> {
   if id < wide_bit { @narrow.at(id) } else { @wide.at(wide_index(id)) }
 }
 
+// Starts to fetch a row's size and address from memory. The id needn't be a row's.
+pub inline fn Rows.prefetch(self, id: BlockId) {
+  if id < wide_bit { @narrow.prefetch(id) } else { @wide.prefetch(wide_index(id)) }
+}
+
+// Starts to fetch its values. That's all of them, if each takes at most eight bytes.
+pub inline fn Rows.prefetch_values(self, id: BlockId) {
+  row = @at(id)
+  for at in 0..row.size by 8 { row.prefetch(at) }
+  row.prefetch(row.size - 1)
+}
+
 // Catches up after block `old_id` has been packed again. Its row has to be empty, and so are those
 // of the new blocks.
 pub fn Rows.follow(edit self, blocks: Blocks, old_id: BlockId) {
