@@ -21,6 +21,8 @@ pub fn PredecessorMap.new(seed: u64 = 0) -> PredecessorMap<V> {
 
 // Returns a map of these pairs, which may be in any order. If a key repeats, its last pair wins.
 pub fn PredecessorMap.of(take pairs: List<(u64, V)>, seed: u64 = 0) -> PredecessorMap<V> {
+  // Keys are stored fastest in order. The sort is stable, so a key's last pair is still its last.
+  pairs.sort_by_int(pair => Int(i128(pair.0) - (1 << 63)))
   var map = PredecessorMap<V>.new(seed)
   for (key, value) in take pairs { _ = map.put(key, value) }
   map
