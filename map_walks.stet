@@ -29,61 +29,76 @@ pub fn PredecessorMap.range_descending(
 
 pub AscendingEntries<V> is Iterator {
   inline fn next(edit self) -> (u64, read V)? {
-    starts_batch = @keys.batch.start >= @keys.batch.end
-    key = try @keys.next()
-    if @values.is_empty() {
-      if starts_batch { @map.prefetch_upward(@keys.batch) }
-      if key == largest { return @map.entry(key) }
-      place = try @map.set.core.place_of(key)
-      @values = @map.rows.at(place.id)[place.at..]
-    }
-
+    key = try if @values.is_empty() { @start_row() } else { @keys.next() }
     values = @values
+    value = values.first() else return @map.entry(key)
     @values = values[1..]
-    (key, values[0])
+    (key, value)
   }
 }
 
 pub DescendingEntries<V> is Iterator {
   inline fn next(edit self) -> (u64, read V)? {
-    starts_batch = @keys.batch.start >= @keys.batch.end
-    key = try @keys.next()
-    if @values.is_empty() {
-      if starts_batch { @map.prefetch_downward(@keys.batch) }
-      if key == largest { return @map.entry(key) }
-      place = try @map.set.core.place_of(key)
-      @values = @map.rows.at(place.id)[..place.at + 1]
-    }
-
+    key = try if @values.is_empty() { @start_row() } else { @keys.next() }
     values = @values
+    value = values.last() else return @map.entry(key)
     @values = values[..values.size - 1]
-    (key, values[values.size - 1])
+    (key, value)
   }
 }
 
-// These start to fetch a new batch's values, so that the walk waits for them all at once, and the
-// addresses of the next batch's.
+// Takes the next key, and finds its value and those that follow it in its row. The largest integer
+// has no row. With each new batch, this also starts to fetch what the walk will soon need.
+fn AscendingEntries.start_row(edit self) -> u64? {
+  starts_batch = @keys.batch.start >= @keys.batch.end
+  if @keys.batch.is_first { @map.prefetch_upward(@keys.batch) }
+  key = try @keys.next()
+  if starts_batch {
+    @map.prefetch_values(@keys.batch)
+    @map.prefetch_upward(@keys.batch)
+  }
 
+  if @map.set.core.place_of(key) is some(place) { @values = @map.rows.at(place.id)[place.at..] }
+  key
+}
+
+fn DescendingEntries.start_row(edit self) -> u64? {
+  starts_batch = @keys.batch.start >= @keys.batch.end
+  if @keys.batch.is_first { @map.prefetch_downward(@keys.batch) }
+  key = try @keys.next()
+  if starts_batch {
+    @map.prefetch_values(@keys.batch)
+    @map.prefetch_downward(@keys.batch)
+  }
+
+  if @map.set.core.place_of(key) is some(place) { @values = @map.rows.at(place.id)[..place.at + 1] }
+  key
+}
+
+// These two start to fetch the blocks and rows that are likely to come after a batch.
 fn PredecessorMap.prefetch_upward(self, batch: Batch) {
-  @prefetch_values(batch.keys[batch.start..batch.end])
   next = batch.next else return
-  ids = @set.core.trie.cells_up_from(next, batch.limit)
-  for id in ids.first_items(max_prefetched_cells) { @rows.prefetch(id) }
+  @prefetch(@set.core.trie.cells_up_from(next, batch.limit).first_items(max_prefetched_cells))
 }
 
 fn PredecessorMap.prefetch_downward(self, batch: Batch) {
-  @prefetch_values(batch.keys[batch.start..batch.end])
   next = batch.next else return
-  ids = @set.core.trie.cells_down_from(next, batch.limit)
-  for id in ids.last_items(max_prefetched_cells) { @rows.prefetch(id) }
+  @prefetch(@set.core.trie.cells_down_from(next, batch.limit).last_items(max_prefetched_cells))
 }
 
-simd fn PredecessorMap.prefetch_values(self, keys: [u64]) {
+inline fn PredecessorMap.prefetch(self, ids: [BlockId]) {
+  for id in ids {
+    @rows.prefetch(id)
+    @set.core.blocks.prefetch(id)
+  }
+}
+
+// Starts to fetch the values of a batch's keys, so that the walk waits for them all at once.
+simd fn PredecessorMap.prefetch_values(self, batch: Batch) {
   simd512.enable()
-  var at = 0
-  while at < keys.size and keys[at] != largest {
-    id = @set.core.trie.find(keys[at])
-    @rows.prefetch_values(id)
-    at += @set.core.blocks.size(id) - @set.core.blocks.rank(id, keys[at])
+  var at = batch.start
+  while at < batch.end and @set.core.place_of(batch.keys[at]) is some(place) {
+    @rows.prefetch_values(place.id)
+    at += @set.core.blocks.size(place.id) - place.at
   }
 }
