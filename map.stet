@@ -112,7 +112,7 @@ pub simd fn PredecessorMap.remove(edit self, key: u64) -> ignorable V? {
   }
 
   Place { id, at } = try @set.core.place_of(key)
-  value = @rows.at(id).remove(at)
+  value = @rows.remove(id, at)
   if @rows.at(id).size >= min_block_size or @set.core.blocks.count() == 1 {
     @set.remove(key)
   } else {

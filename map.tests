@@ -315,3 +315,55 @@ test "a map hashes its prefixes by its own seed" {
   expect trie.homes_of(map.set.core.trie, codes)
     == trie.homes_of(PredecessorSet.new(seed).core.trie, codes)
 }
+
+// A row's first allocation has room for four values.
+fn expect_room_in_proportion(edit map: PredecessorMap<u64>, bytes_per_entry: Int) {
+  var bytes = measured_bytes(edit map.set) + rows.measured_bytes(edit map.rows)
+  for id in block_ids(map.set) {
+    room = rows.room(edit map.rows, id)
+    expect room <= 4 * max(map.rows.at(id).size, 1)
+    bytes += 8 * room
+  }
+
+  expect bytes <= 2048 + bytes_per_entry * map.size
+}
+
+test "a map of numbers takes at most 65 bytes an entry, and gives memory back as it shrinks" {
+  keys = in_order(keys_of(each(Shape.all), 4000, 6), each(Order.all))
+  var map = PredecessorMap<u64>.new()
+  for chunk in keys.chunks(200) {
+    for key in chunk { map.put(key, key) }
+    expect_room_in_proportion(edit map, 65)
+  }
+
+  for chunk in keys.chunks(200) {
+    for key in chunk { map.remove(key) }
+    expect_room_in_proportion(edit map, 200)
+  }
+}
+
+test "rows give back their room even if no blocks merge" {
+  keys = keys_of(each(Shape.all), 2000, 6)
+  var map = PredecessorMap.of(keys.map(key => (key, key)))
+  runs = block_ids(map.set).map(id => block_keys(map.set, id))
+  for key in runs.flat_map(run => copy run[7..]) { map.remove(key) }
+  expect map.set.core.blocks.count() == runs.size
+  expect_room_in_proportion(edit map, 200)
+}
+
+test "a list that repeats its keys leaves no room for the repeats" {
+  var map = PredecessorMap.of(List.filled_by(20_000, i => (u64(i % 100), u64(i))))
+  expect_room_in_proportion(edit map, 65)
+}
+
+test "a map that slides over timestamps doesn't grow" {
+  var map = PredecessorMap<u64>.new()
+  for tick in 0..10_000 {
+    map.put(u64(tick) * 1_000_003, u64(tick))
+    if map.size > 200 {
+      expect map.remove(u64(tick - 200) * 1_000_003) == u64(tick - 200)
+    }
+  }
+
+  expect_room_in_proportion(edit map, 65)
+}

@@ -38,6 +38,15 @@ pub inline fn Rows.prefetch_values(self, id: BlockId) {
   row.prefetch(row.size - 1)
 }
 
+// Takes a value out of a row. The row gives back its spare room each time that it halves, since a
+// value may be large.
+pub inline fn Rows.remove(edit self, id: BlockId, at: Int) -> V {
+  edit row = @at(id)
+  value = row.remove(at)
+  if row.size.count_ones() <= 1 { row.shrink_to_fit() }
+  value
+}
+
 // Catches up after block `old_id` has been packed again. Its row has to be empty, and so are those
 // of the new blocks.
 pub fn Rows.follow(edit self, blocks: Blocks, old_id: BlockId) {
