@@ -96,9 +96,7 @@ pub simd fn PredecessorMap.put(edit self, key: u64, take value: V) -> ignorable 
   if @set.core.blocks.ceiling(id, key) == key { return replace(edit @rows.at(id)[at], value) }
 
   @rows.at(id).insert(at, value)
-  (span, has_room) = (@set.core.blocks.span(id), @set.core.blocks.has_room_for(id, key))
-  @set.insert(key)
-  if not has_room { @set.core.deal(edit @rows, id, span) }
+  if @set.insert_into(id, key) is some(span) { @set.core.deal(edit @rows, id, span) }
   @size += 1
   none
 }
@@ -113,12 +111,8 @@ pub simd fn PredecessorMap.remove(edit self, key: u64) -> ignorable V? {
 
   Place { id, at } = try @set.core.place_of(key)
   value = @rows.remove(id, at)
-  if @rows.at(id).size >= min_block_size or @set.core.blocks.count() == 1 {
-    @set.remove(key)
-  } else {
-    merger = @set.core.merger_for(id)
+  if @set.remove_from(id, key) is some(merger) {
     kept_id = @rows.merge(merger.lower_id, merger.upper_id, merger.absorbed_id)
-    @set.remove(key)
     @set.core.deal(edit @rows, kept_id, merger.whole)
   }
 

@@ -4,8 +4,8 @@ part of yfast
 
 const buffer_size = 2 * max_lanes
 
-// Adds a key to a block that has no room for it.
-simd fn Core.repack_with(edit self, id: BlockId, key: u64) {
+// Adds a key to a block that has no room for it. Returns the span that the block had.
+simd fn Core.repack_with(edit self, id: BlockId, key: u64) -> Span {
   spec view = (old self).blocks.view(id)
 
   proved require @is_announced(id),
@@ -32,14 +32,23 @@ simd fn Core.repack_with(edit self, id: BlockId, key: u64) {
   proof awaits_packing(self, id, span)
   @pack(Contents { keys: keys[..size + 1], span, before, after }, id)
   @adapt()
+  span
 }
 
-// Two blocks that are next to each other, and their joint span. Merging them frees `absorbed_id`.
+// Two neighboring blocks that were packed again as one span, once `absorbed_id` had been freed.
 data Merger { lower_id: BlockId, upper_id: BlockId, absorbed_id: BlockId, whole: Span }
 
-// Says how a block would be refilled. It mustn't be the only one.
-inline fn Core.merger_for(self, id: BlockId) -> Merger {
+// Brings a block that's too small back within its limits, with the keys of a neighbor.
+simd fn Core.refill(edit self, id: BlockId) -> Merger {
+  spec view = (old self).blocks.view(id)
+
+  proved require @is_announced(id), has_its_keys(view, @keys), not is_large_enough(view)
+  claim @is_valid()
+
+  simd512.enable()
+
   // The rounder of the two representatives stays, since it needs fewer prefixes. Zero is roundest.
+  spec was = self
   span = @blocks.span(id)
   goes_down = span.low.trailing_zeros() < (span.high +% 1).trailing_zeros()
   (lower_id, upper_id) = if goes_down {
@@ -48,33 +57,20 @@ inline fn Core.merger_for(self, id: BlockId) -> Merger {
     (id, @trie.find(span.high + 1))
   }
 
-  // The longer span keeps its block, since it has more cells in the trie.
-  (lower, upper) = (@blocks.span(lower_id), @blocks.span(upper_id))
-  absorbed_id = if lower.is_longer_than(upper) { upper_id } else { lower_id }
-  Merger { lower_id, upper_id, absorbed_id, whole: Span { low: lower.low, high: upper.high } }
-}
-
-// Brings a block that's too small back within its limits, with the keys of a neighbor.
-simd fn Core.refill(edit self, id: BlockId) {
-  spec view = (old self).blocks.view(id)
-
-  proved require @is_announced(id), has_its_keys(view, @keys), not is_large_enough(view)
-  claim @is_valid()
-
-  simd512.enable()
-  spec was = self
-  Merger { lower_id, upper_id, absorbed_id, whole } = @merger_for(id)
   proof has_partner(self, id, lower_id, upper_id)
   var keys = [largest; buffer_size]
   lower_size = @blocks.copy_keys(lower_id, edit keys)
   size = lower_size + @blocks.copy_keys(upper_id, edit keys[lower_size..])
   (before, after) = (@key_before(lower_id), @key_after(upper_id))
   (lower, upper) = (@blocks.span(lower_id), @blocks.span(upper_id))
+  whole = Span { low: lower.low, high: upper.high }
   contents = Contents { keys: keys[..size], span: whole, before, after }
   proof joins_contents(@blocks.view(lower_id), @blocks.view(upper_id), contents, @keys)
   prove is_packable(contents, @keys)
 
-  (kept, absorbed) = if absorbed_id == upper_id { (lower, upper) } else { (upper, lower) }
+  // The longer span keeps its block, since it has more cells in the trie.
+  (kept, absorbed) = if lower.is_longer_than(upper) { (lower, upper) } else { (upper, lower) }
+  absorbed_id = if absorbed == lower { lower_id } else { upper_id }
   @discard(absorbed_id)
   kept_id = @trie.find(kept.low)
   @trie.assign(absorbed, kept_id)
@@ -82,6 +78,7 @@ simd fn Core.refill(edit self, id: BlockId) {
   proof merges_spans(was, self, lower_id, upper_id, absorbed_id, whole)
   @pack(contents, kept_id)
   @adapt()
+  Merger { lower_id, upper_id, absorbed_id, whole }
 }
 
 // Lets the trie suit itself to the blocks.

@@ -265,29 +265,35 @@ simd fn PredecessorSet.insert_any(edit self, key: u64) -> Bool {
 
   simd512.enable()
   if key == largest { return @set_has_largest(true) }
-  spec was = @core
-  proof has_block(was, key)
+  proof has_block(@core, key)
   id = @core.trie.find(key)
   if @core.blocks.ceiling(id, key) == key { return false }
+  _ = @insert_into(id, key)
+  true
+}
 
-  prove not was.keys.has(key)
+// Adds a new key to its block. If that had to be packed again, this returns the span that it had.
+inline fn PredecessorSet.insert_into(edit self, id: BlockId, key: u64) -> Span? {
+  spec was = old @core
+
+  proved require key != largest, id == was.trie.owner(key), not was.keys.has(key)
+  claim @core.keys == was.keys.with_key(key) and @has_largest == old @has_largest
+
+  proof has_block(was, key)
   @core.keys = proof_only(was.keys.with_key(key))
   proof begins_change_of(was, @core, id, key)
   proof has_extremes(was.blocks.view(id), was.keys)
   if @core.blocks.first(id) is some(first) and key < first { @core.announce_first(id, key) }
   if @core.blocks.last(id) is some(last) and key > last { @core.announce_last(id, key) }
   prove @core.is_announced(id)
-  if @core.blocks.has_room_for(id, key) {
-    spec announced = @core
-    @core.blocks.insert(id, key)
-    proof keeps_announced(announced, @core, id)
-    proof ends_change(@core, id)
-  } else {
-    @core.repack_with(id, key)
-  }
-
   @size += 1
-  true
+  if not @core.blocks.has_room_for(id, key) { return @core.repack_with(id, key) }
+
+  spec announced = @core
+  @core.blocks.insert(id, key)
+  proof keeps_announced(announced, @core, id)
+  proof ends_change(@core, id)
+  none
 }
 
 simd fn PredecessorSet.remove_any(edit self, key: u64) -> Bool {
@@ -296,11 +302,21 @@ simd fn PredecessorSet.remove_any(edit self, key: u64) -> Bool {
 
   simd512.enable()
   if key == largest { return @set_has_largest(false) }
-  spec was = @core
-  proof has_block(was, key)
+  proof has_block(@core, key)
   id = @core.trie.find(key)
   if @core.blocks.ceiling(id, key) != key { return false }
+  _ = @remove_from(id, key)
+  true
+}
 
+// Removes a key from its block. If that had to be merged, this says how.
+inline fn PredecessorSet.remove_from(edit self, id: BlockId, key: u64) -> Merger? {
+  spec was = old @core
+
+  proved require id == was.trie.owner(key), was.keys.has(key)
+  claim @core.keys == was.keys.without(key) and @has_largest == old @has_largest
+
+  proof has_block(was, key)
   @core.blocks.remove(id, key)
   @core.keys = proof_only(was.keys.without(key))
   proof begins_change_of(was, @core, id, key)
@@ -310,9 +326,8 @@ simd fn PredecessorSet.remove_any(edit self, key: u64) -> Bool {
   prove @core.is_announced(id)
   proof is_sole_or_not(@core, id)
   proof if is_large_enough(@core.blocks.view(id)) { ends_change(@core, id) }
-  if @core.blocks.is_too_small(id) and @core.blocks.count() > 1 { @core.refill(id) }
   @size -= 1
-  true
+  if @core.blocks.is_too_small(id) and @core.blocks.count() > 1 { @core.refill(id) } else { none }
 }
 
 // Returns whether that was a change.
