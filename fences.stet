@@ -48,6 +48,7 @@ inline fn Core.announce_first(edit self, id: BlockId, key: u64) {
   proved require @is_changing(id), is_ceiling(@keys, @blocks.view(id).low, key)
   claim @is_changing(id) and @is_first_known(id) and @blocks.view(id) == was.blocks.view(id)
   claim if was.is_last_known(id) { @is_last_known(id) }
+  claim @has_spans_of(was)
 
   proof knows_neighbors(self, id)
 
@@ -64,6 +65,7 @@ inline fn Core.announce_last(edit self, id: BlockId, key: u64) {
   proved require @is_changing(id), is_floor(@keys, @blocks.view(id).high, key)
   claim @is_changing(id) and @is_last_known(id) and @blocks.view(id) == was.blocks.view(id)
   claim if was.is_first_known(id) { @is_first_known(id) }
+  claim @has_spans_of(was)
 
   proof knows_neighbors(self, id)
 

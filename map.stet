@@ -87,7 +87,7 @@ fn PredecessorMap.entry(self, key: u64) -> (u64, read V)? { (key, try @get(key))
 pub simd fn PredecessorMap.put(edit self, key: u64, take value: V) -> ignorable V? {
   simd512.enable()
   if key == largest {
-    @size += Int(@set.insert(key))
+    @size += Int(@set.set_has_largest(true))
     return replace(edit @largest_value, some(value))
   }
 
@@ -105,7 +105,7 @@ pub simd fn PredecessorMap.put(edit self, key: u64, take value: V) -> ignorable 
 pub simd fn PredecessorMap.remove(edit self, key: u64) -> ignorable V? {
   simd512.enable()
   if key == largest {
-    @size -= Int(@set.remove(key))
+    @size -= Int(@set.set_has_largest(false))
     return @largest_value.take()
   }
 

@@ -17,7 +17,8 @@ simd fn Core.repack_with(edit self, id: BlockId, key: u64) -> Span {
     other == key or view.keys.has(other) == (view.covers(other) and @keys.has(other))
   }
 
-  claim @is_valid()
+  claim @is_valid() and @has_repacked(old self, id, result)
+  claim result.low == view.low and result.high == view.high
 
   simd512.enable()
   var keys = [largest; buffer_size]
@@ -43,7 +44,8 @@ simd fn Core.refill(edit self, id: BlockId) -> Merger {
   spec view = (old self).blocks.view(id)
 
   proved require @is_announced(id), has_its_keys(view, @keys), not is_large_enough(view)
-  claim @is_valid()
+  claim @is_valid() and @has_merged(old self, result)
+  claim (result.lower_id == id or result.upper_id == id) and (old self).is_pair(result)
 
   simd512.enable()
 
@@ -85,6 +87,7 @@ simd fn Core.refill(edit self, id: BlockId) -> Merger {
 inline fn Core.adapt(edit self) {
   proved require @is_valid()
   claim @is_valid()
+  claim @trie.has_owners_of(old @trie) and @trie.representatives == old @trie.representatives
 
   spec was = self
   proof is_settled(self, divided, Span { low: 0, high: 0 })
@@ -102,6 +105,8 @@ simd fn Core.pack(edit self, contents: Contents, old_id: BlockId?) {
   proved require old_id is none or (old_id == spare and @awaits_only(spare, contents.span))
   decreases contents.keys.size
   claim if old_id is none { @has_packed(was, spare, contents.span) } else { @is_valid() }
+  claim @has_repacked(was, spare, contents.span)
+  claim old_id is not none or was.blocks.census().is_within(@blocks.census())
   claim terminates
 
   simd512.enable()
@@ -167,6 +172,7 @@ fn Core.discard(edit self, id: BlockId) {
 
   proved require @is_mapped(id), @blocks.has(id)
   claim @has_blocks_without(was, id) and @trie.is_valid()
+  claim @blocks.census() == was.blocks.census().without(id)
   claim identical(@trie.representatives, was.trie.representatives)
   claim every key: u64 { @trie.owner(key) == was.id_without(id, was.trie.owner(key)) }
 

@@ -278,6 +278,13 @@ inline fn PredecessorSet.insert_into(edit self, id: BlockId, key: u64) -> Span? 
 
   proved require key != largest, id == was.trie.owner(key), not was.keys.has(key)
   claim @core.keys == was.keys.with_key(key) and @has_largest == old @has_largest
+  claim if result is some(span) {
+    @core.has_repacked(was, id, span)
+      and span.low == was.blocks.view(id).low
+      and span.high == was.blocks.view(id).high
+  } else {
+    @core.has_spans_of(was)
+  }
 
   proof has_block(was, key)
   @core.keys = proof_only(was.keys.with_key(key))
@@ -315,6 +322,13 @@ inline fn PredecessorSet.remove_from(edit self, id: BlockId, key: u64) -> Merger
 
   proved require id == was.trie.owner(key), was.keys.has(key)
   claim @core.keys == was.keys.without(key) and @has_largest == old @has_largest
+  claim if result is some(merger) {
+    @core.has_merged(was, merger)
+      and was.is_pair(merger)
+      and (merger.lower_id == id or merger.upper_id == id)
+  } else {
+    @core.has_spans_of(was)
+  }
 
   proof has_block(was, key)
   @core.blocks.remove(id, key)
@@ -327,7 +341,12 @@ inline fn PredecessorSet.remove_from(edit self, id: BlockId, key: u64) -> Merger
   proof is_sole_or_not(@core, id)
   proof if is_large_enough(@core.blocks.view(id)) { ends_change(@core, id) }
   @size -= 1
-  if @core.blocks.is_too_small(id) and @core.blocks.count() > 1 { @core.refill(id) } else { none }
+  if not @core.blocks.is_too_small(id) or @core.blocks.count() <= 1 { return none }
+
+  spec announced = @core
+  merger = @core.refill(id)
+  proof keeps_pair(was, announced, id, merger)
+  merger
 }
 
 // Returns whether that was a change.

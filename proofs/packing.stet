@@ -43,6 +43,48 @@ spec fn Core.has_packed(self, was: Core, spare: BlockId, span: Span) -> Bool {
   }
 }
 
+// Whether this is `was` with a span packed again, and its block `old_id` perhaps freed. It says
+// where the other keys are now, so that a map can find their values.
+spec fn Core.has_repacked(self, was: Core, old_id: BlockId, span: Span) -> Bool {
+  was.blocks.census().without(old_id).is_within(@blocks.census()) and every key: u64 {
+    (span.low <= key <= span.high
+        or @trie.owner(key) == @blocks.census().id_after(old_id, was.trie.owner(key)))
+      and (span.low < key <= span.high
+        or @trie.representatives.has(key) == was.trie.representatives.has(key))
+  }
+}
+
+// The same, for two blocks that were merged first.
+spec fn Core.has_merged(self, was: Core, merger: Merger) -> Bool {
+  (gone, span) = (merger.absorbed_id, merger.whole)
+  left = was.blocks.census().without(gone)
+  kept =
+    left.id_after(gone, if gone == merger.upper_id { merger.lower_id } else { merger.upper_id })
+  left.without(kept).is_within(@blocks.census()) and every key: u64 {
+    (span.low <= key <= span.high
+        or @trie.owner(key)
+          == @blocks.census().id_after(kept, left.id_after(gone, was.trie.owner(key))))
+      and (span.low < key <= span.high
+        or @trie.representatives.has(key) == was.trie.representatives.has(key))
+  }
+}
+
+// Whether a merger is of two blocks that are next to each other.
+spec fn Core.is_pair(self, merger: Merger) -> Bool {
+  (lower, upper) = (@blocks.view(merger.lower_id), @blocks.view(merger.upper_id))
+  @blocks.has(merger.lower_id)
+    and @blocks.has(merger.upper_id)
+    and (merger.absorbed_id == merger.lower_id or merger.absorbed_id == merger.upper_id)
+    and lower.low == merger.whole.low
+    and lower.high + 1 == upper.low
+    and upper.high == merger.whole.high
+}
+
+// Whether this has the same blocks as `was`, with the same spans.
+spec fn Core.has_spans_of(self, was: Core) -> Bool {
+  identical(@trie, was.trie) and @blocks.census() == was.blocks.census()
+}
+
 proof fn has_parts(core: Core, spare: BlockId, key: u64, id: BlockId) {
   require core.is_valid_except(spare)
   claim core.is_mapped(spare) and core.trie.is_valid() and not core.keys.has(largest)
@@ -292,4 +334,33 @@ proof fn merges_spans(
   }
 
   is_valid_in_parts(core, kept)
+}
+
+// The trie says what each block's span is.
+proof fn keeps_span(was: Core, core: Core, id: BlockId) {
+  spec (old_view, view) = (was.blocks.view(id), core.blocks.view(id))
+
+  require was.is_mapped(divided),
+    core.is_mapped(divided),
+    core.has_spans_of(was),
+    core.blocks.has(id)
+
+  claim was.blocks.has(id) and view.low == old_view.low and view.high == old_view.high
+
+  has_neighbors(was, id)
+  has_neighbors(core, id)
+  has_place(core, old_view.low)
+  has_place(core, old_view.high)
+  has_place(was, view.low)
+  has_place(was, view.high)
+}
+
+proof fn keeps_pair(was: Core, core: Core, id: BlockId, merger: Merger) {
+  require was.is_valid(), core.is_changing(id), core.has_spans_of(was), core.is_pair(merger)
+  claim was.is_pair(merger)
+
+  has_block(was, 0)
+  is_known(core, id, id)
+  keeps_span(was, core, merger.lower_id)
+  keeps_span(was, core, merger.upper_id)
 }

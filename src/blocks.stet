@@ -18,6 +18,28 @@ internal inline fn wide_index(id: BlockId) -> u32 {
   id ^ wide_bit
 }
 
+// How many blocks there are of each kind, which says what ids they have.
+pub spec data Census { narrow: Int, wide: Int }
+
+pub spec fn Census.has(self, id: BlockId) -> Bool {
+  if id < wide_bit { id < @narrow } else { id - wide_bit < @wide }
+}
+
+pub spec fn Census.is_within(self, other: Census) -> Bool {
+  @narrow <= other.narrow and @wide <= other.wide
+}
+
+// Returns what's left once a block has been removed.
+pub spec fn Census.without(self, id: BlockId) -> Census {
+  Census { narrow: @narrow - Int(id < wide_bit), wide: @wide - Int(id >= wide_bit) }
+}
+
+// Returns the id that a block has now, if `gone` may have been removed. Only a block that takes
+// over that id loses its own.
+pub spec fn Census.id_after(self, gone: BlockId, id: BlockId) -> BlockId {
+  if @has(id) { id } else { gone }
+}
+
 pub type Blocks {
   internal readonly narrow: DenseList<Narrow> = DenseList.new(),
   internal readonly wide: DenseList<Wide> = DenseList.new(),
@@ -39,9 +61,13 @@ pub spec fn Blocks.view(self, id: BlockId) -> View {
   if id < wide_bit { @narrow.items[id].view() } else { @wide.items[id - wide_bit].view() }
 }
 
+pub spec fn Blocks.census(self) -> Census {
+  Census { narrow: @narrow.items.size, wide: @wide.items.size }
+}
+
 // Whether the blocks are as they were, except perhaps for what this one holds.
 pub spec fn Blocks.changes_only(self, was: Blocks, id: BlockId) -> Bool {
-  @count() == was.count() and every other: BlockId {
+  @census() == was.census() and every other: BlockId {
     @has(other) == was.has(other) and (other == id or @view(other) == was.view(other))
   }
 }
@@ -83,6 +109,7 @@ pub inline fn Blocks.put(edit self, contents: Contents, spare: BlockId?) -> Bloc
   proved require is_rising(contents.keys), fits_in_block(contents.keys)
   proved require if spare is some(id) { @has(id) }
   claim result == spare or not (old self).has(result)
+  claim (old self).census().is_within(@census())
   claim @has(result) and @view(result).shows(contents)
   claim every other: BlockId {
     other == result
@@ -122,7 +149,7 @@ pub fn Blocks.swap_remove(edit self, id: BlockId) -> Bool {
   spec last = was.last_like(id)
 
   proved require was.has(id)
-  claim result == (id != last) and was.has(last)
+  claim result == (id != last) and was.has(last) and @census() == was.census().without(id)
   claim every other: BlockId { @has(other) == (was.has(other) and other != last) }
   claim every other: BlockId {
     if @has(other) {
