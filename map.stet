@@ -12,44 +12,129 @@ pub type PredecessorMap<V: Owned> {
   rows: Rows<V>,
   largest_value: V?,
 }
+  claim @size == @set.size and (@largest_value is not none) == @set.has_largest
+  claim has_rows(@set.core, @rows)
+
+// Returns the stored keys, for claims.
+pub spec fn PredecessorMap.keys(self) -> SpecSet<u64> {
+  claim result.size() == @size
+
+  @set.keys()
+}
+
+// Returns a key's value, for claims.
+pub spec fn PredecessorMap.value_of(self, key: u64) -> V? {
+  if key == largest { @largest_value } else { value_in(@set.core, @rows, key) }
+}
+
+// Whether this is none, or a key together with its value.
+pub spec fn PredecessorMap.is_entry(self, entry: (u64, read V)?) -> Bool {
+  (key, value) = entry else return true
+  identical(@value_of(key), some(value))
+}
+
+// Whether every other key has the value that it had.
+pub spec fn PredecessorMap.changes_only(self, was: PredecessorMap<V>, key: u64) -> Bool {
+  every other: u64 {
+    other == key or identical(@value_of(other), was.value_of(other))
+  }
+}
+
+// Returns the value of the last pair that has this key.
+pub spec fn last_value<V: Owned>(pairs: [(u64, V)], key: u64) -> V? {
+  pairs.filter(pair => pair.0 == key).last()?.1
+}
 
 // Returns an empty map. The seed does what a set's does, and never changes an answer.
 pub fn PredecessorMap.new(seed: u64 = 0) -> PredecessorMap<V> {
+  claim result.keys().is_empty() and every key: u64 { result.value_of(key) is none }
+  claim terminates
+
   set = PredecessorSet.new(seed)
+  proof has_no_keys(set.core)
   PredecessorMap { size: 0, rows: Rows.new(set.core.blocks), set, largest_value: none }
 }
 
 // Returns a map of these pairs, which may be in any order. If a key repeats, its last pair wins.
 pub fn PredecessorMap.of(take pairs: List<(u64, V)>, seed: u64 = 0) -> PredecessorMap<V> {
+  claim every key: u64 {
+    result.keys().has(key) == (old pairs).any(pair => pair.0 == key)
+  }
+
+  claim every key: u64 { identical(result.value_of(key), last_value(old pairs, key)) }
+  claim terminates
+
   // Keys are stored fastest in order. The sort is stable, so a key's last pair is still its last.
-  pairs.sort_by_int(pair => Int(i128(pair.0) - (1 << 63)))
+  pairs.sort_by_int(pair => sort_key(pair.0))
+  spec sorted = pairs
+  proof keeps_last_values(old pairs, sorted)
   var map = PredecessorMap<V>.new(seed)
-  for (key, value) in take pairs { _ = map.put(key, value) }
+  for _at, (key, value) in take pairs {
+    invariant every other: u64 {
+      identical(map.value_of(other), last_value(sorted[.._at], other))
+    }
+
+    invariant every other: u64 {
+      map.keys().has(other) == sorted[.._at].any(pair => pair.0 == other)
+    }
+
+    _ = map.put(key, value)
+  }
+
   map
 }
 
-pub fn PredecessorMap.is_empty(self) -> Bool { @set.is_empty() }
+inline fn sort_key(key: u64) -> Int { Int(i128(key) - (1 << 63)) }
 
-pub fn PredecessorMap.has(self, key: u64) -> Bool { @set.has(key) }
+pub fn PredecessorMap.is_empty(self) -> Bool {
+  claim result == @keys().is_empty()
+  claim terminates
+
+  @set.is_empty()
+}
+
+pub fn PredecessorMap.has(self, key: u64) -> Bool {
+  claim result == @keys().has(key) and result == (@value_of(key) is not none)
+  claim terminates
+
+  proof has_row(@set.core, @rows, key)
+  @set.has(key)
+}
 
 // Returns a key's value, and not a copy, so `if edit map.get(key) is some(value)` can change it.
 pub inline fn PredecessorMap.get(self, key: u64) -> edit V? {
   if key == largest { return try @largest_value }
-  place = try @set.core.place_of(key)
+  place = try @place_of(key)
   @rows.at(place.id)[place.at]
 }
 
 // These six return the key that the set's method of the same name does, together with its value.
 
-pub fn PredecessorMap.first(self) -> (u64, read V)? { @entry(try @set.first()) }
+pub fn PredecessorMap.first(self) -> (u64, read V)? {
+  claim is_ceiling(@keys(), 0, result?.0) and @is_entry(result)
+  claim terminates
 
-pub fn PredecessorMap.last(self) -> (u64, read V)? { @entry(try @set.last()) }
+  @entry(try @set.first())
+}
+
+pub fn PredecessorMap.last(self) -> (u64, read V)? {
+  claim is_floor(@keys(), largest, result?.0) and @is_entry(result)
+  claim terminates
+
+  @entry(try @set.last())
+}
 
 pub simd fn PredecessorMap.floor(self, query: u64) -> (u64, read V)? {
+  claim is_floor(@keys(), query, result?.0) and @is_entry(result)
+  claim Trie.find.calls.size <= 3
+  claim terminates
+
   simd512.enable()
+  proof has_block(@set.core, query)
   id = @set.core.trie.probe(query)
   if id != divided and query != largest {
     at = @set.core.blocks.rank(id, query + 1) - 1
+    proof if at >= 0 { has_entry(@set.core, @rows, id, at) }
     if at >= 0 { return (@set.core.blocks.key_at(id, at), @rows.at(id)[at]) }
   }
 
@@ -57,10 +142,16 @@ pub simd fn PredecessorMap.floor(self, query: u64) -> (u64, read V)? {
 }
 
 pub simd fn PredecessorMap.ceiling(self, query: u64) -> (u64, read V)? {
+  claim is_ceiling(@keys(), query, result?.0) and @is_entry(result)
+  claim Trie.find.calls.size <= 3
+  claim terminates
+
   simd512.enable()
+  proof has_block(@set.core, query)
   id = @set.core.trie.probe(query)
   if id != divided {
     at = @set.core.blocks.rank(id, query)
+    proof if at < @rows.row(id).size { has_entry(@set.core, @rows, id, at) }
     if @rows.at(id).get(at) is some(value) { return (@set.core.blocks.key_at(id, at), value) }
   }
 
@@ -68,54 +159,120 @@ pub simd fn PredecessorMap.ceiling(self, query: u64) -> (u64, read V)? {
 }
 
 pub fn PredecessorMap.predecessor(self, query: u64) -> (u64, read V)? {
+  claim is_floor(@keys(), query - 1, result?.0) and @is_entry(result)
+  claim terminates
+
   @floor(try query.checked_sub(1))
 }
 
 pub fn PredecessorMap.successor(self, query: u64) -> (u64, read V)? {
+  claim is_ceiling(@keys(), query + 1, result?.0) and @is_entry(result)
+  claim terminates
+
   @ceiling(try query.checked_add(1))
 }
 
 // Answers a query that one probe and one block don't. Inlining it would slow the others down.
 fn PredecessorMap.search(self, query: u64, side: Side) -> (u64, read V)? {
+  claim @is_entry(result)
+    and if side is :below {
+      is_floor(@keys(), query, result?.0)
+    } else {
+      is_ceiling(@keys(), query, result?.0)
+    }
+
+  claim Trie.find.calls.size <= 3
+
   hint.no_inline()
   @entry(try if side is :below { @set.floor(query) } else { @set.ceiling(query) })
 }
 
-fn PredecessorMap.entry(self, key: u64) -> (u64, read V)? { (key, try @get(key)) }
+fn PredecessorMap.entry(self, key: u64) -> (u64, read V)? {
+  claim @is_entry(result) and result?.0 == if @keys().has(key) { some(key) } else { none }
+  claim Trie.find.calls.size <= 1
+
+  (key, try @get(key))
+}
 
 // Stores a value. Returns the one that it replaces, or none if the key is new.
 pub simd fn PredecessorMap.put(edit self, key: u64, take value: V) -> ignorable V? {
+  spec was = old self
+
+  claim identical(result, was.value_of(key)) and identical(@value_of(key), some(old value))
+  claim @keys() == was.keys().with_key(key) and @changes_only(was, key)
+  claim terminates
+
   simd512.enable()
   if key == largest {
     @size += Int(@set.set_has_largest(true))
     return replace(edit @largest_value, some(value))
   }
 
+  proof has_block(@set.core, key)
+  proof has_row(@set.core, @rows, key)
   id = @set.core.trie.find(key)
   at = @set.core.blocks.rank(id, key)
-  if @set.core.blocks.ceiling(id, key) == key { return replace(edit @rows.at(id)[at], value) }
+  if @set.core.blocks.ceiling(id, key) == key {
+    prove @set.core.view_at(key).keys.get(at) == key
+    replaced = replace(edit @rows.at(id)[at], value)
+    proof replaces_value(@set.core, was.rows, @rows, key, at)
+    return replaced
+  }
 
-  @rows.at(id).insert(at, value)
-  if @set.insert_into(id, key) is some(span) { @set.core.deal(edit @rows, id, span) }
+  spec view = @set.core.blocks.view(id)
+  spec (keys, span) =
+    (view.keys[..at] + [key] + view.keys[at..], Span { low: view.low, high: view.high })
+  @rows.insert(id, at, value)
+  spec (grown, values) = (@rows, @rows.row(id))
+  repacked = @set.insert_into(id, key)
+  proof lists_new_key(was.set.core, @set.core, key, at)
+  if repacked is some(whole) {
+    @set.core.deal(edit @rows, id, whole, proof_only(keys))
+    proof follows_split(was.set.core, was.rows, grown, @set.core, @rows, id, keys)
+  } else {
+    proof keeps_rows(was.set.core, was.rows, @set.core, @rows, id, keys)
+  }
+
+  proof adds_value(was.set.core, was.rows, @set.core, @rows, key, at, values)
   @size += 1
   none
 }
 
 // Removes a key. Returns its value, or none if it wasn't there.
 pub simd fn PredecessorMap.remove(edit self, key: u64) -> ignorable V? {
+  spec was = old self
+
+  claim identical(result, was.value_of(key)) and @value_of(key) is none
+  claim @keys() == was.keys().without(key) and @changes_only(was, key)
+  claim terminates
+
   simd512.enable()
   if key == largest {
     @size -= Int(@set.set_has_largest(false))
     return @largest_value.take()
   }
 
-  Place { id, at } = try @set.core.place_of(key)
+  Place { id, at } = try @place_of(key)
+  spec view = @set.core.blocks.view(id)
+  spec keys = view.keys[..at] + view.keys[at + 1..]
   value = @rows.remove(id, at)
-  if @set.remove_from(id, key) is some(merger) {
+  spec shrunk = @rows
+  merged = @set.remove_from(id, key)
+  proof lists_other_keys(was.set.core, @set.core, key, at)
+  if merged is some(merger) {
+    spec both = joined(was.set.core, merger, id, keys)
+    proof lists_pair(was.set.core, was.rows, shrunk, @set.core, merger, id, keys)
     kept_id = @rows.merge(merger.lower_id, merger.upper_id, merger.absorbed_id)
-    @set.core.deal(edit @rows, kept_id, merger.whole)
+    spec merged_rows = @rows
+    @set.core.deal(edit @rows, kept_id, merger.whole, proof_only(both))
+    proof follows_merger(
+      was.set.core, was.rows, shrunk, merged_rows, @set.core, @rows, merger, id, kept_id, keys,
+    )
+  } else {
+    proof keeps_rows(was.set.core, was.rows, @set.core, @rows, id, keys)
   }
 
+  proof drops_value(was.set.core, was.rows, @set.core, @rows, key, at)
   @size -= 1
   value
 }
@@ -123,22 +280,89 @@ pub simd fn PredecessorMap.remove(edit self, key: u64) -> ignorable V? {
 // A key's block, and its position there.
 data Place { id: BlockId, at: Int }
 
-simd fn Core.place_of(self, key: u64) -> Place? {
+// The largest integer has no place.
+simd fn PredecessorMap.place_of(self, key: u64) -> Place? {
+  spec keys = @set.core.view_at(key).keys
+
+  claim (result is not none) == @set.core.keys.has(key)
+  claim if result is some(place) {
+    key != largest
+      and place.id == @set.core.trie.owner(key)
+      and keys.get(place.at) == key
+      and identical(@value_of(key), @rows.row(place.id).get(place.at))
+  } else {
+    key == largest or @value_of(key) is none
+  }
+
+  claim if result is some(place) {
+    @rows.has(place.id) and 0 <= place.at < @rows.at(place.id).size
+  }
+
+  claim Trie.find.calls.size == 1
+
   simd512.enable()
-  id = @trie.find(key)
-  if @blocks.ceiling(id, key) == key { Place { id, at: @blocks.rank(id, key) } } else { none }
+  proof has_block(@set.core, key)
+  proof has_row(@set.core, @rows, key)
+  id = @set.core.trie.find(key)
+  if @set.core.blocks.ceiling(id, key) != key { return none }
+  at = @set.core.blocks.rank(id, key)
+
+  // `get` lends a place, so its indexes can only rest on a claim that has a short proof.
+  if not (@rows.has(id) and 0 <= at < @rows.at(id).size) { never }
+  Place { id, at }
 }
 
 // Gives each block of a span its values, after the span has been packed again. They're all in the
-// row of `old_id`, which is the block that it had before.
-simd fn Core.deal<V: Owned>(self, edit rows: Rows<V>, old_id: BlockId, span: Span) {
+// row of `old_id`, which is the block that it had before. Only claims use `keys`.
+simd fn Core.deal<V: Owned>(
+  self,
+  edit rows: Rows<V>,
+  old_id: BlockId,
+  span: Span,
+  keys: ProofOnly<List<u64>>,
+) {
+  spec was = old rows
+  spec all = was.row(old_id)
+
+  proved require @is_valid(), @lists_span(keys, span.low, span.high), all.size == keys.size
+  proved require was.census().has(old_id), was.census().without(old_id).is_within(@blocks.census())
+  claim has_dealt(self, was, rows, old_id, span, keys)
+
   simd512.enable()
-  var values = rows.at(old_id).take(), high = span.high
+  var values = rows.exchange(old_id, []), high = span.high
   rows.follow(@blocks, old_id)
+  spec followed = rows
   loop {
+    invariant values.size <= all.size and identical(values, all[..values.size])
+    invariant high <= span.high and @lists_span(keys[..values.size], span.low, high)
+    invariant rows.census() == @blocks.census()
+    invariant every key: u64 {
+      if high < key <= span.high { is_dealt(self, rows, key, keys, all) }
+    }
+
+    invariant every id: BlockId {
+      span.low <= @blocks.view(id).low <= span.high or identical(rows.row(id), followed.row(id))
+    }
+
+    decreases high
+
+    proof has_block(self, high)
+    proof ends_list(self, keys[..values.size], span.low, high)
+    spec (before, end) = (rows, values.size)
     id = @trie.find(high)
-    rows.at(id) = values.split_off(values.size - @blocks.size(id))
+    _ = rows.exchange(id, values.split_off(values.size - @blocks.size(id)))
     low = @blocks.span(id).low
+    prove every key: u64 {
+      if low <= key <= span.high { is_dealt(self, rows, key, keys, all) }
+    } by {
+      if key <= high {
+        deals_block(self, rows, id, span, keys, all, values.size, end, key)
+      } else {
+        has_block(self, key)
+        prove @trie.owner(key) != id and is_dealt(self, before, key, keys, all)
+      }
+    }
+
     if low == span.low { return }
     high = low - 1
   }

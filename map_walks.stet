@@ -3,10 +3,50 @@
 
 part of yfast
 
-// `values` belong to the next keys that `keys` will give, as far as the end of their block.
-pub type AscendingEntries<V: Owned> { map: read PredecessorMap<V>, keys: Ascending, values: [V] }
+// `values` belong to the next keys that `keys` will give, as far as the end of their block. Only
+// claims use `progress`.
+pub type AscendingEntries<V: Owned> {
+  map: read PredecessorMap<V>,
+  keys: Ascending,
+  values: [V],
+  progress: ProofOnly<Progress>,
+}
+  claim every key: u64 { @keys.will_visit(key) == @progress.awaits(@map.keys(), key) }
+  claim @map.has_run(@progress.run, @values, @progress.low, @progress.run_end)
 
-pub type DescendingEntries<V: Owned> { map: read PredecessorMap<V>, keys: Descending, values: [V] }
+pub type DescendingEntries<V: Owned> {
+  map: read PredecessorMap<V>,
+  keys: Descending,
+  values: [V],
+  progress: ProofOnly<Progress>,
+}
+  claim every key: u64 { @keys.will_visit(key) == @progress.awaits(@map.keys(), key) }
+  claim @map.has_run(@progress.run, @values, @progress.run_end, @progress.high)
+
+// Whether a walk that was `was` has given the smallest key that it had left, or none if it had
+// none.
+pub spec fn Ascending.has_given(self, was: Ascending, given: u64?) -> Bool {
+  (every key: u64 { @will_visit(key) == (was.will_visit(key) and given != key) })
+    and if given is some(key) {
+      was.will_visit(key) and every other: u64 {
+        if was.will_visit(other) { key <= other }
+      }
+    } else {
+      every key: u64 { not was.will_visit(key) }
+    }
+}
+
+// The same, for the largest.
+pub spec fn Descending.has_given(self, was: Descending, given: u64?) -> Bool {
+  (every key: u64 { @will_visit(key) == (was.will_visit(key) and given != key) })
+    and if given is some(key) {
+      was.will_visit(key) and every other: u64 {
+        if was.will_visit(other) { key >= other }
+      }
+    } else {
+      every key: u64 { not was.will_visit(key) }
+    }
+}
 
 // Walks up through the entries whose keys are from `low` to `high`, including both. There are none
 // if `low > high`.
@@ -15,7 +55,17 @@ pub fn PredecessorMap.range(
   low: u64 = 0,
   high: u64 = u64.max_value(),
 ) -> AscendingEntries<V> {
-  AscendingEntries { map: self, keys: @set.range(low, high), values: [] }
+  claim identical(result.map, self) and every key: u64 {
+    result.keys.will_visit(key) == (@keys().has(key) and low <= key <= high)
+  }
+
+  spec progress = Progress { low, high }
+  AscendingEntries {
+    map: self,
+    keys: @set.range(low, high),
+    values: [],
+    progress: proof_only(progress),
+  }
 }
 
 // Walks down through the same entries as `range(low, high)`.
@@ -24,66 +74,114 @@ pub fn PredecessorMap.range_descending(
   low: u64 = 0,
   high: u64 = u64.max_value(),
 ) -> DescendingEntries<V> {
-  DescendingEntries { map: self, keys: @set.range_descending(low, high), values: [] }
+  claim identical(result.map, self) and every key: u64 {
+    result.keys.will_visit(key) == (@keys().has(key) and low <= key <= high)
+  }
+
+  spec progress = Progress { low, high }
+  DescendingEntries {
+    map: self,
+    keys: @set.range_descending(low, high),
+    values: [],
+    progress: proof_only(progress),
+  }
 }
 
 pub AscendingEntries<V> is Iterator {
   inline fn next(edit self) -> (u64, read V)? {
-    key = try if @values.is_empty() { @start_row() } else { @keys.next() }
+    claim @keys.has_given((old self).keys, result?.0)
+    claim identical(@map, old @map) and @map.is_entry(result)
+    claim terminates
+
     values = @values
-    value = values.first() else return @map.entry(key)
+    value = values.first() else return @start_row()
+    key = try @keys.next()
+    proof takes_first(@map, @progress, values, key)
     @values = values[1..]
+    @progress = proof_only(Progress { ..@progress, low: key + 1, run: @progress.run[1..] })
     (key, value)
   }
 }
 
 pub DescendingEntries<V> is Iterator {
   inline fn next(edit self) -> (u64, read V)? {
-    key = try if @values.is_empty() { @start_row() } else { @keys.next() }
+    claim @keys.has_given((old self).keys, result?.0)
+    claim identical(@map, old @map) and @map.is_entry(result)
+    claim terminates
+
     values = @values
-    value = values.last() else return @map.entry(key)
+    value = values.last() else return @start_row()
+    key = try @keys.next()
+    proof takes_last(@map, @progress, values, key)
     @values = values[..values.size - 1]
+    @progress =
+      proof_only(Progress { ..@progress, high: key - 1, run: @progress.run[..@values.size] })
     (key, value)
   }
 }
 
-// Takes the next key, and finds its value and those that follow it in its row. The largest integer
-// has no row. With each new batch, this also starts to fetch what the walk will soon need.
-fn AscendingEntries.start_row(edit self) -> u64? {
-  starts_batch = @keys.batch.start >= @keys.batch.end
-  if @keys.batch.is_first { @map.prefetch_upward(@keys.batch) }
+// Returns the next entry, and finds the values that follow it in its row. With each new batch of
+// keys, this also starts to fetch what the walk will soon need.
+fn AscendingEntries.start_row(edit self) -> (u64, read V)? {
+  proved require @values.is_empty()
+  claim @keys.has_given((old self).keys, result?.0)
+  claim identical(@map, old @map) and @map.is_entry(result)
+
+  (map, starts_batch) = (@map, @keys.batch.start >= @keys.batch.end)
+  if @keys.batch.is_first { map.prefetch_upward(@keys) }
   key = try @keys.next()
+  @progress = proof_only(Progress { ..@progress, low: key + 1 })
   if starts_batch {
-    @map.prefetch_values(@keys.batch)
-    @map.prefetch_upward(@keys.batch)
+    map.prefetch_values(@keys.batch)
+    map.prefetch_upward(@keys)
   }
 
-  if @map.set.core.place_of(key) is some(place) { @values = @map.rows.at(place.id)[place.at..] }
-  key
+  place = map.place_of(key) else return map.entry(key)
+  row = map.rows.at(place.id)
+  spec view = map.set.core.blocks.view(place.id)
+  proof splits_row(map, place.id, place.at)
+  @values = row[place.at + 1..]
+  @progress = proof_only(
+    Progress { ..@progress, run: view.keys[place.at + 1..], run_end: view.keys[row.size - 1] }
+  )
+  (key, row[place.at])
 }
 
-fn DescendingEntries.start_row(edit self) -> u64? {
-  starts_batch = @keys.batch.start >= @keys.batch.end
-  if @keys.batch.is_first { @map.prefetch_downward(@keys.batch) }
+fn DescendingEntries.start_row(edit self) -> (u64, read V)? {
+  proved require @values.is_empty()
+  claim @keys.has_given((old self).keys, result?.0)
+  claim identical(@map, old @map) and @map.is_entry(result)
+
+  (map, starts_batch) = (@map, @keys.batch.start >= @keys.batch.end)
+  if @keys.batch.is_first { map.prefetch_downward(@keys) }
   key = try @keys.next()
+  @progress = proof_only(Progress { ..@progress, high: key - 1 })
   if starts_batch {
-    @map.prefetch_values(@keys.batch)
-    @map.prefetch_downward(@keys.batch)
+    map.prefetch_values(@keys.batch)
+    map.prefetch_downward(@keys)
   }
 
-  if @map.set.core.place_of(key) is some(place) { @values = @map.rows.at(place.id)[..place.at + 1] }
-  key
+  place = map.place_of(key) else return map.entry(key)
+  row = map.rows.at(place.id)
+  spec view = map.set.core.blocks.view(place.id)
+  proof splits_row(map, place.id, place.at)
+  @values = row[..place.at]
+  @progress =
+    proof_only(Progress { ..@progress, run: view.keys[..place.at], run_end: view.keys[0] })
+  (key, row[place.at])
 }
 
-// These two start to fetch the blocks and rows that are likely to come after a batch.
-fn PredecessorMap.prefetch_upward(self, batch: Batch) {
-  next = batch.next else return
-  @prefetch(@set.core.trie.cells_up_from(next, batch.limit).first_items(max_prefetched_cells))
+// These two start to fetch the blocks and rows that are likely to come after a walk's batch.
+fn PredecessorMap.prefetch_upward(self, keys: Ascending) {
+  proof has_block(@set.core, 0)
+  ids = @set.core.trie.cells_up_from(keys.batch.next else return, keys.batch.limit)
+  @prefetch(ids.first_items(max_prefetched_cells))
 }
 
-fn PredecessorMap.prefetch_downward(self, batch: Batch) {
-  next = batch.next else return
-  @prefetch(@set.core.trie.cells_down_from(next, batch.limit).last_items(max_prefetched_cells))
+fn PredecessorMap.prefetch_downward(self, keys: Descending) {
+  proof has_block(@set.core, 0)
+  ids = @set.core.trie.cells_down_from(keys.batch.next else return, keys.batch.limit)
+  @prefetch(ids.last_items(max_prefetched_cells))
 }
 
 inline fn PredecessorMap.prefetch(self, ids: [BlockId]) {
@@ -95,9 +193,14 @@ inline fn PredecessorMap.prefetch(self, ids: [BlockId]) {
 
 // Starts to fetch the values of a batch's keys, so that the walk waits for them all at once.
 simd fn PredecessorMap.prefetch_values(self, batch: Batch) {
+  claim terminates
+
   simd512.enable()
-  var at = batch.start
-  while at < batch.end and @set.core.place_of(batch.keys[at]) is some(place) {
+  var at: Int = batch.start
+  while at < batch.end and @place_of(batch.keys[at]) is some(place) {
+    invariant at >= 0
+    decreases batch.end - at
+
     @rows.prefetch_values(place.id)
     at += @set.core.blocks.size(place.id) - place.at
   }

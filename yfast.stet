@@ -14,6 +14,7 @@ must terminate
 
 part fences, loading, map, map_walks, packing, walks
 part proofs/changes, proofs/core, proofs/loading, proofs/packing, proofs/rules, proofs/walks
+part proofs/map, proofs/map_walks
 
 import hint
 import cpu/simd512

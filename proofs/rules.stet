@@ -1,5 +1,5 @@
-// NOTES.md's rules about the blocks and the table, for every set that there can be. Those about its
-// answers are claims on its methods.
+// NOTES.md's rules about the blocks, the table and a map's rows, for every set or map that there
+// can be. Those about its answers are claims on its methods.
 
 part of yfast
 
@@ -34,4 +34,19 @@ pub proof fn table_has_just_the_used_prefixes(set: PredecessorSet, code: u64) {
   } by {
     has_block(set.core, key)
   }
+}
+
+// Each value that a map holds is the one that a stored key has now, so none outlasts its removal or
+// replacement.
+pub proof fn map_holds_no_old_value<V: Owned>(map: PredecessorMap<V>, id: BlockId, at: Int) {
+  spec keys = map.set.core.blocks.view(id).keys
+
+  claim (map.largest_value is not none) == map.keys().has(largest)
+  claim if 0 <= at < map.rows.row(id).size {
+    at < keys.size
+      and map.keys().has(keys[at])
+      and identical(map.value_of(keys[at]), some(map.rows.row(id)[at]))
+  }
+
+  if 0 <= at < map.rows.row(id).size { has_entry(map.set.core, map.rows, id, at) }
 }

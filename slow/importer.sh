@@ -11,7 +11,7 @@ cd "$program"
 stet new . tool empty
 stet add "$package" local/yfast
 cat > src/main.stet <<'END'
-import local/yfast { PredecessorSet }
+import local/yfast { PredecessorMap, PredecessorSet }
 
 // An importer's own claim can rest on the package's.
 fn finds_what_was_inserted(keys: [u64], key: u64) -> Bool {
@@ -22,7 +22,32 @@ fn finds_what_was_inserted(keys: [u64], key: u64) -> Bool {
   set.floor(key) == key
 }
 
+data Symbol { name: Text, callers: List<u64>, weight: F64? }
+
+fn finds_what_was_stored(edit map: PredecessorMap<Symbol>, key: u64, name: Str) -> Bool {
+  claim result
+
+  map.put(key, Symbol { name, callers: [], weight: none })
+  map.floor(key) is some((found, symbol)) and found == key and symbol.name == name
+}
+
+// The map's guards are proved again for this type, and so is its claim after a change in place.
+fn use_map() {
+  var map = PredecessorMap<Symbol>.of([(2, Symbol { name: "main", callers: [], weight: 0.5 })])
+  Console.print("{finds_what_was_stored(edit map, u64(Env.args().size), "parse")}")
+  if edit map.get(2) is some(symbol) { symbol.callers.push(7) }
+  map.remove(1)
+  for entry in [map.floor(3), map.ceiling(3), map.predecessor(3), map.successor(3)] {
+    if entry is some((key, symbol)) { Console.print("{key} {symbol.name}") }
+  }
+
+  Console.print("{map.first()?.0 else 0} {map.last()?.0 else 0} {map.has(2)} {map.is_empty()}")
+  for (key, symbol) in map.range() { Console.print("{key} {symbol.name}") }
+  for (key, symbol) in map.range_descending() { Console.print("{key} {symbol.name}") }
+}
+
 fn main() {
+  use_map()
   var set = PredecessorSet.new(1)
   set.insert(u64(Env.args().size))
   set.remove(1)

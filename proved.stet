@@ -1,0 +1,73 @@
+// Claims about the map's `get`, which can't have its own since it lends a place, and about several
+// calls together. They're proved for values that are numbers, text and lists.
+
+import ./yfast { PredecessorMap, PredecessorSet }
+
+// `get` gives a key's value, or none just when the key isn't stored.
+fn look_up<V: Owned>(map: PredecessorMap<V>, key: u64) -> read V? {
+  claim (result is not none) == map.keys().has(key) and map.has(key) == map.keys().has(key)
+  claim identical(map.value_of(key), result)
+
+  map.get(key)
+}
+
+// A change in place reaches that key's value, and no other. It adds no key.
+fn change_in_place<V: Owned>(edit map: PredecessorMap<V>, key: u64, take value: V) -> Bool {
+  spec was = old map
+
+  claim result == was.keys().has(key) and map.keys() == was.keys() and map.changes_only(was, key)
+  claim identical(map.value_of(key), if result { some(old value) } else { none })
+
+  edit stored = map.get(key) else return false
+  stored = value
+  true
+}
+
+// A key is found with the value that I gave it, after a neighbor has come and another has gone.
+fn outlasts_neighbors<V: Owned>(
+  edit map: PredecessorMap<V>,
+  take mine: (u64, V),
+  take added: (u64, V),
+  removed: u64,
+) {
+  spec given = old mine
+
+  require added.0 != mine.0, removed != mine.0
+  claim map.floor(given.0) is some((key, value)) and key == given.0 and identical(value, given.1)
+
+  _ = map.put(mine.0, take mine.1)
+  _ = map.put(added.0, take added.1)
+  _ = map.remove(removed)
+}
+
+// A map has the same neighbors as a set with its keys.
+fn agrees_with_set<V: Owned>(map: PredecessorMap<V>, set: PredecessorSet, query: u64) -> Bool {
+  proved require map.keys() == set.keys()
+  claim result
+
+  map.floor(query)?.0 == set.floor(query)
+    and map.ceiling(query)?.0 == set.ceiling(query)
+    and map.predecessor(query)?.0 == set.predecessor(query)
+    and map.successor(query)?.0 == set.successor(query)
+    and map.first()?.0 == set.first()
+    and map.last()?.0 == set.last()
+}
+
+// A generic function is only proved for the types that it's called with.
+fn make_every_call<V: Owned + Copy>(key: u64, value: V) -> Bool {
+  var map = PredecessorMap<V>.of([(key, value)]), set = PredecessorSet.of([key])
+  agrees = agrees_with_set(map, set, key)
+  outlasts_neighbors(edit map, (1, value), (2, value), 3)
+  agrees
+    and not map.is_empty()
+    and look_up(map, key) is not none
+    and change_in_place(edit map, key, value)
+    and map.range().next() is not none
+    and map.range_descending().next() is not none
+}
+
+pub fn use_each_type(key: u64) -> Bool {
+  make_every_call<u64>(key, 1)
+    and make_every_call<Text>(key, "a")
+    and make_every_call<List<Int>>(key, [1])
+}
