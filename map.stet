@@ -130,12 +130,15 @@ pub simd fn PredecessorMap.floor(self, query: u64) -> (u64, read V)? {
   claim terminates
 
   simd512.enable()
-  proof has_block(@set.core, query)
+  proof has_row(@set.core, @rows, query)
   id = @set.core.trie.probe(query)
-  if id != divided and query != largest {
+  if query != largest and @rows.get(id) is some(row) {
+    prove id == @set.core.trie.owner(query) and identical(row, @rows.row(id))
     at = @set.core.blocks.rank(id, query + 1) - 1
-    proof if at >= 0 { has_entry(@set.core, @rows, id, at) }
-    if at >= 0 { return (@set.core.blocks.key_at(id, at), @rows.at(id)[at]) }
+    if row.get(at) is some(value) {
+      proof has_floor_at(self, query, at)
+      return (@set.core.blocks.key_at(id, at), value)
+    }
   }
 
   @search(query, :below)
@@ -147,12 +150,15 @@ pub simd fn PredecessorMap.ceiling(self, query: u64) -> (u64, read V)? {
   claim terminates
 
   simd512.enable()
-  proof has_block(@set.core, query)
+  proof has_row(@set.core, @rows, query)
   id = @set.core.trie.probe(query)
-  if id != divided {
+  if @rows.get(id) is some(row) {
+    prove id == @set.core.trie.owner(query) and identical(row, @rows.row(id))
     at = @set.core.blocks.rank(id, query)
-    proof if at < @rows.row(id).size { has_entry(@set.core, @rows, id, at) }
-    if @rows.at(id).get(at) is some(value) { return (@set.core.blocks.key_at(id, at), value) }
+    if row.get(at) is some(value) {
+      proof has_ceiling_at(self, query, at)
+      return (@set.core.blocks.key_at(id, at), value)
+    }
   }
 
   @search(query, :above)

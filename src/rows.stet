@@ -47,6 +47,15 @@ pub inline fn Rows.at(self, id: BlockId) -> edit List<V> {
   if id < wide_bit { @narrow.at(id) } else { @wide.at(wide_index(id)) }
 }
 
+// Returns none for an id that isn't a block's.
+pub inline fn Rows.get(self, id: BlockId) -> read List<V>? {
+  claim (result is not none) == @census().has(id)
+  claim if result is some(row) { identical(row, @row(id)) }
+
+  if @narrow.get(id) is some(row) { return row }
+  @wide.get(wide_index(id))
+}
+
 // Starts to fetch a row's size and address from memory. The id needn't be a row's.
 pub inline fn Rows.prefetch(self, id: BlockId) {
   if id < wide_bit { @narrow.prefetch(id) } else { @wide.prefetch(wide_index(id)) }
