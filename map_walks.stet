@@ -173,13 +173,11 @@ fn DescendingEntries.start_row(edit self) -> (u64, read V)? {
 
 // These two start to fetch the blocks and rows that are likely to come after a walk's batch.
 fn PredecessorMap.prefetch_upward(self, keys: Ascending) {
-  proof has_block(@set.core, 0)
   ids = @set.core.trie.cells_up_from(keys.batch.next else return, keys.batch.limit)
   @prefetch(ids.first_items(max_prefetched_cells))
 }
 
 fn PredecessorMap.prefetch_downward(self, keys: Descending) {
-  proof has_block(@set.core, 0)
   ids = @set.core.trie.cells_down_from(keys.batch.next else return, keys.batch.limit)
   @prefetch(ids.last_items(max_prefetched_cells))
 }
@@ -198,7 +196,6 @@ simd fn PredecessorMap.prefetch_values(self, batch: Batch) {
   simd512.enable()
   var at: Int = batch.start
   while at < batch.end and @place_of(batch.keys[at]) is some(place) {
-    invariant at >= 0
     decreases batch.end - at
 
     @rows.prefetch_values(place.id)

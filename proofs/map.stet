@@ -19,21 +19,10 @@ spec fn value_in<V: Owned>(core: Core, rows: Rows<V>, key: u64) -> V? {
   lookup(core.view_at(key).keys, rows.row(core.trie.owner(key)), key)
 }
 
-proof fn looks_up<V: Owned>(keys: [u64], values: [V], key: u64) {
-  require is_increasing(keys), keys.size == values.size
-  claim (lookup(keys, values, key) is not none) == keys.has(key)
-  claim every at, other in keys {
-    if other == key { identical(lookup(keys, values, key), some(values[at])) }
-  }
-}
-
 proof fn looks_up_part<V: Owned>(keys: [u64], values: [V], start: Int, end: Int, key: u64) {
   require is_increasing(keys), keys.size == values.size, 0 <= start <= end <= keys.size
   require keys[start..end].has(key) == keys.has(key)
   claim identical(lookup(keys[start..end], values[start..end], key), lookup(keys, values, key))
-
-  looks_up(keys, values, key)
-  looks_up(keys[start..end], values[start..end], key)
 }
 
 // `keys` and `values` are `fewer_keys` and `fewer_values` with one more entry, at position `at`.
@@ -49,9 +38,6 @@ proof fn looks_up_around<V: Owned>(keys: [u64], values: [V], at: Int, key: u64) 
   } else {
     identical(lookup(keys, values, key), lookup(fewer_keys, fewer_values, key))
   }
-
-  looks_up(keys, values, key)
-  looks_up(fewer_keys, fewer_values, key)
 }
 
 // There's only one way to list some keys in order.
@@ -60,12 +46,7 @@ proof fn lists_agree(a: [u64], b: [u64]) {
   decreases a.size
   claim a == b
 
-  if a.size > 0 { takes_an_end(a) }
-  if b.size > 0 { takes_an_end(b) }
-  if a.size > 0 {
-    lists_agree(a[1..], b[1..])
-    prove a == [a[0]] + a[1..] and b == [b[0]] + b[1..]
-  }
+  if a.size > 0 { lists_agree(a[1..], b[1..]) }
 }
 
 // A span's block has the keys that are in it.
@@ -78,8 +59,6 @@ proof fn has_list(core: Core, key: u64, low: u64, high: u64, list: [u64]) {
   claim view.low == low and view.high == high and view.keys == list
 
   has_block(core, key)
-  lists_block(core, key)
-  prove view.low == low and view.high == high
   lists_agree(view.keys, list)
 }
 
@@ -97,7 +76,6 @@ proof fn has_row<V: Owned>(core: Core, rows: Rows<V>, key: u64) {
   }
 
   has_block(core, key)
-  looks_up(view.keys, rows.row(id), key)
 }
 
 // The same, for one of a block's keys.
@@ -165,13 +143,8 @@ proof fn ends_list(core: Core, keys: [u64], low: u64, high: u64) {
   claim view.low == low or core.lists_span(keys[..cut], low, view.low - 1)
 
   has_block(core, high)
-  prove view.high == high and low <= view.low
   has_bounds(keys, core.keys, low, high)
   spec at = keys.find_where(key => key >= view.low) else keys.size
-  prove is_increasing(keys)
-  prove is_rank(keys, view.low, at)
-  lists_part(keys, core.keys, low, high, view.low, high, at, keys.size)
-  lists_part(keys, core.keys, low, high, low, view.low - 1, 0, at)
   has_list(core, high, view.low, high, keys[at..])
 }
 
@@ -197,8 +170,6 @@ proof fn deals_block<V: Owned>(
   require core.blocks.view(id).keys == keys[start..end], identical(rows.row(id), values[start..end])
   claim is_dealt(core, rows, key, keys, values)
 
-  has_parts(core, divided, key, id)
-  has_block(core, key)
   looks_up_part(keys, values, start, end, key)
 }
 
@@ -290,7 +261,6 @@ proof fn keeps_values<V: Owned>(
 proof fn has_no_keys(core: Core) {
   require core.is_valid(), core.keys.is_empty()
   claim every id: BlockId { core.blocks.view(id).keys.is_empty() } by {
-    has_parts(core, divided, 0, id)
     if core.blocks.has(id) { has_extremes(core.blocks.view(id), core.keys) }
   }
 }
@@ -306,13 +276,7 @@ proof fn replaces_value<V: Owned>(core: Core, was: Rows<V>, rows: Rows<V>, key: 
   claim has_rows(core, rows) and identical(value_in(core, rows, key), some(rows.row(id)[at]))
   claim every other: u64 {
     other == key or identical(value_in(core, rows, other), value_in(core, was, other))
-  } by {
-    has_row(core, was, other)
-    has_row(core, rows, other)
   }
-
-  prove has_rows(core, rows)
-  has_row(core, rows, key)
 }
 
 spec fn span_of(view: View) -> Span { Span { low: min(view.low, view.high), high: view.high } }
@@ -339,9 +303,7 @@ proof fn lists_new_key(was: Core, core: Core, key: u64, at: Int) {
 
   claim core.has_keys_in(was, was.trie.owner(key), keys)
 
-  has_block(was, key)
   lists_block(was, key)
-  inserts_in_order(view.keys, keys, at, key)
 }
 
 proof fn lists_other_keys(was: Core, core: Core, key: u64, at: Int) {
@@ -354,8 +316,6 @@ proof fn lists_other_keys(was: Core, core: Core, key: u64, at: Int) {
   claim core.has_keys_in(was, was.trie.owner(key), keys)
 
   has_block(was, key)
-  lists_block(was, key)
-  prove is_increasing(keys)
   prove every other: u64 { keys.has(other) == (view.keys.has(other) and other != key) }
 }
 
@@ -383,7 +343,6 @@ proof fn keeps_rows<V: Owned>(
       identical(rows.row(core.trie.owner(key)), old_rows.row(was.trie.owner(key)))
     }
   } by {
-    has_block(was, key)
     if span.low <= key <= span.high { has_list(core, key, span.low, span.high, keys) }
   }
 
@@ -431,14 +390,11 @@ proof fn follows_split<V: Owned>(
 
   claim has_values(was, old_rows, core, rows, span, keys, grown.row(id))
 
-  has_parts(was, divided, 0, id)
-  prove core.changes_only(was, span.low, span.high)
   prove every key: u64 {
     span.low <= key <= span.high
       or identical(rows.row(core.trie.owner(key)), old_rows.row(was.trie.owner(key)))
   } by {
     keeps_block(was, core, span.low, span.high, key)
-    prove was.trie.owner(key) != id and grown.census().has(was.trie.owner(key))
   }
 
   keeps_values(was, old_rows, core, rows, span, keys, grown.row(id))
@@ -518,13 +474,6 @@ proof fn looks_up_both<V: Owned>(
 
   claim upper.has(key) or identical(value, lookup(lower, lower_values, key))
   claim lower.has(key) or identical(value, lookup(upper, upper_values, key))
-
-  spec (keys, values) = (lower + upper, lower_values + upper_values)
-  prove keys[..lower.size] == lower and keys[lower.size..] == upper
-  prove identical(values[..lower.size], lower_values)
-    and identical(values[lower.size..], upper_values)
-  if not upper.has(key) { looks_up_part(keys, values, 0, lower.size, key) }
-  if not lower.has(key) { looks_up_part(keys, values, lower.size, keys.size, key) }
 }
 
 // `merged` are the rows once two were joined as `kept_id`, before they were dealt.
@@ -615,8 +564,6 @@ proof fn adds_value<V: Owned>(
     )
   } by {
     has_block(was, key)
-    prove keys[..at] + keys[at + 1..] == view.keys
-      and identical(values[..at] + values[at + 1..], row)
     looks_up_around(keys, values, at, other)
   }
 }

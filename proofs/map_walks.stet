@@ -31,10 +31,7 @@ proof fn takes_first<V: Owned>(map: PredecessorMap<V>, progress: Progress, value
   claim run.size == values.size and identical(map.value_of(key), some(values[0]))
   claim map.has_run(run[1..], values[1..], key + 1, progress.run_end)
 
-  prove is_increasing(run)
-  takes_an_end(run)
   prove key == run[0]
-  prove lists_keys(run[1..], map.keys(), key + 1, progress.run_end)
 }
 
 // The largest is the last.
@@ -50,10 +47,7 @@ proof fn takes_last<V: Owned>(map: PredecessorMap<V>, progress: Progress, values
   claim run.size == values.size and identical(map.value_of(key), some(values[last]))
   claim map.has_run(run[..last], values[..last], progress.run_end, key - 1)
 
-  prove is_increasing(run)
-  takes_an_end(run)
   prove key == run[last]
-  prove lists_keys(run[..last], map.keys(), progress.run_end, key - 1)
 }
 
 // A row has a run on each side of one of its values.
@@ -75,17 +69,4 @@ proof fn splits_row<V: Owned>(map: PredecessorMap<V>, id: BlockId, at: Int) {
 
   has_entry(core, map.rows, id, at)
   lists_block(core, keys[at])
-  lists_part(keys, core.keys, view.low, view.high, keys[0], keys[at] - 1, 0, at)
-  lists_part(
-    keys,
-    core.keys,
-    view.low,
-    view.high,
-    keys[at] + 1,
-    keys[keys.size - 1],
-    at + 1,
-    keys.size,
-  )
-  prove lists_keys(keys[..at], map.keys(), keys[0], keys[at] - 1)
-  prove lists_keys(keys[at + 1..], map.keys(), keys[at] + 1, keys[keys.size - 1])
 }

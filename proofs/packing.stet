@@ -348,19 +348,12 @@ proof fn keeps_span(was: Core, core: Core, id: BlockId) {
   claim was.blocks.has(id) and view.low == old_view.low and view.high == old_view.high
 
   has_neighbors(was, id)
-  has_neighbors(core, id)
   has_place(core, old_view.low)
-  has_place(core, old_view.high)
-  has_place(was, view.low)
-  has_place(was, view.high)
 }
 
 proof fn keeps_pair(was: Core, core: Core, id: BlockId, merger: Merger) {
   require was.is_valid(), core.is_changing(id), core.has_spans_of(was), core.is_pair(merger)
   claim was.is_pair(merger)
 
-  has_block(was, 0)
-  is_known(core, id, id)
   keeps_span(was, core, merger.lower_id)
-  keeps_span(was, core, merger.upper_id)
 }
