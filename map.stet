@@ -105,7 +105,7 @@ pub fn PredecessorMap.has(self, key: u64) -> Bool {
 pub inline fn PredecessorMap.get(self, key: u64) -> edit V? {
   if key == largest { return try @largest_value }
   place = try @place_of(key)
-  @rows.at(place.id)[place.at]
+  @rows.value(place.id, place.at)
 }
 
 // These six return the key that the set's method of the same name does, together with its value.
@@ -124,44 +124,26 @@ pub fn PredecessorMap.last(self) -> (u64, read V)? {
   @entry(try @set.last())
 }
 
-pub simd fn PredecessorMap.floor(self, query: u64) -> (u64, read V)? {
+pub inline fn PredecessorMap.floor(self, query: u64) -> (u64, read V)? {
   claim is_floor(@keys(), query, result?.0) and @is_entry(result)
   claim Trie.find.calls.size <= 3
   claim terminates
+  claim never panics except ["deep recursion"]
 
-  simd512.enable()
-  proof has_row(@set.core, @rows, query)
-  id = @set.core.trie.probe(query)
-  if query != largest and @rows.get(id) is some(row) {
-    prove id == @set.core.trie.owner(query) and identical(row, @rows.row(id))
-    at = @set.core.blocks.rank(id, query + 1) - 1
-    if row.get(at) is some(value) {
-      proof has_floor_at(self, query, at)
-      return (@set.core.blocks.key_at(id, at), value)
-    }
-  }
-
-  @search(query, :below)
+  (key, place) = @set.probe_floor(query) else return @entry(try @set.floor(query))
+  proof has_entry(@set.core, @rows, place.id, place.at)
+  (key, @rows.value(place.id, place.at))
 }
 
-pub simd fn PredecessorMap.ceiling(self, query: u64) -> (u64, read V)? {
+pub inline fn PredecessorMap.ceiling(self, query: u64) -> (u64, read V)? {
   claim is_ceiling(@keys(), query, result?.0) and @is_entry(result)
   claim Trie.find.calls.size <= 3
   claim terminates
+  claim never panics except ["deep recursion"]
 
-  simd512.enable()
-  proof has_row(@set.core, @rows, query)
-  id = @set.core.trie.probe(query)
-  if @rows.get(id) is some(row) {
-    prove id == @set.core.trie.owner(query) and identical(row, @rows.row(id))
-    at = @set.core.blocks.rank(id, query)
-    if row.get(at) is some(value) {
-      proof has_ceiling_at(self, query, at)
-      return (@set.core.blocks.key_at(id, at), value)
-    }
-  }
-
-  @search(query, :above)
+  (key, place) = @set.probe_ceiling(query) else return @entry(try @set.ceiling(query))
+  proof has_entry(@set.core, @rows, place.id, place.at)
+  (key, @rows.value(place.id, place.at))
 }
 
 pub fn PredecessorMap.predecessor(self, query: u64) -> (u64, read V)? {
@@ -178,49 +160,32 @@ pub fn PredecessorMap.successor(self, query: u64) -> (u64, read V)? {
   @ceiling(try query.checked_add(1))
 }
 
-// Answers a query that one probe and one block don't. Inlining it would slow the others down.
-fn PredecessorMap.search(self, query: u64, side: Side) -> (u64, read V)? {
-  claim @is_entry(result)
-    and if side is :below {
-      is_floor(@keys(), query, result?.0)
-    } else {
-      is_ceiling(@keys(), query, result?.0)
-    }
-
-  claim Trie.find.calls.size <= 3
-
-  hint.no_inline()
-  @entry(try if side is :below { @set.floor(query) } else { @set.ceiling(query) })
-}
-
 fn PredecessorMap.entry(self, key: u64) -> (u64, read V)? {
   claim @is_entry(result) and result?.0 == if @keys().has(key) { some(key) } else { none }
   claim Trie.find.calls.size <= 1
+  claim never panics
 
   (key, try @get(key))
 }
 
 // Stores a value. Returns the one that it replaces, or none if the key is new.
-pub simd fn PredecessorMap.put(edit self, key: u64, take value: V) -> ignorable V? {
+pub fn PredecessorMap.put(edit self, key: u64, take value: V) -> ignorable V? {
   spec was = old self
 
   claim identical(result, was.value_of(key)) and identical(@value_of(key), some(old value))
   claim @keys() == was.keys().with_key(key) and @changes_only(was, key)
   claim terminates
 
-  simd512.enable()
   if key == largest {
-    @size += Int(@set.set_has_largest(true))
+    _ = @set.set_has_largest(true)
+    @size = @set.size
     return replace(edit @largest_value, some(value))
   }
 
-  proof has_block(@set.core, key)
   proof has_row(@set.core, @rows, key)
-  id = @set.core.trie.find(key)
-  at = @set.core.blocks.rank(id, key)
-  if @set.core.blocks.ceiling(id, key) == key {
-    prove @set.core.view_at(key).keys.get(at) == key
-    replaced = replace(edit @rows.at(id)[at], value)
+  (Place { id, at }, is_stored) = @set.locate(key)
+  if is_stored {
+    replaced = @rows.replace(id, at, value)
     proof replaces_value(@set.core, was.rows, @rows, key, at)
     return replaced
   }
@@ -233,28 +198,28 @@ pub simd fn PredecessorMap.put(edit self, key: u64, take value: V) -> ignorable 
   repacked = @set.insert_into(id, key)
   proof lists_new_key(was.set.core, @set.core, key, at)
   if repacked is some(whole) {
-    @set.core.deal(edit @rows, id, whole, proof_only(keys))
+    @set.deal(edit @rows, id, whole, proof_only(keys))
     proof follows_split(was.set.core, was.rows, grown, @set.core, @rows, id, keys)
   } else {
     proof keeps_rows(was.set.core, was.rows, @set.core, @rows, id, keys)
   }
 
   proof adds_value(was.set.core, was.rows, @set.core, @rows, key, at, values)
-  @size += 1
+  @size = @set.size
   none
 }
 
 // Removes a key. Returns its value, or none if it wasn't there.
-pub simd fn PredecessorMap.remove(edit self, key: u64) -> ignorable V? {
+pub fn PredecessorMap.remove(edit self, key: u64) -> ignorable V? {
   spec was = old self
 
   claim identical(result, was.value_of(key)) and @value_of(key) is none
   claim @keys() == was.keys().without(key) and @changes_only(was, key)
   claim terminates
 
-  simd512.enable()
   if key == largest {
-    @size -= Int(@set.set_has_largest(false))
+    _ = @set.set_has_largest(false)
+    @size = @set.size
     return @largest_value.take()
   }
 
@@ -270,7 +235,7 @@ pub simd fn PredecessorMap.remove(edit self, key: u64) -> ignorable V? {
     proof lists_pair(was.set.core, was.rows, shrunk, @set.core, merger, id, keys)
     kept_id = @rows.merge(merger.lower_id, merger.upper_id, merger.absorbed_id)
     spec merged_rows = @rows
-    @set.core.deal(edit @rows, kept_id, merger.whole, proof_only(both))
+    @set.deal(edit @rows, kept_id, merger.whole, proof_only(both))
     proof follows_merger(
       was.set.core, was.rows, shrunk, merged_rows, @set.core, @rows, merger, id, kept_id, keys,
     )
@@ -279,48 +244,31 @@ pub simd fn PredecessorMap.remove(edit self, key: u64) -> ignorable V? {
   }
 
   proof drops_value(was.set.core, was.rows, @set.core, @rows, key, at)
-  @size -= 1
+  @size = @set.size
   value
 }
 
-// A key's block, and its position there.
-data Place { id: BlockId, at: Int }
-
 // The largest integer has no place.
-simd fn PredecessorMap.place_of(self, key: u64) -> Place? {
-  spec keys = @set.core.view_at(key).keys
-
+inline fn PredecessorMap.place_of(self, key: u64) -> Place? {
   claim (result is not none) == @set.core.keys.has(key)
   claim if result is some(place) {
     key != largest
       and place.id == @set.core.trie.owner(key)
-      and keys.get(place.at) == key
+      and @set.has_at(place, key)
+      and place.at < @rows.row(place.id).size
       and identical(@value_of(key), @rows.row(place.id).get(place.at))
   } else {
     key == largest or @value_of(key) is none
   }
 
-  claim if result is some(place) {
-    @rows.has(place.id) and 0 <= place.at < @rows.at(place.id).size
-  }
-
-  claim Trie.find.calls.size == 1
-
-  simd512.enable()
-  proof has_block(@set.core, key)
   proof has_row(@set.core, @rows, key)
-  id = @set.core.trie.find(key)
-  if @set.core.blocks.ceiling(id, key) != key { return none }
-  at = @set.core.blocks.rank(id, key)
-
-  // `get` lends a place, so its indexes can only rest on a claim that has a short proof.
-  if not (@rows.has(id) and 0 <= at < @rows.at(id).size) { never }
-  Place { id, at }
+  (place, is_stored) = @set.locate(key)
+  if is_stored { place } else { none }
 }
 
 // Gives each block of a span its values, after the span has been packed again. They're all in the
 // row of `old_id`, which is the block that it had before. Only claims use `keys`.
-simd fn Core.deal<V: Owned>(
+fn PredecessorSet.deal<V: Owned>(
   self,
   edit rows: Rows<V>,
   old_id: BlockId,
@@ -330,46 +278,46 @@ simd fn Core.deal<V: Owned>(
   spec was = old rows
   spec all = was.row(old_id)
 
-  proved require @is_valid(), @lists_span(keys, span.low, span.high), all.size == keys.size
-  proved require was.census().has(old_id), was.census().without(old_id).is_within(@blocks.census())
-  claim has_dealt(self, was, rows, old_id, span, keys)
+  proved require @core.lists_span(keys, span.low, span.high), all.size == keys.size
+  proved require was.census().has(old_id),
+    was.census().without(old_id).is_within(@core.blocks.census())
+  claim has_dealt(@core, was, rows, old_id, span, keys)
 
-  simd512.enable()
   var values = rows.exchange(old_id, []), high = span.high
-  rows.follow(@blocks, old_id)
+  rows.follow(@core.blocks, old_id)
   spec followed = rows
   loop {
     invariant values.size <= all.size and identical(values, all[..values.size])
-    invariant high <= span.high and @lists_span(keys[..values.size], span.low, high)
-    invariant rows.census() == @blocks.census()
+    invariant high <= span.high and @core.lists_span(keys[..values.size], span.low, high)
+    invariant rows.census() == @core.blocks.census()
     invariant every key: u64 {
-      if high < key <= span.high { is_dealt(self, rows, key, keys, all) }
+      if high < key <= span.high { is_dealt(@core, rows, key, keys, all) }
     }
 
     invariant every id: BlockId {
-      span.low <= @blocks.view(id).low <= span.high or identical(rows.row(id), followed.row(id))
+      span.low <= @core.blocks.view(id).low <= span.high
+        or identical(rows.row(id), followed.row(id))
     }
 
     decreases high
 
-    proof has_block(self, high)
-    proof ends_list(self, keys[..values.size], span.low, high)
+    proof has_block(@core, high)
+    proof ends_list(@core, keys[..values.size], span.low, high)
     spec (before, end) = (rows, values.size)
-    id = @trie.find(high)
-    _ = rows.exchange(id, values.split_off(values.size - @blocks.size(id)))
-    low = @blocks.span(id).low
+    Extent { id, size, low } = @block_at(high)
+    rows.fill(id, edit values, size)
     prove every key: u64 {
-      if low <= key <= span.high { is_dealt(self, rows, key, keys, all) }
+      if low <= key <= span.high { is_dealt(@core, rows, key, keys, all) }
     } by {
       if key <= high {
-        deals_block(self, rows, id, span, keys, all, values.size, end, key)
+        deals_block(@core, rows, id, span, keys, all, values.size, end, key)
       } else {
-        has_block(self, key)
-        prove @trie.owner(key) != id and is_dealt(self, before, key, keys, all)
+        has_block(@core, key)
+        prove @core.trie.owner(key) != id and is_dealt(@core, before, key, keys, all)
       }
     }
 
-    if low == span.low { return }
+    if low <= span.low { return }
     high = low - 1
   }
 }

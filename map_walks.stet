@@ -128,23 +128,23 @@ fn AscendingEntries.start_row(edit self) -> (u64, read V)? {
   claim identical(@map, old @map) and @map.is_entry(result)
 
   (map, starts_batch) = (@map, @keys.batch.start >= @keys.batch.end)
-  if @keys.batch.is_first { map.prefetch_upward(@keys) }
+  if @keys.batch.is_first { map.rows.prefetch(map.set.prefetch_after(@keys)) }
   key = try @keys.next()
   @progress = proof_only(Progress { ..@progress, low: key + 1 })
   if starts_batch {
     map.prefetch_values(@keys.batch)
-    map.prefetch_upward(@keys)
+    map.rows.prefetch(map.set.prefetch_after(@keys))
   }
 
   place = map.place_of(key) else return map.entry(key)
-  row = map.rows.at(place.id)
   spec view = map.set.core.blocks.view(place.id)
   proof splits_row(map, place.id, place.at)
-  @values = row[place.at + 1..]
+  (_, value, later) = map.rows.around(place.id, place.at)
+  @values = later
   @progress = proof_only(
-    Progress { ..@progress, run: view.keys[place.at + 1..], run_end: view.keys[row.size - 1] }
+    Progress { ..@progress, run: view.keys[place.at + 1..], run_end: view.keys[view.keys.size - 1] }
   )
-  (key, row[place.at])
+  (key, value)
 }
 
 fn DescendingEntries.start_row(edit self) -> (u64, read V)? {
@@ -153,52 +153,33 @@ fn DescendingEntries.start_row(edit self) -> (u64, read V)? {
   claim identical(@map, old @map) and @map.is_entry(result)
 
   (map, starts_batch) = (@map, @keys.batch.start >= @keys.batch.end)
-  if @keys.batch.is_first { map.prefetch_downward(@keys) }
+  if @keys.batch.is_first { map.rows.prefetch(map.set.prefetch_before(@keys)) }
   key = try @keys.next()
   @progress = proof_only(Progress { ..@progress, high: key - 1 })
   if starts_batch {
     map.prefetch_values(@keys.batch)
-    map.prefetch_downward(@keys)
+    map.rows.prefetch(map.set.prefetch_before(@keys))
   }
 
   place = map.place_of(key) else return map.entry(key)
-  row = map.rows.at(place.id)
   spec view = map.set.core.blocks.view(place.id)
   proof splits_row(map, place.id, place.at)
-  @values = row[..place.at]
+  (earlier, value, _) = map.rows.around(place.id, place.at)
+  @values = earlier
   @progress =
     proof_only(Progress { ..@progress, run: view.keys[..place.at], run_end: view.keys[0] })
-  (key, row[place.at])
-}
-
-// These two start to fetch the blocks and rows that are likely to come after a walk's batch.
-fn PredecessorMap.prefetch_upward(self, keys: Ascending) {
-  ids = @set.core.trie.cells_up_from(keys.batch.next else return, keys.batch.limit)
-  @prefetch(ids.first_items(max_prefetched_cells))
-}
-
-fn PredecessorMap.prefetch_downward(self, keys: Descending) {
-  ids = @set.core.trie.cells_down_from(keys.batch.next else return, keys.batch.limit)
-  @prefetch(ids.last_items(max_prefetched_cells))
-}
-
-inline fn PredecessorMap.prefetch(self, ids: [BlockId]) {
-  for id in ids {
-    @rows.prefetch(id)
-    @set.core.blocks.prefetch(id)
-  }
+  (key, value)
 }
 
 // Starts to fetch the values of a batch's keys, so that the walk waits for them all at once.
-simd fn PredecessorMap.prefetch_values(self, batch: Batch) {
+fn PredecessorMap.prefetch_values(self, batch: Batch) {
   claim terminates
 
-  simd512.enable()
-  var at: Int = batch.start
-  while at < batch.end and @place_of(batch.keys[at]) is some(place) {
-    decreases batch.end - at
+  var keys = batch.keys[min(batch.start, batch.end)..batch.end]
+  while @set.skip_block(keys) is some((id, rest)) {
+    decreases keys.size
 
-    @rows.prefetch_values(place.id)
-    at += @set.core.blocks.size(place.id) - place.at
+    @rows.prefetch_values(id)
+    keys = rest
   }
 }

@@ -7,6 +7,7 @@ import ./yfast { PredecessorMap, PredecessorSet }
 fn look_up<V: Owned>(map: PredecessorMap<V>, key: u64) -> read V? {
   claim (result is not none) == map.keys().has(key) and map.has(key) == map.keys().has(key)
   claim identical(map.value_of(key), result)
+  claim never panics
 
   map.get(key)
 }

@@ -12,11 +12,10 @@ pub module
 must only panic explicitly
 must terminate
 
-part fences, loading, map, map_walks, packing, walks
+part fences, loading, map, map_walks, packing, places, walks
 part proofs/changes, proofs/core, proofs/loading, proofs/packing, proofs/rules, proofs/walks
 part proofs/map, proofs/map_walks
 
-import hint
 import cpu/simd512
 import sorted/numbers
 import ./src/block {
@@ -274,7 +273,7 @@ simd fn PredecessorSet.insert_any(edit self, key: u64) -> Bool {
 }
 
 // Adds a new key to its block. If that had to be packed again, this returns the span that it had.
-inline fn PredecessorSet.insert_into(edit self, id: BlockId, key: u64) -> Span? {
+simd fn PredecessorSet.insert_into(edit self, id: BlockId, key: u64) -> Span? {
   spec was = old @core
 
   proved require key != largest, id == was.trie.owner(key), not was.keys.has(key)
@@ -287,6 +286,7 @@ inline fn PredecessorSet.insert_into(edit self, id: BlockId, key: u64) -> Span? 
     @core.has_spans_of(was)
   }
 
+  simd512.enable()
   proof has_block(was, key)
   @core.keys = proof_only(was.keys.with_key(key))
   proof begins_change_of(was, @core, id, key)
@@ -318,7 +318,7 @@ simd fn PredecessorSet.remove_any(edit self, key: u64) -> Bool {
 }
 
 // Removes a key from its block. If that had to be merged, this says how.
-inline fn PredecessorSet.remove_from(edit self, id: BlockId, key: u64) -> Merger? {
+simd fn PredecessorSet.remove_from(edit self, id: BlockId, key: u64) -> Merger? {
   spec was = old @core
 
   proved require id == was.trie.owner(key), was.keys.has(key)
@@ -331,6 +331,7 @@ inline fn PredecessorSet.remove_from(edit self, id: BlockId, key: u64) -> Merger
     @core.has_spans_of(was)
   }
 
+  simd512.enable()
   proof has_block(was, key)
   @core.blocks.remove(id, key)
   @core.keys = proof_only(was.keys.without(key))

@@ -91,34 +91,32 @@ proof fn has_entry<V: Owned>(core: Core, rows: Rows<V>, id: BlockId, at: Int) {
   has_row(core, rows, key)
 }
 
-// The last of a block's keys that's at most a query in its span is the map's floor.
-proof fn has_floor_at<V: Owned>(map: PredecessorMap<V>, query: u64, at: Int) {
-  spec core = map.set.core
-  spec keys = core.view_at(query).keys
+spec fn PredecessorSet.has_at(self, place: Place, key: u64) -> Bool {
+  @core.blocks.view(place.id).keys.get(place.at) == key
+}
+
+// The last of a block's keys that's at most a query in its span is the set's floor.
+proof fn has_floor_at(set: PredecessorSet, query: u64, at: Int) {
+  spec keys = set.core.view_at(query).keys
 
   require query < largest, at >= 0, is_rank(keys, query + 1, at + 1)
 
-  claim is_floor(map.keys(), query, keys[at])
-  claim identical(map.value_of(keys[at]), map.rows.row(core.trie.owner(query)).get(at))
+  claim is_floor(set.keys(), query, keys[at])
 
-  has_block(core, query)
-  lists_block(core, query)
-  has_entry(core, map.rows, core.trie.owner(query), at)
+  has_block(set.core, query)
+  lists_block(set.core, query)
 }
 
 // The first that's at least the query is its ceiling.
-proof fn has_ceiling_at<V: Owned>(map: PredecessorMap<V>, query: u64, at: Int) {
-  spec core = map.set.core
-  spec keys = core.view_at(query).keys
+proof fn has_ceiling_at(set: PredecessorSet, query: u64, at: Int) {
+  spec keys = set.core.view_at(query).keys
 
   require at < keys.size, is_rank(keys, query, at)
 
-  claim is_ceiling(map.keys(), query, keys[at])
-  claim identical(map.value_of(keys[at]), map.rows.row(core.trie.owner(query)).get(at))
+  claim is_ceiling(set.keys(), query, keys[at])
 
-  has_block(core, query)
-  lists_block(core, query)
-  has_entry(core, map.rows, core.trie.owner(query), at)
+  has_block(set.core, query)
+  lists_block(set.core, query)
 }
 
 // Whether a key's row is the right size, and has what these lists do for that key.

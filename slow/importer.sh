@@ -62,3 +62,6 @@ fn main() {
 }
 END
 stet prove --fresh
+
+# A release asks more of generic code than `stet prove` does. Its indexes can't rest on claims.
+stet release

@@ -282,11 +282,10 @@ internal inline fn Block.last(self) -> u64? {
   @key_of(top.minus(lanes.distance_down(@lanes, @capacity(), top)))
 }
 
-internal inline fn Block.key_at(self, at: Int) -> u64 {
-  proved require 0 <= at < @view().keys.size
-  claim result == @view().keys[at]
+internal inline fn Block.key_at(self, at: Int) -> u64? {
+  claim result == @view().keys.get(at)
 
-  @base() | @lanes[at].widen()
+  if 0 <= at < @capacity() { @key_of(@lanes[at]) } else { none }
 }
 
 // Returns the largest of the keys and fences that's at most `query`, which has to be in the span.

@@ -41,8 +41,8 @@ pub spec fn Census.id_after(self, gone: BlockId, id: BlockId) -> BlockId {
 }
 
 pub type Blocks {
-  internal readonly narrow: DenseList<Narrow> = DenseList.new(),
-  internal readonly wide: DenseList<Wide> = DenseList.new(),
+  narrow: DenseList<Narrow> = DenseList.new(),
+  wide: DenseList<Wide> = DenseList.new(),
 }
   claim @narrow.items.size < wide_bit and @wide.items.size < wide_bit
 
@@ -79,6 +79,13 @@ pub fn Blocks.new() -> Blocks {
 }
 
 pub fn Blocks.count(self) -> Size { @narrow.size() + @wide.size() }
+
+// Returns the numbers of narrow and wide blocks.
+pub fn Blocks.counts(self) -> (u32, u32) {
+  claim result.0 == @census().narrow and result.1 == @census().wide
+
+  (u32(@narrow.size()), u32(@wide.size()))
+}
 
 pub proof fn has_another(blocks: Blocks, id: BlockId) {
   require blocks.has(id)
@@ -306,9 +313,9 @@ pub inline fn Blocks.last(self, id: BlockId) -> u64? {
   if id < wide_bit { @narrow.at(id).last() } else { @wide.at(wide_index(id)).last() }
 }
 
-pub inline fn Blocks.key_at(self, id: BlockId, at: Int) -> u64 {
-  proved require @has(id), 0 <= at < @view(id).keys.size
-  claim result == @view(id).keys[at]
+pub inline fn Blocks.key_at(self, id: BlockId, at: Int) -> u64? {
+  proved require @has(id)
+  claim result == @view(id).keys.get(at)
 
   if id < wide_bit { @narrow.at(id).key_at(at) } else { @wide.at(wide_index(id)).key_at(at) }
 }

@@ -1,6 +1,9 @@
 // A map's values. Each block has a row, with the values of its keys in the same order.
 //
 // A row is a list of its own, since a value's type has no default to fill a block's spare places.
+//
+// An importer's release can't use claims to prove the indexes in generic code, so these are tested.
+// The claims show that the tests never fail.
 
 must only panic explicitly
 
@@ -37,58 +40,94 @@ pub fn Rows.new(blocks: Blocks) -> Rows<V> {
   rows
 }
 
-pub inline fn Rows.has(self, id: BlockId) -> Bool {
-  if id < wide_bit { id < @narrow.size() } else { id - wide_bit < @wide.size() }
+fn out_of_step() -> never {
+  panic("a map has a row for each block, and a value for each key")
+}
+
+inline fn Rows.has(self, id: BlockId) -> Bool {
+  if id < wide_bit { id < @narrow.size() } else { wide_index(id) < @wide.size() }
 }
 
 pub inline fn Rows.at(self, id: BlockId) -> edit List<V> {
-  require @has(id)
-
-  if id < wide_bit { @narrow.at(id) } else { @wide.at(wide_index(id)) }
+  if id < @narrow.size() { return @narrow.at(id) }
+  @wide.get(wide_index(id)) else out_of_step()
 }
 
-// Returns none for an id that isn't a block's.
-pub inline fn Rows.get(self, id: BlockId) -> read List<V>? {
-  claim (result is not none) == @census().has(id)
-  claim if result is some(row) { identical(row, @row(id)) }
-
-  if @narrow.get(id) is some(row) { return row }
-  @wide.get(wide_index(id))
+pub inline fn Rows.value(self, id: BlockId, at: Size) -> edit V {
+  @at(id).get(at) else out_of_step()
 }
 
-// Starts to fetch a row's size and address from memory. The id needn't be a row's.
-pub inline fn Rows.prefetch(self, id: BlockId) {
-  if id < wide_bit { @narrow.prefetch(id) } else { @wide.prefetch(wide_index(id)) }
+// Returns the values before one of a row's, that value, and those after it.
+pub inline fn Rows.around(self, id: BlockId, at: Size) -> ([V], read V, [V]) {
+  spec values = @row(id)
+
+  proved require at < values.size
+  claim identical(result.0, values[..at])
+    and identical(result.1, values[at])
+    and identical(result.2, values[at + 1..])
+  claim never panics
+
+  row = @at(id)
+  if at >= row.size { out_of_step() }
+  (row[..at], row[at], row[at + 1..])
 }
 
-// Starts to fetch its values. That's all of them, if each takes at most eight bytes.
+// Starts to fetch the sizes and addresses of some rows from memory. An id needn't be a row's.
+pub fn Rows.prefetch(self, ids: [BlockId]) {
+  for id in ids {
+    if id < wide_bit { @narrow.prefetch(id) } else { @wide.prefetch(wide_index(id)) }
+  }
+}
+
+// Starts to fetch a row's values. That's all of them, if each takes at most eight bytes.
 pub inline fn Rows.prefetch_values(self, id: BlockId) {
   proved require @census().has(id)
+  claim never panics
 
   row = @at(id)
   for at in 0..row.size by 8 { row.prefetch(at) }
   row.prefetch(row.size - 1)
 }
 
-pub inline fn Rows.insert(edit self, id: BlockId, at: Int, take value: V) {
+pub inline fn Rows.insert(edit self, id: BlockId, at: Size, take value: V) {
   spec was = (old self).row(id)
 
-  proved require @census().has(id), 0 <= at <= was.size
+  proved require @census().has(id), at <= was.size
   claim @changes_only(old self, id) and identical(@row(id), was[..at] + [old value] + was[at..])
+  claim never panics
 
-  @at(id).insert(at, value)
+  edit row = @at(id)
+  if at > row.size { out_of_step() }
+  row.insert(at, value)
+}
+
+// Returns the value that was there.
+pub inline fn Rows.replace(edit self, id: BlockId, at: Size, take value: V) -> V {
+  spec was = (old self).row(id)
+
+  proved require at < was.size
+  claim @changes_only(old self, id) and @row(id).size == was.size and identical(result, was[at])
+  claim every k, item in @row(id) {
+    identical(item, if k == at { old value } else { was[k] })
+  }
+
+  claim never panics
+
+  replace(edit @value(id, at), value)
 }
 
 // Takes a value out of a row. The row gives back its spare room each time that it halves, since a
 // value may be large.
-pub inline fn Rows.remove(edit self, id: BlockId, at: Int) -> V {
+pub inline fn Rows.remove(edit self, id: BlockId, at: Size) -> V {
   spec was = (old self).row(id)
 
-  proved require @census().has(id), 0 <= at < was.size
+  proved require @census().has(id), at < was.size
   claim @changes_only(old self, id) and identical(@row(id), was[..at] + was[at + 1..])
   claim identical(result, was[at])
+  claim never panics
 
   edit row = @at(id)
+  if at >= row.size { out_of_step() }
   value = row.remove(at)
   if row.size.count_ones() <= 1 { row.shrink_to_fit() }
   value
@@ -99,8 +138,22 @@ pub fn Rows.exchange(edit self, id: BlockId, take values: List<V>) -> List<V> {
   proved require @census().has(id)
   claim @changes_only(old self, id) and identical(@row(id), old values)
   claim identical(result, (old self).row(id))
+  claim never panics
 
   replace(edit @at(id), values)
+}
+
+// Moves the last `count` of these values to a row.
+pub fn Rows.fill(edit self, id: BlockId, edit values: List<V>, count: Size) {
+  spec all = old values
+
+  proved require @census().has(id), count <= values.size
+  claim @changes_only(old self, id) and identical(@row(id), all[all.size - count..])
+  claim identical(values, all[..all.size - count])
+  claim never panics
+
+  if count > values.size { out_of_step() }
+  _ = @exchange(id, values.split_off(values.size - count))
 }
 
 // Catches up after block `old_id` has been packed again. The new blocks get empty rows.
@@ -110,10 +163,8 @@ pub fn Rows.follow(edit self, blocks: Blocks, old_id: BlockId) {
   proved require @census().has(old_id), @census().without(old_id).is_within(blocks.census())
   claim @census() == blocks.census() and @has_rows_of(was, old_id)
 
-  if @narrow.size() > blocks.narrow.size() or @wide.size() > blocks.wide.size() {
-    @swap_remove(old_id)
-  }
-
+  (narrow_count, wide_count) = blocks.counts()
+  if @narrow.size() > narrow_count or @wide.size() > wide_count { @swap_remove(old_id) }
   @grow_to(blocks)
 }
 
@@ -170,7 +221,9 @@ pub spec fn Rows.has_merged(
 fn Rows.swap_remove(edit self, id: BlockId) {
   proved require @census().has(id)
   claim @census() == (old self).census().without(id) and @has_rows_of(old self, id)
+  claim never panics
 
+  if not @has(id) { out_of_step() }
   _ = if id < wide_bit { @narrow.swap_remove(id) } else { @wide.swap_remove(wide_index(id)) }
 }
 
@@ -180,17 +233,19 @@ fn Rows.grow_to(edit self, blocks: Blocks) {
   proved require @census().is_within(blocks.census())
   claim @census() == blocks.census() and every id: BlockId { identical(@row(id), was.row(id)) }
 
-  while @narrow.size() < blocks.narrow.size() {
+  (narrow_count, wide_count) = blocks.counts()
+  while @narrow.size() < narrow_count {
     invariant @census().is_within(blocks.census())
     invariant every id: BlockId { identical(@row(id), was.row(id)) }
+    decreases narrow_count - @narrow.size()
 
     _ = @narrow.push([])
   }
 
-  while @wide.size() < blocks.wide.size() {
-    invariant @census().is_within(blocks.census())
-      and @narrow.items.size == blocks.narrow.items.size
+  while @wide.size() < wide_count {
+    invariant @census().is_within(blocks.census()) and @narrow.size() == narrow_count
     invariant every id: BlockId { identical(@row(id), was.row(id)) }
+    decreases wide_count - @wide.size()
 
     _ = @wide.push([])
   }
