@@ -30,7 +30,6 @@ simd fn PredecessorSet.probe_floor(self, query: u64) -> (u64, Place)? {
   claim never panics
 
   simd512.enable()
-  proof has_block(@core, query)
   id = @core.trie.probe(query)
   if id == divided or query == largest { return none }
   at = try Size.of(@core.blocks.rank(id, query + 1) - 1)
@@ -45,7 +44,6 @@ simd fn PredecessorSet.probe_ceiling(self, query: u64) -> (u64, Place)? {
   claim never panics
 
   simd512.enable()
-  proof has_block(@core, query)
   id = @core.trie.probe(query)
   if id == divided { return none }
   at = @core.blocks.rank(id, query)
@@ -65,7 +63,6 @@ simd fn PredecessorSet.block_at(self, key: u64) -> Extent {
   claim never panics
 
   simd512.enable()
-  proof has_block(@core, key)
   id = @core.trie.find(key)
   Extent { id, size: @core.blocks.size(id), low: @core.blocks.span(id).low }
 }
@@ -78,7 +75,6 @@ simd fn PredecessorSet.skip_block(self, keys: [u64]) -> (BlockId, [u64])? {
 
   simd512.enable()
   key = try keys.first()
-  proof has_block(@core, key)
   id = @core.trie.find(key)
   skipped = max(@core.blocks.size(id) - @core.blocks.rank(id, key), 1)
   (id, keys[min(skipped, keys.size)..])

@@ -104,7 +104,6 @@ proof fn has_floor_at(set: PredecessorSet, query: u64, at: Int) {
   claim is_floor(set.keys(), query, keys[at])
 
   has_block(set.core, query)
-  lists_block(set.core, query)
 }
 
 // The first that's at least the query is its ceiling.
@@ -115,7 +114,6 @@ proof fn has_ceiling_at(set: PredecessorSet, query: u64, at: Int) {
 
   claim is_ceiling(set.keys(), query, keys[at])
 
-  has_block(set.core, query)
   lists_block(set.core, query)
 }
 

@@ -62,7 +62,6 @@ proof fn splits_row<V: Owned>(map: PredecessorMap<V>, id: BlockId, at: Int) {
   claim map.has_run(keys[..at], row[..at], keys[0], keys[at] - 1)
   claim map.has_run(keys[at + 1..], row[at + 1..], keys[at] + 1, keys[keys.size - 1])
 
-  prove keys.size == row.size
   prove every k, key in keys { identical(map.value_of(key), some(row[k])) } by {
     has_entry(core, map.rows, id, k)
   }
