@@ -195,7 +195,7 @@ pub fn PredecessorMap.put(edit self, key: u64, take value: V) -> ignorable V? {
     (view.keys[..at] + [key] + view.keys[at..], Span { low: view.low, high: view.high })
   @rows.insert(id, at, value)
   spec (grown, values) = (@rows, @rows.row(id))
-  repacked = @set.insert_into(id, key)
+  repacked = @set.insert_for_map(id, key)
   proof lists_new_key(was.set.core, @set.core, key, at)
   if repacked is some(whole) {
     @set.deal(edit @rows, id, whole, proof_only(keys))
@@ -228,7 +228,7 @@ pub fn PredecessorMap.remove(edit self, key: u64) -> ignorable V? {
   spec keys = view.keys[..at] + view.keys[at + 1..]
   value = @rows.remove(id, at)
   spec shrunk = @rows
-  merged = @set.remove_from(id, key)
+  merged = @set.remove_for_map(id, key)
   proof lists_other_keys(was.set.core, @set.core, key, at)
   if merged is some(merger) {
     spec both = joined(was.set.core, merger, id, keys)

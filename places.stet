@@ -52,6 +52,23 @@ simd fn PredecessorSet.probe_ceiling(self, query: u64) -> (u64, Place)? {
   (key, Place { id, at })
 }
 
+// The map's own copies of `insert_into` and `remove_from`. Those have to stay `inline`, or the
+// set's `insert_any` and `remove_any` get small enough to be inlined, and slow its common changes
+// down.
+simd fn PredecessorSet.insert_for_map(edit self, id: BlockId, key: u64) -> Span? {
+  proved require key != largest, id == @core.trie.owner(key), not @core.keys.has(key)
+
+  simd512.enable()
+  @insert_into(id, key)
+}
+
+simd fn PredecessorSet.remove_for_map(edit self, id: BlockId, key: u64) -> Merger? {
+  proved require id == @core.trie.owner(key), @core.keys.has(key)
+
+  simd512.enable()
+  @remove_from(id, key)
+}
+
 // A block, its number of keys and its representative.
 data Extent { id: BlockId, size: Size, low: u64 }
 

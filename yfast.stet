@@ -273,7 +273,7 @@ simd fn PredecessorSet.insert_any(edit self, key: u64) -> Bool {
 }
 
 // Adds a new key to its block. If that had to be packed again, this returns the span that it had.
-simd fn PredecessorSet.insert_into(edit self, id: BlockId, key: u64) -> Span? {
+inline fn PredecessorSet.insert_into(edit self, id: BlockId, key: u64) -> Span? {
   spec was = old @core
 
   proved require key != largest, id == was.trie.owner(key), not was.keys.has(key)
@@ -286,7 +286,6 @@ simd fn PredecessorSet.insert_into(edit self, id: BlockId, key: u64) -> Span? {
     @core.has_spans_of(was)
   }
 
-  simd512.enable()
   proof has_block(was, key)
   @core.keys = proof_only(was.keys.with_key(key))
   proof begins_change_of(was, @core, id, key)
@@ -318,7 +317,7 @@ simd fn PredecessorSet.remove_any(edit self, key: u64) -> Bool {
 }
 
 // Removes a key from its block. If that had to be merged, this says how.
-simd fn PredecessorSet.remove_from(edit self, id: BlockId, key: u64) -> Merger? {
+inline fn PredecessorSet.remove_from(edit self, id: BlockId, key: u64) -> Merger? {
   spec was = old @core
 
   proved require id == was.trie.owner(key), was.keys.has(key)
@@ -331,7 +330,6 @@ simd fn PredecessorSet.remove_from(edit self, id: BlockId, key: u64) -> Merger? 
     @core.has_spans_of(was)
   }
 
-  simd512.enable()
   proof has_block(was, key)
   @core.blocks.remove(id, key)
   @core.keys = proof_only(was.keys.without(key))
