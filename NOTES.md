@@ -1,7 +1,7 @@
 # Notes
 
 ## Open questions
-There are none.
+- **Which walks have to be five times as fast as with a hash map?** Walks of the whole map, since those match the ticket's 38 ns a key against 1. Walks of 100 timestamps are a little over four times as fast.
 
 ## Rules that always hold
 The first six are for the set and for the map.

@@ -1,5 +1,5 @@
 # yfast
-A sorted set of `u64` keys, for Stet programs. It finds the nearest stored key on either side of a query, such as the timestamp or address that comes just before a missing one. It's a y-fast trie, so it finds a key's block by looking up at most five of its prefixes in a hash table, however many keys there are. It usually needs just one.
+A sorted set of `u64` keys for Stet programs, and [a map](#the-map) that keeps a value with each one. It finds the nearest stored key on either side of a query, such as the timestamp or address that comes just before a missing one. It's a y-fast trie, so it finds a key's block by looking up at most five of its prefixes in a hash table, however many keys there are. It usually needs just one.
 
 Add it to your project with `stet add PATH_TO_THIS_FOLDER local/yfast`, and then write:
 
@@ -29,7 +29,38 @@ fn main() {
 
 A call that looks for a key returns none if there isn't one. If strangers choose your keys, pass a random `seed` to `new` or `of`, which makes it harder to pick ones that collide in the hash table. The hash isn't cryptographic, but a collision only costs time.
 
-demo/main.stet traces addresses to the functions that they fall in. Build it with `stet build demo/main.stet -o tmp/demo`, and run `tmp/demo`.
+## The map
+A `PredecessorMap` has a set's keys, and a value with each. Its values are of one type, which needs no default, order or equality.
+
+```stet
+import local/yfast { PredecessorMap }
+
+fn main() {
+  var symbols = PredecessorMap<Text>.of([(4096, "main"), (4608, "parse")])
+  symbols.put(6400, "render")
+  if edit symbols.get(4608) is some(name) { name.add("_line") }
+
+  if symbols.floor(4660) is some((start, name)) {
+    Console.print("{name}+{4660 - start}")  // parse_line+52
+  }
+
+  for (start, name) in symbols.range(4500) { Console.print("{start} {name}") }
+}
+```
+
+| Call | What it does |
+|-|-|
+| `PredecessorMap<V>.new()`, `PredecessorMap.of(pairs)` | Makes a map. The pairs may be in any order, and a key's last one wins. Both take a `seed`, as the set's do. |
+| `put(key, value)` | Stores a value, and returns the one that it replaced, or none if the key is new. |
+| `remove(key)` | Removes a key, and returns its value, or none if it wasn't there. |
+| `get(key)` | Returns a key's value, or none. With `edit`, you can change it in place. |
+| `has(key)`, `size`, `is_empty()` | Says what's stored. |
+| `floor`, `ceiling`, `predecessor`, `successor`, `first`, `last` | Returns `(key, value)` for the key that a set would give, or none. |
+| `range(low, high)`, `range_descending(low, high)` | Iterates over `(key, value)` for the keys that a set would give. |
+
+A lookup, a neighbor or a walk borrows the value, and doesn't copy it. A copy of a map is independent of the original.
+
+demo/main.stet uses a map to trace addresses to the functions that they fall in. Build it with `stet build demo/main.stet -o tmp/demo`, and run `tmp/demo`.
 
 ## How it works
 - **Blocks** (src/block.stet) take 256 bytes, and are searched and changed with vector instructions. A wide one holds 7 to 28 sorted keys. A narrow one holds 7 to 57 that share their top 32 bits. Only a set's sole block may have fewer. A full block splits, and one that gets too small merges with a neighbor or shares its keys (packing.stet).
@@ -37,8 +68,10 @@ demo/main.stet traces addresses to the functions that they fall in. Build it wit
 - **A block's representative** is the lowest key that it may hold. A split picks the one that ends in the most zero bits, of those that leave enough keys on each side.
 - **The trie** (src/trie.stet) files each representative's prefixes in a flat hash table (src/prefix_table.stet). They stop where only zeros remain. A binary search over their lengths finds a query's longest filed prefix, and the digit after it picks the block.
 - **The search begins at the length that suits the keys** (src/layout.stet). That length's digit has up to 12 bits, and the others' have up to four. The trie reviews the choice as the set changes, and files its prefixes again if another is clearly better. So an occasional insertion or removal takes time in proportion to the number of blocks, as one that resizes or rehashes the table does.
+- **A map is a set and a row of values for each block** (map.stet and src/rows.stet). A value has the same position in its row as its key does in the block, so one search finds both. When blocks split or merge, their values are dealt out again.
 
 ## Speed and memory
+### The set
 These are nanoseconds on one core of an AMD EPYC server with AVX-512. Each is the best of three runs, and those for ten million keys vary by a fifth or so. A walk visits 100 keys, and a replacement is a removal, a query and an insertion.
 
 | Keys | | `insert` | `of`, per key | Query | Walk | Replacement | `remove` |
@@ -61,7 +94,31 @@ A block files at most 16 prefixes, so memory is proportional to the number of ke
 
 `of` briefly copies the list. One that's longer than a million or so is usually copied a quarter at a time, but a key's repeats are all copied at once. `of` plans from a sample, so a list that takes its keys from several sources in turn may need a larger copy, or load no faster than key by key.
 
+### The map
+This compares a map with a pair of a set and a `Map<u64, u64>`, for ten million keys with 64-bit values that were stored one by one. Times are nanoseconds for a key or a query, on one core of an Intel Xeon server with AVX-512, so they can't be compared with those above. Each is the best of five runs, and the worst took up to twice as long.
+
+| Keys | | Peak, MiB | Neighbor and value | Whole walk up | Whole walk down | Walks of 100 | `put` | `of` | `remove` |
+|-|-|-:|-:|-:|-:|-:|-:|-:|-:|
+| Timestamps | Map | 165 | 103 | 2.3 | 2.9 | 7.5 | 32 | 53 | 37 |
+| | Pair | 425 | 164 | 29 | 29 | 33 | 80 | 63 | 81 |
+| Addresses | Map | 214 | 100 | 4.0 | 4.6 | 7.6 | 207 | 68 | 249 |
+| | Pair | 427 | 160 | 60 | 61 | 63 | 123 | 84 | 142 |
+| Scattered | Map | 280 | 106 | 6.3 | 7.4 | 10 | 265 | 63 | 300 |
+| | Pair | 501 | 175 | 60 | 62 | 67 | 146 | 93 | 160 |
+
+So the map peaks at 39 to 56% of the memory, gives a neighbor 1.6 times as fast, and walks all its entries 8 to 15 times as fast. It gains less elsewhere, and sometimes loses:
+- **Walks of 100 keys** are 4 to 8 times as fast, since starting one takes much of its time.
+- **Storing and removing in random order** take up to twice as long as in the pair.
+- **Short runs that are far apart** were walked only two or three times as fast.
+
+`of` takes its list, sorts it, and frees it at the end. Counting the list, it peaked at 318, 315 and 404 MiB for these three shapes, against 565, 576 and 641 for the pair.
+
+A row has room for at most about four times the values that it holds. Rows are small allocations, so what they free goes back to the allocator, which may keep it for reuse. After ten or thirty million entries were nearly all removed, it kept 33 to 59 MiB.
+
+bench/map.stet measures one line of the table in each run.
+
 ## What's proved and what's tested
+### The set
 These are proved for every set, whatever calls made it:
 - **Neighbors.** `floor`, `ceiling`, `predecessor`, `successor`, `first` and `last` return the nearest stored key, or none just when there isn't one. That includes zero and the largest integer. `has`, `size` and `is_empty` agree with the stored keys.
 - **Changes.** A new set is empty, and `of` stores just the list's keys. `insert` and `remove` add or remove just that key, and return whether they did.
@@ -82,11 +139,32 @@ These are only tested:
 
 Generated mixes of changes are also compared with a sorted list.
 
-These are checked at run time:
+### The map
+These are proved for every map, whatever calls made it:
+- **A key has the value that it was last given.** `put`, `remove` and a change through `get` affect just that key, whatever blocks split or merge. `put` and `remove` return the value that it had, and `get` gives the one that it has. Each gives none just when the key wasn't there.
+- **Making one.** A new map is empty. `of` stores just the list's keys, each with the value of its last pair.
+- **Neighbors and walks** give the keys that a set would, each with its own value. `has`, `size` and `is_empty` agree with the stored keys.
+- **No old value is kept.** Each value that a map holds is the current one of a stored key.
+- **Blocks and prefixes** follow the set's rules, since the keys are in a set. A `floor` or a `ceiling` that its first probe doesn't answer finds at most three blocks.
+- **Every call ends,** and every index and sum is in range, except for the set's counters.
+
+The claims are on the methods in map.stet and map_walks.stet, in proofs/rules.stet, and in proved.stet for `get`. A generic function is proved for one type at a time, and these are proved for `u64`, `Text` and `List<Int>`. The same code serves every other type.
+
+These are only tested:
+- **Memory follows the number of entries.** The test measures the room that the rows and the set's lists really hold, as nine shapes of 4,000 keys come and go.
+- **Reading a value allocates nothing,** so it doesn't copy a list that the value holds.
+- **The seed reaches the hash table.**
+- **The built code,** by test/large_map.stet on two million text values.
+
+Generated mixes of changes are also compared with a sorted list and with a set. The comparison of speed and peak memory was measured by hand, and no test holds the map to it.
+
+### At run time
+These are checked:
 - A set panics at about 2^31 blocks of one kind, which would take 512 GB.
 - A few counters that go up or down by one are checked for overflow, which would take at least 2^56 steps.
 - Two recursive functions, which search and split blocks, check that the stack has room.
+- A map panics if a key has no value in its row. That's proved not to happen, but an importer's release can't use claims for the indexes in generic code (places.stet).
 
-`stet add` reports those as 1 panic and 9 unproved guards. It also reports 4 loops that may not end, since it doesn't use the claims that prove they do.
+`stet add` reports those as 2 panics and 9 unproved guards. It also reports 6 loops that may not end, since it doesn't use the claims that prove they do.
 
-A program that imports this package proves the package's indexes and sums again in its own `stet prove` or release, which takes about a minute the first time. Run slow/importer.sh after you change a proof, to check that this still passes.
+A program that imports this package proves the package's indexes and sums again in its own `stet prove` or release, which takes about a minute the first time. Run slow/importer.sh after you change a proof or the map's generic code, to check that both still pass.
