@@ -12,7 +12,7 @@ pub module
 must only panic explicitly
 must terminate
 
-part fences, loading, map, map_walks, packing, places, walks
+part fences, loading, map, map_walks, moves, packing, places, walks
 part proofs/changes, proofs/core, proofs/loading, proofs/packing, proofs/rules, proofs/walks
 part proofs/map, proofs/map_walks
 

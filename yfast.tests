@@ -516,3 +516,119 @@ test "bursts of keys at regular intervals don't pile up in the table" {
   keys = bursts(u64(spacing))
   expect_sound(seeded(keys, u64(seed), each(false, true)), keys)
 }
+
+test "a set's keys move, and a range with none moves nothing" {
+  var set = PredecessorSet.of([10, 20, 30])
+  expect set.move_range(15, 100, 1015) == 2
+  expect_sound(set, [10, 1020, 1030])
+  expect set.move_range(40, 50, 500) == 0 and set.move_range(1030, 10, 7) == 0
+  expect set.move_range(0, largest, 0) == 3
+  expect_sound(set, [10, 1020, 1030])
+}
+
+test "only a stored key can take a set's move past the largest integer" {
+  var set = PredecessorSet.of([0, 5])
+  expect set.move_range(0, 100, largest - 5) == 2
+  expect_sound(set, [largest - 5, largest])
+  expect set.move_range(largest - 5, largest, largest - 4) fails :past_largest
+  expect_sound(set, [largest - 5, largest])
+  expect set.move_range(1, 100, largest) == 0 and set.move_range(largest - 5, largest, 0) == 2
+  expect_sound(set, [0, 5])
+}
+
+test "keys may land between those that stay, but not on one" {
+  var set = PredecessorSet.of([10, 20, 30, 115, 130])
+  expect set.move_range(10, 30, 110) fails :occupied(130)
+  expect set.move_range(115, 130, 15) fails :occupied(30)
+  expect_sound(set, [10, 20, 30, 115, 130])
+  expect set.move_range(10, 30, 111) == 3
+  expect_sound(set, [111, 115, 121, 130, 131])
+}
+
+// Returns what each of these sorted keys becomes, or fails if there's no move that keeps them all.
+fn keys_after_move(keys: [u64], low: u64, high: u64, destination: u64) -> List<u64> {
+  after = keys.map(key => {
+    if not low <= key <= high { return copy key }
+    u64.of(i128(destination) + i128(key) - i128(low)) else fail MoveRefusal.past_largest
+  })
+
+  sorted = after.sorted()
+  for at in 1..sorted.size {
+    if sorted[at - 1] == sorted[at] { fail MoveRefusal.occupied(sorted[at]) }
+  }
+
+  after
+}
+
+// Makes a move in a set, and in the sorted list of its keys.
+fn expect_set_move(edit set: PredecessorSet, edit keys: List<u64>, move: Move) {
+  Move { low, high, destination } = move
+  after = keys_after_move(keys, low, high, destination) catch expected {
+    expect set.move_range(low, high, destination) fails refusal and refusal == expected
+    return
+  }
+
+  expect set.move_range(low, high, destination) == keys.count(key => low <= key <= high)
+  keys = after.sorted()
+}
+
+const edge_keys: List<u64> = [0, 1, 2, largest - 2, largest - 1, largest]
+
+// Returns each list of the keys at the two ends of the number line.
+fn edge_subsets() -> List<List<u64>> {
+  var subsets: List<List<u64>> = [[]]
+  for key in edge_keys { subsets += subsets.map(subset => subset + [key]) }
+  subsets
+}
+
+fn edge_moves() -> List<Move> {
+  edge_keys.flat_map(low => {
+    edge_keys.flat_map(high => edge_keys.map(destination => Move { low, high, destination }))
+  })
+}
+
+test "every move at the ends of the number line agrees with a sorted list" {
+  for start in edge_subsets() {
+    for move in edge_moves() {
+      var set = PredecessorSet.of(start), keys = copy start
+      expect_set_move(edit set, edit keys, move)
+      expect set.range().list() == keys and set.size == keys.size
+    }
+  }
+}
+
+// A step moves a run of the stored keys, since a range that's drawn at random would seldom have any
+// or meet others. It's aimed at a stored key or at an end of the number line, and may just miss.
+type Aim = at_key(Sixteenths) | in_place | to_zero | to_largest | anywhere(u64)
+type Miss = Int where -2 <= it <= 2
+data MoveStep { start: Sixteenths, length: Sixteenths, margin: Miss, aim: Aim, miss: Miss }
+type MoveSteps = List<MoveStep> where it.size <= 8
+
+fn MoveStep.move_in(self, keys: [u64]) -> Move {
+  run = keys[keys.size * @start / 16..].first_items(keys.size * @length / 15 + 1)
+  (low, high) = (run[0] -% u64.wrap(@margin), run[run.size - 1] +% u64.wrap(@margin))
+  aim = match @aim {
+    :at_key(place) => keys[keys.size * place / 16] -% u64.wrap(@margin)
+    :in_place => low
+    :to_zero => 0
+    :to_largest => largest -% (run[run.size - 1] -% low)
+    :anywhere(key) => key
+  }
+
+  Move { low, high, destination: aim +% u64.wrap(@miss) }
+}
+
+test "any mix of a set's moves agrees with a sorted list" (
+  shape: Shape,
+  seed: u64,
+  steps: MoveSteps,
+) {
+  var keys = sorted_once(keys_of(shape, 400, seed))
+  var set = PredecessorSet.of(keys, seed)
+  for step in steps {
+    expect_set_move(edit set, edit keys, step.move_in(keys))
+    expect_sound(set, keys)
+  }
+
+  expect_all_neighbors(set, keys)
+}
