@@ -29,6 +29,23 @@ pub fn PredecessorSet.move_range(edit self, low: u64, high: u64, destination: u6
   keys.size
 }
 
+// Moves the keys that a set would, and each takes its value along.
+pub fn PredecessorMap.move_range(edit self, low: u64, high: u64, destination: u64) -> ignorable Size
+    fails MoveRefusal {
+  move = Move { low, high, destination }
+  keys = @set.keys_to_move(move)
+  if destination == low { return keys.size }
+
+  var entries = List<(u64, V)>()
+  entries.reserve_exact(keys.size)
+  for key in keys {
+    entries.push((move.new_key(key), @remove(key) else rows.out_of_step()))
+  }
+
+  for (key, value) in take entries { _ = @put(key, value) }
+  keys.size
+}
+
 // Returns the keys in a move's range, in order, unless the move can't be made.
 fn PredecessorSet.keys_to_move(self, move: Move) -> List<u64> fails MoveRefusal {
   keys = @range(move.low, move.high).list()

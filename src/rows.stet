@@ -40,7 +40,7 @@ pub fn Rows.new(blocks: Blocks) -> Rows<V> {
   rows
 }
 
-fn out_of_step() -> never {
+pub fn out_of_step() -> never {
   panic("a map has a row for each block, and a value for each key")
 }
 
