@@ -53,9 +53,13 @@ fn PredecessorSet.keys_to_move(self, move: Move) -> List<u64> fails MoveRefusal 
     fail :past_largest
   }
 
+  // One query clears all the new keys up to the next stored one, which is often all of them.
+  var next_stored: u64 = 0
   for key in keys {
     new_key = move.new_key(key)
-    if not move.low <= new_key <= move.high and @has(new_key) { fail :occupied(new_key) }
+    if new_key < next_stored or move.low <= new_key <= move.high { continue }
+    next_stored = @ceiling(new_key) else break
+    if next_stored == new_key { fail :occupied(new_key) }
   }
 
   keys
