@@ -1,7 +1,7 @@
 // Claims about the map's `get`, which can't have its own since it lends a place, and about several
 // calls together. They're proved for values that are numbers, text and lists.
 
-import ./yfast { PredecessorMap, PredecessorSet }
+import ./yfast { Move, PredecessorMap, PredecessorSet }
 
 // `get` gives a key's value, or none just when the key isn't stored.
 fn look_up<V: Owned>(map: PredecessorMap<V>, key: u64) -> read V? {
@@ -41,6 +41,40 @@ fn outlasts_neighbors<V: Owned>(
   _ = map.remove(removed)
 }
 
+// A move loses nothing of mine, even if it's refused. My key has its value where it was, or as far
+// past the destination as it was past `low`. So moved keys keep their order and their distances.
+fn outlasts_move<V: Owned>(edit map: PredecessorMap<V>, mine: u64, low: u64, high: u64, to: u64) {
+  spec was = old map
+
+  require map.has(mine)
+  claim if succeeds and low <= mine <= high {
+    to + (mine - low) <= u64.max_value()
+      and identical(map.value_of(u64(to + (mine - low))), was.value_of(mine))
+  } else {
+    identical(map.value_of(mine), was.value_of(mine))
+  }
+
+  map.move_range(low, high, to)
+}
+
+// A map and a set with its keys make or refuse the same moves, and still have the same keys.
+fn moves_like_set<V: Owned>(
+  edit map: PredecessorMap<V>,
+  edit set: PredecessorSet,
+  low: u64,
+  high: u64,
+  to: u64,
+) -> Bool {
+  proved require map.keys() == set.keys()
+  claim result and map.keys() == set.keys()
+
+  spec move = Move { low, high, destination: to }
+  prove map.keys().filter(key => move.covers(key)) == set.keys().filter(key => move.covers(key))
+  in_map = some(map.move_range(low, high, to)) catch _ { none }
+  in_set = some(set.move_range(low, high, to)) catch _ { none }
+  in_map == in_set
+}
+
 // A map has the same neighbors as a set with its keys.
 fn agrees_with_set<V: Owned>(map: PredecessorMap<V>, set: PredecessorSet, query: u64) -> Bool {
   proved require map.keys() == set.keys()
@@ -57,7 +91,11 @@ fn agrees_with_set<V: Owned>(map: PredecessorMap<V>, set: PredecessorSet, query:
 // A generic function is only proved for the types that it's called with.
 fn make_every_call<V: Owned + Copy>(key: u64, value: V) -> Bool {
   var map = PredecessorMap<V>.of([(key, value)]), set = PredecessorSet.of([key])
-  agrees = agrees_with_set(map, set, key)
+  agrees = agrees_with_set(map, set, key) and moves_like_set(edit map, edit set, 0, key, 1)
+  if map.has(key) {
+    outlasts_move(edit map, key, 0, key, 1) catch _ {}
+  }
+
   outlasts_neighbors(edit map, (1, value), (2, value), 3)
   agrees
     and not map.is_empty()

@@ -14,7 +14,7 @@ must terminate
 
 part fences, loading, map, map_walks, moves, packing, places, walks
 part proofs/changes, proofs/core, proofs/loading, proofs/packing, proofs/rules, proofs/walks
-part proofs/map, proofs/map_walks
+part proofs/map, proofs/map_walks, proofs/moves
 
 import cpu/simd512
 import sorted/numbers
