@@ -94,9 +94,7 @@ pub fn PredecessorSet.move_range(edit self, low: u64, high: u64, destination: u6
     invariant @size == was.size - keys.size + _at
     invariant move.has_stored(was.keys(), keys[.._at], @keys())
 
-    spec before = @keys()
     @insert(move.new_key(key))
-    proof stores_key(move, was.keys(), keys, _at, before, @keys())
   }
 
   keys.size
