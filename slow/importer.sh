@@ -22,6 +22,12 @@ fn finds_what_was_inserted(keys: [u64], key: u64) -> Bool {
   set.floor(key) == key
 }
 
+fn moves_without_loss(edit set: PredecessorSet, low: u64, high: u64, destination: u64) {
+  claim set.size == old set.size
+
+  set.move_range(low, high, destination)
+}
+
 data Symbol { name: Text, callers: List<u64>, weight: F64? }
 
 fn finds_what_was_stored(edit map: PredecessorMap<Symbol>, key: u64, name: Str) -> Bool {
@@ -37,6 +43,7 @@ fn use_map() {
   Console.print("{finds_what_was_stored(edit map, u64(Env.args().size), "parse")}")
   if edit map.get(2) is some(symbol) { symbol.callers.push(7) }
   map.remove(1)
+  Console.print("{map.move_range(0, 9, u64(Env.args().size))}")
   for entry in [map.floor(3), map.ceiling(3), map.predecessor(3), map.successor(3)] {
     if entry is some((key, symbol)) { Console.print("{key} {symbol.name}") }
   }
@@ -51,6 +58,11 @@ fn main() {
   var set = PredecessorSet.new(1)
   set.insert(u64(Env.args().size))
   set.remove(1)
+  _ = set.move_range(0, 9, 100) catch refusal {
+    if refusal is :occupied(key) { Console.print("{key} is in the way") }
+    return
+  }
+
   for key in [set.floor(3), set.ceiling(3), set.predecessor(3), set.successor(3)] {
     Console.print("{key else 0}")
   }
@@ -58,6 +70,7 @@ fn main() {
   Console.print("{set.first() else 0} {set.last() else 0} {set.has(2)} {set.is_empty()}")
   for key in set.range() { Console.print("{key}") }
   for key in set.range_descending() { Console.print("{key}") }
+  moves_without_loss(edit set, 100, 200, 0)
   Console.print("{finds_what_was_inserted([1, 2], 5)}")
 }
 END
