@@ -26,6 +26,7 @@ fn main() {
 | `predecessor(query)`, `successor(query)` | Returns the nearest key that's less than, or greater than, the query. |
 | `first()`, `last()` | Returns the smallest or the largest key. |
 | `range(low, high)`, `range_descending(low, high)` | Iterates over the keys from `low` to `high`, including both. Either may be left out. There are none if `low > high`. |
+| `move_range(low, high, destination)` | [Moves those keys](#moving-a-range), and returns how many there were. It fails if the move can't be made. |
 
 A call that looks for a key returns none if there isn't one. If strangers choose your keys, pass a random `seed` to `new` or `of`, which makes it harder to pick ones that collide in the hash table. The hash isn't cryptographic, but a collision only costs time.
 
@@ -57,10 +58,36 @@ fn main() {
 | `has(key)`, `size`, `is_empty()` | Says what's stored. |
 | `floor`, `ceiling`, `predecessor`, `successor`, `first`, `last` | Returns `(key, value)` for the key that a set would give, or none. |
 | `range(low, high)`, `range_descending(low, high)` | Iterates over `(key, value)` for the keys that a set would give. |
+| `move_range(low, high, destination)` | [Moves the keys](#moving-a-range) that a set would, each with its value. |
 
 A lookup, a neighbor or a walk borrows the value, and doesn't copy it. A copy of a map is independent of the original.
 
 demo/main.stet uses a map to trace addresses to the functions that they fall in. Build it with `stet build demo/main.stet -o tmp/demo`, and run `tmp/demo`.
+
+## Moving a range
+`move_range(low, high, destination)` moves each stored key from `low` to `high`, including both, to `destination` plus its distance from `low`. Keys may move up or down, and the range's new place may overlap its old one. In a map, each value goes with its key, and isn't copied.
+
+```stet
+import local/yfast { PredecessorMap }
+
+fn main() {
+  var symbols = PredecessorMap<Text>.of([(4096, "main"), (4608, "parse"), (20000, "plugin")])
+  count = symbols.move_range(4096, 8191, 65536) catch refusal {
+    match refusal {
+      :past_largest => Console.print("the library doesn't fit")
+      :occupied(address) => Console.print("there's already a symbol at {address}")
+    }
+
+    return
+  }
+
+  Console.print("{count} symbols moved")  // 2, to 65536 and 66048
+}
+```
+
+It returns how many keys were in the range, which is zero if `low > high`. If `destination` is `low`, it just counts them. A move that can't be made changes nothing, and fails with a `MoveRefusal`:
+- **`:past_largest`** if a stored key would pass the largest integer. An empty end of the range may pass it.
+- **`:occupied(key)`** if a key would land on that stored key, which is outside the range. Landing between such keys is fine. To replace what's at the destination, remove it first.
 
 ## How it works
 - **Blocks** (src/block.stet) take 256 bytes, and are searched and changed with vector instructions. A wide one holds 7 to 28 sorted keys. A narrow one holds 7 to 57 that share their top 32 bits. Only a set's sole block may have fewer. A full block splits, and one that gets too small merges with a neighbor or shares its keys (packing.stet).
@@ -117,6 +144,11 @@ A row has room for at most about four times the values that it holds. Rows are s
 
 bench/map.stet measures one line of the table in each run.
 
+### Moves
+A move lists its keys, checks their new places, removes them all and stores them again. So its time follows the number of keys that it moves, and not the range's width or the number of other keys. The check adds at most one query for each. In a set or a map of a million keys, moves of one key up to all of them took 0.85 to 1.3 times as long as listing, removing and storing those keys by hand. bench/moves.stet makes that comparison.
+
+While it runs, a move holds a list of its keys, and a map's also holds a list of their entries. Moving all of 50 million evenly spaced keys took 2.6 s in a set, and raised its peak from 317 to 759 MiB. In a map of 64-bit values it took 7 s, and raised the peak from 777 to 1,940 MiB.
+
 ## What's proved and what's tested
 ### The set
 These are proved for every set, whatever calls made it:
@@ -157,6 +189,24 @@ These are only tested:
 - **The built code,** by test/large_map.stet on two million text values.
 
 Generated mixes of changes are also compared with a sorted list and with a set. The comparison of speed and peak memory was measured by hand, and no test holds the map to it.
+
+### Moves
+These are proved for every set, and for every map of those three types of value:
+- **Each key in the range goes to the destination plus its distance from `low`,** so the moved keys keep their order and their distances. Every other key stays, no other appears, and the size doesn't change.
+- **Each key has the value that it had,** whether it moved or not.
+- **The count** is the number of keys that were in the range.
+- **A move is refused just when** a stored key would pass the largest integer, or land on one that's outside the range. The reason that it gives is true.
+- **A refused move changes nothing,** and nor does one whose destination is `low`.
+- **A move ends,** and all that's proved above still holds after it.
+
+The claims are on the two methods in moves.stet, and in proved.stet.
+
+These are only tested:
+- **Values aren't copied.** One test moves values that can't be, and another limits the bytes that a move of large ones allocates.
+- **A small move is quick,** however wide its range is and however many keys it lands around. test/large_moves.stet allows ten seconds for 200,000 moves of the last of a million keys, and for 100,000 moves of two keys to either side of the rest. It also checks the built code on moves of all million.
+- **A map that keeps moving doesn't grow.**
+
+Generated mixes of moves are also compared with a sorted list. The comparison with moving keys by hand was measured, and no test holds a move to it.
 
 ### At run time
 These are checked:
