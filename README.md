@@ -157,8 +157,8 @@ These are proved for every set, whatever calls made it:
 - **Walks.** A range gives each stored key in it once, in order, and nothing else.
 - **Blocks.** A narrow one has at most 57 keys and a wide one 28, and each has at least 7 unless it's the only one. Its copy of a neighbor's key is never wrong.
 - **Prefixes.** The table has the empty prefix, and each representative's prefixes at the trie's lengths, up to where only zeros remain. It has no others.
-- **Probes.** Finding a key's block looks up at most five different prefixes. A `floor` or a `ceiling` that its first probe doesn't answer finds at most two blocks. The table is at most a third full.
-- **Every call ends,** and every index and sum is in range, except for the counters below.
+- **Probes.** A search for a key's block looks up at most five different prefixes. A `floor` or a `ceiling` makes one probe, and then at most two such searches. The table is at most a third full.
+- **Every call ends,** and every index and sum is in range, except for [a few counters](#at-run-time).
 
 The claims are on the methods in yfast.stet and walks.stet, in proofs/rules.stet, and on `Trie.find`. They rest on the claims of Stet's own libraries, such as its sort. They're about the source, so the machine's vector code is only tested, by test/large_set.stet on a set of three million.
 
@@ -172,15 +172,17 @@ These are only tested:
 Generated mixes of changes are also compared with a sorted list.
 
 ### The map
-These are proved for every map, whatever calls made it:
+These are proved for every map whose values are `u64`, `Text` or `List<Int>`, whatever calls made it:
 - **A key has the value that it was last given.** `put`, `remove` and a change through `get` affect just that key, whatever blocks split or merge. `put` and `remove` return the value that it had, and `get` gives the one that it has. Each gives none just when the key wasn't there.
 - **Making one.** A new map is empty. `of` stores just the list's keys, each with the value of its last pair.
 - **Neighbors and walks** give the keys that a set would, each with its own value. `has`, `size` and `is_empty` agree with the stored keys.
-- **No old value is kept.** Each value that a map holds is the current one of a stored key.
-- **Blocks and prefixes** follow the set's rules, since the keys are in a set. A `floor` or a `ceiling` that its first probe doesn't answer finds at most three blocks.
+- **No old value is kept.** Each value that a map holds is the current one of a stored key. This one is proved for `Int` values instead.
+- **Blocks and prefixes** follow the set's rules, since the keys are in a set. A `floor` or a `ceiling` may make a third search.
 - **Every call ends,** and every index and sum is in range, except for the set's counters.
 
-The claims are on the methods in map.stet and map_walks.stet, in proofs/rules.stet, and in proved.stet for `get`. A generic function is proved for one type at a time, and these are proved for `u64`, `Text` and `List<Int>`. The same code serves every other type.
+The claims are on the methods in map.stet and map_walks.stet, in proofs/rules.stet, and in proved.stet for `get`.
+
+Other types of value use the same code, but a proof covers one type at a time. Your own `stet prove` or release proves some of these claims again for your type. That fails for now if the type holds a function, so such a program runs but can't be released (REVIEWS.md).
 
 These are only tested:
 - **Memory follows the number of entries.** The test measures the room that the rows and the set's lists really hold, as nine shapes of 4,000 keys come and go.
@@ -192,7 +194,7 @@ Generated mixes of changes are also compared with a sorted list and with a set. 
 
 ### Moves
 These are proved for every set, and for every map of those three types of value:
-- **Each key in the range goes to the destination plus its distance from `low`,** so the moved keys keep their order and their distances. Every other key stays, no other appears, and the size doesn't change.
+- **Each key in the range goes to the destination plus its distance from `low`,** so the moved keys keep their order and their distances. The other keys stay where they are, no extra key appears, and the size doesn't change.
 - **Each key has the value that it had,** whether it moved or not.
 - **The count** is the number of keys that were in the range.
 - **A move is refused just when** a stored key would pass the largest integer, or land on one that's outside the range. The reason that it gives is true.
