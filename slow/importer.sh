@@ -37,24 +37,46 @@ fn finds_what_was_stored(edit map: PredecessorMap<Symbol>, key: u64, name: Str) 
   map.floor(key) is some((found, symbol)) and found == key and symbol.name == name
 }
 
-// The map's guards are proved again for this type, and so is its claim after a change in place.
-fn use_map() {
-  var map = PredecessorMap<Symbol>.of([(2, Symbol { name: "main", callers: [], weight: 0.5 })])
-  Console.print("{finds_what_was_stored(edit map, u64(Env.args().size), "parse")}")
-  if edit map.get(2) is some(symbol) { symbol.callers.push(7) }
-  map.remove(1)
-  Console.print("{map.move_range(0, 9, u64(Env.args().size))}")
+// The map's guards are proved again for each type, and so is its claim after a change in place.
+fn use_map<V: Owned>(make: fn() -> V, query: u64) {
+  var map = PredecessorMap<V>.of([(2, make())])
+  _ = map.put(query, make())
+  if edit map.get(2) is some(value) { value = make() }
+  _ = map.remove(1)
+  Console.print("{map.move_range(0, 9, query)}")
   for entry in [map.floor(3), map.ceiling(3), map.predecessor(3), map.successor(3)] {
-    if entry is some((key, symbol)) { Console.print("{key} {symbol.name}") }
+    if entry is some((key, _)) { Console.print("{key}") }
   }
 
   Console.print("{map.first()?.0 else 0} {map.last()?.0 else 0} {map.has(2)} {map.is_empty()}")
-  for (key, symbol) in map.range() { Console.print("{key} {symbol.name}") }
-  for (key, symbol) in map.range_descending() { Console.print("{key} {symbol.name}") }
+  for (key, _) in map.range() { Console.print("{key}") }
+  for (key, _) in map.range_descending() { Console.print("{key}") }
+}
+
+fn add(n: Int, more: Int) -> Int { n +% more }
+
+data Hook { run: fn(Int) -> Int = add(_, 1) }
+unique type Ticket { hook: Hook = Hook {} }
+type Plan = idle | call(Hook) | both(Plan, Plan)
+
+// The prover treats each way of holding a function differently.
+fn use_maps(query: u64) {
+  var symbols = PredecessorMap<Symbol>.new()
+  Console.print("{finds_what_was_stored(edit symbols, query, "parse")}")
+  if edit symbols.get(query) is some(symbol) { symbol.callers.push(7) }
+  use_map(() => Symbol { name: "main", callers: [], weight: 0.5 }, query)
+  use_map<fn(Int) -> Int>(() => add(_, 2), query)
+  use_map(() => Hook {}, query)
+  use_map(() => Ticket {}, query)
+  use_map(() => Plan.call(Hook {}), query)
+  use_map(() => Box.of(Hook {}), query)
+  use_map(() => Frozen.of(Hook {}), query)
+  use_map(() => (0.5, some(Hook {}), [Hook {}; 2]), query)
+  use_map(() => PredecessorMap<Hook>.new(), query)
 }
 
 fn main() {
-  use_map()
+  use_maps(u64(Env.args().size))
   var set = PredecessorSet.new(1)
   set.insert(u64(Env.args().size))
   set.remove(1)
