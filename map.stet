@@ -132,7 +132,7 @@ pub inline fn PredecessorMap.floor(self, query: u64) -> (u64, read V)? {
 
   (key, place) = @set.probe_floor(query) else return @entry(try @set.floor(query))
   proof has_entry(@set.core, @rows, place.id, place.at)
-  (key, @rows.value(place.id, place.at))
+  (key, @rows.read(place.id, place.at))
 }
 
 pub inline fn PredecessorMap.ceiling(self, query: u64) -> (u64, read V)? {
@@ -143,7 +143,7 @@ pub inline fn PredecessorMap.ceiling(self, query: u64) -> (u64, read V)? {
 
   (key, place) = @set.probe_ceiling(query) else return @entry(try @set.ceiling(query))
   proof has_entry(@set.core, @rows, place.id, place.at)
-  (key, @rows.value(place.id, place.at))
+  (key, @rows.read(place.id, place.at))
 }
 
 pub fn PredecessorMap.predecessor(self, query: u64) -> (u64, read V)? {
@@ -165,7 +165,9 @@ fn PredecessorMap.entry(self, key: u64) -> (u64, read V)? {
   claim Trie.find.calls.size <= 1
   claim never panics
 
-  (key, try @get(key))
+  if key == largest { return (key, try @largest_value) }
+  place = try @place_of(key)
+  (key, @rows.read(place.id, place.at))
 }
 
 // Stores a value. Returns the one that it replaces, or none if the key is new.
@@ -194,7 +196,7 @@ pub fn PredecessorMap.put(edit self, key: u64, take value: V) -> ignorable V? {
   spec (keys, span) =
     (view.keys[..at] + [key] + view.keys[at..], Span { low: view.low, high: view.high })
   @rows.insert(id, at, value)
-  spec (grown, values) = (@rows, @rows.row(id))
+  spec grown = @rows
   repacked = @set.insert_for_map(id, key)
   proof lists_new_key(was.set.core, @set.core, key, at)
   if repacked is some(whole) {
@@ -204,7 +206,7 @@ pub fn PredecessorMap.put(edit self, key: u64, take value: V) -> ignorable V? {
     proof keeps_rows(was.set.core, was.rows, @set.core, @rows, id, keys)
   }
 
-  proof adds_value(was.set.core, was.rows, @set.core, @rows, key, at, values)
+  proof adds_value(was.set.core, was.rows, @set.core, @rows, key, at, old value)
   @size = @set.size
   none
 }
@@ -256,7 +258,7 @@ inline fn PredecessorMap.place_of(self, key: u64) -> Place? {
       and place.id == @set.core.trie.owner(key)
       and @set.has_at(place, key)
       and place.at < @rows.row(place.id).size
-      and identical(@value_of(key), @rows.row(place.id).get(place.at))
+      and identical(@value_of(key), item(@rows.row(place.id), place.at))
   } else {
     key == largest or @value_of(key) is none
   }

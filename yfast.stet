@@ -24,7 +24,7 @@ import ./src/block {
 import ./src/blocks { Blocks, fits_in_block }
 import ./src/prefix
 import ./src/prefix_table { PrefixTable }
-import ./src/rows { Rows }
+import ./src/rows { Rows, item }
 import ./src/trie { Trie, are_ends, divided, is_cut }
 
 const largest = u64.max_value()

@@ -12,17 +12,35 @@ spec fn has_rows<V: Owned>(core: Core, rows: Rows<V>) -> Bool {
 spec fn lookup<V: Owned>(keys: [u64], values: [V], key: u64) -> V? {
   opaque
 
-  values.get(try keys.find(key))
+  item(values, keys.find(key) else -1)
 }
 
 spec fn value_in<V: Owned>(core: Core, rows: Rows<V>, key: u64) -> V? {
   lookup(core.view_at(key).keys, rows.row(core.trie.owner(key)), key)
 }
 
+// These follow an item into other lists. The prover needs that for a value that holds a function.
+proof fn has_item_in_part<V: Owned>(values: [V], start: Int, end: Int, at: Int) {
+  require 0 <= start <= end <= values.size, 0 <= at < end - start
+  claim identical(item(values[start..end], at), item(values, start + at))
+}
+
+proof fn has_item_in_either<V: Owned>(lower: [V], upper: [V], at: Int) {
+  claim at >= lower.size or identical(item(lower + upper, at), item(lower, at))
+  claim at < lower.size or identical(item(lower + upper, at), item(upper, at - lower.size))
+}
+
+proof fn looks_up_at<V: Owned>(keys: [u64], values: [V], at: Int) {
+  require is_increasing(keys), 0 <= at < keys.size
+  claim identical(lookup(keys, values, keys[at]), item(values, at))
+}
+
 proof fn looks_up_part<V: Owned>(keys: [u64], values: [V], start: Int, end: Int, key: u64) {
   require is_increasing(keys), keys.size == values.size, 0 <= start <= end <= keys.size
   require keys[start..end].has(key) == keys.has(key)
   claim identical(lookup(keys[start..end], values[start..end], key), lookup(keys, values, key))
+
+  if keys[start..end].find(key) is some(at) { has_item_in_part(values, start, end, at) }
 }
 
 // `keys` and `values` are `fewer_keys` and `fewer_values` with one more entry, at position `at`.
@@ -33,11 +51,45 @@ proof fn looks_up_around<V: Owned>(keys: [u64], values: [V], at: Int, key: u64) 
   require is_increasing(keys), keys.size == values.size, 0 <= at < keys.size
 
   claim if key == keys[at] {
-    identical(lookup(keys, values, key), some(values[at]))
+    identical(lookup(keys, values, key), item(values, at))
       and lookup(fewer_keys, fewer_values, key) is none
   } else {
     identical(lookup(keys, values, key), lookup(fewer_keys, fewer_values, key))
   }
+
+  looks_up_at(keys, values, at)
+  looks_up_both(keys[..at], keys[at + 1..], values[..at], values[at + 1..], key)
+  if key < keys[at] { looks_up_part(keys, values, 0, at, key) }
+  if key > keys[at] { looks_up_part(keys, values, at + 1, keys.size, key) }
+}
+
+// The same, for lists that gain an entry there.
+proof fn looks_up_added<V: Owned>(
+  keys: [u64],
+  values: [V],
+  at: Int,
+  added: u64,
+  value: V,
+  key: u64,
+) {
+  spec more_keys = keys[..at] + [added] + keys[at..]
+  spec more_values = values[..at] + [value] + values[at..]
+
+  require 0 <= at <= keys.size,
+    keys.size == values.size,
+    is_increasing(keys),
+    is_increasing(more_keys)
+
+  claim identical(
+    lookup(more_keys, more_values, key),
+    if key == added { some(value) } else { lookup(keys, values, key) },
+  )
+
+  looks_up_at([added], [value], 0)
+  looks_up_both(keys[..at], [added], values[..at], [value], key)
+  looks_up_both(keys[..at] + [added], keys[at..], values[..at] + [value], values[at..], key)
+  if key < added { looks_up_part(keys, values, 0, at, key) }
+  if key > added { looks_up_part(keys, values, at, keys.size, key) }
 }
 
 // There's only one way to list some keys in order.
@@ -72,7 +124,9 @@ proof fn has_row<V: Owned>(core: Core, rows: Rows<V>, key: u64) {
   claim rows.row(id).size == view.keys.size and view.keys.has(key) == core.keys.has(key)
   claim (value_in(core, rows, key) is not none) == core.keys.has(key)
   claim every at, other in view.keys {
-    if other == key { identical(value_in(core, rows, key), some(rows.row(id)[at])) }
+    if other == key { identical(value_in(core, rows, key), item(rows.row(id), at)) }
+  } by {
+    looks_up_at(view.keys, rows.row(id), at)
   }
 
   has_block(core, key)
@@ -85,7 +139,7 @@ proof fn has_entry<V: Owned>(core: Core, rows: Rows<V>, id: BlockId, at: Int) {
   require core.is_valid(), has_rows(core, rows), 0 <= at < core.blocks.view(id).keys.size
 
   claim core.keys.has(key) and core.trie.owner(key) == id and key != largest
-  claim at < rows.row(id).size and identical(value_in(core, rows, key), some(rows.row(id)[at]))
+  claim at < rows.row(id).size and identical(value_in(core, rows, key), item(rows.row(id), at))
 
   has_parts(core, divided, key, id)
   has_row(core, rows, key)
@@ -267,9 +321,11 @@ proof fn replaces_value<V: Owned>(core: Core, was: Rows<V>, rows: Rows<V>, key: 
 
   require core.is_valid(), has_rows(core, was), core.view_at(key).keys.get(at) == key
   require rows.changes_only(was, id), rows.row(id).size == was.row(id).size
-  require every k, value in rows.row(id) { k == at or identical(value, was.row(id)[k]) }
+  require every k: Int {
+    k == at or identical(item(rows.row(id), k), item(was.row(id), k))
+  }
 
-  claim has_rows(core, rows) and identical(value_in(core, rows, key), some(rows.row(id)[at]))
+  claim has_rows(core, rows) and identical(value_in(core, rows, key), item(rows.row(id), at))
   claim every other: u64 {
     other == key or identical(value_in(core, rows, other), value_in(core, was, other))
   }
@@ -470,6 +526,8 @@ proof fn looks_up_both<V: Owned>(
 
   claim upper.has(key) or identical(value, lookup(lower, lower_values, key))
   claim lower.has(key) or identical(value, lookup(upper, upper_values, key))
+
+  has_item_in_either(lower_values, upper_values, (lower + upper).find(key) else -1)
 }
 
 // `merged` are the rows once two were joined as `kept_id`, before they were dealt.
@@ -542,25 +600,24 @@ proof fn adds_value<V: Owned>(
   rows: Rows<V>,
   key: u64,
   at: Int,
-  values: [V],
+  value: V,
 ) {
   spec (view, row) = (was.view_at(key), old_rows.row(was.trie.owner(key)))
-  spec keys = view.keys[..at] + [key] + view.keys[at..]
+  spec (keys, values) = (view.keys[..at] + [key] + view.keys[at..], row[..at] + [value] + row[at..])
 
   require has_rows(was, old_rows),
     0 <= at <= view.keys.size,
     core.has_keys_in(was, was.trie.owner(key), keys)
-  require values.size == row.size + 1, identical(values, row[..at] + [values[at]] + row[at..])
   require has_values(was, old_rows, core, rows, span_of(view), keys, values)
 
   claim every other: u64 {
     identical(
       value_in(core, rows, other),
-      if other == key { some(values[at]) } else { value_in(was, old_rows, other) },
+      if other == key { some(value) } else { value_in(was, old_rows, other) },
     )
   } by {
     has_block(was, key)
-    looks_up_around(keys, values, at, other)
+    looks_up_added(view.keys, row, at, key, value, other)
   }
 }
 

@@ -25,6 +25,15 @@ pub spec fn Rows.row(self, id: BlockId) -> [V] {
   if id < wide_bit { @narrow.items[id] } else { @wide.items[id - wide_bit] }
 }
 
+// Claims use this in place of an index. If a program's values hold a function, the prover doesn't
+// see that equal lists and indexes give identical values, but it does see that of two calls of
+// this.
+pub spec fn item<V: Owned>(values: [V], at: Int) -> V? {
+  opaque
+
+  values.get(at)
+}
+
 // Whether the rows are as they were, except perhaps for what this one holds.
 pub spec fn Rows.changes_only(self, was: Rows<V>, id: BlockId) -> Bool {
   @census() == was.census()
@@ -57,19 +66,44 @@ pub inline fn Rows.value(self, id: BlockId, at: Size) -> edit V {
   @at(id).get(at) else out_of_step()
 }
 
+// The same, for a caller that only reads it. A place function can't have a claim.
+pub inline fn Rows.read(self, id: BlockId, at: Size) -> read V {
+  proved require at < @row(id).size
+  claim identical(some(result), item(@row(id), at))
+  claim never panics
+
+  read_item(@at(id), at)
+}
+
+// These two take the row itself, so that the code and the claim index the very same list.
+inline fn read_item<V: Owned>(row: [V], at: Size) -> read V {
+  claim identical(some(result), item(row, at))
+
+  row.get(at) else out_of_step()
+}
+
+inline fn replace_item<V: Owned>(edit row: [V], at: Size, take value: V) -> V {
+  claim identical(some(result), item(old row, at))
+  claim every k: Int {
+    identical(item(row, k), if k == at { some(old value) } else { item(old row, k) })
+  }
+
+  replace(edit (row.get(at) else out_of_step()), value)
+}
+
 // Returns the values before one of a row's, that value, and those after it.
 pub inline fn Rows.around(self, id: BlockId, at: Size) -> ([V], read V, [V]) {
   spec values = @row(id)
 
   proved require at < values.size
   claim identical(result.0, values[..at])
-    and identical(result.1, values[at])
+    and identical(some(result.1), item(values, at))
     and identical(result.2, values[at + 1..])
   claim never panics
 
   row = @at(id)
   if at >= row.size { out_of_step() }
-  (row[..at], row[at], row[at + 1..])
+  (row[..at], read_item(row, at), row[at + 1..])
 }
 
 // Starts to fetch the sizes and addresses of some rows from memory. An id needn't be a row's.
@@ -106,14 +140,15 @@ pub inline fn Rows.replace(edit self, id: BlockId, at: Size, take value: V) -> V
   spec was = (old self).row(id)
 
   proved require at < was.size
-  claim @changes_only(old self, id) and @row(id).size == was.size and identical(result, was[at])
-  claim every k, item in @row(id) {
-    identical(item, if k == at { old value } else { was[k] })
+  claim @changes_only(old self, id) and @row(id).size == was.size
+  claim identical(some(result), item(was, at))
+  claim every k: Int {
+    identical(item(@row(id), k), if k == at { some(old value) } else { item(was, k) })
   }
 
   claim never panics
 
-  replace(edit @value(id, at), value)
+  replace_item(edit @at(id), at, value)
 }
 
 // Takes a value out of a row. The row gives back its spare room each time that it halves, since a
