@@ -36,3 +36,20 @@ check functions <<'END'
 42
 1
 END
+
+check neighbor <<'END'
+250
+END
+
+check walks <<'END'
+10
+1025
+1030
+1030
+1025
+10
+65536 main
+67840 render
+67840 render
+65536 main
+END
