@@ -53,3 +53,20 @@ check walks <<'END'
 67840 render
 65536 main
 END
+
+check symbols <<'END'
+parse_line+52
+4608 parse_line
+6400 render
+END
+
+check distances 4660 4100 4608 4096 <<'END'
+52
+508
+512
+512
+52
+508
+512
+512
+END
