@@ -1,7 +1,8 @@
 #!/bin/sh
 # Adds the package to a new program that makes every call, and proves that with no cache. An importer
 # proves this package's guards again, and without proofs/found/, so a proof that only just passes
-# here could stop its release. Run this from the project's top.
+# here could stop its release. Its two `must` lines check that the package's claims can prove that
+# its loops end and its sums fit. Run this from the project's top.
 set -eu
 
 package=$PWD
@@ -11,6 +12,9 @@ cd "$program"
 stet new . tool empty
 stet add "$package" local/yfast
 cat > src/main.stet <<'END'
+must only panic explicitly
+must terminate
+
 import local/yfast { PredecessorMap, PredecessorSet }
 
 // An importer's own claim can rest on the package's.
@@ -44,13 +48,14 @@ fn use_map<V: Owned>(make: fn() -> V, query: u64) {
   if edit map.get(2) is some(value) { value = make() }
   _ = map.remove(1)
   Console.print("{map.move_range(0, 9, query)}")
-  for entry in [map.floor(3), map.ceiling(3), map.predecessor(3), map.successor(3)] {
-    if entry is some((key, _)) { Console.print("{key}") }
-  }
-
+  if map.floor(query) is some((key, _)) { Console.print("{query - key}") }
+  if map.ceiling(query) is some((key, _)) { Console.print("{key - query}") }
+  if map.predecessor(query) is some((key, _)) { Console.print("{query - key - 1}") }
+  if map.successor(query) is some((key, _)) { Console.print("{key - query - 1}") }
   Console.print("{map.first()?.0 else 0} {map.last()?.0 else 0} {map.has(2)} {map.is_empty()}")
   for (key, _) in map.range() { Console.print("{key}") }
   for (key, _) in map.range_descending() { Console.print("{key}") }
+  Console.print("{map.range(query).count()} {map.range_descending().map(entry => copy entry.0)}")
 }
 
 fn add(n: Int, more: Int) -> Int { n +% more }
@@ -76,22 +81,26 @@ fn use_maps(query: u64) {
 }
 
 fn main() {
-  use_maps(u64(Env.args().size))
+  query = u64(Env.args().size)
+  use_maps(query)
   var set = PredecessorSet.new(1)
-  set.insert(u64(Env.args().size))
+  set.insert(query)
   set.remove(1)
   _ = set.move_range(0, 9, 100) catch refusal {
     if refusal is :occupied(key) { Console.print("{key} is in the way") }
     return
   }
 
-  for key in [set.floor(3), set.ceiling(3), set.predecessor(3), set.successor(3)] {
-    Console.print("{key else 0}")
-  }
-
+  if set.floor(query) is some(key) { Console.print("{query - key}") }
+  if set.ceiling(query) is some(key) { Console.print("{key - query}") }
+  if set.predecessor(query) is some(key) { Console.print("{query - key - 1}") }
+  if set.successor(query) is some(key) { Console.print("{key - query - 1}") }
   Console.print("{set.first() else 0} {set.last() else 0} {set.has(2)} {set.is_empty()}")
   for key in set.range() { Console.print("{key}") }
   for key in set.range_descending() { Console.print("{key}") }
+  Console.print("{set.range(query).list()} {set.range_descending().any(key => key < query)}")
+  var walk = set.range()
+  while walk.next() is some(key) { Console.print("{key}") }
   moves_without_loss(edit set, 100, 200, 0)
   Console.print("{finds_what_was_inserted([1, 2], 5)}")
 }
