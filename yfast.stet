@@ -9,6 +9,9 @@
 
 pub module
 
+// An importer that has either of these lines proves its loops and sums by this package's claims. It
+// can't if a `proved require` calls code that's also built, even through a spec function, and even
+// `u64.max_value()`. So those use spec functions and constants. slow/importer.sh checks that.
 must only panic explicitly
 must terminate
 
@@ -22,12 +25,10 @@ import ./src/block {
   BlockId, Contents, Span, View, is_rising, max_lanes, min_block_size, narrow_capacity,
 }
 import ./src/blocks { Blocks, fits_in_block }
-import ./src/prefix
+import ./src/prefix { largest }
 import ./src/prefix_table { PrefixTable }
 import ./src/rows { Rows, item }
 import ./src/trie { Trie, are_ends, divided, is_cut }
-
-const largest = u64.max_value()
 
 // The largest integer is a block's padding, so `has_largest` stores that key. A block is empty only
 // if it's the only one.

@@ -5,6 +5,7 @@ must only panic explicitly
 part proofs/block
 
 import ./lanes { Lane }
+import ./prefix { largest }
 
 pub type BlockId = u32
 
@@ -78,7 +79,7 @@ pub spec fn View.shows(self, contents: Contents) -> Bool {
 // Whether these can be a block's keys. The largest integer never is.
 pub spec fn is_rising(keys: [u64]) -> Bool {
   every later in 0..keys.size {
-    keys[later] < u64.max_value() and every earlier in 0..later { keys[earlier] < keys[later] }
+    keys[later] < largest and every earlier in 0..later { keys[earlier] < keys[later] }
   }
 }
 
@@ -122,11 +123,14 @@ internal inline fn Block.new() -> Block<T, n> {
   Block { lanes: [T.padding; n] }
 }
 
-// Whether one narrow block can hold these sorted keys.
+// Whether one narrow block can hold these keys.
+pub spec fn suits_narrow(keys: [u64]) -> Bool {
+  0 < keys.size <= narrow_capacity and every key in keys { fits_beside(keys[0], key) }
+}
+
+// The same, if they're sorted.
 pub inline fn fits_narrow(keys: [u64]) -> Bool {
-  claim if is_rising(keys) {
-    result == (0 < keys.size <= narrow_capacity and every key in keys { fits_beside(keys[0], key) })
-  }
+  claim if is_rising(keys) { result == suits_narrow(keys) }
 
   0 < keys.size <= narrow_capacity
     and lane_beside<u32>(keys[0], keys[keys.size - 1]) != u32.max_value()
@@ -340,7 +344,7 @@ internal inline fn Block.copy_keys(self, edit out: [u64]) -> Int {
 
 // Whether the key has a lane that isn't padding, and there's a free place for it.
 internal spec fn Block.can_take(self, key: u64) -> Bool {
-  0 <= key - base_of(@lanes) < T.padding.widen() and @view().keys.size < capacity_of(n)
+  0 <= key - base_of(@lanes) < T.padding.number() and @view().keys.size < capacity_of(n)
 }
 
 internal inline fn Block.has_room_for(self, key: u64) -> Bool {

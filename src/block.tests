@@ -1,4 +1,3 @@
-const largest = u64.max_value()
 const everything = Span { low: 0, high: largest }
 
 fn block_of(keys: [u64], before: u64? = none, after: u64? = none) -> Wide {

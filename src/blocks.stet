@@ -4,7 +4,7 @@ must only panic explicitly
 
 import ./block {
   BlockId, Contents, Ends, Narrow, Span, View, Wide, fits_narrow, is_rising, max_lanes,
-  min_block_size, narrow_capacity, wide_capacity,
+  min_block_size, narrow_capacity, suits_narrow, wide_capacity,
 }
 import ./dense_list { DenseList }
 
@@ -113,7 +113,8 @@ pub inline fn longest_fit(keys: [u64]) -> Int {
 
 // Makes a block, and returns its id. It takes the place of `spare` if that's of the right kind.
 pub inline fn Blocks.put(edit self, contents: Contents, spare: BlockId?) -> BlockId {
-  proved require is_rising(contents.keys), fits_in_block(contents.keys)
+  proved require is_rising(contents.keys)
+  proved require contents.keys.size <= wide_capacity or suits_narrow(contents.keys)
   proved require if spare is some(id) { @has(id) }
   claim result == spare or not (old self).has(result)
   claim (old self).census().is_within(@census())

@@ -16,6 +16,9 @@ pub trait Lane: Plain + Ordered {
   widen(self) -> u64
   plus(self, other: Self) -> Self
   minus(self, other: Self) -> Self
+
+  // What `widen` returns and `<` compares, for the rules that a `proved require` states.
+  spec number(self) -> u64
 }
 
 pub u32 is Lane {
@@ -24,6 +27,7 @@ pub u32 is Lane {
   fn widen(self) -> u64 { self }
   fn plus(self, other: u32) -> u32 { self +% other }
   fn minus(self, other: u32) -> u32 { self -% other }
+  spec fn number(self) -> u64 { self }
 }
 
 pub u64 is Lane {
@@ -32,6 +36,7 @@ pub u64 is Lane {
   fn widen(self) -> u64 { self }
   fn plus(self, other: u64) -> u64 { self +% other }
   fn minus(self, other: u64) -> u64 { self -% other }
+  spec fn number(self) -> u64 { self }
 }
 
 // Returns how far it is up from `target` to one of `lanes[..count]`, which needn't be sorted.
@@ -236,6 +241,6 @@ internal inline fn remove<T: Lane, n>(edit lanes: [T; n], count: Int, value: T) 
 // Padding repeats, so this allows equal values.
 internal spec fn is_sorted<T: Lane>(values: [T]) -> Bool {
   every later in 0..values.size {
-    every earlier in 0..later { values[earlier] <= values[later] }
+    every earlier in 0..later { values[earlier].number() <= values[later].number() }
   }
 }

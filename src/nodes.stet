@@ -18,6 +18,9 @@ pub type Nodes {
 
 pub spec fn Nodes.width(self) -> Int { 1 << @digit_bits }
 
+// What `size` returns, for the rules that a `proved require` states.
+pub spec fn Nodes.count(self) -> Int { @codes.size }
+
 // Returns the code of the node that starts at this cell, if one does.
 pub spec fn Nodes.code_at(self, node: Node) -> u64? {
   opaque

@@ -4,6 +4,7 @@ must only panic explicitly
 
 part proofs/prefix
 
+pub const largest = u64.max_value()
 pub const max_digit_bits = 12
 
 pub type Bits = Int where 0 <= it < 64
@@ -23,15 +24,31 @@ pub spec fn start_of(key: u64, bits: Int) -> u64 {
 
   claim result <= key and (bits > 0 or result == key) and (bits < 64 or result == 0)
 
-  if bits >= 64 { 0 } else { key & ~low_mask(max(bits, 0)) }
+  if bits >= 64 { 0 } else { key & ~ones(max(bits, 0)) }
 }
 
 pub spec fn end_of(key: u64, bits: Int) -> u64 {
   opaque
 
-  claim key <= result and (bits > 0 or result == key) and (bits < 64 or result == u64.max_value())
+  claim key <= result and (bits > 0 or result == key) and (bits < 64 or result == largest)
 
-  if bits >= 64 { u64.max_value() } else { key | low_mask(max(bits, 0)) }
+  if bits >= 64 { largest } else { key | ones(max(bits, 0)) }
+}
+
+// These three are what `low_mask`, `code` and `digit` return, for the rules that a `proved require`
+// states.
+spec fn ones(count: Bits) -> u64 { (u64(1) << count) - 1 }
+
+pub spec fn Level.code_of(self, key: u64) -> u64 {
+  claim result != 0 and result.leading_zeros() == @suffix_bits() - 1
+
+  ((key >> @low_bits) >> @digit_bits) | @marker
+}
+
+pub spec fn Level.digit_of(self, key: u64) -> Int {
+  claim 0 <= result < 1 << @digit_bits
+
+  (key >> @low_bits) & ones(@digit_bits)
 }
 
 pub fn Level.new(digit_bits: DigitBits, low_bits: Bits) -> Level {
@@ -47,6 +64,7 @@ pub fn Level.length(self) -> Bits { 64 - @digit_bits - @low_bits }
 // so it's never 0, and prefixes of different lengths never share a number.
 pub fn Level.code(self, key: u64) -> u64 {
   claim result != 0 and result.bit_width() == @length() + 1
+  claim result == @code_of(key)
 
   ((key >> @low_bits) >> @digit_bits) | @marker
 }
@@ -56,6 +74,7 @@ pub fn Level.digit_values(self) -> Int { 1 << @digit_bits }
 // Returns the digit of `key` that follows its prefix.
 pub fn Level.digit(self, key: u64) -> Int {
   claim 0 <= result < 1 << @digit_bits
+  claim result == @digit_of(key)
 
   Int((key >> @low_bits) & low_mask(@digit_bits))
 }

@@ -15,7 +15,7 @@ part proofs/trie, proofs/trie_changes, proofs/trie_listing, proofs/trie_storage
 import ./block { BlockId, Ends, Span }
 import ./layout { Layout, codes_differ, max_levels, miss_cost, nests, short_digit_bits }
 import ./nodes { Node, Nodes }
-import ./prefix { Level, end_of, low_mask, start_of }
+import ./prefix { Level, end_of, largest, low_mask, start_of }
 import ./prefix_table { PrefixTable }
 
 // No block has this id.
@@ -53,7 +53,7 @@ pub spec fn Trie.is_valid(self) -> Bool {
     and @representatives.has(0)
     and @span_count == @representatives.size()
     and @ends.first == @owner(0)
-    and @ends.last == @owner(u64.max_value())
+    and @ends.last == @owner(largest)
 }
 
 // Whether the block changes at each representative, and nowhere else.
@@ -72,7 +72,7 @@ pub spec fn is_cut(representatives: SpecSet<u64>, low: u64, high: u64) -> Bool {
 
 // Whether a span starts at `low`, and one ends at `high`.
 pub spec fn are_ends(representatives: SpecSet<u64>, low: u64, high: u64) -> Bool {
-  representatives.has(low) and (high == u64.max_value() or representatives.has(high + 1))
+  representatives.has(low) and (high == largest or representatives.has(high + 1))
 }
 
 // Whether the table has a prefix with this code.
@@ -82,7 +82,7 @@ pub spec fn Trie.has_code(self, code: u64) -> Bool { @prefixes.entries.has(code)
 // zeros.
 pub spec fn Trie.is_used_by(self, code: u64, key: u64) -> Bool {
   any at in 0..min(@layout.size, max_levels) {
-    @layout.levels[at].code(key) == code and @layout.start(at, key) < key
+    @layout.levels[at].code_of(key) == code and @layout.start(at, key) < key
   }
 }
 
@@ -376,7 +376,7 @@ pub fn Trie.assign(edit self, span: Span, block: BlockId) {
   claim terminates
 
   if span.low == 0 { @ends.first = block }
-  if span.high == u64.max_value() { @ends.last = block }
+  if span.high == largest { @ends.last = block }
 
   var low = span.low
   proof representative_starts_cell(@tree(), @representatives, low)
@@ -661,7 +661,7 @@ fn Trie.refile(edit self, main: Level, listing: Listing) {
     }
 
     invariant every key: u64 {
-      @owner(key) == was.owner(if key < done { key } else { u64.max_value() })
+      @owner(key) == was.owner(if key < done { key } else { largest })
     }
 
     (low, next) = (listing.representatives[at - 1], listing.representatives[at])
@@ -677,7 +677,7 @@ fn Trie.refile(edit self, main: Level, listing: Listing) {
   }
 
   spec last = listing.representatives[listing.blocks.size - 1]
-  prove not is_cut(was.representatives, last, u64.max_value())
+  prove not is_cut(was.representatives, last, largest)
   prove every key: u64 {
     if last <= key { was.owner(key) == was.owner(last) }
   } by {

@@ -1,7 +1,5 @@
 import random
 
-const largest = u64.max_value()
-
 // Returns the codes that these representatives need, worked out a bit at a time: the empty prefix,
 // and each one of a filed length that leaves some bit other than 0 after it.
 fn needed_codes(representatives: [u64], lengths: [Int]) -> Set<u64> {

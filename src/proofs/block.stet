@@ -9,7 +9,9 @@ spec fn capacity_of(lane_count: Int) -> Int {
 // Each key's lane is above those before it, and only padding follows padding.
 spec fn is_in_order<T: Lane, n>(lanes: [T; n]) -> Bool {
   every later in 0..capacity_of(n) {
-    every earlier in 0..later { lanes[later] == T.padding or lanes[earlier] < lanes[later] }
+    every earlier in 0..later {
+      lanes[later] == T.padding or lanes[earlier].number() < lanes[later].number()
+    }
   }
 }
 
@@ -17,21 +19,21 @@ spec fn bound_in<T: Lane, n>(lanes: [T; n], side: Int) -> Int {
   require 0 <= side <= 1
 
   at = capacity_of(n) + 2
-  if n != 64 { return lanes[at + side].widen() }
-  lanes[at + 2 * side].widen() + lanes[at + 2 * side + 1].widen() * (1 << 32)
+  if n != 64 { return lanes[at + side].number() }
+  lanes[at + 2 * side].number() + lanes[at + 2 * side + 1].number() * (1 << 32)
 }
 
 spec fn base_of<T: Lane, n>(lanes: [T; n]) -> Int {
-  if n == 64 { lanes[n - 1].widen() * (1 << 32) } else { 0 }
+  if n == 64 { lanes[n - 1].number() * (1 << 32) } else { 0 }
 }
 
 spec fn key_in<T: Lane, n>(lanes: [T; n], lane: T) -> u64? {
-  if lane == T.padding { none } else { u64(base_of(lanes) + lane.widen()) }
+  if lane == T.padding { none } else { u64(base_of(lanes) + lane.number()) }
 }
 
 // Whether a narrow block that has `member` can hold `key`.
 spec fn fits_beside(member: u64, key: u64) -> Bool {
-  key >> 32 == member >> 32 and u32.wrap(key) != u32.max_value()
+  key >> 32 == member >> 32 and u32.wrap(key) != u32.padding
 }
 
 spec fn size_of<T: Lane, n>(lanes: [T; n]) -> Int {
@@ -49,9 +51,9 @@ spec fn keys_of<T: Lane, n>(lanes: [T; n]) -> List<u64> {
   opaque
 
   claim result.size == size_of(lanes)
-  claim every k in 0..result.size { result[k] == base_of(lanes) + lanes[k].widen() }
+  claim every k in 0..result.size { result[k] == base_of(lanes) + lanes[k].number() }
 
-  lanes[..size_of(lanes)].map(lane => u64(base_of(lanes) + lane.widen()))
+  lanes[..size_of(lanes)].map(lane => u64(base_of(lanes) + lane.number()))
 }
 
 internal spec fn Block.view(self) -> View {
@@ -69,7 +71,7 @@ internal spec fn Block.view(self) -> View {
 proof fn has_keys<T: Lane, n>(lanes: [T; n], keys: [u64]) {
   require is_in_order(lanes), keys.size <= capacity_of(n)
   require every k in 0..keys.size {
-    lanes[k] != T.padding and keys[k] == base_of(lanes) + lanes[k].widen()
+    lanes[k] != T.padding and keys[k] == base_of(lanes) + lanes[k].number()
   }
 
   require keys.size == capacity_of(n) or lanes[keys.size] == T.padding
