@@ -91,6 +91,7 @@ pub AscendingEntries<V> is Iterator {
   inline fn next(edit self) -> (u64, read V)? {
     claim @keys.has_given((old self).keys, result?.0)
     claim identical(@map, old @map) and @map.is_entry(result)
+    claim result is none or @keys.distance_left() < (old self).keys.distance_left()
     claim terminates
 
     values = @values
@@ -107,6 +108,7 @@ pub DescendingEntries<V> is Iterator {
   inline fn next(edit self) -> (u64, read V)? {
     claim @keys.has_given((old self).keys, result?.0)
     claim identical(@map, old @map) and @map.is_entry(result)
+    claim result is none or @keys.distance_left() < (old self).keys.distance_left()
     claim terminates
 
     values = @values
@@ -126,6 +128,7 @@ fn AscendingEntries.start_row(edit self) -> (u64, read V)? {
   proved require @values.is_empty()
   claim @keys.has_given((old self).keys, result?.0)
   claim identical(@map, old @map) and @map.is_entry(result)
+  claim result is none or @keys.distance_left() < (old self).keys.distance_left()
 
   (map, starts_batch) = (@map, @keys.batch.start >= @keys.batch.end)
   if @keys.batch.is_first { map.rows.prefetch(map.set.prefetch_after(@keys)) }
@@ -151,6 +154,7 @@ fn DescendingEntries.start_row(edit self) -> (u64, read V)? {
   proved require @values.is_empty()
   claim @keys.has_given((old self).keys, result?.0)
   claim identical(@map, old @map) and @map.is_entry(result)
+  claim result is none or @keys.distance_left() < (old self).keys.distance_left()
 
   (map, starts_batch) = (@map, @keys.batch.start >= @keys.batch.end)
   if @keys.batch.is_first { map.rows.prefetch(map.set.prefetch_before(@keys)) }

@@ -40,6 +40,22 @@ pub spec fn Descending.will_visit(self, key: u64) -> Bool {
     or (@batch.next is some(next) and @batch.limit <= key <= next and @set.keys().has(key))
 }
 
+// These return how many integers a walk has yet to pass. That falls with each key, which is how a
+// caller's loop is proved to end.
+pub spec fn Ascending.distance_left(self) -> Int {
+  claim result >= 0
+
+  lowest = @batch.waiting().first() else @batch.next
+  if lowest is some(key) { largest - key + 1 } else { 0 }
+}
+
+pub spec fn Descending.distance_left(self) -> Int {
+  claim result >= 0
+
+  highest = @batch.waiting().last() else @batch.next
+  if highest is some(key) { key + 1 } else { 0 }
+}
+
 // Walks up through the keys from `low` to `high`, including both. There are none if `low > high`.
 pub fn PredecessorSet.range(self, low: u64 = 0, high: u64 = u64.max_value()) -> Ascending {
   claim every key: u64 {
@@ -76,10 +92,12 @@ pub Ascending is Iterator {
     }
 
     claim every key: u64 { @will_visit(key) == (was.will_visit(key) and result != key) }
+    claim result is none or @distance_left() < was.distance_left()
     claim terminates
 
     while @batch.start >= @batch.end {
       invariant @batch.is_ascending() and every key: u64 { @will_visit(key) == was.will_visit(key) }
+      invariant @distance_left() <= was.distance_left()
       decreases if @batch.next is some(next) { @batch.limit - next + 1 } else { 0 }
 
       @set.fill_upward(edit @batch, try @batch.next)
@@ -106,11 +124,13 @@ pub Descending is Iterator {
     }
 
     claim every key: u64 { @will_visit(key) == (was.will_visit(key) and result != key) }
+    claim result is none or @distance_left() < was.distance_left()
     claim terminates
 
     while @batch.start >= @batch.end {
       invariant @batch.is_descending()
         and every key: u64 { @will_visit(key) == was.will_visit(key) }
+      invariant @distance_left() <= was.distance_left()
       decreases if @batch.next is some(next) { next - @batch.limit + 1 } else { 0 }
 
       @set.fill_downward(edit @batch, try @batch.next)
