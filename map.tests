@@ -476,3 +476,17 @@ test "a map that keeps moving doesn't grow" {
     expect_room_in_proportion(edit map, 65)
   }
 }
+
+test "a map's move of a million keys takes little memory if it only counts or is refused" {
+  var map = PredecessorMap.of(million_keys_and_one().map(key => (key, key)))
+  bytes = sim.bytes_allocated(() => {
+    expect map.move_range(0, 999_999_000, 0) == 1_000_000
+    expect map.move_range(0, 999_999_000, largest - 5) fails :past_largest
+    expect map.move_range(0, 999_999_000, 1_000_001_000) fails :occupied(2_000_000_000)
+    expect map.move_range(1000, 999_999_000, 0) fails :occupied(0)
+  })
+
+  expect bytes <= 4096 and map.size == 1_000_001
+  expect map.move_range(0, 999_999_000, 7) == 1_000_000 and copied(map.first()) == (7, 0)
+  expect copied(map.predecessor(2_000_000_000)) == (999_999_007, 999_999_000)
+}

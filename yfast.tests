@@ -632,3 +632,21 @@ test "any mix of a set's moves agrees with a sorted list" (
 
   expect_all_neighbors(set, keys)
 }
+
+fn million_keys_and_one() -> List<u64> {
+  List.filled_by(1_000_000, k => 1000 * u64(k)) + [2_000_000_000]
+}
+
+test "a set's move of a million keys takes little memory if it only counts or is refused" {
+  var set = PredecessorSet.of(million_keys_and_one())
+  bytes = sim.bytes_allocated(() => {
+    expect set.move_range(0, 999_999_000, 0) == 1_000_000
+    expect set.move_range(0, 999_999_000, largest - 5) fails :past_largest
+    expect set.move_range(0, 999_999_000, 1_000_001_000) fails :occupied(2_000_000_000)
+    expect set.move_range(1000, 999_999_000, 0) fails :occupied(0)
+  })
+
+  expect bytes <= 4096 and set.size == 1_000_001
+  expect set.move_range(0, 999_999_000, 7) == 1_000_000
+  expect set.first() == 7 and set.predecessor(2_000_000_000) == 999_999_007
+}
