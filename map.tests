@@ -415,11 +415,19 @@ test "a move overwrites no value, even if only its last key would land on one" {
 fn expect_map_move(edit map: PredecessorMap<Text>, edit model: Model, move: Move) {
   Move { low, high, destination } = move
   after = keys_after_move(model.keys(), low, high, destination) catch expected {
-    expect map.move_range(low, high, destination) fails refusal and refusal == expected
+    var refusal: MoveRefusal? = none
+    bytes = sim.bytes_allocated(() => {
+      _ = map.move_range(low, high, destination) catch reason { refusal = reason }
+    })
+
+    expect refusal == expected and bytes == 0
     return
   }
 
-  expect map.move_range(low, high, destination) == model.keys().count(key => low <= key <= high)
+  var count = 0
+  bytes = sim.bytes_allocated(() => { count = map.move_range(low, high, destination) })
+  expect count == model.keys().count(key => low <= key <= high)
+  expect bytes == 0 or (count > 0 and destination != low)
   for at, key in after { model.entries[at].0 = key }
   model.entries.sort_by(entry => entry.0)
 }

@@ -560,15 +560,24 @@ fn keys_after_move(keys: [u64], low: u64, high: u64, destination: u64) -> List<u
   after
 }
 
-// Makes a move in a set, and in the sorted list of its keys.
+// Makes a move in a set, and in the sorted list of its keys. One that changes nothing mustn't
+// allocate.
 fn expect_set_move(edit set: PredecessorSet, edit keys: List<u64>, move: Move) {
   Move { low, high, destination } = move
   after = keys_after_move(keys, low, high, destination) catch expected {
-    expect set.move_range(low, high, destination) fails refusal and refusal == expected
+    var refusal: MoveRefusal? = none
+    bytes = sim.bytes_allocated(() => {
+      _ = set.move_range(low, high, destination) catch reason { refusal = reason }
+    })
+
+    expect refusal == expected and bytes == 0
     return
   }
 
-  expect set.move_range(low, high, destination) == keys.count(key => low <= key <= high)
+  var count = 0
+  bytes = sim.bytes_allocated(() => { count = set.move_range(low, high, destination) })
+  expect count == keys.count(key => low <= key <= high)
+  expect bytes == 0 or (count > 0 and destination != low)
   keys = after.sorted()
 }
 
