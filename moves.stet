@@ -1,7 +1,7 @@
 // Moves a range of keys to another place.
 //
-// A move is checked before anything changes. Then all its keys are taken out before any is stored
-// again, so its new place may overlap its old one.
+// A move is checked before anything changes or is allocated. Then all its keys are taken out before
+// any is stored again, so its new place may overlap its old one.
 
 part of yfast
 
@@ -77,10 +77,10 @@ pub fn PredecessorSet.move_range(edit self, low: u64, high: u64, destination: u6
   claim @size == was.size
   claim terminates
 
+  if destination == low { return @count_range(low, high) }
+
   move = Move { low, high, destination }
   keys = @keys_to_move(move)
-  if destination == low { return keys.size }
-
   for _at, key in keys {
     invariant @size == was.size - _at
     invariant every other: u64 {
@@ -114,10 +114,10 @@ pub fn PredecessorMap.move_range(edit self, low: u64, high: u64, destination: u6
   claim @size == was.size
   claim terminates
 
+  if destination == low { return @set.count_range(low, high) }
+
   move = Move { low, high, destination }
   keys = @set.keys_to_move(move)
-  if destination == low { return keys.size }
-
   entries = @take_out(keys, move)
   for _at, (key, value) in take entries {
     invariant @size == was.size - keys.size + _at
@@ -174,28 +174,79 @@ fn PredecessorSet.keys_to_move(self, move: Move) -> List<u64> fails MoveRefusal 
     result.size == @keys().filter(key => move.covers(key)).size()
   }
 
+  @check_move(move)
   keys = @list_range(move.low, move.high)
   proof counts_keys(keys, @keys().filter(key => move.covers(key)))
-  if keys.last() is some(last) and last - move.low > largest - move.destination {
+  keys
+}
+
+// Fails if a move can't be made.
+fn PredecessorSet.check_move(self, move: Move) fails MoveRefusal {
+  claim succeeds == move.is_possible(@keys())
+  claim if fails refusal { move.is_refused_for(@keys(), refusal) }
+  claim if succeeds {
+    every key: u64 {
+      if @keys().has(key) and move.covers(key) { move.has_room(@keys(), key) }
+    }
+  }
+
+  claim never allocates
+
+  Move { low, high, destination } = move
+  width = high.checked_sub(low) else return
+  room = largest - destination
+  if width > room and @floor(high) is some(last) and last >= low and last - low > room {
     fail :past_largest
   }
 
-  // One query clears all the new keys up to the next stored one, which is often all of them.
-  var next_stored: u64 = 0
-  for _at, key in keys {
-    invariant every i, other in keys {
-      if i < _at or other - move.low + move.destination < next_stored {
+  // One query clears all the new keys up to the next one that stays, which is often all of them.
+  var staying = @first_staying(move, destination) else return
+  if staying - destination > width { return }
+  for key in @range(low + (staying - destination), high) {
+    invariant destination <= staying and @keys().has(staying) and not move.covers(staying)
+    invariant every other: u64 {
+      if _rest.will_visit(other) { @keys().has(other) and move.covers(other) }
+    }
+
+    invariant every other: u64 {
+      if @keys().has(other)
+          and move.covers(other)
+          and (not _rest.will_visit(other) or other - low + destination < staying) {
         move.has_room(@keys(), other)
       }
     }
 
     new_key = move.new_key(key)
-    if new_key < next_stored or move.low <= new_key <= move.high { continue }
-    next_stored = @ceiling(new_key) else break
-    if next_stored == new_key { fail :occupied(new_key) }
+    if staying < new_key { staying = @first_staying(move, new_key) else return }
+    if staying == new_key { fail :occupied(new_key) }
+  }
+}
+
+// Returns the smallest key that's at least `query`, of those outside a move's range.
+inline fn PredecessorSet.first_staying(self, move: Move, query: u64) -> u64? {
+  claim is_ceiling(@keys().filter(key => not move.covers(key)), query, result)
+
+  key = try @ceiling(query)
+  if move.low <= key <= move.high { @successor(move.high) } else { key }
+}
+
+// Does what `range(low, high).count()` does, in a way that a proof can follow.
+fn PredecessorSet.count_range(self, low: u64, high: u64) -> Size {
+  claim result == @keys().filter(key => low <= key <= high).size()
+  claim never allocates
+
+  var count: Size = 0
+  spec var left = @keys().filter(key => low <= key <= high)
+  for key in @range(low, high) {
+    invariant every other: u64 { left.has(other) == _rest.will_visit(other) }
+    invariant count + left.size() == @keys().filter(other => low <= other <= high).size()
+
+    count += 1
+    spec left = left.without(key)
   }
 
-  keys
+  prove left == SpecSet<u64>()
+  count
 }
 
 // Does what `range(low, high).list()` does, in a way that a proof can follow.
