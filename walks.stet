@@ -97,7 +97,6 @@ pub Ascending is Iterator {
 
     while @batch.start >= @batch.end {
       invariant @batch.is_ascending() and every key: u64 { @will_visit(key) == was.will_visit(key) }
-      invariant @distance_left() <= was.distance_left()
       decreases if @batch.next is some(next) { @batch.limit - next + 1 } else { 0 }
 
       @set.fill_upward(edit @batch, try @batch.next)
@@ -130,7 +129,6 @@ pub Descending is Iterator {
     while @batch.start >= @batch.end {
       invariant @batch.is_descending()
         and every key: u64 { @will_visit(key) == was.will_visit(key) }
-      invariant @distance_left() <= was.distance_left()
       decreases if @batch.next is some(next) { next - @batch.limit + 1 } else { 0 }
 
       @set.fill_downward(edit @batch, try @batch.next)

@@ -126,6 +126,7 @@ proof fn has_row<V: Owned>(core: Core, rows: Rows<V>, key: u64) {
   claim every at, other in view.keys {
     if other == key { identical(value_in(core, rows, key), item(rows.row(id), at)) }
   } by {
+    // This keeps the step from a key to its item the same for an importer's type of value.
     looks_up_at(view.keys, rows.row(id), at)
   }
 
