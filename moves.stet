@@ -77,10 +77,11 @@ pub fn PredecessorSet.move_range(edit self, low: u64, high: u64, destination: u6
   claim @size == was.size
   claim terminates
 
-  if destination == low { return @count_range(low, high) }
-
   move = Move { low, high, destination }
-  keys = @keys_to_move(move)
+  survey = @check_move(move)
+  if destination == low { return survey.count }
+
+  keys = @keys_to_move(move, survey)
   for _at, key in keys {
     invariant @size == was.size - _at
     invariant every other: u64 {
@@ -114,10 +115,11 @@ pub fn PredecessorMap.move_range(edit self, low: u64, high: u64, destination: u6
   claim @size == was.size
   claim terminates
 
-  if destination == low { return @set.count_range(low, high) }
-
   move = Move { low, high, destination }
-  keys = @set.keys_to_move(move)
+  survey = @set.check_move(move)
+  if destination == low { return survey.count }
+
+  keys = @set.keys_to_move(move, survey)
   entries = @take_out(keys, move)
   for _at, (key, value) in take entries {
     invariant @size == was.size - keys.size + _at
@@ -165,109 +167,82 @@ fn PredecessorMap.take_out(edit self, keys: [u64], move: Move) -> List<(u64, V)>
   entries
 }
 
-// Returns the keys in a move's range, in order, unless the move can't be made.
-fn PredecessorSet.keys_to_move(self, move: Move) -> List<u64> fails MoveRefusal {
-  claim succeeds == move.is_possible(@keys())
-  claim if fails refusal { move.is_refused_for(@keys(), refusal) }
-  claim if succeeds { move.is_planned(@keys(), result) }
-  claim if succeeds {
-    result.size == @keys().filter(key => move.covers(key)).size()
-  }
+const max_surveyed_keys = 16
 
-  @check_move(move)
-  keys = @list_range(move.low, move.high)
-  proof counts_keys(keys, @keys().filter(key => move.covers(key)))
-  keys
-}
+// How many keys are in a move's range, and the first of them. Those save a small move from walking
+// its range twice.
+type Survey { count: Size = 0, keys: [u64; max_surveyed_keys] = [0; max_surveyed_keys] }
 
 // Fails if a move can't be made.
-fn PredecessorSet.check_move(self, move: Move) fails MoveRefusal {
+fn PredecessorSet.check_move(self, move: Move) -> Survey fails MoveRefusal {
   claim succeeds == move.is_possible(@keys())
   claim if fails refusal { move.is_refused_for(@keys(), refusal) }
-  claim if succeeds {
-    every key: u64 {
-      if @keys().has(key) and move.covers(key) { move.has_room(@keys(), key) }
-    }
-  }
-
+  claim if succeeds { move.is_surveyed(@keys(), result) }
   claim never allocates
 
   Move { low, high, destination } = move
-  width = high.checked_sub(low) else return
   room = largest - destination
-  if width > room and @floor(high) is some(last) and last >= low and last - low > room {
-    fail :past_largest
-  }
-
-  // One query clears all the new keys up to the next one that stays, which is often all of them.
-  var staying = @first_staying(move, destination) else return
-  if staying - destination > width { return }
-  for key in @range(low + (staying - destination), high) {
-    invariant destination <= staying and @keys().has(staying) and not move.covers(staying)
+  var survey = Survey {}, next_stored: u64? = 0
+  spec var seen = List<u64>(), from = Int(low)
+  for key in @range(low, high) {
+    invariant low <= from and (from == low or from <= high + 1)
+    invariant lists_keys(seen, @keys(), low, from - 1) and survey.describes(seen)
     invariant every other: u64 {
-      if _rest.will_visit(other) { @keys().has(other) and move.covers(other) }
+      _rest.will_visit(other) == (@keys().has(other) and from <= other <= high)
     }
 
     invariant every other: u64 {
       if @keys().has(other)
           and move.covers(other)
-          and (not _rest.will_visit(other) or other - low + destination < staying) {
+          and (other < from or other - low + destination < (next_stored else largest + 1)) {
         move.has_room(@keys(), other)
       }
     }
 
+    if survey.count < max_surveyed_keys { survey.keys[survey.count] = key }
+    survey.count += 1
+    spec seen = seen + [key]
+    spec from = key + 1
+
+    if key - low > room { fail :past_largest }
+
+    // One query clears all the new keys up to the next stored one, which is often all of them.
     new_key = move.new_key(key)
-    if staying < new_key { staying = @first_staying(move, new_key) else return }
-    if staying == new_key { fail :occupied(new_key) }
-  }
-}
+    stored = next_stored else continue
+    if new_key < stored or low <= new_key <= high { continue }
+    next_stored = @ceiling(new_key)
+    if next_stored != new_key { continue }
 
-// Returns the smallest key that's at least `query`, of those outside a move's range.
-inline fn PredecessorSet.first_staying(self, move: Move, query: u64) -> u64? {
-  claim is_ceiling(@keys().filter(key => not move.covers(key)), query, result)
-
-  key = try @ceiling(query)
-  if move.low <= key <= move.high { @successor(move.high) } else { key }
-}
-
-// Does what `range(low, high).count()` does, in a way that a proof can follow.
-fn PredecessorSet.count_range(self, low: u64, high: u64) -> Size {
-  claim result == @keys().filter(key => low <= key <= high).size()
-  claim never allocates
-
-  var count: Size = 0
-  spec var left = @keys().filter(key => low <= key <= high)
-  for key in @range(low, high) {
-    invariant every other: u64 { left.has(other) == _rest.will_visit(other) }
-    invariant count + left.size() == @keys().filter(other => low <= other <= high).size()
-
-    count += 1
-    spec left = left.without(key)
+    // If both reasons are true, the one that's given is that a key would pass the largest integer.
+    if @floor(high) is some(last) and last - low > room { fail :past_largest }
+    fail :occupied(new_key)
   }
 
-  prove left == SpecSet<u64>()
-  count
+  proof counts_keys(seen, @keys().filter(key => move.covers(key)))
+  survey
 }
 
-// Does what `range(low, high).list()` does, in a way that a proof can follow.
-fn PredecessorSet.list_range(self, low: u64, high: u64) -> List<u64> {
-  claim lists_keys(result, @keys(), low, high)
+// Returns the keys in a move's range, in order.
+fn PredecessorSet.keys_to_move(self, move: Move, survey: Survey) -> List<u64> {
+  proved require move.is_surveyed(@keys(), survey)
+  claim move.is_planned(@keys(), result) and result.size == survey.count
 
-  var keys = List<u64>(), walk = @range(low, high)
-  spec var from = Int(low)
-  while walk.next() is some(key) {
-    invariant low <= from
-      and (from == low or from <= high + 1)
-      and lists_keys(keys, @keys(), low, from - 1)
+  if survey.count <= max_surveyed_keys { return copy survey.keys[..survey.count] }
+
+  var keys = List<u64>()
+  keys.reserve_exact(survey.count)
+  spec var from = Int(move.low)
+  for key in @range(move.low, move.high) {
+    invariant move.low <= from and (from == move.low or from <= move.high + 1)
+    invariant lists_keys(keys, @keys(), move.low, from - 1)
     invariant every other: u64 {
-      walk.will_visit(other) == (@keys().has(other) and from <= other <= high)
+      _rest.will_visit(other) == (@keys().has(other) and from <= other <= move.high)
     }
-
-    decreases largest + 1 - from
 
     keys.push(key)
     spec from = key + 1
   }
 
+  proof counts_keys(keys, @keys().filter(key => move.covers(key)))
   keys
 }

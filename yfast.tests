@@ -606,6 +606,17 @@ test "every move at the ends of the number line agrees with a sorted list" {
   }
 }
 
+test "a move of any length agrees with a sorted list, if only its last key may be refused" {
+  count = each(1..=40)
+  var keys = List.filled_by(count, k => 10 * u64(k)) + [1000]
+  var set = PredecessorSet.of(keys)
+  high = keys[count - 1]
+  for destination in [0, 1000 - high, largest -% high +% 1, 1001 - high] {
+    expect_set_move(edit set, edit keys, Move { low: 0, high, destination })
+    expect_sound(set, keys)
+  }
+}
+
 // A step moves a run of the stored keys, since a range that's drawn at random would seldom have any
 // or meet others. It's aimed at a stored key or at an end of the number line, and may just miss.
 type Aim = at_key(Sixteenths) | in_place | to_zero | to_largest | anywhere(u64)

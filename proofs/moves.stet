@@ -13,6 +13,21 @@ spec fn Move.is_planned(self, keys: SpecSet<u64>, list: [u64]) -> Bool {
   lists_keys(list, keys, @low, @high) and every key in list { @has_room(keys, key) }
 }
 
+// Whether this counts these keys, and has them all if there are few enough.
+spec fn Survey.describes(self, list: [u64]) -> Bool {
+  @count == list.size and (@count > max_surveyed_keys or @keys[..@count] == list)
+}
+
+// Whether the survey is of the keys in the range, and each has room.
+spec fn Move.is_surveyed(self, keys: SpecSet<u64>, survey: Survey) -> Bool {
+  survey.count == keys.filter(key => @covers(key)).size()
+    and (survey.count > max_surveyed_keys
+      or lists_keys(survey.keys[..survey.count], keys, @low, @high))
+    and every key: u64 {
+      if keys.has(key) and @covers(key) { @has_room(keys, key) }
+    }
+}
+
 // Whether the entries have these keys' new places, and their values in `map`.
 spec fn Move.has_entries<V: Owned>(
   self,
