@@ -1,7 +1,7 @@
 # Notes
 
 ## Open questions
-- **What if a moved key would land on a stored key that isn't moving?** The ticket doesn't say. The move is refused, in a set as in a map, since going on would lose a key or a value that I never removed (rules 2 and 7). Landing between such keys is fine.
+None.
 
 ## Rules that always hold
 Rules 7 to 9 are for the map, and the rest are for the set too.
@@ -16,6 +16,8 @@ Rules 7 to 9 are for the map, and the rest are for the set too.
 9. A map keeps no value that I removed or replaced.
 10. The keys that I move keep their order, their distances from each other and, in a map, their values.
 11. A refused move changes nothing.
+12. A move that only counts, or is refused, needs no more memory for a million keys than for ten.
+13. My program can be released whatever its map's values are, and under `must terminate` or `must only panic explicitly`. That includes a plain loop over any walk, and the plain distance between a query and its neighbor.
 
 ## Other rules
 The owner has settled these, for the set and for the map.
@@ -28,3 +30,7 @@ The owner has settled these, for the set and for the map.
 - **With ten million 64-bit values, the map has to beat a set with a hash map beside it.** For timestamps, addresses and scattered keys, it peaks at less memory, gives a neighbor with its value faster, and walks the whole map at least five times as fast. Shorter walks needn't gain as much.
 - **A move copies no value, and takes about as long as removing and storing the moved keys would,** however wide its range is and however many other keys there are.
 - **Only stored keys can make a move pass the largest integer.** An empty end of its range may.
+- **A move that would land on a stored key outside its range is refused.** Landing between such keys is fine.
+- **A random seed is enough against keys that are chosen to collide.**
+- **An occasional change may pause,** and README.md says for how long.
+- **A program that says `must not panic` needn't be released.**

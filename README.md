@@ -89,12 +89,21 @@ It returns how many keys were in the range, which is zero if `low > high`. If `d
 - **`:past_largest`** if a stored key would pass the largest integer. An empty end of the range may pass it.
 - **`:occupied(key)`** if a key would land on that stored key, which is outside the range. Landing between such keys is fine. To replace what's at the destination, remove it first.
 
+## Releasing your program
+A program that uses this package can be released whatever its map's values are, including functions. It may also have either or both of these lines:
+- **`must terminate`.** Any call can be used, and so can a plain loop over any walk.
+- **`must only panic explicitly`.** The larger minus the smaller of a query and its neighbor needs no check, as in the map's example above.
+
+A program that says **`must not panic` can't be released**, because of [what's checked at run time](#at-run-time).
+
+Your `stet prove` or release proves some of the package's claims again. The first time, that takes about a minute, and longer with several types of value.
+
 ## How it works
 - **Blocks** (src/block.stet) take 256 bytes, and are searched and changed with vector instructions. A wide one holds 7 to 28 sorted keys. A narrow one holds 7 to 57 that share their top 32 bits. Only a set's sole block may have fewer. A full block splits, and one that gets too small merges with a neighbor or shares its keys (packing.stet).
 - **A block also has a copy of the nearest key on each side,** if it can hold that key, so most queries read just one block (fences.stet).
 - **A block's representative** is the lowest key that it may hold. A split picks the one that ends in the most zero bits, of those that leave enough keys on each side.
 - **The trie** (src/trie.stet) files each representative's prefixes in a flat hash table (src/prefix_table.stet). They stop where only zeros remain. A binary search over their lengths finds a query's longest filed prefix, and the digit after it picks the block.
-- **The search begins at the length that suits the keys** (src/layout.stet). That length's digit has up to 12 bits, and the others' have up to four. The trie reviews the choice as the set changes, and files its prefixes again if another is clearly better. So an occasional insertion or removal takes time in proportion to the number of blocks, as one that resizes or rehashes the table does.
+- **The search begins at the length that suits the keys** (src/layout.stet). That length's digit has up to 12 bits, and the others' have up to four. The trie reviews the choice as the set changes, and files its prefixes again if another is clearly better. So an occasional insertion or removal takes time in proportion to the number of blocks, as one that resizes or rehashes the table does. Such a pause was measured at 0.4 s among 64 million evenly spaced keys, and at 0.55 s among ten million in far-apart runs of 30.
 - **A map is a set and a row of values for each block** (map.stet and src/rows.stet). A value has the same position in its row as its key does in the block, so one search finds both. When blocks split or merge, their values are dealt out again.
 
 ## Speed and memory
@@ -145,16 +154,18 @@ A row has room for at most about four times the values that it holds. Rows are s
 bench/map.stet measures one line of the table in each run.
 
 ### Moves
-A move lists its keys, checks their new places, removes them all and stores them again. So its time follows the number of keys that it moves, and not the range's width or the number of other keys. The check adds at most one query for each. In a set or a map of a million keys, moves of one key up to all of them took 0.85 to 1.3 times as long as listing, removing and storing those keys by hand. bench/moves.stet makes that comparison.
+A move checks its keys' new places, lists the keys, removes them all and stores them again. So its time follows the number of keys that it moves, and not the range's width or the number of other keys. The check adds at most one query for each. In a set or a map of a million keys, moves of one key up to all of them took 0.85 to 1.3 times as long as listing, removing and storing those keys by hand. bench/moves.stet makes that comparison.
 
-While it runs, a move holds a list of its keys, and a map's also holds a list of their entries. Moving all of 50 million evenly spaced keys took 2.6 s in a set, and raised its peak from 317 to 759 MiB. In a map of 64-bit values it took 7 s, and raised the peak from 777 to 1,940 MiB.
+A move that only counts, or is refused, allocates nothing. Counting 50 million keys took 0.1 s.
+
+While it runs, a move that's made holds a list of its keys, and a map's also holds a list of their entries. Moving all of 50 million evenly spaced keys took 2.6 s in a set, and raised its peak from 317 to 759 MiB. In a map of 64-bit values it took 7 s, and raised the peak from 777 to 1,940 MiB.
 
 ## What's proved and what's tested
 ### The set
 These are proved for every set, whatever calls made it:
 - **Neighbors.** `floor`, `ceiling`, `predecessor`, `successor`, `first` and `last` return the nearest stored key, or none just when there isn't one. That includes zero and the largest integer. `has`, `size` and `is_empty` agree with the stored keys.
 - **Changes.** A new set is empty, and `of` stores just the list's keys. `insert` and `remove` add or remove just that key, and return whether they did.
-- **Walks.** A range gives each stored key in it once, in order, and nothing else.
+- **Walks.** A range gives each stored key in it once, in order, and nothing else, and then it ends.
 - **Blocks.** A narrow one has at most 57 keys and a wide one 28, and each has at least 7 unless it's the only one. Its copy of a neighbor's key is never wrong.
 - **Prefixes.** The table has the empty prefix, and each representative's prefixes at the trie's lengths, up to where only zeros remain. It has no others.
 - **Probes.** A search for a key's block looks up at most five different prefixes. A `floor` or a `ceiling` makes one probe, and then at most two such searches. The table is at most a third full.
@@ -182,7 +193,7 @@ These are proved for every map whose values are `u64`, `Text` or `List<Int>`, wh
 
 The claims are on the methods in map.stet and map_walks.stet, in proofs/rules.stet, and in proved.stet for `get`.
 
-Other types of value use the same code, but a proof covers one type at a time. Your own `stet prove` or release proves some of these claims again for your type. That fails for now if the type holds a function, so such a program runs but can't be released (REVIEWS.md).
+Other types of value use the same code, but a proof covers one type at a time. Your own `stet prove` or release proves some of these claims again for your type. That's tested for nine types, most of which hold a function, and [isn't proved for every type](#importers).
 
 These are only tested:
 - **Memory follows the number of entries.** The test measures the room that the rows and the set's lists really hold, as nine shapes of 4,000 keys come and go.
@@ -199,11 +210,13 @@ These are proved for every set, and for every map of those three types of value:
 - **The count** is the number of keys that were in the range.
 - **A move is refused just when** a stored key would pass the largest integer, or land on one that's outside the range. The reason that it gives is true.
 - **A refused move changes nothing,** and nor does one whose destination is `low`.
+- **Checking and counting a move's keys allocates nothing.**
 - **A move ends,** and all that's proved above still holds after it.
 
-The claims are on the two methods in moves.stet, and in proved.stet.
+The claims are in moves.stet and proved.stet.
 
 These are only tested:
+- **A move that only counts, or is refused, allocates nothing after that check.** Every move that's compared with a sorted list is measured, and so are four of a million keys.
 - **Values aren't copied.** One test moves values that can't be, and another limits the bytes that a move of large ones allocates.
 - **A small move is quick,** however wide its range is and however many keys it lands around. test/large_moves.stet allows ten seconds for 200,000 moves of the last of a million keys, and for 100,000 moves of two keys to either side of the rest. It also checks the built code on moves of all million.
 - **A map that keeps moving doesn't grow.**
@@ -215,8 +228,13 @@ These are checked:
 - A set panics at about 2^31 blocks of one kind, which would take 512 GB.
 - A few counters that go up or down by one are checked for overflow, which would take at least 2^56 steps.
 - Two recursive functions, which search and split blocks, check that the stack has room.
-- A map panics if a key has no value in its row. That's proved not to happen, but an importer's release can't use claims for the indexes in generic code (places.stet).
+- A map panics if a key has no value in its row. That's proved not to happen.
 
-`stet add` reports those as 2 panics and 9 unproved guards. It also reports 6 loops that may not end, since it doesn't use the claims that prove they do.
+`stet add` reports those as 2 panics and 10 unproved guards. It also reports 6 loops that may not end, since it doesn't use the claims that prove they do. A release under `must terminate` does use them.
 
-A program that imports this package proves the package's indexes and sums again in its own `stet prove` or release, which takes about a minute the first time. Run slow/importer.sh after you change a proof or the map's generic code, to check that both still pass.
+### Importers
+That a program which imports this package can be released is only tested:
+- slow/releases.sh releases the six programs in slow/cases/, and checks what they print. test/release.sh does that for one of them.
+- slow/importer.sh releases a program that makes every call under both `must` lines, with nine types of value.
+
+Run both after you change a claim, a proof or the map's generic code, since the package's own proof can pass when an importer's doesn't.

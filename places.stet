@@ -1,7 +1,7 @@
 // Says where a set keeps a key, so that a map can keep the value in the same place.
 //
-// These mustn't be generic or `inline`. An importer's release proves the indexes in generic code
-// again, with all that's inlined there, and can't use the set's claims to do so.
+// These aren't generic or `inline`, since an importer's release proves the indexes in generic code
+// again for each type of value, with all that's inlined there.
 
 part of yfast
 

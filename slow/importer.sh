@@ -107,5 +107,5 @@ fn main() {
 END
 stet prove --fresh
 
-# A release asks more of generic code than `stet prove` does. Its indexes can't rest on claims.
+# A release asks more of generic code than `stet prove` does.
 stet release

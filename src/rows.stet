@@ -2,8 +2,8 @@
 //
 // A row is a list of its own, since a value's type has no default to fill a block's spare places.
 //
-// An importer's release can't use claims to prove the indexes in generic code, so these are tested.
-// The claims show that the tests never fail.
+// An importer's release has to prove the indexes in generic code again, so these are tested
+// instead. The claims show that the tests never fail.
 
 must only panic explicitly
 
