@@ -65,7 +65,7 @@ A lookup, a neighbor or a walk borrows the value, and doesn't copy it. A copy of
 demo/main.stet uses a map to trace addresses to the functions that they fall in. Build it with `stet build demo/main.stet -o tmp/demo`, and run `tmp/demo`.
 
 ## Moving a range
-`move_range(low, high, destination)` moves each stored key from `low` to `high`, including both, to `destination` plus its distance from `low`. Keys may move up or down, and the range's new place may overlap its old one. In a map, each value goes with its key, and isn't copied.
+`move_range(low, high, destination)` moves each stored key from `low` to `high`, including both, to `destination` plus its distance from `low`. Keys may move up or down, and the range's new place may overlap its old one. In a map, each value goes with its key, and isn't copied. A move takes about as long as removing and storing the moved keys would, however wide its range is and however many other keys there are.
 
 ```stet
 import local/yfast { PredecessorMap }
@@ -103,7 +103,7 @@ Your `stet prove` or release proves some of the package's claims again. The firs
 - **A block also has a copy of the nearest key on each side,** if it can hold that key, so most queries read just one block (fences.stet).
 - **A block's representative** is the lowest key that it may hold. A split picks the one that ends in the most zero bits, of those that leave enough keys on each side.
 - **The trie** (src/trie.stet) files each representative's prefixes in a flat hash table (src/prefix_table.stet). They stop where only zeros remain. A binary search over their lengths finds a query's longest filed prefix, and the digit after it picks the block.
-- **The search begins at the length that suits the keys** (src/layout.stet). That length's digit has up to 12 bits, and the others' have up to four. The trie reviews the choice as the set changes, and files its prefixes again if another is clearly better. So an occasional insertion or removal takes time in proportion to the number of blocks, as one that resizes or rehashes the table does. Such a pause was measured at 0.4 s among 64 million evenly spaced keys, and at 0.55 s among ten million in far-apart runs of 30.
+- **The search begins at the length that suits the keys** (src/layout.stet), and stops as soon as it has the block. That length's digit has up to 12 bits, and the others' have up to four. The trie reviews the choice as the set changes, and files its prefixes again if another is clearly better. So an occasional insertion or removal takes time in proportion to the number of blocks, as one that resizes or rehashes the table does. Such a pause was measured at 0.4 s among 64 million evenly spaced keys, and at 0.55 s among ten million in far-apart runs of 30.
 - **A map is a set and a row of values for each block** (map.stet and src/rows.stet). A value has the same position in its row as its key does in the block, so one search finds both. When blocks split or merge, their values are dealt out again.
 
 ## Speed and memory
