@@ -1,76 +1,11 @@
 import sim
-
-// A sorted list of entries, which is what a map is compared with.
-type Model { entries: List<(u64, Text)> = [] }
-
-fn Model.position(self, key: u64) -> Int { @entries.partition_point(entry => entry.0 < key) }
-
-fn Model.put(edit self, key: u64, value: Str) -> Text? {
-  at = @position(key)
-  if @entries.get(at)?.0 == key { return replace(edit @entries[at].1, value) }
-  @entries.insert(at, (key, value))
-  none
-}
-
-fn Model.remove(edit self, key: u64) -> Text? {
-  at = @position(key)
-  if @entries.get(at)?.0 == key { @entries.remove(at).1 } else { none }
-}
-
-fn Model.keys(self) -> List<u64> { @entries.map(entry => entry.0) }
-
-// Checks the set's rules, and that the map holds these entries and no other value.
-fn expect_entries(map: PredecessorMap<Text>, model: Model) {
-  expect_sound(map.set, model.keys())
-  expect map.size == model.entries.size and map.is_empty() == model.entries.is_empty()
-  for (key, value) in model.entries { expect map.has(key) and map.get(key) == value }
-
-  ids = block_ids(map.set)
-  expect rows.count(map.rows) == ids.size
-  expect ids.sum(id => map.rows.at(id).size) + Int(map.largest_value is not none) == map.size
-}
-
-fn copied<V: Copy + Owned>(entry: (u64, read V)?) -> (u64, V)? {
-  (key, value) = try entry
-  (key, copy value)
-}
-
-// Tries the ends of the number line, and both sides of every key and every representative.
-fn expect_nearest_entries(map: PredecessorMap<Text>, model: Model) {
-  entries = model.entries
-  expect copied(map.first()) == entries.first() and copied(map.last()) == entries.last()
-  representatives = block_ids(map.set).map(id => map.set.core.blocks.span(id).low)
-  for point in sorted_once(model.keys() + representatives + [largest]) {
-    for query in [point -% 1, point, point +% 1] {
-      (below, up_to) = (model.position(query), entries.partition_point(entry => entry.0 <= query))
-      expect copied(map.predecessor(query)) == entries[..below].last()
-      expect copied(map.floor(query)) == entries[..up_to].last()
-      expect copied(map.ceiling(query)) == entries[below..].first()
-      expect copied(map.successor(query)) == entries[up_to..].first()
-      expect (map.get(query) is not none) == (below < up_to) and map.has(query) == (below < up_to)
-    }
-  }
-}
-
-fn walked_up<V: Copy + Owned>(map: PredecessorMap<V>, low: u64, high: u64) -> List<(u64, V)> {
-  map.range(low, high).map(((key, value)) => (key, copy value))
-}
-
-fn walked_down<V: Copy + Owned>(map: PredecessorMap<V>, low: u64, high: u64) -> List<(u64, V)> {
-  map.range_descending(low, high).map(((key, value)) => (key, copy value))
-}
+import ./tests/keys { Order, Shape, Steps, in_order, keys_of, sorted_once }
+import ./tests/model { Model, Ticket, copied, stored, walked_down, walked_up }
 
 fn expect_walks(map: PredecessorMap<Text>, model: Model, low: u64, high: u64) {
   expected = model.entries.filter(entry => low <= entry.0 <= high)
   expect walked_up(map, low, high) == expected
   expect walked_down(map, low, high) == expected.reversed()
-}
-
-// Stores each key in turn, with its position in the list as its value.
-fn stored(keys: [u64], seed: u64 = 0) -> (PredecessorMap<Text>, Model) {
-  var map = PredecessorMap<Text>.new(seed), model = Model {}
-  for i, key in keys { expect map.put(key, "{i}") == model.put(key, "{i}") }
-  (map, model)
 }
 
 test "an empty map has nothing" {
@@ -179,9 +114,6 @@ test "any mix of changes to a map agrees with a sorted list, and with a set" (
   expect_walks(map, model, pool[pool.size / 4], pool[pool.size * 3 / 4])
   expect map.range().map(entry => entry.0) == set.range().list()
 }
-
-// A value of this type can't be copied or compared, and has no default.
-unique type Ticket { number: Int }
 
 test "a value only has to be movable" {
   var map = PredecessorMap<Ticket>.new()
@@ -314,18 +246,6 @@ test "a map hashes its prefixes by its own seed" {
 
   expect trie.homes_of(map.set.core.trie, codes)
     == trie.homes_of(PredecessorSet.new(seed).core.trie, codes)
-}
-
-// A row's first allocation has room for four values.
-fn expect_room_in_proportion(edit map: PredecessorMap<u64>, bytes_per_entry: Int) {
-  var bytes = measured_bytes(edit map.set) + rows.measured_bytes(edit map.rows)
-  for id in block_ids(map.set) {
-    room = rows.room(edit map.rows, id)
-    expect room <= 4 * max(map.rows.at(id).size, 1)
-    bytes += 8 * room
-  }
-
-  expect bytes <= 2048 + bytes_per_entry * map.size
 }
 
 test "a map of numbers takes at most 65 bytes an entry, and gives memory back as it shrinks" {

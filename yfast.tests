@@ -1,5 +1,20 @@
+// The checks that the tests share, and then the set's tests. The map's are in map.tests.
+//
+// A check that looks inside a set or a map has to be here for those files to see it. The helpers
+// that don't are in tests/.
+
 import random
 import sim
+import ./tests/keys { Order, Shape, Sixteenths, Steps, in_order, keys_of, sorted_once }
+import ./tests/model { Model, copied }
+
+// ---- The shared checks ----
+
+fn inserted(keys: [u64]) -> PredecessorSet {
+  var set = PredecessorSet.new()
+  for key in keys { set.insert(key) }
+  set
+}
 
 // Returns the ids of the blocks, in order.
 fn block_ids(set: PredecessorSet) -> List<BlockId> {
@@ -68,59 +83,52 @@ fn expect_range(set: PredecessorSet, keys: [u64], low: u64, high: u64) {
   expect set.range_descending(low, high).list() == expected.reversed()
 }
 
-type Shape =
-  | scattered
-  | from_zero
-  | to_largest
-  | across_middle
-  | clusters
-  | every_scale
-  | addresses
-  | half_edges
-  | sparse
-
-// Returns keys in no particular order. Some shapes repeat a few. The last two mix narrow blocks
-// with wide ones.
-fn keys_of(shape: Shape, count: Size, seed: u64) -> List<u64> {
-  var rng = random.new(seed)
-  centers = List.filled_by(count / 100 + 1, _ => rng.next())
-  var keys = List.filled_by(count, i => match shape {
-    :scattered => rng.next()
-    :from_zero => u64(i)
-    :to_largest => largest - u64(i)
-    :across_middle => (u64(1) << 63) - u64(count / 2) + u64(i)
-    :clusters => centers[i / 100] +% u64(i % 100)
-    :every_scale => rng.next() >> rng.below(64)
-    :addresses => 0x7fff_0000_0000 + 4096 * u64(i)
-    :half_edges => (u64(i / 90 + 1) << 32) - 45 + u64(i % 90)
-    :sparse => u64(rng.below(count << 27))
-  })
-
-  rng.shuffle(edit keys)
-  keys
+// Unlike the estimate below, this would notice a list that kept its memory. It counts spare room.
+fn measured_bytes(edit set: PredecessorSet) -> Int {
+  blocks.measured_bytes(edit set.core.blocks) + trie.measured_bytes(edit set.core.trie)
 }
 
-type Order = shuffled | ascending | descending
+// Checks the set's rules, and that the map holds these entries and no other value.
+fn expect_entries(map: PredecessorMap<Text>, model: Model) {
+  expect_sound(map.set, model.keys())
+  expect map.size == model.entries.size and map.is_empty() == model.entries.is_empty()
+  for (key, value) in model.entries { expect map.has(key) and map.get(key) == value }
 
-fn in_order(keys: [u64], order: Order) -> List<u64> {
-  match order {
-    :shuffled => keys
-    :ascending => keys.sorted()
-    :descending => keys.sorted().reversed()
+  ids = block_ids(map.set)
+  expect rows.count(map.rows) == ids.size
+  expect ids.sum(id => map.rows.at(id).size) + Int(map.largest_value is not none) == map.size
+}
+
+// Tries the ends of the number line, and both sides of every key and every representative.
+fn expect_nearest_entries(map: PredecessorMap<Text>, model: Model) {
+  entries = model.entries
+  expect copied(map.first()) == entries.first() and copied(map.last()) == entries.last()
+  representatives = block_ids(map.set).map(id => map.set.core.blocks.span(id).low)
+  for point in sorted_once(model.keys() + representatives + [largest]) {
+    for query in [point -% 1, point, point +% 1] {
+      (below, up_to) = (model.position(query), entries.partition_point(entry => entry.0 <= query))
+      expect copied(map.predecessor(query)) == entries[..below].last()
+      expect copied(map.floor(query)) == entries[..up_to].last()
+      expect copied(map.ceiling(query)) == entries[below..].first()
+      expect copied(map.successor(query)) == entries[up_to..].first()
+      expect (map.get(query) is not none) == (below < up_to) and map.has(query) == (below < up_to)
+    }
   }
 }
 
-fn sorted_once(keys: [u64]) -> List<u64> {
-  var sorted = keys.sorted()
-  sorted.dedup()
-  sorted
+// A row's first allocation has room for four values.
+fn expect_room_in_proportion(edit map: PredecessorMap<u64>, bytes_per_entry: Int) {
+  var bytes = measured_bytes(edit map.set) + rows.measured_bytes(edit map.rows)
+  for id in block_ids(map.set) {
+    room = rows.room(edit map.rows, id)
+    expect room <= 4 * max(map.rows.at(id).size, 1)
+    bytes += 8 * room
+  }
+
+  expect bytes <= 2048 + bytes_per_entry * map.size
 }
 
-fn inserted(keys: [u64]) -> PredecessorSet {
-  var set = PredecessorSet.new()
-  for key in keys { set.insert(key) }
-  set
-}
+// ---- The set's tests ----
 
 test "an empty set has nothing" {
   set = PredecessorSet.new()
@@ -274,12 +282,6 @@ test "the rules hold as a set is emptied, and nothing is left behind" {
   expect set.core.blocks.count() == 1 and blocks.reserved_bytes(set.core.blocks) <= 512
 }
 
-// A step adds or removes a run of a pool's keys, since single keys would seldom split or merge a
-// block.
-type Sixteenths = Int where 0 <= it < 16
-data Step { is_insert: Bool, start: Sixteenths, length: Sixteenths, is_every_other: Bool }
-type Steps = List<Step> where it.size <= 16
-
 test "any mix of changes agrees with a sorted list" (shape: Shape, seed: u64, steps: Steps) {
   pool = sorted_once(keys_of(shape, 800, seed))
   var model = pool.filter(key => key % 3 == 0)
@@ -375,11 +377,6 @@ test "memory follows the number of keys up and down, however they're scattered" 
     set.remove(key)
     expect_memory_in_proportion(set)
   }
-}
-
-// Unlike the estimate above, this would notice a list that kept its memory. It counts spare room.
-fn measured_bytes(edit set: PredecessorSet) -> Int {
-  blocks.measured_bytes(edit set.core.blocks) + trie.measured_bytes(edit set.core.trie)
 }
 
 test "common shapes take at most 50 bytes a key, and give memory back as they shrink" {
