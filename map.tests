@@ -287,134 +287,3 @@ test "a map that slides over timestamps doesn't grow" {
 
   expect_room_in_proportion(edit map, 65)
 }
-
-test "a library's symbols move to its new address" {
-  var map =
-    PredecessorMap<Text>.of([(4096, "main"), (4608, "parse"), (6400, "render"), (20_000, "plugin")])
-  expect map.move_range(4096, 8191, 65_536) == 3
-  expect walked_up(map, 0, largest)
-    == [(20_000, "plugin"), (65_536, "main"), (66_048, "parse"), (67_840, "render")]
-  expect map.floor(66_100) is some((66_048, "parse")) and map.floor(4660) is none
-}
-
-test "a range's new place may overlap its old one, in either direction" {
-  entries = List.filled_by(10_000, k => (10 * u64(k), k))
-  var map = PredecessorMap.of(entries)
-  expect map.move_range(0, 99_990, 10) == 10_000 and map.size == 10_000
-  expect copied(map.first()) == (10, 0) and copied(map.last()) == (100_000, 9999)
-  expect map.get(5000) == 499
-  expect map.move_range(10, 100_000, 0) == 10_000 and walked_up(map, 0, largest) == entries
-}
-
-test "a value moves to the largest integer and back, but not past it" {
-  var map = PredecessorMap<Text>.of([(0, "a"), (5, "b")])
-  at_top = Model { entries: [(largest - 5, "a"), (largest, "b")] }
-  expect map.move_range(0, 100, largest - 5) == 2
-  expect_entries(map, at_top)
-  expect map.move_range(largest - 5, largest, largest - 4) fails :past_largest
-  expect_entries(map, at_top)
-  expect map.move_range(largest - 5, largest, 0) == 2
-  expect_entries(map, Model { entries: [(0, "a"), (5, "b")] })
-}
-
-test "a range moves across the edge between two top halves" {
-  var map = PredecessorMap.of(List.filled_by(100, i => (1000 + u64(i), i)))
-  expect map.move_range(1000, 1099, 4_294_967_246) == 100
-  expect copied(map.successor(4_294_967_295)) == (4_294_967_296, 50)
-  expect map.floor(4_294_967_245) is none
-  expect map.range_descending().map(entry => copy entry.1) == List.filled_by(100, i => 99 - i)
-}
-
-test "a move overwrites no value, even if only its last key would land on one" {
-  keys = List.filled_by(500, i => u64(i)) + [1499]
-  var (map, model) = stored(keys)
-  expect map.move_range(0, 499, 1000) fails :occupied(1499)
-  expect_entries(map, model)
-}
-
-fn expect_map_move(edit map: PredecessorMap<Text>, edit model: Model, move: Move) {
-  Move { low, high, destination } = move
-  after = keys_after_move(model.keys(), low, high, destination) catch expected {
-    var refusal: MoveRefusal? = none
-    bytes = sim.bytes_allocated(() => {
-      _ = map.move_range(low, high, destination) catch reason { refusal = reason }
-    })
-
-    expect refusal == expected and bytes == 0
-    return
-  }
-
-  var count = 0
-  bytes = sim.bytes_allocated(() => { count = map.move_range(low, high, destination) })
-  expect count == model.keys().count(key => low <= key <= high)
-  expect bytes == 0 or (count > 0 and destination != low)
-  for at, key in after { model.entries[at].0 = key }
-  model.entries.sort_by(entry => entry.0)
-}
-
-test "every move of a map at the ends of the number line agrees with a sorted list" {
-  for start in edge_subsets() {
-    for move in edge_moves() {
-      var (map, model) = stored(start)
-      expect_map_move(edit map, edit model, move)
-      expect walked_up(map, 0, largest) == model.entries and map.size == start.size
-    }
-  }
-}
-
-test "any mix of a map's moves agrees with a sorted list" (
-  shape: Shape,
-  seed: u64,
-  steps: MoveSteps,
-) {
-  var (map, model) = stored(keys_of(shape, 300, seed), seed)
-  for step in steps {
-    expect_map_move(edit map, edit model, step.move_in(model.keys()))
-    expect_entries(map, model)
-  }
-
-  expect_nearest_entries(map, model)
-}
-
-test "values that can't be copied can be moved" {
-  var map = PredecessorMap<Ticket>.new()
-  for number in 0..200 { expect map.put(u64(number), Ticket { number }) is none }
-  expect map.move_range(0, 199, 50) == 200
-  for number in 0..200 { expect map.remove(u64(number + 50))?.number == number }
-}
-
-test "a value that's none moves like any other" {
-  var map = PredecessorMap<Int?>.of([(1, none), (2, 7)])
-  expect map.move_range(1, 2, 2) == 2 and map.get(1) is none
-  expect map.get(2) is some(none) and map.get(3) is some(some(7))
-}
-
-test "a move doesn't copy what a value holds" {
-  value_size = 100_000
-  var map = PredecessorMap.of(List.filled_by(100, i => (u64(i), List.filled(value_size, u8(i)))))
-  bytes = sim.bytes_allocated(() => { expect map.move_range(0, 99, 1000) == 100 })
-  expect bytes < value_size and map.get(1099) == List.filled(value_size, u8(99))
-}
-
-test "a map that keeps moving doesn't grow" {
-  var map = PredecessorMap.of(List.filled_by(500, i => (u64(i) * 1_000_003, u64(i))))
-  for _ in 0..40 {
-    first = (try map.first()).0
-    expect map.move_range(first, largest, 2 * first + 1_000_000) == 500
-    expect_room_in_proportion(edit map, 65)
-  }
-}
-
-test "a map's move of a million keys takes little memory if it only counts or is refused" {
-  var map = PredecessorMap.of(million_keys_and_one().map(key => (key, key)))
-  bytes = sim.bytes_allocated(() => {
-    expect map.move_range(0, 999_999_000, 0) == 1_000_000
-    expect map.move_range(0, 999_999_000, largest - 5) fails :past_largest
-    expect map.move_range(0, 999_999_000, 1_000_001_000) fails :occupied(2_000_000_000)
-    expect map.move_range(1000, 999_999_000, 0) fails :occupied(0)
-  })
-
-  expect bytes <= 4096 and map.size == 1_000_001
-  expect map.move_range(0, 999_999_000, 7) == 1_000_000 and copied(map.first()) == (7, 0)
-  expect copied(map.predecessor(2_000_000_000)) == (999_999_007, 999_999_000)
-}

@@ -1,11 +1,12 @@
-// The checks that the tests share, and then the set's tests. The map's are in map.tests.
+// The checks that the tests share, and then the set's tests. The others are in map.tests and
+// moves.tests.
 //
 // A check that looks inside a set or a map has to be here for those files to see it. The helpers
 // that don't are in tests/.
 
 import random
 import sim
-import ./tests/keys { Order, Shape, Sixteenths, Steps, in_order, keys_of, sorted_once }
+import ./tests/keys { Order, Shape, Steps, in_order, keys_of, sorted_once }
 import ./tests/model { Model, copied }
 
 // ---- The shared checks ----
@@ -512,158 +513,4 @@ test "bursts of keys at regular intervals don't pile up in the table" {
   (spacing, seed) = each((1_000_000_000, 949), (646 * 4096, 0), (1_134_903_170 * 256, 0))
   keys = bursts(u64(spacing))
   expect_sound(seeded(keys, u64(seed), each(false, true)), keys)
-}
-
-test "a set's keys move, and a range with none moves nothing" {
-  var set = PredecessorSet.of([10, 20, 30])
-  expect set.move_range(15, 100, 1015) == 2
-  expect_sound(set, [10, 1020, 1030])
-  expect set.move_range(40, 50, 500) == 0 and set.move_range(1030, 10, 7) == 0
-  expect set.move_range(0, largest, 0) == 3
-  expect_sound(set, [10, 1020, 1030])
-}
-
-test "only a stored key can take a set's move past the largest integer" {
-  var set = PredecessorSet.of([0, 5])
-  expect set.move_range(0, 100, largest - 5) == 2
-  expect_sound(set, [largest - 5, largest])
-  expect set.move_range(largest - 5, largest, largest - 4) fails :past_largest
-  expect_sound(set, [largest - 5, largest])
-  expect set.move_range(1, 100, largest) == 0 and set.move_range(largest - 5, largest, 0) == 2
-  expect_sound(set, [0, 5])
-}
-
-test "keys may land between those that stay, but not on one" {
-  var set = PredecessorSet.of([10, 20, 30, 115, 130])
-  expect set.move_range(10, 30, 110) fails :occupied(130)
-  expect set.move_range(115, 130, 15) fails :occupied(30)
-  expect_sound(set, [10, 20, 30, 115, 130])
-  expect set.move_range(10, 30, 111) == 3
-  expect_sound(set, [111, 115, 121, 130, 131])
-}
-
-// Returns what each of these sorted keys becomes, or fails if there's no move that keeps them all.
-fn keys_after_move(keys: [u64], low: u64, high: u64, destination: u64) -> List<u64> {
-  after = keys.map(key => {
-    if not low <= key <= high { return copy key }
-    u64.of(i128(destination) + i128(key) - i128(low)) else fail MoveRefusal.past_largest
-  })
-
-  sorted = after.sorted()
-  for at in 1..sorted.size {
-    if sorted[at - 1] == sorted[at] { fail MoveRefusal.occupied(sorted[at]) }
-  }
-
-  after
-}
-
-// Makes a move in a set, and in the sorted list of its keys. One that changes nothing mustn't
-// allocate.
-fn expect_set_move(edit set: PredecessorSet, edit keys: List<u64>, move: Move) {
-  Move { low, high, destination } = move
-  after = keys_after_move(keys, low, high, destination) catch expected {
-    var refusal: MoveRefusal? = none
-    bytes = sim.bytes_allocated(() => {
-      _ = set.move_range(low, high, destination) catch reason { refusal = reason }
-    })
-
-    expect refusal == expected and bytes == 0
-    return
-  }
-
-  var count = 0
-  bytes = sim.bytes_allocated(() => { count = set.move_range(low, high, destination) })
-  expect count == keys.count(key => low <= key <= high)
-  expect bytes == 0 or (count > 0 and destination != low)
-  keys = after.sorted()
-}
-
-const edge_keys: List<u64> = [0, 1, 2, largest - 2, largest - 1, largest]
-
-// Returns each list of the keys at the two ends of the number line.
-fn edge_subsets() -> List<List<u64>> {
-  var subsets: List<List<u64>> = [[]]
-  for key in edge_keys { subsets += subsets.map(subset => subset + [key]) }
-  subsets
-}
-
-fn edge_moves() -> List<Move> {
-  edge_keys.flat_map(low => {
-    edge_keys.flat_map(high => edge_keys.map(destination => Move { low, high, destination }))
-  })
-}
-
-test "every move at the ends of the number line agrees with a sorted list" {
-  for start in edge_subsets() {
-    for move in edge_moves() {
-      var set = PredecessorSet.of(start), keys = copy start
-      expect_set_move(edit set, edit keys, move)
-      expect set.range().list() == keys and set.size == keys.size
-    }
-  }
-}
-
-test "a move of any length agrees with a sorted list, if only its last key may be refused" {
-  count = each(1..=40)
-  var keys = List.filled_by(count, k => 10 * u64(k)) + [1000]
-  var set = PredecessorSet.of(keys)
-  high = keys[count - 1]
-  for destination in [0, 1000 - high, largest -% high +% 1, 1001 - high] {
-    expect_set_move(edit set, edit keys, Move { low: 0, high, destination })
-    expect_sound(set, keys)
-  }
-}
-
-// A step moves a run of the stored keys, since a range that's drawn at random would seldom have any
-// or meet others. It's aimed at a stored key or at an end of the number line, and may just miss.
-type Aim = at_key(Sixteenths) | in_place | to_zero | to_largest | anywhere(u64)
-type Miss = Int where -2 <= it <= 2
-data MoveStep { start: Sixteenths, length: Sixteenths, margin: Miss, aim: Aim, miss: Miss }
-type MoveSteps = List<MoveStep> where it.size <= 8
-
-fn MoveStep.move_in(self, keys: [u64]) -> Move {
-  run = keys[keys.size * @start / 16..].first_items(keys.size * @length / 15 + 1)
-  (low, high) = (run[0] -% u64.wrap(@margin), run[run.size - 1] +% u64.wrap(@margin))
-  aim = match @aim {
-    :at_key(place) => keys[keys.size * place / 16] -% u64.wrap(@margin)
-    :in_place => low
-    :to_zero => 0
-    :to_largest => largest -% (run[run.size - 1] -% low)
-    :anywhere(key) => key
-  }
-
-  Move { low, high, destination: aim +% u64.wrap(@miss) }
-}
-
-test "any mix of a set's moves agrees with a sorted list" (
-  shape: Shape,
-  seed: u64,
-  steps: MoveSteps,
-) {
-  var keys = sorted_once(keys_of(shape, 400, seed))
-  var set = PredecessorSet.of(keys, seed)
-  for step in steps {
-    expect_set_move(edit set, edit keys, step.move_in(keys))
-    expect_sound(set, keys)
-  }
-
-  expect_all_neighbors(set, keys)
-}
-
-fn million_keys_and_one() -> List<u64> {
-  List.filled_by(1_000_000, k => 1000 * u64(k)) + [2_000_000_000]
-}
-
-test "a set's move of a million keys takes little memory if it only counts or is refused" {
-  var set = PredecessorSet.of(million_keys_and_one())
-  bytes = sim.bytes_allocated(() => {
-    expect set.move_range(0, 999_999_000, 0) == 1_000_000
-    expect set.move_range(0, 999_999_000, largest - 5) fails :past_largest
-    expect set.move_range(0, 999_999_000, 1_000_001_000) fails :occupied(2_000_000_000)
-    expect set.move_range(1000, 999_999_000, 0) fails :occupied(0)
-  })
-
-  expect bytes <= 4096 and set.size == 1_000_001
-  expect set.move_range(0, 999_999_000, 7) == 1_000_000
-  expect set.first() == 7 and set.predecessor(2_000_000_000) == 999_999_007
 }
