@@ -2,7 +2,7 @@
 
 import sim
 import ./tests/keys { Shape, Sixteenths, keys_of, sorted_once }
-import ./tests/model { Model, Ticket, copied, stored, walked_up }
+import ./tests/model { Model, Ticket, copied, stored, walked_down, walked_up }
 
 // Returns what each of these sorted keys becomes, or fails if there's no move that keeps them all.
 fn keys_after_move(keys: [u64], low: u64, high: u64, destination: u64) -> List<u64> {
@@ -126,6 +126,19 @@ test "keys may land between those that stay, but not on one" {
   expect_sound(set, [111, 115, 121, 130, 131])
 }
 
+test "passing the largest integer is the reason given, even if a lower key is blocked too" {
+  var set = PredecessorSet.of([0, 10, largest - 5])
+  expect set.move_range(0, 10, largest - 5) fails :past_largest
+  expect set.move_range(0, 9, largest - 5) fails :occupied(key) and key == largest - 5
+  expect_sound(set, [0, 10, largest - 5])
+}
+
+test "a refusal names the lowest key that's in the way" {
+  var set = PredecessorSet.of([10, 20, 30, 120, 130])
+  expect set.move_range(10, 30, 110) fails :occupied(120)
+  expect set.move_range(120, 130, 20) fails :occupied(20)
+}
+
 test "every move at the ends of the number line agrees with a sorted list" {
   for start in edge_subsets() {
     for move in edge_moves() {
@@ -220,6 +233,30 @@ test "a move overwrites no value, even if only its last key would land on one" {
   var (map, model) = stored(keys)
   expect map.move_range(0, 499, 1000) fails :occupied(1499)
   expect_entries(map, model)
+}
+
+// A survey keeps 16 keys, so the second move has to walk its range again.
+test "a map moves 16 keys, and then 17" {
+  var map = PredecessorMap.of(List.filled_by(17, i => (10 * u64(i), i)))
+  expect map.move_range(0, 150, 5) == 16 and map.move_range(0, 160, 1000) == 17
+  expect copied(map.first()) == (1005, 0) and copied(map.floor(1159)) == (1155, 15)
+  expect copied(map.last()) == (1160, 16) and map.size == 17
+}
+
+test "a move in a copy of a map leaves the original alone" {
+  original = PredecessorMap<Text>.of([(1, "a"), (2, "b")])
+  var moved = copy original
+  expect moved.move_range(1, 2, largest - 1) == 2
+  expect walked_down(moved, 0, largest) == [(largest, "b"), (largest - 1, "a")]
+  expect walked_down(original, 0, largest) == [(2, "b"), (1, "a")]
+}
+
+test "a value that's a set moves with what was inserted in it" {
+  var map = PredecessorMap<PredecessorSet>.new()
+  map.put(7, PredecessorSet.of([100, 200]))
+  if edit map.get(7) is some(set) { set.insert(150) }
+  expect map.move_range(7, 7, 9) == 1 and not map.has(7)
+  expect map.floor(10) is some((9, set)) and set.floor(199) == 150
 }
 
 test "every move of a map at the ends of the number line agrees with a sorted list" {
