@@ -95,9 +95,7 @@ test "any mix of changes to a map agrees with a sorted list, and with a set" (
   var (map, model) = stored(start, seed)
   var set = inserted(start)
   for number, step in steps {
-    run = pool[pool.size * step.start / 16..].first_items(25 * step.length + 1)
-    for i, key in run {
-      if step.is_every_other and i % 2 == 1 { continue }
+    for i, key in step.keys_in(pool, 400) {
       if step.is_insert {
         expect map.put(key, "{number}.{i}") == model.put(key, "{number}.{i}")
         set.insert(key)

@@ -69,13 +69,15 @@ fn expect_neighbors(set: PredecessorSet, keys: [u64], query: u64) {
   expect set.successor(query) == keys[up_to..].first()
 }
 
-// Tries the ends of the number line, and both sides of every key and every representative.
+// Returns the ends of the number line, and both sides of every key and every representative.
+fn queries_for(set: PredecessorSet, keys: [u64]) -> List<u64> {
+  representatives = block_ids(set).map(id => set.core.blocks.span(id).low)
+  sorted_once(keys + representatives + [largest]).flat_map(point => [point -% 1, point, point +% 1])
+}
+
 fn expect_all_neighbors(set: PredecessorSet, keys: [u64]) {
   expect set.first() == keys.first() and set.last() == keys.last()
-  representatives = block_ids(set).map(id => set.core.blocks.span(id).low)
-  for point in sorted_once(keys + representatives + [largest]) {
-    for query in [point -% 1, point, point +% 1] { expect_neighbors(set, keys, query) }
-  }
+  for query in queries_for(set, keys) { expect_neighbors(set, keys, query) }
 }
 
 fn expect_range(set: PredecessorSet, keys: [u64], low: u64, high: u64) {
@@ -100,20 +102,16 @@ fn expect_entries(map: PredecessorMap<Text>, model: Model) {
   expect ids.sum(id => map.rows.at(id).size) + Int(map.largest_value is not none) == map.size
 }
 
-// Tries the ends of the number line, and both sides of every key and every representative.
 fn expect_nearest_entries(map: PredecessorMap<Text>, model: Model) {
   entries = model.entries
   expect copied(map.first()) == entries.first() and copied(map.last()) == entries.last()
-  representatives = block_ids(map.set).map(id => map.set.core.blocks.span(id).low)
-  for point in sorted_once(model.keys() + representatives + [largest]) {
-    for query in [point -% 1, point, point +% 1] {
-      (below, up_to) = (model.position(query), entries.partition_point(entry => entry.0 <= query))
-      expect copied(map.predecessor(query)) == entries[..below].last()
-      expect copied(map.floor(query)) == entries[..up_to].last()
-      expect copied(map.ceiling(query)) == entries[below..].first()
-      expect copied(map.successor(query)) == entries[up_to..].first()
-      expect (map.get(query) is not none) == (below < up_to) and map.has(query) == (below < up_to)
-    }
+  for query in queries_for(map.set, model.keys()) {
+    (below, up_to) = (model.position(query), entries.partition_point(entry => entry.0 <= query))
+    expect copied(map.predecessor(query)) == entries[..below].last()
+    expect copied(map.floor(query)) == entries[..up_to].last()
+    expect copied(map.ceiling(query)) == entries[below..].first()
+    expect copied(map.successor(query)) == entries[up_to..].first()
+    expect (map.get(query) is not none) == (below < up_to) and map.has(query) == (below < up_to)
   }
 }
 
@@ -288,9 +286,7 @@ test "any mix of changes agrees with a sorted list" (shape: Shape, seed: u64, st
   var model = pool.filter(key => key % 3 == 0)
   var set = PredecessorSet.of(model, seed)
   for step in steps {
-    run = pool[pool.size * step.start / 16..].first_items(50 * step.length + 1)
-    for i, key in run {
-      if step.is_every_other and i % 2 == 1 { continue }
+    for key in step.keys_in(pool, 800) {
       at = model.partition_point(other => other < key)
       is_stored = model.get(at) == key
       if step.is_insert {

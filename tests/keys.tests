@@ -57,3 +57,10 @@ pub fn sorted_once(keys: [u64]) -> List<u64> {
 pub type Sixteenths = Int where 0 <= it < 16
 pub data Step { is_insert: Bool, start: Sixteenths, length: Sixteenths, is_every_other: Bool }
 pub type Steps = List<Step> where it.size <= 16
+
+// Returns the keys that a step adds or removes, of a pool that was drawn as `pool_count` keys. That
+// may have fewer, once its repeats are gone.
+pub fn Step.keys_in(self, pool: [u64], pool_count: Size) -> List<u64> {
+  run = pool[pool.size * @start / 16..].first_items(pool_count * @length / 16 + 1)
+  run.chunks(if @is_every_other { 2 } else { 1 }).map(chunk => chunk[0])
+}
