@@ -86,7 +86,7 @@ fn expect_range(set: PredecessorSet, keys: [u64], low: u64, high: u64) {
   expect set.range_descending(low, high).list() == expected.reversed()
 }
 
-// Unlike the estimate below, this would notice a list that kept its memory. It counts spare room.
+// Returns the bytes that a set's lists really hold, counting their spare room.
 fn measured_bytes(edit set: PredecessorSet) -> Int {
   blocks.measured_bytes(edit set.core.blocks) + trie.measured_bytes(edit set.core.trie)
 }
@@ -278,7 +278,7 @@ test "the rules hold as a set is emptied, and nothing is left behind" {
   }
 
   expect_sound(set, [])
-  expect set.core.blocks.count() == 1 and blocks.reserved_bytes(set.core.blocks) <= 512
+  expect set.core.blocks.count() == 1 and blocks.measured_bytes(edit set.core.blocks) <= 512
 }
 
 test "any mix of changes agrees with a sorted list" (shape: Shape, seed: u64, steps: Steps) {
@@ -357,22 +357,18 @@ test "a copy of a set is independent of it" {
   expect_sound(emptied, [])
 }
 
-fn expect_memory_in_proportion(set: PredecessorSet) {
-  reserved = blocks.reserved_bytes(set.core.blocks) + trie.reserved_bytes(set.core.trie)
-  expect reserved <= 2048 + 256 * set.size
-}
-
+// This measures after every change. The next two set tighter limits, and measure less often.
 test "memory follows the number of keys up and down, however they're scattered" {
   keys = keys_of(each(Shape.all), 4000, 6)
   var set = PredecessorSet.new()
   for key in keys {
     set.insert(key)
-    expect_memory_in_proportion(set)
+    expect measured_bytes(edit set) <= 2048 + 256 * set.size
   }
 
   for key in keys {
     set.remove(key)
-    expect_memory_in_proportion(set)
+    expect measured_bytes(edit set) <= 2048 + 256 * set.size
   }
 }
 
@@ -445,7 +441,7 @@ test "a window that slides over timestamps doesn't grow" {
   for tick in 0..10_000 {
     set.insert(u64(tick) * 1_000_003)
     if set.size > 200 { set.remove(try set.first()) }
-    expect_memory_in_proportion(set)
+    expect measured_bytes(edit set) <= 2048 + 256 * set.size
   }
 
   expect_sound(set, List.filled_by(200, i => u64(9800 + i) * 1_000_003))

@@ -4,12 +4,6 @@ pub fn keys_in(blocks: Blocks, id: BlockId) -> List<u64> {
   keys[..size].list()
 }
 
-// Returns the most bytes that can be reserved. A list may have twice the room that it needed at its
-// peak.
-pub fn reserved_bytes(blocks: Blocks) -> Int {
-  2 * (blocks.narrow.peak_size + blocks.wide.peak_size) * 256
-}
-
 // Returns the bytes that the lists really hold.
 pub fn measured_bytes(edit blocks: Blocks) -> Int {
   256 * (dense_list.room(edit blocks.narrow) + dense_list.room(edit blocks.wide))

@@ -2,10 +2,6 @@ import ./memory { room_in }
 
 pub fn code_of(nodes: Nodes, node: Node) -> u64 { nodes.codes[node >> nodes.digit_bits] }
 
-// Returns the most bytes that can be reserved. A list may have twice the room that it needed at its
-// peak.
-pub fn reserved_bytes(nodes: Nodes) -> Int { 2 * nodes.peak_size * (8 + (4 << nodes.digit_bits)) }
-
 // Returns the bytes that the lists really hold.
 pub fn measured_bytes(edit nodes: Nodes) -> Int {
   8 * room_in(edit nodes.codes) + 4 * room_in(edit nodes.cells)

@@ -36,14 +36,6 @@ pub fn expect_prefixes(trie: Trie, representatives: [u64]) {
   }
 }
 
-// Returns the most bytes that the trie's lists can have reserved.
-pub fn reserved_bytes(trie: Trie) -> Int {
-  slot_bytes = 16
-  nodes.reserved_bytes(trie.main_nodes)
-    + nodes.reserved_bytes(trie.other_nodes)
-    + trie.prefixes.slot_count() * slot_bytes
-}
-
 // Returns the bytes that the trie's lists really hold.
 pub fn measured_bytes(edit trie: Trie) -> Int {
   nodes.measured_bytes(edit trie.main_nodes)
