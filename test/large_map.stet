@@ -3,10 +3,9 @@
 
 import random
 import yfast { PredecessorMap }
+import ./common { Mismatch, queries_around, varied_keys }
 
 const key_count = 2_000_000
-
-data Mismatch { what: Text }
 
 // A key's value says which key it was given to, and in which round.
 fn value_for(key: u64, round: Int) -> Text { "{key.hex(16)} from round {round}" }
@@ -54,17 +53,9 @@ fn check(map: PredecessorMap<Text>, keys: [u64], queries: [u64], round: Int) {
 }
 
 fn main() {
-  // The keys come in runs that start anywhere, and are spaced at any scale.
-  var rng = random.new(1), keys: List<u64> = [0, u64.max_value()]
-  while keys.size < key_count {
-    (start, spacing) = (rng.next(), u64(1) << rng.below(56))
-    for i in 0..rng.below(200) { keys.push(start +% u64(i) * spacing) }
-  }
-
-  keys.sort()
-  keys.dedup()
-  rng.shuffle(edit keys)
-  queries = keys[..20_000].flat_map(key => [key -% 1, key, key +% 1, rng.next()])
+  var rng = random.new(1)
+  var keys = varied_keys(edit rng, key_count)
+  queries = queries_around(edit rng, keys[..20_000])
 
   // Each key is listed twice.
   pairs = [0, 1].flat_map(round => keys.map(key => (key, value_for(key, round))))

@@ -2,12 +2,11 @@
 // however many keys there are, and that a large one keeps every key and value.
 
 import yfast { MoveRefusal, PredecessorMap, PredecessorSet }
+import ./common { Mismatch }
 
 const largest = u64.max_value()
 const round_count = 100_000
 const time_limit = 10s
-
-data Mismatch { what: Text }
 
 fn check(what: Str, is_right: Bool) {
   if not is_right { fail Mismatch { what } }

@@ -3,10 +3,9 @@
 
 import random
 import yfast { PredecessorSet }
+import ./common { Mismatch, queries_around, varied_keys }
 
 const key_count = 3_000_000
-
-data Mismatch { what: Text }
 
 fn check(set: PredecessorSet, keys: [u64], queries: [u64]) {
   if set.size != keys.size or set.range().list() != keys { fail Mismatch { what: "keys" } }
@@ -31,17 +30,9 @@ fn check(set: PredecessorSet, keys: [u64], queries: [u64]) {
 }
 
 fn main() {
-  // The keys come in runs that start anywhere, and are spaced at any scale.
-  var rng = random.new(1), keys: List<u64> = [0, u64.max_value()]
-  while keys.size < key_count {
-    (start, spacing) = (rng.next(), u64(1) << rng.below(56))
-    for i in 0..rng.below(200) { keys.push(start +% u64(i) * spacing) }
-  }
-
-  keys.sort()
-  keys.dedup()
-  rng.shuffle(edit keys)
-  queries = keys[..30_000].flat_map(key => [key -% 1, key, key +% 1, rng.next()])
+  var rng = random.new(1)
+  var keys = varied_keys(edit rng, key_count)
+  queries = queries_around(edit rng, keys[..30_000])
 
   check(PredecessorSet.of(keys), keys.sorted(), queries)
   check(PredecessorSet.of(keys.sorted()), keys.sorted(), queries)
