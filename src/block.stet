@@ -123,17 +123,18 @@ internal inline fn Block.new() -> Block<T, n> {
   Block { lanes: [T.padding; n] }
 }
 
-// Whether one narrow block can hold these keys.
-pub spec fn suits_narrow(keys: [u64]) -> Bool {
-  0 < keys.size <= narrow_capacity and every key in keys { fits_beside(keys[0], key) }
-}
-
-// The same, if they're sorted.
+// Whether one narrow block can hold these sorted keys.
 pub inline fn fits_narrow(keys: [u64]) -> Bool {
-  claim if is_rising(keys) { result == suits_narrow(keys) }
+  claim if is_rising(keys) { result == spec_fits_narrow(keys) }
 
   0 < keys.size <= narrow_capacity
     and lane_beside<u32>(keys[0], keys[keys.size - 1]) != u32.max_value()
+}
+
+// The twin of `fits_narrow`, since a `proved require` can't call code (see yfast.stet). These keys
+// needn't be sorted.
+pub spec fn spec_fits_narrow(keys: [u64]) -> Bool {
+  0 < keys.size <= narrow_capacity and every key in keys { fits_beside(keys[0], key) }
 }
 
 // Returns the lane for `key` in a block that has `member`, or padding if it can't hold both.
@@ -343,19 +344,20 @@ internal inline fn Block.copy_keys(self, edit out: [u64]) -> Int {
 }
 
 // Whether the key has a lane that isn't padding, and there's a free place for it.
-internal spec fn Block.can_take(self, key: u64) -> Bool {
-  0 <= key - base_of(@lanes) < T.padding.number() and @view().keys.size < capacity_of(n)
-}
-
 internal inline fn Block.has_room_for(self, key: u64) -> Bool {
-  claim result == @can_take(key)
+  claim result == @spec_has_room_for(key)
 
   @can_hold(key) and @lanes[@capacity() - 1] == T.padding
 }
 
+// The twin of `has_room_for`.
+internal spec fn Block.spec_has_room_for(self, key: u64) -> Bool {
+  0 <= key - base_of(@lanes) < T.padding.spec_widen() and @view().keys.size < capacity_of(n)
+}
+
 // Adds a new key that there's room for.
 internal inline fn Block.insert(edit self, key: u64) {
-  proved require @can_take(key), not @view().keys.has(key)
+  proved require @spec_has_room_for(key), not @view().keys.has(key)
   claim @view().adds((old self).view(), key)
 
   spec (was, at) = (@view().keys, @rank(key))

@@ -4,7 +4,7 @@ must only panic explicitly
 
 import ./block {
   BlockId, Contents, Ends, Narrow, Span, View, Wide, fits_narrow, is_rising, max_lanes,
-  min_block_size, narrow_capacity, suits_narrow, wide_capacity,
+  min_block_size, narrow_capacity, spec_fits_narrow, wide_capacity,
 }
 import ./dense_list { DenseList }
 
@@ -96,7 +96,16 @@ pub proof fn has_another(blocks: Blocks, id: BlockId) {
 }
 
 // Whether one block can hold these sorted keys.
-pub inline fn fits_in_block(keys: [u64]) -> Bool { keys.size <= wide_capacity or fits_narrow(keys) }
+pub inline fn fits_in_block(keys: [u64]) -> Bool {
+  claim if is_rising(keys) { result == spec_fits_in_block(keys) }
+
+  keys.size <= wide_capacity or fits_narrow(keys)
+}
+
+// The twin of `fits_in_block`, since a `proved require` can't call code (see yfast.stet).
+spec fn spec_fits_in_block(keys: [u64]) -> Bool {
+  keys.size <= wide_capacity or spec_fits_narrow(keys)
+}
 
 // Returns the most of these sorted keys that one block can hold, starting with the first.
 pub inline fn longest_fit(keys: [u64]) -> Int {
@@ -113,8 +122,7 @@ pub inline fn longest_fit(keys: [u64]) -> Int {
 
 // Makes a block, and returns its id. It takes the place of `spare` if that's of the right kind.
 pub inline fn Blocks.put(edit self, contents: Contents, spare: BlockId?) -> BlockId {
-  proved require is_rising(contents.keys)
-  proved require contents.keys.size <= wide_capacity or suits_narrow(contents.keys)
+  proved require is_rising(contents.keys), spec_fits_in_block(contents.keys)
   proved require if spare is some(id) { @has(id) }
   claim result == spare or not (old self).has(result)
   claim (old self).census().is_within(@census())
@@ -332,18 +340,9 @@ pub inline fn Blocks.copy_keys(self, id: BlockId, edit out: [u64]) -> Int {
   }
 }
 
-pub spec fn Blocks.can_take(self, id: BlockId, key: u64) -> Bool {
-  @has(id)
-    and if id < wide_bit {
-      @narrow.items[id].can_take(key)
-    } else {
-      @wide.items[id - wide_bit].can_take(key)
-    }
-}
-
 pub inline fn Blocks.has_room_for(self, id: BlockId, key: u64) -> Bool {
   proved require @has(id)
-  claim result == @can_take(id, key)
+  claim result == @spec_has_room_for(id, key)
 
   if id < wide_bit {
     @narrow.at(id).has_room_for(key)
@@ -352,8 +351,18 @@ pub inline fn Blocks.has_room_for(self, id: BlockId, key: u64) -> Bool {
   }
 }
 
+// The twin of `has_room_for`.
+pub spec fn Blocks.spec_has_room_for(self, id: BlockId, key: u64) -> Bool {
+  @has(id)
+    and if id < wide_bit {
+      @narrow.items[id].spec_has_room_for(key)
+    } else {
+      @wide.items[id - wide_bit].spec_has_room_for(key)
+    }
+}
+
 pub inline fn Blocks.insert(edit self, id: BlockId, key: u64) {
-  proved require @can_take(id, key), not @view(id).keys.has(key)
+  proved require @spec_has_room_for(id, key), not @view(id).keys.has(key)
   claim @changes_only(old self, id)
   claim @view(id).adds((old self).view(id), key)
 

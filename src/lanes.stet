@@ -14,29 +14,32 @@ pub trait Lane: Plain + Ordered {
     claim every other: Self { key != 0 or result <= other <= Self.padding }
 
   widen(self) -> u64
+    claim result == @spec_widen()
+
+  // The twin of `widen`, since a `proved require` can't call code (see yfast.stet). It also stands
+  // for what `<` compares.
+  spec spec_widen(self) -> u64
+
   plus(self, other: Self) -> Self
   minus(self, other: Self) -> Self
-
-  // What `widen` returns and `<` compares, for the rules that a `proved require` states.
-  spec number(self) -> u64
 }
 
 pub u32 is Lane {
   padding = 0xffff_ffff
   fn wrap(key: u64) -> u32 { u32.wrap(key) }
   fn widen(self) -> u64 { self }
+  spec fn spec_widen(self) -> u64 { self }
   fn plus(self, other: u32) -> u32 { self +% other }
   fn minus(self, other: u32) -> u32 { self -% other }
-  spec fn number(self) -> u64 { self }
 }
 
 pub u64 is Lane {
   padding = 0xffff_ffff_ffff_ffff
   fn wrap(key: u64) -> u64 { key }
   fn widen(self) -> u64 { self }
+  spec fn spec_widen(self) -> u64 { self }
   fn plus(self, other: u64) -> u64 { self +% other }
   fn minus(self, other: u64) -> u64 { self -% other }
-  spec fn number(self) -> u64 { self }
 }
 
 // Returns how far it is up from `target` to one of `lanes[..count]`, which needn't be sorted.
@@ -241,6 +244,6 @@ internal inline fn remove<T: Lane, n>(edit lanes: [T; n], count: Int, value: T) 
 // Padding repeats, so this allows equal values.
 internal spec fn is_sorted<T: Lane>(values: [T]) -> Bool {
   every later in 0..values.size {
-    every earlier in 0..later { values[earlier].number() <= values[later].number() }
+    every earlier in 0..later { values[earlier].spec_widen() <= values[later].spec_widen() }
   }
 }

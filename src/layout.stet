@@ -52,7 +52,7 @@ pub spec fn Layout.shares(self, at: Int, key: u64, other: u64) -> Bool {
 pub spec fn Layout.is_code(self, code: u64) -> Bool {
   opaque
 
-  any at in 0..min(@size, max_levels), key: u64 { @levels[at].code_of(key) == code }
+  any at in 0..min(@size, max_levels), key: u64 { @levels[at].spec_code(key) == code }
 }
 
 pub const top_level = Level(short_digit_bits, 64 - short_digit_bits)

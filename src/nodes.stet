@@ -18,9 +18,6 @@ pub type Nodes {
 
 pub spec fn Nodes.width(self) -> Int { 1 << @digit_bits }
 
-// What `size` returns, for the rules that a `proved require` states.
-pub spec fn Nodes.count(self) -> Int { @codes.size }
-
 // Returns the code of the node that starts at this cell, if one does.
 pub spec fn Nodes.code_at(self, node: Node) -> u64? {
   opaque
@@ -42,10 +39,13 @@ pub fn Nodes.new(digit_bits: DigitBits) -> Nodes {
 }
 
 pub fn Nodes.size(self) -> Size {
-  claim result <= @cells.size and result == @codes.size
+  claim result <= @cells.size and result == @spec_size()
 
   @codes.size
 }
+
+// The twin of `size`, since a `proved require` can't call code (see yfast.stet).
+pub spec fn Nodes.spec_size(self) -> Int { @codes.size }
 
 pub fn Nodes.cell_count(self) -> Size { @cells.size }
 

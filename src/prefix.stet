@@ -24,7 +24,7 @@ pub spec fn start_of(key: u64, bits: Int) -> u64 {
 
   claim result <= key and (bits > 0 or result == key) and (bits < 64 or result == 0)
 
-  if bits >= 64 { 0 } else { key & ~ones(max(bits, 0)) }
+  if bits >= 64 { 0 } else { key & ~spec_low_mask(max(bits, 0)) }
 }
 
 pub spec fn end_of(key: u64, bits: Int) -> u64 {
@@ -32,23 +32,7 @@ pub spec fn end_of(key: u64, bits: Int) -> u64 {
 
   claim key <= result and (bits > 0 or result == key) and (bits < 64 or result == largest)
 
-  if bits >= 64 { largest } else { key | ones(max(bits, 0)) }
-}
-
-// These three are what `low_mask`, `code` and `digit` return, for the rules that a `proved require`
-// states.
-spec fn ones(count: Bits) -> u64 { (u64(1) << count) - 1 }
-
-pub spec fn Level.code_of(self, key: u64) -> u64 {
-  claim result != 0 and result.leading_zeros() == @suffix_bits() - 1
-
-  ((key >> @low_bits) >> @digit_bits) | @marker
-}
-
-pub spec fn Level.digit_of(self, key: u64) -> Int {
-  claim 0 <= result < 1 << @digit_bits
-
-  (key >> @low_bits) & ones(@digit_bits)
+  if bits >= 64 { largest } else { key | spec_low_mask(max(bits, 0)) }
 }
 
 pub fn Level.new(digit_bits: DigitBits, low_bits: Bits) -> Level {
@@ -64,7 +48,14 @@ pub fn Level.length(self) -> Bits { 64 - @digit_bits - @low_bits }
 // so it's never 0, and prefixes of different lengths never share a number.
 pub fn Level.code(self, key: u64) -> u64 {
   claim result != 0 and result.bit_width() == @length() + 1
-  claim result == @code_of(key)
+  claim result == @spec_code(key)
+
+  ((key >> @low_bits) >> @digit_bits) | @marker
+}
+
+// The twin of `code`, since a `proved require` can't call code (see yfast.stet).
+pub spec fn Level.spec_code(self, key: u64) -> u64 {
+  claim result != 0 and result.leading_zeros() == @suffix_bits() - 1
 
   ((key >> @low_bits) >> @digit_bits) | @marker
 }
@@ -74,9 +65,16 @@ pub fn Level.digit_values(self) -> Int { 1 << @digit_bits }
 // Returns the digit of `key` that follows its prefix.
 pub fn Level.digit(self, key: u64) -> Int {
   claim 0 <= result < 1 << @digit_bits
-  claim result == @digit_of(key)
+  claim result == @spec_digit(key)
 
   Int((key >> @low_bits) & low_mask(@digit_bits))
+}
+
+// The twin of `digit`.
+pub spec fn Level.spec_digit(self, key: u64) -> Int {
+  claim 0 <= result < 1 << @digit_bits
+
+  (key >> @low_bits) & spec_low_mask(@digit_bits)
 }
 
 // Returns the lowest key that has the same prefix as `key`.
@@ -94,7 +92,14 @@ pub fn Level.highest(self, key: u64) -> u64 {
 }
 
 // Returns a number whose lowest `count` bits are set.
-pub fn low_mask(count: Bits) -> u64 { (u64(1) << count) - 1 }
+pub fn low_mask(count: Bits) -> u64 {
+  claim result == spec_low_mask(count)
+
+  (u64(1) << count) - 1
+}
+
+// The twin of `low_mask`.
+spec fn spec_low_mask(count: Bits) -> u64 { (u64(1) << count) - 1 }
 
 // Returns the number that ends in the most zero bits, of those above `low` and up to `high`.
 pub fn roundest_between(low: u64, high: u64) -> u64 {

@@ -164,7 +164,7 @@ inline fn PrefixTable.position(self, code: u64) -> Int {
   var at = @home(code)
   while @slots[at].code != code and @slots[at].code != vacant {
     invariant every k in 0..@slots.size {
-      if is_between(@home_of(code), k, at) { @slots[k].code != vacant and @slots[k].code != code }
+      if is_between(@spec_home(code), k, at) { @slots[k].code != vacant and @slots[k].code != code }
     }
 
     decreases if at <= free { free - at } else { free - at + @slots.size }
@@ -217,10 +217,13 @@ fn PrefixTable.is_favored(self, code: u64) -> Bool { code.bit_width() == @favore
 // Returns the slot where the search for a code begins.
 inline fn PrefixTable.home(self, code: u64) -> Int {
   proved require @is_shaped()
-  claim result == @home_of(code) and 0 <= result < @slots.size
+  claim result == @spec_home(code) and 0 <= result < @slots.size
 
   Int((code *% @multiplier) >> @shift)
 }
+
+// The twin of `home`, since a `proved require` can't call code (see yfast.stet).
+spec fn PrefixTable.spec_home(self, code: u64) -> Int { hash(code, @multiplier, @shift) }
 
 inline fn PrefixTable.wrap(self, at: Int) -> Int {
   proved require @is_shaped(), -@slots.size <= at <= @slots.size
@@ -256,7 +259,7 @@ fn PrefixTable.close_gap(edit self, start: Int) {
     // None of the entries that have been passed needs the gap.
     invariant every k in 0..was.size {
       if is_between(gap, k, at) {
-        @slots[k].code != vacant and not is_between(@home_of(@slots[k].code), gap, k)
+        @slots[k].code != vacant and not is_between(@spec_home(@slots[k].code), gap, k)
       }
     }
 

@@ -82,7 +82,7 @@ pub spec fn Trie.has_code(self, code: u64) -> Bool { @prefixes.entries.has(code)
 // zeros.
 pub spec fn Trie.is_used_by(self, code: u64, key: u64) -> Bool {
   any at in 0..min(@layout.size, max_levels) {
-    @layout.levels[at].code_of(key) == code and @layout.start(at, key) < key
+    @layout.levels[at].spec_code(key) == code and @layout.start(at, key) < key
   }
 }
 

@@ -10,7 +10,7 @@ spec fn capacity_of(lane_count: Int) -> Int {
 spec fn is_in_order<T: Lane, n>(lanes: [T; n]) -> Bool {
   every later in 0..capacity_of(n) {
     every earlier in 0..later {
-      lanes[later] == T.padding or lanes[earlier].number() < lanes[later].number()
+      lanes[later] == T.padding or lanes[earlier].spec_widen() < lanes[later].spec_widen()
     }
   }
 }
@@ -19,16 +19,16 @@ spec fn bound_in<T: Lane, n>(lanes: [T; n], side: Int) -> Int {
   require 0 <= side <= 1
 
   at = capacity_of(n) + 2
-  if n != 64 { return lanes[at + side].number() }
-  lanes[at + 2 * side].number() + lanes[at + 2 * side + 1].number() * (1 << 32)
+  if n != 64 { return lanes[at + side].spec_widen() }
+  lanes[at + 2 * side].spec_widen() + lanes[at + 2 * side + 1].spec_widen() * (1 << 32)
 }
 
 spec fn base_of<T: Lane, n>(lanes: [T; n]) -> Int {
-  if n == 64 { lanes[n - 1].number() * (1 << 32) } else { 0 }
+  if n == 64 { lanes[n - 1].spec_widen() * (1 << 32) } else { 0 }
 }
 
 spec fn key_in<T: Lane, n>(lanes: [T; n], lane: T) -> u64? {
-  if lane == T.padding { none } else { u64(base_of(lanes) + lane.number()) }
+  if lane == T.padding { none } else { u64(base_of(lanes) + lane.spec_widen()) }
 }
 
 // Whether a narrow block that has `member` can hold `key`.
@@ -51,9 +51,9 @@ spec fn keys_of<T: Lane, n>(lanes: [T; n]) -> List<u64> {
   opaque
 
   claim result.size == size_of(lanes)
-  claim every k in 0..result.size { result[k] == base_of(lanes) + lanes[k].number() }
+  claim every k in 0..result.size { result[k] == base_of(lanes) + lanes[k].spec_widen() }
 
-  lanes[..size_of(lanes)].map(lane => u64(base_of(lanes) + lane.number()))
+  lanes[..size_of(lanes)].map(lane => u64(base_of(lanes) + lane.spec_widen()))
 }
 
 internal spec fn Block.view(self) -> View {
@@ -71,7 +71,7 @@ internal spec fn Block.view(self) -> View {
 proof fn has_keys<T: Lane, n>(lanes: [T; n], keys: [u64]) {
   require is_in_order(lanes), keys.size <= capacity_of(n)
   require every k in 0..keys.size {
-    lanes[k] != T.padding and keys[k] == base_of(lanes) + lanes[k].number()
+    lanes[k] != T.padding and keys[k] == base_of(lanes) + lanes[k].spec_widen()
   }
 
   require keys.size == capacity_of(n) or lanes[keys.size] == T.padding

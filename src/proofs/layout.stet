@@ -25,7 +25,7 @@ pub proof fn nests(layout: Layout, upper: Int, lower: Int, key: u64) {
 pub proof fn codes_differ(layout: Layout, at: Int, key: u64, other_at: Int, other: u64) {
   require layout.is_valid(), 0 <= at < layout.size, 0 <= other_at < layout.size
   claim (layout.levels[at].length() == layout.levels[other_at].length()) == (at == other_at)
-  claim (layout.levels[at].code_of(key) == layout.levels[other_at].code_of(other))
+  claim (layout.levels[at].spec_code(key) == layout.levels[other_at].spec_code(other))
     == (at == other_at and layout.shares(at, key, other))
 
   suffixes_shrink(layout, min(at, other_at), max(at, other_at))

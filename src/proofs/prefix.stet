@@ -54,8 +54,8 @@ pub proof fn masks_find_ends(key: u64, bits: Bits) {
 // Among keys that share a prefix, digits rise with the keys.
 pub proof fn digits_rise(level: Level, a: u64, b: u64) {
   require start_of(a, level.suffix_bits()) <= b <= end_of(a, level.suffix_bits())
-  claim (level.digit_of(a) < level.digit_of(b)) == (end_of(a, level.low_bits) < b)
-  claim (level.digit_of(b) < level.digit_of(a)) == (b < start_of(a, level.low_bits))
+  claim (level.spec_digit(a) < level.spec_digit(b)) == (end_of(a, level.low_bits) < b)
+  claim (level.spec_digit(b) < level.spec_digit(a)) == (b < start_of(a, level.low_bits))
 
   masked_digits_rise(a, b, level.digit_bits, level.low_bits)
 }
@@ -80,7 +80,7 @@ pub proof fn digits_tile(level: Level, lowest: u64, digit: Int) {
   require start_of(lowest, level.suffix_bits()) == lowest, 0 <= digit < 1 << level.digit_bits
 
   claim key <= highest and key == lowest | u64(digit << level.low_bits)
-  claim level.digit_of(u64(key)) == digit and start_of(u64(key), level.low_bits) == key
+  claim level.spec_digit(u64(key)) == digit and start_of(u64(key), level.low_bits) == key
   claim end_of(u64(key), level.low_bits) + 1 == lowest + ((digit + 1) << level.low_bits)
   claim highest + 1 == lowest + ((1 << level.digit_bits) << level.low_bits)
 

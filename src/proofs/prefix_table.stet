@@ -28,7 +28,9 @@ spec fn PrefixTable.has_its_entries(self) -> Bool {
 spec fn PrefixTable.has_unbroken_paths(self) -> Bool {
   every at, slot in @slots {
     every k in 0..@slots.size {
-      if slot.code != vacant and is_between(@home_of(slot.code), k, at) { @slots[k].code != vacant }
+      if slot.code != vacant and is_between(@spec_home(slot.code), k, at) {
+        @slots[k].code != vacant
+      }
     }
   }
 }
@@ -39,11 +41,9 @@ spec fn PrefixTable.is_position(self, code: u64, at: Int) -> Bool {
     and (@slots[at].code == code
       or (@slots[at].code == vacant and every slot in @slots { slot.code != code }))
     and every k in 0..@slots.size {
-      if is_between(@home_of(code), k, at) { @slots[k].code != vacant }
+      if is_between(@spec_home(code), k, at) { @slots[k].code != vacant }
     }
 }
-
-spec fn PrefixTable.home_of(self, code: u64) -> Int { hash(code, @multiplier, @shift) }
 
 spec fn hash(code: u64, multiplier: u64, shift: Shift) -> Int {
   opaque

@@ -21,7 +21,7 @@ spec fn Trie.tree(self) -> Tree {
 
 spec fn Tree.node(self, at: Int, key: u64) -> Size? {
   if 0 <= at < min(@layout.size, max_levels) {
-    @entries.get(@layout.levels[at].code_of(key))
+    @entries.get(@layout.levels[at].spec_code(key))
   } else {
     none
   }
@@ -42,7 +42,7 @@ spec fn Tree.cell(self, at: Int, key: u64) -> BlockId {
 
   node = @node(at, key) else return divided
   cells = if at == @layout.main { @main_cells } else { @other_cells }
-  cells.get(node + @layout.levels[at].digit_of(key)) else divided
+  cells.get(node + @layout.levels[at].spec_digit(key)) else divided
 }
 
 // The empty prefix is filed, and another is just if its parent's cell for it is divided.

@@ -10,7 +10,7 @@ spec fn Trie.is_stored(self) -> Bool {
     and @main.digit_bits >= short_digit_bits
     and @main_nodes.digit_bits == @main.digit_bits
     and @other_nodes.digit_bits == short_digit_bits
-    and @prefixes.entries.size() == @main_nodes.count() + @other_nodes.count()
+    and @prefixes.entries.size() == @main_nodes.spec_size() + @other_nodes.spec_size()
     and has_nodes(@prefixes.entries, @main, @main_nodes, @other_nodes)
     and has_counts(@prefixes.entries, @layout, @counts)
     and (every code, _ in @prefixes.entries { @layout.is_code(code) })
@@ -84,9 +84,9 @@ proof fn is_counted(tree: Tree, at: Int, key: u64) {
 
 proof fn is_only_at(layout: Layout, at: Int, key: u64) {
   require layout.is_valid(), 0 <= at < layout.size
-  claim layout.is_code(layout.levels[at].code_of(key))
+  claim layout.is_code(layout.levels[at].spec_code(key))
   claim every level in 0..layout.size {
-    is_at(layout.levels[level], layout.levels[at].code_of(key)) == (level == at)
+    is_at(layout.levels[level], layout.levels[at].spec_code(key)) == (level == at)
   } by {
     codes_differ(layout, at, key, level, key)
   }
@@ -96,12 +96,12 @@ proof fn is_only_at(layout: Layout, at: Int, key: u64) {
 proof fn has_node(trie: Trie, at: Int, key: u64) {
   require trie.is_stored(), 0 <= at < trie.layout.size
   claim trie.layout.levels[at].digit_bits <= trie.nodes(at).digit_bits
-  claim is_at(trie.main, trie.layout.levels[at].code_of(key)) == (at == trie.layout.main)
+  claim is_at(trie.main, trie.layout.levels[at].spec_code(key)) == (at == trie.layout.main)
   claim trie.tree().is_filed(at, key) == (trie.tree().node(at, key) is not none)
   claim if trie.tree().node(at, key) is some(node) {
-    trie.nodes(at).code_at(node) == trie.layout.levels[at].code_of(key)
+    trie.nodes(at).code_at(node) == trie.layout.levels[at].spec_code(key)
       and trie.tree().cell(at, key)
-        == trie.nodes(at).cells[node + trie.layout.levels[at].digit_of(key)]
+        == trie.nodes(at).cells[node + trie.layout.levels[at].spec_digit(key)]
   }
 
   codes_differ(trie.layout, at, key, trie.layout.main, key)
@@ -135,9 +135,9 @@ proof fn is_among_cells(trie: Trie, at: Int, low: u64, high: u64, key_at: Int, k
   claim if trie.tree().node(at, low) is some(node)
       and trie.tree().node(key_at, key) is some(key_node) {
     ((at == layout.main) == (key_at == layout.main)
-        and node + layout.levels[at].digit_of(low)
-          <= key_node + layout.levels[key_at].digit_of(key)
-          <= node + layout.levels[at].digit_of(high))
+        and node + layout.levels[at].spec_digit(low)
+          <= key_node + layout.levels[key_at].spec_digit(key)
+          <= node + layout.levels[at].spec_digit(high))
       == (key_at == at and layout.start(at + 1, low) <= key <= layout.end(at + 1, high))
   }
 
@@ -216,18 +216,18 @@ pub proof fn has_just_used_codes(trie: Trie, code: u64) {
     == (code == 1 or any key: u64 { trie.representatives.has(key) and trie.is_used_by(code, key) })
 
   prove trie.is_stored() and trie.tree().is_linked() and trie.tree().files(trie.representatives)
-  prove every key: u64 { layout.levels[0].code_of(key) == 1 }
+  prove every key: u64 { layout.levels[0].spec_code(key) == 1 }
   prove trie.has_code(1)
   prove every at in 0..layout.size, key: u64 {
     if trie.representatives.has(key) and layout.start(at, key) < key {
-      trie.has_code(layout.levels[at].code_of(key))
+      trie.has_code(layout.levels[at].spec_code(key))
     }
   } by {
     if at > 0 { is_filed_if_cut(trie.tree(), trie.representatives, at, key) }
   }
 
   prove every at in 1..layout.size, key: u64 {
-    if layout.levels[at].code_of(key) == code and trie.has_code(code) {
+    if layout.levels[at].spec_code(key) == code and trie.has_code(code) {
       any other: u64 {
         trie.representatives.has(other) and trie.is_used_by(code, other)
       }
