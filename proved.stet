@@ -1,6 +1,7 @@
 // Claims about the map's `get`, which can't have its own since it lends a place, and about several
 // calls together. They're proved for values that are numbers, text and lists.
 
+import ./src/prefix { largest }
 import ./yfast { Move, PredecessorMap, PredecessorSet }
 
 // `get` gives a key's value, or none just when the key isn't stored.
@@ -48,7 +49,7 @@ fn outlasts_move<V: Owned>(edit map: PredecessorMap<V>, mine: u64, low: u64, hig
 
   require map.has(mine)
   claim if succeeds and low <= mine <= high {
-    to + (mine - low) <= u64.max_value()
+    to + (mine - low) <= largest
       and identical(map.value_of(u64(to + (mine - low))), was.value_of(mine))
   } else {
     identical(map.value_of(mine), was.value_of(mine))

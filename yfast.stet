@@ -12,7 +12,8 @@ pub module
 // An importer that has either of these lines proves its loops and sums by this package's claims. It
 // can't if a `proved require` calls code that's also built, even through a spec function. So where
 // such a rule needs a function `f`, it calls a twin named `spec_f`. The twin follows `f`, which
-// claims to agree with it. Keep the two apart, however alike they look.
+// claims to agree with it. Keep the two apart, however alike they look. For the same reason,
+// claims say `largest` and not `u64.max_value()`. slow/importer.sh checks the outcome.
 must only panic explicitly
 must terminate
 

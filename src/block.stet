@@ -298,7 +298,7 @@ internal inline fn Block.key_at(self, at: Int) -> u64? {
 internal inline fn Block.floor(self, query: u64) -> u64? {
   proved require @view().encloses(query)
   claim if result is some(key) {
-    @view().has_floor(query, key) and query < u64.max_value()
+    @view().has_floor(query, key) and query < largest
   } else {
     @view().is_clear_of(query)
   }

@@ -7,6 +7,7 @@ import ./block {
   min_block_size, narrow_capacity, spec_fits_narrow, wide_capacity,
 }
 import ./dense_list { DenseList }
+import ./prefix { largest }
 
 // A narrow block's id is its index, and a wide one's is its index with this bit set.
 internal const wide_bit: BlockId = 1 << 31
@@ -187,7 +188,7 @@ pub inline fn Blocks.prefetch(self, id: BlockId) {
 pub inline fn Blocks.floor(self, id: BlockId, query: u64) -> u64? {
   proved require @view(id).encloses(query)
   claim if result is some(key) {
-    @has(id) and @view(id).has_floor(query, key) and query < u64.max_value()
+    @has(id) and @view(id).has_floor(query, key) and query < largest
   } else {
     @view(id).is_clear_of(query)
   }

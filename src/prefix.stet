@@ -4,6 +4,8 @@ must only panic explicitly
 
 part proofs/prefix
 
+// Claims always say this, since `u64.max_value()` is code, which a `proved require` can't call (see
+// yfast.stet).
 pub const largest = u64.max_value()
 pub const max_digit_bits = 12
 
@@ -81,14 +83,14 @@ pub spec fn Level.spec_digit(self, key: u64) -> Int {
 pub fn Level.lowest(self, key: u64) -> u64 {
   claim result == start_of(key, @suffix_bits())
 
-  key & ~(u64.max_value() >> @length())
+  key & ~(largest >> @length())
 }
 
 // Returns the highest key that has the same prefix as `key`.
 pub fn Level.highest(self, key: u64) -> u64 {
   claim result == end_of(key, @suffix_bits())
 
-  key | (u64.max_value() >> @length())
+  key | (largest >> @length())
 }
 
 // Returns a number whose lowest `count` bits are set.

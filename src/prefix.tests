@@ -15,7 +15,7 @@ test "the digits of a key are read from the top" {
 }
 
 test "a prefix spans the keys that start with it" {
-  expect hex_level(0).lowest(sample) == 0 and hex_level(0).highest(sample) == u64.max_value()
+  expect hex_level(0).lowest(sample) == 0 and hex_level(0).highest(sample) == largest
   expect hex_level(2).lowest(sample) == 0xfe00_0000_0000_0000
   expect hex_level(2).highest(sample) == 0xfeff_ffff_ffff_ffff
   expect hex_level(15).lowest(sample) == sample and hex_level(15).highest(sample) == sample + 15

@@ -1,8 +1,7 @@
 // The keys that the tests use, and the steps that generated tests take with them.
 
 import random
-
-const largest = u64.max_value()
+import ../src/prefix { largest }
 
 pub type Shape =
   | scattered

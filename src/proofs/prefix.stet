@@ -14,7 +14,7 @@ proof fn code_depends_on_length(key: u64, digit_bits: DigitBits, low_bits: Bits)
 }
 
 proof fn marked_prefixes_are_distinct(a: u64, a_length: Bits, b: u64, b_length: Bits) {
-  spec suffix = u64.max_value() >> a_length
+  spec suffix = largest >> a_length
 
   claim marked_prefix(a, a_length) != 0 by bits
   claim (marked_prefix(a, a_length) == marked_prefix(b, b_length))
@@ -90,7 +90,7 @@ pub proof fn digits_tile(level: Level, lowest: u64, digit: Int) {
 proof fn masked_digits_tile(lowest: u64, digit: u64, digit_bits: DigitBits, low_bits: Bits) {
   spec bits = digit_bits + low_bits
   spec key = lowest | (digit <<% low_bits)
-  spec highest = if bits == 64 { u64.max_value() } else { lowest | low_mask(bits) }
+  spec highest = if bits == 64 { largest } else { lowest | low_mask(bits) }
 
   require bits <= 64, digit < 1 << digit_bits
   require if bits == 64 { lowest == 0 } else { lowest & ~low_mask(bits) == lowest }

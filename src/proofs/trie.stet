@@ -159,5 +159,5 @@ proof fn cell_owns(tree: Tree, at: Int, key: u64, other: u64) {
 pub proof fn has_ends(trie: Trie, key: u64) {
   require trie.is_valid()
   claim trie.owner(key) != divided and trie.representatives.has(0)
-  claim trie.ends.first == trie.owner(0) and trie.ends.last == trie.owner(u64.max_value())
+  claim trie.ends.first == trie.owner(0) and trie.ends.last == trie.owner(largest)
 }

@@ -198,7 +198,7 @@ proof fn removing_files(
       } else {
         nests(layout, at, kept, removed)
         prove representatives.without(removed).has(whole.low)
-        prove whole.high == u64.max_value() or representatives.without(removed).has(whole.high + 1)
+        prove whole.high == largest or representatives.without(removed).has(whole.high + 1)
       }
     }
   }
@@ -216,7 +216,7 @@ proof fn next_starts_cell(tree: Tree, at: Int, key: u64) {
   require tree.is_linked(),
     tree.is_filed(at, key),
     tree.layout.end(at + 1, key) == key,
-    key < u64.max_value()
+    key < largest
   claim tree.starts_cell(key + 1)
 
   spec leaf = tree.leaf(key + 1)
