@@ -1,7 +1,8 @@
 // Moves a range of keys to another place.
 //
-// A move is checked before anything changes or is allocated. Then all its keys are taken out before
-// any is stored again, so its new place may overlap its old one.
+// A move begins with a survey, which is one walk of its range that changes and allocates nothing.
+// It counts the keys, keeps the first few, and stops at any that has no room. Then all the keys are
+// taken out before any is stored again, so the range's new place may overlap its old one.
 
 part of yfast
 
@@ -57,6 +58,12 @@ pub spec fn Move.keeps_values<V: Owned>(
   }
 }
 
+fn Move.passes_largest(self, key: u64) -> Bool {
+  proved require @low <= key
+
+  key - @low > largest - @destination
+}
+
 fn Move.new_key(self, key: u64) -> u64 {
   proved require @low <= key, key - @low + @destination <= largest
 
@@ -78,7 +85,7 @@ pub fn PredecessorSet.move_range(edit self, low: u64, high: u64, destination: u6
   claim terminates
 
   move = Move { low, high, destination }
-  survey = @check_move(move)
+  survey = @survey_move(move)
   if destination == low { return survey.count }
 
   keys = @keys_to_move(move, survey)
@@ -116,7 +123,7 @@ pub fn PredecessorMap.move_range(edit self, low: u64, high: u64, destination: u6
   claim terminates
 
   move = Move { low, high, destination }
-  survey = @set.check_move(move)
+  survey = @set.survey_move(move)
   if destination == low { return survey.count }
 
   keys = @set.keys_to_move(move, survey)
@@ -173,16 +180,23 @@ const max_surveyed_keys = 16
 // its range twice.
 type Survey { count: Size = 0, keys: [u64; max_surveyed_keys] = [0; max_surveyed_keys] }
 
-// Fails if a move can't be made.
-fn PredecessorSet.check_move(self, move: Move) -> Survey fails MoveRefusal {
+inline fn Survey.add(edit self, key: u64) {
+  if @count < max_surveyed_keys { @keys[@count] = key }
+  @count += 1
+}
+
+// Surveys a move's range, or fails if one of its keys has no room. That's all done in one walk,
+// since starting a walk takes much of a small move's time.
+fn PredecessorSet.survey_move(self, move: Move) -> Survey fails MoveRefusal {
   claim succeeds == move.is_possible(@keys())
   claim if fails refusal { move.is_refused_for(@keys(), refusal) }
   claim if succeeds { move.is_surveyed(@keys(), result) }
   claim never allocates
 
-  Move { low, high, destination } = move
-  room = largest - destination
-  var survey = Survey {}, next_stored: u64? = 0
+  Move { low, high, .. } = move
+
+  // No place is known to be clear yet.
+  var survey = Survey {}, clear_below: u64 = 0
   spec var seen = List<u64>(), from = Int(low)
   for key in @range(low, high) {
     invariant low <= from and (from == low or from <= high + 1)
@@ -191,35 +205,45 @@ fn PredecessorSet.check_move(self, move: Move) -> Survey fails MoveRefusal {
       _rest.will_visit(other) == (@keys().has(other) and from <= other <= high)
     }
 
-    invariant every other: u64 {
-      if @keys().has(other)
-          and move.covers(other)
-          and (other < from or other - low + destination < (next_stored else largest + 1)) {
-        move.has_room(@keys(), other)
-      }
-    }
+    invariant move.is_cleared(@keys(), from, clear_below)
 
-    if survey.count < max_surveyed_keys { survey.keys[survey.count] = key }
-    survey.count += 1
+    if not @finds_room(move, key, edit clear_below) { fail @refusal(move, key) }
+    survey.add(key)
     spec seen = seen + [key]
     spec from = key + 1
-
-    if key - low > room { fail :past_largest }
-
-    // One query clears all the new keys up to the next stored one, which is often all of them.
-    new_key = move.new_key(key)
-    stored = next_stored else continue
-    if new_key < stored or low <= new_key <= high { continue }
-    next_stored = @ceiling(new_key)
-    if next_stored != new_key { continue }
-
-    // If both reasons are true, the one that's given is that a key would pass the largest integer.
-    if @floor(high) is some(last) and last - low > room { fail :past_largest }
-    fail :occupied(new_key)
   }
 
   proof counts_keys(seen, @keys().filter(key => move.covers(key)))
   survey
+}
+
+// Whether a move's next key has room at its new place. Places below `clear_below` need no query,
+// and each query raises that to the next stored key, which often clears all the rest.
+inline fn PredecessorSet.finds_room(self, move: Move, key: u64, edit clear_below: u64) -> Bool {
+  proved require @keys().has(key), move.covers(key), move.is_cleared(@keys(), key, clear_below)
+  claim result == move.has_room(@keys(), key)
+  claim if result { move.is_cleared(@keys(), key + 1, clear_below) }
+
+  if move.passes_largest(key) { return false }
+  place = move.new_key(key)
+  if place < clear_below or move.low <= place <= move.high { return true }
+  next_stored = @ceiling(place)
+  clear_below = next_stored else largest
+  next_stored != place
+}
+
+// Returns why a move is refused, given its first key that has no room. Passing the largest integer
+// comes first, even if it's a later key that would.
+fn PredecessorSet.refusal(self, move: Move, key: u64) -> MoveRefusal {
+  proved require @keys().has(key), move.covers(key), not move.has_room(@keys(), key)
+  claim move.is_refused_for(@keys(), result)
+  claim (result is :past_largest) == move.is_refused_for(@keys(), :past_largest)
+
+  if move.passes_largest(key) or (@floor(move.high) is some(last) and move.passes_largest(last)) {
+    :past_largest
+  } else {
+    :occupied(move.new_key(key))
+  }
 }
 
 // Returns the keys in a move's range, in order.

@@ -8,6 +8,15 @@ spec fn Move.has_room(self, keys: SpecSet<u64>, key: u64) -> Bool {
   0 <= place <= largest and (@covers(place) or not keys.has(u64(place)))
 }
 
+// Whether each key in the range has room, if it's below `from` or would land below `clear_below`.
+spec fn Move.is_cleared(self, keys: SpecSet<u64>, from: Int, clear_below: u64) -> Bool {
+  every key: u64 {
+    if keys.has(key) and @covers(key) and (key < from or key - @low + @destination < clear_below) {
+      @has_room(keys, key)
+    }
+  }
+}
+
 // Whether this lists the keys in the range, and each has room.
 spec fn Move.is_planned(self, keys: SpecSet<u64>, list: [u64]) -> Bool {
   lists_keys(list, keys, @low, @high) and every key in list { @has_room(keys, key) }
