@@ -250,6 +250,23 @@ pub fn PredecessorMap.remove(edit self, key: u64) -> ignorable V? {
   value
 }
 
+// The map's own copies of `insert_into` and `remove_from`. Those have to stay `inline`, or the
+// set's `insert_any` and `remove_any` get small enough to be inlined, and slow its common changes
+// down. These two aren't generic or `inline`, for the reason that places.stet gives.
+simd fn PredecessorSet.insert_for_map(edit self, id: BlockId, key: u64) -> Span? {
+  proved require key != largest, id == @core.trie.owner(key), not @core.keys.has(key)
+
+  simd512.enable()
+  @insert_into(id, key)
+}
+
+simd fn PredecessorSet.remove_for_map(edit self, id: BlockId, key: u64) -> Merger? {
+  proved require id == @core.trie.owner(key), @core.keys.has(key)
+
+  simd512.enable()
+  @remove_from(id, key)
+}
+
 // The largest integer has no place.
 inline fn PredecessorMap.place_of(self, key: u64) -> Place? {
   claim (result is not none) == @set.core.keys.has(key)

@@ -23,31 +23,6 @@ pub type DescendingEntries<V: Owned> {
   claim every key: u64 { @keys.will_visit(key) == @progress.awaits(@map.keys(), key) }
   claim @map.has_run(@progress.run, @values, @progress.run_end, @progress.high)
 
-// Whether a walk that was `was` has given the smallest key that it had left, or none if it had
-// none.
-pub spec fn Ascending.has_given(self, was: Ascending, given: u64?) -> Bool {
-  (every key: u64 { @will_visit(key) == (was.will_visit(key) and given != key) })
-    and if given is some(key) {
-      was.will_visit(key) and every other: u64 {
-        if was.will_visit(other) { key <= other }
-      }
-    } else {
-      every key: u64 { not was.will_visit(key) }
-    }
-}
-
-// The same, for the largest.
-pub spec fn Descending.has_given(self, was: Descending, given: u64?) -> Bool {
-  (every key: u64 { @will_visit(key) == (was.will_visit(key) and given != key) })
-    and if given is some(key) {
-      was.will_visit(key) and every other: u64 {
-        if was.will_visit(other) { key >= other }
-      }
-    } else {
-      every key: u64 { not was.will_visit(key) }
-    }
-}
-
 // Walks up through the entries whose keys are from `low` to `high`, including both. There are none
 // if `low > high`.
 pub fn PredecessorMap.range(
@@ -186,4 +161,18 @@ fn PredecessorMap.prefetch_values(self, batch: Batch) {
     @rows.prefetch_values(id)
     keys = rest
   }
+}
+
+// Returns the block of the first of these sorted keys, and those of them that are beyond it. It
+// isn't generic or `inline`, for the reason that places.stet gives.
+simd fn PredecessorSet.skip_block(self, keys: [u64]) -> (BlockId, [u64])? {
+  from keys
+
+  claim if result is some((id, rest)) { @core.blocks.has(id) and rest.size < keys.size }
+
+  simd512.enable()
+  key = try keys.first()
+  id = @core.trie.find(key)
+  skipped = max(@core.blocks.size(id) - @core.blocks.rank(id, key), 1)
+  (id, keys[min(skipped, keys.size)..])
 }

@@ -52,23 +52,6 @@ simd fn PredecessorSet.probe_ceiling(self, query: u64) -> (u64, Place)? {
   (key, Place { id, at })
 }
 
-// The map's own copies of `insert_into` and `remove_from`. Those have to stay `inline`, or the
-// set's `insert_any` and `remove_any` get small enough to be inlined, and slow its common changes
-// down.
-simd fn PredecessorSet.insert_for_map(edit self, id: BlockId, key: u64) -> Span? {
-  proved require key != largest, id == @core.trie.owner(key), not @core.keys.has(key)
-
-  simd512.enable()
-  @insert_into(id, key)
-}
-
-simd fn PredecessorSet.remove_for_map(edit self, id: BlockId, key: u64) -> Merger? {
-  proved require id == @core.trie.owner(key), @core.keys.has(key)
-
-  simd512.enable()
-  @remove_from(id, key)
-}
-
 // A block, its number of keys and its representative.
 data Extent { id: BlockId, size: Size, low: u64 }
 
@@ -82,37 +65,4 @@ simd fn PredecessorSet.block_at(self, key: u64) -> Extent {
   simd512.enable()
   id = @core.trie.find(key)
   Extent { id, size: @core.blocks.size(id), low: @core.blocks.span(id).low }
-}
-
-// Returns the block of the first of these sorted keys, and those of them that are beyond it.
-simd fn PredecessorSet.skip_block(self, keys: [u64]) -> (BlockId, [u64])? {
-  from keys
-
-  claim if result is some((id, rest)) { @core.blocks.has(id) and rest.size < keys.size }
-
-  simd512.enable()
-  key = try keys.first()
-  id = @core.trie.find(key)
-  skipped = max(@core.blocks.size(id) - @core.blocks.rank(id, key), 1)
-  (id, keys[min(skipped, keys.size)..])
-}
-
-// These two start to fetch the blocks that a walk's next batch is likely to need, and return their
-// ids. Some of those may be no block's.
-fn PredecessorSet.prefetch_after(self, walk: Ascending) -> [BlockId] {
-  from self
-
-  next = walk.batch.next else return []
-  ids = @core.trie.cells_up_from(next, walk.batch.limit).first_items(max_prefetched_cells)
-  @prefetch(ids)
-  ids
-}
-
-fn PredecessorSet.prefetch_before(self, walk: Descending) -> [BlockId] {
-  from self
-
-  next = walk.batch.next else return []
-  ids = @core.trie.cells_down_from(next, walk.batch.limit).last_items(max_prefetched_cells)
-  @prefetch(ids)
-  ids
 }

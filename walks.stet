@@ -40,6 +40,31 @@ pub spec fn Descending.will_visit(self, key: u64) -> Bool {
     or (@batch.next is some(next) and @batch.limit <= key <= next and @set.keys().has(key))
 }
 
+// Whether a walk that was `was` has given the smallest key that it had left, or none if it had
+// none.
+pub spec fn Ascending.has_given(self, was: Ascending, given: u64?) -> Bool {
+  (every key: u64 { @will_visit(key) == (was.will_visit(key) and given != key) })
+    and if given is some(key) {
+      was.will_visit(key) and every other: u64 {
+        if was.will_visit(other) { key <= other }
+      }
+    } else {
+      every key: u64 { not was.will_visit(key) }
+    }
+}
+
+// The same, for the largest.
+pub spec fn Descending.has_given(self, was: Descending, given: u64?) -> Bool {
+  (every key: u64 { @will_visit(key) == (was.will_visit(key) and given != key) })
+    and if given is some(key) {
+      was.will_visit(key) and every other: u64 {
+        if was.will_visit(other) { key >= other }
+      }
+    } else {
+      every key: u64 { not was.will_visit(key) }
+    }
+}
+
 // These return how many integers a walk has yet to pass. That falls with each key, which is how a
 // caller's loop is proved to end.
 pub spec fn Ascending.distance_left(self) -> Int {
@@ -82,16 +107,7 @@ pub Ascending is Iterator {
   inline fn next(edit self) -> u64? {
     spec was = old self
 
-    // It returns the smallest key that's left, and only ends when there's none.
-    claim if result is some(key) {
-      was.will_visit(key) and every other: u64 {
-        if was.will_visit(other) { key <= other }
-      }
-    } else {
-      every key: u64 { not was.will_visit(key) }
-    }
-
-    claim every key: u64 { @will_visit(key) == (was.will_visit(key) and result != key) }
+    claim @has_given(was, result)
     claim result is none or @distance_left() < was.distance_left()
     claim terminates
 
@@ -113,16 +129,7 @@ pub Descending is Iterator {
   inline fn next(edit self) -> u64? {
     spec was = old self
 
-    // It returns the largest key that's left, and only ends when there's none.
-    claim if result is some(key) {
-      was.will_visit(key) and every other: u64 {
-        if was.will_visit(other) { key >= other }
-      }
-    } else {
-      every key: u64 { not was.will_visit(key) }
-    }
-
-    claim every key: u64 { @will_visit(key) == (was.will_visit(key) and result != key) }
+    claim @has_given(was, result)
     claim result is none or @distance_left() < was.distance_left()
     claim terminates
 
@@ -210,6 +217,26 @@ simd fn PredecessorSet.fill_downward(self, edit batch: Batch, high: u64) {
 
 inline fn PredecessorSet.prefetch(self, ids: [BlockId]) {
   for id in ids { @core.blocks.prefetch(id) }
+}
+
+// These two start to fetch the blocks that a walk's next batch is likely to need, and return their
+// ids, so that a map can fetch their rows too. Some of those may be no block's.
+fn PredecessorSet.prefetch_after(self, walk: Ascending) -> [BlockId] {
+  from self
+
+  next = walk.batch.next else return []
+  ids = @core.trie.cells_up_from(next, walk.batch.limit).first_items(max_prefetched_cells)
+  @prefetch(ids)
+  ids
+}
+
+fn PredecessorSet.prefetch_before(self, walk: Descending) -> [BlockId] {
+  from self
+
+  next = walk.batch.next else return []
+  ids = @core.trie.cells_down_from(next, walk.batch.limit).last_items(max_prefetched_cells)
+  @prefetch(ids)
+  ids
 }
 
 // Puts the keys from `low` to `high` in a batch, but stops after a block that takes it past
