@@ -18,8 +18,8 @@ must only panic explicitly
 must terminate
 
 part fences, loading, map, map_walks, moves, packing, places, walks
-part proofs/changes, proofs/core, proofs/loading, proofs/packing, proofs/rules, proofs/walks
-part proofs/map, proofs/map_walks, proofs/moves
+part proofs/changes, proofs/core, proofs/lists, proofs/loading, proofs/map, proofs/map_walks
+part proofs/moves, proofs/packing, proofs/rules, proofs/walks
 
 import cpu/simd512
 import sorted/numbers

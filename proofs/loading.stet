@@ -44,3 +44,17 @@ proof fn replaces_block(keys: SpecSet<u64>, view: View, list: [u64]) {
 
   prove without_all(with_all(SpecSet<u64>(), list), view.keys).size() == list.size - view.keys.size
 }
+
+proof fn takes_an_end(keys: [u64]) {
+  spec last = keys.size - 1
+
+  require is_increasing(keys), keys.size > 0
+
+  claim keys.has(keys[0])
+    and keys.has(keys[last])
+    and every key in keys { keys[0] <= key <= keys[last] }
+  claim every key: u64 { keys[1..].has(key) == (keys.has(key) and key != keys[0]) }
+  claim every key: u64 {
+    keys[..last].has(key) == (keys.has(key) and key != keys[last])
+  }
+}
