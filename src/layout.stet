@@ -98,19 +98,19 @@ pub fn best_main_level(representatives: [u64], current: Level) -> Level {
 
   claim result == current or result.digit_bits >= short_digit_bits
 
-  census = Census.of(representatives)
-  var best = current, best_cost = census.cost(current) * 7 / 8
+  counts = BitCounts.of(representatives)
+  var best = current, best_cost = counts.cost(current) * 7 / 8
   for low_bits in reverse 0..=top_level.low_bits {
     // Of the levels that would miss every block, the top one is the cheapest.
-    if census.round[low_bits] == 0 and low_bits < top_level.low_bits { continue }
+    if counts.round[low_bits] == 0 and low_bits < top_level.low_bits { continue }
     for digit_bits in short_digit_bits..=min(max_digit_bits, 64 - low_bits) {
       level = Level(digit_bits, low_bits)
-      cost = census.cost(level)
+      cost = counts.cost(level)
       if cost < best_cost { (best, best_cost) = (level, cost) }
     }
 
     // Once every representative is round enough, longer prefixes gain nothing.
-    if census.round[low_bits] == census.size { break }
+    if counts.round[low_bits] == counts.size { break }
   }
 
   best
@@ -118,9 +118,9 @@ pub fn best_main_level(representatives: [u64], current: Level) -> Level {
 
 // For each number of bits, these count the representatives that end in at least that many zeros,
 // that differ from the one before above those bits, and that are at least that far from it.
-type Census { size: Int, round: [Int; 65], apart: [Int; 65], far: [Int; 65] }
+type BitCounts { size: Int, round: [Int; 65], apart: [Int; 65], far: [Int; 65] }
 
-spec fn Census.is_bounded(self) -> Bool {
+spec fn BitCounts.is_bounded(self) -> Bool {
   0 <= @size <= 1 << 48 and every bits in 0..65 {
     0 <= @round[bits] <= @size and 0 <= @apart[bits] <= @size and 0 <= @far[bits] <= @size
   }
@@ -133,7 +133,7 @@ spec fn is_summed_from(counts: [Int], bits: Int, total: Int) -> Bool {
     and counts[..bits].sum() + counts[bits] == total
 }
 
-fn Census.of(representatives: [u64]) -> Census {
+fn BitCounts.of(representatives: [u64]) -> BitCounts {
   proved require representatives.size > 0
   proved require every at in 1..representatives.size {
     representatives[at - 1] < representatives[at]
@@ -141,7 +141,7 @@ fn Census.of(representatives: [u64]) -> Census {
 
   claim result.is_bounded()
 
-  var census = Census {
+  var counts = BitCounts {
     size: representatives.size - 1,
     round: [0; 65],
     apart: [0; 65],
@@ -149,32 +149,32 @@ fn Census.of(representatives: [u64]) -> Census {
   }
 
   for at in 1..representatives.size {
-    invariant is_summed_from(census.round, 64, at - 1)
-    invariant is_summed_from(census.apart, 64, at - 1)
-    invariant is_summed_from(census.far, 64, at - 1)
+    invariant is_summed_from(counts.round, 64, at - 1)
+    invariant is_summed_from(counts.apart, 64, at - 1)
+    invariant is_summed_from(counts.far, 64, at - 1)
 
     (previous, representative) = (representatives[at - 1], representatives[at])
-    census.round[representative.trailing_zeros()] += 1
-    census.apart[(previous ^ representative).bit_width() - 1] += 1
-    census.far[(representative - previous).bit_width() - 1] += 1
+    counts.round[representative.trailing_zeros()] += 1
+    counts.apart[(previous ^ representative).bit_width() - 1] += 1
+    counts.far[(representative - previous).bit_width() - 1] += 1
   }
 
   for bits in reverse 0..64 {
-    invariant is_summed_from(census.round, bits, census.size)
-    invariant is_summed_from(census.apart, bits, census.size)
-    invariant is_summed_from(census.far, bits, census.size)
+    invariant is_summed_from(counts.round, bits, counts.size)
+    invariant is_summed_from(counts.apart, bits, counts.size)
+    invariant is_summed_from(counts.far, bits, counts.size)
 
-    census.round[bits] += census.round[bits + 1]
-    census.apart[bits] += census.apart[bits + 1]
-    census.far[bits] += census.far[bits + 1]
+    counts.round[bits] += counts.round[bits + 1]
+    counts.apart[bits] += counts.apart[bits + 1]
+    counts.far[bits] += counts.far[bits + 1]
   }
 
-  census
+  counts
 }
 
 // A first probe misses if its digit is too coarse for a representative, or if a block is so wide
 // that the prefixes inside it aren't filed.
-fn Census.cost(self, level: Level) -> Int {
+fn BitCounts.cost(self, level: Level) -> Int {
   proved require @is_bounded()
   claim 0 <= result <= 5000 << 48
 
