@@ -171,10 +171,11 @@ fn Core.discard(edit self, id: BlockId) {
   spec was = old self
 
   proved require @is_mapped(id), @blocks.has(id)
-  claim @has_blocks_without(was, id) and @trie.is_valid()
-  claim @blocks.census() == was.blocks.census().without(id)
+  claim @blocks.removes(was.blocks, id) and @trie.is_valid()
   claim identical(@trie.representatives, was.trie.representatives)
-  claim every key: u64 { @trie.owner(key) == was.id_without(id, was.trie.owner(key)) }
+  claim every key: u64 {
+    @trie.owner(key) == @blocks.census().id_after(id, was.trie.owner(key))
+  }
 
   if @blocks.swap_remove(id) { @trie.assign(@blocks.span(id), id) }
 }

@@ -166,37 +166,28 @@ proof fn fills_span(was: Core, core: Core, spare: BlockId, contents: Contents, i
   prove every other: BlockId { core.is_sound(rest, other) }
 }
 
-// Returns a block's id after `gone` has been discarded.
-spec fn Core.id_without(self, gone: BlockId, id: BlockId) -> BlockId {
-  if id == @blocks.last_like(gone) { gone } else { id }
-}
-
-// Returns the id that it had before.
-spec fn Core.id_with(self, gone: BlockId, id: BlockId) -> BlockId {
-  if id == gone { @blocks.last_like(gone) } else { id }
-}
-
-spec fn Core.has_blocks_without(self, was: Core, gone: BlockId) -> Bool {
-  was.blocks.has(was.blocks.last_like(gone)) and every id: BlockId {
-    @blocks.has(id) == (was.blocks.has(id) and id != was.blocks.last_like(gone))
-      and (not @blocks.has(id) or @blocks.view(id) == was.blocks.view(was.id_with(gone, id)))
-  }
-}
-
 proof fn discards_spare(was: Core, core: Core, spare: BlockId) {
+  spec left = core.blocks.census()
+
   require was.is_valid_except(spare),
     was.blocks.has(spare),
     every key: u64 { was.trie.owner(key) != spare }
-  require core.has_blocks_without(was, spare), identical(core.keys, was.keys)
+  require core.blocks.removes(was.blocks, spare), identical(core.keys, was.keys)
   require core.trie.is_valid(), identical(core.trie.representatives, was.trie.representatives)
   require every key: u64 {
-    core.trie.owner(key) == was.id_without(spare, was.trie.owner(key))
+    core.trie.owner(key) == left.id_after(spare, was.trie.owner(key))
   }
 
   claim core.is_valid()
 
+  prove every id: BlockId {
+    if was.blocks.has(id) and id != spare { core.is_sound(divided, left.id_after(spare, id)) }
+  } by {
+    has_parts(was, spare, 0, id)
+  }
+
   prove every id: BlockId { core.is_sound(divided, id) } by {
-    has_parts(was, spare, 0, was.id_with(spare, id))
+    if core.blocks.has(id) { blocks.had_an_id(was.blocks.census(), spare, id) }
   }
 
   is_valid_in_parts(core, divided)
@@ -301,18 +292,21 @@ proof fn merges_spans(
   gone: BlockId,
   whole: Span,
 ) {
-  spec kept = was.id_without(gone, if gone == lower { upper } else { lower })
+  spec left = core.blocks.census()
+  spec kept = left.id_after(gone, if gone == lower { upper } else { lower })
 
   require was.can_merge(lower, upper), gone == lower or gone == upper
   require whole.low == was.blocks.view(lower).low, whole.high == was.blocks.view(upper).high
-  require core.has_blocks_without(was, gone), identical(core.keys, was.keys), core.trie.is_valid()
+  require core.blocks.removes(was.blocks, gone),
+    identical(core.keys, was.keys),
+    core.trie.is_valid()
   require core.trie.representatives == was.trie.representatives.without(was.blocks.view(upper).low)
   require every key: u64 {
     core.trie.owner(key)
       == if whole.low <= key <= whole.high {
         kept
       } else {
-        was.id_without(gone, was.trie.owner(key))
+        left.id_after(gone, was.trie.owner(key))
       }
   }
 
@@ -325,12 +319,18 @@ proof fn merges_spans(
     has_place(was, key)
   }
 
+  prove every id: BlockId {
+    if was.blocks.has(id) and id != lower and id != upper {
+      core.is_sound(kept, left.id_after(gone, id))
+    }
+  } by {
+    has_neighbors(was, id)
+    are_apart(was, divided, id, lower)
+    are_apart(was, divided, id, upper)
+  }
+
   prove every id: BlockId { core.is_sound(kept, id) } by {
-    spec old_id = was.id_with(gone, id)
-    prove was.blocks.has(old_id) and old_id != lower and old_id != upper
-    has_neighbors(was, old_id)
-    are_apart(was, divided, old_id, lower)
-    are_apart(was, divided, old_id, upper)
+    if core.blocks.has(id) { blocks.had_an_id(was.blocks.census(), gone, id) }
   }
 
   is_valid_in_parts(core, kept)

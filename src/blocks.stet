@@ -35,10 +35,24 @@ pub spec fn Census.without(self, id: BlockId) -> Census {
   Census { narrow: @narrow - Int(id < wide_bit), wide: @wide - Int(id >= wide_bit) }
 }
 
-// Returns the id that a block has now, if `gone` may have been removed. Only a block that takes
-// over that id loses its own.
+// Returns the id that a block has now, if `gone` may have been removed. The last block of the same
+// kind takes over that id, and it's the only one that loses its own.
 pub spec fn Census.id_after(self, gone: BlockId, id: BlockId) -> BlockId {
   if @has(id) { id } else { gone }
+}
+
+// Each block that's left after a removal is one of the others that there were.
+pub proof fn had_an_id(was: Census, gone: BlockId, id: BlockId) {
+  spec left = was.without(gone)
+
+  require was.has(gone), left.has(id), was.narrow < wide_bit, was.wide < wide_bit
+
+  claim any old_id: BlockId {
+    was.has(old_id) and old_id != gone and left.id_after(gone, old_id) == id
+  }
+
+  spec last = u32(if gone < wide_bit { left.narrow } else { wide_bit + left.wide })
+  prove left.id_after(gone, if id == gone { last } else { id }) == id
 }
 
 pub type Blocks {
@@ -47,9 +61,11 @@ pub type Blocks {
 }
   claim @narrow.items.size < wide_bit and @wide.items.size < wide_bit
 
-pub spec fn Blocks.has(self, id: BlockId) -> Bool {
-  if id < wide_bit { id < @narrow.items.size } else { id - wide_bit < @wide.items.size }
+pub spec fn Blocks.census(self) -> Census {
+  Census { narrow: @narrow.items.size, wide: @wide.items.size }
 }
+
+pub spec fn Blocks.has(self, id: BlockId) -> Bool { @census().has(id) }
 
 // Returns what a block holds.
 pub spec fn Blocks.view(self, id: BlockId) -> View {
@@ -62,14 +78,18 @@ pub spec fn Blocks.view(self, id: BlockId) -> View {
   if id < wide_bit { @narrow.items[id].view() } else { @wide.items[id - wide_bit].view() }
 }
 
-pub spec fn Blocks.census(self) -> Census {
-  Census { narrow: @narrow.items.size, wide: @wide.items.size }
-}
-
 // Whether the blocks are as they were, except perhaps for what this one holds.
 pub spec fn Blocks.changes_only(self, was: Blocks, id: BlockId) -> Bool {
   @census() == was.census() and every other: BlockId {
     @has(other) == was.has(other) and (other == id or @view(other) == was.view(other))
+  }
+}
+
+// Whether these are the blocks of `was`, without `gone`.
+pub spec fn Blocks.removes(self, was: Blocks, gone: BlockId) -> Bool {
+  @census() == was.census().without(gone) and every id: BlockId {
+    new_id = @census().id_after(gone, id)
+    if was.has(id) and id != gone { @has(new_id) and @view(new_id) == was.view(id) }
   }
 }
 
@@ -155,24 +175,10 @@ fn checked(index: u32) -> u32 {
   index
 }
 
-// Returns the id of the last block of the same kind as this one.
-pub spec fn Blocks.last_like(self, id: BlockId) -> BlockId {
-  u32.wrap(if id < wide_bit { @narrow.items.size - 1 } else { wide_bit + @wide.items.size - 1 })
-}
-
 // Removes a block. Returns true if another has taken over its id.
 pub fn Blocks.swap_remove(edit self, id: BlockId) -> Bool {
-  spec was = old self
-  spec last = was.last_like(id)
-
-  proved require was.has(id)
-  claim result == (id != last) and was.has(last) and @census() == was.census().without(id)
-  claim every other: BlockId { @has(other) == (was.has(other) and other != last) }
-  claim every other: BlockId {
-    if @has(other) {
-      @view(other) == was.view(if other == id { last } else { other })
-    }
-  }
+  proved require @has(id)
+  claim result == @has(id) and @removes(old self, id)
 
   if id < wide_bit { @narrow.swap_remove(id) } else { @wide.swap_remove(wide_index(id)) }
 }
