@@ -2,27 +2,21 @@
 # Releases each program in slow/cases/ as a project of its own that imports the package, and checks
 # what it prints. Give it names to try only those. Run this from the project's top.
 set -eu
+. slow/project.sh
 
-package=$PWD
 wanted=$*
-projects=$(mktemp -d)
-trap 'rm -rf "$projects"' EXIT
 
 # Takes a program's name and its arguments, and reads what it should print.
 check() {
   name=$1
   shift
   case " ${wanted:-$name} " in *" $name "*) ;; *) return 0 ;; esac
-  mkdir "$projects/$name"
-  cd "$projects/$name"
-  cat > "../$name.expected"
-  stet new . tool empty
-  stet add "$package" local/yfast
-  sed 's|^import yfast|import local/yfast|' "$package/slow/cases/$name.stet" > src/main.stet
+  cat > "$projects/$name.expected"
+  enter_project "$name" "slow/cases/$name.stet"
   stet prove
   stet release
-  out/main "$@" > "../$name.printed"
-  diff "../$name.expected" "../$name.printed"
+  out/main "$@" > "$projects/$name.printed"
+  diff "$projects/$name.expected" "$projects/$name.printed"
 }
 
 check hook <<'END'
