@@ -124,7 +124,7 @@ With ten million of these timestamps or scattered keys, a query took about 800 n
 - **Keys whose density varies widely,** such as short runs that are far apart, often need the whole binary search. Their queries were up to eight times as slow as those above.
 - **With only AVX2,** queries of scattered keys took half as long again, and their changes about twice as long. The other two shapes lost less.
 
-bench/life_cycle.stet prints the table, and bench/main.stet makes the comparisons for the number of keys that you give it. Build them like the demo.
+bench/life_cycle.stet prints the table, and bench/versus_sorted.stet makes the comparisons for the number of keys that you give it. Build them like the demo.
 
 A block files at most 16 prefixes, so memory is proportional to the number of keys. Ten million timestamps or addresses took 8 or 9 bytes a key, and scattered keys 15 or 16. The most that was measured as a set grew is about 120, counting its lists' spare room, for runs of 30 that are far apart and are inserted in order. Memory goes back to the allocator as keys are removed, but only once a list is mostly empty. So a shrinking set of a common shape has held about 170 bytes a key, and one of those runs about 570. The copying for that briefly takes about a quarter more.
 

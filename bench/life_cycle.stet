@@ -8,11 +8,12 @@
 import io
 import random
 import yfast { PredecessorSet }
-import ./shapes { Shape, arrivals, common_shapes }
+import ./report { Columns, fold }
+import ./workloads { Shape, arrivals, common_shapes, draw_queries, draw_ranges }
 
 const query_count = 10_000_000
 const walk_count = 100_000
-const walk_length = 100
+const columns = Columns { title: 24, cell: 9 }
 
 // A smaller set is run again until it has loaded this many keys, or has run `max_rounds` times.
 const keys_per_run = 2_000_000
@@ -30,17 +31,8 @@ fn workload(shape: Shape, count: Size) -> Workload {
   var keys = arrivals(shape, 2 * count), rng = random.new(2)
   replacements = keys.split_off(count)
   sorted = keys.sorted()
-  queries = List.filled_by(query_count, _ => {
-    at = rng.below(count)
-    gap = sorted[min(at + 1, count - 1)] - sorted[at]
-    sorted[at] + gap.mul_high(rng.next())
-  })
-
-  ranges = List.filled_by(walk_count, _ => {
-    at = rng.below(count)
-    (sorted[at], sorted[min(at + walk_length, count) - 1])
-  })
-
+  queries = draw_queries(edit rng, sorted, query_count)
+  ranges = draw_ranges(edit rng, sorted, walk_count)
   Workload { keys, replacements, queries, ranges }
 }
 
@@ -54,8 +46,6 @@ fn Tally.time(edit self, stage: Stage, work: fn() -> u64) {
   @checksum = fold(@checksum, work())
   @seconds[Int(stage)] += (Clock.monotonic() - start).float_seconds()
 }
-
-fn fold(checksum: u64, answer: u64) -> u64 { checksum.rotate_left(1) +% answer }
 
 fn insert_all(edit set: PredecessorSet, keys: [u64]) -> u64 {
   for key in keys { set.insert(key) }
@@ -120,10 +110,6 @@ fn Tally.run(edit self, load: Workload) {
   @time(:remove, () => remove_all(edit set, load.replacements))
 }
 
-fn log_row(title: Str, cells: [Text]) {
-  io.print_error(title.pad_end(24) + cells.map(cell => cell.pad_start(9)).join(""))
-}
-
 // Logs the nanoseconds that each stage took for a key, a query or a walk, and the total seconds.
 fn measure(shape: Shape, count: Size) {
   load = workload(shape, count)
@@ -141,7 +127,7 @@ fn measure(shape: Shape, count: Size) {
     (tally.seconds[Int(stage)] * 1e9 / F64(calls * rounds)).to_fixed(1)
   })
 
-  log_row("{shape.name} {count}", cells + [tally.seconds.sum().to_fixed(2)])
+  io.print_error(columns.row("{shape.name} {count}", cells + [tally.seconds.sum().to_fixed(2)]))
   Console.print("{shape.name} {count} {tally.checksum.hex(16)}")
 }
 
@@ -162,7 +148,7 @@ fn main() -> u8 {
     return 2
   }
 
-  log_row("ns", Stage.all.map(stage => "{stage.name}") + ["total s"])
+  io.print_error(columns.row("ns", Stage.all.map(stage => "{stage.name}") + ["total s"]))
   for (shape, count) in sets { measure(shape, count) }
   0
 }

@@ -9,11 +9,12 @@ import io
 import random
 import unix { Process }
 import yfast { PredecessorMap, PredecessorSet }
-import ./shapes { Shape, arrivals }
+import ./report { Columns, fold }
+import ./workloads { Shape, arrivals, draw_queries, draw_ranges, walk_length }
 
 const query_count = 2_000_000
 const walk_count = 50_000
-const walk_length = 100
+const columns = Columns { title: 20, cell: 8 }
 
 // A walk returns a checksum of its entries.
 trait Store {
@@ -25,8 +26,6 @@ trait Store {
   walk_up(self, low: u64, high: u64) -> u64
   walk_down(self, low: u64, high: u64) -> u64
 }
-
-fn fold(checksum: u64, entry: (u64, u64)) -> u64 { checksum.rotate_left(1) +% (entry.0 ^ entry.1) }
 
 type Single { map: PredecessorMap<u64> = PredecessorMap.new() }
 
@@ -47,13 +46,13 @@ Single is Store {
 
   fn walk_up(self, low: u64, high: u64) -> u64 {
     var checksum: u64 = 0
-    for (key, value) in @map.range(low, high) { checksum = fold(checksum, (key, value)) }
+    for (key, value) in @map.range(low, high) { checksum = fold(checksum, key ^ value) }
     checksum
   }
 
   fn walk_down(self, low: u64, high: u64) -> u64 {
     var checksum: u64 = 0
-    for (key, value) in @map.range_descending(low, high) { checksum = fold(checksum, (key, value)) }
+    for (key, value) in @map.range_descending(low, high) { checksum = fold(checksum, key ^ value) }
     checksum
   }
 }
@@ -83,13 +82,13 @@ Pair is Store {
 
   fn walk_up(self, low: u64, high: u64) -> u64 {
     var checksum: u64 = 0
-    for key in @keys.range(low, high) { checksum = fold(checksum, @entry(key)) }
+    for key in @keys.range(low, high) { checksum = fold(checksum, key ^ @values[key]) }
     checksum
   }
 
   fn walk_down(self, low: u64, high: u64) -> u64 {
     var checksum: u64 = 0
-    for key in @keys.range_descending(low, high) { checksum = fold(checksum, @entry(key)) }
+    for key in @keys.range_descending(low, high) { checksum = fold(checksum, key ^ @values[key]) }
     checksum
   }
 }
@@ -104,7 +103,7 @@ fn timed(title: Str, count: Int, work: fn() -> u64) {
   start = Clock.monotonic()
   checksum = work()
   nanoseconds = (Clock.monotonic() - start).float_seconds() * 1e9 / F64(count)
-  io.print_error("{title.pad_end(20)}{nanoseconds.to_fixed(1).pad_start(8)} ns")
+  io.print_error(columns.row(title, [nanoseconds.to_fixed(1)]) + " ns")
   Console.print("{title} {checksum.hex(16)}")
 }
 
@@ -121,21 +120,18 @@ fn measure_loading<S: Store>(edit store: S, keys: [u64], is_listed: Bool) {
     0
   })
 
-  io.print_error("{"peak".pad_end(20)}{"{(peak_bytes() - before) >> 20}".pad_start(8)} MiB")
+  io.print_error(columns.row("peak", ["{(peak_bytes() - before) >> 20}"]) + " MiB")
 }
 
 fn measure_reading<S: Store>(store: S, sorted: [u64]) {
   var rng = random.new(2)
-  queries = List.filled_by(query_count, _ => {
-    at = rng.below(sorted.size)
-    sorted[at] + (sorted[min(at + 1, sorted.size - 1)] - sorted[at]).mul_high(rng.next())
-  })
-
+  queries = draw_queries(edit rng, sorted, query_count)
   timed("neighbor", query_count, () => {
     var checksum: u64 = 0
     for i, query in queries {
       answer = if i % 2 == 0 { store.floor(query) } else { store.ceiling(query) }
-      checksum = fold(checksum, answer else (0, 0))
+      (key, value) = answer else (0, 0)
+      checksum = fold(checksum, key ^ value)
     }
 
     checksum
@@ -144,11 +140,7 @@ fn measure_reading<S: Store>(store: S, sorted: [u64]) {
   timed("whole walk up", sorted.size, () => store.walk_up(0, u64.max_value()))
   timed("whole walk down", sorted.size, () => store.walk_down(0, u64.max_value()))
 
-  ranges = List.filled_by(walk_count, _ => {
-    at = rng.below(sorted.size)
-    (sorted[at], sorted[min(at + walk_length, sorted.size) - 1])
-  })
-
+  ranges = draw_ranges(edit rng, sorted, walk_count)
   timed("short walks", walk_count * walk_length, () => {
     var checksum: u64 = 0
     for i, (low, high) in ranges {
@@ -169,7 +161,7 @@ fn measure<S: Store>(take empty: S, keys: [u64], is_listed: Bool) {
 
   timed("remove", keys.size, () => {
     var checksum: u64 = 0
-    for key in keys { checksum = fold(checksum, (key, store.remove(key) else 0)) }
+    for key in keys { checksum = fold(checksum, key ^ (store.remove(key) else 0)) }
     checksum
   })
 }

@@ -2,13 +2,13 @@
 // each one again: `moves SHAPE NUMBER_OF_KEYS`. The figures are nanoseconds for each moved key.
 
 import random
-import yfast { PredecessorMap, PredecessorSet }
-import ./shapes { Shape, arrivals }
+import yfast { Move, PredecessorMap, PredecessorSet }
+import ./report { Columns }
+import ./workloads { Shape, arrivals }
 
 const round_count = 3
 const quarter = u64(1) << 62
-
-data Move { low: u64, high: u64, destination: u64 }
+const columns = Columns { title: 36, cell: 10 }
 
 fn move_set_by_hand(edit set: PredecessorSet, move: Move) {
   keys = set.range(move.low, move.high).list()
@@ -64,10 +64,6 @@ fn move_map(edit map: PredecessorMap<u64>, move: Move) {
   _ = map.move_range(move.low, move.high, move.destination) catch _ { panic("there's room") }
 }
 
-fn print_row(title: Str, cells: [Text]) {
-  Console.print(title.pad_end(36) + cells.map(cell => cell.pad_start(10)).join(""))
-}
-
 fn compare(title: Str, set: PredecessorSet, map: PredecessorMap<u64>, moves: [Move]) {
   moved_count = moves.sum(move => set.range(move.low, move.high).count())
   times = [
@@ -77,7 +73,9 @@ fn compare(title: Str, set: PredecessorSet, map: PredecessorMap<u64>, moves: [Mo
     best_seconds(map, moves, move_map_by_hand),
   ]
 
-  print_row(title, times.map(seconds => (seconds * 1e9 / F64(moved_count)).to_fixed(0)))
+  Console.print(
+    columns.row(title, times.map(seconds => (seconds * 1e9 / F64(moved_count)).to_fixed(0)))
+  )
 }
 
 fn measure(shape: Shape, count: Size) {
@@ -85,7 +83,7 @@ fn measure(shape: Shape, count: Size) {
   moving = staying.range().map(key => key + quarter)
   set = PredecessorSet.of(staying.range().list() + moving)
   map = PredecessorMap.of(set.range().map(key => (key, key)))
-  print_row("", ["set", "by hand", "map", "by hand"])
+  Console.print(columns.row("", ["set", "by hand", "map", "by hand"]))
   for route in Route.all {
     for length in [1, 100, moving.size] {
       compare("{route.name}, {length} at a time", set, map, moves_of(moving, length, route))

@@ -4,11 +4,14 @@
 import random
 import sorted { SortedSet }
 import yfast { PredecessorSet }
+import ./report { Columns, fold }
+import ./workloads { Shape, arrivals, draw_queries }
 
 const query_count = 2_000_000
+const columns = Columns { title: 16, cell: 9 }
 
 // Clusters are the worst case for memory, since their representatives have long, unshared prefixes.
-type Shape = scattered | timestamps | clusters
+const shapes: List<Shape> = [:scattered, :timestamps, :clusters]
 
 data Workload { keys: List<u64>, queries: List<u64> }
 
@@ -18,20 +21,13 @@ data Timing { nanoseconds: F64, checksum: u64 }
 data Timings { insert: Timing, floor: Timing, walk: Timing, remove: Timing }
 
 fn workload(shape: Shape, count: Size) -> Workload {
-  var rng = random.new(1), keys = List<u64>(), key: u64 = 1_800_000_000_000_000_000
-  for i in 0..count {
-    key = match shape {
-      :scattered => rng.next()
-      :timestamps => key + u64(rng.between(1, 1_000_000))
-      :clusters => if i % 200 == 0 { rng.next() } else { key +% 1 }
-    }
+  var keys = arrivals(shape, count), rng = random.new(2)
 
-    keys.push(key)
-  }
-
+  // Keys that arrive strictly in order are SortedSet's best case, and shuffled clusters a bad one
+  // for this set.
+  if shape is :timestamps { keys.sort() }
   if shape is :clusters { rng.shuffle(edit keys) }
-  spread = if shape is :clusters { 200 } else { 1_000_000 }
-  queries = List.filled_by(query_count, _ => keys[rng.below(count)] +% u64(rng.below(spread)))
+  queries = draw_queries(edit rng, keys.sorted(), query_count)
   Workload { keys, queries }
 }
 
@@ -49,8 +45,6 @@ fn time_each(inputs: [u64], operation: fn(u64) -> u64) -> Timing {
     checksum
   })
 }
-
-fn fold(checksum: u64, answer: u64) -> u64 { checksum.rotate_left(1) ^ answer }
 
 fn time_yfast(load: Workload) -> Timings {
   var set = PredecessorSet.new()
@@ -85,10 +79,6 @@ fn time_binary_search(load: Workload) -> Timing {
 
 fn Timings.all(self) -> List<Timing> { [@insert, @floor, @walk, @remove] }
 
-fn print_row(title: Str, cells: [Text]) {
-  Console.print(title.pad_end(16) + cells.map(cell => cell.pad_start(9)).join(""))
-}
-
 fn Timing.cell(self) -> Text { @nanoseconds.to_fixed(1) }
 
 // Prints a table for one shape of keys. Returns whether the answers agreed.
@@ -96,10 +86,10 @@ fn compare(shape: Shape, count: Size) -> Bool {
   load = workload(shape, count)
   (ours, tree, search) = (time_yfast(load), time_sorted_set(load), time_binary_search(load))
 
-  print_row("{shape.name} (ns)", ["insert", "floor", "walk", "remove"])
-  print_row("  yfast", ours.all().map(timing => timing.cell()))
-  print_row("  SortedSet", tree.all().map(timing => timing.cell()))
-  print_row("  sorted list", ["", search.cell()])
+  Console.print(columns.row("{shape.name} (ns)", ["insert", "floor", "walk", "remove"]))
+  Console.print(columns.row("  yfast", ours.all().map(timing => timing.cell())))
+  Console.print(columns.row("  SortedSet", tree.all().map(timing => timing.cell())))
+  Console.print(columns.row("  sorted list", ["", search.cell()]))
 
   ours.floor.checksum == search.checksum
     and ours.all().map(timing => timing.checksum) == tree.all().map(timing => timing.checksum)
@@ -113,11 +103,11 @@ fn requested_count() -> Size? {
 
 fn main() -> u8 {
   count = requested_count() else {
-    Log.line("usage: bench NUMBER_OF_KEYS")
+    Log.line("usage: versus_sorted NUMBER_OF_KEYS")
     return 2
   }
 
-  for shape in Shape.all {
+  for shape in shapes {
     if not compare(shape, count) {
       Log.line("the answers differ")
       return 1
